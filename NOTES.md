@@ -1,0 +1,14 @@
+# Notes
+
+## Open questions
+- **Who wins a depth tie?** SPEC.md says that submission order settles it, but not which way. The triangle that was submitted first wins, so a runway's markings go before the runway.
+- **What is a join, where the surface folds over?** Snapping can turn over a triangle that's less than 1/256 of a pixel thick. Its neighbours then overlap by that much, as they do at any silhouette, and the depth buffer picks one of them. No gap opens.
+
+## Rules that must always hold
+1. A replayed flight looks the same everywhere, pixel for pixel. Only integers go into an image, and nothing of an earlier frame does.
+2. The ground has no cracks. Where two triangles meet along an edge, each pixel on the join belongs to exactly one of them, even after clipping.
+3. The tile size and the thread count never change the image. It's the one that a plain, untiled, single-threaded drawing gives.
+4. The nearest thing is the one that's seen, and at equal depth it's the one that was submitted first.
+5. No camera and no mesh overflows the arithmetic, not even ground that skims the camera.
+6. Textures stay put on the ground, with true perspective, however their triangles are clipped.
+7. A hundred frames of 100,000 triangles and a million pixels take seconds, and a long flight needs no more memory than its busiest frames.
