@@ -1,0 +1,103 @@
+// The camera, and the fixed-point transform from a mesh's vertices to clip space.
+
+must not panic
+
+import ./pose { Axes, Axis, Pose, Position, one }
+
+// An image's width or height, in pixels.
+pub type Side = Int where 1 <= it <= 16_384
+
+// In pixels. Half the image's width gives a field of view of 90 degrees.
+pub type FocalLength = Int where 1 <= it <= 65_536
+
+pub type NearDistance = Int where 1 <= it < 1 << 31
+
+pub data Camera {
+  pose: Pose,
+  focal_length: FocalLength,
+  near: NearDistance = 100,  // Nothing is drawn that's less than this far ahead.
+}
+
+// A turned vertex is within 3 * 2^31 of its object on each axis, which is within 2^32 of the eye.
+pub type Reach = Int where -5 << 31 <= it <= 5 << 31
+
+// A place relative to the eye, along the world's axes.
+pub data Offset { x: Reach, y: Reach, z: Reach }
+
+// Clip space has this many bits below the world's unit.
+pub const clip_bits = 24
+
+// Triangles are clipped 2^14 pixels from the middle of the image, well outside the largest one.
+pub const guard_bits = 14
+
+pub type ClipValue = Int where -1 << 61 < it < 1 << 61
+
+// w is the distance ahead of the eye. x / w and y / w run from -1 to 1 across the guard band, to
+// the right and downward.
+pub data ClipPoint { x: ClipValue, y: ClipValue, w: ClipValue }
+
+type Factor = Int where -1 << 26 <= it <= 1 << 26
+data MatrixRow { x: Factor, y: Factor, z: Factor }
+
+// A camera that's ready to draw an image of some size.
+pub type View {
+  pub readonly width: Side,
+  pub readonly height: Side,
+  pub readonly focal_length: FocalLength,
+  pub readonly near: NearDistance,
+  pub readonly axes: Axes,
+  eye: Position,
+  to_x: MatrixRow,
+  to_y: MatrixRow,
+  to_w: MatrixRow,
+}
+
+pub fn View.new(camera: Camera, width: Side, height: Side) -> View {
+  axes = camera.pose.axes()
+  View {
+    width,
+    height,
+    focal_length: camera.focal_length,
+    near: camera.near,
+    axes,
+    eye: camera.pose.position,
+    to_x: matrix_row(axes.right, camera.focal_length),
+    to_y: matrix_row(axes.up, -camera.focal_length),
+    to_w: matrix_row(axes.forward, 1 << guard_bits),
+  }
+}
+
+fn matrix_row(axis: Axis, scale: Int) -> MatrixRow {
+  require -65_536 <= scale <= 65_536
+
+  divisor = one << guard_bits >> clip_bits
+  MatrixRow {
+    x: axis.x * scale / divisor,
+    y: axis.y * scale / divisor,
+    z: axis.z * scale / divisor,
+  }
+}
+
+// Places a vertex of an object, to the nearest unit. That's exact if the object is turned only by
+// right angles, so separate meshes can share an edge.
+pub fn View.offset_of(self, vertex: Position, origin: Position, axes: Axes) -> Offset {
+  Axes { right, forward, up } = axes
+  Offset {
+    x: turn(vertex, Axis { x: right.x, y: forward.x, z: up.x }) + origin.x - @eye.x,
+    y: turn(vertex, Axis { x: right.y, y: forward.y, z: up.y }) + origin.y - @eye.y,
+    z: turn(vertex, Axis { x: right.z, y: forward.z, z: up.z }) + origin.z - @eye.z,
+  }
+}
+
+inline fn turn(vertex: Position, along: Axis) -> Int {
+  (along.x * vertex.x + along.y * vertex.y + along.z * vertex.z + one / 2) >> 30
+}
+
+// Nothing is rounded here, so a straight edge stays straight however close it comes.
+pub fn View.to_clip(self, offset: Offset) -> ClipPoint {
+  ClipPoint { x: @to_x.times(offset), y: @to_y.times(offset), w: @to_w.times(offset) }
+}
+
+fn MatrixRow.times(self, offset: Offset) -> ClipValue {
+  @x * offset.x + @y * offset.y + @z * offset.z
+}
