@@ -1,0 +1,86 @@
+// Which pixels a snapped outline covers.
+//
+// Coverage is by winding number, which is a sum over the outline's edges. An edge that two outlines
+// share counts for one exactly what it counts against the other, so they can't leave a gap or
+// overlap there. That holds even when snapping dents a clipped outline, where a fan of triangles
+// would spill over its neighbour.
+
+must not panic
+
+import ./view { Side }
+
+pub const subpixel_bits = 8
+pub const subpixels = 1 << subpixel_bits
+
+pub type Coordinate = i32 where -1 << 23 <= it <= 1 << 23
+
+// A place on the subpixel grid. The centre of the pixel at (x, y) is at (x, y) * subpixels.
+pub data Point { x: Coordinate, y: Coordinate }
+
+// A column or a row of pixels, or the one past the last.
+pub type Pixel = Int where 0 <= it <= 16_384
+
+// The pixels in columns left..right and rows top..bottom.
+pub data Rect { left: Pixel, top: Pixel, right: Pixel, bottom: Pixel }
+
+// From the front, a triangle's corners run anticlockwise.
+pub type Sides = both | front
+
+pub fn Sides.show(self, winding: Int) -> Bool {
+  match self {
+    :both => winding != 0
+    :front => winding > 0
+  }
+}
+
+// The image's pixels whose centres the outline could cover, or none if there aren't any.
+pub fn bounds(corners: [Point], width: Side, height: Side) -> Rect? {
+  var low = try corners.first(), high = low
+  for corner in corners {
+    low = Point { x: min(low.x, corner.x), y: min(low.y, corner.y) }
+    high = Point { x: max(high.x, corner.x), y: max(high.y, corner.y) }
+  }
+
+  left = max(first_pixel_from(low.x), 0)
+  top = max(first_pixel_from(low.y), 0)
+  right = min(first_pixel_from(high.x), width)
+  bottom = min(first_pixel_from(high.y), height)
+  if left < right and top < bottom { Rect { left, top, right, bottom } } else { none }
+}
+
+inline fn first_pixel_from(at: Coordinate) -> Int { (Int(at) + subpixels - 1) >> subpixel_bits }
+
+// Positive on the inner side of an edge of a front-facing outline, and zero on the edge itself.
+pub inline fn edge_function(from: Point, to: Point, x: Pixel, y: Pixel) -> Int {
+  (x * subpixels - from.x) * (Int(to.y) - from.y) - (y * subpixels - from.y) * (Int(to.x) - from.x)
+}
+
+// Pixels of one row, up to but not including `end`, that an outline winds around equally often.
+pub data Run { winding: Int, end: Pixel }
+
+// The run that begins at (x, y), and stops at the next edge or at `limit`. A pixel's centre that's
+// exactly on an edge counts as being to its right, or below it if the edge is level.
+pub fn run_from(corners: [Point], x: Pixel, y: Pixel, limit: Pixel) -> Run {
+  require x < limit
+  claim x < result.end <= limit
+
+  var winding = 0, end = limit
+  for i, to in corners {
+    invariant x < end <= limit and -i <= winding <= i
+
+    from = corners[if i == 0 { corners.size - 1 } else { i - 1 }]
+    goes_down = from.y < to.y
+    (upper, lower) = if goes_down { (from, to) } else { (to, from) }
+    if not (upper.y <= y * subpixels < lower.y) { continue }
+
+    here = edge_function(upper, lower, x, y)
+    step = (Int(lower.y) - upper.y) * subpixels
+    if here >= 0 {
+      winding += if goes_down { 1 } else { -1 }
+    } else if here + (end - 1 - x) * step >= 0 {
+      end = x + (-here).ceil_div(step)
+    }
+  }
+
+  Run { winding, end }
+}
