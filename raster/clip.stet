@@ -1,0 +1,102 @@
+// Clips triangles at the near plane and the guard band, and snaps what's left to the subpixel grid.
+
+must only panic explicitly
+
+import ./outline { Point, subpixel_bits, subpixels }
+import ./view { ClipPoint, ClipValue, NearDistance, View, clip_bits, guard_bits }
+
+type Boundary = near | left | right | top | bottom
+
+// Negative for a point that the boundary cuts off.
+fn Boundary.margin(self, point: ClipPoint, near: NearDistance) -> Int {
+  match self {
+    :near => point.w - (near << clip_bits)
+    :left => point.w + point.x
+    :right => point.w - point.x
+    :top => point.w + point.y
+    :bottom => point.w - point.y
+  }
+}
+
+// Has a bit for each boundary that cuts the point off.
+pub fn outcode(point: ClipPoint, near: NearDistance) -> u8 {
+  var code: u8 = 0
+  for bit, boundary in Boundary.all { code |= u8(Int(boundary.margin(point, near) < 0)) << bit }
+  code
+}
+
+// The nearest place on the grid, or none for a point that has to be clipped.
+pub fn snap(point: ClipPoint, view: View) -> Point? {
+  ClipPoint { x, y, w } = point
+  if w < view.near << clip_bits or x.abs() > w or y.abs() > w { return none }
+
+  Point {
+    x: i32(project(x, w) + (view.width - 1) * subpixels / 2),
+    y: i32(project(y, w) + (view.height - 1) * subpixels / 2),
+  }
+}
+
+const guard = 1 << (guard_bits + subpixel_bits)
+
+// In subpixels from the middle of the image.
+fn project(across: ClipValue, w: ClipValue) -> Int {
+  require w > 0, -w <= across <= w
+  claim -guard <= result <= guard
+
+  Int((i128(across + w) * guard + w / 2) / w) - guard
+}
+
+// Scratch space, which is kept from one triangle to the next.
+pub type Clipper { kept: List<ClipPoint> = [], spare: List<ClipPoint> = [] }
+
+pub fn Clipper.new() -> Clipper { Clipper {} }
+
+// Appends the corners of the part of a triangle that's inside every boundary.
+pub fn Clipper.add_outline(edit self, triangle: [ClipPoint; 3], view: View, edit to: List<Point>) {
+  @kept.clear()
+  @kept.extend(triangle)
+
+  // The near plane is first, since the others mean nothing behind the eye.
+  for boundary in Boundary.all {
+    cut(@kept, boundary, view.near, edit @spare)
+    swap(edit @kept, edit @spare)
+  }
+
+  for point in @kept {
+    to.push(snap(point, view) else panic("clipping leaves every corner inside"))
+  }
+}
+
+// One pass of Sutherland and Hodgman's method.
+fn cut(polygon: [ClipPoint], boundary: Boundary, near: NearDistance, edit kept: List<ClipPoint>) {
+  kept.clear()
+  for i, to in polygon {
+    from = polygon[if i == 0 { polygon.size - 1 } else { i - 1 }]
+    if crossing(from, to, boundary, near) is some(point) { kept.push(point) }
+    if boundary.margin(to, near) >= 0 { kept.push(to) }
+  }
+}
+
+// Where an edge passes through a boundary. Both triangles on the edge get the same point, though
+// they run along it in opposite directions.
+fn crossing(a: ClipPoint, b: ClipPoint, boundary: Boundary, near: NearDistance) -> ClipPoint? {
+  of_a = boundary.margin(a, near)
+  of_b = boundary.margin(b, near)
+  if (of_a < 0) == (of_b < 0) { return none }
+
+  ClipPoint {
+    x: mean(a.x, of_b.abs(), b.x, of_a.abs()),
+    y: mean(a.y, of_b.abs(), b.y, of_a.abs()),
+    w: mean(a.w, of_b.abs(), b.w, of_a.abs()),
+  }
+}
+
+type Weight = Int where 0 <= it < 1 << 62
+
+// This has to round toward zero. That keeps x and y between -w and w, so rounding never moves a
+// point back outside a boundary.
+fn mean(a: ClipValue, of_a: Weight, b: ClipValue, of_b: Weight) -> ClipValue {
+  require of_a + of_b > 0
+
+  Int((i128(a) * of_a + i128(b) * of_b) / (of_a + of_b))
+}
