@@ -1,0 +1,97 @@
+// How near a triangle is at each pixel.
+//
+// This comes from the triangle's plane in the world, and not from its clipped and snapped corners.
+// So all triangles that lie in one plane tie exactly, whatever their shapes, and a road that's laid
+// on a field doesn't flicker.
+
+must not panic
+
+import ./outline { Pixel }
+import ./pose { Axis }
+import ./view { ClipValue, Offset, View, clip_bits }
+
+pub const nearness_bits = 50
+
+// 2^50 over the distance ahead, which varies linearly across the image. 0 means that nothing's
+// there.
+pub type Nearness = Int where 0 <= it <= 1 << (nearness_bits + 1)
+
+const max_slope = 1 << 47
+const max_gradient = 1 << 58
+
+pub type Slope = Int where -max_slope <= it <= max_slope
+
+pub data DepthPlane {
+  per_column: Slope,
+  per_row: Slope,
+  at_origin: Int where -3 << 60 <= it <= 3 << 60,
+  farthest: Nearness where it > 0,
+  nearest: Nearness where it > 0,
+}
+
+// Snapping can cover a pixel that's just outside the true triangle. If that's nearly edge-on, its
+// plane could be at any depth there, so the answer is held to the depths that the triangle spans.
+pub inline fn DepthPlane.at(self, x: Pixel, y: Pixel) -> Nearness {
+  min(max(@at_origin + @per_row * y + @per_column * x, @farthest), @nearest)
+}
+
+// `ahead` has each corner's w in clip space.
+pub fn DepthPlane.new(corners: [Offset; 3], ahead: [ClipValue; 3], view: View) -> DepthPlane {
+  least = max(min(ahead[0], min(ahead[1], ahead[2])) >> clip_bits, view.near)
+  most = max(max(ahead[0], max(ahead[1], ahead[2])) >> clip_bits, view.near) + 1
+
+  // The margins keep the limits from breaking a tie at a triangle's corner.
+  farthest = (1023 << (nearness_bits - 10)) / most
+  nearest = (1025 << (nearness_bits - 10)) / least + 1
+  edge_on = DepthPlane { per_column: 0, per_row: 0, at_origin: 0, farthest, nearest }
+
+  gradient = gradient_of(corners) else return edge_on
+  per_column = Slope.of(gradient.along(view.axes.right) / view.focal_length) else return edge_on
+  per_row = Slope.of(-gradient.along(view.axes.up) / view.focal_length) else return edge_on
+  to_middle = (per_column * (view.width - 1) + per_row * (view.height - 1)) / 2
+  at_origin = gradient.along(view.axes.forward) - to_middle
+  DepthPlane { per_column, per_row, at_origin, farthest, nearest }
+}
+
+type GradientPart = Int where -max_gradient <= it <= max_gradient
+
+// A plane's normal, with a length of 2^50 over the plane's distance from the eye.
+data Gradient { x: GradientPart, y: GradientPart, z: GradientPart }
+
+// None if the plane passes through the eye, or within 1/256 of a unit of it.
+fn gradient_of(corners: [Offset; 3]) -> Gradient? {
+  normal = normal_of(corners)
+  divisor = normal.dot(corners[0])
+  if divisor == 0 { return none }
+
+  Gradient {
+    x: try gradient_part(normal.x, divisor),
+    y: try gradient_part(normal.y, divisor),
+    z: try gradient_part(normal.z, divisor),
+  }
+}
+
+fn gradient_part(normal: Area, divisor: i128) -> GradientPart? {
+  require divisor != 0
+
+  part = normal * (1 << nearness_bits) / divisor
+  if -max_gradient <= part <= max_gradient { Int(part) } else { none }
+}
+
+inline fn Gradient.along(self, axis: Axis) -> Int {
+  Int((i128(@x) * axis.x + i128(@y) * axis.y + i128(@z) * axis.z) >> 30)
+}
+
+type Area = i128 where -1 << 70 <= it <= 1 << 70
+data Normal { x: Area, y: Area, z: Area }
+
+fn normal_of(corners: [Offset; 3]) -> Normal {
+  [a, b, c] = corners
+  Normal {
+    x: i128(b.y - a.y) * (c.z - a.z) - i128(b.z - a.z) * (c.y - a.y),
+    y: i128(b.z - a.z) * (c.x - a.x) - i128(b.x - a.x) * (c.z - a.z),
+    z: i128(b.x - a.x) * (c.y - a.y) - i128(b.y - a.y) * (c.x - a.x),
+  }
+}
+
+inline fn Normal.dot(self, offset: Offset) -> i128 { @x * offset.x + @y * offset.y + @z * offset.z }

@@ -1,0 +1,48 @@
+import arrays
+import ./pose { Pose, degree }
+import ./view { Camera, Side }
+
+fn plane_of(corners: [(Int, Int, Int); 3], view: View) -> DepthPlane {
+  offsets = arrays.map(corners, ((x, y, z)) => Offset { x, y, z })
+  DepthPlane(offsets, arrays.map(offsets, offset => view.to_clip(offset).w), view)
+}
+
+fn distance_at(plane: DepthPlane, x: Pixel, y: Pixel) -> Int {
+  nearness = plane.at(x, y)
+  ((1 << nearness_bits) + nearness / 2) / nearness
+}
+
+// The middle of the image is the centre of the pixel at (500, 500).
+fn view_from(pose: Pose) -> View {
+  View(Camera { pose, focal_length: 1000, near: 1 }, 1001, 1001)
+}
+
+test "a slanting wall gets farther from left to right" {
+  wall =
+    plane_of([(-1000, 2000, 0), (9000, 12_000, -9000), (9000, 12_000, 9000)], view_from(Pose {}))
+  expect [0, 500, 1000].map(x => distance_at(wall, x, 77)) == [2000, 3000, 6000]
+}
+
+test "ground one unit below the eye is right up to the horizon" {
+  far = 1 << 32
+  ground = plane_of([(-far, -far, -1), (far, -far, -1), (0, far, -1)], view_from(Pose {}))
+  expect [501, 510, 1000].map(y => distance_at(ground, 0, y)) == [1000, 100, 2]
+}
+
+test "triangles in one plane tie exactly" (heading: u16) {
+  view = view_from(Pose { heading, pitch: -80 * degree, roll: 7 * degree })
+  field = plane_of([(-9000, -9000, -8000), (9000, -9000, -2000), (0, 9000, -5000)], view)
+  road = plane_of([(-3000, -2777, -6000), (3, 4111, -4999), (2400, -1901, -4200)], view)
+  for y in 400..600 by 13 { expect field.at(y + 11, y) == road.at(y + 11, y) }
+}
+
+test "an edge-on triangle is as far as its farthest corner" {
+  sliver = plane_of([(0, 1000, 0), (500, 2000, 0), (-500, 4000, 0)], view_from(Pose {}))
+  expect 4000 <= distance_at(sliver, 500, 500) <= 4005
+}
+
+test "any triangle has a depth" (corners: [Offset; 3], camera: Camera, side: Side, x: Pixel) {
+  view = View(camera, side, side)
+  plane = DepthPlane(corners, arrays.map(corners, offset => view.to_clip(offset).w), view)
+  expect plane.at(x, x) > 0
+}
