@@ -82,6 +82,14 @@ inline fn Gradient.along(self, axis: Axis) -> Int {
   Int((i128(@x) * axis.x + i128(@y) * axis.y + i128(@z) * axis.z) >> 30)
 }
 
+// Six times the signed volume of the pyramid that has the triangle as its base and the eye at its
+// tip.
+pub fn volume(corners: [Offset; 3]) -> i128 {
+  claim -1 << 106 < result < 1 << 106
+
+  normal_of(corners).dot(corners[0])
+}
+
 type Area = i128 where -1 << 70 <= it <= 1 << 70
 data Normal { x: Area, y: Area, z: Area }
 

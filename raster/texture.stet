@@ -73,7 +73,11 @@ inline fn Level.texel(self, x: Int, y: Int) -> Colour {
   @texels[(y & (@height - 1)) * @width + (x & (@width - 1))]
 }
 
-pub fn Texture.texel_count(self) -> Size { @levels[0].texels.size }
+pub fn Texture.texel_count(self) -> Size {
+  claim result > 0
+
+  @levels[0].texels.size
+}
 
 // Blends the four texels around (u, v). Level 0 is the texture as it was given, and any level
 // outside the mipmaps gets the closest one.

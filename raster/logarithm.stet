@@ -1,0 +1,22 @@
+// Rough logarithms, for choosing a mipmap and thickening the haze.
+
+must not panic
+
+// A logarithm goes up by this much when its number doubles.
+pub const octave = 64
+
+// Exact at powers of two, and a straight line between them.
+pub inline fn log2(n: Int) -> Int {
+  require n > 0
+  claim 0 <= result < 63 * octave
+
+  top_bit = n.bit_width() - 1
+  top_bit * octave + (((n <<% (62 - top_bit)) >> 56) & (octave - 1))
+}
+
+pub fn wide_log2(n: i128) -> Int {
+  require 0 < n < 1 << 110
+  claim 0 <= result < 111 * octave
+
+  if n < 1 << 62 { log2(Int(n)) } else { log2(Int(n >> 48)) + 48 * octave }
+}

@@ -1,0 +1,52 @@
+// What a caller gives the package to draw.
+
+must not panic
+
+import ./colour { Share }
+import ./outline { Sides }
+import ./pose { Pose, Position }
+import ./texture { Texture }
+
+pub data Vertex {
+  position: Position,
+  u: i32 = 0,          // Across the texture, which repeats every texture_span.
+  v: i32 = 0,          // Down the texture.
+  light: Share = 256,  // 0 is black, and 256 is the texture's own colour.
+}
+
+// The positions of three vertices in their mesh.
+pub type Triangle = [u32; 3]
+
+pub type Mesh { pub readonly vertices: List<Vertex>, pub readonly triangles: List<Triangle> }
+  claim every triangle in @triangles { is_within(triangle, @vertices.size) }
+
+pub data MissingVertex { triangle: Int }
+
+pub MissingVertex is Shown {
+  fn text(self) -> Text {
+    "triangle {@triangle} names a vertex that its mesh doesn't have"
+  }
+}
+
+pub fn Mesh.new(take vertices: List<Vertex>, take triangles: List<Triangle>) -> Mesh
+    fails MissingVertex {
+  claim succeeds == (old triangles).all(triangle => is_within(triangle, (old vertices).size))
+
+  if triangles.find_where(triangle => not is_within(triangle, vertices.size)) is some(triangle) {
+    fail MissingVertex { triangle }
+  }
+
+  Mesh { vertices, triangles }
+}
+
+fn is_within(triangle: Triangle, vertex_count: Size) -> Bool {
+  triangle[0] < vertex_count and triangle[1] < vertex_count and triangle[2] < vertex_count
+}
+
+// A mesh in the world. Its own x is to the pose's right, y is forward and z is up.
+pub data Object {
+  mesh: read Mesh,
+  texture: read Texture,
+  pose: Pose = Pose {},
+  sides: Sides = :both,
+}

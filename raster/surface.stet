@@ -1,0 +1,167 @@
+// Perspective-correct texturing and lighting.
+//
+// A pixel's weights say where its ray meets the whole, unclipped triangle. They come from the
+// corners in clip space, which are valid even behind the eye, so clipping never moves a texture.
+
+must not panic
+
+import ./colour { Colour, Share, mix, pack }
+import ./depth { Nearness, nearness_bits, volume }
+import ./logarithm { log2, octave, wide_log2 }
+import ./mesh { Vertex }
+import ./outline { Pixel }
+import ./sky { Haze }
+import ./texture { Texture, texture_span }
+import ./view { ClipPoint, Offset, View, guard_bits }
+
+const plane_bits = 44
+
+// One corner's weight across the image, before it's divided by the sum of all three.
+data WeightPlane {
+  per_column: Int where -1 << 45 <= it <= 1 << 45,
+  per_row: Int where -1 << 45 <= it <= 1 << 45,
+  at_origin: Int where -1 << 60 <= it <= 1 << 60,
+}
+
+// A triangle that's ready to be coloured in.
+pub type Surface {
+  planes: [WeightPlane; 3],
+  u: [i32; 3],
+  v: [i32; 3],
+  light: [Share; 3],
+  log_footprint: i32,  // Of the texels that a pixel would cover at a nearness of 1.
+}
+
+pub fn Surface.new(
+  vertices: [Vertex; 3],
+  corners: [Offset; 3],
+  texture: Texture,
+  view: View,
+) -> Surface {
+  [a, b, c] = vertices
+  pyramid = volume(corners)
+  Surface {
+    planes: weight_planes(corners, pyramid < 0, view),
+    u: [a.u, b.u, c.u],
+    v: [a.v, b.v, c.v],
+    light: [a.light, b.light, c.light],
+    log_footprint: log_footprint(vertices, pyramid, texture, view),
+  }
+}
+
+// At a distance z, a pixel covers z³ / (focal length² * pyramid) of the triangle's area.
+fn log_footprint(vertices: [Vertex; 3], pyramid: i128, texture: Texture, view: View) -> i32 {
+  require -1 << 106 < pyramid < 1 << 106
+
+  [a, b, c] = vertices
+  area = (i128(b.u) - a.u) * (i128(c.v) - a.v) - (i128(c.u) - a.u) * (i128(b.v) - a.v)
+
+  // Adding 1 lets an area or a volume of 0 pick the first or the last mipmap.
+  texels = wide_log2(area.abs() + 1) + log2(texture.texel_count()) - 2 * log2(texture_span)
+  spread = 2 * log2(view.focal_length) + wide_log2(pyramid.abs() + 1)
+  i32(texels + 3 * nearness_bits * octave - spread)
+}
+
+type Product = i128 where -1 << 123 < it < 1 << 123
+
+// The line through two points of clip space.
+data Line { x: Product, y: Product, w: Product }
+
+fn line_through(a: ClipPoint, b: ClipPoint) -> Line {
+  Line {
+    x: i128(a.y) * b.w - i128(a.w) * b.y,
+    y: i128(a.w) * b.x - i128(a.x) * b.w,
+    w: i128(a.x) * b.y - i128(a.y) * b.x,
+  }
+}
+
+// A corner's weight is 0 along the opposite edge. Only the ratios matter, so all three are scaled
+// down together until they fit.
+fn weight_planes(corners: [Offset; 3], is_reversed: Bool, view: View) -> [WeightPlane; 3] {
+  (a, b, c) = (view.to_clip(corners[0]), view.to_clip(corners[1]), view.to_clip(corners[2]))
+  lines = if is_reversed {
+    [line_through(c, b), line_through(a, c), line_through(b, a)]
+  } else {
+    [line_through(b, c), line_through(c, a), line_through(a, b)]
+  }
+
+  largest = max(lines[0].largest(), max(lines[1].largest(), lines[2].largest()))
+  shift = excess_bits(largest)
+  [lines[0].plane(shift, view), lines[1].plane(shift, view), lines[2].plane(shift, view)]
+}
+
+fn Line.largest(self) -> Product { max(@x.abs(), max(@y.abs(), @w.abs())) }
+
+type Shift = Int where 0 <= it <= 123
+
+fn excess_bits(largest: Product) -> Shift {
+  require largest >= 0
+
+  high = Int(largest >> 60)
+  if high > 0 { high.bit_width() + 60 - plane_bits } else { Int(largest >> plane_bits).bit_width() }
+}
+
+fn Line.plane(self, shift: Shift, view: View) -> WeightPlane {
+  (x, y, w) = (scaled(@x, shift), scaled(@y, shift), scaled(@w, shift))
+
+  // Everything is doubled, since the middle of the image may lie between two pixels.
+  WeightPlane {
+    per_column: 2 * x,
+    per_row: 2 * y,
+    at_origin: w * (2 << guard_bits) - x * (view.width - 1) - y * (view.height - 1),
+  }
+}
+
+type Scaled = Int where -1 << plane_bits <= it <= 1 << plane_bits
+
+fn scaled(product: Product, shift: Shift) -> Scaled { Int(product >> shift) }
+
+// Snapping can cover a pixel that's just outside the true triangle. It's treated as on the edge.
+inline fn WeightPlane.at(self, x: Pixel, y: Pixel) -> Int {
+  max(@at_origin + @per_row * y + @per_column * x, 0)
+}
+
+const weight_bits = 29
+const whole = 1 << weight_bits
+
+type Weight = Int where 0 <= it <= whole
+
+// The shares of the second and third corners. The first has the rest.
+data Weights { second: Weight, third: Weight } where second + third <= whole
+
+// This has the one division that a pixel needs.
+inline fn Surface.weights_at(self, x: Pixel, y: Pixel) -> Weights {
+  (second, third) = (@planes[1].at(x, y), @planes[2].at(x, y))
+  sum = @planes[0].at(x, y) + second + third
+  shift = (sum >> 31).bit_width()
+  reciprocal = (whole << 32) / ((sum >> shift) + 1)
+  Weights {
+    second: ((second >> shift) * reciprocal) >> 32,
+    third: ((third >> shift) * reciprocal) >> 32,
+  }
+}
+
+inline fn Weights.blend(self, a: i32, b: i32, c: i32) -> i32 {
+  i32(a + ((@second * (Int(b) - a) + @third * (Int(c) - a) + whole / 2) >> weight_bits))
+}
+
+pub inline fn Surface.colour_at(
+  self,
+  x: Pixel,
+  y: Pixel,
+  nearness: Nearness,
+  texture: Texture,
+  haze: Haze,
+) -> Colour {
+  require nearness > 0
+
+  weights = @weights_at(x, y)
+  u = weights.blend(@u[0], @u[1], @u[2])
+  v = weights.blend(@v[0], @v[1], @v[2])
+  light = weights.blend(i32(@light[0]), i32(@light[1]), i32(@light[2]))
+
+  // Each level has a quarter of the texels of the one before, and this picks the closest.
+  log_nearness = log2(nearness)
+  level = (@log_footprint - 3 * log_nearness + octave).floor_div(2 * octave)
+  pack(haze.over(mix(0, texture.sample(u, v, level), light), u16(log_nearness)))
+}
