@@ -1,0 +1,75 @@
+// The plain, untiled, single-threaded drawing that the package has to match.
+//
+// It shares the arithmetic of a single triangle with the package, and nothing else. It sends every
+// triangle through the clipper, tests each pixel by itself, and colours it in at once.
+
+import arrays
+import ../raster/clip { Clipper }
+import ../raster/colour { Colour }
+import ../raster/depth { DepthPlane }
+import ../raster/mesh { Object }
+import ../raster/outline { Point, subpixels }
+import ../raster/sky { Haze, Sky }
+import ../raster/surface { Surface }
+import ../raster/view { Camera, Side, View }
+
+pub fn draw(
+  width: Side,
+  height: Side,
+  camera: Camera,
+  sky: Sky,
+  objects: [Object],
+) -> List<Colour> {
+  view = View(camera, width, height)
+  haze = Haze(sky)
+  var pixels = List.filled(width * height, sky.colour & 0xff_ffff)
+  var depths = List.filled(width * height, 0)
+
+  for object in objects {
+    axes = object.pose.axes()
+    for triangle in object.mesh.triangles {
+      vertices = arrays.map(triangle, at => object.mesh.vertices[at])
+      offsets = arrays.map(vertices, it => view.offset_of(it.position, object.pose.position, axes))
+      points = arrays.map(offsets, offset => view.to_clip(offset))
+      var clipper = Clipper(), corners = List<Point>()
+      clipper.add_outline(points, view, edit corners)
+
+      plane = DepthPlane(offsets, arrays.map(points, point => point.w), view)
+      surface = Surface(vertices, offsets, object.texture, view)
+      (left, right) = extent(corners.map(corner => Int(corner.x)), width)
+      (top, bottom) = extent(corners.map(corner => Int(corner.y)), height)
+      for y in top..bottom {
+        for x in left..right {
+          turns = winding(corners, x * subpixels, y * subpixels)
+          is_covered = turns > 0 or (turns < 0 and object.sides == :both)
+          if is_covered and plane.at(x, y) > depths[y * width + x] {
+            depths[y * width + x] = plane.at(x, y)
+            pixels[y * width + x] = surface.colour_at(x, y, plane.at(x, y), object.texture, haze)
+          }
+        }
+      }
+    }
+  }
+
+  pixels
+}
+
+// The columns or rows that are worth trying, with some to spare.
+fn extent(places: [Int], size: Side) -> (Int, Int) {
+  low = places.min() else return (0, 0)
+  high = places.max() else return (0, 0)
+  (max(low / subpixels - 1, 0), min(high / subpixels + 2, size))
+}
+
+// Counts the edges at or to the left of a point: 1 for each that runs down, and -1 for up.
+fn winding(corners: [Point], x: Int, y: Int) -> Int {
+  var turns = 0
+  for i, from in corners {
+    to = corners[(i + 1) % corners.size]
+    side = (x - from.x) * (to.y - from.y) - (y - from.y) * (to.x - from.x)
+    if from.y <= y < to.y and side >= 0 { turns += 1 }
+    if to.y <= y < from.y and side <= 0 { turns -= 1 }
+  }
+
+  turns
+}

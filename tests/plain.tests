@@ -1,0 +1,116 @@
+// Checks the plain drawing, and so the arithmetic that it shares with the package, against a ray
+// tracer that shares none of it.
+
+import random
+import ../raster/mesh { Mesh, Vertex }
+import ../raster/pose { Pose, Position }
+import ../raster/texture { Texture }
+
+const width = 32
+const height = 24
+
+data Vector { x: F64, y: F64, z: F64 }
+
+fn Vector.plus(self, other: Vector, times: F64) -> Vector {
+  Vector { x: @x + other.x * times, y: @y + other.y * times, z: @z + other.z * times }
+}
+
+fn Vector.dot(self, other: Vector) -> F64 { @x * other.x + @y * other.y + @z * other.z }
+
+fn Vector.cross(self, b: Vector) -> Vector {
+  Vector { x: @y * b.z - @z * b.y, y: @z * b.x - @x * b.z, z: @x * b.y - @y * b.x }
+}
+
+fn vector(at: Position) -> Vector { Vector { x: F64(at.x), y: F64(at.y), z: F64(at.z) } }
+
+fn rotate(a: F64, b: F64, angle: Int) -> (F64, F64) {
+  radians = (F64(angle) / 1000.0).to_radians()
+  (a * radians.cos() - b * radians.sin(), a * radians.sin() + b * radians.cos())
+}
+
+// Rolls, then pitches, then turns.
+fn turned(own: Vector, pose: Pose) -> Vector {
+  (rolled_z, rolled_x) = rotate(own.z, own.x, pose.roll)
+  (pitched_y, z) = rotate(own.y, rolled_z, pose.pitch)
+  (y, x) = rotate(pitched_y, rolled_x, pose.heading)
+  Vector { x, y, z }
+}
+
+// The light that a ray through (x, y) finds, or none if it reaches the sky.
+fn cast_ray(x: F64, y: F64, camera: Camera, object: Object) -> F64? {
+  focal = F64(camera.focal_length)
+  across = (x - F64(width - 1) / 2.0) / focal
+  ray = turned(Vector { x: across, y: 1.0, z: (F64(height - 1) / 2.0 - y) / focal }, camera.pose)
+  origin = vector(object.pose.position).plus(vector(camera.pose.position), -1.0)
+
+  var nearest = F64.infinity(), light: F64? = none
+  for triangle in object.mesh.triangles {
+    vertices = arrays.map(triangle, at => object.mesh.vertices[at])
+    [a, b, c] =
+      arrays.map(vertices, it => origin.plus(turned(vector(it.position), object.pose), 1.0))
+    weights = [b.cross(c).dot(ray), c.cross(a).dot(ray), a.cross(b).dot(ray)]
+    sum = weights[0] + weights[1] + weights[2]
+    distance = b.cross(c).dot(a) / sum
+    is_shown = object.sides == :both or sum < 0.0
+    if is_shown and weights.all(it => it / sum >= 0.0) and F64(camera.near) <= distance < nearest {
+      nearest = distance
+      var total = 0.0
+      for k in 0..3 { total += weights[k] / sum * F64(vertices[k].light) }
+      light = total
+    }
+  }
+
+  light
+}
+
+fn somewhere(edit rng: random.Rng, reach: Int) -> Position {
+  [x, y, z] = arrays.map([0; 3], _ => i32(rng.below(2 * reach) - reach))
+  Position { x, y, z }
+}
+
+fn any_pose(edit rng: random.Rng, reach: Int) -> Pose {
+  [heading, pitch, roll] = arrays.map([0; 3], _ => rng.below(360_000))
+  Pose { position: somewhere(edit rng, reach), heading, pitch, roll }
+}
+
+test "the drawing shows what a ray tracer sees" {
+  white = Texture.of_colour(0xff_ff_ff)
+  sky = Sky { colour: 0xff_00_00 }
+  var rng = random.new(2), lit = 0
+
+  for _ in 0..40 {
+    reach = 1 << (20 + rng.below(12))
+    vertices = List.filled_by(12, _ => {
+      Vertex { position: somewhere(edit rng, reach), light: rng.below(257) }
+    })
+
+    mesh = Mesh(vertices, [[0, 1, 2], [3, 4, 5], [6, 7, 8], [9, 10, 11]])
+    pose = any_pose(edit rng, reach / 8)
+    object = Object {
+      mesh,
+      texture: white,
+      pose,
+      sides: if rng.below(2) == 0 { :both } else { :front },
+    }
+
+    near = reach >> (2 + rng.below(12))
+    camera = Camera { pose: any_pose(edit rng, reach / 8), focal_length: 8 << rng.below(4), near }
+
+    for at, pixel in draw(width, height, camera, sky, [object]) {
+      // Snapping moves an edge a little, so the pixel has to match one of several close rays.
+      expect [(0.0, 0.0), (-0.01, -0.01), (-0.01, 0.01), (0.01, -0.01), (0.01, 0.01)].any(
+        ((dx, dy)) => {
+          match cast_ray(F64(at % width) + dx, F64(at / width) + dy, camera, object) {
+            some(light) =>
+              pixel != sky.colour and (F64(pixel & 255) - light * 255.0 / 256.0).abs() <= 1.1
+            none => pixel == sky.colour
+          }
+        }
+      )
+
+      lit += Int(pixel != sky.colour)
+    }
+  }
+
+  expect lit > 40 * width * height / 10
+}
