@@ -55,6 +55,11 @@ pub inline fn edge_function(from: Point, to: Point, x: Pixel, y: Pixel) -> Int {
   (x * subpixels - from.x) * (Int(to.y) - from.y) - (y * subpixels - from.y) * (Int(to.x) - from.x)
 }
 
+// Positive if the triangle faces front. Any pixel that it covers has a winding of the same sign.
+pub inline fn twice_area(a: Point, b: Point, c: Point) -> Int {
+  (Int(c.x) - a.x) * (Int(b.y) - a.y) - (Int(c.y) - a.y) * (Int(b.x) - a.x)
+}
+
 // Pixels of one row, up to but not including `end`, that an outline winds around equally often.
 pub data Run { winding: Int, end: Pixel }
 
