@@ -3,6 +3,7 @@
 import ./clip { outcode, snap }
 import ./mesh { Object }
 import ./outline { Point }
+import ./pose { axes_of }
 import ./view { ClipValue, Offset, View }
 
 // A vertex as the camera sees it. It has no point if it has to be clipped.
@@ -69,7 +70,7 @@ fn place_vertices(
   var next = 0
   numbering.each_part(from, from + chunk.size, (index, first, end) => {
     object = objects[index]
-    axes = object.pose.axes()
+    axes = axes_of(object.pose)
     for vertex in object.mesh.vertices[first..end] {
       offset = view.offset_of(vertex.position, object.pose.position, axes)
       clip = view.to_clip(offset)

@@ -23,6 +23,15 @@ pub type Pixel = Int where 0 <= it <= 16_384
 // The pixels in columns left..right and rows top..bottom.
 pub data Rect { left: Pixel, top: Pixel, right: Pixel, bottom: Pixel }
 
+pub fn Rect.within(self, other: Rect) -> Rect {
+  Rect {
+    left: max(@left, other.left),
+    top: max(@top, other.top),
+    right: min(@right, other.right),
+    bottom: min(@bottom, other.bottom),
+  }
+}
+
 // From the front, a triangle's corners run anticlockwise.
 pub type Sides = both | front
 

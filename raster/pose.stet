@@ -29,10 +29,10 @@ pub data Axis { x: Fraction, y: Fraction, z: Fraction }
 // A pose's own directions, in the world.
 pub data Axes { right: Axis, forward: Axis, up: Axis }
 
-pub fn Pose.axes(self) -> Axes {
-  (sin_heading, cos_heading) = sine_and_cosine(@heading)
-  (sin_pitch, cos_pitch) = sine_and_cosine(@pitch)
-  (sin_roll, cos_roll) = sine_and_cosine(@roll)
+pub fn axes_of(pose: Pose) -> Axes {
+  (sin_heading, cos_heading) = sine_and_cosine(pose.heading)
+  (sin_pitch, cos_pitch) = sine_and_cosine(pose.pitch)
+  (sin_roll, cos_roll) = sine_and_cosine(pose.roll)
 
   level_right = Axis { x: cos_heading, y: -sin_heading, z: 0 }
   level_up = Axis {

@@ -4,11 +4,11 @@ const south = Axis { x: 0, y: -one, z: 0 }
 const above = Axis { x: 0, y: 0, z: one }
 const below = Axis { x: 0, y: 0, z: -one }
 
-expect Pose {}.axes() == Axes { right: east, forward: north, up: above }
-expect Pose { heading: 90 * degree }.axes() == Axes { right: south, forward: east, up: above }
-expect Pose { pitch: 90 * degree }.axes() == Axes { right: east, forward: above, up: south }
-expect Pose { roll: 90 * degree }.axes() == Axes { right: below, forward: north, up: east }
-expect Pose { heading: -270 * degree }.axes() == Pose { heading: 90 * degree }.axes()
+expect axes_of(Pose {}) == Axes { right: east, forward: north, up: above }
+expect axes_of(Pose { heading: 90 * degree }) == Axes { right: south, forward: east, up: above }
+expect axes_of(Pose { pitch: 90 * degree }) == Axes { right: east, forward: above, up: south }
+expect axes_of(Pose { roll: 90 * degree }) == Axes { right: below, forward: north, up: east }
+expect axes_of(Pose { heading: -270 * degree }) == axes_of(Pose { heading: 90 * degree })
 
 test "sines and cosines are right to eight places" {
   for angle in -360 * degree..=360 * degree by 125 {
@@ -22,7 +22,7 @@ test "sines and cosines are right to eight places" {
 fn dot(a: Axis, b: Axis) -> Int { (a.x * b.x + a.y * b.y + a.z * b.z) / one }
 
 test "the axes are perpendicular and of unit length" (pose: Pose) {
-  Axes { right, forward, up } = pose.axes()
+  Axes { right, forward, up } = axes_of(pose)
   for (a, b) in [(right, forward), (forward, up), (up, right)] {
     expect dot(a, b).abs() < 32
     expect (dot(a, a) - one).abs() < 32

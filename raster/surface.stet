@@ -11,7 +11,7 @@ import ./logarithm { log2, octave, wide_log2 }
 import ./mesh { Vertex }
 import ./outline { Pixel }
 import ./sky { Haze }
-import ./texture { Texture, texture_span }
+import ./texture { Texture, sample, texture_span }
 import ./view { ClipPoint, Offset, View, guard_bits }
 
 const plane_bits = 44
@@ -163,5 +163,5 @@ pub inline fn Surface.colour_at(
   // Each level has a quarter of the texels of the one before, and this picks the closest.
   log_nearness = log2(nearness)
   level = (@log_footprint - 3 * log_nearness + octave).floor_div(2 * octave)
-  pack(haze.over(mix(0, texture.sample(u, v, level), light), u16(log_nearness)))
+  pack(haze.over(mix(0, sample(texture, u, v, level), light), u16(log_nearness)))
 }

@@ -81,8 +81,8 @@ pub fn Texture.texel_count(self) -> Size {
 
 // Blends the four texels around (u, v). Level 0 is the texture as it was given, and any level
 // outside the mipmaps gets the closest one.
-pub inline fn Texture.sample(self, u: i32, v: i32, wanted_level: Int) -> Spread {
-  level = @levels[wanted_level.clamp(0, @levels.size - 1)]
+pub inline fn sample(texture: Texture, u: i32, v: i32, wanted_level: Int) -> Spread {
+  level = texture.levels[wanted_level.clamp(0, texture.levels.size - 1)]
 
   // These are in 256ths of a texel, from the centre of the first.
   across = ((Int(u) * level.width) >> 8) - 128

@@ -7,7 +7,7 @@ fn four_colours() -> Texture {
 }
 
 fn colour_at(texture: Texture, u: Int, v: Int, level: Int = 0) -> Colour {
-  pack(texture.sample(i32(u), i32(v), level))
+  pack(sample(texture, i32(u), i32(v), level))
 }
 
 expect colour_at(four_colours(), quarter, quarter) == 0x80_00_00

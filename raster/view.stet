@@ -2,7 +2,7 @@
 
 must not panic
 
-import ./pose { Axes, Axis, Pose, Position, one }
+import ./pose { Axes, Axis, Pose, Position, axes_of, one }
 
 // An image's width or height, in pixels.
 pub type Side = Int where 1 <= it <= 16_384
@@ -53,7 +53,7 @@ pub type View {
 }
 
 pub fn View.new(camera: Camera, width: Side, height: Side) -> View {
-  axes = camera.pose.axes()
+  axes = axes_of(camera.pose)
   View {
     width,
     height,

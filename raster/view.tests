@@ -13,7 +13,7 @@ test "a camera that heads east has the south on its right" {
 }
 
 test "a quarter turn places a vertex exactly" (vertex: Position, origin: Position, eye: Position) {
-  axes = Pose { heading: 90 * degree }.axes()
+  axes = axes_of(Pose { heading: 90 * degree })
   expect view_from(Pose { position: eye }).offset_of(vertex, origin, axes) == Offset {
     x: Int(origin.x) + vertex.y - eye.x,
     y: Int(origin.y) - vertex.x - eye.y,

@@ -9,6 +9,7 @@ import ../raster/colour { Colour }
 import ../raster/depth { DepthPlane }
 import ../raster/mesh { Object }
 import ../raster/outline { Point, subpixels }
+import ../raster/pose { axes_of }
 import ../raster/sky { Haze, Sky }
 import ../raster/surface { Surface }
 import ../raster/view { Camera, Side, View }
@@ -26,7 +27,7 @@ pub fn draw(
   var depths = List.filled(width * height, 0)
 
   for object in objects {
-    axes = object.pose.axes()
+    axes = axes_of(object.pose)
     for triangle in object.mesh.triangles {
       vertices = arrays.map(triangle, at => object.mesh.vertices[at])
       offsets = arrays.map(vertices, it => view.offset_of(it.position, object.pose.position, axes))

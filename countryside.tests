@@ -1,0 +1,116 @@
+import arrays
+import random
+import ./tests/plain
+
+const blue = Sky { colour: 0x00_00_ff }
+
+fn vertex(x: Int, y: Int, z: Int) -> Vertex {
+  Vertex { position: Position { x: i32(x), y: i32(y), z: i32(z) } }
+}
+
+// A rectangle that faces the camera, from x = left to right.
+fn wall(left: Int, right: Int, ahead: Int) -> Mesh {
+  corners = [(left, -9000), (right, -9000), (right, 9000), (left, 9000)]
+  Mesh(corners.map(((x, z)) => vertex(x, ahead, z)), [[0, 1, 2], [0, 2, 3]])
+}
+
+// One row of four pixels, each 100 units wide at 1000 ahead.
+fn row_of(objects: [Object]) -> List<Colour> {
+  var renderer = Renderer(4, 1, tile_size: each(1, 3, 64), workers: each(1, 2, 32))
+  renderer.draw(Camera { pose: Pose {}, focal_length: 10 }, blue, objects)
+  renderer.pixels
+}
+
+expect row_of([]) == [0xff, 0xff, 0xff, 0xff]
+
+test "the nearer wall is seen, whichever comes first" {
+  (near_wall, far_wall) = (wall(-200, 0, 1000), wall(-100, 100, 1001))
+  (one, two) = (Texture.of_colour(1), Texture.of_colour(2))
+  near = Object { mesh: near_wall, texture: one }
+  far = Object { mesh: far_wall, texture: two }
+  expect row_of(each([near, far], [far, near])) == [1, 1, 2, 0xff]
+}
+
+test "at equal depth, the earlier wall is seen" {
+  (left_wall, right_wall) = (wall(-200, 100, 1000), wall(-100, 7777, 1000))
+  (one, two) = (Texture.of_colour(1), Texture.of_colour(2))
+  left = Object { mesh: left_wall, texture: one }
+  right = Object { mesh: right_wall, texture: two }
+  (objects, seen) = each(([left, right], [u32(1), 1, 1, 2]), ([right, left], [u32(1), 2, 2, 2]))
+  expect row_of(objects) == seen
+}
+
+fn somewhere(edit rng: random.Rng, reach: Int) -> Position {
+  [x, y, z] = arrays.map([0; 3], _ => i32(rng.below(2 * reach) - reach))
+  Position { x, y, z }
+}
+
+fn any_pose(edit rng: random.Rng, reach: Int) -> Pose {
+  [heading, pitch, roll] = arrays.map([0; 3], _ => rng.below(360 * degree))
+  Pose { position: somewhere(edit rng, reach), heading, pitch, roll }
+}
+
+// Has few enough vertices that triangles often share an edge, coincide or have no area.
+fn tangle(edit rng: random.Rng, reach: Int) -> Mesh {
+  vertices = List.filled_by(3 + rng.below(8), _ => {
+    Position { x: u, y: v, .. } = somewhere(edit rng, 4 * texture_span)
+    Vertex { position: somewhere(edit rng, reach), u, v, light: rng.below(257) }
+  })
+
+  count = vertices.size
+  Mesh(vertices, List.filled_by(rng.below(16), _ => arrays.map([0; 3], _ => u32(rng.below(count)))))
+}
+
+fn noise(edit rng: random.Rng) -> Texture {
+  Texture(8, 4, List.filled_by(32, _ => u32(rng.below(1 << 32))))
+}
+
+test "frame after frame matches the plain drawing, whatever the tile size and the workers" {
+  var rng = random.new(each(0..12))
+  (width, height) = (1 + rng.below(70), 1 + rng.below(50))
+  var renderers = [(1, 3), (5, 1), (8, 7), (16, 64), (33, 2), (16_384, 4)].map(
+    ((size, workers)) => { Renderer(width, height, size, workers) }
+  )
+
+  for _ in 0..5 {
+    reach = 1 << (3 + rng.below(29))
+    meshes = List.filled_by(3, _ => tangle(edit rng, max(reach >> rng.below(5), 2)))
+    textures = List.filled_by(2, _ => noise(edit rng))
+    poses = List.filled_by(4, _ => any_pose(edit rng, reach / 2))
+    var objects = List<Object>()
+    for _ in 0..rng.below(20) {
+      objects.push(Object {
+        mesh: meshes[rng.below(3)],
+        texture: textures[rng.below(2)],
+        pose: poses[rng.below(4)],
+        sides: Sides.all[rng.below(2)],
+      })
+    }
+
+    near = 1 + rng.below(reach / 4)
+    camera = Camera { pose: any_pose(edit rng, reach), focal_length: 1 + rng.below(40), near }
+    hazy = Sky { colour: u32(rng.below(1 << 32)), haze_distance: reach }
+    expected = plain.draw(width, height, camera, hazy, objects)
+    for edit renderer in renderers {
+      renderer.draw(camera, hazy, objects)
+      expect renderer.pixels == expected
+    }
+  }
+}
+
+test "extreme values match the plain drawing too" (
+  triangles: List<[Vertex; 3]>,
+  placed: Pose,
+  sides: Sides,
+  camera: Camera,
+  background: Sky,
+) {
+  indexes = List.filled_by(triangles.size, k => [u32(3 * k), u32(3 * k + 1), u32(3 * k + 2)])
+  shape = Mesh(triangles.flat_map(corners => copy corners[..]), indexes)
+  chequers = Texture(2, 2, [0, 0xff_ff_ff, 0xff_ff_ff, 0])
+  objects = [Object { mesh: shape, texture: chequers, pose: placed, sides }]
+
+  var renderer = Renderer(9, 7, tile_size: 4, workers: 3)
+  renderer.draw(camera, background, objects)
+  expect renderer.pixels == plain.draw(9, 7, camera, background, objects)
+}
