@@ -18,21 +18,17 @@ import ./raster/texture
 import ./raster/tile { Canvas, Frame }
 import ./raster/view { View }
 
-pub type Share = colour.Share
-
-pub type HazeDistance = sky.HazeDistance
-
-pub type NearDistance = view.NearDistance
-
-pub type FocalLength = view.FocalLength
-
 pub type Camera = view.Camera
 pub type Colour = colour.Colour
+pub type FocalLength = view.FocalLength
+pub type HazeDistance = sky.HazeDistance
 pub type Mesh = mesh.Mesh
 pub type MissingVertex = mesh.MissingVertex
+pub type NearDistance = view.NearDistance
 pub type Object = mesh.Object
 pub type Pose = pose.Pose
 pub type Position = pose.Position
+pub type Share = colour.Share
 pub type Side = view.Side
 pub type Sides = outline.Sides
 pub type Sky = sky.Sky
