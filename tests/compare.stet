@@ -1,0 +1,32 @@
+// Compares full-size frames of the sample flight with the plain drawing. Tests run on one thread,
+// so test/flight.sh runs this to try real ones.
+
+import countryside { Renderer }
+import ../demo/landscape { Landscape, camera_at, sky }
+import ./plain
+
+const width = 1280
+const height = 800
+
+fn main() -> u8 {
+  land = Landscape()
+  var renderers = [(7, 5), (32, 2), (64, 32), (100, 3), (2000, 4)].map(((tile_size, workers)) => {
+    Renderer(width, height, tile_size, workers)
+  })
+
+  // The camera skims the ground at 7000.
+  for time in [0, 4000, 6900, 7000] {
+    objects = land.objects(time)
+    camera = camera_at(time, width)
+    expected = plain.draw(width, height, camera, sky, objects)
+    for k, edit renderer in renderers {
+      renderer.draw(camera, sky, objects)
+      if renderer.pixels != expected {
+        Log.line("renderer {k} differs from the plain drawing at time {time}")
+        return 1
+      }
+    }
+  }
+
+  0
+}
