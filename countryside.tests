@@ -54,7 +54,7 @@ fn any_pose(edit rng: random.Rng, reach: Int) -> Pose {
 fn tangle(edit rng: random.Rng, reach: Int) -> Mesh {
   vertices = List.filled_by(3 + rng.below(8), _ => {
     Position { x: u, y: v, .. } = somewhere(edit rng, 4 * texture_span)
-    Vertex { position: somewhere(edit rng, reach), u, v, light: rng.below(257) }
+    Vertex { position: somewhere(edit rng, reach), u, v, light: u32(rng.below(257)) }
   })
 
   count = vertices.size

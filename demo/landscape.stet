@@ -75,7 +75,7 @@ fn corner(x: Int, y: Int, z: Int, v: Int, light: Int) -> Vertex {
     position: at,
     u: i32((x + y) * texture_span / 100),
     v: i32(v * texture_span / 16),
-    light,
+    light: u32(light),
   }
 }
 

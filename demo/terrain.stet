@@ -63,7 +63,7 @@ const fields_repeat = 4096 * metre
 
 fn mapped_vertex(x: Int, y: Int, z: Int, repeat: Int, light: Int) -> Vertex {
   (u, v) = (i32(x * texture_span / repeat), i32(y * texture_span / repeat))
-  Vertex { position: position(x, y, z), u, v, light }
+  Vertex { position: position(x, y, z), u, v, light: u32(light) }
 }
 
 const level_light = 205

@@ -1,4 +1,4 @@
-// Colours, and mixing all three of their channels in one multiplication.
+// Colours, and mixing them in a way that suits 32-bit vector lanes.
 
 must not panic
 
@@ -6,22 +6,27 @@ must not panic
 pub type Colour = u32
 
 // How much of something there is, out of 256.
-pub type Share = Int where 0 <= it <= 256
+pub type Share = u32 where it <= 256
 
-// A colour with a spare byte above each channel, as 0x00GG_00RR_00BB.
-pub type Spread = Int where 0 <= it <= channels
+const red_and_blue: u32 = 0xff_00_ff
+const green: u32 = 0x00_ff_00
 
-const channels = 0x00ff_00ff_00ff
-const halves = 0x0080_0080_0080
-
-pub inline fn spread(colour: Colour) -> Spread { (Int(colour) | (Int(colour) << 24)) & channels }
-
-pub inline fn pack(colour: Spread) -> Colour { u32((colour | (colour >> 24)) & 0xff_ffff) }
-
-pub inline fn mix(a: Spread, b: Spread, of_b: Share) -> Spread {
-  ((a * 256 + (b - a) * of_b + halves) >> 8) & channels
+pub inline fn mix(a: Colour, b: Colour, of_b: Share) -> Colour {
+  mix_channels(a, b, of_b, red_and_blue) | mix_channels(a, b, of_b, green)
 }
 
-pub fn average(a: Colour, b: Colour, c: Colour, d: Colour) -> Colour {
-  pack(((spread(a) + spread(b) + spread(c) + spread(d) + (halves >> 6)) >> 2) & channels)
+// The difference wraps if b is the darker, and the sum then wraps back.
+inline fn mix_channels(a: Colour, b: Colour, of_b: Share, channels: u32) -> Colour {
+  (from, to) = (a & channels, b & channels)
+  (((from << 8) +% (to -% from) *% of_b +% (channels & 0x80_80_80)) >> 8) & channels
+}
+
+pub fn average(four: [Colour; 4]) -> Colour {
+  average_channels(four, red_and_blue) | average_channels(four, green)
+}
+
+inline fn average_channels(four: [Colour; 4], channels: u32) -> Colour {
+  [a, b, c, d] = four
+  sum = (a & channels) + (b & channels) + (c & channels) + (d & channels)
+  ((sum + (channels & 0x02_02_02)) >> 2) & channels
 }

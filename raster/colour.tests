@@ -1,5 +1,5 @@
 test "mixing treats each channel by itself" (a: Colour, b: Colour, of_b: Share) {
-  mixed = pack(mix(spread(a), spread(b), of_b))
+  mixed = mix(a, b, of_b)
   expect mixed >> 24 == 0
   for shift in [0, 8, 16] {
     (from, to) = (Int((a >> shift) & 255), Int((b >> shift) & 255))
@@ -7,4 +7,4 @@ test "mixing treats each channel by itself" (a: Colour, b: Colour, of_b: Share) 
   }
 }
 
-expect average(0xff_ff_00, 0xff_00_01, 0xff_00_01, 0xff_00_00) == 0xff_40_01
+expect average([0xff_ff_00, 0xff_00_01, 0xff_00_01, 0xff_00_00]) == 0xff_40_01

@@ -2,7 +2,7 @@
 
 must not panic
 
-import ./colour { Colour, Share, Spread, mix, spread }
+import ./colour { Colour, Share }
 import ./depth { nearness_bits }
 import ./logarithm { log2, octave }
 
@@ -26,11 +26,11 @@ fn thickness_at(step: Int) -> Share {
   distance = (octave + step % octave) << (step / octave)
   unit = octave << octaves
   whole = unit * unit + distance * distance
-  (256 * distance * distance + whole / 2) / whole
+  u32((256 * distance * distance + whole / 2) / whole)
 }
 
 // A sky that's ready to draw.
-pub type Haze { pub readonly colour: Spread, step_at_log_zero: i32 }
+pub type Haze { pub readonly colour: Colour, step_at_log_zero: i32 }
 
 pub fn Haze.new(sky: Sky) -> Haze {
   step = match sky.haze_distance {
@@ -38,9 +38,9 @@ pub fn Haze.new(sky: Sky) -> Haze {
     none => 0
   }
 
-  Haze { colour: spread(sky.colour), step_at_log_zero: i32(step) }
+  Haze { colour: sky.colour & 0xff_ffff, step_at_log_zero: i32(step) }
 }
 
-pub inline fn Haze.over(self, colour: Spread, log_nearness: u16) -> Spread {
-  mix(colour, @colour, thickness[(Int(@step_at_log_zero) - log_nearness).clamp(0, last_step)])
+pub inline fn Haze.thickness_at(self, log_nearness: u16) -> Share {
+  thickness[(Int(@step_at_log_zero) - log_nearness).clamp(0, last_step)]
 }

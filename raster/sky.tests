@@ -1,7 +1,8 @@
-import ./colour { pack }
+import ./colour { mix }
 
 fn black_at(distance: Int, sky: Sky) -> Colour {
-  pack(Haze(sky).over(0, u16(log2((1 << nearness_bits) / distance))))
+  haze = Haze(sky)
+  mix(0, haze.colour, haze.thickness_at(u16(log2((1 << nearness_bits) / distance))))
 }
 
 const hazy = Sky { colour: 0x20_40_fe, haze_distance: 1 << 20 }

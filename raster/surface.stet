@@ -5,13 +5,13 @@
 
 must not panic
 
-import ./colour { Colour, Share, mix, pack }
+import ./colour { Colour, Share, mix }
 import ./depth { Nearness, nearness_bits, volume }
 import ./logarithm { log2, octave, wide_log2 }
 import ./mesh { Vertex }
 import ./outline { Pixel }
 import ./sky { Haze }
-import ./texture { Texture, sample, texture_span }
+import ./texture { Sample, Texture, sample, texture_span }
 import ./view { ClipPoint, Offset, View, guard_bits }
 
 const plane_bits = 44
@@ -145,14 +145,17 @@ inline fn Weights.blend(self, a: i32, b: i32, c: i32) -> i32 {
   i32(a + ((@second * (Int(b) - a) + @third * (Int(c) - a) + whole / 2) >> weight_bits))
 }
 
-pub inline fn Surface.colour_at(
+// All that goes into a pixel's colour.
+pub data Fragment { sample: Sample, light: Share, haze: Share }
+
+pub inline fn Surface.fragment_at(
   self,
   x: Pixel,
   y: Pixel,
   nearness: Nearness,
   texture: Texture,
   haze: Haze,
-) -> Colour {
+) -> Fragment {
   require nearness > 0
 
   weights = @weights_at(x, y)
@@ -163,5 +166,13 @@ pub inline fn Surface.colour_at(
   // Each level has a quarter of the texels of the one before, and this picks the closest.
   log_nearness = log2(nearness)
   level = (@log_footprint - 3 * log_nearness + octave).floor_div(2 * octave)
-  pack(haze.over(mix(0, sample(texture, u, v, level), light), u16(log_nearness)))
+  Fragment {
+    sample: sample(texture, u, v, level),
+    light: u32(light),
+    haze: haze.thickness_at(u16(log_nearness)),
+  }
+}
+
+pub inline fn Fragment.colour(self, haze: Haze) -> Colour {
+  mix(mix(0, @sample.filtered(), @light), haze.colour, @haze)
 }

@@ -3,6 +3,8 @@ import ./pose { Pose, Position }
 import ./sky { Sky }
 import ./view { Camera }
 
+const clear = Haze(Sky { colour: 0 })
+
 // The middle of the image is the centre of the pixel at (500, 500).
 fn level_view() -> View {
   View(Camera { pose: Pose {}, focal_length: 1000, near: 1 }, 1001, 1001)
@@ -52,7 +54,7 @@ test "a mipmap is used once a pixel covers several texels" {
     corners = arrays.map(wall, ((x, z)) => Offset { x, y: distance, z })
     surface = Surface(vertices, corners, stripes, level_view())
     nearness = (1 << nearness_bits) / distance
-    expect surface.colour_at(500, 500, nearness, stripes, Haze(Sky { colour: 0 })) == expected
+    expect surface.fragment_at(500, 500, nearness, stripes, clear).colour(clear) == expected
   }
 }
 
@@ -66,5 +68,5 @@ test "any triangle has a colour at any pixel" (
 ) {
   blue = Texture.of_colour(0xff)
   surface = Surface(vertices, corners, blue, View(camera, 16_384, 16_384))
-  expect surface.colour_at(x, y, max(nearness, 1), blue, Haze(Sky { colour: 0 })) <= 0xff
+  expect surface.fragment_at(x, y, max(nearness, 1), blue, clear).colour(clear) <= 0xff
 }

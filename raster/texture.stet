@@ -2,7 +2,7 @@
 
 must not panic
 
-import ./colour { Colour, Spread, average, mix, spread }
+import ./colour { Colour, Share, average, mix }
 
 // A texture coordinate goes up by this much from one side of a texture to the other.
 pub const texture_span = 1 << 16
@@ -62,7 +62,7 @@ fn Level.halved(self) -> Level {
   (width, height) = (max(@width / 2, 1), max(@height / 2, 1))
   texels = List.filled_by(width * height, at => {
     (x, y) = (at % width * 2, at / width * 2)
-    average(@texel(x, y), @texel(x + 1, y), @texel(x, y + 1), @texel(x + 1, y + 1))
+    average(@square_at(x, y))
   })
 
   Level { width, height, texels }
@@ -73,23 +73,35 @@ inline fn Level.texel(self, x: Int, y: Int) -> Colour {
   @texels[(y & (@height - 1)) * @width + (x & (@width - 1))]
 }
 
+inline fn Level.square_at(self, x: Int, y: Int) -> [Colour; 4] {
+  require x < 1 << 62, y < 1 << 62
+
+  [@texel(x, y), @texel(x + 1, y), @texel(x, y + 1), @texel(x + 1, y + 1)]
+}
+
 pub fn Texture.texel_count(self) -> Size {
   claim result > 0
 
   @levels[0].texels.size
 }
 
-// Blends the four texels around (u, v). Level 0 is the texture as it was given, and any level
-// outside the mipmaps gets the closest one.
-pub inline fn sample(texture: Texture, u: i32, v: i32, wanted_level: Int) -> Spread {
+// The four texels around a place, row by row, and how far it is from the first to the others.
+pub data Sample { texels: [Colour; 4], across: Share, down: Share }
+
+// Level 0 is the texture as it was given, and any level outside the mipmaps gets the closest one.
+pub inline fn sample(texture: Texture, u: i32, v: i32, wanted_level: Int) -> Sample {
   level = texture.levels[wanted_level.clamp(0, texture.levels.size - 1)]
 
   // These are in 256ths of a texel, from the centre of the first.
   across = ((Int(u) * level.width) >> 8) - 128
   down = ((Int(v) * level.height) >> 8) - 128
-  (x, y) = (across >> 8, down >> 8)
+  Sample {
+    texels: level.square_at(across >> 8, down >> 8),
+    across: u32(across & 255),
+    down: u32(down & 255),
+  }
+}
 
-  upper = mix(spread(level.texel(x, y)), spread(level.texel(x + 1, y)), across & 255)
-  lower = mix(spread(level.texel(x, y + 1)), spread(level.texel(x + 1, y + 1)), across & 255)
-  mix(upper, lower, down & 255)
+pub inline fn Sample.filtered(self) -> Colour {
+  mix(mix(@texels[0], @texels[1], @across), mix(@texels[2], @texels[3], @across), @down)
 }

@@ -1,5 +1,3 @@
-import ./colour { pack }
-
 const quarter = texture_span / 4
 
 fn four_colours() -> Texture {
@@ -7,7 +5,7 @@ fn four_colours() -> Texture {
 }
 
 fn colour_at(texture: Texture, u: Int, v: Int, level: Int = 0) -> Colour {
-  pack(sample(texture, i32(u), i32(v), level))
+  sample(texture, i32(u), i32(v), level).filtered()
 }
 
 expect colour_at(four_colours(), quarter, quarter) == 0x80_00_00

@@ -3,13 +3,14 @@
 
 import arrays
 import ./batch { Batch, Shape, Source }
-import ./colour { Colour, pack }
+import ./colour { Colour }
 import ./depth { Nearness }
 import ./geometry { Geometry }
 import ./grid { Grid }
 import ./mesh { Object }
 import ./outline { Point, Rect, run_from }
 import ./sky { Haze }
+import ./strip { Strip, strip_size }
 import ./surface { Surface }
 import ./view { View }
 
@@ -30,9 +31,10 @@ data Owner { source: Source, surface: Size? = none }
 pub type Canvas {
   stride: Size,
   depths: List<Nearness>,
-  owned_by: List<Size>,  // A position in `owners`, wherever the depth isn't 0.
+  owned_by: List<Size>,  // Counts `owners` from 1, and is 0 for the sky.
   owners: List<Owner> = [],
   surfaces: List<Surface> = [],
+  strip: Strip = Strip(),
 }
 
 pub fn Canvas.new(grid: Grid) -> Canvas {
@@ -44,6 +46,7 @@ pub fn Canvas.new(grid: Grid) -> Canvas {
 pub fn Canvas.fill(edit self, tile: Int, frame: Frame, edit pixels: [Colour]) {
   area = frame.grid.area_of(tile)
   @depths.fill(0)
+  @owned_by.fill(0)
   @owners.clear()
   @surfaces.clear()
 
@@ -51,8 +54,8 @@ pub fn Canvas.fill(edit self, tile: Int, frame: Frame, edit pixels: [Colour]) {
   for batch in frame.batches {
     for index in batch.bin(tile) {
       shape = batch.shapes[index]
-      @draw_runs(shape, batch.corners_of(shape), area)
       @owners.push(Owner { source: shape.source })
+      @draw_runs(shape, batch.corners_of(shape), area)
     }
   }
 
@@ -83,23 +86,33 @@ fn Canvas.draw_runs(edit self, shape: Shape, corners: [Point], tile: Rect) {
 
 fn Canvas.colour_in(edit self, area: Rect, frame: Frame, edit pixels: [Colour]) {
   for y in area.top..area.bottom {
-    row = (y - area.top) * @stride - area.left
-    for x in area.left..area.right {
-      nearness = @depths[row + x]
-      if nearness == 0 {
-        pixels[row + x] = pack(frame.haze.colour)
-        continue
+    for left in area.left..area.right by strip_size {
+      start = (y - area.top) * @stride + left - area.left
+      end = start + min(strip_size, area.right - left)
+      (depths, owned_by) = (@depths[start..end], @owned_by[start..end])
+
+      var from = 0
+      while from < owned_by.size {
+        var to = from + 1
+        while to < owned_by.size and owned_by[to] == owned_by[from] { to += 1 }
+        if owned_by[from] == 0 {
+          @strip.set_sky(from, to)
+        } else {
+          edit owner = @owners[owned_by[from] - 1]
+          surface = owner.surface else @surfaces.size
+          if surface == @surfaces.size {
+            @surfaces.push(surface_of(owner.source, frame))
+            owner.surface = surface
+          }
+
+          texture = frame.objects[owner.source.object].texture
+          @strip.set(from, to, left, y, depths, @surfaces[surface], texture, frame.haze)
+        }
+
+        from = to
       }
 
-      edit owner = @owners[@owned_by[row + x]]
-      surface = owner.surface else @surfaces.size
-      if surface == @surfaces.size {
-        @surfaces.push(surface_of(owner.source, frame))
-        owner.surface = surface
-      }
-
-      texture = frame.objects[owner.source.object].texture
-      pixels[row + x] = @surfaces[surface].colour_at(x, y, nearness, texture, frame.haze)
+      @strip.finish(frame.haze, edit pixels[start..end])
     }
   }
 }

@@ -45,7 +45,8 @@ pub fn draw(
           is_covered = turns > 0 or (turns < 0 and object.sides == :both)
           if is_covered and plane.at(x, y) > depths[y * width + x] {
             depths[y * width + x] = plane.at(x, y)
-            pixels[y * width + x] = surface.colour_at(x, y, plane.at(x, y), object.texture, haze)
+            fragment = surface.fragment_at(x, y, plane.at(x, y), object.texture, haze)
+            pixels[y * width + x] = fragment.colour(haze)
           }
         }
       }

@@ -81,7 +81,7 @@ test "the drawing shows what a ray tracer sees" {
   for _ in 0..40 {
     reach = 1 << (20 + rng.below(12))
     vertices = List.filled_by(12, _ => {
-      Vertex { position: somewhere(edit rng, reach), light: rng.below(257) }
+      Vertex { position: somewhere(edit rng, reach), light: u32(rng.below(257)) }
     })
 
     mesh = Mesh(vertices, [[0, 1, 2], [3, 4, 5], [6, 7, 8], [9, 10, 11]])
