@@ -29,10 +29,16 @@ pub data DepthPlane {
   nearest: Nearness where it > 0,
 }
 
+pub inline fn DepthPlane.at(self, x: Pixel, y: Pixel) -> Nearness { @limit(@unlimited_at(x, y)) }
+
+pub inline fn DepthPlane.unlimited_at(self, x: Pixel, y: Pixel) -> Int {
+  @at_origin + @per_row * y + @per_column * x
+}
+
 // Snapping can cover a pixel that's just outside the true triangle. If that's nearly edge-on, its
 // plane could be at any depth there, so the answer is held to the depths that the triangle spans.
-pub inline fn DepthPlane.at(self, x: Pixel, y: Pixel) -> Nearness {
-  min(max(@at_origin + @per_row * y + @per_column * x, @farthest), @nearest)
+pub inline fn DepthPlane.limit(self, nearness: Int) -> Nearness {
+  min(max(nearness, @farthest), @nearest)
 }
 
 // `ahead` has each corner's w in clip space.

@@ -69,6 +69,26 @@ pub inline fn twice_area(a: Point, b: Point, c: Point) -> Int {
   (Int(c.x) - a.x) * (Int(b.y) - a.y) - (Int(c.y) - a.y) * (Int(b.x) - a.x)
 }
 
+type Step = Int where -1 << 32 <= it <= 1 << 32
+
+// An edge of a front-facing triangle, whose value is 0 or more at the pixels on its inner side.
+pub data Edge { per_column: Step, per_row: Step, at_origin: Int where -1 << 49 <= it <= 1 << 49 }
+
+// A centre that's exactly on the edge is inside only if this is a left edge or a level top one.
+pub inline fn Edge.new(from: Point, to: Point) -> Edge {
+  (across, down) = (Int(to.x) - from.x, Int(to.y) - from.y)
+  keeps_centres = (down > 0) | ((down == 0) & (across < 0))
+  Edge {
+    per_column: down * subpixels,
+    per_row: -across * subpixels,
+    at_origin: edge_function(from, to, 0, 0) - Int(not keeps_centres),
+  }
+}
+
+pub inline fn Edge.at(self, x: Pixel, y: Pixel) -> Int {
+  @at_origin + @per_row * y + @per_column * x
+}
+
 // Pixels of one row, up to but not including `end`, that an outline winds around equally often.
 pub data Run { winding: Int, end: Pixel }
 

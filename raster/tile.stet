@@ -2,13 +2,13 @@
 // and only then colours the pixels in, so nothing that's hidden is ever textured.
 
 import arrays
-import ./batch { Batch, Shape, Source }
+import ./batch { Batch, Source }
 import ./colour { Colour }
-import ./depth { Nearness }
+import ./depth_buffer { DepthBuffer }
 import ./geometry { Geometry }
 import ./grid { Grid }
 import ./mesh { Object }
-import ./outline { Point, Rect, run_from }
+import ./outline { Rect }
 import ./sky { Haze }
 import ./strip { Strip, strip_size }
 import ./surface { Surface }
@@ -29,67 +29,51 @@ data Owner { source: Source, surface: Size? = none }
 
 // One worker's buffers, which it uses for each of its tiles in turn.
 pub type Canvas {
-  stride: Size,
-  depths: List<Nearness>,
-  owned_by: List<Size>,  // Counts `owners` from 1, and is 0 for the sky.
+  buffer: DepthBuffer,  // Its owners count from 1.
   owners: List<Owner> = [],
   surfaces: List<Surface> = [],
   strip: Strip = Strip(),
 }
 
 pub fn Canvas.new(grid: Grid) -> Canvas {
-  size = grid.tile_width * grid.tile_height
-  Canvas { stride: grid.tile_width, depths: List.filled(size, 0), owned_by: List.filled(size, 0) }
+  Canvas { buffer: DepthBuffer(grid.tile_width, grid.tile_height) }
 }
 
 // Writes the tile's rows to `pixels`, a whole tile's width apart.
 pub fn Canvas.fill(edit self, tile: Int, frame: Frame, edit pixels: [Colour]) {
   area = frame.grid.area_of(tile)
-  @depths.fill(0)
-  @owned_by.fill(0)
+  @buffer.clear()
   @owners.clear()
   @surfaces.clear()
 
   // The batches and their bins are in submission order, and only a nearer shape takes a pixel.
   for batch in frame.batches {
-    for index in batch.bin(tile) {
+    bin = batch.bin(tile)
+    for k, index in bin {
+      if bin.get(k + 4) is some(later) { batch.shapes.prefetch(later) }
       shape = batch.shapes[index]
       @owners.push(Owner { source: shape.source })
-      @draw_runs(shape, batch.corners_of(shape), area)
+      @buffer.draw(
+        batch.corners_of(shape),
+        shape.sides,
+        shape.area,
+        shape.depth,
+        @owners.size,
+        area,
+      )
     }
   }
 
   @colour_in(area, frame, edit pixels)
 }
 
-fn Canvas.draw_runs(edit self, shape: Shape, corners: [Point], tile: Rect) {
-  area = shape.area.within(tile)
-  for y in area.top..area.bottom {
-    row = (y - tile.top) * @stride - tile.left
-    var left = area.left
-    while left < area.right {
-      run = run_from(corners, left, y, area.right)
-      if shape.sides.show(run.winding) {
-        for x in left..run.end {
-          nearness = shape.depth.at(x, y)
-          if nearness > @depths[row + x] {
-            @depths[row + x] = nearness
-            @owned_by[row + x] = @owners.size
-          }
-        }
-      }
-
-      left = run.end
-    }
-  }
-}
-
 fn Canvas.colour_in(edit self, area: Rect, frame: Frame, edit pixels: [Colour]) {
   for y in area.top..area.bottom {
     for left in area.left..area.right by strip_size {
-      start = (y - area.top) * @stride + left - area.left
-      end = start + min(strip_size, area.right - left)
-      (depths, owned_by) = (@depths[start..end], @owned_by[start..end])
+      count = min(strip_size, area.right - left)
+      start = (y - area.top) * @buffer.stride() + left - area.left
+      (depths, owned_by) =
+        (@buffer.depths[start..start + count], @buffer.owners[start..start + count])
 
       var from = 0
       while from < owned_by.size {
@@ -112,7 +96,8 @@ fn Canvas.colour_in(edit self, area: Rect, frame: Frame, edit pixels: [Colour]) 
         from = to
       }
 
-      @strip.finish(frame.haze, edit pixels[start..end])
+      first = (y - area.top) * frame.grid.tile_width + left - area.left
+      @strip.finish(frame.haze, edit pixels[first..first + count])
     }
   }
 }
