@@ -1,6 +1,6 @@
 // Clips triangles at the near plane and the guard band, and snaps what's left to the subpixel grid.
 
-must only panic explicitly
+must not panic
 
 import ./outline { Point, subpixel_bits, subpixels }
 import ./view { ClipPoint, ClipValue, NearDistance, View, clip_bits, guard_bits }
@@ -27,6 +27,8 @@ pub fn outcode(point: ClipPoint, near: NearDistance) -> u8 {
 
 // The nearest place on the grid, or none for a point that has to be clipped.
 pub fn snap(point: ClipPoint, view: View) -> Point? {
+  claim (result is not none) == is_inside(point, view.near, 5)
+
   ClipPoint { x, y, w } = point
   if w < view.near << clip_bits or x.abs() > w or y.abs() > w { return none }
 
@@ -57,20 +59,34 @@ pub fn Clipper.add_outline(edit self, triangle: [ClipPoint; 3], view: View, edit
   @kept.extend(triangle)
 
   // The near plane is first, since the others mean nothing behind the eye.
-  for boundary in Boundary.all {
+  for done, boundary in Boundary.all {
+    invariant every point in @kept { is_inside(point, view.near, done) }
+
     cut(@kept, boundary, view.near, edit @spare)
     swap(edit @kept, edit @spare)
   }
 
-  for point in @kept {
-    to.push(snap(point, view) else panic("clipping leaves every corner inside"))
-  }
+  for point in @kept { to.push(snap(point, view) else never) }
+}
+
+// Whether none of the first `count` boundaries cuts the point off.
+spec fn is_inside(point: ClipPoint, near: Int, count: Int) -> Bool {
+  (count < 1 or point.w >= near << clip_bits)
+    and (count < 2 or point.x >= -point.w)
+    and (count < 3 or point.x <= point.w)
+    and (count < 4 or point.y >= -point.w)
+    and (count < 5 or point.y <= point.w)
 }
 
 // One pass of Sutherland and Hodgman's method.
 fn cut(polygon: [ClipPoint], boundary: Boundary, near: NearDistance, edit kept: List<ClipPoint>) {
+  proved require every point in polygon { is_inside(point, near, Int(boundary)) }
+  claim every point in kept { is_inside(point, near, Int(boundary) + 1) }
+
   kept.clear()
   for i, to in polygon {
+    invariant every point in kept { is_inside(point, near, Int(boundary) + 1) }
+
     from = polygon[if i == 0 { polygon.size - 1 } else { i - 1 }]
     if crossing(from, to, boundary, near) is some(point) { kept.push(point) }
     if boundary.margin(to, near) >= 0 { kept.push(to) }
@@ -80,6 +96,12 @@ fn cut(polygon: [ClipPoint], boundary: Boundary, near: NearDistance, edit kept: 
 // Where an edge passes through a boundary. Both triangles on the edge get the same point, though
 // they run along it in opposite directions.
 fn crossing(a: ClipPoint, b: ClipPoint, boundary: Boundary, near: NearDistance) -> ClipPoint? {
+  claim if result is some(point)
+      and is_inside(a, near, Int(boundary))
+      and is_inside(b, near, Int(boundary)) {
+    is_inside(point, near, Int(boundary) + 1)
+  }
+
   of_a = boundary.margin(a, near)
   of_b = boundary.margin(b, near)
   if (of_a < 0) == (of_b < 0) { return none }
@@ -99,4 +121,11 @@ fn mean(a: ClipValue, of_a: Weight, b: ClipValue, of_b: Weight) -> ClipValue {
   require of_a + of_b > 0
 
   Int((i128(a) * of_a + i128(b) * of_b) / (of_a + of_b))
+}
+
+// The two triangles on an edge clip it at the same point.
+pub proof fn edge_is_cut_alike(a: ClipPoint, b: ClipPoint, near: NearDistance) {
+  claim every boundary: Boundary {
+    crossing(a, b, boundary, near) == crossing(b, a, boundary, near)
+  }
 }

@@ -1,7 +1,7 @@
 // Colours in a row of pixels, one step at a time for all of them. Short loops keep many pixels in
 // flight, and the last step runs in vector lanes.
 
-must not panic
+must only panic explicitly
 
 import hint
 import ./colour { Colour, Share }
@@ -44,6 +44,7 @@ pub fn Strip.set(
   hint.no_inline()
 
   for k in from..to {
+    if depths[k] == 0 { panic("a pixel that has an owner has a depth") }
     fragment = surface.fragment_at(left + k, y, depths[k], texture, haze)
     for corner in 0..4 { @texels[corner][k] = fragment.sample.texels[corner] }
     @across[k] = fragment.sample.across

@@ -92,16 +92,19 @@ fn weight_planes(corners: [Offset; 3], is_reversed: Bool, view: View) -> [Weight
 
 fn Line.largest(self) -> Product { max(@x.abs(), max(@y.abs(), @w.abs())) }
 
-type Shift = Int where 0 <= it <= 123
+type Shift = Int where 0 <= it <= 123 - plane_bits
 
 fn excess_bits(largest: Product) -> Shift {
   require largest >= 0
+  claim largest < i128(1) << (result + plane_bits)
 
   high = Int(largest >> 60)
   if high > 0 { high.bit_width() + 60 - plane_bits } else { Int(largest >> plane_bits).bit_width() }
 }
 
 fn Line.plane(self, shift: Shift, view: View) -> WeightPlane {
+  proved require @largest() < i128(1) << (shift + plane_bits)
+
   (x, y, w) = (scaled(@x, shift), scaled(@y, shift), scaled(@w, shift))
 
   // Everything is doubled, since the middle of the image may lie between two pixels.
@@ -114,7 +117,12 @@ fn Line.plane(self, shift: Shift, view: View) -> WeightPlane {
 
 type Scaled = Int where -1 << plane_bits <= it <= 1 << plane_bits
 
-fn scaled(product: Product, shift: Shift) -> Scaled { Int(product >> shift) }
+fn scaled(product: Product, shift: Shift) -> Scaled {
+  proved require product.abs() < i128(1) << (shift + plane_bits)
+
+  prove -1 << plane_bits <= product >> shift <= 1 << plane_bits by { cases shift }
+  Int(product >> shift)
+}
 
 // Snapping can cover a pixel that's just outside the true triangle. It's treated as on the edge.
 inline fn WeightPlane.at(self, x: Pixel, y: Pixel) -> Int {
@@ -134,11 +142,19 @@ inline fn Surface.weights_at(self, x: Pixel, y: Pixel) -> Weights {
   (second, third) = (@planes[1].at(x, y), @planes[2].at(x, y))
   sum = @planes[0].at(x, y) + second + third
   shift = (sum >> 31).bit_width()
-  reciprocal = (whole << 32) / ((sum >> shift) + 1)
-  Weights {
-    second: ((second >> shift) * reciprocal) >> 32,
-    third: ((third >> shift) * reciprocal) >> 32,
+  prove (second >> shift) + (third >> shift) <= sum >> shift by { cases shift }
+  ratios(second >> shift, third >> shift, (sum >> shift) + 1)
+}
+
+inline fn ratios(second: Int, third: Int, sum: Int) -> Weights {
+  proved require second >= 0, third >= 0, second + third < sum
+
+  reciprocal = (whole << 32) / sum
+  prove second * reciprocal + third * reciprocal <= whole << 32 by {
+    mul_monotonic(second + third, sum, reciprocal)
   }
+
+  Weights { second: (second * reciprocal) >> 32, third: (third * reciprocal) >> 32 }
 }
 
 inline fn Weights.blend(self, a: i32, b: i32, c: i32) -> i32 {
