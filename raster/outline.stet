@@ -97,10 +97,12 @@ pub data Run { winding: Int, end: Pixel }
 pub fn run_from(corners: [Point], x: Pixel, y: Pixel, limit: Pixel) -> Run {
   require x < limit
   claim x < result.end <= limit
+  claim every column in x..result.end { winding_at(corners, column, y) == result.winding }
 
   var winding = 0, end = limit
   for i, to in corners {
     invariant x < end <= limit and -i <= winding <= i
+    invariant every column in x..end { turns_before(corners, i, column, y) == winding }
 
     from = corners[if i == 0 { corners.size - 1 } else { i - 1 }]
     goes_down = from.y < to.y
@@ -117,4 +119,29 @@ pub fn run_from(corners: [Point], x: Pixel, y: Pixel, limit: Pixel) -> Run {
   }
 
   Run { winding, end }
+}
+
+// What coverage means, for the claims here and in joins.stet.
+
+// How many times an outline winds anticlockwise around a pixel's centre.
+pub spec fn winding_at(corners: [Point], x: Int, y: Int) -> Int {
+  turns_before(corners, corners.size, x, y)
+}
+
+// The sum over the edges that end at the first `count` corners.
+pub spec fn turns_before(corners: [Point], count: Int, x: Int, y: Int) -> Int {
+  if count <= 0 or count > corners.size { return 0 }
+  from = corners[if count == 1 { corners.size - 1 } else { count - 2 }]
+  turns_before(corners, count - 1, x, y) + turn(from, corners[count - 1], x, y)
+}
+
+// 1 if the edge runs down through the pixel's centre or to its left, and -1 if it runs up.
+pub spec fn turn(from: Point, to: Point, x: Int, y: Int) -> Int {
+  if from.y <= y * subpixels < to.y and side_of(from, to, x, y) >= 0 { return 1 }
+  if to.y <= y * subpixels < from.y and side_of(to, from, x, y) >= 0 { return -1 }
+  0
+}
+
+pub spec fn side_of(from: Point, to: Point, x: Int, y: Int) -> Int {
+  (x * subpixels - from.x) * (to.y - from.y) - (y * subpixels - from.y) * (to.x - from.x)
 }
