@@ -114,3 +114,68 @@ test "extreme values match the plain drawing too" (
   renderer.draw(camera, background, objects)
   expect renderer.pixels == plain.draw(9, 7, camera, background, objects)
 }
+
+// Level ground in uneven cells about `cell` wide, with the origin near its middle.
+fn ground(edit rng: random.Rng, cell: Int) -> Mesh {
+  var vertices = List<Vertex>(), triangles = List<Triangle>()
+  for row in 0..4 {
+    for column in 0..4 {
+      at = u32(vertices.size)
+      [x, y] = arrays.map([column, row], k => (2 * k - 3) * cell / 2 + rng.below(cell / 8))
+      vertices.push(vertex(x, y, 0))
+      if row < 3 and column < 3 {
+        triangles.extend([[at, at + 1, at + 5], [at, at + 5, at + 4]])
+      }
+    }
+  }
+
+  Mesh(vertices, triangles)
+}
+
+test "ground that skims the camera has no cracks, and no pixel in two triangles" {
+  var rng = random.new(each(0..4)), renderer = Renderer(24, 16, tile_size: 8, workers: 2)
+  white = Texture.of_colour(0xff_ff_ff)
+
+  for _ in 0..25 {
+    land = ground(edit rng, 1 << (12 + rng.below(19)))
+
+    // The eye is a few units above a corner that six triangles share, and sees only ground.
+    corner = land.vertices[5].position
+    position = Position { x: corner.x + i32(rng.below(9)), y: corner.y, z: i32(2 + rng.below(9)) }
+    pitch = -55 * degree - rng.below(35 * degree)
+    tilted = Pose {
+      position,
+      heading: rng.below(360 * degree),
+      pitch,
+      roll: rng.below(360 * degree),
+    }
+
+    camera = Camera { pose: tilted, focal_length: 12, near: 1 }
+
+    var owners = [0; 24 * 16]
+    for triangle in land.triangles {
+      alone = Mesh(land.vertices, [triangle])
+      renderer.draw(camera, blue, [Object { mesh: alone, texture: white }])
+      for at, pixel in renderer.pixels { owners[at] += Int(pixel != blue.colour) }
+    }
+
+    expect owners.all(count => count == 1)
+  }
+}
+
+test "the corners of the world can be drawn from its far side, and from one unit above" {
+  far = (1 << 31) - 1
+  corners = [
+    vertex(-far - 1, -far - 1, 0),
+    vertex(far, -far - 1, 0),
+    vertex(far, far, 0),
+    vertex(-far - 1, far, 0),
+  ]
+  (world, green) = (Mesh(corners, [[0, 1, 2], [0, 2, 3]]), Texture.of_colour(0xff_00))
+  position = Position { y: i32(each(0, 9_999_999 - far)), z: 1 }
+  camera = Camera { pose: Pose { position }, focal_length: each(8, 1000, 65_536), near: 1 }
+
+  var renderer = Renderer(8, 8)
+  renderer.draw(camera, blue, [Object { mesh: world, texture: green, sides: :front }])
+  expect renderer.pixels == List.filled(32, blue.colour) + List.filled(32, u32(0xff_00))
+}
