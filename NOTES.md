@@ -12,3 +12,15 @@
 5. No camera and no mesh overflows the arithmetic, not even ground that skims the camera.
 6. Textures stay put on the ground, with true perspective, however their triangles are clipped.
 7. A hundred frames of 100,000 triangles and a million pixels take seconds, and a long flight needs no more memory than its busiest frames.
+
+## Other rules
+- A pixel is sampled at its centre. One that's exactly on an edge belongs to the triangle on its right, or below it if the edge is level.
+- Triangles join without a crack only where they have the same two corners in the world. They needn't be in the same mesh. A corner in the middle of another triangle's edge can leave a crack.
+- An object's vertices are rounded to whole units once it's placed. That's exact if it's turned only by right angles.
+- Triangles in exactly the same plane tie, whatever their shapes, unless they're seen almost edge-on.
+- A triangle that's almost edge-on can't appear more than 0.1% and one unit nearer or farther than its own corners.
+- An object shows both sides of its triangles unless it asks otherwise.
+- A mipmap is chosen by the area that a pixel covers. So ground at a low angle stays sharp, and may shimmer a little.
+- Haze goes by the distance ahead of the camera, and not by the length of the line of sight.
+- There's no transparency or antialiasing. A colour's top byte is ignored, and is 0 in the image.
+- Each worker keeps a number for every tile, so tiles of only a few pixels take much more memory.
