@@ -60,6 +60,7 @@ pub fn Clipper.add_outline(edit self, triangle: [ClipPoint; 3], view: View, edit
 
   // The near plane is first, since the others mean nothing behind the eye.
   for done, boundary in Boundary.all {
+    // No cut undoes an earlier one.
     invariant every point in @kept { is_inside(point, view.near, done) }
 
     cut(@kept, boundary, view.near, edit @spare)
@@ -85,8 +86,6 @@ fn cut(polygon: [ClipPoint], boundary: Boundary, near: NearDistance, edit kept: 
 
   kept.clear()
   for i, to in polygon {
-    invariant every point in kept { is_inside(point, near, Int(boundary) + 1) }
-
     from = polygon[if i == 0 { polygon.size - 1 } else { i - 1 }]
     if crossing(from, to, boundary, near) is some(point) { kept.push(point) }
     if boundary.margin(to, near) >= 0 { kept.push(to) }

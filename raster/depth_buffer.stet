@@ -113,7 +113,6 @@ simd fn DepthBuffer.draw_runs(
     row = (y - tile.top) * @stride() - tile.left
     var left = area.left
     while left < area.right {
-      invariant area.left <= left
       decreases area.right - left
 
       run = run_from(corners, left, y, area.right)

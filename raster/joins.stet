@@ -13,8 +13,14 @@ pub proof fn edges_agree_with_winding(a: Point, b: Point, c: Point, x: Pixel, y:
   triangle_winding(a, b, c, x, y)
   (ab, bc, ca) = (side_of(a, b, x, y), side_of(b, c, x, y), side_of(c, a, x, y))
   (to_a, to_b, to_c) = (a.y - y * subpixels, b.y - y * subpixels, c.y - y * subpixels)
+
+  // The weights sum to more than 0, and balance at the pixel's row.
   sides_are_weights(a, b, c, x, y)
+
+  // Both tests of the first edge depend only on signs.
   edge_by_signs(a, b, c, x, y)
+
+  // So do those of the other two, which leaves a finite number of cases.
   edge_by_signs(b, c, a, x, y)
   edge_by_signs(c, a, b, x, y)
   signs_agree(ab, bc, ca, to_a, to_b, to_c)
@@ -87,9 +93,7 @@ proof fn same_path(
 }
 
 proof fn triangle_winding(a: Point, b: Point, c: Point, x: Int, y: Int) {
-  claim winding_at([a, b, c], x, y) == turn(c, a, x, y) + turn(a, b, x, y) + turn(b, c, x, y) by {
-    unfold turns_before([a, b, c], 3, x, y) 4
-  }
+  claim winding_at([a, b, c], x, y) == turn(c, a, x, y) + turn(a, b, x, y) + turn(b, c, x, y)
 }
 
 // The three edge functions are the pixel's barycentric weights.

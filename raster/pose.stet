@@ -91,11 +91,7 @@ type Divisor = Int where it >= 2
 inline fn series(x: Fraction, divisors: [Divisor; 5]) -> Fraction {
   square = x * x / one
   var sum = one
-  for divisor in divisors {
-    invariant 0 <= sum <= one
-
-    sum = one - square * sum / one / divisor
-  }
+  for divisor in divisors { sum = one - square * sum / one / divisor }
 
   sum
 }

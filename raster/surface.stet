@@ -120,7 +120,6 @@ type Scaled = Int where -1 << plane_bits <= it <= 1 << plane_bits
 fn scaled(product: Product, shift: Shift) -> Scaled {
   proved require product.abs() < i128(1) << (shift + plane_bits)
 
-  prove -1 << plane_bits <= product >> shift <= 1 << plane_bits by { cases shift }
   Int(product >> shift)
 }
 
@@ -142,7 +141,7 @@ inline fn Surface.weights_at(self, x: Pixel, y: Pixel) -> Weights {
   (second, third) = (@planes[1].at(x, y), @planes[2].at(x, y))
   sum = @planes[0].at(x, y) + second + third
   shift = (sum >> 31).bit_width()
-  prove (second >> shift) + (third >> shift) <= sum >> shift by { cases shift }
+  prove (second >> shift) + (third >> shift) <= sum >> shift
   ratios(second >> shift, third >> shift, (sum >> shift) + 1)
 }
 
@@ -150,10 +149,6 @@ inline fn ratios(second: Int, third: Int, sum: Int) -> Weights {
   proved require second >= 0, third >= 0, second + third < sum
 
   reciprocal = (whole << 32) / sum
-  prove second * reciprocal + third * reciprocal <= whole << 32 by {
-    mul_monotonic(second + third, sum, reciprocal)
-  }
-
   Weights { second: (second * reciprocal) >> 32, third: (third * reciprocal) >> 32 }
 }
 
