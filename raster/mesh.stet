@@ -18,7 +18,7 @@ pub data Vertex {
 pub type Triangle = [u32; 3]
 
 pub type Mesh { pub readonly vertices: List<Vertex>, pub readonly triangles: List<Triangle> }
-  claim every triangle in @triangles { is_within(triangle, @vertices.size) }
+  claim every triangle in @triangles { triangle.all(corner => corner < @vertices.size) }
 
 pub data MissingVertex { triangle: Int }
 
@@ -30,7 +30,8 @@ pub MissingVertex is Shown {
 
 pub fn Mesh.new(take vertices: List<Vertex>, take triangles: List<Triangle>) -> Mesh
     fails MissingVertex {
-  claim succeeds == (old triangles).all(triangle => is_within(triangle, (old vertices).size))
+  claim succeeds
+    == (old triangles).all(triangle => triangle.all(corner => corner < (old vertices).size))
 
   if triangles.find_where(triangle => not is_within(triangle, vertices.size)) is some(triangle) {
     fail MissingVertex { triangle }
