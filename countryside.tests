@@ -1,5 +1,5 @@
-import arrays
 import random
+import ./raster/triple { map_three }
 import ./tests/plain
 
 const blue = Sky { colour: 0x00_00_ff }
@@ -41,12 +41,12 @@ test "at equal depth, the earlier wall is seen" {
 }
 
 fn somewhere(edit rng: random.Rng, reach: Int) -> Position {
-  [x, y, z] = arrays.map([0; 3], _ => i32(rng.below(2 * reach) - reach))
+  [x, y, z] = map_three([0; 3], _ => i32(rng.below(2 * reach) - reach))
   Position { x, y, z }
 }
 
 fn any_pose(edit rng: random.Rng, reach: Int) -> Pose {
-  [heading, pitch, roll] = arrays.map([0; 3], _ => rng.below(360 * degree))
+  [heading, pitch, roll] = map_three([0; 3], _ => rng.below(360 * degree))
   Pose { position: somewhere(edit rng, reach), heading, pitch, roll }
 }
 
@@ -58,7 +58,7 @@ fn tangle(edit rng: random.Rng, reach: Int) -> Mesh {
   })
 
   count = vertices.size
-  Mesh(vertices, List.filled_by(rng.below(16), _ => arrays.map([0; 3], _ => u32(rng.below(count)))))
+  Mesh(vertices, List.filled_by(rng.below(16), _ => map_three([0; 3], _ => u32(rng.below(count)))))
 }
 
 fn noise(edit rng: random.Rng) -> Texture {
@@ -121,7 +121,8 @@ fn ground(edit rng: random.Rng, cell: Int) -> Mesh {
   for row in 0..4 {
     for column in 0..4 {
       at = u32(vertices.size)
-      [x, y] = arrays.map([column, row], k => (2 * k - 3) * cell / 2 + rng.below(cell / 8))
+      x = (2 * column - 3) * cell / 2 + rng.below(cell / 8)
+      y = (2 * row - 3) * cell / 2 + rng.below(cell / 8)
       vertices.push(vertex(x, y, 0))
       if row < 3 and column < 3 {
         triangles.extend([[at, at + 1, at + 5], [at, at + 5, at + 4]])

@@ -1,12 +1,12 @@
 // The second stage of a frame, which clips and snaps triangles, and sorts them into tiles.
 
-import arrays
 import ./clip { Clipper }
 import ./depth { DepthPlane }
 import ./geometry { Geometry, Placed }
 import ./grid { Grid }
 import ./mesh { Object }
 import ./outline { Point, Rect, Sides, bounds, twice_area }
+import ./triple { map_three }
 import ./view { View }
 
 // Where a triangle came from: its object, and its position in that object's mesh.
@@ -84,7 +84,7 @@ inline fn Batch.add(
     area = bounds([p, q, r], view.width, view.height)
     @corners.extend([p, q, r])
   } else {
-    triangle = arrays.map([a.offset, b.offset, c.offset], offset => view.to_clip(offset))
+    triangle = map_three([a.offset, b.offset, c.offset], offset => view.to_clip(offset))
     @clipper.add_outline(triangle, view, edit @corners)
     area = bounds(@corners[first_corner..], view.width, view.height)
   }

@@ -1,7 +1,7 @@
-import arrays
 import random
 import ./outline { run_from }
 import ./pose { Pose }
+import ./triple { map_three }
 import ./view { Camera, Offset }
 
 const side = 16
@@ -20,7 +20,7 @@ fn outline_of(triangle: [ClipPoint; 3], view: View) -> List<Point> {
 // Each corner is (right, ahead, up), and comes back in half pixels from the middle of the image.
 fn on_screen(triangle: [(Int, Int, Int); 3]) -> List<(Int, Int)> {
   view = test_view(100)
-  points = arrays.map(triangle, ((x, y, z)) => view.to_clip(Offset { x, y, z }))
+  points = map_three(triangle, ((x, y, z)) => view.to_clip(Offset { x, y, z }))
   outline_of(points, view).map(point => (Int(point.x) / 128 - 15, Int(point.y) / 128 - 15))
 }
 

@@ -1,10 +1,10 @@
-import arrays
 import ./pose { Pose, degree }
+import ./triple { map_three }
 import ./view { Camera, Side }
 
 fn plane_of(corners: [(Int, Int, Int); 3], view: View) -> DepthPlane {
-  offsets = arrays.map(corners, ((x, y, z)) => Offset { x, y, z })
-  DepthPlane(offsets, arrays.map(offsets, offset => view.to_clip(offset).w), view)
+  offsets = map_three(corners, ((x, y, z)) => Offset { x, y, z })
+  DepthPlane(offsets, map_three(offsets, offset => view.to_clip(offset).w), view)
 }
 
 fn distance_at(plane: DepthPlane, x: Pixel, y: Pixel) -> Int {
@@ -43,6 +43,6 @@ test "an edge-on triangle is as far as its farthest corner" {
 
 test "any triangle has a depth" (corners: [Offset; 3], camera: Camera, side: Side, x: Pixel) {
   view = View(camera, side, side)
-  plane = DepthPlane(corners, arrays.map(corners, offset => view.to_clip(offset).w), view)
+  plane = DepthPlane(corners, map_three(corners, offset => view.to_clip(offset).w), view)
   expect plane.at(x, x) > 0
 }

@@ -3,7 +3,6 @@
 
 must only panic explicitly
 
-import hint
 import ./colour { Colour, Share }
 import ./depth { Nearness }
 import ./outline { Pixel }
@@ -28,7 +27,7 @@ pub fn Strip.new() -> Strip {
 }
 
 // Sets places from..to, where place 0 is the pixel at (left, y).
-pub fn Strip.set(
+pub simd fn Strip.set(
   edit self,
   from: Size,
   to: Size,
@@ -40,8 +39,6 @@ pub fn Strip.set(
   haze: Haze,
 ) {
   require to <= depths.size <= strip_size, left + to <= 16_384
-
-  hint.no_inline()
 
   for k in from..to {
     if depths[k] == 0 { panic("a pixel that has an owner has a depth") }

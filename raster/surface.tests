@@ -1,6 +1,6 @@
-import arrays
 import ./pose { Pose, Position }
 import ./sky { Sky }
+import ./triple { map_three }
 import ./view { Camera }
 
 const clear = Haze(Sky { colour: 0 })
@@ -12,10 +12,10 @@ fn level_view() -> View {
 
 // Each corner's x and y are its texture coordinates too.
 fn ground(corners: [(Int, Int); 3], height: Int, texture: Texture) -> Surface {
-  vertices = arrays.map(corners, ((x, y)) => Vertex { position: Position {}, u: i32(x), v: i32(y) })
+  vertices = map_three(corners, ((x, y)) => Vertex { position: Position {}, u: i32(x), v: i32(y) })
   Surface(
     vertices,
-    arrays.map(corners, ((x, y)) => Offset { x, y, z: -height }),
+    map_three(corners, ((x, y)) => Offset { x, y, z: -height }),
     texture,
     level_view(),
   )
@@ -47,11 +47,11 @@ test "a mipmap is used once a pixel covers several texels" {
   stripes = Texture(2, 2, [0, 0xfe, 0, 0xfe])
   wall = [(0, 0), (1 << 30, 0), (0, 1 << 30)]
   vertices =
-    arrays.map(wall, ((u, v)) => Vertex { position: Position {}, u: i32(u + 16_384), v: i32(v) })
+    map_three(wall, ((u, v)) => Vertex { position: Position {}, u: i32(u + 16_384), v: i32(v) })
 
   // A texel is 2^15 units wide, so it's one pixel wide at 1000 times that.
   for (distance, expected) in [(1000 << 15, 0), (2000 << 15, 0x7f)] {
-    corners = arrays.map(wall, ((x, z)) => Offset { x, y: distance, z })
+    corners = map_three(wall, ((x, z)) => Offset { x, y: distance, z })
     surface = Surface(vertices, corners, stripes, level_view())
     nearness = (1 << nearness_bits) / distance
     expect surface.fragment_at(500, 500, nearness, stripes, clear).colour(clear) == expected

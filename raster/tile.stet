@@ -1,7 +1,6 @@
 // The third stage of a frame, which fills a tile. It first finds the nearest shape at each pixel,
 // and only then colours the pixels in, so nothing that's hidden is ever textured.
 
-import arrays
 import ./batch { Batch, Source }
 import ./colour { Colour }
 import ./depth_buffer { DepthBuffer }
@@ -12,6 +11,7 @@ import ./outline { Rect }
 import ./sky { Haze }
 import ./strip { Strip, strip_size }
 import ./surface { Surface }
+import ./triple { map_three }
 import ./view { View }
 
 // All that the earlier stages know about a frame.
@@ -106,6 +106,6 @@ fn surface_of(source: Source, frame: Frame) -> Surface {
   object = frame.objects[source.object]
   placed = frame.geometry.vertices_from(source.object)
   triangle = object.mesh.triangles[source.triangle]
-  vertices = arrays.map(triangle, at => object.mesh.vertices[at])
-  Surface(vertices, arrays.map(triangle, at => placed[at].offset), object.texture, frame.view)
+  vertices = map_three(triangle, at => object.mesh.vertices[at])
+  Surface(vertices, map_three(triangle, at => placed[at].offset), object.texture, frame.view)
 }

@@ -3,7 +3,6 @@
 // It shares the arithmetic of a single triangle with the package, and nothing else. It sends every
 // triangle through the clipper, tests each pixel by itself, and colours it in at once.
 
-import arrays
 import ../raster/clip { Clipper }
 import ../raster/colour { Colour }
 import ../raster/depth { DepthPlane }
@@ -12,6 +11,7 @@ import ../raster/outline { Point, subpixels }
 import ../raster/pose { axes_of }
 import ../raster/sky { Haze, Sky }
 import ../raster/surface { Surface }
+import ../raster/triple { map_three }
 import ../raster/view { Camera, Side, View }
 
 pub fn draw(
@@ -29,13 +29,13 @@ pub fn draw(
   for object in objects {
     axes = axes_of(object.pose)
     for triangle in object.mesh.triangles {
-      vertices = arrays.map(triangle, at => object.mesh.vertices[at])
-      offsets = arrays.map(vertices, it => view.offset_of(it.position, object.pose.position, axes))
-      points = arrays.map(offsets, offset => view.to_clip(offset))
+      vertices = map_three(triangle, at => object.mesh.vertices[at])
+      offsets = map_three(vertices, it => view.offset_of(it.position, object.pose.position, axes))
+      points = map_three(offsets, offset => view.to_clip(offset))
       var clipper = Clipper(), corners = List<Point>()
       clipper.add_outline(points, view, edit corners)
 
-      plane = DepthPlane(offsets, arrays.map(points, point => point.w), view)
+      plane = DepthPlane(offsets, map_three(points, point => point.w), view)
       surface = Surface(vertices, offsets, object.texture, view)
       (left, right) = extent(corners.map(corner => Int(corner.x)), width)
       (top, bottom) = extent(corners.map(corner => Int(corner.y)), height)

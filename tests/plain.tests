@@ -45,9 +45,9 @@ fn cast_ray(x: F64, y: F64, camera: Camera, object: Object) -> F64? {
 
   var nearest = F64.infinity(), light: F64? = none
   for triangle in object.mesh.triangles {
-    vertices = arrays.map(triangle, at => object.mesh.vertices[at])
+    vertices = map_three(triangle, at => object.mesh.vertices[at])
     [a, b, c] =
-      arrays.map(vertices, it => origin.plus(turned(vector(it.position), object.pose), 1.0))
+      map_three(vertices, it => origin.plus(turned(vector(it.position), object.pose), 1.0))
     weights = [b.cross(c).dot(ray), c.cross(a).dot(ray), a.cross(b).dot(ray)]
     sum = weights[0] + weights[1] + weights[2]
     distance = b.cross(c).dot(a) / sum
@@ -64,12 +64,12 @@ fn cast_ray(x: F64, y: F64, camera: Camera, object: Object) -> F64? {
 }
 
 fn somewhere(edit rng: random.Rng, reach: Int) -> Position {
-  [x, y, z] = arrays.map([0; 3], _ => i32(rng.below(2 * reach) - reach))
+  [x, y, z] = map_three([0; 3], _ => i32(rng.below(2 * reach) - reach))
   Position { x, y, z }
 }
 
 fn any_pose(edit rng: random.Rng, reach: Int) -> Pose {
-  [heading, pitch, roll] = arrays.map([0; 3], _ => rng.below(360_000))
+  [heading, pitch, roll] = map_three([0; 3], _ => rng.below(360_000))
   Pose { position: somewhere(edit rng, reach), heading, pitch, roll }
 }
 
