@@ -1,6 +1,7 @@
 import random
 import ./raster/triple { map_three }
 import ./tests/plain
+import ./tests/scenes
 
 const blue = Sky { colour: 0x00_00_ff }
 
@@ -96,6 +97,22 @@ test "frame after frame matches the plain drawing, whatever the tile size and th
       expect renderer.pixels == expected
     }
   }
+}
+
+test "generated countryside matches the plain drawing, in any unit" {
+  expect scenes.matches_plain(each(0..24), 150, 40, 12)
+}
+
+test "a tile can hold any number of triangles, and the first of them still wins a tie" {
+  (far, near) = (wall(-200, 200, 1001), wall(-200, 100, 1000))
+  (one, two, three) = (Texture.of_colour(1), Texture.of_colour(2), Texture.of_colour(3))
+  var objects = List.filled(4500, Object { mesh: far, texture: three })
+  objects[0] = Object { mesh: far, texture: one }
+  objects[each(1, 2500, 4499)] = Object { mesh: near, texture: two }
+
+  var renderer = Renderer(4, 1)
+  renderer.draw(Camera { pose: Pose {}, focal_length: 10 }, blue, objects)
+  expect renderer.pixels == [2, 2, 2, 1]
 }
 
 test "extreme values match the plain drawing too" (

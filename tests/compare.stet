@@ -1,9 +1,11 @@
-// Compares full-size frames of the sample flight with the plain drawing. Tests run on one thread,
-// so test/flight.sh runs this to try real ones.
+// Compares full-size frames of the sample flight, and many generated scenes, with the plain
+// drawing. Tests run on one thread and a lane at a time, so test/flight.sh runs this to try real
+// threads and vectors.
 
 import countryside { Renderer }
 import ../demo/landscape { Landscape, camera_at, sky }
 import ./plain
+import ./scenes
 
 const width = 1280
 const height = 800
@@ -25,6 +27,13 @@ fn main() -> u8 {
         Log.line("renderer {k} differs from the plain drawing at time {time}")
         return 1
       }
+    }
+  }
+
+  for seed in 0..500 {
+    if not scenes.matches_plain(seed, 300, 100, 60) {
+      Log.line("scene {seed} differs from the plain drawing")
+      return 1
     }
   }
 

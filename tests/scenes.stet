@@ -1,0 +1,117 @@
+// Generated scenes, to compare the renderer with the plain drawing. Each is a small countryside in
+// a unit of its own, so between them they reach the renderer's fast paths and the ranges where
+// those give way to exact wide arithmetic.
+
+import countryside {
+  Camera, Mesh, Object, Pose, Position, Renderer, Side, Sides, Sky, Texture, Triangle, Vertex,
+  degree,
+}
+import random
+import ../raster/triple { map_three }
+import ./plain
+
+// Whether a few frames of the scene with this seed match. It has up to `detail` cells each way.
+pub fn matches_plain(seed: Int, max_width: Side, max_height: Side, detail: Int) -> Bool {
+  var rng = random.new(seed)
+  (width, height) = (1 + rng.below(max_width), 1 + rng.below(max_height))
+  var renderer = Renderer(width, height, 1 + rng.below(2 << rng.below(9)), 1 + rng.below(40))
+
+  cells = 1 + rng.below(detail)
+  reach = cells + rng.below(16 << rng.below(27))
+  meshes = [hills(edit rng, cells, reach), hills(edit rng, 1, (1 << 31) - 1), tree(edit rng, reach)]
+  textures = List.filled_by(3, _ => noise(edit rng))
+
+  for _ in 0..3 {
+    var objects = List<Object>()
+    for _ in 0..rng.below(3 * detail) {
+      objects.push(placed(edit rng, meshes[2], textures, any_pose(edit rng, reach, 8)))
+    }
+
+    // The same hills twice tie at every pixel.
+    ground = if rng.below(2) == 0 { Pose {} } else { any_pose(edit rng, reach / 4, 30) }
+    for _ in 0..=rng.below(2) { objects.push(placed(edit rng, meshes[0], textures, ground)) }
+    if rng.below(2) == 0 { objects.push(placed(edit rng, meshes[1], textures, Pose {})) }
+
+    camera = Camera {
+      pose: any_pose(edit rng, reach, 60),
+      focal_length: min(1 + rng.below(width << rng.below(4)), 65_536),
+      near: 1 + (reach >> (3 + rng.below(20))),
+    }
+
+    haze = 1 + rng.below(reach << rng.below(8))
+    sky = Sky {
+      colour: u32(rng.below(1 << 32)),
+      haze_distance: if rng.below(4) == 0 { none } else { haze },
+    }
+
+    renderer.draw(camera, sky, objects)
+    if renderer.pixels != plain.draw(width, height, camera, sky, objects) { return false }
+  }
+
+  true
+}
+
+fn placed(edit rng: random.Rng, mesh: Mesh, textures: [Texture], pose: Pose) -> Object {
+  from mesh, textures
+
+  Object { mesh, texture: textures[rng.below(textures.size)], pose, sides: Sides.all[rng.below(2)] }
+}
+
+fn within(edit rng: random.Rng, reach: Int) -> Int { rng.below(2 * reach + 1) - reach }
+
+// Somewhere above the ground, and tilted by up to so many degrees.
+fn any_pose(edit rng: random.Rng, reach: Int, tilt: Int) -> Pose {
+  (x, y) = (within(edit rng, reach), within(edit rng, reach))
+  Pose {
+    position: Position { x: i32(x), y: i32(y), z: i32(rng.below(2 + (reach >> rng.below(8)))) },
+    heading: rng.below(360 * degree),
+    pitch: within(edit rng, tilt * degree) - tilt * degree / 3,
+    roll: within(edit rng, tilt * degree) * rng.below(2),
+  }
+}
+
+fn vertex(edit rng: random.Rng, x: Int, y: Int, z: Int, spread: Int, is_lit: Bool) -> Vertex {
+  Vertex {
+    position: Position { x: i32(x), y: i32(y), z: i32(z) },
+    u: i32(within(edit rng, spread)),
+    v: i32(within(edit rng, spread)),
+    light: if is_lit { u32(rng.below(257)) } else { 200 },
+  }
+}
+
+fn hills(edit rng: random.Rng, cells: Int, reach: Int) -> Mesh {
+  (spread, is_lit) = ((1 << min(8 + rng.below(28), 31)) - 1, rng.below(3) > 0)
+  rise = (reach / cells) >> rng.below(34)
+  var vertices = List<Vertex>(), triangles = List<Triangle>()
+  for row in 0..=cells {
+    for column in 0..=cells {
+      (x, y) = (reach * (2 * column - cells) / cells, reach * (2 * row - cells) / cells)
+      (at, above) = (u32(vertices.size), u32(vertices.size + cells + 1))
+      vertices.push(vertex(edit rng, x, y, within(edit rng, rise), spread, is_lit))
+      if row < cells and column < cells {
+        triangles.extend([[at, at + 1, above + 1], [at, above + 1, above]])
+      }
+    }
+  }
+
+  if rng.below(4) == 0 { rng.shuffle(edit triangles) }
+  Mesh(vertices, triangles) catch _ { panic("the grid has every corner") }
+}
+
+// A tangle of a few triangles, some of which have no area.
+fn tree(edit rng: random.Rng, reach: Int) -> Mesh {
+  size = 1 + (reach >> (2 + rng.below(5)))
+  vertices = List.filled_by(7, _ => {
+    [x, y, z] = map_three([0; 3], _ => within(edit rng, size))
+    vertex(edit rng, x, y, z, 100_000, true)
+  })
+
+  triangles = List.filled_by(rng.below(40), _ => map_three([0; 3], _ => u32(rng.below(7))))
+  Mesh(vertices, triangles) catch _ { panic("a tree has every corner") }
+}
+
+fn noise(edit rng: random.Rng) -> Texture {
+  (width, height) = (1 << rng.below(7), 1 << rng.below(7))
+  texels = List.filled_by(width * height, _ => u32(rng.below(1 << 32)))
+  Texture(width, height, texels) catch _ { panic("the sides are powers of two") }
+}
