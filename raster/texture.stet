@@ -1,11 +1,13 @@
 // Repeating textures, with mipmaps and bilinear filtering.
 
-must not panic
-
 import ./colour { Colour, Share, average, mix }
 
+pub const span_bits = 16
+
 // A texture coordinate goes up by this much from one side of a texture to the other.
-pub const texture_span = 1 << 16
+pub const texture_span = 1 << span_bits
+
+pub const texel_size = 3
 
 // Any more, and a texture coordinate couldn't tell one texel from the next.
 const max_side = texture_span
@@ -24,11 +26,18 @@ pub TextureError is Shown {
   }
 }
 
-type Level { width: TextureSide, height: TextureSide, texels: List<Colour> }
-  where texels.size == width * height
+// The base-2 logarithm of a side.
+internal type SideBits = u32 where it <= span_bits
 
 // Each level is half as wide and high as the one before, and the last is a single texel.
-pub type Texture { levels: List<Level> } where levels.size > 0
+//
+// All the levels are in one list, at three bytes a texel. Each repeats its first column and its
+// first row after its last, so that two reads of eight bytes fetch any square of four texels.
+pub type Texture {
+  internal readonly width_bits: SideBits,
+  internal readonly height_bits: SideBits,
+  internal readonly bytes: List<u8>,
+}
 
 // The texels go row by row, from the top left.
 pub fn Texture.new(width: Int, height: Int, take texels: List<Colour>) -> Texture
@@ -36,53 +45,84 @@ pub fn Texture.new(width: Int, height: Int, take texels: List<Colour>) -> Textur
   (across, down) = (checked_side(width), checked_side(height))
   if texels.size != across * down { fail :wrong_texel_count(texels.size) }
 
-  var levels = List<Level>(), level = Level { width: across, height: down, texels }
-  while level.width > 1 or level.height > 1 {
-    decreases level.width + level.height
-
-    smaller = level.halved()
-    levels.push(replace(edit level, smaller))
+  var texture = first_level(bits_of(across), bits_of(down), texels)
+  for number in 1..=texture.last_level() {
+    larger = texture.level(number - 1)
+    texture.add_level(number, (so_far, x, y) => average(so_far.square_at(larger, 2 * x, 2 * y)))
   }
 
-  levels.push(level)
-  Texture { levels }
+  texture
 }
 
-pub fn Texture.of_colour(colour: Colour) -> Texture {
-  Texture { levels: [Level { width: 1, height: 1, texels: [colour] }] }
+pub fn Texture.of_colour(colour: Colour) -> Texture { first_level(0, 0, [colour]) }
+
+fn bits_of(side: TextureSide) -> SideBits { u32(side.bit_width() - 1) }
+
+// This takes the texels so as to free them before the mipmaps need memory.
+fn first_level(width_bits: SideBits, height_bits: SideBits, take texels: List<Colour>) -> Texture {
+  var texture = Texture { width_bits, height_bits, bytes: [] }
+  texture.bytes.reserve(texture.level(texture.last_level()).place_of(2, 1) + 2)
+  texture.add_level(0, (_, x, y) => texels[(y << Int(width_bits)) + x])
+  texture
+}
+
+inline fn Texture.add_level(edit self, number: Int, colour_at: fn(Texture, Int, Int) -> Colour) {
+  level = @level(number)
+
+  // The last read takes two bytes that aren't part of any texel.
+  @bytes.grow_to(level.place_of(level.width + 1, level.height) + 2, 0)
+  for y in 0..=level.height {
+    for x in 0..=level.width {
+      colour = colour_at(self, x & (level.width - 1), y & (level.height - 1))
+      @bytes.store_le32(level.place_of(x, y), colour)
+    }
+  }
 }
 
 fn checked_side(side: Int) -> TextureSide fails TextureError {
   if 1 <= side <= max_side and side.is_power_of_two() { side } else { fail :bad_side(side) }
 }
 
-fn Level.halved(self) -> Level {
-  claim result.width == max(@width / 2, 1) and result.height == max(@height / 2, 1)
-
-  (width, height) = (max(@width / 2, 1), max(@height / 2, 1))
-  texels = List.filled_by(width * height, at => {
-    (x, y) = (at % width * 2, at / width * 2)
-    average(@square_at(x, y))
-  })
-
-  Level { width, height, texels }
-}
-
-// The texture repeats in both directions.
-inline fn Level.texel(self, x: Int, y: Int) -> Colour {
-  @texels[(y & (@height - 1)) * @width + (x & (@width - 1))]
-}
-
-inline fn Level.square_at(self, x: Int, y: Int) -> [Colour; 4] {
-  require x < 1 << 62, y < 1 << 62
-
-  [@texel(x, y), @texel(x + 1, y), @texel(x, y + 1), @texel(x + 1, y + 1)]
-}
+internal inline fn Texture.last_level(self) -> Int { max(@width_bits, @height_bits) }
 
 pub fn Texture.texel_count(self) -> Size {
   claim result > 0
 
-  @levels[0].texels.size
+  1 << Int(@width_bits + @height_bits)
+}
+
+// The texels of all the levels, without the repeated ones. Each level adds one bit to it.
+internal fn Texture.total_texels(self) -> Size {
+  (short, long) = (Int(min(@width_bits, @height_bits)), @last_level())
+  squares = 0x5555_5555 & ((1 << (2 * short)) - 1)
+  (squares << (long - short + 2)) | ((2 << (long - short)) - 1)
+}
+
+// `start` counts texels.
+internal data Level { width: TextureSide, height: TextureSide, start: Size }
+
+// Where a level starts is a formula, with room to spare, so that vector lanes need no table for it.
+internal inline fn Texture.level(self, number: Int) -> Level {
+  require 0 <= number <= span_bits
+
+  (full_width, full_height) = (1 << Int(@width_bits), 1 << Int(@height_bits))
+  (width, height) = (max(full_width >> number, 1), max(full_height >> number, 1))
+  larger = @total_texels() & -(2 * width * height)
+  repeated = 2 * (full_width - width + full_height - height + number)
+  Level { width, height, start: larger + repeated }
+}
+
+// Counts bytes.
+inline fn Level.place_of(self, x: Int, y: Int) -> Int {
+  texel_size * (@start + y * (@width + 1) + x)
+}
+
+// The texture repeats in both directions.
+inline fn Texture.square_at(self, level: Level, x: Int, y: Int) -> [Colour; 4] {
+  (left, top) = (x & (level.width - 1), y & (level.height - 1))
+  upper = @bytes.load_le64(level.place_of(left, top))
+  lower = @bytes.load_le64(level.place_of(left, top + 1))
+  [u32.wrap(upper), u32.wrap(upper >> 24), u32.wrap(lower), u32.wrap(lower >> 24)]
 }
 
 // The four texels around a place, row by row, and how far it is from the first to the others.
@@ -90,13 +130,13 @@ pub data Sample { texels: [Colour; 4], across: Share, down: Share }
 
 // Level 0 is the texture as it was given, and any level outside the mipmaps gets the closest one.
 pub inline fn sample(texture: Texture, u: i32, v: i32, wanted_level: Int) -> Sample {
-  level = texture.levels[wanted_level.clamp(0, texture.levels.size - 1)]
+  level = texture.level(wanted_level.clamp(0, texture.last_level()))
 
   // These are in 256ths of a texel, from the centre of the first.
   across = ((Int(u) * level.width) >> 8) - 128
   down = ((Int(v) * level.height) >> 8) - 128
   Sample {
-    texels: level.square_at(across >> 8, down >> 8),
+    texels: texture.square_at(level, across >> 8, down >> 8),
     across: u32(across & 255),
     down: u32(down & 255),
   }

@@ -1,3 +1,5 @@
+import random
+
 const quarter = texture_span / 4
 
 fn four_colours() -> Texture {
@@ -39,3 +41,46 @@ expect Texture(3, 1, [0, 0, 0]) fails :bad_side(3)
 expect Texture(1, 0, []) fails :bad_side(0)
 expect Texture(1 << 17, 1, []) fails :bad_side(131_072)
 expect Texture(2, 2, [0, 0, 0]) fails :wrong_texel_count(3)
+
+// The plain way to keep mipmaps: a list of texels for each, which is halved to make the next.
+data PlainLevel { width: Int, height: Int, texels: List<Colour> }
+
+fn PlainLevel.square_at(self, x: Int, y: Int) -> [Colour; 4] {
+  [a, b, c, d] = [(x, y), (x + 1, y), (x, y + 1), (x + 1, y + 1)].map(((column, row)) => {
+    @texels[row % @height * @width + column % @width] & 0xff_ffff
+  }) else panic("there are four")
+
+  [a, b, c, d]
+}
+
+fn PlainLevel.halved(self) -> PlainLevel {
+  (width, height) = (max(@width / 2, 1), max(@height / 2, 1))
+  texels = List.filled_by(width * height, at => average(@square_at(at % width * 2, at / width * 2)))
+  PlainLevel { width, height, texels }
+}
+
+test "every square of every level is the plain mipmap's, whatever the texture's shape" {
+  (width, height) = (1 << each(0..6), 1 << each(0..6))
+  var rng = random.new(width + height)
+  texels = List.filled_by(width * height, _ => u32(rng.below(1 << 32)))
+  texture = Texture(width, height, texels)
+
+  var plain = PlainLevel { width, height, texels }
+  for number in 0..=texture.last_level() {
+    for at in 0..plain.texels.size {
+      (x, y) = (at % plain.width, at / plain.width)
+      square = texture.square_at(texture.level(number), x, y)
+      expect square.map(texel => texel & 0xff_ffff) == plain.square_at(x, y)[..]
+    }
+
+    plain = plain.halved()
+  }
+}
+
+test "levels never overlap, even in the largest textures" {
+  texture = Texture { width_bits: u32(each(0..=16)), height_bits: u32(each(0..=16)), bytes: [] }
+  for number in 0..texture.last_level() {
+    level = texture.level(number)
+    expect level.start + (level.width + 1) * (level.height + 1) <= texture.level(number + 1).start
+  }
+}
