@@ -45,9 +45,6 @@ pub const texture_span = texture.texture_span
 
 pub type WorkerCount = Int where it > 0
 
-// Worker k of n fills tiles k, k + n and so on, and keeps their pixels one after another.
-type Worker { canvas: Canvas, pixels: List<Colour> }
-
 // Draws frames of one size, and keeps its memory from each to the next.
 pub type Renderer {
   // The last frame, row by row from the top left. It's black until one has been drawn.
@@ -55,29 +52,22 @@ pub type Renderer {
   grid: Grid,
   geometry: Geometry,
   batches: List<Batch>,
-  workers: List<Worker>,
 }
 
 // Each stage of a frame is divided among `workers` jobs, which the machine's cores take in turn. So
-// it's also the most threads that are used. Neither that nor the tile size changes the image.
+// it's also the most threads that are used. Tiles are at most 64 by 32, whatever
+// `tile_size` allows. Neither setting changes the image.
 pub fn Renderer.new(
   width: Side,
   height: Side,
   tile_size: Side = 64,
   workers: WorkerCount = 32,
 ) -> Renderer {
-  grid = Grid(width, height, tile_size)
-  fillers = min(workers, grid.tile_count())
-  share = grid.tile_count().ceil_div(fillers) * grid.tile_width * grid.tile_height
   Renderer {
     pixels: List.filled(width * height, 0),
-    grid,
+    grid: Grid(width, height, tile_size),
     geometry: Geometry(),
     batches: List.filled_by(workers, _ => Batch()),
-    workers: List.filled_by(fillers, _ => Worker {
-      canvas: Canvas(grid),
-      pixels: List.filled(share, 0),
-    }),
   }
 }
 
@@ -107,38 +97,20 @@ pub fn Renderer.draw(edit self, camera: Camera, background: Sky, objects: [Objec
     batches: @batches,
   }
 
-  fill_tiles(frame, edit @workers)
-  gather_tiles(@workers, grid, edit @pixels)
+  fill_bands(frame, edit @pixels)
 }
 
-fn fill_tiles(frame: Frame, edit workers: [Worker]) {
-  count = workers.size
-  size = frame.grid.tile_width * frame.grid.tile_height
-  workers.parallel_each((k, edit worker) => {
-    for turn in 0..(frame.grid.tile_count() - k).ceil_div(count) {
-      worker.canvas.fill(
-        k + turn * count,
-        frame,
-        edit worker.pixels[turn * size..(turn + 1) * size],
-      )
-    }
-  })
-}
-
-// Threads can't share the rows of one list, so the tiles are copied into the image afterward.
-fn gather_tiles(workers: [Worker], grid: Grid, edit pixels: [Colour]) {
-  size = grid.tile_width * grid.tile_height
-  pixels.parallel_chunks(grid.height.ceil_div(workers.size) * grid.width, (start, edit band) => {
-    for row in 0..band.size / grid.width {
-      y = start / grid.width + row
-      for column in 0..grid.columns {
-        tile = y / grid.tile_height * grid.columns + column
-        from = tile / workers.size * size + y % grid.tile_height * grid.tile_width
-        left = column * grid.tile_width
-        count = min(grid.tile_width, grid.width - left)
-        to = row * grid.width + left
-        band[to..to + count].copy_from(workers[tile % workers.size].pixels[from..from + count])
+// Threads can't share a row of the image, so each job takes whole bands, which are rows of tiles.
+fn fill_bands(frame: Frame, edit pixels: [Colour]) {
+  grid = frame.grid
+  band_size = grid.tile_height * grid.width
+  pixels.parallel_chunks(
+    grid.rows.ceil_div(frame.batches.size) * band_size,
+    (start, edit share) => {
+      var canvas = Canvas()
+      for k in 0..share.size.ceil_div(band_size) {
+        canvas.fill_band(start / band_size + k, frame, edit share.chunk_up_to(k, band_size))
       }
-    }
-  })
+    },
+  )
 }

@@ -3,23 +3,28 @@
 import ./outline { Rect }
 import ./view { Side }
 
+// The largest tile, whose buffers fit in a core's first cache.
+pub const max_tile_width = 64
+pub const max_tile_height = 32
+
 pub type Grid {
   pub readonly width: Side,
   pub readonly height: Side,
-  pub readonly tile_width: Side,
-  pub readonly tile_height: Side,
+  pub readonly tile_width: Side where it <= max_tile_width,
+  pub readonly tile_height: Side where it <= max_tile_height,
   pub readonly columns: Side,
   pub readonly rows: Side,
 }
 
 pub fn Grid.new(width: Side, height: Side, tile_size: Side) -> Grid {
+  (tile_width, tile_height) = (min(tile_size, max_tile_width), min(tile_size, max_tile_height))
   Grid {
     width,
     height,
-    tile_width: min(tile_size, width),
-    tile_height: min(tile_size, height),
-    columns: width.ceil_div(tile_size),
-    rows: height.ceil_div(tile_size),
+    tile_width,
+    tile_height,
+    columns: width.ceil_div(tile_width),
+    rows: height.ceil_div(tile_height),
   }
 }
 

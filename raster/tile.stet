@@ -5,7 +5,7 @@ import ./batch { Batch, Source }
 import ./colour { Colour }
 import ./depth_buffer { DepthBuffer }
 import ./geometry { Geometry }
-import ./grid { Grid }
+import ./grid { Grid, max_tile_height, max_tile_width }
 import ./mesh { Object }
 import ./outline { Rect }
 import ./sky { Haze }
@@ -35,12 +35,18 @@ pub type Canvas {
   strip: Strip = Strip(),
 }
 
-pub fn Canvas.new(grid: Grid) -> Canvas {
-  Canvas { buffer: DepthBuffer(grid.tile_width, grid.tile_height) }
+pub fn Canvas.new() -> Canvas {
+  Canvas { buffer: DepthBuffer(max_tile_width, max_tile_height) }
 }
 
-// Writes the tile's rows to `pixels`, a whole tile's width apart.
-pub fn Canvas.fill(edit self, tile: Int, frame: Frame, edit pixels: [Colour]) {
+// `pixels` is the band's own rows of the image.
+pub fn Canvas.fill_band(edit self, band: Int, frame: Frame, edit pixels: [Colour]) {
+  for column in 0..frame.grid.columns {
+    @fill(band * frame.grid.columns + column, frame, edit pixels)
+  }
+}
+
+fn Canvas.fill(edit self, tile: Int, frame: Frame, edit pixels: [Colour]) {
   area = frame.grid.area_of(tile)
   @buffer.clear()
   @owners.clear()
@@ -96,7 +102,7 @@ fn Canvas.colour_in(edit self, area: Rect, frame: Frame, edit pixels: [Colour]) 
         from = to
       }
 
-      first = (y - area.top) * frame.grid.tile_width + left - area.left
+      first = (y - area.top) * frame.grid.width + left
       @strip.finish(frame.haze, edit pixels[first..first + count])
     }
   }
