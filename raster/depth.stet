@@ -14,7 +14,7 @@ pub const nearness_bits = 50
 
 // 2^50 over the distance ahead, which varies linearly across the image. 0 means that nothing's
 // there.
-pub type Nearness = Int where 0 <= it <= 1 << (nearness_bits + 1)
+pub type Nearness = Int where 0 <= it < 1 << (nearness_bits + 1)
 
 const max_slope = 1 << 47
 const max_gradient = 1 << 58

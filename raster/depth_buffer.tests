@@ -1,4 +1,4 @@
-import ./outline { bounds, subpixels }
+import ./outline { bounds, subpixels, twice_area }
 
 // In half pixels, so that corners and edges often fall exactly on pixels' centres.
 type Half = Int where -4 <= it <= 22
@@ -13,21 +13,44 @@ fn flat(nearness: Nearness) -> DepthPlane {
   DepthPlane { per_column: 0, per_row: 0, at_origin: nearness, farthest: 1, nearest: 99 }
 }
 
-fn DepthBuffer.owner_at(self, x: Int, y: Int) -> Int {
-  @owners[(y - tile.top) * @stride() + x - tile.left]
+fn DepthBuffer.rank_at(self, x: Int, y: Int) -> Rank {
+  rank_of(@keys[(x - tile.left) / lanes][y - tile.top][(x - tile.left) % lanes])
+}
+
+// In lanes if it's a triangle and `as_outline` is false, and otherwise in runs.
+fn DepthBuffer.draw(
+  edit self,
+  corners: [Point],
+  sides: Sides,
+  plane: DepthPlane,
+  rank: Rank,
+  as_outline: Bool,
+) {
+  area = (bounds(corners, 16, 16) else return).within(tile)
+  if area.left >= area.right or area.top >= area.bottom { return }
+
+  if corners is [a, b, c] and not as_outline {
+    winding = twice_area(a, b, c)
+    facing = if winding > 0 { [a, b, c] } else { [a, c, b] }
+    stencil = stencil_of(facing, plane, rank, area, tile) else panic("the plane is flat")
+    if sides.show(winding) { @draw_triangle(stencil) }
+  } else {
+    @draw_outline(corners, sides, plane, rank, area, tile)
+  }
 }
 
 test "a triangle's vectors cover the same pixels as its runs" (
   triangles: List<[(Half, Half); 3]>,
   sides: Sides,
+  as_outline: Bool,
 ) {
   for triangle in triangles {
     corners = triangle.map(half => at(half))
-    var buffer = DepthBuffer(9, 6)
-    buffer.draw(corners, sides, bounds(corners, 16, 16) else continue, flat(5), 1, tile)
+    var buffer = DepthBuffer()
+    buffer.draw(corners, sides, flat(5), 1, as_outline)
     for y in tile.top..tile.bottom {
       for x in tile.left..tile.right {
-        expect buffer.owner_at(x, y) == Int(sides.show(run_from(corners, x, y, x + 1).winding))
+        expect buffer.rank_at(x, y) == Int(sides.show(run_from(corners, x, y, x + 1).winding))
       }
     }
   }
@@ -35,9 +58,9 @@ test "a triangle's vectors cover the same pixels as its runs" (
 
 test "only a nearer shape takes a pixel" {
   corners = [at((-4, -4)), at((-4, 22)), at((22, 22)), at((22, -4))][..each(3, 4)]
-  var buffer = DepthBuffer(9, 6)
-  for (owner, nearness, seen) in [(1, 5, 1), (2, 4, 1), (3, 5, 1), (4, 6, 4)] {
-    buffer.draw(corners, :front, tile, flat(nearness), owner, tile)
-    expect buffer.owner_at(2, 6) == seen
+  var buffer = DepthBuffer()
+  for (rank, nearness, seen) in [(4, 5, 4), (3, 4, 4), (2, 5, 4), (1, 6, 1)] {
+    buffer.draw(corners, :front, flat(nearness), rank, false)
+    expect buffer.rank_at(2, 6) == seen
   }
 }

@@ -121,6 +121,26 @@ pub fn run_from(corners: [Point], x: Pixel, y: Pixel, limit: Pixel) -> Run {
   Run { winding, end }
 }
 
+// Whether no edge comes near the area's pixels, so that the outline winds around them all alike.
+pub fn is_uncrossed(corners: [Point], area: Rect) -> Bool {
+  for i, to in corners {
+    from = corners[if i == 0 { corners.size - 1 } else { i - 1 }]
+    if may_cross(from, to, area) { return false }
+  }
+
+  true
+}
+
+inline fn may_cross(from: Point, to: Point, area: Rect) -> Bool {
+  Rect { left, top, right, bottom } = area
+  if max(from.x, to.x) < left * subpixels or min(from.x, to.x) > right * subpixels { return false }
+  if max(from.y, to.y) < top * subpixels or min(from.y, to.y) > bottom * subpixels { return false }
+
+  (a, b) = (edge_function(from, to, left, top), edge_function(from, to, right, top))
+  (c, d) = (edge_function(from, to, left, bottom), edge_function(from, to, right, bottom))
+  min(min(a, b), min(c, d)) <= 0 <= max(max(a, b), max(c, d))
+}
+
 // What coverage means, for the claims here and in joins.stet.
 
 // How many times an outline winds anticlockwise around a pixel's centre.

@@ -63,3 +63,19 @@ test "nothing is covered outside the bounds" (halves: List<(Half, Half)>) {
     }
   }
 }
+
+test "an outline that crosses no part of an area winds around all of it alike" (
+  halves: List<(Half, Half)>,
+) {
+  corners = halves.first_items(5).map(((x, y)) => at(x, y))
+  for top in 0..6 {
+    for left in 0..6 {
+      if not is_uncrossed(corners, Rect { left, top, right: left + 2, bottom: top + 2 }) {
+        continue
+      }
+
+      (upper, lower) = (windings(corners, top, 8), windings(corners, top + 1, 8))
+      expect [upper[left + 1], lower[left], lower[left + 1]].all(winding => winding == upper[left])
+    }
+  }
+}

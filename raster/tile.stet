@@ -1,13 +1,15 @@
 // The third stage of a frame, which fills a tile. It first finds the nearest shape at each pixel,
 // and only then colours the pixels in, so nothing that's hidden is ever textured.
 
+import ./depth { Nearness }
 import ./batch { Batch, Source }
 import ./colour { Colour }
-import ./depth_buffer { DepthBuffer }
+import ./depth_buffer { DepthBuffer, first_rank, rank_bits, rank_of, stencil_of }
 import ./geometry { Geometry }
-import ./grid { Grid, max_tile_height, max_tile_width }
+import ./grid { Grid }
 import ./mesh { Object }
-import ./outline { Rect }
+import ./outline { Rect, twice_area }
+import ./rows { lanes }
 import ./sky { Haze }
 import ./strip { Strip, strip_size }
 import ./surface { Surface }
@@ -29,15 +31,13 @@ data Owner { source: Source, surface: Size? = none }
 
 // One worker's buffers, which it uses for each of its tiles in turn.
 pub type Canvas {
-  buffer: DepthBuffer,  // Its owners count from 1.
-  owners: List<Owner> = [],
+  buffer: DepthBuffer,
+  owners: List<Owner> = [],  // From the first rank down.
   surfaces: List<Surface> = [],
   strip: Strip = Strip(),
 }
 
-pub fn Canvas.new() -> Canvas {
-  Canvas { buffer: DepthBuffer(max_tile_width, max_tile_height) }
-}
+pub fn Canvas.new() -> Canvas { Canvas { buffer: DepthBuffer() } }
 
 // `pixels` is the band's own rows of the image.
 pub fn Canvas.fill_band(edit self, band: Int, frame: Frame, edit pixels: [Colour]) {
@@ -58,29 +58,59 @@ fn Canvas.fill(edit self, tile: Int, frame: Frame, edit pixels: [Colour]) {
     for k, index in bin {
       if bin.get(k + 4) is some(later) { batch.shapes.prefetch(later) }
       shape = batch.shapes[index]
+      if @owners.size == first_rank { @forget_hidden() }
+      rank = first_rank - @owners.size
       @owners.push(Owner { source: shape.source })
-      @buffer.draw(
-        batch.corners_of(shape),
-        shape.sides,
-        shape.area,
-        shape.depth,
-        @owners.size,
-        area,
-      )
+
+      corners = batch.corners_of(shape)
+      part = shape.area.within(area)
+      if corners is [a, b, c] {
+        winding = twice_area(a, b, c)
+        if not shape.sides.show(winding) { continue }
+        facing = if winding > 0 { [a, b, c] } else { [a, c, b] }
+        if stencil_of(facing, shape.depth, rank, part, area) is some(stencil) {
+          @buffer.draw_triangle(stencil)
+          continue
+        }
+      }
+
+      @buffer.draw_outline(corners, shape.sides, shape.depth, rank, part, area)
     }
   }
 
   @colour_in(area, frame, edit pixels)
 }
 
+// Frees the ranks of the shapes that have no pixels. A tile has fewer pixels than there are ranks.
+fn Canvas.forget_hidden(edit self) {
+  var is_seen = [false; first_rank + 1], ranks = [0; first_rank + 1], kept = 0
+  @buffer.rerank(rank => {
+    is_seen[rank] = true
+    rank
+  })
+
+  for k in 0..@owners.size {
+    if not is_seen[first_rank - k] { continue }
+    ranks[first_rank - k] = first_rank - kept
+    @owners[kept] = @owners[k]
+    kept += 1
+  }
+
+  @owners.truncate(kept)
+  @buffer.rerank(rank => ranks[rank])
+}
+
 fn Canvas.colour_in(edit self, area: Rect, frame: Frame, edit pixels: [Colour]) {
+  var all_depths: [Nearness; strip_size] = [0; strip_size], ranks = [0; strip_size]
   for y in area.top..area.bottom {
     for left in area.left..area.right by strip_size {
       count = min(strip_size, area.right - left)
-      start = (y - area.top) * @buffer.stride() + left - area.left
-      (depths, owned_by) =
-        (@buffer.depths[start..start + count], @buffer.owners[start..start + count])
+      for k in 0..count {
+        key = @buffer.keys[k / lanes][y - area.top][k % lanes]
+        (all_depths[k], ranks[k]) = (key >> rank_bits, rank_of(key))
+      }
 
+      (depths, owned_by) = (all_depths[..count], ranks[..count])
       var from = 0
       while from < owned_by.size {
         var to = from + 1
@@ -88,7 +118,7 @@ fn Canvas.colour_in(edit self, area: Rect, frame: Frame, edit pixels: [Colour]) 
         if owned_by[from] == 0 {
           @strip.set_sky(from, to)
         } else {
-          edit owner = @owners[owned_by[from] - 1]
+          edit owner = @owners[first_rank - owned_by[from]]
           surface = owner.surface else @surfaces.size
           if surface == @surfaces.size {
             @surfaces.push(surface_of(owner.source, frame))

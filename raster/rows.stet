@@ -1,0 +1,39 @@
+// Small arrays that the compiler keeps in vector registers.
+//
+// A row holds eight wide numbers. A block is two rows of pixels, and its sixteen narrow numbers are
+// woven together, so that lane 2k is the upper row's pixel k, and lane 2k + 1 is the one below it.
+
+must not panic
+
+pub const lanes = 8
+pub const block_lanes = 2 * lanes
+
+pub type Row<T> = [T; lanes]
+pub type Block<T> = [T; block_lanes]
+
+pub type Lane = Int where 0 <= it < lanes
+pub type BlockLane = Int where 0 <= it < block_lanes
+
+pub type BlockColumn = i32 where 0 <= it < lanes
+pub type BlockRow = i32 where 0 <= it <= 1
+
+// Where each lane's pixel is in its block.
+pub const block_columns: Block<BlockColumn> = [0, 0, 1, 1, 2, 2, 3, 3, 4, 4, 5, 5, 6, 6, 7, 7]
+pub const block_rows: Block<BlockRow> = [0, 1, 0, 1, 0, 1, 0, 1, 0, 1, 0, 1, 0, 1, 0, 1]
+
+pub inline fn row<T: Plain>(f: fn(Lane) -> T) -> Row<T> {
+  var items = [f(0); lanes]
+  for k in 0..lanes { items[k] = f(k) }
+  items
+}
+
+pub inline fn block<T: Plain>(f: fn(BlockLane) -> T) -> Block<T> {
+  var items = [f(0); block_lanes]
+  for k in 0..block_lanes { items[k] = f(k) }
+  items
+}
+
+// Each column's two lanes as one number, with the lower row's in the high half. This is free.
+pub inline fn columns_of(woven: Block<i32>) -> Row<Int> {
+  row(k => Int(u32.wrap(woven[2 * k])) | (Int(woven[2 * k + 1]) << 32))
+}
