@@ -37,3 +37,16 @@ pub inline fn block<T: Plain>(f: fn(BlockLane) -> T) -> Block<T> {
 pub inline fn columns_of(woven: Block<i32>) -> Row<Int> {
   row(k => Int(u32.wrap(woven[2 * k])) | (Int(woven[2 * k + 1]) << 32))
 }
+
+// The low 32 bits of each of two rows, as a block.
+pub inline fn weave(upper: Row<Int>, lower: Row<Int>) -> Block<u32> {
+  block(k => if k % 2 == 0 { u32.wrap(upper[k / 2]) } else { u32.wrap(lower[k / 2]) })
+}
+
+// Lanes multiply 32 bits by 32 bits, and take three times as long over anything wider. These use
+// only the low half of each number, so they're for numbers that are known to fit in it.
+pub inline fn times_unsigned(a: Int, b: Int) -> Int {
+  Int.wrap(u64(u32.wrap(a)) * u64(u32.wrap(b)))
+}
+
+pub inline fn times_signed(a: Int, b: Int) -> Int { Int(i32.wrap(a)) * Int(i32.wrap(b)) }

@@ -4,13 +4,32 @@
 
 import countryside { Renderer }
 import ../demo/landscape { Landscape, camera_at, sky }
+import ../raster/reciprocal { least_top, reciprocals_of }
+import ../raster/rows { block, block_lanes, lanes }
 import ./plain
 import ./scenes
 
 const width = 1280
 const height = 800
 
+simd fn are_all_reciprocals_exact() -> Bool {
+  for first in Int(least_top)..2 * Int(least_top) by block_lanes {
+    (upper, lower) = reciprocals_of(block(k => u32(first + k)))
+    for k in 0..lanes {
+      if upper[k] != (1 << 61) / (first + 2 * k + 1) { return false }
+      if lower[k] != (1 << 61) / (first + 2 * k + 2) { return false }
+    }
+  }
+
+  true
+}
+
 fn main() -> u8 {
+  if not are_all_reciprocals_exact() {
+    Log.line("a reciprocal is wrong")
+    return 1
+  }
+
   land = Landscape()
   var renderers = [(7, 5), (32, 2), (64, 32), (100, 3), (2000, 4)].map(((tile_size, workers)) => {
     Renderer(width, height, tile_size, workers)
