@@ -33,6 +33,18 @@ pub inline fn block<T: Plain>(f: fn(BlockLane) -> T) -> Block<T> {
   items
 }
 
+// A bit for each lane of a block that passes a test.
+pub inline fn bits(test: fn(BlockLane) -> Bool) -> u32 {
+  var found = u16(0)
+  for k in 0..block_lanes {
+    found |= if test(k) { u16(1) << k } else { 0 }
+  }
+
+  found
+}
+
+pub inline fn any(test: fn(BlockLane) -> Bool) -> Bool { bits(test) != 0 }
+
 // Each column's two lanes as one number, with the lower row's in the high half. This is free.
 pub inline fn columns_of(woven: Block<i32>) -> Row<Int> {
   row(k => Int(u32.wrap(woven[2 * k])) | (Int(woven[2 * k + 1]) << 32))

@@ -5,6 +5,7 @@ must not panic
 import ./colour { Colour, Share }
 import ./depth { nearness_bits }
 import ./logarithm { log2, octave }
+import ./rows { Block, block }
 
 pub type HazeDistance = Int where it > 0
 
@@ -30,7 +31,7 @@ fn thickness_at(step: Int) -> Share {
 }
 
 // A sky that's ready to draw.
-pub type Haze { pub readonly colour: Colour, step_at_log_zero: i32 }
+pub type Haze { pub readonly colour: Colour, step_at_log_zero: i16 }
 
 pub fn Haze.new(sky: Sky) -> Haze {
   step = match sky.haze_distance {
@@ -38,9 +39,30 @@ pub fn Haze.new(sky: Sky) -> Haze {
     none => 0
   }
 
-  Haze { colour: sky.colour & 0xff_ffff, step_at_log_zero: i32(step) }
+  // The log of any triangle's nearness is over `last_step`, so this raises no haze on one. It does
+  // hide a pixel that has no triangle, whose log is negative.
+  Haze { colour: sky.colour & 0xff_ffff, step_at_log_zero: i16(max(step, last_step)) }
 }
 
 pub inline fn Haze.thickness_at(self, log_nearness: u16) -> Share {
   thickness[(Int(@step_at_log_zero) - log_nearness).clamp(0, last_step)]
+}
+
+const first_opaque_step = i16(thickness.find(256) else last_step)
+
+// Nothing shows through the haze if the log of its nearness is this or less.
+pub fn Haze.hides_up_to(self) -> i32 { i32(@step_at_log_zero) - first_opaque_step }
+
+const window = 32
+
+// A block's depths are usually close, and then one part of the table serves all its lanes.
+pub inline fn Haze.thicknesses_at(self, logs: Block<i32>) -> Block<u32> {
+  steps = block(k => u32(min(max(i32(@step_at_log_zero) -% logs[k], 0), last_step)))
+  first = (Int(@step_at_log_zero) - logs[0] - window / 2).clamp(0, last_step + 1 - window)
+  places = block(k => steps[k] -% u32(first))
+  if rows.any(k => places[k] >= window) { return block(k => u32(thickness[steps[k]])) }
+
+  var part = [u32(0); window]
+  for k in 0..window { part[k] = thickness[first + k] }
+  block(k => part[places[k] % window])
 }

@@ -17,7 +17,7 @@ import ./view { ClipPoint, Offset, View, guard_bits }
 const plane_bits = 44
 
 // One corner's weight across the image, before it's divided by the sum of all three.
-data WeightPlane {
+pub data WeightPlane {
   per_column: Int where -1 << 45 <= it <= 1 << 45,
   per_row: Int where -1 << 45 <= it <= 1 << 45,
   at_origin: Int where -1 << 60 <= it <= 1 << 60,
@@ -25,11 +25,11 @@ data WeightPlane {
 
 // A triangle that's ready to be coloured in.
 pub type Surface {
-  planes: [WeightPlane; 3],
-  u: [i32; 3],
-  v: [i32; 3],
-  light: [Share; 3],
-  log_footprint: i32,  // Of the texels that a pixel would cover at a nearness of 1.
+  pub readonly planes: [WeightPlane; 3],
+  pub readonly u: [i32; 3],
+  pub readonly v: [i32; 3],
+  pub readonly light: [Share; 3],
+  pub readonly log_footprint: i32,  // Of the texels that a pixel would cover at a nearness of 1.
 }
 
 pub fn Surface.new(

@@ -1,7 +1,6 @@
 // The third stage of a frame, which fills a tile. It first finds the nearest shape at each pixel,
 // and only then colours the pixels in, so nothing that's hidden is ever textured.
 
-import ./depth { Nearness }
 import ./batch { Batch, Source }
 import ./colour { Colour }
 import ./depth_buffer { DepthBuffer, first_rank, rank_bits, rank_of, stencil_of }
@@ -9,9 +8,11 @@ import ./geometry { Geometry }
 import ./grid { Grid }
 import ./mesh { Object }
 import ./outline { Rect, twice_area }
-import ./rows { lanes }
+import ./rows { block, lanes }
 import ./sky { Haze }
-import ./strip { Strip, strip_size }
+import ./shader { Scene, Shader, batch_size, put }
+import ./surface_row { SurfaceRow }
+import ./survey { BlockNumber, Survey, corner_of }
 import ./surface { Surface }
 import ./triple { map_three }
 import ./view { View }
@@ -26,15 +27,14 @@ pub data Frame {
   batches: [Batch],
 }
 
-// A shape that was drawn in this tile. It only gets a surface once it's known to be seen.
-data Owner { source: Source, surface: Size? = none }
-
 // One worker's buffers, which it uses for each of its tiles in turn.
 pub type Canvas {
   buffer: DepthBuffer,
-  owners: List<Owner> = [],  // From the first rank down.
-  surfaces: List<Surface> = [],
-  strip: Strip = Strip(),
+  owners: List<Source> = [],  // From the first rank down.
+  survey: Survey = Survey(),
+  surfaces: List<SurfaceRow> = [surface_row.blank],  // The first row is the sky's.
+  slots: [u16; first_rank + 1] = [0; first_rank + 1],
+  shader: Shader = Shader(),
 }
 
 pub fn Canvas.new() -> Canvas { Canvas { buffer: DepthBuffer() } }
@@ -50,7 +50,6 @@ fn Canvas.fill(edit self, tile: Int, frame: Frame, edit pixels: [Colour]) {
   area = frame.grid.area_of(tile)
   @buffer.clear()
   @owners.clear()
-  @surfaces.clear()
 
   // The batches and their bins are in submission order, and only a nearer shape takes a pixel.
   for batch in frame.batches {
@@ -60,7 +59,7 @@ fn Canvas.fill(edit self, tile: Int, frame: Frame, edit pixels: [Colour]) {
       shape = batch.shapes[index]
       if @owners.size == first_rank { @forget_hidden() }
       rank = first_rank - @owners.size
-      @owners.push(Owner { source: shape.source })
+      @owners.push(shape.source)
 
       corners = batch.corners_of(shape)
       part = shape.area.within(area)
@@ -101,39 +100,78 @@ fn Canvas.forget_hidden(edit self) {
 }
 
 fn Canvas.colour_in(edit self, area: Rect, frame: Frame, edit pixels: [Colour]) {
-  var all_depths: [Nearness; strip_size] = [0; strip_size], ranks = [0; strip_size]
-  for y in area.top..area.bottom {
-    for left in area.left..area.right by strip_size {
-      count = min(strip_size, area.right - left)
-      for k in 0..count {
-        key = @buffer.keys[k / lanes][y - area.top][k % lanes]
-        (all_depths[k], ranks[k]) = (key >> rank_bits, rank_of(key))
+  @survey.take_in(@buffer, area.right - area.left, area.bottom - area.top, frame.haze)
+  @set_up_surfaces(frame)
+
+  stride = frame.grid.width
+  for number in @survey.hazed.all() {
+    put(block(_ => frame.haze.colour), number, area, edit pixels, stride)
+  }
+
+  scene = Scene {
+    area,
+    survey: @survey,
+    surfaces: @surfaces,
+    slots: @slots,
+    objects: frame.objects,
+    haze: frame.haze,
+  }
+
+  for are_mixed in [false, true] {
+    list = if are_mixed { @survey.mixed.all() } else { @survey.single.all() }
+    for blocks in list.chunks(batch_size) {
+      var doubts = @shader.colour(blocks, are_mixed, scene, edit pixels, stride)
+      while doubts != 0 {
+        colour_singly(blocks[doubts.trailing_zeros()], @buffer, @owners, area, frame, edit pixels)
+        doubts &= doubts - 1
+      }
+    }
+  }
+}
+
+// A shape only gets a surface once it's known to be seen.
+fn Canvas.set_up_surfaces(edit self, frame: Frame) {
+  var slot = lanes
+  for k, source in @owners {
+    if not @survey.take_seen(first_rank - k) { continue }
+    @slots[first_rank - k] = u16(slot)
+    @surfaces.grow_to(slot / lanes + 1, surface_row.blank)
+    texture = frame.objects[source.object].texture
+    @surfaces[slot / lanes].set(slot % lanes, surface_of(source, frame), texture, source.object)
+    slot += 1
+  }
+}
+
+// This is exact for any surface, but far slower than the shader.
+fn colour_singly(
+  number: BlockNumber,
+  buffer: DepthBuffer,
+  owners: [Source],
+  tile: Rect,
+  frame: Frame,
+  edit pixels: [Colour],
+) {
+  (left, top) = corner_of(number)
+  var last_rank = 0, surface: Surface? = none
+  for y in top..min(top + 2, tile.bottom - tile.top) {
+    for x in left..min(left + lanes, tile.right - tile.left) {
+      key = buffer.keys[x / lanes][y][x % lanes]
+      if key == 0 { continue }
+
+      source = owners[first_rank - rank_of(key)]
+      if replace(edit last_rank, rank_of(key)) != rank_of(key) {
+        surface = surface_of(source, frame)
       }
 
-      (depths, owned_by) = (all_depths[..count], ranks[..count])
-      var from = 0
-      while from < owned_by.size {
-        var to = from + 1
-        while to < owned_by.size and owned_by[to] == owned_by[from] { to += 1 }
-        if owned_by[from] == 0 {
-          @strip.set_sky(from, to)
-        } else {
-          edit owner = @owners[first_rank - owned_by[from]]
-          surface = owner.surface else @surfaces.size
-          if surface == @surfaces.size {
-            @surfaces.push(surface_of(owner.source, frame))
-            owner.surface = surface
-          }
-
-          texture = frame.objects[owner.source.object].texture
-          @strip.set(from, to, left, y, depths, @surfaces[surface], texture, frame.haze)
-        }
-
-        from = to
-      }
-
-      first = (y - area.top) * frame.grid.width + left
-      @strip.finish(frame.haze, edit pixels[first..first + count])
+      texture = frame.objects[source.object].texture
+      fragment = (surface else panic("no shape has the sky's rank")).fragment_at(
+        tile.left + x,
+        tile.top + y,
+        key >> rank_bits,
+        texture,
+        frame.haze,
+      )
+      pixels[y * frame.grid.width + tile.left + x] = fragment.colour(frame.haze)
     }
   }
 }
