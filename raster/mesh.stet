@@ -1,9 +1,8 @@
 // What a caller gives the package to draw.
 
-must not panic
-
 import ./colour { Share }
 import ./outline { Sides }
+import ./patch { Patch, patches_of }
 import ./pose { Pose, Position }
 import ./texture { Texture }
 
@@ -17,7 +16,11 @@ pub data Vertex {
 // The positions of three vertices in their mesh.
 pub type Triangle = [u32; 3]
 
-pub type Mesh { pub readonly vertices: List<Vertex>, pub readonly triangles: List<Triangle> }
+pub type Mesh {
+  pub readonly vertices: List<Vertex>,
+  pub readonly triangles: List<Triangle>,
+  internal readonly patches: List<Patch>,
+}
   claim every triangle in @triangles { triangle.all(corner => corner < @vertices.size) }
 
 pub data MissingVertex { triangle: Int }
@@ -37,7 +40,8 @@ pub fn Mesh.new(take vertices: List<Vertex>, take triangles: List<Triangle>) -> 
     fail MissingVertex { triangle }
   }
 
-  Mesh { vertices, triangles }
+  patches = patches_of(triangles, at => vertices[at].position)
+  Mesh { vertices, triangles, patches }
 }
 
 fn is_within(triangle: Triangle, vertex_count: Size) -> Bool {

@@ -45,6 +45,22 @@ pub inline fn bits(test: fn(BlockLane) -> Bool) -> u32 {
 
 pub inline fn any(test: fn(BlockLane) -> Bool) -> Bool { bits(test) != 0 }
 
+pub inline fn row_bits(test: fn(Lane) -> Bool) -> u32 {
+  var found = u8(0)
+  for k in 0..lanes {
+    found |= if test(k) { u8(1) << k } else { 0 }
+  }
+
+  found
+}
+
+pub inline fn all_of_row(test: fn(Lane) -> Bool) -> Bool { row_bits(test) == 0xff }
+
+// The low 32 bits of two numbers, in one.
+pub inline fn pair(low: Int, high: Int) -> Int { (low & 0xffff_ffff) | (high <<% 32) }
+pub inline fn low_of(both: Int) -> i32 { i32.wrap(both) }
+pub inline fn high_of(both: Int) -> i32 { i32(both >> 32) }
+
 // Each column's two lanes as one number, with the lower row's in the high half. This is free.
 pub inline fn columns_of(woven: Block<i32>) -> Row<Int> {
   row(k => Int(u32.wrap(woven[2 * k])) | (Int(woven[2 * k + 1]) << 32))

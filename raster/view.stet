@@ -80,7 +80,7 @@ fn matrix_row(axis: Axis, scale: Int) -> MatrixRow {
 
 // Places a vertex of an object, to the nearest unit. That's exact if the object is turned only by
 // right angles, so separate meshes can share an edge.
-pub fn View.offset_of(self, vertex: Position, origin: Position, axes: Axes) -> Offset {
+pub inline fn View.offset_of(self, vertex: Position, origin: Position, axes: Axes) -> Offset {
   Axes { right, forward, up } = axes
   Offset {
     x: turn(vertex, Axis { x: right.x, y: forward.x, z: up.x }) + origin.x - @eye.x,
@@ -90,12 +90,23 @@ pub fn View.offset_of(self, vertex: Position, origin: Position, axes: Axes) -> O
 }
 
 inline fn turn(vertex: Position, along: Axis) -> Int {
-  (along.x * vertex.x + along.y * vertex.y + along.z * vertex.z + one / 2) >> 30
+  (x, y, z) = (i32(along.x), i32(along.y), i32(along.z))  // So that lanes multiply 32 bits.
+  (Int(x) * vertex.x + Int(y) * vertex.y + Int(z) * vertex.z + one / 2) >> 30
 }
 
 // Nothing is rounded here, so a straight edge stays straight however close it comes.
 pub fn View.to_clip(self, offset: Offset) -> ClipPoint {
   ClipPoint { x: @to_x.times(offset), y: @to_y.times(offset), w: @to_w.times(offset) }
+}
+
+// The same for an offset that fits in 32 bits, and meaningless for any other.
+pub inline fn View.close_to_clip(self, x: Int, y: Int, z: Int) -> ClipPoint {
+  at = Position { x: i32.wrap(x), y: i32.wrap(y), z: i32.wrap(z) }
+  ClipPoint { x: @to_x.times_close(at), y: @to_y.times_close(at), w: @to_w.times_close(at) }
+}
+
+inline fn MatrixRow.times_close(self, at: Position) -> ClipValue {
+  Int(i32(@x)) * at.x + Int(i32(@y)) * at.y + Int(i32(@z)) * at.z
 }
 
 fn MatrixRow.times(self, offset: Offset) -> ClipValue {
