@@ -8,9 +8,9 @@ pub module
 
 import ./raster/batch { Batch }
 import ./raster/colour
-import ./raster/geometry { Geometry }
 import ./raster/grid { Grid }
 import ./raster/mesh
+import ./raster/numbering { Numbering }
 import ./raster/outline
 import ./raster/pose
 import ./raster/sky
@@ -50,7 +50,7 @@ pub type Renderer {
   // The last frame, row by row from the top left. It's black until one has been drawn.
   pub readonly pixels: List<Colour>,
   grid: Grid,
-  geometry: Geometry,
+  patches: Numbering,
   batches: List<Batch>,
 }
 
@@ -66,7 +66,7 @@ pub fn Renderer.new(
   Renderer {
     pixels: List.filled(width * height, 0),
     grid: Grid(width, height, tile_size),
-    geometry: Geometry(),
+    patches: Numbering(),
     batches: List.filled_by(workers, _ => Batch()),
   }
 }
@@ -79,24 +79,15 @@ pub fn Renderer.height(self) -> Side { @grid.height }
 pub fn Renderer.draw(edit self, camera: Camera, background: Sky, objects: [Object]) {
   grid = @grid
   seen = View(camera, grid.width, grid.height)
-  @geometry.transform(objects, seen, @batches.size)
+  @patches.reset(objects)
 
-  geometry = @geometry
-  total = geometry.triangle_count()
-  share = total.ceil_div(@batches.size)
+  patches = @patches
+  share = patches.total.ceil_div(@batches.size)
   @batches.parallel_each((k, edit batch) => {
-    batch.set_up(k * share, min((k + 1) * share, total), objects, geometry, seen, grid)
+    batch.set_up(k * share, min((k + 1) * share, patches.total), objects, patches, seen)
   })
 
-  frame = Frame {
-    view: seen,
-    haze: sky.Haze(background),
-    grid,
-    objects,
-    geometry,
-    batches: @batches,
-  }
-
+  frame = Frame { view: seen, haze: sky.Haze(background), grid, objects, batches: @batches }
   fill_bands(frame, edit @pixels)
 }
 

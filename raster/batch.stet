@@ -1,130 +1,204 @@
-// The second stage of a frame, which clips and snaps triangles, and sorts them into tiles.
+// The first stage of a frame, which transforms patches, and finds the pixels that each triangle
+// could cover.
 
 import ./clip { Clipper }
 import ./depth { DepthPlane }
-import ./geometry { Geometry, Placed }
-import ./grid { Grid }
 import ./mesh { Object }
-import ./outline { Point, Rect, Sides, bounds, twice_area }
+import ./numbering { Numbering }
+import ./outline { Point, Rect, Sides, bounds, subpixel_bits, subpixels }
+import ./patch { Corner, Patch }
+import ./placing { Placed, place }
+import ./pose { Axes, axes_of }
+import ./rows { Block, BlockLane, block, block_lanes, high_of, low_of }
+import ./spans { Spans }
 import ./triple { map_three }
 import ./view { View }
 
-// Where a triangle came from: its object, and its position in that object's mesh.
-pub data Source { object: Size, triangle: Size }
+// The bounds of each of a patch's triangles. One that can't be seen has none that overlap anything.
+pub data Bounds { left: Block<i16>, top: Block<i16>, right: Block<i16>, bottom: Block<i16> }
 
-// What's left of a triangle on the screen.
-pub data Shape {
-  source: Source,
-  sides: Sides,
-  first_corner: Size,
-  corner_count: u8,
-  area: Rect,
-  depth: DepthPlane,
+// A patch that may be seen.
+pub data Piece {
+  bounds: Bounds,
+  corners: [Block<Corner>; 3],
+  object: Size,
+  first_triangle: Size,
+  first_outline: Size,
+  outlined: u32,  // A bit for each triangle that has an outline.
+  left: i16,
+  right: i16,
+  placed: Placed,
 }
 
-// The shapes of consecutive triangles, which one worker sets up. Its lists are used again each
-// frame.
+// What's left of a triangle that has to be clipped, or is too far away for lanes.
+pub data Outline { first_corner: Size, corner_count: u8, area: Rect, depth: DepthPlane }
+
+// The pieces of consecutive patches, which one worker sets up. Its lists are used again each frame.
 pub type Batch {
-  pub readonly shapes: List<Shape> = [],
+  pub readonly pieces: List<Piece> = [],
+  pub readonly heights: Spans = Spans(),  // The rows that each piece could cover.
+  outlines: List<Outline> = [],
   corners: List<Point> = [],
-  binned: List<Size> = [],  // Positions in `shapes`, by tile and then in submission order.
-  // Where each tile's begin in `binned`, and where the last one's end.
-  bin_starts: List<Size> = [],
   clipper: Clipper = Clipper(),
 }
 
 pub fn Batch.new() -> Batch { Batch {} }
 
-// Replaces the batch with the frame's triangles from..to.
+// Replaces the batch with the frame's patches from..to.
 pub fn Batch.set_up(
   edit self,
   from: Int,
   to: Int,
   objects: [Object],
-  geometry: Geometry,
+  patches: Numbering,
   view: View,
-  grid: Grid,
 ) {
-  @shapes.clear()
+  @pieces.clear()
+  @heights.clear()
+  @outlines.clear()
   @corners.clear()
-  geometry.triangles.each_part(from, to, (object, first, end) => {
-    placed = geometry.vertices_from(object)
-    triangles = objects[object].mesh.triangles
-    for triangle in first..end {
-      [a, b, c] = triangles[triangle]
-      @add(
-        Source { object, triangle },
-        objects[object].sides,
-        placed[a],
-        placed[b],
-        placed[c],
-        view,
-      )
-    }
+  patches.each_part(from, to, (index, first, end) => {
+    object = objects[index]
+    @add(object.mesh.patches[first..end], index, object, axes_of(object.pose), view)
   })
-
-  @sort_into_tiles(grid)
 }
 
-inline fn Batch.add(
+simd fn Batch.add(
   edit self,
-  source: Source,
-  sides: Sides,
-  a: Placed,
-  b: Placed,
-  c: Placed,
+  patches: [Patch],
+  index: Size,
+  object: Object,
+  axes: Axes,
   view: View,
 ) {
-  if (a.outcode & b.outcode & c.outcode) != 0 { return }
+  for patch in patches {
+    placed = place(patch, object.pose.position, axes, view) else continue
+    var found = bounds_of(patch, placed, object.sides, view), outlined = u32(0)
+    first_outline = @outlines.size
+    if placed.awkward != 0 {
+      outlined = @add_outlines(patch, placed.awkward, object, axes, view, edit found)
+    }
 
-  first_corner = @corners.size
-  var area: Rect? = none
-  if a.point is some(p) and b.point is some(q) and c.point is some(r) {
-    if not sides.show(twice_area(p, q, r)) { return }
-    area = bounds([p, q, r], view.width, view.height)
-    @corners.extend([p, q, r])
-  } else {
-    triangle = map_three([a.offset, b.offset, c.offset], offset => view.to_clip(offset))
-    @clipper.add_outline(triangle, view, edit @corners)
-    area = bounds(@corners[first_corner..], view.width, view.height)
-  }
+    var all = [i16.max_value(), i16.max_value(), 0, 0]
+    for k in 0..block_lanes { all[0] = min(all[0], found.left[k]) }
+    for k in 0..block_lanes { all[1] = min(all[1], found.top[k]) }
+    for k in 0..block_lanes { all[2] = max(all[2], found.right[k]) }
+    for k in 0..block_lanes { all[3] = max(all[3], found.bottom[k]) }
+    [left, top, right, bottom] = all
+    if right == 0 { continue }
 
-  if area is some(found) {
-    corner_count = u8(@corners.size - first_corner)
-    depth = DepthPlane([a.offset, b.offset, c.offset], [a.ahead, b.ahead, c.ahead], view)
-    @shapes.push(Shape { source, sides, first_corner, corner_count, area: found, depth })
-  } else {
-    @corners.truncate(first_corner)
-  }
-}
-
-// A counting sort. Each bin is filled from its end, with the last shape first.
-fn Batch.sort_into_tiles(edit self, grid: Grid) {
-  @bin_starts.clear()
-  @bin_starts.grow_to(grid.tile_count() + 1, 0)
-  for shape in @shapes {
-    grid.each_tile_in(shape.area, tile => { @bin_starts[tile] += 1 })
-  }
-
-  var total: Size = 0
-  for edit start in @bin_starts {
-    total += start
-    start = total
-  }
-
-  @binned.grow_to(total, 0)
-  for index, shape in reverse @shapes {
-    grid.each_tile_in(shape.area, tile => {
-      @bin_starts[tile] -= 1
-      @binned[@bin_starts[tile]] = index
+    @heights.push(top, bottom)
+    @pieces.push(Piece {
+      bounds: found,
+      corners: patch.corners,
+      object: index,
+      first_triangle: patch.first_triangle,
+      first_outline,
+      outlined,
+      left,
+      right,
+      placed,
     })
   }
 }
 
-// The positions of the shapes that may touch a tile, in submission order.
-pub fn Batch.bin(self, tile: Int) -> [Size] { @binned[@bin_starts[tile]..@bin_starts[tile + 1]] }
+// As `outline.bounds` gives, for each triangle that shows its side. It's meaningless for one that
+// has an awkward corner.
+inline fn bounds_of(patch: Patch, placed: Placed, sides: Sides, view: View) -> Bounds {
+  (x, y) = (block(k => low_of(placed.points[k])), block(k => high_of(placed.points[k])))
+  [a, b, c] = patch.corners
+  (a_x, b_x, c_x) = (block(k => x[a[k]]), block(k => x[b[k]]), block(k => x[c[k]]))
+  (a_y, b_y, c_y) = (block(k => y[a[k]]), block(k => y[b[k]]), block(k => y[c[k]]))
 
-pub fn Batch.corners_of(self, shape: Shape) -> [Point] {
+  // Only its sign is wanted, so the low half just has to stay 0 or not.
+  winding = block(k => {
+    area = Int(c_x[k] -% a_x[k]) * (b_y[k] -% a_y[k]) -% Int(c_y[k] -% a_y[k]) * (b_x[k] -% a_x[k])
+    i32(area.clamp(-1, 1))
+  })
+
+  left = block(k => max(pixel_from(min(a_x[k], min(b_x[k], c_x[k]))), 0))
+  top = block(k => max(pixel_from(min(a_y[k], min(b_y[k], c_y[k]))), 0))
+  right = block(k => min(pixel_from(max(a_x[k], max(b_x[k], c_x[k]))), i32(view.width)))
+  bottom = block(k => min(pixel_from(max(a_y[k], max(b_y[k], c_y[k]))), i32(view.height)))
+
+  either = if sides is :both { i32(1) } else { i32(-1) }
+  shown = block(k => {
+    is_shown = ((winding[k] & either) > 0) | (winding[k] > 0)
+    if is_shown & (left[k] < right[k]) & (top[k] < bottom[k]) { i32(-1) } else { 0 }
+  })
+
+  Bounds {
+    left: block(k => i16.wrap(left[k] | (~shown[k] & 0x7fff))),
+    top: block(k => i16.wrap(top[k] | (~shown[k] & 0x7fff))),
+    right: block(k => i16.wrap(right[k] & shown[k])),
+    bottom: block(k => i16.wrap(bottom[k] & shown[k])),
+  }
+}
+
+inline fn pixel_from(at: i32) -> i32 { (at +% (subpixels - 1)) >> subpixel_bits }
+
+// Clips each triangle that has an awkward corner, and mends its bounds. Returns a bit for each one
+// that's left with an outline.
+fn Batch.add_outlines(
+  edit self,
+  patch: Patch,
+  awkward: u32,
+  object: Object,
+  axes: Axes,
+  view: View,
+  edit found: Bounds,
+) -> u32 {
+  var outlined = u32(0)
+  for lane in 0..block_lanes {
+    corners = map_three(patch.corners, corner => corner[lane])
+    if corners.all(corner => (awkward >> corner) & 1 == 0) { continue }
+
+    offsets = map_three(corners, at => view.offset_of(patch.vertex(at), object.pose.position, axes))
+    triangle = map_three(offsets, offset => view.to_clip(offset))
+    first_corner = @corners.size
+    @clipper.add_outline(triangle, view, edit @corners)
+    if bounds(@corners[first_corner..], view.width, view.height) is some(area) {
+      depth = DepthPlane(offsets, map_three(triangle, point => point.w), view)
+      @outlines.push(Outline {
+        first_corner,
+        corner_count: u8(@corners.size - first_corner),
+        area,
+        depth,
+      })
+
+      outlined |= u32(1) << lane
+      found.set(lane, i16(area.left), i16(area.top), i16(area.right), i16(area.bottom))
+    } else {
+      @corners.truncate(first_corner)
+      found.set(lane, i16.max_value(), i16.max_value(), 0, 0)
+    }
+  }
+
+  outlined
+}
+
+fn Bounds.set(edit self, lane: BlockLane, left: i16, top: i16, right: i16, bottom: i16) {
+  (@left[lane], @top[lane], @right[lane], @bottom[lane]) = (left, top, right, bottom)
+}
+
+// A bit for each triangle that could cover a pixel of the area.
+pub inline fn Bounds.overlapping(self, area: Rect) -> u32 {
+  rows.bits(k => {
+    (@left[k] < i16(area.right))
+      & (@right[k] > i16(area.left))
+      & (@top[k] < i16(area.bottom))
+      & (@bottom[k] > i16(area.top))
+  })
+}
+
+// The lane has to be one of the piece's that's outlined.
+pub fn Batch.outline_of(self, piece: Piece, lane: BlockLane) -> read Outline {
+  from self
+
+  @outlines[piece.first_outline + (piece.outlined & ((u32(1) << lane) - 1)).count_ones()]
+}
+
+pub fn Batch.corners_of(self, shape: Outline) -> [Point] {
   from self
 
   @corners[shape.first_corner..shape.first_corner + shape.corner_count]

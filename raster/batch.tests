@@ -1,3 +1,4 @@
+import ./grid { Grid }
 import ./mesh { Mesh, Vertex }
 import ./pose { Pose, Position }
 import ./texture { Texture }
@@ -23,10 +24,25 @@ test "the triangles that can be seen are sorted into tiles, in submission order"
   objects = [Object { mesh, texture, sides: :front }]
   view = View(Camera { pose: Pose {}, focal_length: 8 }, 16, 16)
 
-  var geometry = Geometry(), batch = Batch()
-  geometry.transform(objects, view, 1)
-  batch.set_up(0, 6, objects, geometry, view, Grid(16, 16, 8))
-  bins = List.filled_by(4, tile => batch.bin(tile).map(at => Int(batch.shapes[at].source.triangle)))
+  var patches = Numbering(), batch = Batch()
+  patches.reset(objects)
+  batch.set_up(0, patches.total, objects, patches, view)
+  bins = List.filled_by(4, tile => {
+    area = Grid(16, 16, 8).area_of(tile % 2, tile / 2)
+    var found = List<Int>()
+    batch.heights.each_overlapping(area.top, area.bottom, at => {
+      piece = batch.pieces[at]
+      for lane in 0..block_lanes {
+        if (piece.bounds.overlapping(area) >> lane) & 1 == 1 {
+          found.push(piece.first_triangle + lane)
+        }
+      }
+    })
+
+    found
+  })
+
   expect bins == [[0], [0, 1], [0, 5], [0]]
-  expect batch.shapes.map(shape => batch.corners_of(shape).size) == [3, 3, 4]
+  expect batch.pieces.map(piece => piece.outlined) == [0, 1]
+  expect batch.corners_of(batch.outline_of(batch.pieces[1], 0)).size == 4
 }

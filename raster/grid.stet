@@ -1,4 +1,4 @@
-// How an image is divided into tiles, which are numbered row by row.
+// How an image is divided into tiles. A row of them is a band.
 
 import ./outline { Rect }
 import ./view { Side }
@@ -28,27 +28,15 @@ pub fn Grid.new(width: Side, height: Side, tile_size: Side) -> Grid {
   }
 }
 
-pub fn Grid.tile_count(self) -> Size { @columns * @rows }
-
 // A tile at the right or the bottom is cut short by the image's edge.
-pub fn Grid.area_of(self, tile: Int) -> Rect {
-  require 0 <= tile < @tile_count()
+pub fn Grid.area_of(self, column: Int, row: Int) -> Rect {
+  require 0 <= column < @columns, 0 <= row < @rows
 
-  left = tile % @columns * @tile_width
-  top = tile / @columns * @tile_height
+  (left, top) = (column * @tile_width, row * @tile_height)
   Rect {
     left,
     top,
     right: min(left + @tile_width, @width),
     bottom: min(top + @tile_height, @height),
-  }
-}
-
-// Visits each tile that has a pixel of the area, which has to be inside the image.
-pub inline fn Grid.each_tile_in(self, area: Rect, visit: fn(Int)) {
-  for row in area.top / @tile_height..area.bottom.ceil_div(@tile_height) {
-    for column in area.left / @tile_width..area.right.ceil_div(@tile_width) {
-      visit(row * @columns + column)
-    }
   }
 }

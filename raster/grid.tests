@@ -1,26 +1,17 @@
 type Small = Int where 1 <= it <= 12
 
-test "each pixel is in exactly one tile, and is sorted into that one" (
-  width: Small,
-  height: Small,
-  size: Small,
-) {
+test "each pixel is in exactly one tile" (width: Small, height: Small, size: Small) {
   grid = Grid(width, height, size)
-  var count = 0
-  for tile in 0..grid.tile_count() {
-    area = grid.area_of(tile)
-    for y in area.top..area.bottom {
-      for x in area.left..area.right {
-        var found = List<Int>()
-        grid.each_tile_in(
-          Rect { left: x, top: y, right: x + 1, bottom: y + 1 },
-          at => found.push(at),
-        )
-        expect found == [tile] and x < width and y < height
-        count += 1
+  var counts = List.filled(width * height, 0)
+  for row in 0..grid.rows {
+    for column in 0..grid.columns {
+      area = grid.area_of(column, row)
+      expect area.left < area.right <= width and area.top < area.bottom <= height
+      for y in area.top..area.bottom {
+        for x in area.left..area.right { counts[y * width + x] += 1 }
       }
     }
   }
 
-  expect count == width * height
+  expect counts.all(count => count == 1)
 }

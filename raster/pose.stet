@@ -54,6 +54,8 @@ pub fn axes_of(pose: Pose) -> Axes {
 
 // Both are scaled by `one`, and are exact at every right angle.
 pub fn sine_and_cosine(angle: Int) -> (Fraction, Fraction) {
+  if angle == 0 { return (0, one) }  // Most objects stand level.
+
   turned = angle.floor_mod(4 * right_angle)
   rest = turned % right_angle
   sine = acute_sine(rest)

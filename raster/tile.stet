@@ -1,86 +1,135 @@
-// The third stage of a frame, which fills a tile. It first finds the nearest shape at each pixel,
+// The second stage of a frame, which fills a tile. It first finds the nearest shape at each pixel,
 // and only then colours the pixels in, so nothing that's hidden is ever textured.
 
-import ./batch { Batch, Source }
+import ./batch { Batch, Piece }
 import ./colour { Colour }
+import ./depth { DepthPlane }
 import ./depth_buffer { DepthBuffer, first_rank, rank_bits, rank_of, stencil_of }
-import ./geometry { Geometry }
 import ./grid { Grid }
 import ./mesh { Object }
-import ./outline { Rect, twice_area }
-import ./rows { block, lanes }
-import ./sky { Haze }
+import ./outline { Rect, bounds, twice_area }
+import ./pose { axes_of }
+import ./rows { BlockLane, block, block_lanes, lanes }
 import ./shader { Scene, Shader, batch_size, put }
+import ./shape_row { ShapeRow }
+import ./sky { Haze }
+import ./spans { Spans }
+import ./surface { Surface }
 import ./surface_row { SurfaceRow }
 import ./survey { BlockNumber, Survey, corner_of }
-import ./surface { Surface }
 import ./triple { map_three }
 import ./view { View }
 
-// All that the earlier stages know about a frame.
-pub data Frame {
-  view: View,
-  haze: Haze,
-  grid: Grid,
-  objects: [Object],
-  geometry: read Geometry,
-  batches: [Batch],
-}
+// All that the first stage knows about a frame.
+pub data Frame { view: View, haze: Haze, grid: Grid, objects: [Object], batches: [Batch] }
+
+// Where a piece is kept.
+data Address { batch: Size, piece: Size }
+
+// The pieces that reach a row of tiles, in submission order, and the columns that each could cover.
+data Band { pieces: List<Address> = [], widths: Spans = Spans() }
 
 // One worker's buffers, which it uses for each of its tiles in turn.
 pub type Canvas {
-  buffer: DepthBuffer,
-  owners: List<Source> = [],  // From the first rank down.
+  shapes: List<ShapeRow> = [],  // Those that reach the tile, from the first rank down.
+  shape_count: Size = 0,
+  buffer: DepthBuffer = DepthBuffer(),
   survey: Survey = Survey(),
   surfaces: List<SurfaceRow> = [surface_row.blank],  // The first row is the sky's.
   slots: [u16; first_rank + 1] = [0; first_rank + 1],
   shader: Shader = Shader(),
 }
 
-pub fn Canvas.new() -> Canvas { Canvas { buffer: DepthBuffer() } }
+pub fn Canvas.new() -> Canvas { Canvas {} }
 
 // `pixels` is the band's own rows of the image.
-pub fn Canvas.fill_band(edit self, band: Int, frame: Frame, edit pixels: [Colour]) {
+pub fn Canvas.fill_band(edit self, row: Int, frame: Frame, edit pixels: [Colour]) {
+  band = band_of(frame.grid.area_of(0, row), frame.batches)
   for column in 0..frame.grid.columns {
-    @fill(band * frame.grid.columns + column, frame, edit pixels)
+    area = frame.grid.area_of(column, row)
+    @buffer.clear()
+    @draw_shapes(band, area, frame)
+    @colour_in(area, frame, edit pixels)
   }
 }
 
-fn Canvas.fill(edit self, tile: Int, frame: Frame, edit pixels: [Colour]) {
-  area = frame.grid.area_of(tile)
-  @buffer.clear()
-  @owners.clear()
+simd fn band_of(first_tile: Rect, batches: [Batch]) -> Band {
+  var band = Band {}
+  for number, batch in batches {
+    batch.heights.each_overlapping(first_tile.top, first_tile.bottom, piece => {
+      band.pieces.push(Address { batch: number, piece })
+      band.widths.push(batch.pieces[piece].left, batch.pieces[piece].right)
+    })
+  }
 
-  // The batches and their bins are in submission order, and only a nearer shape takes a pixel.
-  for batch in frame.batches {
-    bin = batch.bin(tile)
-    for k, index in bin {
-      if bin.get(k + 4) is some(later) { batch.shapes.prefetch(later) }
-      shape = batch.shapes[index]
-      if @owners.size == first_rank { @forget_hidden() }
-      rank = first_rank - @owners.size
-      @owners.push(shape.source)
+  band
+}
 
-      corners = batch.corners_of(shape)
-      part = shape.area.within(area)
-      if corners is [a, b, c] {
-        winding = twice_area(a, b, c)
-        if not shape.sides.show(winding) { continue }
-        facing = if winding > 0 { [a, b, c] } else { [a, c, b] }
-        if stencil_of(facing, shape.depth, rank, part, area) is some(stencil) {
-          @buffer.draw_triangle(stencil)
-          continue
-        }
-      }
+// A shape's rank settles ties, so it doesn't matter that outlines are drawn before their turn.
+simd fn Canvas.draw_shapes(edit self, band: Band, area: Rect, frame: Frame) {
+  @shape_count = 0
+  var drawn = 0
+  band.widths.each_overlapping(area.left, area.right, at => {
+    if @shape_count > first_rank - block_lanes {
+      @draw_triangles(drawn, area, frame.view)
+      @forget_hidden()
+      drawn = @shape_count
+    }
 
-      @buffer.draw_outline(corners, shape.sides, shape.depth, rank, part, area)
+    @shapes.grow_to((@shape_count + block_lanes).ceil_div(lanes), shape_row.blank)
+    batch = frame.batches[band.pieces[at].batch]
+    piece = batch.pieces[band.pieces[at].piece]
+    var found = piece.bounds.overlapping(area)
+    while found != 0 {
+      lane = found.trailing_zeros()
+      @shapes[@shape_count / lanes].set(@shape_count % lanes, piece, lane)
+      if (piece.outlined >> lane) & 1 == 1 { @draw_outline(batch, piece, lane, area, frame) }
+      @shape_count += 1
+      found &= found - 1
+    }
+  })
+
+  @draw_triangles(drawn, area, frame.view)
+}
+
+fn Canvas.draw_outline(
+  edit self,
+  batch: Batch,
+  piece: Piece,
+  lane: BlockLane,
+  tile: Rect,
+  frame: Frame,
+) {
+  @shapes[@shape_count / lanes].forget_corners(@shape_count % lanes)
+  shape = batch.outline_of(piece, lane)
+  sides = frame.objects[piece.object].sides
+  @buffer.draw_outline(
+    batch.corners_of(shape),
+    sides,
+    shape.depth,
+    first_rank - @shape_count,
+    shape.area.within(tile),
+    tile,
+  )
+}
+
+// Draws the shapes from this one on.
+fn Canvas.draw_triangles(edit self, from: Size, tile: Rect, view: View) {
+  for k in from..@shape_count {
+    corners = @shapes[k / lanes].corners
+    [a, b, c] = map_three(corners, corner => corner.point(k % lanes))
+    facing = if twice_area(a, b, c) > 0 { [a, b, c] } else { [a, c, b] }
+    area = (bounds(facing, view.width, view.height) else continue).within(tile)
+    offsets = map_three(corners, corner => corner.offset(k % lanes))
+    depth = DepthPlane(offsets, map_three(offsets, offset => view.to_clip(offset).w), view)
+    match stencil_of(facing, depth, first_rank - k, area, tile) {
+      some(stencil) => @buffer.draw_triangle(stencil)
+      none => @buffer.draw_outline(facing, :front, depth, first_rank - k, area, tile)
     }
   }
-
-  @colour_in(area, frame, edit pixels)
 }
 
-// Frees the ranks of the shapes that have no pixels. A tile has fewer pixels than there are ranks.
+// Frees the ranks of the shapes that have no pixels. A tile has far fewer pixels than ranks.
 fn Canvas.forget_hidden(edit self) {
   var is_seen = [false; first_rank + 1], ranks = [0; first_rank + 1], kept = 0
   @buffer.rerank(rank => {
@@ -88,14 +137,14 @@ fn Canvas.forget_hidden(edit self) {
     rank
   })
 
-  for k in 0..@owners.size {
+  for k in 0..@shape_count {
     if not is_seen[first_rank - k] { continue }
     ranks[first_rank - k] = first_rank - kept
-    @owners[kept] = @owners[k]
+    @shapes[kept / lanes].copy_lane(kept % lanes, @shapes[k / lanes], k % lanes)
     kept += 1
   }
 
-  @owners.truncate(kept)
+  @shape_count = kept
   @buffer.rerank(rank => ranks[rank])
 }
 
@@ -122,7 +171,7 @@ fn Canvas.colour_in(edit self, area: Rect, frame: Frame, edit pixels: [Colour]) 
     for blocks in list.chunks(batch_size) {
       var doubts = @shader.colour(blocks, are_mixed, scene, edit pixels, stride)
       while doubts != 0 {
-        colour_singly(blocks[doubts.trailing_zeros()], @buffer, @owners, area, frame, edit pixels)
+        colour_singly(blocks[doubts.trailing_zeros()], @buffer, @shapes, area, frame, edit pixels)
         doubts &= doubts - 1
       }
     }
@@ -132,12 +181,13 @@ fn Canvas.colour_in(edit self, area: Rect, frame: Frame, edit pixels: [Colour]) 
 // A shape only gets a surface once it's known to be seen.
 fn Canvas.set_up_surfaces(edit self, frame: Frame) {
   var slot = lanes
-  for k, source in @owners {
+  for k in 0..@shape_count {
     if not @survey.take_seen(first_rank - k) { continue }
     @slots[first_rank - k] = u16(slot)
     @surfaces.grow_to(slot / lanes + 1, surface_row.blank)
-    texture = frame.objects[source.object].texture
-    @surfaces[slot / lanes].set(slot % lanes, surface_of(source, frame), texture, source.object)
+    object = @shapes[k / lanes].objects[k % lanes]
+    surface = surface_of(@shapes[k / lanes], k % lanes, frame)
+    @surfaces[slot / lanes].set(slot % lanes, surface, frame.objects[object].texture, object)
     slot += 1
   }
 }
@@ -146,7 +196,7 @@ fn Canvas.set_up_surfaces(edit self, frame: Frame) {
 fn colour_singly(
   number: BlockNumber,
   buffer: DepthBuffer,
-  owners: [Source],
+  shapes: [ShapeRow],
   tile: Rect,
   frame: Frame,
   edit pixels: [Colour],
@@ -158,12 +208,12 @@ fn colour_singly(
       key = buffer.keys[x / lanes][y][x % lanes]
       if key == 0 { continue }
 
-      source = owners[first_rank - rank_of(key)]
+      k = first_rank - rank_of(key)
       if replace(edit last_rank, rank_of(key)) != rank_of(key) {
-        surface = surface_of(source, frame)
+        surface = surface_of(shapes[k / lanes], k % lanes, frame)
       }
 
-      texture = frame.objects[source.object].texture
+      texture = frame.objects[shapes[k / lanes].objects[k % lanes]].texture
       fragment = (surface else panic("no shape has the sky's rank")).fragment_at(
         tile.left + x,
         tile.top + y,
@@ -176,10 +226,11 @@ fn colour_singly(
   }
 }
 
-fn surface_of(source: Source, frame: Frame) -> Surface {
-  object = frame.objects[source.object]
-  placed = frame.geometry.vertices_from(source.object)
-  triangle = object.mesh.triangles[source.triangle]
-  vertices = map_three(triangle, at => object.mesh.vertices[at])
-  Surface(vertices, map_three(triangle, at => placed[at].offset), object.texture, frame.view)
+fn surface_of(shapes: ShapeRow, lane: rows.Lane, frame: Frame) -> Surface {
+  object = frame.objects[shapes.objects[lane]]
+  vertices =
+    map_three(object.mesh.triangles[shapes.triangles[lane]], at => object.mesh.vertices[at])
+  axes = axes_of(object.pose)
+  offsets = map_three(vertices, it => frame.view.offset_of(it.position, object.pose.position, axes))
+  Surface(vertices, offsets, object.texture, frame.view)
 }

@@ -1,0 +1,29 @@
+// Numbers the patches of all the objects, one object after another, so that threads can take equal
+// shares of them however large or small the objects are.
+
+import ./mesh { Object }
+
+pub type Numbering { starts: List<Size> = [], pub readonly total: Size = 0 }
+
+pub fn Numbering.new() -> Numbering { Numbering {} }
+
+pub fn Numbering.reset(edit self, objects: [Object]) {
+  @starts.clear()
+  @total = 0
+  for object in objects {
+    @starts.push(@total)
+    @total += object.mesh.patches.size
+  }
+}
+
+// Calls visit(object, first, end) with the part of each object that's among the patches from..to.
+pub inline fn Numbering.each_part(self, from: Int, to: Int, visit: fn(Int, Int, Int)) {
+  if from >= to { return }
+
+  for object in @starts.partition_point(start => start <= from) - 1..@starts.size {
+    start = @starts[object]
+    if start >= to { break }
+    next = if object + 1 < @starts.size { @starts[object + 1] } else { @total }
+    visit(object, max(from, start) - start, min(to, next) - start)
+  }
+}
