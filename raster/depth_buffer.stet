@@ -113,7 +113,7 @@ inline fn EdgeRamp.across_block(self) -> Block<FirstEdgeValue> {
 }
 
 // Goes down each of the triangle's columns, a block at a time.
-pub simd fn DepthBuffer.draw_triangle(edit self, stencil: Stencil) {
+pub inline fn DepthBuffer.draw_triangle(edit self, stencil: Stencil) {
   [a, b, c] = stencil.edges
   ramp = stencil.keys
   (first_a, first_b, first_c) = (a.across_block(), b.across_block(), c.across_block())

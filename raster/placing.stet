@@ -3,8 +3,9 @@
 import ./outline { subpixel_bits, subpixels }
 import ./patch { Patch }
 import ./pose { Axes, Position }
-import ./reciprocal { reciprocal_bits, reciprocals_of }
-import ./rows { Block, Row, block, lanes, pair, row, times_unsigned, weave }
+import ./quotient { Divisors, Zeros, divisors_of }
+import ./reciprocal { reciprocal_bits }
+import ./rows { Block, Row, block, lanes, pair, row, times_unsigned }
 import ./view { ClipValue, View, clip_bits, guard_bits }
 
 // Lanes take offsets that are under this, so that the difference of two fits in 32 bits.
@@ -31,10 +32,9 @@ pub inline fn place(patch: Patch, origin: Position, axes: Axes, view: View) -> P
   far = first.far | (second.far << lanes)
   if far == 0 and is_off_image(a, b, view) { return none }
 
-  (a_zeros, b_zeros) = (zeros_of(a.w), zeros_of(b.w))
-  (of_a, of_b) = reciprocals_of(weave(tops_of(a.w, a_zeros), tops_of(b.w, b_zeros)))
+  (by_a, by_b) = divisors_of(row(k => Int(a.w[k])), row(k => Int(b.w[k])))
   Placed {
-    points: joined(a.points(a_zeros, of_a, view), b.points(b_zeros, of_b, view)),
+    points: joined(a.points(by_a, view), b.points(by_b, view)),
     grounds: joined(first.grounds, second.grounds),
     heights: block(
       k => i32.wrap(if k < lanes { first.heights[k] } else { second.heights[k - lanes] })
@@ -87,21 +87,11 @@ inline fn ClipRow.clipped(self, view: View) -> u32 {
   rows.row_bits(k => @w[k] < max(max(@x[k].abs(), @y[k].abs()), view.near << clip_bits))
 }
 
-type Zeros = Int where 0 <= it < 64
-
-// After the first, which is the sign.
-inline fn zeros_of(w: Row<ClipValue>) -> Row<Zeros> {
-  row(k => Zeros((w[k].leading_zeros() - 1) & 63))
-}
-
-inline fn tops_of(w: Row<ClipValue>, zeros: Row<Zeros>) -> Row<Int> {
-  row(k => (w[k] <<% zeros[k]) >> 32)
-}
-
-inline fn ClipRow.points(self, zeros: Row<Zeros>, reciprocals: Row<Int>, view: View) -> Row<Int> {
+inline fn ClipRow.points(self, by_w: Divisors, view: View) -> Row<Int> {
   row(k => {
-    x = project(@x[k], @w[k], zeros[k], reciprocals[k]) + (view.width - 1) * subpixels / 2
-    y = project(@y[k], @w[k], zeros[k], reciprocals[k]) + (view.height - 1) * subpixels / 2
+    x = project(@x[k], @w[k], by_w.zeros[k], by_w.reciprocals[k]) + (view.width - 1) * subpixels / 2
+    y = project(@y[k], @w[k], by_w.zeros[k], by_w.reciprocals[k])
+      + (view.height - 1) * subpixels / 2
     pair(x, y)
   })
 }

@@ -56,6 +56,9 @@ pub inline fn row_bits(test: fn(Lane) -> Bool) -> u32 {
 
 pub inline fn all_of_row(test: fn(Lane) -> Bool) -> Bool { row_bits(test) == 0xff }
 
+// Like `abs`, but it doesn't panic at the least Int, which a meaningless lane could hold.
+pub inline fn size_of(number: Int) -> Int { max(number, 0 -% number) }
+
 // The low 32 bits of two numbers, in one.
 pub inline fn pair(low: Int, high: Int) -> Int { (low & 0xffff_ffff) | (high <<% 32) }
 pub inline fn low_of(both: Int) -> i32 { i32.wrap(both) }

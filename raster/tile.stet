@@ -4,16 +4,17 @@
 import ./batch { Batch, Piece }
 import ./colour { Colour }
 import ./depth { DepthPlane }
-import ./depth_buffer { DepthBuffer, first_rank, rank_bits, rank_of, stencil_of }
+import ./depth_buffer { DepthBuffer, Rank, first_rank, rank_bits, rank_of, stencil_of }
 import ./grid { Grid }
 import ./mesh { Object }
 import ./outline { Rect, bounds, twice_area }
 import ./pose { axes_of }
 import ./rows { BlockLane, block, block_lanes, lanes }
 import ./shader { Scene, Shader, batch_size, put }
-import ./shape_row { ShapeRow }
+import ./shape_row { CornerRow, ShapeRow }
 import ./sky { Haze }
 import ./spans { Spans }
+import ./stencil_row { StencilRow }
 import ./surface { Surface }
 import ./surface_row { SurfaceRow }
 import ./survey { BlockNumber, Survey, corner_of }
@@ -115,17 +116,35 @@ fn Canvas.draw_outline(
 
 // Draws the shapes from this one on.
 fn Canvas.draw_triangles(edit self, from: Size, tile: Rect, view: View) {
-  for k in from..@shape_count {
-    corners = @shapes[k / lanes].corners
-    [a, b, c] = map_three(corners, corner => corner.point(k % lanes))
-    facing = if twice_area(a, b, c) > 0 { [a, b, c] } else { [a, c, b] }
-    area = (bounds(facing, view.width, view.height) else continue).within(tile)
-    offsets = map_three(corners, corner => corner.offset(k % lanes))
-    depth = DepthPlane(offsets, map_three(offsets, offset => view.to_clip(offset).w), view)
-    match stencil_of(facing, depth, first_rank - k, area, tile) {
-      some(stencil) => @buffer.draw_triangle(stencil)
-      none => @buffer.draw_outline(facing, :front, depth, first_rank - k, area, tile)
+  for first in from / lanes * lanes..@shape_count by lanes {
+    corners = @shapes[first / lanes].corners
+    wanted = (u32(1) << min(@shape_count - first, lanes)) - (u32(1) << max(from - first, 0))
+    var left = StencilRow(corners, first_rank - first, tile, view).draw(wanted, edit @buffer)
+    while left != 0 {
+      lane = left.trailing_zeros()
+      draw_singly(corners, lane, first_rank - first - lane, tile, view, edit @buffer)
+      left &= left - 1
     }
+  }
+}
+
+// This is exact for any triangle, but far slower to set up.
+simd fn draw_singly(
+  corners: [CornerRow; 3],
+  lane: rows.Lane,
+  rank: Rank,
+  tile: Rect,
+  view: View,
+  edit buffer: DepthBuffer,
+) {
+  [a, b, c] = map_three(corners, corner => corner.point(lane))
+  facing = if twice_area(a, b, c) > 0 { [a, b, c] } else { [a, c, b] }
+  area = (bounds(facing, view.width, view.height) else return).within(tile)
+  offsets = map_three(corners, corner => corner.offset(lane))
+  depth = DepthPlane(offsets, map_three(offsets, offset => view.to_clip(offset).w), view)
+  match stencil_of(facing, depth, rank, area, tile) {
+    some(stencil) => buffer.draw_triangle(stencil)
+    none => buffer.draw_outline(facing, :front, depth, rank, area, tile)
   }
 }
 

@@ -1,0 +1,130 @@
+// The depth planes of eight triangles at once, with the answers of `DepthPlane.new`.
+
+import ./depth { nearness_bits }
+import ./pose { Axis }
+import ./quotient { divisors_of }
+import ./rows { Row, high_of, low_of, row, row_bits, size_of, times_signed }
+import ./shape_row { CornerRow }
+import ./view { View, clip_bits }
+
+// A lane is meaningless unless it has its bit in `exact`. Triangles that are huge or almost edge-on
+// don't, since their numbers are too wide.
+pub data DepthRow {
+  per_column: Row<Int>,
+  per_row: Row<Int>,
+  at_origin: Row<Int>,
+  farthest: Row<Int>,
+  nearest: Row<Int>,
+  exact: u32,
+}
+
+pub data Vectors { x: Row<Int>, y: Row<Int>, z: Row<Int> }
+
+pub inline fn offsets_of(corner: CornerRow) -> Vectors {
+  Vectors {
+    x: row(k => Int(low_of(corner.grounds[k]))),
+    y: row(k => Int(high_of(corner.grounds[k]))),
+    z: corner.heights,
+  }
+}
+
+// The triangles' normals, and their `volume`. A lane is meaningless unless it has its bit in
+// `exact`.
+pub data Pyramids { normals: Vectors, volumes: Row<Int>, exact: u32 }
+
+const max_normal_bits = 40
+
+pub inline fn pyramids_of(a: Vectors, b: Vectors, c: Vectors) -> Pyramids {
+  (ab, ac) = (b.minus(a), c.minus(a))
+  normals = Vectors {
+    x: row(k => times_signed(ab.y[k], ac.z[k]) -% times_signed(ab.z[k], ac.y[k])),
+    y: row(k => times_signed(ab.z[k], ac.x[k]) -% times_signed(ab.x[k], ac.z[k])),
+    z: row(k => times_signed(ab.x[k], ac.y[k]) -% times_signed(ab.y[k], ac.x[k])),
+  }
+
+  // Each of a volume's three terms has to be under 2^60.
+  (sizes, reaches) = (normals.largest(), a.largest())
+  Pyramids {
+    normals,
+    volumes: row(k => normals.x[k] *% a.x[k] +% normals.y[k] *% a.y[k] +% normals.z[k] *% a.z[k]),
+    exact: row_bits(
+      k => sizes[k].leading_zeros() >= max(68 - reaches[k].leading_zeros(), 64 - max_normal_bits)
+    ),
+  }
+}
+
+inline fn Vectors.minus(self, other: Vectors) -> Vectors {
+  Vectors {
+    x: row(k => @x[k] -% other.x[k]),
+    y: row(k => @y[k] -% other.y[k]),
+    z: row(k => @z[k] -% other.z[k]),
+  }
+}
+
+inline fn Vectors.largest(self) -> Row<Int> {
+  row(k => max(size_of(@x[k]), max(size_of(@y[k]), size_of(@z[k]))))
+}
+
+pub inline fn depth_row(corners: [CornerRow; 3], view: View) -> DepthRow {
+  (a, b, c) = (offsets_of(corners[0]), offsets_of(corners[1]), offsets_of(corners[2]))
+  Pyramids { normals, volumes, exact } = pyramids_of(a, b, c)
+  sizes = row(k => size_of(volumes[k]))
+  (by_volume, by_focal_length) = divisors_of(sizes, row(_ => Int(view.focal_length)))
+  gradients = Vectors {
+    x: by_volume.divide_signed(signed_as(normals.x, volumes), nearness_bits),
+    y: by_volume.divide_signed(signed_as(normals.y, volumes), nearness_bits),
+    z: by_volume.divide_signed(signed_as(normals.z, volumes), nearness_bits),
+  }
+
+  (right, up, forward) = (
+    gradients.along(view.axes.right),
+    gradients.along(view.axes.up),
+    gradients.along(view.axes.forward),
+  )
+  per_column = by_focal_length.divide_signed(right, 0)
+  per_row = by_focal_length.divide_signed(row(k => 0 -% up[k]), 0)
+
+  (of_a, of_b, of_c) = (a.ahead(view), b.ahead(view), c.ahead(view))
+  (by_least, by_most) = divisors_of(
+    row(k => max(min(of_a[k], min(of_b[k], of_c[k])) >> clip_bits, view.near)),
+    row(k => max(max(of_a[k], max(of_b[k], of_c[k])) >> clip_bits, view.near) + 1),
+  )
+
+  nearest = by_least.divide(row(_ => 1025), nearness_bits - 10)
+  largest = normals.largest()
+  DepthRow {
+    per_column,
+    per_row,
+    at_origin: row(
+      k => forward[k] -% (per_column[k] *% (view.width - 1) +% per_row[k] *% (view.height - 1)) / 2
+    ),
+    farthest: by_most.divide(row(_ => 1023), nearness_bits - 10),
+    nearest: row(k => nearest[k] +% 1),
+    exact: exact
+      & row_bits(k => largest[k] < sizes[k])
+      & row_bits(k => (size_of(per_column[k]) | size_of(per_row[k])) < 1 << max_slope_bits),
+  }
+}
+
+pub const max_slope_bits = 43
+
+inline fn signed_as(numbers: Row<Int>, signs: Row<Int>) -> Row<Int> {
+  row(k => if signs[k] < 0 { 0 -% numbers[k] } else { numbers[k] })
+}
+
+inline fn Vectors.ahead(self, view: View) -> Row<view.ClipValue> {
+  row(k => view.close_to_clip(@x[k], @y[k], @z[k]).w)
+}
+
+// Each part is split at bit 30, so that all the products fit.
+inline fn Vectors.along(self, axis: Axis) -> Row<Int> {
+  row(k => {
+    (x, y, z, low) = (@x[k], @y[k], @z[k], (1 << 30) - 1)
+    axis_times(axis, x >> 30, y >> 30, z >> 30)
+      + (axis_times(axis, x & low, y & low, z & low) >> 30)
+  })
+}
+
+inline fn axis_times(axis: Axis, x: Int, y: Int, z: Int) -> Int {
+  times_signed(x, axis.x) + times_signed(y, axis.y) + times_signed(z, axis.z)
+}

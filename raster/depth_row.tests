@@ -1,0 +1,48 @@
+import random
+import ./depth { DepthPlane }
+import ./pose { Pose }
+import ./rows { lanes, pair }
+import ./triple { map_three }
+import ./view { Camera }
+
+// Triangles that are up to `size` wide, at up to `reach` from the eye.
+pub fn any_corners(edit rng: random.Rng, reach: Int, size: Int) -> [CornerRow; 3] {
+  [x, y, z] = map_three([0; 3], _ => row(_ => rng.below(2 * reach) - reach))
+  map_three([0; 3], _ => CornerRow {
+    points: [0; lanes],
+    grounds: row(k => pair(x[k] + rng.below(size), y[k] + rng.below(size))),
+    heights: row(k => z[k] + rng.below(size)),
+  })
+}
+
+pub fn any_view(edit rng: random.Rng) -> View {
+  pose = Pose { heading: rng.below(360_000), pitch: rng.below(360_000), roll: rng.below(360_000) }
+  camera = Camera {
+    pose,
+    focal_length: 1 + rng.below(1 << rng.below(17)),
+    near: 1 << rng.below(31),
+  }
+
+  View(camera, 1 + rng.below(16_384), 1 + rng.below(16_384))
+}
+
+test "each plane that lanes call exact is the plain one" (seed: u32) {
+  var rng = random.new(seed)
+  (corners, view) =
+    (any_corners(edit rng, 1 << rng.below(30), 1 << rng.below(30)), any_view(edit rng))
+  found = depth_row(corners, view)
+  for k in 0..lanes {
+    if (found.exact >> k) & 1 == 0 { continue }
+    offsets = map_three(corners, corner => corner.offset(k))
+    plain = DepthPlane(offsets, map_three(offsets, offset => view.to_clip(offset).w), view)
+    expect (found.per_column[k], found.per_row[k], found.at_origin[k])
+      == (plain.per_column, plain.per_row, plain.at_origin)
+    expect (found.farthest[k], found.nearest[k]) == (plain.farthest, plain.nearest)
+  }
+}
+
+test "lanes do all of some ordinary triangles" {
+  var rng = random.new(1)
+  view = View(Camera { pose: Pose { heading: 7000 }, focal_length: 960 }, 1280, 800)
+  expect depth_row(any_corners(edit rng, 8_000_000, 40_000), view).exact == 0xff
+}
