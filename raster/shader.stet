@@ -13,9 +13,10 @@ import ./rows {
   Block, BlockLane, Lane, Row, block, block_lanes, lanes, row, times_signed, times_unsigned, weave,
 }
 import ./sky { Haze }
-import ./surface_row { Blend, PlaneRow, Skin, SurfaceRow }
+import ./surface_row { Blend, Skin, SurfaceRow }
 import ./survey { BlockNumber, Survey, corner_of }
 import ./texture { span_bits, texel_size }
+import ./weight_row { PlaneRow }
 
 pub const batch_size = 16
 

@@ -14,7 +14,7 @@ import ./sky { Haze }
 import ./texture { Sample, Texture, sample, texture_span }
 import ./view { ClipPoint, Offset, View, guard_bits }
 
-const plane_bits = 44
+pub const plane_bits = 44
 
 // One corner's weight across the image, before it's divided by the sum of all three.
 pub data WeightPlane {

@@ -36,6 +36,8 @@ internal type SideBits = u32 where it <= span_bits
 pub type Texture {
   internal readonly width_bits: SideBits,
   internal readonly height_bits: SideBits,
+  // Of all the levels, without the repeated ones. Each level adds one bit to it.
+  internal readonly total_texels: Size,
   internal readonly bytes: List<u8>,
 }
 
@@ -58,9 +60,16 @@ pub fn Texture.of_colour(colour: Colour) -> Texture { first_level(0, 0, [colour]
 
 fn bits_of(side: TextureSide) -> SideBits { u32(side.bit_width() - 1) }
 
+fn empty(width_bits: SideBits, height_bits: SideBits) -> Texture {
+  (short, long) = (Int(min(width_bits, height_bits)), Int(max(width_bits, height_bits)))
+  squares = 0x5555_5555 & ((1 << (2 * short)) - 1)
+  total_texels = (squares << (long - short + 2)) | ((2 << (long - short)) - 1)
+  Texture { width_bits, height_bits, total_texels, bytes: [] }
+}
+
 // This takes the texels so as to free them before the mipmaps need memory.
 fn first_level(width_bits: SideBits, height_bits: SideBits, take texels: List<Colour>) -> Texture {
-  var texture = Texture { width_bits, height_bits, bytes: [] }
+  var texture = empty(width_bits, height_bits)
   texture.bytes.reserve(texture.level(texture.last_level()).place_of(2, 1) + 2)
   texture.add_level(0, (_, x, y) => texels[(y << Int(width_bits)) + x])
   texture
@@ -91,13 +100,6 @@ pub fn Texture.texel_count(self) -> Size {
   1 << Int(@width_bits + @height_bits)
 }
 
-// The texels of all the levels, without the repeated ones. Each level adds one bit to it.
-internal fn Texture.total_texels(self) -> Size {
-  (short, long) = (Int(min(@width_bits, @height_bits)), @last_level())
-  squares = 0x5555_5555 & ((1 << (2 * short)) - 1)
-  (squares << (long - short + 2)) | ((2 << (long - short)) - 1)
-}
-
 // `start` counts texels.
 internal data Level { width: TextureSide, height: TextureSide, start: Size }
 
@@ -107,7 +109,7 @@ internal inline fn Texture.level(self, number: Int) -> Level {
 
   (full_width, full_height) = (1 << Int(@width_bits), 1 << Int(@height_bits))
   (width, height) = (max(full_width >> number, 1), max(full_height >> number, 1))
-  larger = @total_texels() & -(2 * width * height)
+  larger = @total_texels & -(2 * width * height)
   repeated = 2 * (full_width - width + full_height - height + number)
   Level { width, height, start: larger + repeated }
 }

@@ -16,7 +16,7 @@ import ./sky { Haze }
 import ./spans { Spans }
 import ./stencil_row { StencilRow }
 import ./surface { Surface }
-import ./surface_row { SurfaceRow }
+import ./surface_row { SeenRow, SurfaceRow }
 import ./survey { BlockNumber, Survey, corner_of }
 import ./triple { map_three }
 import ./view { View }
@@ -36,6 +36,8 @@ pub type Canvas {
   shape_count: Size = 0,
   buffer: DepthBuffer = DepthBuffer(),
   survey: Survey = Survey(),
+  seen: List<u16> = [],  // Positions in `shapes`.
+  sources: List<SeenRow> = [],
   surfaces: List<SurfaceRow> = [surface_row.blank],  // The first row is the sky's.
   slots: [u16; first_rank + 1] = [0; first_rank + 1],
   shader: Shader = Shader(),
@@ -199,15 +201,35 @@ fn Canvas.colour_in(edit self, area: Rect, frame: Frame, edit pixels: [Colour]) 
 
 // A shape only gets a surface once it's known to be seen.
 fn Canvas.set_up_surfaces(edit self, frame: Frame) {
-  var slot = lanes
+  @seen.grow_to(@shape_count, 0)
+  var count = 0
   for k in 0..@shape_count {
-    if not @survey.take_seen(first_rank - k) { continue }
-    @slots[first_rank - k] = u16(slot)
-    @surfaces.grow_to(slot / lanes + 1, surface_row.blank)
-    object = @shapes[k / lanes].objects[k % lanes]
-    surface = surface_of(@shapes[k / lanes], k % lanes, frame)
-    @surfaces[slot / lanes].set(slot % lanes, surface, frame.objects[object].texture, object)
-    slot += 1
+    @seen[count] = u16(k)
+    count += Int(@survey.take_seen(first_rank - k))
+  }
+
+  @sources.grow_to(count.ceil_div(lanes), surface_row.unseen)
+  for slot, k in @seen[..count] {
+    @slots[first_rank - k] = u16(lanes + slot)
+    @sources[slot / lanes].set(slot % lanes, @shapes[k / lanes], k % lanes, frame.objects)
+  }
+
+  @surfaces.grow_to(count.ceil_div(lanes) + 1, surface_row.blank)
+  for first in 0..count by lanes {
+    source = @sources[first / lanes]
+    edit surfaces = @surfaces[first / lanes + 1]
+    var left = ~surfaces.set_all(source, frame.view) & ((u32(1) << min(count - first, lanes)) - 1)
+    while left != 0 {
+      lane = left.trailing_zeros()
+      object = source.shapes.objects[lane]
+      surfaces.set(
+        lane,
+        surface_of(source.shapes, lane, frame),
+        frame.objects[object].texture,
+        object,
+      )
+      left &= left - 1
+    }
   }
 }
 
