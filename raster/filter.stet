@@ -3,50 +3,45 @@
 must not panic
 
 import ./colour { Colour }
-import ./rows { Block, block, block_lanes }
+import ./rows { Block, Halves, block, halves, halves_of, whole_of }
 
-// All that goes into a block's colours. Each share is from 0 to 256, but `across` and `down` are
-// never 256. A pair is two texels side by side, at three bytes each.
+// All that goes into a block's colours.
 pub data Fragments {
-  upper_pairs: Block<u64>,
+  upper_pairs: Block<u64>,  // Of texels, as they're read from a texture.
   lower_pairs: Block<u64>,
-  across: Block<u32>,
-  down: Block<u32>,
-  light: Block<u32>,
-  haze: Block<u32>,
+  across: Block<u32>,  // The second byte is the share of the right-hand texels.
+  down: Block<u32>,    // And here of the lower ones.
+  light: Block<u32>,   // The low half is a `fraction_of`.
+  haze: Block<u32>,    // Both halves are.
 }
 
-// Two numbers for each pixel.
-type Halves = [i16; 2 * block_lanes]
+// A share in units of 2^-15. A whole one doesn't fit, but one unit less gives the same colours.
+pub inline fn fraction_of(share: u32) -> u32 { min((share & 511) << 7, 0x7fff) }
 
 // A pixel's blue and red, and its green and a channel that's ignored.
 data Channels { blue_red: Halves, green: Halves }
 
 pub inline fn Fragments.colours(self, sky: Colour) -> Block<Colour> {
-  (across, down) = (doubled(@across, 128), doubled(@down, 128))
+  (across, down) = (second_bytes(@across), second_bytes(@down))
   texel = mix(mix_pair(@upper_pairs, across), mix_pair(@lower_pairs, across), down)
 
-  // A share of 256 would be 2^15, which doesn't fit. So light is halved, and haze is negated.
-  (light, haze) = (doubled(@light, 64), doubled(@haze, -128))
-  far = channels_of(block(_ => sky))
-  blue_red = fade(texel.blue_red, light, far.blue_red, haze)
-  green = fade(texel.green, light, far.green, haze)
+  words = halves_of(@light)
+  light = halves(k => words[k & ~1])
+  lit = Channels {
+    blue_red: halves(k => scale(texel.blue_red[k], light[k])),
+    green: halves(k => scale(texel.green[k], light[k])),
+  }
 
-  bytes = halves(k => blue_red[k] | (green[k] <<% 8))
-  block(k => (u32(u16.wrap(bytes[2 * k])) | (u32(u16.wrap(bytes[2 * k + 1])) << 16)) & 0xff_ffff)
-}
-
-inline fn fade(texel: Halves, light: Halves, sky: Halves, haze: Halves) -> Halves {
-  lit = halves(k => scale(texel[k] +% texel[k], light[k]))
-  halves(k => lit[k] +% scale(lit[k] -% sky[k], haze[k]))
+  hazy = mix(lit, channels_of(block(_ => sky)), halves_of(@haze))
+  (blue_red, green) = (whole_of(hazy.blue_red), whole_of(hazy.green))
+  block(k => blue_red[k] | ((green[k] <<% 8) & 0xff_00))
 }
 
 inline fn mix_pair(pairs: Block<u64>, share: Halves) -> Channels {
-  mix(
-    channels_of(block(k => u32.wrap(pairs[k]))),
-    channels_of(block(k => u32.wrap(pairs[k] >> 24))),
-    share,
-  )
+  left = block(k => u32.wrap(pairs[k]))
+  (words, bytes) = (halves_of(left), halves_of(block(k => (left[k] >> 16) & 255)))
+  from = Channels { blue_red: halves(k => i16(u16.wrap(words[k]) >> 8)), green: bytes }
+  mix(from, channels_of(block(k => u32(pairs[k] >> 32))), share)
 }
 
 inline fn mix(from: Channels, to: Channels, share: Halves) -> Channels {
@@ -62,27 +57,15 @@ inline fn scale(value: i16, fraction: i16) -> i16 {
 }
 
 inline fn channels_of(colours: Block<Colour>) -> Channels {
-  words = split(colours)
+  words = halves_of(colours)
   Channels {
     blue_red: halves(k => words[k] & 255),
     green: halves(k => i16(u16.wrap(words[k]) >> 8)),
   }
 }
 
-// Each share times a factor, in both of its pixel's lanes.
-inline fn doubled(shares: Block<u32>, factor: i16) -> Halves {
-  words = split(shares)
-  halves(k => words[k & ~1] *% factor)
-}
-
-inline fn split(values: Block<u32>) -> Halves {
-  halves(k => i16.wrap(values[k / 2] >> (16 * (k % 2))))
-}
-
-type HalfLane = Int where 0 <= it < 2 * block_lanes
-
-inline fn halves(f: fn(HalfLane) -> i16) -> Halves {
-  var items = [i16(0); 2 * block_lanes]
-  for k in 0..2 * block_lanes { items[k] = f(k) }
-  items
+// As fractions, in both of each pixel's lanes.
+inline fn second_bytes(places: Block<u32>) -> Halves {
+  words = halves_of(block(k => (places[k] >> 1) & 0x7f_80))
+  halves(k => words[k & ~1])
 }

@@ -1,11 +1,13 @@
 // Exact reciprocals in vector lanes, which have no instruction for dividing integers.
 //
-// A parabola from a table gives 15 bits, one step of Newton's method doubles that, and the
-// remainder settles the last bit. tests/compare.stet tries every possible divisor.
+// A parabola from a table gives 15 bits, one step of Newton's method doubles that, and a
+// product settles the last bit. tests/compare.stet tries every possible divisor.
 
 must not panic
 
-import ./rows { Block, Row, block, row, times_unsigned }
+import ./rows {
+  Block, Row, block, columns_of, halves, halves_of, row, times_signed, times_unsigned, whole_of,
+}
 
 // A divisor is given by its top 31 bits, rounded down. So it's from 2^30 up to but not 2^31.
 pub const top_bits = 31
@@ -13,34 +15,37 @@ pub const least_top: u32 = 1 << (top_bits - 1)
 
 pub const reciprocal_bits = 61
 
-// 2^61 / (top + 1) for each of a block's two rows. It's meaningless in a lane that isn't a top.
+// 2^61 / (top + 1) for each of a block's two rows, in the low half of each lane. It's meaningless
+// in a lane that isn't a top.
 pub inline fn reciprocals_of(tops: Block<u32>) -> (Row<Int>, Row<Int>) {
-  guesses = block(k => guess(tops[k]))
-  divisors = block(k => tops[k] +% 1)
-  (
-    row(k => refine(guesses[2 * k], divisors[2 * k])),
-    row(k => refine(guesses[2 * k + 1], divisors[2 * k + 1])),
-  )
+  guesses = columns_of(guesses_of(tops))
+  divisors = columns_of(block(k => i32.wrap(tops[k] +% 1)))
+  (row(k => refine(guesses[k], divisors[k])), row(k => refine(guesses[k] >> 32, divisors[k] >> 32)))
 }
 
-// Always too small, by less than 1 part in 2^15.
-inline fn guess(top: u32) -> u32 {
-  (segment, along) = (Int((top >> 26) & 15), (top >> 10) & 0xffff)
-  slope = (slopes[segment] -% ((bends[segment] *% along) >> 16))
-  starts[segment] -% ((slope *% along) >> 5)
+// Always too small, by less than 1 part in 2^15. The parabolas only need the low half of each lane.
+inline fn guesses_of(tops: Block<u32>) -> Block<i32> {
+  segments = block(k => (tops[k] >> 26) & 15)
+  along = halves_of(block(k => tops[k] >> 10))
+  (slope, bend) =
+    (halves_of(block(k => slopes[segments[k]])), halves_of(block(k => bends[segments[k]])))
+  drops = whole_of(halves(k => high_product(slope[k] -% high_product(bend[k], along[k]), along[k])))
+  block(k => i32.wrap(starts[segments[k]] -% (drops[k] <<% 11)))
 }
 
-inline fn refine(guess: u32, divisor: u32) -> Int {
-  better = Int(guess) + ((times_unsigned(remainder(guess, divisor) >> 15, guess) >> 46) & 0x3ffff)
-  better + Int(remainder(better, divisor) >= divisor)
+inline fn high_product(a: i16, b: i16) -> i16 {
+  i16.wrap((u32(u16.wrap(a)) * u32(u16.wrap(b))) >> 16)
 }
 
-inline fn remainder(quotient: Int, divisor: u32) -> Int {
-  (1 << reciprocal_bits) -% times_unsigned(quotient, divisor)
+// The guess's product is just under 2^61. So 32 bits from its middle, as a signed number, are how
+// far it falls short. Newton's step then gives the answer or one more.
+inline fn refine(guess: Int, divisor: Int) -> Int {
+  better = guess -% (times_signed(times_unsigned(guess, divisor) >> 15, guess) >> 46)
+  better -% Int(times_unsigned(better, divisor) > 1 << reciprocal_bits)
 }
 
 // The parabolas are all lowered by this, which is more than any of them is wrong by.
-const margin = 19_000
+const margin = 20_000
 
 const starts: Block<u32> = block(segment => u32(coefficient(segment, 0, 31) - margin))
 const slopes: Block<u32> = block(segment => u32(coefficient(segment, 1, 16)))

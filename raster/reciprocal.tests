@@ -1,7 +1,7 @@
 fn is_exact_from(first: u32) -> Bool {
   tops = block(k => first + u32(k))
   (upper, lower) = reciprocals_of(tops)
-  row(k => (upper[k], lower[k]))
+  row(k => (upper[k] & 0xffff_ffff, lower[k] & 0xffff_ffff))
     == row(k => ((1 << 61) / (Int(tops[2 * k]) + 1), (1 << 61) / (Int(tops[2 * k + 1]) + 1)))
 }
 

@@ -74,6 +74,13 @@ pub inline fn weave(upper: Row<Int>, lower: Row<Int>) -> Block<u32> {
   block(k => if k % 2 == 0 { u32.wrap(upper[k / 2]) } else { u32.wrap(lower[k / 2]) })
 }
 
+// And their high 32 bits.
+pub inline fn weave_high(upper: Row<Int>, lower: Row<Int>) -> Block<u32> {
+  above = block(k => u32.wrap(upper[k / 2] >> (32 * (k % 2))))
+  below = block(k => u32.wrap(lower[k / 2] >> (32 * (k % 2))))
+  block(k => if k % 2 == 0 { above[k | 1] } else { below[k] })
+}
+
 // Lanes multiply 32 bits by 32 bits, and take three times as long over anything wider. These use
 // only the low half of each number, so they're for numbers that are known to fit in it.
 pub inline fn times_unsigned(a: Int, b: Int) -> Int {
@@ -81,3 +88,22 @@ pub inline fn times_unsigned(a: Int, b: Int) -> Int {
 }
 
 pub inline fn times_signed(a: Int, b: Int) -> Int { Int(i32.wrap(a)) * Int(i32.wrap(b)) }
+
+// A block's lanes, each as its low and its high 16 bits.
+pub type Halves = [i16; 2 * block_lanes]
+pub type HalfLane = Int where 0 <= it < 2 * block_lanes
+
+pub inline fn halves(f: fn(HalfLane) -> i16) -> Halves {
+  var items = [i16(0); 2 * block_lanes]
+  for k in 0..2 * block_lanes { items[k] = f(k) }
+  items
+}
+
+// These two are free.
+pub inline fn halves_of(values: Block<u32>) -> Halves {
+  halves(k => i16.wrap(values[k / 2] >> (16 * (k % 2))))
+}
+
+pub inline fn whole_of(parts: Halves) -> Block<u32> {
+  block(k => u32(u16.wrap(parts[2 * k])) | (u32(u16.wrap(parts[2 * k + 1])) << 16))
+}

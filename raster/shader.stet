@@ -4,193 +4,181 @@
 // blocks in flight, and let many texels be on their way from memory at once.
 
 import ./colour { Colour }
-import ./filter { Fragments }
+import ./filter { Fragments, fraction_of }
 import ./logarithm { octave }
-import ./mesh { Object }
 import ./outline { Rect }
-import ./reciprocal { least_top, reciprocals_of }
-import ./rows {
-  Block, BlockLane, Lane, Row, block, block_lanes, lanes, row, times_signed, times_unsigned, weave,
-}
-import ./sky { Haze }
-import ./surface_row { Blend, Skin, SurfaceRow }
-import ./survey { BlockNumber, Survey, corner_of }
-import ./texture { span_bits, texel_size }
-import ./weight_row { PlaneRow }
+import ./plan { Plan }
+import ./rows { Block, BlockLane, Row, block, block_lanes, halves, halves_of, lanes, row, whole_of }
+import ./scene { Scene }
+import ./sky { fractions_in }
+import ./surface_row { Skin }
+import ./survey { BlockList, BlockNumber, corner_of }
+import ./texture { room_per_side, texel_size }
+import ./weights { PlaneValue, Planes, Weights }
 
-pub const batch_size = 16
+const batch_size = 16
 
-// What the shader needs to know about a tile.
-pub data Scene {
-  area: Rect,
-  survey: read Survey,
-  surfaces: [SurfaceRow],
-  slots: [u16],  // Where each rank's surface is, counting lanes.
-  objects: [Object],
-  haze: Haze,
-}
-
-inline fn Scene.surface_at(self, number: BlockNumber, lane: BlockLane) -> (Int, Lane) {
-  slot = Int(@slots[@survey.rank_at(number, lane)])
-  (slot / lanes, slot % lanes)
-}
-
-// One row's second and third corners' weights. They start as the top bits of a numerator.
-data Weights { second: Row<Int>, third: Row<Int> }
+type BatchPlace = u8 where it < batch_size
 
 // A block that's being coloured.
 data Work {
-  upper: Weights,
-  lower: Weights,
-  tops: Block<u32>,          // Of the sum of each pixel's weights.
-  upper_places: Block<u32>,  // Of each pair of texels, in the texture's bytes.
-  lower_places: Block<u32>,
-  fragments: Fragments,
+  weights: Weights = Weights(),
+  upper_places: Block<u32> = words,  // Of each pair of texels, in the texture's bytes.
+  lower_places: Block<u32> = words,
+  fragments: Fragments = Fragments {
+    upper_pairs: [0; block_lanes],
+    lower_pairs: [0; block_lanes],
+    across: words,
+    down: words,
+    light: words,
+    haze: words,
+  },
 }
 
+const words: Block<u32> = [0; block_lanes]
+const signed: Block<i32> = [0; block_lanes]
+
+const no_skin = Skin {
+  u_and_v: signed,
+  u_steps: [signed; 2],
+  v_steps: [signed; 2],
+  light_steps: signed,
+  light_and_footprint: signed,
+  side_bits: signed,
+}
+
+// A batch's blocks either each have a plan, or each have a skin with numbers for every pixel.
 pub type Shader {
-  work: [Work; batch_size],
-  skins: [Skin<Block<i32>>; batch_size],
-  has_one_texture: [Bool; batch_size],
+  work: [Work; batch_size] = [Work {}; batch_size],
+  numbers: [BlockNumber; batch_size] = [0; batch_size],
+  count: Int where 0 <= it <= batch_size = 0,
+  plans: [Plan; batch_size] = [Plan {}; batch_size],
+  plan_of: [BatchPlace; batch_size] = [0; batch_size],
+  skins: [Skin<Block<i32>>; batch_size] = [no_skin; batch_size],
+  has_one_texture: [Bool; batch_size] = [false; batch_size],
 }
 
-pub fn Shader.new() -> Shader {
-  (words, wide, signed) = ([u32(0); block_lanes], [u64(0); block_lanes], [i32(0); block_lanes])
-  weights = Weights { second: [0; lanes], third: [0; lanes] }
-  blend = Blend { first: signed, second: signed, third: signed }
-  Shader {
-    work: [Work {
-      upper: weights,
-      lower: weights,
-      tops: words,
-      upper_places: words,
-      lower_places: words,
-      fragments: Fragments {
-        upper_pairs: wide,
-        lower_pairs: wide,
-        across: words,
-        down: words,
-        light: words,
-        haze: words,
-      },
-    }; batch_size],
-    skins: [Skin {
-      u: blend,
-      v: blend,
-      light: blend,
-      log_footprint: signed,
-      width_bits: signed,
-      height_bits: signed,
-      total_texels: signed,
-    }; batch_size],
-    has_one_texture: [false; batch_size],
+pub fn Shader.new() -> Shader { Shader {} }
+
+// Colours the blocks that aren't hazed. Returns those that lanes couldn't do exactly.
+pub fn Shader.colour(edit self, scene: Scene, edit pixels: [Colour], stride: Size) -> BlockList {
+  var doubts = BlockList(), mixed = copy scene.survey.mixed
+  for blocks in scene.survey.single.all().chunks(batch_size) {
+    @weigh_planned(blocks, scene, edit mixed)
+    @divide(edit doubts)
+    @locate_planned(scene)
+    @fetch_planned(scene)
+    @finish(scene, edit pixels, stride)
   }
-}
 
-// Colours up to a batch of blocks. Returns a bit for each one that lanes couldn't do exactly.
-pub fn Shader.colour(
-  edit self,
-  blocks: [BlockNumber],
-  are_mixed: Bool,
-  scene: Scene,
-  edit pixels: [Colour],
-  stride: Size,
-) -> u32 {
-  require blocks.size <= batch_size
+  for blocks in mixed.all().chunks(batch_size) {
+    @weigh_mixed(blocks, scene)
+    @divide(edit doubts)
+    @locate_mixed(scene)
+    @fetch_mixed(scene)
+    @finish(scene, edit pixels, stride)
+  }
 
-  if are_mixed { @weigh_mixed(blocks, scene) } else { @weigh_single(blocks, scene) }
-  doubts = divide(edit @work[..blocks.size])
-  if are_mixed { @locate_mixed(blocks, scene) } else { @locate_single(blocks, scene) }
-  @fetch(blocks, scene)
-  @finish(blocks, scene, edit pixels, stride)
   doubts
 }
 
-// The three corners' planes, at a row of pixels.
-type Planes = [Row<PlaneValue>; 3]
-type PlaneValue = Int where -5 << 59 <= it <= 5 << 59
+// Leaves any block that no one plan serves to be coloured as a mixed one.
+simd fn Shader.weigh_planned(
+  edit self,
+  blocks: [BlockNumber],
+  scene: Scene,
+  edit mixed: BlockList,
+) {
+  require 0 < blocks.size <= batch_size
 
-inline fn plane_at(
-  plane: PlaneRow,
-  lane: Lane,
-  x: Int,
-  y: Int,
-) -> (Row<PlaneValue>, Row<PlaneValue>) {
-  require 0 <= x < 1 << 15, 0 <= y < 1 << 15, x + y < 35_000
+  var count = 0, last = 0
+  @plans[0].reset(blocks[0], scene)
+  for number in blocks {
+    if not @plans[last].serves(number, scene) {
+      if count > 0 and @plan_of[count - 1] == last { last += 1 }
+      @plans[last].reset(number, scene)
+      if not @plans[last].serves(number, scene) {
+        mixed.add_if(true, number)
+        continue
+      }
+    }
 
-  first = plane.at_origin[lane] + plane.per_row[lane] * y + plane.per_column[lane] * x
-  upper = row(k => first + plane.per_column[lane] * k)
-  (row(k => PlaneValue(upper[k])), row(k => PlaneValue(upper[k] + plane.per_row[lane])))
-}
-
-simd fn Shader.weigh_single(edit self, blocks: [BlockNumber], scene: Scene) {
-  require blocks.size <= batch_size
-
-  for i, number in blocks {
     (x, y) = corner_of(number)
-    (group, lane) = scene.surface_at(number, 0)
-    planes = scene.surfaces[group].planes
-    (upper_a, lower_a) = plane_at(planes[0], lane, scene.area.left + x, scene.area.top + y)
-    (upper_b, lower_b) = plane_at(planes[1], lane, scene.area.left + x, scene.area.top + y)
-    (upper_c, lower_c) = plane_at(planes[2], lane, scene.area.left + x, scene.area.top + y)
-    @work[i].begin([upper_a, upper_b, upper_c], [lower_a, lower_b, lower_c])
-    @has_one_texture[i] = true
+    plan = @plans[last]
+    var upper: Planes = [[0; lanes]; 3], lower: Planes = [[0; lanes]; 3]
+    for corner in 0..3 {
+      moved = plan.per_row[corner] * y + plan.per_column[corner] * x
+      upper[corner] = row(k => PlaneValue(plan.first_rows[corner][k] + moved))
+      lower[corner] =
+        row(k => PlaneValue(plan.first_rows[corner][k] + moved + plan.per_row[corner]))
+    }
+
+    @work[count].weights.begin(upper, lower)
+    (@numbers[count], @plan_of[count]) = (number, u8(last))
+    count += 1
   }
+
+  @count = count
 }
 
 // Each of a block's shapes puts its own numbers in the lanes that it owns.
 simd fn Shader.weigh_mixed(edit self, blocks: [BlockNumber], scene: Scene) {
   require blocks.size <= batch_size
 
-  var upper: Planes = [[0; lanes]; 3], lower: Planes = [[0; lanes]; 3], skin = copy @skins[0]
+  @count = blocks.size
   for i, number in blocks {
-    (x, y) = corner_of(number)
+    (across, down) = corner_of(number)
+    (x, y) = (scene.area.left + across, scene.area.top + down)
     ranks = scene.survey.ranks[number]
     (upper_ranks, lower_ranks) = (row(k => Int(ranks[2 * k])), row(k => Int(ranks[2 * k + 1])))
-    var left = u32(0xffff), least = Int.max_value(), most = 0
+
+    var upper: Planes = [[0; lanes]; 3], lower: Planes = [[0; lanes]; 3]
+    var u_and_v = signed, u_steps = [signed; 2], v_steps = [signed; 2]
+    var light_steps = signed, light_and_footprint = signed, side_bits = signed
+    var left = u32(0xffff), any_object = 0, all_objects = -1
     while left != 0 {
-      first = left.trailing_zeros() & 15
-      rank = ranks_at(scene, number, first)
+      first = left.trailing_zeros() % block_lanes
+      rank = scene.survey.ranks[number][first]
       (group, lane) = scene.surface_at(number, first)
       surface = scene.surfaces[group]
       for corner in 0..3 {
-        (above, below) =
-          plane_at(surface.planes[corner], lane, scene.area.left + x, scene.area.top + y)
-        upper[corner] = row(k => if upper_ranks[k] == rank { above[k] } else { upper[corner][k] })
-        lower[corner] = row(k => if lower_ranks[k] == rank { below[k] } else { lower[corner][k] })
+        plane = surface.planes[corner]
+        start = plane.at_origin[lane] + plane.per_row[lane] * y + plane.per_column[lane] * x
+        above = row(k => start + plane.per_column[lane] * k)
+        upper[corner] =
+          row(k => if upper_ranks[k] == rank { PlaneValue(above[k]) } else { upper[corner][k] })
+        lower[corner] = row(k => if lower_ranks[k] == rank {
+          PlaneValue(above[k] + plane.per_row[lane])
+        } else {
+          lower[corner][k]
+        })
       }
 
-      adopt_blend(edit skin.u, surface.skin.u, lane, ranks, rank)
-      adopt_blend(edit skin.v, surface.skin.v, lane, ranks, rank)
-      adopt_blend(edit skin.light, surface.skin.light, lane, ranks, rank)
-      adopt(edit skin.log_footprint, surface.skin.log_footprint[lane], ranks, rank)
-      adopt(edit skin.width_bits, surface.skin.width_bits[lane], ranks, rank)
-      adopt(edit skin.height_bits, surface.skin.height_bits[lane], ranks, rank)
-      adopt(edit skin.total_texels, surface.skin.total_texels[lane], ranks, rank)
-      (least, most) = (min(least, surface.objects[lane]), max(most, surface.objects[lane]))
+      skin = surface.skin
+      adopt(edit u_and_v, skin.u_and_v[lane], ranks, rank)
+      for k in 0..2 {
+        adopt(edit u_steps[k], skin.u_steps[k][lane], ranks, rank)
+        adopt(edit v_steps[k], skin.v_steps[k][lane], ranks, rank)
+      }
+
+      adopt(edit light_steps, skin.light_steps[lane], ranks, rank)
+      adopt(edit light_and_footprint, skin.light_and_footprint[lane], ranks, rank)
+      adopt(edit side_bits, skin.side_bits[lane], ranks, rank)
+      any_object |= surface.objects[lane]
+      all_objects &= surface.objects[lane]
       left &= rows.bits(k => ranks[k] != rank)
     }
 
-    @work[i].begin(upper, lower)
-    @skins[i] = skin
-    @has_one_texture[i] = least == most
+    @work[i].weights.begin(upper, lower)
+    edit skin = @skins[i]
+    (skin.u_and_v, skin.light_steps) = (u_and_v, light_steps)
+    (skin.light_and_footprint, skin.side_bits) = (light_and_footprint, side_bits)
+    for k in 0..2 {
+      (skin.u_steps[k], skin.v_steps[k]) = (u_steps[k], v_steps[k])
+    }
+
+    (@numbers[i], @has_one_texture[i]) = (number, any_object == all_objects)
   }
-}
-
-inline fn ranks_at(scene: Scene, number: BlockNumber, lane: BlockLane) -> u32 {
-  scene.survey.ranks[number][lane]
-}
-
-inline fn adopt_blend(
-  edit to: Blend<Block<i32>>,
-  from: Blend<Row<i32>>,
-  lane: Lane,
-  ranks: Block<u32>,
-  rank: u32,
-) {
-  adopt(edit to.first, from.first[lane], ranks, rank)
-  adopt(edit to.second, from.second[lane], ranks, rank)
-  adopt(edit to.third, from.third[lane], ranks, rank)
 }
 
 inline fn adopt(edit values: Block<i32>, value: i32, ranks: Block<u32>, rank: u32) {
@@ -199,171 +187,141 @@ inline fn adopt(edit values: Block<i32>, value: i32, ranks: Block<u32>, rank: u3
   }
 }
 
-inline fn Work.begin(edit self, upper: Planes, lower: Planes) {
-  @tops = weave(@upper.begin(upper), @lower.begin(lower))
-}
-
-// Keeps the top bits of two corners' weights, and returns those of the sum of all three.
-inline fn Weights.begin(edit self, planes: Planes) -> Row<Int> {
-  (second, third) = (row(k => max(planes[1][k], 0)), row(k => max(planes[2][k], 0)))
-  sums = row(k => max(planes[0][k], 0) + second[k] + third[k])
-  shifts = row(k => 33 - (sums[k] | least_top).leading_zeros())
-  @second = row(k => second[k] >> shifts[k])
-  @third = row(k => third[k] >> shifts[k])
-  row(k => sums[k] >> shifts[k])
-}
-
-// Returns a bit for each block with a sum that's too small to have 31 top bits.
-simd fn divide(edit batch: [Work]) -> u32 {
-  require batch.size <= batch_size
-
-  var doubts = u32(0)
-  for i, edit work in batch {
-    tops = work.tops
-    doubts |= u32(Int(rows.any(k => tops[k] < least_top))) << i
-    (upper, lower) = reciprocals_of(tops)
-    work.upper.scale(upper)
-    work.lower.scale(lower)
+simd fn Shader.divide(edit self, edit doubts: BlockList) {
+  for i in 0..@count {
+    if not @work[i].weights.divide() { doubts.add_if(true, @numbers[i]) }
   }
-
-  doubts
 }
 
-inline fn Weights.scale(edit self, reciprocals: Row<Int>) {
-  @second = row(k => Int(u64.wrap(times_unsigned(@second[k], reciprocals[k])) >> 32))
-  @third = row(k => Int(u64.wrap(times_unsigned(@third[k], reciprocals[k])) >> 32))
+// Takes a texture coordinate in halves. Returns it in 65,536ths of a texel from the first's centre.
+inline fn in_texels(coordinate: u32, side_bits: u32) -> u32 {
+  ((coordinate >> 1) <<% Int(side_bits & 31)) -% (1 << 15)
 }
 
-simd fn Shader.locate_single(edit self, blocks: [BlockNumber], scene: Scene) {
-  require blocks.size <= batch_size
+// Finds each pixel's texels, light and haze.
+simd fn Shader.locate_planned(edit self, scene: Scene) {
+  for i in 0..@count {
+    plan = @plans[@plan_of[i]]
+    edit work = @work[i]
+    u = work.weights.blend(block(_ => plan.u_steps[0]), block(_ => plan.u_steps[1]))
+    v = work.weights.blend(block(_ => plan.v_steps[0]), block(_ => plan.v_steps[1]))
+    across = block(k => in_texels(u[k] +% plan.first_u, plan.width_bits))
+    down = block(k => in_texels(v[k] +% plan.first_v, plan.height_bits))
+    (work.fragments.across, work.fragments.down) = (across, down)
 
-  for i, number in blocks {
-    (group, lane) = scene.surface_at(number, 0)
-    skin = scene.surfaces[group].skin
-    @work[i].locate(
-      Skin {
-        u: spread(skin.u, lane),
-        v: spread(skin.v, lane),
-        light: spread(skin.light, lane),
-        log_footprint: block(_ => skin.log_footprint[lane]),
-        width_bits: block(_ => skin.width_bits[lane]),
-        height_bits: block(_ => skin.height_bits[lane]),
-        total_texels: block(_ => skin.total_texels[lane]),
-      },
-      scene.survey.logs[number],
+    texels = halves_of(block(k => ((across[k] >> 16) | (down[k] & 0xffff_0000)) & plan.last_texel))
+    steps = halves_of(block(_ => plan.place_steps))
+    work.upper_places = block(
+      k => u32.wrap(
+        i32(texels[2 * k]) * i32(steps[2 * k]) +% i32(texels[2 * k + 1]) * i32(steps[2 * k + 1])
+      )
     )
 
-    @work[i].fragments.haze = scene.haze.thicknesses_at(scene.survey.logs[number])
-  }
-}
-
-inline fn spread(blend: Blend<Row<i32>>, lane: Lane) -> Blend<Block<i32>> {
-  Blend {
-    first: block(_ => blend.first[lane]),
-    second: block(_ => blend.second[lane]),
-    third: block(_ => blend.third[lane]),
-  }
-}
-
-simd fn Shader.locate_mixed(edit self, blocks: [BlockNumber], scene: Scene) {
-  require blocks.size <= batch_size
-
-  for i, number in blocks {
-    @work[i].locate(@skins[i], scene.survey.logs[number])
-    @work[i].fragments.haze = scene.haze.thicknesses_at(scene.survey.logs[number])
-  }
-}
-
-// Finds each pixel's texels and light.
-inline fn Work.locate(edit self, skin: Skin<Block<i32>>, logs: Block<i32>) {
-  (u, v, light) = (@blend(skin.u), @blend(skin.v), @blend(skin.light))
-  @fragments.light = block(k => light[k] & 511)
-
-  levels = block(k => {
-    wanted = (skin.log_footprint[k] -% 3 *% logs[k] +% octave) >> 7
-    min(max(wanted, 0), max(skin.width_bits[k], skin.height_bits[k]))
-  })
-
-  width_bits = block(k => Int(max(skin.width_bits[k] -% levels[k], 0) & 31))
-  height_bits = block(k => Int(max(skin.height_bits[k] -% levels[k], 0) & 31))
-  (widths, heights) = (block(k => u32(1) << width_bits[k]), block(k => u32(1) << height_bits[k]))
-
-  // These are in 256ths of a texel, from the centre of the first.
-  across = block(k => ((u[k] <<% width_bits[k]) >> 8) -% 128)
-  down = block(k => ((v[k] <<% height_bits[k]) >> 8) -% 128)
-  @fragments.across = block(k => across[k] & 255)
-  @fragments.down = block(k => down[k] & 255)
-
-  texels = block(k => {
-    (x, y) = ((across[k] >> 8) & (widths[k] -% 1), (down[k] >> 8) & (heights[k] -% 1))
-    full = (u32(1) << Int(skin.width_bits[k] & 31)) +% (u32(1) << Int(skin.height_bits[k] & 31))
-    larger = u32.wrap(skin.total_texels[k]) & (0 -% ((widths[k] +% widths[k]) <<% height_bits[k]))
-    larger
-      +% 2 *% (full -% widths[k] -% heights[k] +% u32.wrap(levels[k]))
-      +% (y <<% width_bits[k])
-      +% y
-      +% x
-  })
-
-  @upper_places = block(k => texels[k] *% texel_size)
-  @lower_places = block(k => (texels[k] +% widths[k] +% 1) *% texel_size)
-}
-
-// The low 16 bits are right, and they're all that a texture or a light needs.
-inline fn Work.blend(self, corners: Blend<Block<i32>>) -> Block<u32> {
-  sums = weave(
-    row(
-      k => (
-        times_signed(@upper.second[k], corners.second[2 * k])
-          +% times_signed(@upper.third[k], corners.third[2 * k])
-      ) >> 28
-    ),
-    row(
-      k => (
-        times_signed(@lower.second[k], corners.second[2 * k + 1])
-          +% times_signed(@lower.third[k], corners.third[2 * k + 1])
-      ) >> 28
-    ),
-  )
-
-  block(k => ((sums[k] +% 1) >> 1) +% u32.wrap(corners.first[k]))
-}
-
-fn Shader.fetch(edit self, blocks: [BlockNumber], scene: Scene) {
-  require blocks.size <= batch_size
-
-  for i, number in blocks {
-    edit work = @work[i]
-    if @has_one_texture[i] {
-      bytes = scene.texture_at(number, 0)
-      for k in 0..block_lanes { work.fetch(k, bytes) }
+    if (plan.light_steps[0] | plan.light_steps[1]) == 0 {
+      work.fragments.light = block(_ => fraction_of(plan.first_light >> 1))
     } else {
-      for k in 0..block_lanes { work.fetch(k, scene.texture_at(number, k)) }
+      light = work.weights.blend_sixteenths(
+        block(_ => plan.light_steps[0]),
+        block(_ => plan.light_steps[1]),
+      )
+      work.fragments.light = block(k => fraction_of((light[k] +% plan.first_light) >> 1))
+    }
+
+    logs = scene.survey.logs[@numbers[i]]
+    work.fragments.haze = fractions_in(plan.haze, block(k => u32.wrap(logs[k] -% plan.least_log)))
+  }
+}
+
+simd fn Shader.locate_mixed(edit self, scene: Scene) {
+  for i in 0..@count {
+    (skin, logs) = (@skins[i], scene.survey.logs[@numbers[i]])
+    edit work = @work[i]
+    levels = block(
+      k => max(
+        ((skin.light_and_footprint[k] >> 16) +% octave -% logs[k] -% (logs[k] <<% 1)) >> 7,
+        0,
+      )
+    )
+    width_bits = block(k => u32(max((skin.side_bits[k] & 31) - levels[k], 0)))
+    height_bits = block(k => u32(max(((skin.side_bits[k] >> 16) & 31) - levels[k], 0)))
+
+    u = work.weights.blend(skin.u_steps[0], skin.u_steps[1])
+    v = work.weights.blend(skin.v_steps[0], skin.v_steps[1])
+    firsts = block(k => u32.wrap(skin.u_and_v[k]))
+    across = block(k => in_texels(u[k] +% ((firsts[k] <<% 1) | 1), width_bits[k]))
+    down = block(k => in_texels(v[k] +% ((firsts[k] >> 15) | 1), height_bits[k]))
+    (work.fragments.across, work.fragments.down) = (across, down)
+
+    // This follows `level_of`.
+    widths = block(k => u32(1) << Int(width_bits[k] & 31))
+    heights = block(k => u32(1) << Int(height_bits[k] & 31))
+    strides = block(k => texel_size *% (widths[k] +% 1))
+    places = block(k => {
+      (x, y) = ((across[k] >> 16) & (widths[k] -% 1), (down[k] >> 16) & (heights[k] -% 1))
+      start = (heights[k] <<% Int(width_bits[k] & 31)) +% room_per_side *% (widths[k] +% heights[k])
+      start +% y *% strides[k] +% texel_size *% x
+    })
+
+    (work.upper_places, work.lower_places) = (places, block(k => places[k] +% strides[k]))
+
+    light = work.weights.blend_sixteenths(
+      block(k => (skin.light_steps[k] <<% 16) >> 12),
+      block(k => (skin.light_steps[k] >> 16) << 4),
+    )
+
+    work.fragments.light =
+      block(k => fraction_of(((light[k] +% 1) >> 1) +% u32.wrap(skin.light_and_footprint[k])))
+    work.fragments.haze = scene.haze.fractions_at(logs)
+  }
+}
+
+// Two pixels at a time, since two stores to one cache line take no longer than one.
+fn Shader.fetch_planned(edit self, scene: Scene) {
+  for i in 0..@count {
+    plan = @plans[@plan_of[i]]
+    bytes = scene.objects[plan.object].texture.bytes[plan.start..]
+    (upper, lower) = (bytes[..bytes.size - plan.stride], bytes[plan.stride..])
+    edit work = @work[i]
+    for k in 0..block_lanes by 2 {
+      (one, other) = (work.upper_places[k], work.upper_places[k + 1])
+      (a, b) = (upper.load_le64(one), upper.load_le64(other))
+      (c, d) = (lower.load_le64(one), lower.load_le64(other))
+      (work.fragments.upper_pairs[k], work.fragments.upper_pairs[k + 1]) = (a, b)
+      (work.fragments.lower_pairs[k], work.fragments.lower_pairs[k + 1]) = (c, d)
     }
   }
 }
 
-inline fn Scene.texture_at(self, number: BlockNumber, lane: BlockLane) -> [u8] {
-  (group, at) = @surface_at(number, lane)
-  @objects[@surfaces[group].objects[at]].texture.bytes
+fn Shader.fetch_mixed(edit self, scene: Scene) {
+  for i in 0..@count {
+    edit work = @work[i]
+    if @has_one_texture[i] {
+      bytes = texture_at(scene, @numbers[i], 0)
+      for k in 0..block_lanes {
+        work.fragments.upper_pairs[k] = bytes.load_le64(work.upper_places[k])
+      }
+
+      for k in 0..block_lanes {
+        work.fragments.lower_pairs[k] = bytes.load_le64(work.lower_places[k])
+      }
+    } else {
+      for k in 0..block_lanes {
+        bytes = texture_at(scene, @numbers[i], k)
+        work.fragments.upper_pairs[k] = bytes.load_le64(work.upper_places[k])
+        work.fragments.lower_pairs[k] = bytes.load_le64(work.lower_places[k])
+      }
+    }
+  }
 }
 
-inline fn Work.fetch(edit self, lane: BlockLane, bytes: [u8]) {
-  @fragments.upper_pairs[lane] = bytes.load_le64(@upper_places[lane])
-  @fragments.lower_pairs[lane] = bytes.load_le64(@lower_places[lane])
+inline fn texture_at(scene: Scene, number: BlockNumber, pixel: BlockLane) -> [u8] {
+  (group, lane) = scene.surface_at(number, pixel)
+  scene.objects[scene.surfaces[group].objects[lane]].texture.bytes
 }
 
-simd fn Shader.finish(
-  self,
-  blocks: [BlockNumber],
-  scene: Scene,
-  edit pixels: [Colour],
-  stride: Size,
-) {
-  require blocks.size <= batch_size
-
-  for i, number in blocks {
-    put(@work[i].fragments.colours(scene.haze.colour), number, scene.area, edit pixels, stride)
+simd fn Shader.finish(self, scene: Scene, edit pixels: [Colour], stride: Size) {
+  for i in 0..@count {
+    put(@work[i].fragments.colours(scene.haze.colour), @numbers[i], scene.area, edit pixels, stride)
   }
 }
 

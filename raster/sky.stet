@@ -4,6 +4,7 @@ must not panic
 
 import ./colour { Colour, Share }
 import ./depth { nearness_bits }
+import ./filter { fraction_of }
 import ./logarithm { log2, octave }
 import ./rows { Block, block }
 
@@ -53,16 +54,38 @@ const first_opaque_step = i16(thickness.find(256) else last_step)
 // Nothing shows through the haze if the log of its nearness is this or less.
 pub fn Haze.hides_up_to(self) -> i32 { i32(@step_at_log_zero) - first_opaque_step }
 
-const window = 32
+// How many logs one part of the table serves.
+pub const window = 32
 
-// A block's depths are usually close, and then one part of the table serves all its lanes.
-pub inline fn Haze.thicknesses_at(self, logs: Block<i32>) -> Block<u32> {
-  steps = block(k => u32(min(max(i32(@step_at_log_zero) -% logs[k], 0), last_step)))
-  first = (Int(@step_at_log_zero) - logs[0] - window / 2).clamp(0, last_step + 1 - window)
-  places = block(k => steps[k] -% u32(first))
-  if rows.any(k => places[k] >= window) { return block(k => u32(thickness[steps[k]])) }
+// The thicknesses as the filter takes them, thickest first, with a window's worth more at each end.
+const fractions: [u32; last_step + 2 * window] = padded_fractions()
 
+fn padded_fractions() -> [u32; last_step + 2 * window] {
+  var all = [u32(0); last_step + 2 * window]
+  for at, edit fraction in all {
+    fraction = fraction_of(thickness[(last_step + window - at).clamp(0, last_step)]) * 0x1_0001
+  }
+
+  all
+}
+
+pub type WindowStart = Int where 0 <= it <= last_step + window
+
+pub inline fn Haze.window_from(self, log: i32) -> WindowStart {
+  (Int(log) + (last_step + window - Int(@step_at_log_zero))).clamp(0, last_step + window)
+}
+
+// Each of `above` is how far a lane's log is above the window's first.
+pub inline fn fractions_in(start: WindowStart, above: Block<u32>) -> Block<u32> {
   var part = [u32(0); window]
-  for k in 0..window { part[k] = thickness[first + k] }
-  block(k => part[places[k] % window])
+  for k in 0..window { part[k] = fractions[start + k] }
+  block(k => part[above[k] % window])
+}
+
+// A block's depths are usually close, and then one window serves all its lanes.
+pub inline fn Haze.fractions_at(self, logs: Block<i32>) -> Block<u32> {
+  least = logs[0] -% window / 2
+  above = block(k => u32.wrap(logs[k] -% least))
+  if rows.any(k => above[k] >= window) { return block(k => fractions[@window_from(logs[k])]) }
+  fractions_in(@window_from(least), above)
 }

@@ -11,57 +11,53 @@ import ./texture { Texture, span_bits }
 import ./view { View }
 import ./weight_row { PlaneRow, weight_row }
 
-// How a vertex's u, v or light changes across a triangle. The other corners' are differences.
-pub data Blend<T> { first: T, second: T, third: T }
-
-// What a surface's weights are turned into, where T is one number for each of some lanes.
+// What a surface's weights are turned into, where T has one number for each of some lanes. Each
+// step is from the first corner to the second or the third. Numbers that need only 16 bits share a
+// lane, with the first in the low half.
 pub data Skin<T> {
-  u: Blend<T>,
-  v: Blend<T>,
-  light: Blend<T>,
-  log_footprint: T,
-  width_bits: T,
-  height_bits: T,
-  total_texels: T,
+  u_and_v: T,  // At the first corner. Textures repeat, so 16 bits are all that matter.
+  u_steps: [T; 2],
+  v_steps: [T; 2],
+  light_steps: T,
+  light_and_footprint: T,
+  side_bits: T,  // Of the texture's width and height.
 }
+
+inline fn both(low: Int, high: Int) -> i32 { i32.wrap((low & 0xffff) | (high <<% 16)) }
 
 // A surface that doesn't fit in lanes has planes of 0. Its pixels are then coloured one at a time.
 pub data SurfaceRow { planes: [PlaneRow; 3], skin: Skin<Row<i32>>, objects: Row<Size> }
 
 const zeros: Row<i32> = [0; lanes]
-const no_blend = Blend { first: zeros, second: zeros, third: zeros }
+
+const level_plane = PlaneRow {
+  per_column: [0; lanes],
+  per_row: [0; lanes],
+  at_origin: [1 << 40; lanes],
+}
 
 // Any pixel has valid weights in these, so they can stand for the sky.
 pub const blank = SurfaceRow {
-  planes: [PlaneRow {
-    per_column: [0; lanes],
-    per_row: [0; lanes],
-    at_origin: [1 << 40; lanes],
-  }; 3],
+  planes: [level_plane; 3],
   skin: Skin {
-    u: no_blend,
-    v: no_blend,
-    light: no_blend,
-    log_footprint: zeros,
-    width_bits: zeros,
-    height_bits: zeros,
-    total_texels: [1; lanes],
+    u_and_v: zeros,
+    u_steps: [zeros; 2],
+    v_steps: [zeros; 2],
+    light_steps: zeros,
+    light_and_footprint: zeros,
+    side_bits: zeros,
   },
   objects: [0; lanes],
 }
 
 // A texel's place in a larger texture doesn't fit in 32 bits.
-const max_texels = 1 << 30
+const max_texel_bits = 29
 
 pub fn SurfaceRow.set(edit self, lane: Lane, surface: Surface, texture: Texture, object: Size) {
-  fits = set_blend(edit @skin.u, lane, surface.u)
-    & set_blend(edit @skin.v, lane, surface.v)
-    & set_blend(edit @skin.light, lane, [
-      i32(surface.light[0]),
-      i32(surface.light[1]),
-      i32(surface.light[2]),
-    ])
-    & (texture.total_texels <= max_texels)
+  (u, v, light) = (surface.u, surface.v, surface.light)
+  steps = [Int(u[1]) - u[0], Int(u[2]) - u[0], Int(v[1]) - v[0], Int(v[2]) - v[0]]
+  fits = steps.all(step => step.abs() < 1 << 31)
+    and texture.width_bits + texture.height_bits <= max_texel_bits
 
   for k, plane in surface.planes {
     @planes[k].per_column[lane] = if fits { plane.per_column } else { 0 }
@@ -69,19 +65,16 @@ pub fn SurfaceRow.set(edit self, lane: Lane, surface: Surface, texture: Texture,
     @planes[k].at_origin[lane] = if fits { plane.at_origin } else { 0 }
   }
 
-  @skin.log_footprint[lane] = surface.log_footprint
-  @skin.width_bits[lane] = if fits { i32(texture.width_bits) } else { 0 }
-  @skin.height_bits[lane] = if fits { i32(texture.height_bits) } else { 0 }
-  @skin.total_texels[lane] = if fits { i32(texture.total_texels) } else { 1 }
-  @objects[lane] = object
-}
+  @skin.u_and_v[lane] = both(u[0], v[0])
+  for k in 0..2 {
+    @skin.u_steps[k][lane] = if fits { i32(steps[k]) } else { 0 }
+    @skin.v_steps[k][lane] = if fits { i32(steps[2 + k]) } else { 0 }
+  }
 
-// Returns whether the differences fit.
-fn set_blend(edit blend: Blend<Row<i32>>, lane: Lane, corners: [i32; 3]) -> Bool {
-  blend.first[lane] = corners[0]
-  blend.second[lane] = i32.of(Int(corners[1]) - corners[0]) else return false
-  blend.third[lane] = i32.of(Int(corners[2]) - corners[0]) else return false
-  true
+  @skin.light_steps[lane] = both(Int(light[1]) - light[0], Int(light[2]) - light[0])
+  @skin.light_and_footprint[lane] = both(light[0], surface.log_footprint)
+  @skin.side_bits[lane] = if fits { both(texture.width_bits, texture.height_bits) } else { 0 }
+  @objects[lane] = object
 }
 
 // Eight triangles that are seen, with all that their surfaces are made from.
@@ -92,7 +85,6 @@ pub data SeenRow {
   light: [Row<i32>; 3],
   width_bits: Row<i32>,
   height_bits: Row<i32>,
-  total_texels: Row<Size>,
 }
 
 pub const unseen = SeenRow {
@@ -102,7 +94,6 @@ pub const unseen = SeenRow {
   light: [zeros; 3],
   width_bits: zeros,
   height_bits: zeros,
-  total_texels: [1; lanes],
 }
 
 pub inline fn SeenRow.set(edit self, lane: Lane, shapes: ShapeRow, from: Lane, objects: [Object]) {
@@ -116,7 +107,6 @@ pub inline fn SeenRow.set(edit self, lane: Lane, shapes: ShapeRow, from: Lane, o
 
   @width_bits[lane] = i32(object.texture.width_bits)
   @height_bits[lane] = i32(object.texture.height_bits)
-  @total_texels[lane] = object.texture.total_texels
 }
 
 // Sets all the lanes at once. Returns a bit for each that's exact, and the others need `set`.
@@ -130,9 +120,7 @@ pub simd fn SurfaceRow.set_all(edit self, seen: SeenRow, view: View) -> u32 {
   weights = weight_row([a, either(b, c, volumes), either(c, b, volumes)], view)
   @planes = weights.planes
   (u, v) = (differences(seen.u, volumes), differences(seen.v, volumes))
-  @skin.u = narrowed(u)
-  @skin.v = narrowed(v)
-  @skin.light = narrowed(differences(seen.light, volumes))
+  light = differences(seen.light, volumes)
 
   footprints = row(k => {
     area = times_signed(u.second[k], v.third[k]) -% times_signed(u.third[k], v.second[k])
@@ -141,15 +129,22 @@ pub simd fn SurfaceRow.set_all(edit self, seen: SeenRow, view: View) -> u32 {
     texels + 3 * nearness_bits * octave - 2 * log2(view.focal_length) - log_of_size(volumes[k])
   })
 
-  @skin.log_footprint = row(k => i32.wrap(footprints[k]))
-  @skin.width_bits = seen.width_bits
-  @skin.height_bits = seen.height_bits
-  @skin.total_texels = row(k => i32.wrap(seen.total_texels[k]))
+  @skin = Skin {
+    u_and_v: row(k => both(seen.u[0][k], seen.v[0][k])),
+    u_steps: [row(k => i32.wrap(u.second[k])), row(k => i32.wrap(u.third[k]))],
+    v_steps: [row(k => i32.wrap(v.second[k])), row(k => i32.wrap(v.third[k]))],
+    light_steps: row(k => both(light.second[k], light.third[k])),
+    light_and_footprint: row(k => both(seen.light[0][k], footprints[k])),
+    side_bits: row(k => both(seen.width_bits[k], seen.height_bits[k])),
+  }
+
   @objects = seen.shapes.objects
 
   pyramids.exact & weights.exact & row_bits(k => {
     steps = size_of(u.second[k]) | size_of(u.third[k]) | size_of(v.second[k]) | size_of(v.third[k])
-    (volumes[k] != 0) & (steps < 1 << 31) & (seen.total_texels[k] <= max_texels)
+    (volumes[k] != 0)
+      & (steps < 1 << 31)
+      & (Int(seen.width_bits[k]) + seen.height_bits[k] <= max_texel_bits)
   })
 }
 
@@ -172,17 +167,10 @@ inline fn either(usual: Vectors, reversed: Vectors, volumes: Row<Int>) -> Vector
   }
 }
 
-inline fn differences(corners: [Row<i32>; 3], volumes: Row<Int>) -> Blend<Row<Int>> {
-  first = row(k => Int(corners[0][k]))
-  (b, c) =
-    (row(k => Int(corners[1][k]) - corners[0][k]), row(k => Int(corners[2][k]) - corners[0][k]))
-  Blend { first, second: pick(b, c, volumes), third: pick(c, b, volumes) }
-}
+data Steps { second: Row<Int>, third: Row<Int> }
 
-inline fn narrowed(blend: Blend<Row<Int>>) -> Blend<Row<i32>> {
-  Blend {
-    first: row(k => i32.wrap(blend.first[k])),
-    second: row(k => i32.wrap(blend.second[k])),
-    third: row(k => i32.wrap(blend.third[k])),
-  }
+inline fn differences(corners: [Row<i32>; 3], volumes: Row<Int>) -> Steps {
+  b = row(k => Int(corners[1][k]) - corners[0][k])
+  c = row(k => Int(corners[2][k]) - corners[0][k])
+  Steps { second: pick(b, c, volumes), third: pick(c, b, volumes) }
 }

@@ -35,14 +35,11 @@ fn compare(edit rng: random.Rng, reach: Int, size: Int, spread: Int) -> u32 {
 
 fn SurfaceRow.lane(self, k: Lane) -> List<Int> {
   var all = @planes.flat_map(it => [Int(it.per_column[k]), it.per_row[k], it.at_origin[k]])
-  for it in [@skin.u, @skin.v, @skin.light] {
-    all.extend([Int(it.first[k]), it.second[k], it.third[k]])
-  }
-
-  for it in [@skin.log_footprint, @skin.width_bits, @skin.height_bits, @skin.total_texels] {
+  for it in [@skin.u_and_v, @skin.light_steps, @skin.light_and_footprint, @skin.side_bits] {
     all.push(it[k])
   }
 
+  for it in @skin.u_steps[..] + @skin.v_steps { all.push(it[k]) }
   all
 }
 

@@ -4,7 +4,7 @@
 import ./depth_buffer { DepthBuffer, Rank, first_rank, rank_bits, tile_columns }
 import ./grid { max_tile_height }
 import ./logarithm { octave }
-import ./rows { Block, Row, block, block_lanes, lanes, row, weave }
+import ./rows { Block, Row, block, block_lanes, lanes, row, weave, weave_high }
 import ./sky { Haze }
 
 const column_blocks = max_tile_height / 2
@@ -22,8 +22,10 @@ pub type BlockList { numbers: [BlockNumber; tile_blocks] = [0; tile_blocks], siz
 
 pub inline fn BlockList.all(self) -> [BlockNumber] { @numbers[..@size] }
 
+pub fn BlockList.new() -> BlockList { BlockList {} }
+
 // This takes no branch, since the answer is hard to predict.
-inline fn BlockList.add_if(edit self, is_wanted: Bool, number: BlockNumber) {
+pub inline fn BlockList.add_if(edit self, is_wanted: Bool, number: BlockNumber) {
   @numbers[@size] = number
   @size += Int(is_wanted)
 }
@@ -84,9 +86,9 @@ inline fn logs_of(upper: Row<Int>, lower: Row<Int>) -> Block<i32> {
   upper_zeros = row(k => upper[k].leading_zeros())
   lower_zeros = row(k => lower[k].leading_zeros())
   zeros = weave(upper_zeros, lower_zeros)
-  tops = weave(
-    row(k => (upper[k] <<% (upper_zeros[k] & 63)) >> 32),
-    row(k => (lower[k] <<% (lower_zeros[k] & 63)) >> 32),
+  tops = weave_high(
+    row(k => upper[k] <<% (upper_zeros[k] & 63)),
+    row(k => lower[k] <<% (lower_zeros[k] & 63)),
   )
 
   // The top bit adds an octave.

@@ -31,13 +31,12 @@ internal type SideBits = u32 where it <= span_bits
 
 // Each level is half as wide and high as the one before, and the last is a single texel.
 //
-// All the levels are in one list, at three bytes a texel. Each repeats its first column and its
-// first row after its last, so that two reads of eight bytes fetch any square of four texels.
+// All the levels are in one list, smallest first, at three bytes a texel. Each repeats its first
+// column and its first row after its last, so that two reads of eight bytes fetch any square of
+// four texels.
 pub type Texture {
   internal readonly width_bits: SideBits,
   internal readonly height_bits: SideBits,
-  // Of all the levels, without the repeated ones. Each level adds one bit to it.
-  internal readonly total_texels: Size,
   internal readonly bytes: List<u8>,
 }
 
@@ -50,7 +49,7 @@ pub fn Texture.new(width: Int, height: Int, take texels: List<Colour>) -> Textur
   var texture = first_level(bits_of(across), bits_of(down), texels)
   for number in 1..=texture.last_level() {
     larger = texture.level(number - 1)
-    texture.add_level(number, (so_far, x, y) => average(so_far.square_at(larger, 2 * x, 2 * y)))
+    texture.paint(number, (so_far, x, y) => average(so_far.square_at(larger, 2 * x, 2 * y)))
   }
 
   texture
@@ -60,30 +59,22 @@ pub fn Texture.of_colour(colour: Colour) -> Texture { first_level(0, 0, [colour]
 
 fn bits_of(side: TextureSide) -> SideBits { u32(side.bit_width() - 1) }
 
-fn empty(width_bits: SideBits, height_bits: SideBits) -> Texture {
-  (short, long) = (Int(min(width_bits, height_bits)), Int(max(width_bits, height_bits)))
-  squares = 0x5555_5555 & ((1 << (2 * short)) - 1)
-  total_texels = (squares << (long - short + 2)) | ((2 << (long - short)) - 1)
-  Texture { width_bits, height_bits, total_texels, bytes: [] }
-}
-
 // This takes the texels so as to free them before the mipmaps need memory.
 fn first_level(width_bits: SideBits, height_bits: SideBits, take texels: List<Colour>) -> Texture {
-  var texture = empty(width_bits, height_bits)
-  texture.bytes.reserve(texture.level(texture.last_level()).place_of(2, 1) + 2)
-  texture.add_level(0, (_, x, y) => texels[(y << Int(width_bits)) + x])
+  level = level_of(width_bits, height_bits)
+  size = level.place_of(level.width, level.height) + pair_size
+  var texture = Texture { width_bits, height_bits, bytes: List.filled(size, 0) }
+  texture.paint(0, (_, x, y) => texels[y * level.width + x])
   texture
 }
 
-inline fn Texture.add_level(edit self, number: Int, colour_at: fn(Texture, Int, Int) -> Colour) {
+inline fn Texture.paint(edit self, number: Int, colour_at: fn(Texture, Int, Int) -> Colour) {
   level = @level(number)
-
-  // The last read takes two bytes that aren't part of any texel.
-  @bytes.grow_to(level.place_of(level.width + 1, level.height) + 2, 0)
   for y in 0..=level.height {
     for x in 0..=level.width {
       colour = colour_at(self, x & (level.width - 1), y & (level.height - 1))
-      @bytes.store_le32(level.place_of(x, y), colour)
+      at = level.place_of(x, y)
+      @bytes[at + 1..at + 1 + texel_size].copy_from(colour.le_bytes()[..texel_size])
     }
   }
 }
@@ -100,31 +91,37 @@ pub fn Texture.texel_count(self) -> Size {
   1 << Int(@width_bits + @height_bits)
 }
 
-// `start` counts texels.
-internal data Level { width: TextureSide, height: TextureSide, start: Size }
+// `start` and `stride` count bytes.
+internal data Level { width: TextureSide, height: TextureSide, start: Size, stride: Size }
 
-// Where a level starts is a formula, with room to spare, so that vector lanes need no table for it.
 internal inline fn Texture.level(self, number: Int) -> Level {
   require 0 <= number <= span_bits
 
-  (full_width, full_height) = (1 << Int(@width_bits), 1 << Int(@height_bits))
-  (width, height) = (max(full_width >> number, 1), max(full_height >> number, 1))
-  larger = @total_texels & -(2 * width * height)
-  repeated = 2 * (full_width - width + full_height - height + number)
-  Level { width, height, start: larger + repeated }
+  level_of(u32(max(Int(@width_bits) - number, 0)), u32(max(Int(@height_bits) - number, 0)))
 }
 
-// Counts bytes.
-inline fn Level.place_of(self, x: Int, y: Int) -> Int {
-  texel_size * (@start + y * (@width + 1) + x)
+// A level starts far enough in to leave room for all the smaller ones. That depends only on its own
+// shape, so vector lanes need no table for it.
+internal inline fn level_of(width_bits: SideBits, height_bits: SideBits) -> Level {
+  (width, height) = (1 << Int(width_bits), 1 << Int(height_bits))
+  start = width * height + room_per_side * (width + height)
+  Level { width, height, start, stride: texel_size * (width + 1) }
 }
+
+internal const room_per_side = 16
+
+// A pair is two texels side by side, with a spare byte at each end. That puts each texel in one
+// half.
+internal const pair_size = 8
+
+// Of the pair that begins with this texel.
+inline fn Level.place_of(self, x: Int, y: Int) -> Int { @start + y * @stride + x * texel_size }
 
 // The texture repeats in both directions.
 inline fn Texture.square_at(self, level: Level, x: Int, y: Int) -> [Colour; 4] {
-  (left, top) = (x & (level.width - 1), y & (level.height - 1))
-  upper = @bytes.load_le64(level.place_of(left, top))
-  lower = @bytes.load_le64(level.place_of(left, top + 1))
-  [u32.wrap(upper), u32.wrap(upper >> 24), u32.wrap(lower), u32.wrap(lower >> 24)]
+  place = level.place_of(x & (level.width - 1), y & (level.height - 1))
+  (upper, lower) = (@bytes.load_le64(place), @bytes.load_le64(place + level.stride))
+  [u32.wrap(upper >> 8), u32(upper >> 32), u32.wrap(lower >> 8), u32(lower >> 32)]
 }
 
 // The four texels around a place, row by row, and how far it is from the first to the others.

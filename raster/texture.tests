@@ -78,9 +78,9 @@ test "every square of every level is the plain mipmap's, whatever the texture's 
 }
 
 test "levels never overlap, even in the largest textures" {
-  texture = empty(u32(each(0..=16)), u32(each(0..=16)))
+  texture = Texture { width_bits: u32(each(0..=16)), height_bits: u32(each(0..=16)), bytes: [] }
   for number in 0..texture.last_level() {
-    level = texture.level(number)
-    expect level.start + (level.width + 1) * (level.height + 1) <= texture.level(number + 1).start
+    smaller = texture.level(number + 1)
+    expect smaller.start + smaller.stride * (smaller.height + 1) <= texture.level(number).start
   }
 }

@@ -10,7 +10,8 @@ import ./mesh { Object }
 import ./outline { Rect, bounds, twice_area }
 import ./pose { axes_of }
 import ./rows { BlockLane, block, block_lanes, lanes }
-import ./shader { Scene, Shader, batch_size, put }
+import ./scene { Scene }
+import ./shader { Shader, put }
 import ./shape_row { CornerRow, ShapeRow }
 import ./sky { Haze }
 import ./spans { Spans }
@@ -187,15 +188,8 @@ fn Canvas.colour_in(edit self, area: Rect, frame: Frame, edit pixels: [Colour]) 
     haze: frame.haze,
   }
 
-  for are_mixed in [false, true] {
-    list = if are_mixed { @survey.mixed.all() } else { @survey.single.all() }
-    for blocks in list.chunks(batch_size) {
-      var doubts = @shader.colour(blocks, are_mixed, scene, edit pixels, stride)
-      while doubts != 0 {
-        colour_singly(blocks[doubts.trailing_zeros()], @buffer, @shapes, area, frame, edit pixels)
-        doubts &= doubts - 1
-      }
-    }
+  for number in @shader.colour(scene, edit pixels, stride).all() {
+    colour_singly(number, @buffer, @shapes, area, frame, edit pixels)
   }
 }
 

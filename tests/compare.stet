@@ -16,8 +16,8 @@ simd fn are_all_reciprocals_exact() -> Bool {
   for first in Int(least_top)..2 * Int(least_top) by block_lanes {
     (upper, lower) = reciprocals_of(block(k => u32(first + k)))
     for k in 0..lanes {
-      if upper[k] != (1 << 61) / (first + 2 * k + 1) { return false }
-      if lower[k] != (1 << 61) / (first + 2 * k + 2) { return false }
+      if u32.wrap(upper[k]) != (1 << 61) / (first + 2 * k + 1) { return false }
+      if u32.wrap(lower[k]) != (1 << 61) / (first + 2 * k + 2) { return false }
     }
   }
 

@@ -1,0 +1,88 @@
+// What's the same for a run of blocks that have one surface, one mipmap and one window of haze.
+
+import ./logarithm { octave }
+import ./rows { Row, lanes, row }
+import ./scene { Scene }
+import ./sky { WindowStart, window }
+import ./survey { BlockNumber }
+import ./texture { SideBits, level_of, span_bits, texel_size }
+import ./weight_row { PlaneStep }
+
+pub type TileStart = Int where -17 << 57 <= it <= 17 << 57
+
+pub data Plan {
+  first_rows: [Row<TileStart>; 3] = [[0; lanes]; 3],  // Each plane, at the tile's first pixels.
+  per_column: [PlaneStep; 3] = [0; 3],
+  per_row: [PlaneStep; 3] = [0; 3],
+  rank: u32 = 0,
+  least_log: i32 = 0,
+  log_count: u32 = 0,  // It serves no block if this is 0.
+  haze: WindowStart = 0,
+  // A first value is in halves, and has one more so as to round to the nearest.
+  first_u: u32 = 0,
+  first_v: u32 = 0,
+  first_light: u32 = 0,
+  u_steps: [i32; 2] = [0; 2],
+  v_steps: [i32; 2] = [0; 2],
+  light_steps: [i32; 2] = [0; 2],  // In sixteenths.
+  width_bits: SideBits = 0,
+  height_bits: SideBits = 0,
+  last_texel: u32 = 0,   // The mipmap's last column, and in the high half its last row.
+  place_steps: u32 = 0,  // How many bytes a column takes, and a row.
+  start: Size = 0,
+  stride: Size = 0,
+  object: Size = 0,
+}
+
+// The steps and a texel's column and row have to fit in 16 signed bits.
+const max_side_bits = 13
+
+// Makes this the plan for a block's first pixel.
+pub simd fn Plan.reset(edit self, number: BlockNumber, scene: Scene) {
+  (group, lane) = scene.surface_at(number, 0)
+  surface = scene.surfaces[group]
+  for corner in 0..3 {
+    plane = surface.planes[corner]
+    (per_column, per_row) = (plane.per_column[lane], plane.per_row[lane])
+    first = plane.at_origin[lane] + per_row * scene.area.top + per_column * scene.area.left
+    @first_rows[corner] = row(k => TileStart(first + per_column * k))
+    (@per_column[corner], @per_row[corner]) = (per_column, per_row)
+  }
+
+  skin = surface.skin
+  (@first_u, @first_v) = (in_halves(skin.u_and_v[lane]), in_halves(skin.u_and_v[lane] >> 16))
+  @first_light = in_halves(skin.light_and_footprint[lane])
+  @u_steps = [skin.u_steps[0][lane], skin.u_steps[1][lane]]
+  @v_steps = [skin.v_steps[0][lane], skin.v_steps[1][lane]]
+  @light_steps = [16 * i32(i16.wrap(skin.light_steps[lane])), 16 * (skin.light_steps[lane] >> 16)]
+  (@rank, @object) = (scene.survey.ranks[number][0], surface.objects[lane])
+
+  // The level goes down by one for each two octaves of three times the log.
+  log = Int(scene.survey.logs[number][0])
+  footprint = Int(skin.light_and_footprint[lane] >> 16) + octave
+  wanted = max((footprint - 3 * log) >> 7, 0)
+  least = max((footprint - 2 * octave * (wanted + 1)).floor_div(3) + 1, log - window / 2)
+  most = if wanted == 0 { least + window } else { (footprint - 2 * octave * wanted).floor_div(3) }
+  (@least_log, @log_count) = (i32(least), u32(min(most + 1 - least, window)))
+  @haze = scene.haze.window_from(@least_log)
+
+  @width_bits = u32((Int(skin.side_bits[lane] & 0xffff) - wanted).clamp(0, span_bits))
+  @height_bits = u32((Int(skin.side_bits[lane] >> 16) - wanted).clamp(0, span_bits))
+  level = level_of(@width_bits, @height_bits)
+  (@start, @stride) = (level.start, level.stride)
+  if max(@width_bits, @height_bits) <= max_side_bits {
+    @last_texel = u32(level.width - 1 + ((level.height - 1) << 16))
+    @place_steps = u32(texel_size + (level.stride << 16))
+  } else {
+    @log_count = 0
+  }
+}
+
+inline fn in_halves(first: i32) -> u32 { 2 * u32(first & 0xffff) + 1 }
+
+// Whether a block that has one surface can use this plan.
+pub inline fn Plan.serves(self, number: BlockNumber, scene: Scene) -> Bool {
+  logs = scene.survey.logs[number]
+  (scene.survey.ranks[number][0] == @rank)
+    & (not rows.any(k => u32.wrap(logs[k] -% @least_log) >= @log_count))
+}
