@@ -43,111 +43,65 @@ pub const max_edge_step = 1 << 23
 pub type EdgeValue = i32 where -max_edge_value <= it <= max_edge_value
 pub type EdgeStep = i32 where -max_edge_step <= it <= max_edge_step
 
-// Keys across a triangle, before they're held to the depths that it spans.
-pub data KeyRamp { first: KeyValue, per_column: KeyStep, per_row: KeyStep }
-
-pub type KeyValue = Int where -1 << 62 <= it <= 1 << 62
-pub type KeyStep = Int where -1 << 55 <= it <= 1 << 55
+// Keys that rise evenly. They wrap, but only at pixels that the shape doesn't cover.
+pub data KeyRamp { first: Int, per_column: Int, per_row: Int }
 
 // A front-facing triangle that's ready to be drawn in a tile. Its ramps begin at the first pixel of
-// its first column and row.
+// its first column and row, and none of its pixels' depths needs `DepthPlane.limit`.
 pub data Stencil {
   edges: [EdgeRamp; 3],
   keys: KeyRamp,
-  farthest: Int,
-  nearest: Int,
   first_column: Int where 0 <= it <= tile_columns,
   end_column: Int where 0 <= it <= tile_columns,
   top: Int where 0 <= it <= max_tile_height,
   bottom: Int where 0 <= it <= max_tile_height,
 }
 
-// None if the depths are too steep or too near for a ramp, and the triangle has to be drawn as an
-// outline.
-pub fn stencil_of(
-  corners: [Point; 3],
-  plane: DepthPlane,
-  rank: Rank,
-  area: Rect,
-  tile: Rect,
-) -> Stencil? {
-  first_column = (area.left - tile.left) / lanes
-  (x, y) = (tile.left + first_column * lanes, area.top)
-  first = plane.unlimited_at(x, y)
-  if first.abs() >= 1 << 50 or max(plane.per_column.abs(), plane.per_row.abs()) > 1 << 43 {
-    return none
-  }
-
-  [a, b, c] = corners
-  Stencil {
-    edges: [ramp_of(a, b, x, y), ramp_of(b, c, x, y), ramp_of(c, a, x, y)],
-    keys: KeyRamp {
-      first: (first << rank_bits) | rank,
-      per_column: plane.per_column << rank_bits,
-      per_row: plane.per_row << rank_bits,
-    },
-    farthest: key_of(plane.farthest, rank),
-    nearest: key_of(plane.nearest, rank),
-    first_column,
-    end_column: (area.right - tile.left).ceil_div(lanes),
-    top: area.top - tile.top,
-    bottom: area.bottom - tile.top,
-  }
-}
-
-fn ramp_of(from: Point, to: Point, x: Int, y: Int) -> EdgeRamp {
-  edge = outline.Edge(from, to)
-  EdgeRamp {
-    first: i32((edge.at(x, y) >> 8).clamp(-max_edge_value, max_edge_value)),
-    per_column: i32(edge.per_column >> 8),
-    per_row: i32(edge.per_row >> 8),
-  }
-}
-
 const max_first_value = max_edge_value + lanes * max_edge_step
 
 type FirstEdgeValue = i32 where -max_first_value <= it <= max_first_value
 
-inline fn EdgeRamp.across_block(self) -> Block<FirstEdgeValue> {
-  block(k => FirstEdgeValue(@first + @per_column * block_columns[k] + @per_row * block_rows[k]))
+inline fn EdgeRamp.across_block(self) -> Block<i32> {
+  values = block(k => {
+    upper = @first + @per_column * block_columns[k]
+    FirstEdgeValue(if block_rows[k] == 1 { upper + @per_row } else { upper })
+  })
+
+  block(k => i32(values[k]))
 }
 
 // Goes down each of the triangle's columns, a block at a time.
 pub inline fn DepthBuffer.draw_triangle(edit self, stencil: Stencil) {
   [a, b, c] = stencil.edges
   ramp = stencil.keys
-  (first_a, first_b, first_c) = (a.across_block(), b.across_block(), c.across_block())
-  first_keys = row(k => ramp.first + ramp.per_column * k)
+  var top_a = a.across_block(), top_b = b.across_block(), top_c = c.across_block()
+  var top_keys = row(k => ramp.first +% ramp.per_column *% k)
 
   for column in stencil.first_column..stencil.end_column {
-    x = i32(column - stencil.first_column) * lanes
-    var at_a = plus(block(k => i32(first_a[k])), x * a.per_column)
-    var at_b = plus(block(k => i32(first_b[k])), x * b.per_column)
-    var at_c = plus(block(k => i32(first_c[k])), x * c.per_column)
-    keys = row(k => KeyAtTop(first_keys[k] + x * ramp.per_column))
-    for y in stencil.top..stencil.bottom by 2 {
-      invariant every k in 0..block_lanes { is_edge_at(at_a[k], y) }
-      invariant every k in 0..block_lanes { is_edge_at(at_b[k], y) }
-      invariant every k in 0..block_lanes { is_edge_at(at_c[k], y) }
+    invariant every k in 0..block_lanes { is_edge_after(top_a[k], column * lanes) }
+    invariant every k in 0..block_lanes { is_edge_after(top_b[k], column * lanes) }
+    invariant every k in 0..block_lanes { is_edge_after(top_c[k], column * lanes) }
 
-      drop = (y - stencil.top) * ramp.per_row
+    var at_a = copy top_a, at_b = copy top_b, at_c = copy top_c, keys = copy top_keys
+    for y in stencil.top..stencil.bottom by 2 {
+      invariant every k in 0..block_lanes { is_edge_after(at_a[k], max_tile_width + y) }
+      invariant every k in 0..block_lanes { is_edge_after(at_b[k], max_tile_width + y) }
+      invariant every k in 0..block_lanes { is_edge_after(at_c[k], max_tile_width + y) }
+
       signs = block(k => at_a[k] | at_b[k] | at_c[k])
-      offer(
-        edit @keys[column][y],
-        row(k => keys[k] + drop),
-        row(k => Int(signs[2 * k]) << 32),
-        stencil,
-      )
-      offer(
-        edit @keys[column][y + 1],
-        row(k => keys[k] + drop + ramp.per_row),
-        columns_of(signs),
-        stencil,
-      )
+      offer(edit @keys[column][y], keys, row(k => Int(signs[2 * k]) << 32))
+      keys = row(k => keys[k] +% ramp.per_row)
+      offer(edit @keys[column][y + 1], keys, columns_of(signs))
+      keys = row(k => keys[k] +% ramp.per_row)
       at_a = plus(at_a, 2 * a.per_row)
       at_b = plus(at_b, 2 * b.per_row)
       at_c = plus(at_c, 2 * c.per_row)
     }
+
+    top_keys = row(k => top_keys[k] +% lanes *% ramp.per_column)
+    top_a = plus(top_a, lanes * a.per_column)
+    top_b = plus(top_b, lanes * b.per_column)
+    top_c = plus(top_c, lanes * c.per_column)
   }
 }
 
@@ -165,18 +119,15 @@ inline fn plus(values: Block<i32>, step: i32) -> Block<i32> {
   sums
 }
 
-// How large a ramp can be in a row of the tile.
-spec fn is_edge_at(edge: Int, y: Int) -> Bool {
-  edge.abs() <= max_edge_value + (max_tile_width + y) * max_edge_step
+// How large an edge's value can be, this many pixels across and down from its first block.
+spec fn is_edge_after(edge: Int, steps: Int) -> Bool {
+  edge.abs() <= max_first_value + steps * max_edge_step
 }
 
-type KeyAtTop = Int where -3 << 61 <= it <= 3 << 61
-
 // A pixel is covered if its sign is clear. Any other gets a negative key, which always loses.
-inline fn offer(edit kept: Row<Int>, keys: Row<Int>, signs: Row<Int>, stencil: Stencil) {
+inline fn offer(edit kept: Row<Int>, keys: Row<Int>, signs: Row<Int>) {
   for k in 0..lanes {
-    key = min(max(keys[k], stencil.farthest), stencil.nearest)
-    kept[k] = max(kept[k], key | (signs[k] & Int.min_value()))
+    kept[k] = max(kept[k], keys[k] | (signs[k] & Int.min_value()))
   }
 }
 
@@ -193,12 +144,17 @@ pub simd fn DepthBuffer.draw_outline(
   (left, right) = (area.left - tile.left, area.right - tile.left)
   if is_uncrossed(corners, area) {
     if not sides.show(run_from(corners, area.left, area.top, area.right).winding) { return }
-    @fill(
-      Rect { left, right, top: area.top - tile.top, bottom: area.bottom - tile.top },
-      plane,
-      rank,
-      tile,
-    )
+    if is_within_limits(plane, area) and area == tile {
+      @cover(plane, rank, tile)
+    } else {
+      @fill(
+        Rect { left, right, top: area.top - tile.top, bottom: area.bottom - tile.top },
+        plane,
+        rank,
+        tile,
+      )
+    }
+
     return
   }
 
@@ -219,6 +175,30 @@ pub simd fn DepthBuffer.draw_outline(
       }
 
       x = run.end
+    }
+  }
+}
+
+// Whether none of an area's pixels needs `DepthPlane.limit`.
+inline fn is_within_limits(plane: DepthPlane, area: Rect) -> Bool {
+  first = plane.unlimited_at(area.left, area.top)
+  across = plane.per_column * (area.right - 1 - area.left)
+  down = plane.per_row * (area.bottom - 1 - area.top)
+  plane.farthest <= first + min(across, 0) + min(down, 0)
+    and first + max(across, 0) + max(down, 0) <= plane.nearest
+}
+
+// Offers the shape every pixel, as a layer of cloud needs in most of its tiles.
+inline fn DepthBuffer.cover(edit self, plane: DepthPlane, rank: Rank, tile: Rect) {
+  first = (plane.unlimited_at(tile.left, tile.top) <<% rank_bits) | rank
+  (per_column, per_row) = (plane.per_column << rank_bits, plane.per_row << rank_bits)
+  for column in 0..(tile.right - tile.left).ceil_div(lanes) {
+    (x, width) = (column * lanes, tile.right - tile.left)
+    var keys = row(k => if x + k < width { first +% per_column *% (x + k) } else { 0 })
+    steps = row(k => if x + k < width { per_row } else { 0 })
+    for edit kept in @keys[column][..tile.bottom - tile.top] {
+      for k in 0..lanes { kept[k] = max(kept[k], keys[k]) }
+      keys = row(k => keys[k] +% steps[k])
     }
   }
 }

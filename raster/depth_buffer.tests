@@ -1,4 +1,5 @@
-import ./outline { bounds, subpixels, twice_area }
+import ./outline { Edge, bounds, subpixels, twice_area }
+import ./triple
 
 // In half pixels, so that corners and edges often fall exactly on pixels' centres.
 type Half = Int where -4 <= it <= 22
@@ -17,6 +18,25 @@ fn DepthBuffer.rank_at(self, x: Int, y: Int) -> Rank {
   rank_of(@keys[(x - tile.left) / lanes][y - tile.top][(x - tile.left) % lanes])
 }
 
+fn stencil_of(corners: [Point; 3], plane: DepthPlane, rank: Rank, area: Rect) -> Stencil {
+  [a, b, c] = corners
+  first_column = (area.left - tile.left) / lanes
+  edges = triple.map_three([Edge(a, b), Edge(b, c), Edge(c, a)], edge => EdgeRamp {
+    first: i32(edge.at(tile.left + first_column * lanes, area.top) >> 8),
+    per_column: i32(edge.per_column >> 8),
+    per_row: i32(edge.per_row >> 8),
+  })
+
+  Stencil {
+    edges,
+    keys: KeyRamp { first: key_of(plane.at_origin, rank), per_column: 0, per_row: 0 },
+    first_column,
+    end_column: (area.right - tile.left).ceil_div(lanes),
+    top: area.top - tile.top,
+    bottom: area.bottom - tile.top,
+  }
+}
+
 // In lanes if it's a triangle and `as_outline` is false, and otherwise in runs.
 fn DepthBuffer.draw(
   edit self,
@@ -32,8 +52,7 @@ fn DepthBuffer.draw(
   if corners is [a, b, c] and not as_outline {
     winding = twice_area(a, b, c)
     facing = if winding > 0 { [a, b, c] } else { [a, c, b] }
-    stencil = stencil_of(facing, plane, rank, area, tile) else panic("the plane is flat")
-    if sides.show(winding) { @draw_triangle(stencil) }
+    if sides.show(winding) { @draw_triangle(stencil_of(facing, plane, rank, area)) }
   } else {
     @draw_outline(corners, sides, plane, rank, area, tile)
   }

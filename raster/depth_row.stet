@@ -1,6 +1,7 @@
 // The depth planes of eight triangles at once, with the answers of `DepthPlane.new`.
 
 import ./depth { nearness_bits }
+import ./outline { subpixel_bits }
 import ./pose { Axis }
 import ./quotient { divisors_of }
 import ./rows { Row, high_of, low_of, row, row_bits, size_of, times_signed }
@@ -13,8 +14,8 @@ pub data DepthRow {
   per_column: Row<Int>,
   per_row: Row<Int>,
   at_origin: Row<Int>,
-  farthest: Row<Int>,
-  nearest: Row<Int>,
+  least: Row<Int>,  // Distances ahead, from which `nearest` and `farthest` would come.
+  most: Row<Int>,
   exact: u32,
 }
 
@@ -85,12 +86,6 @@ pub inline fn depth_row(corners: [CornerRow; 3], view: View) -> DepthRow {
   per_row = by_focal_length.divide_signed(row(k => 0 -% up[k]), 0)
 
   (of_a, of_b, of_c) = (a.ahead(view), b.ahead(view), c.ahead(view))
-  (by_least, by_most) = divisors_of(
-    row(k => max(min(of_a[k], min(of_b[k], of_c[k])) >> clip_bits, view.near)),
-    row(k => max(max(of_a[k], max(of_b[k], of_c[k])) >> clip_bits, view.near) + 1),
-  )
-
-  nearest = by_least.divide(row(_ => 1025), nearness_bits - 10)
   largest = normals.largest()
   DepthRow {
     per_column,
@@ -98,15 +93,34 @@ pub inline fn depth_row(corners: [CornerRow; 3], view: View) -> DepthRow {
     at_origin: row(
       k => forward[k] -% (per_column[k] *% (view.width - 1) +% per_row[k] *% (view.height - 1)) / 2
     ),
-    farthest: by_most.divide(row(_ => 1023), nearness_bits - 10),
-    nearest: row(k => nearest[k] +% 1),
+    least: row(k => max(min(of_a[k], min(of_b[k], of_c[k])) >> clip_bits, view.near)),
+    most: row(k => max(max(of_a[k], max(of_b[k], of_c[k])) >> clip_bits, view.near) + 1),
     exact: exact
       & row_bits(k => largest[k] < sizes[k])
       & row_bits(k => (size_of(per_column[k]) | size_of(per_row[k])) < 1 << max_slope_bits),
   }
 }
 
-pub const max_slope_bits = 43
+// A slope times a place on the subpixel grid has to fit.
+const max_slope_bits = 38
+
+// A bit for each triangle whose plane stays within its limits, at these corners and so between
+// them. This multiplies where `DepthPlane.new` divides.
+pub inline fn DepthRow.is_within_limits(self, corners: [CornerRow; 3]) -> u32 {
+  (a, b, c) = (@rise_to(corners[0]), @rise_to(corners[1]), @rise_to(corners[2]))
+  low = row(k => @at_origin[k] +% (min(a[k], min(b[k], c[k])) >> subpixel_bits))
+  high = row(k => @at_origin[k] +% (max(a[k], max(b[k], c[k])) >> subpixel_bits) +% 1)
+  row_bits(k => {
+    products_fit = (low[k] | high[k]).leading_zeros() + @most[k].leading_zeros() > 64
+    products_fit
+      & (low[k] *% @most[k] >= 1023 << (nearness_bits - 10))
+      & (high[k] *% @least[k] <= 1025 << (nearness_bits - 10))
+  })
+}
+
+inline fn DepthRow.rise_to(self, corner: CornerRow) -> Row<Int> {
+  row(k => @per_column[k] *% low_of(corner.points[k]) +% @per_row[k] *% (corner.points[k] >> 32))
+}
 
 inline fn signed_as(numbers: Row<Int>, signs: Row<Int>) -> Row<Int> {
   row(k => if signs[k] < 0 { 0 -% numbers[k] } else { numbers[k] })

@@ -6,7 +6,7 @@
 must not panic
 
 import ./reciprocal { reciprocal_bits, reciprocals_of }
-import ./rows { Row, row, size_of, times_unsigned, weave }
+import ./rows { Row, row, size_of, times_unsigned, weave_high }
 
 // Numbers from 1 to 2^62 that are ready to divide by. A lane with any other gives no useful answer.
 pub data Divisors { values: Row<Int>, zeros: Row<Zeros>, reciprocals: Row<Int> }
@@ -17,7 +17,7 @@ pub type Zeros = Int where 0 <= it < 64
 // Two rows cost little more than one.
 pub inline fn divisors_of(first: Row<Int>, second: Row<Int>) -> (Divisors, Divisors) {
   (a, b) = (row(k => zeros_of(first[k])), row(k => zeros_of(second[k])))
-  tops = weave(row(k => (first[k] <<% a[k]) >> 32), row(k => (second[k] <<% b[k]) >> 32))
+  tops = weave_high(row(k => first[k] <<% a[k]), row(k => second[k] <<% b[k]))
   (of_first, of_second) = reciprocals_of(tops)
   (
     Divisors { values: first, zeros: a, reciprocals: of_first },

@@ -1,36 +1,37 @@
-// Gets eight triangles ready to be drawn in a tile, with the answers of `stencil_of`.
+// Gets eight triangles ready to be drawn in a tile.
 
 import ./depth_buffer {
-  DepthBuffer, EdgeRamp, KeyRamp, KeyStep, KeyValue, Rank, Stencil, max_edge_step, max_edge_value,
+  DepthBuffer, EdgeRamp, EdgeStep, EdgeValue, KeyRamp, Rank, Stencil, max_edge_step, max_edge_value,
   rank_bits, tile_columns,
 }
 import ./depth_row { depth_row }
 import ./grid { max_tile_height }
 import ./outline { Rect, subpixel_bits, subpixels }
-import ./rows { Lane, Row, high_of, lanes, low_of, row, row_bits, size_of, times_signed }
+import ./rows { Lane, Row, high_of, lanes, low_of, row, row_bits, times_signed }
 import ./shape_row { CornerRow }
 import ./view { View }
 
-type EdgeValue = Int where -max_edge_value <= it <= max_edge_value
-type EdgeStep = Int where -max_edge_step <= it <= max_edge_step
+type WideValue = Int where -max_edge_value <= it <= max_edge_value
+type WideStep = Int where -max_edge_step <= it <= max_edge_step
 type Column = Int where 0 <= it <= tile_columns
 type TileRow = Int where 0 <= it <= max_tile_height
 
-data EdgeRow { first: Row<EdgeValue>, per_column: Row<EdgeStep>, per_row: Row<EdgeStep> }
+data EdgeRow { first: Row<WideValue>, per_column: Row<WideStep>, per_row: Row<WideStep> }
+
+// The same in 32 bits, which can go straight from memory to every lane.
+data RampRow { first: Row<EdgeValue>, per_column: Row<EdgeStep>, per_row: Row<EdgeStep> }
 
 pub type StencilRow {
-  edges: [EdgeRow; 3],
-  first_keys: Row<KeyValue>,
-  per_column: Row<KeyStep>,
-  per_row: Row<KeyStep>,
-  farthest: Row<Int>,
-  nearest: Row<Int>,
+  first_keys: Row<Int>,
+  per_column: Row<Int>,
+  per_row: Row<Int>,
+  edges: [RampRow; 3],
   first_column: Row<Column>,
   end_column: Row<Column>,
   top: Row<TileRow>,
   bottom: Row<TileRow>,
   touching: u32,  // A bit for each triangle that may cover a pixel of the tile.
-  exact: u32,     // And for each whose depths fit.
+  exact: u32,     // And for each whose depths fit, and stay within their limits.
 }
 
 // The first lane has `first_rank`, and each of the others has one less than the last.
@@ -70,28 +71,18 @@ pub simd fn StencilRow.new(
 
   depths = depth_row(corners, view)
   first = row(k => depths.at_origin[k] +% depths.per_row[k] *% y[k] +% depths.per_column[k] *% x[k])
-  ranks = row(k => first_rank - k)
   StencilRow {
-    edges: [ab, bc, ca],
-    first_keys: row(k => KeyValue(shifted(first[k], 50) + (ranks[k] & ((1 << rank_bits) - 1)))),
-    per_column: row(k => KeyStep(shifted(depths.per_column[k], 43))),
-    per_row: row(k => KeyStep(shifted(depths.per_row[k], 43))),
-    farthest: row(k => (depths.farthest[k] <<% rank_bits) | ranks[k]),
-    nearest: row(k => (depths.nearest[k] <<% rank_bits) | ranks[k]),
+    first_keys: row(k => (first[k] <<% rank_bits) | (first_rank - k)),
+    per_column: row(k => depths.per_column[k] <<% rank_bits),
+    per_row: row(k => depths.per_row[k] <<% rank_bits),
+    edges: [ab.narrowed(), bc.narrowed(), ca.narrowed()],
     first_column: row(k => Column(left[k] >> 3)),
     end_column: row(k => Column((right[k] + lanes - 1) >> 3)),
     top: row(k => TileRow(top[k])),
     bottom: row(k => TileRow(bottom[k])),
     touching,
-    exact: depths.exact & row_bits(k => size_of(first[k]) < 1 << 50),
+    exact: depths.exact & depths.is_within_limits(corners),
   }
-}
-
-// Makes room for a rank, in a number that's under 2^bits. Lanes that aren't exact get any such key.
-inline fn shifted(number: Int, bits: Int) -> Int {
-  require bits == 50 or bits == 43
-
-  (number <<% (63 - bits)) >> (63 - bits - rank_bits)
 }
 
 // The first of a tile's columns or rows whose centre isn't before a place.
@@ -109,13 +100,13 @@ inline fn edge_row(
   x: Row<Int>,
   y: Row<Int>,
 ) -> EdgeRow {
-  per_column = row(k => EdgeStep(turned((to[k] >> 32) - (from[k] >> 32), winding[k])))
-  per_row = row(k => EdgeStep(turned(Int(low_of(from[k])) - low_of(to[k]), winding[k])))
+  per_column = row(k => WideStep(turned((to[k] >> 32) - (from[k] >> 32), winding[k])))
+  per_row = row(k => WideStep(turned(Int(low_of(from[k])) - low_of(to[k]), winding[k])))
   first = row(k => {
     value = times_signed((x[k] <<% subpixel_bits) -% from[k], per_column[k])
       + times_signed((y[k] <<% subpixel_bits) -% (from[k] >> 32), per_row[k])
     loses_centres = (per_column[k] << 32) + per_row[k] <= 0
-    EdgeValue(
+    WideValue(
       min(max((value - Int(loses_centres)) >> subpixel_bits, -max_edge_value), max_edge_value)
     )
   })
@@ -136,12 +127,16 @@ inline fn EdgeRow.most(self, lane: Lane, across: Int, down: Int) -> Int {
     + times_signed(max(@per_row[lane], 0), down)
 }
 
-inline fn EdgeRow.ramp(self, lane: Lane) -> EdgeRamp {
-  EdgeRamp {
-    first: i32(@first[lane]),
-    per_column: i32(@per_column[lane]),
-    per_row: i32(@per_row[lane]),
+inline fn EdgeRow.narrowed(self) -> RampRow {
+  RampRow {
+    first: row(k => EdgeValue(i32(@first[k]))),
+    per_column: row(k => EdgeStep(i32(@per_column[k]))),
+    per_row: row(k => EdgeStep(i32(@per_row[k]))),
   }
+}
+
+inline fn RampRow.ramp(self, lane: Lane) -> EdgeRamp {
+  EdgeRamp { first: @first[lane], per_column: @per_column[lane], per_row: @per_row[lane] }
 }
 
 // Draws the lanes that have their bit in `wanted`. Returns the bits of those that it couldn't.
@@ -153,8 +148,6 @@ pub simd fn StencilRow.draw(self, wanted: u32, edit buffer: DepthBuffer) -> u32 
     buffer.draw_triangle(Stencil {
       edges: [@edges[0].ramp(k), @edges[1].ramp(k), @edges[2].ramp(k)],
       keys: KeyRamp { first: @first_keys[k], per_column: @per_column[k], per_row: @per_row[k] },
-      farthest: @farthest[k],
-      nearest: @nearest[k],
       first_column: @first_column[k],
       end_column: @end_column[k],
       top: @top[k],

@@ -4,10 +4,10 @@
 import ./batch { Batch, Piece }
 import ./colour { Colour }
 import ./depth { DepthPlane }
-import ./depth_buffer { DepthBuffer, Rank, first_rank, rank_bits, rank_of, stencil_of }
+import ./depth_buffer { DepthBuffer, Rank, first_rank, rank_bits, rank_of }
 import ./grid { Grid }
 import ./mesh { Object }
-import ./outline { Rect, bounds, twice_area }
+import ./outline { Rect, bounds }
 import ./pose { axes_of }
 import ./rows { BlockLane, block, block_lanes, lanes }
 import ./scene { Scene }
@@ -131,8 +131,8 @@ fn Canvas.draw_triangles(edit self, from: Size, tile: Rect, view: View) {
   }
 }
 
-// This is exact for any triangle, but far slower to set up.
-simd fn draw_singly(
+// This is exact for any triangle, but far slower.
+fn draw_singly(
   corners: [CornerRow; 3],
   lane: rows.Lane,
   rank: Rank,
@@ -140,15 +140,11 @@ simd fn draw_singly(
   view: View,
   edit buffer: DepthBuffer,
 ) {
-  [a, b, c] = map_three(corners, corner => corner.point(lane))
-  facing = if twice_area(a, b, c) > 0 { [a, b, c] } else { [a, c, b] }
-  area = (bounds(facing, view.width, view.height) else return).within(tile)
+  points = map_three(corners, corner => corner.point(lane))
+  area = (bounds(points, view.width, view.height) else return).within(tile)
   offsets = map_three(corners, corner => corner.offset(lane))
   depth = DepthPlane(offsets, map_three(offsets, offset => view.to_clip(offset).w), view)
-  match stencil_of(facing, depth, rank, area, tile) {
-    some(stencil) => buffer.draw_triangle(stencil)
-    none => buffer.draw_outline(facing, :front, depth, rank, area, tile)
-  }
+  buffer.draw_outline(points, :both, depth, rank, area, tile)
 }
 
 // Frees the ranks of the shapes that have no pixels. A tile has far fewer pixels than ranks.
