@@ -9,7 +9,7 @@ import ./outline { Point, Rect, Sides, bounds, subpixel_bits, subpixels }
 import ./patch { Corner, Patch }
 import ./placing { Placed, place }
 import ./pose { Axes, axes_of }
-import ./rows { Block, BlockLane, block, block_lanes, high_of, low_of }
+import ./rows { Block, BlockLane, Halves, block, block_lanes, halves, high_of, low_of }
 import ./spans { Spans }
 import ./triple { map_three }
 import ./view { View }
@@ -79,12 +79,7 @@ simd fn Batch.add(
       outlined = @add_outlines(patch, placed.awkward, object, axes, view, edit found)
     }
 
-    var all = [i16.max_value(), i16.max_value(), 0, 0]
-    for k in 0..block_lanes { all[0] = min(all[0], found.left[k]) }
-    for k in 0..block_lanes { all[1] = min(all[1], found.top[k]) }
-    for k in 0..block_lanes { all[2] = max(all[2], found.right[k]) }
-    for k in 0..block_lanes { all[3] = max(all[3], found.bottom[k]) }
-    [left, top, right, bottom] = all
+    (left, top, right, bottom) = found.overall()
     if right == 0 { continue }
 
     @heights.push(top, bottom)
@@ -133,6 +128,30 @@ inline fn bounds_of(patch: Patch, placed: Placed, sides: Sides, view: View) -> B
     right: block(k => i16.wrap(right[k] & shown[k])),
     bottom: block(k => i16.wrap(bottom[k] & shown[k])),
   }
+}
+
+// Its left, top, right and bottom.
+inline fn Bounds.overall(self) -> (i16, i16, i16, i16) {
+  lows = halves(k => if k < block_lanes { @left[k] } else { @top[k - block_lanes] })
+  highs = halves(k => if k < block_lanes { @right[k] } else { @bottom[k - block_lanes] })
+
+  // Each half is folded in two, until its first lane has met all the others.
+  var least = halves(k => if k % block_lanes < 8 {
+    min(lows[k], lows[k ^ 8])
+  } else {
+    ~max(highs[k], highs[k ^ 8])
+  })
+
+  least = fold(least, 4)
+  least = fold(least, 2)
+  least = fold(least, 1)
+  (least[0], least[block_lanes], ~least[8], ~least[block_lanes + 8])
+}
+
+inline fn fold(values: Halves, apart: Int) -> Halves {
+  require apart == 1 or apart == 2 or apart == 4
+
+  halves(k => min(values[k], values[k ^ apart]))
 }
 
 inline fn pixel_from(at: i32) -> i32 { (at +% (subpixels - 1)) >> subpixel_bits }

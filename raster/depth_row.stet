@@ -3,8 +3,8 @@
 import ./depth { nearness_bits }
 import ./outline { subpixel_bits }
 import ./pose { Axis }
-import ./quotient { divisors_of }
-import ./rows { Row, high_of, low_of, row, row_bits, size_of, times_signed }
+import ./quotient { Divisors, divisors_of }
+import ./rows { Row, low_of, row, row_bits, signed_as, size_of, times_signed }
 import ./shape_row { CornerRow }
 import ./view { View, clip_bits }
 
@@ -23,8 +23,8 @@ pub data Vectors { x: Row<Int>, y: Row<Int>, z: Row<Int> }
 
 pub inline fn offsets_of(corner: CornerRow) -> Vectors {
   Vectors {
-    x: row(k => Int(low_of(corner.grounds[k]))),
-    y: row(k => Int(high_of(corner.grounds[k]))),
+    x: row(k => (corner.grounds[k] <<% 32) >> 32),
+    y: row(k => corner.grounds[k] >> 32),
     z: corner.heights,
   }
 }
@@ -72,9 +72,9 @@ pub inline fn depth_row(corners: [CornerRow; 3], view: View) -> DepthRow {
   sizes = row(k => size_of(volumes[k]))
   (by_volume, by_focal_length) = divisors_of(sizes, row(_ => Int(view.focal_length)))
   gradients = Vectors {
-    x: by_volume.divide_signed(signed_as(normals.x, volumes), nearness_bits),
-    y: by_volume.divide_signed(signed_as(normals.y, volumes), nearness_bits),
-    z: by_volume.divide_signed(signed_as(normals.z, volumes), nearness_bits),
+    x: gradient_of(normals.x, volumes, by_volume),
+    y: gradient_of(normals.y, volumes, by_volume),
+    z: gradient_of(normals.z, volumes, by_volume),
   }
 
   (right, up, forward) = (
@@ -119,26 +119,30 @@ pub inline fn DepthRow.is_within_limits(self, corners: [CornerRow; 3]) -> u32 {
 }
 
 inline fn DepthRow.rise_to(self, corner: CornerRow) -> Row<Int> {
-  row(k => @per_column[k] *% low_of(corner.points[k]) +% @per_row[k] *% (corner.points[k] >> 32))
+  row(
+    k => @per_column[k] *% ((corner.points[k] <<% 32) >> 32)
+      +% @per_row[k] *% (corner.points[k] >> 32)
+  )
 }
 
-inline fn signed_as(numbers: Row<Int>, signs: Row<Int>) -> Row<Int> {
-  row(k => if signs[k] < 0 { 0 -% numbers[k] } else { numbers[k] })
+inline fn gradient_of(normals: Row<Int>, volumes: Row<Int>, by_size: Divisors) -> Row<Int> {
+  sizes = by_size.divide(row(k => size_of(normals[k])), nearness_bits)
+  signed_as(sizes, row(k => normals[k] ^ volumes[k]))
 }
 
 inline fn Vectors.ahead(self, view: View) -> Row<view.ClipValue> {
   row(k => view.close_to_clip(@x[k], @y[k], @z[k]).w)
 }
 
-// Each part is split at bit 30, so that all the products fit.
+// Each part is split into two signed halves, so that all the products fit.
 inline fn Vectors.along(self, axis: Axis) -> Row<Int> {
   row(k => {
-    (x, y, z, low) = (@x[k], @y[k], @z[k], (1 << 30) - 1)
-    axis_times(axis, x >> 30, y >> 30, z >> 30)
-      + (axis_times(axis, x & low, y & low, z & low) >> 30)
+    (x, y, z, half) = (@x[k], @y[k], @z[k], 1 << 31)
+    high = axis_times(axis, (x +% half) >> 32, (y +% half) >> 32, (z +% half) >> 32)
+    (high <<% 2) +% (axis_times(axis, x, y, z) >> 30)
   })
 }
 
 inline fn axis_times(axis: Axis, x: Int, y: Int, z: Int) -> Int {
-  times_signed(x, axis.x) + times_signed(y, axis.y) + times_signed(z, axis.z)
+  Int(i32(axis.x)) * low_of(x) + Int(i32(axis.y)) * low_of(y) + Int(i32(axis.z)) * low_of(z)
 }

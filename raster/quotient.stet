@@ -6,7 +6,7 @@
 must not panic
 
 import ./reciprocal { reciprocal_bits, reciprocals_of }
-import ./rows { Row, row, size_of, times_unsigned, weave_high }
+import ./rows { Row, row, signed_as, size_of, times_unsigned, weave_high }
 
 // Numbers from 1 to 2^62 that are ready to divide by. A lane with any other gives no useful answer.
 pub data Divisors { values: Row<Int>, zeros: Row<Zeros>, reciprocals: Row<Int> }
@@ -41,12 +41,13 @@ pub inline fn Divisors.divide(self, numbers: Row<Int>, shift: Zeros) -> Row<Int>
 
 // The same for numbers of either sign, rounded toward zero.
 pub inline fn Divisors.divide_signed(self, numbers: Row<Int>, shift: Zeros) -> Row<Int> {
-  sizes = @divide(row(k => size_of(numbers[k])), shift)
-  row(k => if numbers[k] < 0 { 0 -% sizes[k] } else { sizes[k] })
+  signed_as(@divide(row(k => size_of(numbers[k])), shift), numbers)
 }
 
 inline fn Divisors.guess(self, lane: rows.Lane, number: Int, shift: Zeros) -> Int {
   zeros = number.leading_zeros()
   product = times_unsigned((number <<% (zeros & 63)) >> 32, @reciprocals[lane])
-  product >> (min(zeros + (reciprocal_bits - shift - @zeros[lane]), 63) & 63)
+  Int.wrap(
+    u64.wrap(product) >> Int(min(u64.wrap(zeros + (reciprocal_bits - shift - @zeros[lane])), 63))
+  )
 }

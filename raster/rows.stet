@@ -57,7 +57,14 @@ pub inline fn row_bits(test: fn(Lane) -> Bool) -> u32 {
 pub inline fn all_of_row(test: fn(Lane) -> Bool) -> Bool { row_bits(test) == 0xff }
 
 // Like `abs`, but it doesn't panic at the least Int, which a meaningless lane could hold.
-pub inline fn size_of(number: Int) -> Int { max(number, 0 -% number) }
+pub inline fn size_of(number: Int) -> Int {
+  if number < 0 { 0 -% number } else { number }
+}
+
+// Negates each number whose lane of `signs` is negative.
+pub inline fn signed_as(numbers: Row<Int>, signs: Row<Int>) -> Row<Int> {
+  row(k => if signs[k] < 0 { 0 -% numbers[k] } else { numbers[k] })
+}
 
 // The low 32 bits of two numbers, in one.
 pub inline fn pair(low: Int, high: Int) -> Int { (low & 0xffff_ffff) | (high <<% 32) }

@@ -1,22 +1,22 @@
 // Gets eight triangles ready to be drawn in a tile.
 
 import ./depth_buffer {
-  DepthBuffer, EdgeRamp, EdgeStep, EdgeValue, KeyRamp, Rank, Stencil, max_edge_step, max_edge_value,
-  rank_bits, tile_columns,
+  DepthBuffer, EdgeRamp, EdgeStep, EdgeValue, KeyRamp, Rank, Stencil, max_edge_value, rank_bits,
+  tile_columns,
 }
 import ./depth_row { depth_row }
-import ./grid { max_tile_height }
+import ./grid { max_tile_height, max_tile_width }
 import ./outline { Rect, subpixel_bits, subpixels }
-import ./rows { Lane, Row, high_of, lanes, low_of, row, row_bits, times_signed }
+import ./rows { Lane, Row, lanes, low_of, row, row_bits, signed_as, times_signed }
 import ./shape_row { CornerRow }
 import ./view { View }
 
 type WideValue = Int where -max_edge_value <= it <= max_edge_value
-type WideStep = Int where -max_edge_step <= it <= max_edge_step
+type TileColumn = Int where 0 <= it <= max_tile_width
 type Column = Int where 0 <= it <= tile_columns
 type TileRow = Int where 0 <= it <= max_tile_height
 
-data EdgeRow { first: Row<WideValue>, per_column: Row<WideStep>, per_row: Row<WideStep> }
+data EdgeRow { first: Row<WideValue>, per_column: Row<Int>, per_row: Row<Int> }
 
 // The same in 32 bits, which can go straight from memory to every lane.
 data RampRow { first: Row<EdgeValue>, per_column: Row<EdgeStep>, per_row: Row<EdgeStep> }
@@ -41,14 +41,15 @@ pub simd fn StencilRow.new(
   tile: Rect,
   view: View,
 ) -> StencilRow {
-  require tile.right - tile.left <= tile_columns * lanes, tile.bottom - tile.top <= max_tile_height
-
   (a, b, c) = (corners[0].points, corners[1].points, corners[2].points)
-  (width, height) = (max(tile.right - tile.left, 0), max(tile.bottom - tile.top, 0))
-  left = row(k => pixel_from(min(low_of(a[k]), min(low_of(b[k]), low_of(c[k]))), tile.left, width))
-  right = row(k => pixel_from(max(low_of(a[k]), max(low_of(b[k]), low_of(c[k]))), tile.left, width))
-  top = row(k => pixel_from(min(a[k], min(b[k], c[k])) >> 32, tile.top, height))
-  bottom = row(k => pixel_from(max(a[k], max(b[k], c[k])) >> 32, tile.top, height))
+  (width, height) = (TileColumn(tile.right - tile.left), TileRow(tile.bottom - tile.top))
+
+  // Pairs are in the order of their high halves, so the shifts put x there.
+  (p, q, r) = (row(k => a[k] <<% 32), row(k => b[k] <<% 32), row(k => c[k] <<% 32))
+  left = row(k => TileColumn(min(pixel_from(min(p[k], min(q[k], r[k])), tile.left), width)))
+  right = row(k => TileColumn(min(pixel_from(max(p[k], max(q[k], r[k])), tile.left), width)))
+  top = row(k => TileRow(min(pixel_from(min(a[k], min(b[k], c[k])), tile.top), height)))
+  bottom = row(k => TileRow(min(pixel_from(max(a[k], max(b[k], c[k])), tile.top), height)))
   (x, y) = (row(k => tile.left + (left[k] & -lanes)), row(k => tile.top + top[k]))
 
   winding = row(k => {
@@ -78,18 +79,16 @@ pub simd fn StencilRow.new(
     edges: [ab.narrowed(), bc.narrowed(), ca.narrowed()],
     first_column: row(k => Column(left[k] >> 3)),
     end_column: row(k => Column((right[k] + lanes - 1) >> 3)),
-    top: row(k => TileRow(top[k])),
-    bottom: row(k => TileRow(bottom[k])),
+    top,
+    bottom,
     touching,
     exact: depths.exact & depths.is_within_limits(corners),
   }
 }
 
-// The first of a tile's columns or rows whose centre isn't before a place.
-inline fn pixel_from(at: Int, start: outline.Pixel, size: outline.Pixel) -> Int {
-  require -1 << 32 < at < 1 << 32
-
-  min(max(((at + subpixels - 1) >> subpixel_bits) - start, 0), size)
+// Of the columns or rows from `start` on, the first whose centre isn't before a pair's high half.
+inline fn pixel_from(both: Int, start: outline.Pixel) -> Int {
+  max(((both >> 32) + (subpixels - 1 - start * subpixels)) >> subpixel_bits, 0)
 }
 
 // As `Edge.new` does, but turned around if the triangle faces away.
@@ -100,24 +99,17 @@ inline fn edge_row(
   x: Row<Int>,
   y: Row<Int>,
 ) -> EdgeRow {
-  per_column = row(k => WideStep(turned((to[k] >> 32) - (from[k] >> 32), winding[k])))
-  per_row = row(k => WideStep(turned(Int(low_of(from[k])) - low_of(to[k]), winding[k])))
+  per_column = signed_as(row(k => (to[k] >> 32) - (from[k] >> 32)), winding)
+  per_row = signed_as(row(k => ((from[k] <<% 32) >> 32) - ((to[k] <<% 32) >> 32)), winding)
   first = row(k => {
-    value = times_signed((x[k] <<% subpixel_bits) -% from[k], per_column[k])
-      + times_signed((y[k] <<% subpixel_bits) -% (from[k] >> 32), per_row[k])
-    loses_centres = (per_column[k] << 32) + per_row[k] <= 0
-    WideValue(
-      min(max((value - Int(loses_centres)) >> subpixel_bits, -max_edge_value), max_edge_value)
-    )
+    across = times_signed((x[k] <<% subpixel_bits) -% from[k], per_column[k])
+    down = times_signed((y[k] <<% subpixel_bits) -% (from[k] >> 32), per_row[k])
+    loses_centres = (per_column[k] <<% 32) +% per_row[k] <= 0
+    value = (across +% down -% Int(loses_centres)) >> subpixel_bits
+    WideValue(min(max(value, -max_edge_value), max_edge_value))
   })
 
   EdgeRow { first, per_column, per_row }
-}
-
-inline fn turned(step: Int, winding: Int) -> Int {
-  require -1 << 33 < step < 1 << 33
-
-  if winding < 0 { -step } else { step }
 }
 
 // An edge's greatest value, up to so many pixels across and down.
@@ -130,9 +122,17 @@ inline fn EdgeRow.most(self, lane: Lane, across: Int, down: Int) -> Int {
 inline fn EdgeRow.narrowed(self) -> RampRow {
   RampRow {
     first: row(k => EdgeValue(i32(@first[k]))),
-    per_column: row(k => EdgeStep(i32(@per_column[k]))),
-    per_row: row(k => EdgeStep(i32(@per_row[k]))),
+    per_column: steps_of(@per_column),
+    per_row: steps_of(@per_row),
   }
+}
+
+// No two points in the guard band are farther apart than a step can be.
+inline fn steps_of(wide: Row<Int>) -> Row<EdgeStep> {
+  narrow = row(k => low_of(wide[k]))
+  var steps: Row<EdgeStep> = [0; lanes]
+  for k in 0..lanes { steps[k] = narrow[k] }
+  steps
 }
 
 inline fn RampRow.ramp(self, lane: Lane) -> EdgeRamp {

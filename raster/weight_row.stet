@@ -21,7 +21,7 @@ pub data WeightRow { planes: [PlaneRow; 3], exact: u32 }
 pub inline fn weight_row(corners: [Vectors; 3], view: View) -> WeightRow {
   (a, b, c) = (to_clip(corners[0], view), to_clip(corners[1], view), to_clip(corners[2], view))
   (bc, ca, ab) = (line_through(b, c), line_through(c, a), line_through(a, b))
-  shifts = row(k => 64 - (bc.excess[k] | ca.excess[k] | ab.excess[k]).leading_zeros())
+  shifts = row(k => Shift((64 - (bc.excess[k] | ca.excess[k] | ab.excess[k]).leading_zeros()) & 63))
   fits = row(k => bc.highs[k] | ca.highs[k] | ab.highs[k])
   WeightRow {
     planes: [bc.plane(shifts, view), ca.plane(shifts, view), ab.plane(shifts, view)],
@@ -80,14 +80,14 @@ inline fn Wide.excess(self, lane: rows.Lane) -> Int {
   max(@top[lane], ~@top[lane] +% Int(@rest[lane] == 0))
 }
 
+type Shift = Int where 0 <= it < 64
 type Scaled = Int where -1 << plane_bits <= it < 1 << plane_bits
 
-inline fn Wide.scaled(self, shifts: Row<Int>) -> Row<Scaled> {
+inline fn Wide.scaled(self, shifts: Row<Shift>) -> Row<Scaled> {
   row(k => {
-    // The top goes to the high end of its lane, and then back down, which spreads its sign.
+    // The two parts are joined at the high end of the lane, so that coming down spreads the sign.
     spare = 63 - plane_bits
-    top = (@top[k] <<% ((63 - shifts[k]) & 63)) >> spare
-    Scaled(top | (@rest[k] >> (shifts[k] & 63)))
+    Scaled(((@top[k] <<% (63 - shifts[k])) | ((@rest[k] <<% spare) >> shifts[k])) >> spare)
   })
 }
 
@@ -105,7 +105,7 @@ inline fn line_through(a: ClipRow, b: ClipRow) -> Line {
   }
 }
 
-inline fn Line.plane(self, shifts: Row<Int>, view: View) -> PlaneRow {
+inline fn Line.plane(self, shifts: Row<Shift>, view: View) -> PlaneRow {
   (x, y, w) = (@x.scaled(shifts), @y.scaled(shifts), @w.scaled(shifts))
   PlaneRow {
     per_column: row(k => PlaneStep(2 * x[k])),
