@@ -30,6 +30,18 @@ pub data Piece {
   placed: Placed,
 }
 
+// Another core probably wrote it, so this asks for all of its cache lines at once.
+pub inline fn Piece.prefetch(self) {
+  @bounds.left[..].prefetch(0)
+  @bounds.right[..].prefetch(0)
+  @corners[0][..].prefetch(0)
+  @placed.heights[..].prefetch(0)
+  for k in 0..2 {
+    @placed.points[..].prefetch(k * rows.lanes)
+    @placed.grounds[..].prefetch(k * rows.lanes)
+  }
+}
+
 // What's left of a triangle that has to be clipped, or is too far away for lanes.
 pub data Outline { first_corner: Size, corner_count: u8, area: Rect, depth: DepthPlane }
 

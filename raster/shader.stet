@@ -13,7 +13,7 @@ import ./scene { Scene }
 import ./sky { fractions_in }
 import ./surface_row { Skin }
 import ./survey { BlockList, BlockNumber, corner_of }
-import ./texture { room_per_side, texel_size }
+import ./texture { pair_size, room_per_side, texel_size }
 import ./weights { PlaneValue, Planes, Weights }
 
 const batch_size = 16
@@ -139,6 +139,7 @@ simd fn Shader.weigh_mixed(edit self, blocks: [BlockNumber], scene: Scene) {
     while left != 0 {
       first = left.trailing_zeros() % block_lanes
       rank = scene.survey.ranks[number][first]
+      left &= rows.bits(k => ranks[k] != rank)
       (group, lane) = scene.surface_at(number, first)
       surface = scene.surfaces[group]
       for corner in 0..3 {
@@ -166,7 +167,6 @@ simd fn Shader.weigh_mixed(edit self, blocks: [BlockNumber], scene: Scene) {
       adopt(edit side_bits, skin.side_bits[lane], ranks, rank)
       any_object |= surface.objects[lane]
       all_objects &= surface.objects[lane]
-      left &= rows.bits(k => ranks[k] != rank)
     }
 
     @work[i].weights.begin(upper, lower)
@@ -275,35 +275,60 @@ simd fn Shader.locate_mixed(edit self, scene: Scene) {
   }
 }
 
-// Two pixels at a time, since two stores to one cache line take no longer than one.
-fn Shader.fetch_planned(edit self, scene: Scene) {
-  for i in 0..@count {
-    plan = @plans[@plan_of[i]]
+simd fn Shader.fetch_planned(edit self, scene: Scene) {
+  var i = 0
+  while i < @count {
+    run = @plan_of[i]
+    plan = @plans[run]
     bytes = scene.objects[plan.object].texture.bytes[plan.start..]
     (upper, lower) = (bytes[..bytes.size - plan.stride], bytes[plan.stride..])
-    edit work = @work[i]
-    for k in 0..block_lanes by 2 {
-      (one, other) = (work.upper_places[k], work.upper_places[k + 1])
-      (a, b) = (upper.load_le64(one), upper.load_le64(other))
-      (c, d) = (lower.load_le64(one), lower.load_le64(other))
-      (work.fragments.upper_pairs[k], work.fragments.upper_pairs[k + 1]) = (a, b)
-      (work.fragments.lower_pairs[k], work.fragments.lower_pairs[k + 1]) = (c, d)
+    while i < @count and @plan_of[i] == run {
+      edit work = @work[i]
+      places = work.upper_places
+      check_places(places, upper.size)
+
+      // Two pixels at a time, since two stores to one cache line take no longer than one.
+      for column in 0..lanes {
+        k = 2 * column
+        (one, other) = (places[k], places[k + 1])
+        (a, b) = (upper.load_le64(one), upper.load_le64(other))
+        (c, d) = (lower.load_le64(one), lower.load_le64(other))
+        (work.fragments.upper_pairs[k], work.fragments.upper_pairs[k + 1]) = (a, b)
+        (work.fragments.lower_pairs[k], work.fragments.lower_pairs[k + 1]) = (c, d)
+      }
+
+      i += 1
     }
   }
 }
 
-fn Shader.fetch_mixed(edit self, scene: Scene) {
+// One comparison for the block takes the place of a guard on each read.
+inline fn check_places(places: Block<u32>, size: Size) {
+  claim every k in 0..block_lanes { Int(places[k]) + pair_size <= size }
+
+  last = u32(min(size - pair_size, u32.max_value()))
+  var beyond = u32(0)
+  for k in 0..block_lanes {
+    invariant beyond <= k and (beyond > 0 or every done in 0..k { places[done] <= last })
+
+    beyond += u32(Int(places[k] > last))
+  }
+
+  if beyond > 0 { panic("a texel is inside its texture") }
+}
+
+inline fn fetch(places: Block<u32>, bytes: [u8], edit pairs: Block<u64>) {
+  check_places(places, bytes.size)
+  for k in 0..block_lanes { pairs[k] = bytes.load_le64(places[k]) }
+}
+
+simd fn Shader.fetch_mixed(edit self, scene: Scene) {
   for i in 0..@count {
     edit work = @work[i]
     if @has_one_texture[i] {
       bytes = texture_at(scene, @numbers[i], 0)
-      for k in 0..block_lanes {
-        work.fragments.upper_pairs[k] = bytes.load_le64(work.upper_places[k])
-      }
-
-      for k in 0..block_lanes {
-        work.fragments.lower_pairs[k] = bytes.load_le64(work.lower_places[k])
-      }
+      fetch(work.upper_places, bytes, edit work.fragments.upper_pairs)
+      fetch(work.lower_places, bytes, edit work.fragments.lower_pairs)
     } else {
       for k in 0..block_lanes {
         bytes = texture_at(scene, @numbers[i], k)

@@ -44,10 +44,13 @@ pub type Canvas {
   shader: Shader = Shader(),
 }
 
-pub fn Canvas.new() -> Canvas { Canvas {} }
+pub inline fn Canvas.new() -> Canvas { Canvas {} }
 
 // `pixels` is the band's own rows of the image.
 pub fn Canvas.fill_band(edit self, row: Int, frame: Frame, edit pixels: [Colour]) {
+  @shapes.reserve(256)
+  @sources.reserve(128)
+  @surfaces.reserve(128)
   band = band_of(frame.grid.area_of(0, row), frame.batches)
   for column in 0..frame.grid.columns {
     area = frame.grid.area_of(column, row)
@@ -61,6 +64,7 @@ simd fn band_of(first_tile: Rect, batches: [Batch]) -> Band {
   var band = Band {}
   for number, batch in batches {
     batch.heights.each_overlapping(first_tile.top, first_tile.bottom, piece => {
+      batch.pieces[piece].prefetch()
       band.pieces.push(Address { batch: number, piece })
       band.widths.push(batch.pieces[piece].left, batch.pieces[piece].right)
     })
