@@ -1,11 +1,11 @@
 // The first stage of a frame, which transforms patches, and finds the pixels that each triangle
 // could cover.
 
-import ./clip { Clipper }
+import ./clip { Clipper, outcode, snap }
 import ./depth { DepthPlane }
 import ./mesh { Object }
 import ./numbering { Numbering }
-import ./outline { Point, Rect, Sides, bounds, subpixel_bits, subpixels }
+import ./outline { Point, Rect, Sides, bounds, subpixel_bits, subpixels, twice_area }
 import ./patch { Corner, Patch }
 import ./placing { Placed, place }
 import ./pose { Axes, axes_of }
@@ -187,7 +187,13 @@ fn Batch.add_outlines(
     offsets = map_three(corners, at => view.offset_of(patch.vertex(at), object.pose.position, axes))
     triangle = map_three(offsets, offset => view.to_clip(offset))
     first_corner = @corners.size
-    @clipper.add_outline(triangle, view, edit @corners)
+    if map_three(triangle, point => snap(point, view)) is [some(a), some(b), some(c)] {
+      if object.sides.show(twice_area(a, b, c)) { @corners.extend([a, b, c]) }
+    } else {
+      [a, b, c] = map_three(triangle, point => outcode(point, view.near))
+      if (a & b & c) == 0 { @clipper.add_outline(triangle, view, edit @corners) }
+    }
+
     if bounds(@corners[first_corner..], view.width, view.height) is some(area) {
       depth = DepthPlane(offsets, map_three(triangle, point => point.w), view)
       @outlines.push(Outline {

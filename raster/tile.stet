@@ -188,9 +188,8 @@ fn Canvas.colour_in(edit self, area: Rect, frame: Frame, edit pixels: [Colour]) 
     haze: frame.haze,
   }
 
-  for number in @shader.colour(scene, edit pixels, stride).all() {
-    colour_singly(number, @buffer, @shapes, area, frame, edit pixels)
-  }
+  doubts = @shader.colour(scene, edit pixels, stride)
+  if not doubts.all().is_empty() { @colour_singly(doubts.all(), area, frame, edit pixels) }
 }
 
 // A shape only gets a surface once it's known to be seen.
@@ -228,35 +227,30 @@ fn Canvas.set_up_surfaces(edit self, frame: Frame) {
 }
 
 // This is exact for any surface, but far slower than the shader.
-fn colour_singly(
-  number: BlockNumber,
-  buffer: DepthBuffer,
-  shapes: [ShapeRow],
+fn Canvas.colour_singly(
+  self,
+  blocks: [BlockNumber],
   tile: Rect,
   frame: Frame,
   edit pixels: [Colour],
 ) {
-  (left, top) = corner_of(number)
-  var last_rank = 0, surface: Surface? = none
-  for y in top..min(top + 2, tile.bottom - tile.top) {
-    for x in left..min(left + lanes, tile.right - tile.left) {
-      key = buffer.keys[x / lanes][y][x % lanes]
-      if key == 0 { continue }
+  var last: (Rank, Surface)? = none
+  for number in blocks {
+    (left, top) = corner_of(number)
+    for y in top..min(top + 2, tile.bottom - tile.top) {
+      for x in left..min(left + lanes, tile.right - tile.left) {
+        key = @buffer.keys[x / lanes][y][x % lanes]
+        if key == 0 { continue }
 
-      k = first_rank - rank_of(key)
-      if replace(edit last_rank, rank_of(key)) != rank_of(key) {
-        surface = surface_of(shapes[k / lanes], k % lanes, frame)
+        k = first_rank - rank_of(key)
+        (shapes, lane) = (@shapes[k / lanes], k % lanes)
+        if last?.0 != rank_of(key) { last = (rank_of(key), surface_of(shapes, lane, frame)) }
+        (_, surface) = last else panic("it was just set")
+        texture = frame.objects[shapes.objects[lane]].texture
+        fragment =
+          surface.fragment_at(tile.left + x, tile.top + y, key >> rank_bits, texture, frame.haze)
+        pixels[y * frame.grid.width + tile.left + x] = fragment.colour(frame.haze)
       }
-
-      texture = frame.objects[shapes[k / lanes].objects[k % lanes]].texture
-      fragment = (surface else panic("no shape has the sky's rank")).fragment_at(
-        tile.left + x,
-        tile.top + y,
-        key >> rank_bits,
-        texture,
-        frame.haze,
-      )
-      pixels[y * frame.grid.width + tile.left + x] = fragment.colour(frame.haze)
     }
   }
 }
