@@ -43,6 +43,6 @@ test "the triangles that can be seen are sorted into tiles, in submission order"
   })
 
   expect bins == [[0], [0, 1], [0, 5], [0]]
-  expect batch.pieces.map(piece => piece.outlined) == [0, 1]
-  expect batch.corners_of(batch.outline_of(batch.pieces[1], 0)).size == 4
+  expect batch.pieces.map(piece => piece.outlined) == [1 << 5]
+  expect batch.corners_of(batch.outline_of(batch.pieces[0], 5)).size == 4
 }

@@ -1,5 +1,7 @@
 // What a caller gives the package to draw.
 
+must not panic
+
 import ./colour { Share }
 import ./outline { Sides }
 import ./patch { Patch, patches_of }
@@ -40,7 +42,7 @@ pub fn Mesh.new(take vertices: List<Vertex>, take triangles: List<Triangle>) -> 
     fail MissingVertex { triangle }
   }
 
-  patches = patches_of(triangles, at => vertices[at].position)
+  patches = patches_of(vertices, triangles)
   Mesh { vertices, triangles, patches }
 }
 

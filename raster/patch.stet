@@ -1,7 +1,10 @@
 // Divides a mesh into patches, which are small enough to be transformed in vector registers.
 
+must not panic
+
+import ./mesh { Triangle, Vertex }
 import ./pose { Position }
-import ./rows { Block, BlockLane, block, block_lanes }
+import ./rows { Block, BlockLane, block_lanes }
 
 pub type Corner = u8 where it < block_lanes
 
@@ -19,39 +22,71 @@ pub inline fn Patch.vertex(self, lane: BlockLane) -> Position {
   Position { x: @x[lane], y: @y[lane], z: @z[lane] }
 }
 
-pub fn patches_of(triangles: [[u32; 3]], position_of: fn(u32) -> Position) -> List<Patch> {
-  var patches = List<Patch>(), vertices = List<u32>(), first = 0
-  while first < triangles.size {
-    decreases triangles.size - first
+pub fn patches_of(vertices: [Vertex], triangles: [Triangle]) -> List<Patch> {
+  proved require every triangle in triangles { triangle.all(corner => corner < vertices.size) }
 
-    var corners: [Block<Corner>; 3] = [[0; block_lanes]; 3], count = 0
-    vertices.clear()
-    for triangle in triangles[first..].first_items(block_lanes) {
-      before = vertices.size
-      for vertex in triangle { vertices.push_unique(vertex) }
-      if vertices.size > block_lanes {
-        vertices.truncate(before)
-        break
-      }
+  var patches = List<Patch>(), draft = Draft {}
+  for at, triangle in triangles {
+    corners = [
+      vertices[triangle[0]].position,
+      vertices[triangle[1]].position,
+      vertices[triangle[2]].position,
+    ]
+    if draft.add(at, corners) { continue }
 
-      for k, vertex in triangle {
-        corners[k][count] = u8(vertices.find(vertex) else panic("it was just added"))
-      }
-
-      count += 1
-    }
-
-    vertices.grow_to(block_lanes, vertices[0])
-    patches.push(Patch {
-      x: block(k => position_of(vertices[k]).x),
-      y: block(k => position_of(vertices[k]).y),
-      z: block(k => position_of(vertices[k]).z),
-      corners,
-      first_triangle: first,
-    })
-
-    first += count
+    patches.push(draft.patch)
+    draft = Draft {}
+    _ = draft.add(at, corners)  // One triangle always fits.
   }
 
+  if draft.triangle_count > 0 { patches.push(draft.patch) }
   patches
+}
+
+type LaneCount = Int where 0 <= it <= block_lanes
+
+const zeros: Block<i32> = [0; block_lanes]
+
+// A patch that's being filled.
+data Draft {
+  patch: Patch = Patch {
+    x: zeros,
+    y: zeros,
+    z: zeros,
+    corners: [[0; block_lanes]; 3],
+    first_triangle: 0,
+  },
+  vertex_count: LaneCount = 0,
+  triangle_count: LaneCount = 0,
+}
+
+// Returns false if there's no room. That may leave a vertex that no triangle uses.
+fn Draft.add(edit self, number: Size, corners: [Position; 3]) -> Bool {
+  lane = @triangle_count
+  if lane == block_lanes { return false }
+  if lane == 0 {
+    @patch.first_triangle = number
+    (@patch.x, @patch.y, @patch.z) =
+      ([corners[0].x; block_lanes], [corners[0].y; block_lanes], [corners[0].z; block_lanes])
+  }
+
+  a = @corner_at(corners[0]) else return false
+  b = @corner_at(corners[1]) else return false
+  c = @corner_at(corners[2]) else return false
+  (@patch.corners[0][lane], @patch.corners[1][lane], @patch.corners[2][lane]) = (a, b, c)
+  @triangle_count = lane + 1
+  true
+}
+
+// Vertices in the same place share a lane, whatever their texture coordinates and light.
+fn Draft.corner_at(edit self, position: Position) -> Corner? {
+  count = @vertex_count
+  for lane in reverse 0..count {
+    if @patch.vertex(lane) == position { return u8(lane) }
+  }
+
+  if count == block_lanes { return none }
+  (@patch.x[count], @patch.y[count], @patch.z[count]) = (position.x, position.y, position.z)
+  @vertex_count = count + 1
+  u8(count)
 }

@@ -2,7 +2,9 @@ type Few = u32 where it < 40
 
 test "patches hold every triangle once, in order, with its own corners" (given: List<[Few; 3]>) {
   triangles = given.map(([a, b, c]) => [u32(a), u32(b), u32(c)])
-  patches = patches_of(triangles, at => Position { x: i32(at), y: -i32(at), z: 7 })
+  vertices =
+    List.filled_by(40, at => Vertex { position: Position { x: i32(at), y: -i32(at), z: 7 } })
+  patches = patches_of(vertices, triangles)
 
   var next = 0
   for k, patch in patches {

@@ -1,5 +1,7 @@
 // Transforms and snaps a patch's vertices in vector lanes, with the answers of `clip.snap`.
 
+must not panic
+
 import ./outline { subpixel_bits, subpixels }
 import ./patch { Patch }
 import ./pose { Axes, Position }

@@ -1,5 +1,7 @@
 // Repeating textures, with mipmaps and bilinear filtering.
 
+must not panic
+
 import ./colour { Colour, Share, average, mix }
 
 pub const span_bits = 16
@@ -38,7 +40,7 @@ pub type Texture {
   internal readonly width_bits: SideBits,
   internal readonly height_bits: SideBits,
   internal readonly bytes: List<u8>,
-}
+} where bytes.size == level_of(width_bits, height_bits).end()
 
 // The texels go row by row, from the top left.
 pub fn Texture.new(width: Int, height: Int, take texels: List<Colour>) -> Texture
@@ -46,35 +48,47 @@ pub fn Texture.new(width: Int, height: Int, take texels: List<Colour>) -> Textur
   (across, down) = (checked_side(width), checked_side(height))
   if texels.size != across * down { fail :wrong_texel_count(texels.size) }
 
-  var texture = first_level(bits_of(across), bits_of(down), texels)
-  for number in 1..=texture.last_level() {
-    larger = texture.level(number - 1)
-    texture.paint(number, (so_far, x, y) => average(so_far.square_at(larger, 2 * x, 2 * y)))
+  with_mipmaps(bits_of(across), bits_of(down), texels)
+}
+
+pub fn Texture.of_colour(colour: Colour) -> Texture { with_mipmaps(0, 0, [colour]) }
+
+fn bits_of(side: TextureSide) -> SideBits {
+  require side.is_power_of_two()
+  claim 1 << Int(result) == side
+
+  u32(side.bit_width() - 1)
+}
+
+fn with_mipmaps(width_bits: SideBits, height_bits: SideBits, texels: [Colour]) -> Texture {
+  require texels.size == (1 << Int(width_bits)) * (1 << Int(height_bits))
+
+  var larger = level_of(width_bits, height_bits)
+  var bytes = List.filled(larger.end(), u8(0))
+  paint(edit bytes, larger, (_, x, y) => texels[y * larger.width + x])
+  for number in 1..=Int(max(width_bits, height_bits)) {
+    invariant larger.end() <= bytes.size
+
+    level = mipmap_of(width_bits, height_bits, number)
+    paint(edit bytes, level, (so_far, x, y) => average(larger.square_at(so_far, 2 * x, 2 * y)))
+    larger = level
   }
 
-  texture
+  Texture { width_bits, height_bits, bytes }
 }
 
-pub fn Texture.of_colour(colour: Colour) -> Texture { first_level(0, 0, [colour]) }
+inline fn paint(edit bytes: [u8], level: Level, colour_at: fn([u8], Int, Int) -> Colour) {
+  proved require level.end() <= bytes.size
 
-fn bits_of(side: TextureSide) -> SideBits { u32(side.bit_width() - 1) }
-
-// This takes the texels so as to free them before the mipmaps need memory.
-fn first_level(width_bits: SideBits, height_bits: SideBits, take texels: List<Colour>) -> Texture {
-  level = level_of(width_bits, height_bits)
-  size = level.place_of(level.width, level.height) + pair_size
-  var texture = Texture { width_bits, height_bits, bytes: List.filled(size, 0) }
-  texture.paint(0, (_, x, y) => texels[y * level.width + x])
-  texture
-}
-
-inline fn Texture.paint(edit self, number: Int, colour_at: fn(Texture, Int, Int) -> Colour) {
-  level = @level(number)
   for y in 0..=level.height {
     for x in 0..=level.width {
-      colour = colour_at(self, x & (level.width - 1), y & (level.height - 1))
-      at = level.place_of(x, y)
-      @bytes[at + 1..at + 1 + texel_size].copy_from(colour.le_bytes()[..texel_size])
+      colour = colour_at(
+        bytes,
+        if x == level.width { 0 } else { x },
+        if y == level.height { 0 } else { y },
+      )
+      at = level.place_of(x, y) + 1
+      bytes[at..at + texel_size].copy_from(colour.le_bytes()[..texel_size])
     }
   }
 }
@@ -92,12 +106,23 @@ pub fn Texture.texel_count(self) -> Size {
 }
 
 // `start` and `stride` count bytes.
-internal data Level { width: TextureSide, height: TextureSide, start: Size, stride: Size }
+internal data Level { width: TextureSide, height: TextureSide, start: Start, stride: Stride }
+
+internal type Start = Int where 0 <= it < 1 << 33
+internal type Stride = Int where 0 <= it < 1 << 18
 
 internal inline fn Texture.level(self, number: Int) -> Level {
   require 0 <= number <= span_bits
+  claim result.end() <= @bytes.size
 
-  level_of(u32(max(Int(@width_bits) - number, 0)), u32(max(Int(@height_bits) - number, 0)))
+  mipmap_of(@width_bits, @height_bits, number)
+}
+
+inline fn mipmap_of(width_bits: SideBits, height_bits: SideBits, number: Int) -> Level {
+  require 0 <= number <= span_bits
+  claim result.end() <= level_of(width_bits, height_bits).end()
+
+  level_of(u32(max(Int(width_bits) - number, 0)), u32(max(Int(height_bits) - number, 0)))
 }
 
 // A level starts far enough in to leave room for all the smaller ones. That depends only on its own
@@ -115,12 +140,20 @@ internal const room_per_side = 16
 internal const pair_size = 8
 
 // Of the pair that begins with this texel.
-inline fn Level.place_of(self, x: Int, y: Int) -> Int { @start + y * @stride + x * texel_size }
+inline fn Level.place_of(self, x: Int, y: Int) -> Int {
+  require 0 <= x <= max_side, 0 <= y <= max_side
+
+  @start + y * @stride + x * texel_size
+}
+
+inline fn Level.end(self) -> Size { @place_of(@width, @height) + pair_size }
 
 // The texture repeats in both directions.
-inline fn Texture.square_at(self, level: Level, x: Int, y: Int) -> [Colour; 4] {
-  place = level.place_of(x & (level.width - 1), y & (level.height - 1))
-  (upper, lower) = (@bytes.load_le64(place), @bytes.load_le64(place + level.stride))
+inline fn Level.square_at(self, bytes: [u8], x: Int, y: Int) -> [Colour; 4] {
+  proved require @end() <= bytes.size
+
+  place = @place_of(x & (@width - 1), y & (@height - 1))
+  (upper, lower) = (bytes.load_le64(place), bytes.load_le64(place + @stride))
   [u32.wrap(upper >> 8), u32(upper >> 32), u32.wrap(lower >> 8), u32(lower >> 32)]
 }
 
@@ -135,7 +168,7 @@ pub inline fn sample(texture: Texture, u: i32, v: i32, wanted_level: Int) -> Sam
   across = ((Int(u) * level.width) >> 8) - 128
   down = ((Int(v) * level.height) >> 8) - 128
   Sample {
-    texels: texture.square_at(level, across >> 8, down >> 8),
+    texels: level.square_at(texture.bytes, across >> 8, down >> 8),
     across: u32(across & 255),
     down: u32(down & 255),
   }

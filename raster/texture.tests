@@ -69,7 +69,7 @@ test "every square of every level is the plain mipmap's, whatever the texture's 
   for number in 0..=texture.last_level() {
     for at in 0..plain.texels.size {
       (x, y) = (at % plain.width, at / plain.width)
-      square = texture.square_at(texture.level(number), x, y)
+      square = texture.level(number).square_at(texture.bytes, x, y)
       expect square.map(texel => texel & 0xff_ffff) == plain.square_at(x, y)[..]
     }
 
@@ -78,9 +78,10 @@ test "every square of every level is the plain mipmap's, whatever the texture's 
 }
 
 test "levels never overlap, even in the largest textures" {
-  texture = Texture { width_bits: u32(each(0..=16)), height_bits: u32(each(0..=16)), bytes: [] }
-  for number in 0..texture.last_level() {
-    smaller = texture.level(number + 1)
-    expect smaller.start + smaller.stride * (smaller.height + 1) <= texture.level(number).start
+  (width_bits, height_bits) = (u32(each(0..=16)), u32(each(0..=16)))
+  for number in 0..Int(max(width_bits, height_bits)) {
+    (level, smaller) =
+      (mipmap_of(width_bits, height_bits, number), mipmap_of(width_bits, height_bits, number + 1))
+    expect smaller.start + smaller.stride * (smaller.height + 1) <= level.start
   }
 }

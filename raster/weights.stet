@@ -1,11 +1,15 @@
 // A block's perspective-correct weights, with the answers of `Surface.weights_at`.
 
+must not panic
+
 import ./reciprocal { least_top, reciprocals_of }
 import ./rows {
   Block, Row, block_lanes, lanes, row, times_signed, times_unsigned, weave, weave_high,
 }
 
 pub type PlaneValue = Int where -5 << 59 <= it <= 5 << 59
+
+type Shift = Int where 0 <= it <= 33
 
 // The three corners' planes, at a row of pixels.
 pub type Planes = [Row<PlaneValue>; 3]
@@ -28,7 +32,7 @@ pub inline fn Weights.begin(edit self, upper: Planes, lower: Planes) {
 inline fn WeightRow.begin(edit self, planes: Planes) -> Row<Int> {
   (second, third) = (row(k => max(planes[1][k], 0)), row(k => max(planes[2][k], 0)))
   sums = row(k => max(planes[0][k], 0) + second[k] + third[k])
-  shifts = row(k => 33 - (sums[k] | least_top).leading_zeros())
+  shifts = row(k => Shift(33 - (sums[k] | least_top).leading_zeros()))
   @second = row(k => second[k] >> shifts[k])
   @third = row(k => third[k] >> shifts[k])
   row(k => sums[k] >> shifts[k])
