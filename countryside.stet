@@ -55,8 +55,8 @@ pub type Renderer {
 }
 
 // Each stage of a frame is divided among `workers` jobs, which the machine's cores take in turn. So
-// it's also the most threads that are used. Tiles are at most 64 by 32, whatever
-// `tile_size` allows. Neither setting changes the image.
+// it's also the most threads that are used. A tile is at most `tile_size` pixels each way, and
+// never more than 64 by 32. Neither setting changes the image.
 pub fn Renderer.new(
   width: Side,
   height: Side,

@@ -12,7 +12,7 @@ data Options {
   frames: FrameCount = 100,  // how many frames to divide the flight into
   width: Side = 1280,
   height: Side = 800,
-  tile: Side = 64,            // the side of a tile, in pixels
+  tile: Side = 64,            // the longest side of a tile, in pixels
   workers: WorkerCount = 32,  // how many jobs each stage is divided into
   save: cli.File?,            // a folder to write the frames to, as PPM pictures
 }

@@ -72,6 +72,7 @@ pub inline fn twice_area(a: Point, b: Point, c: Point) -> Int {
 type Step = Int where -1 << 32 <= it <= 1 << 32
 
 // An edge of a front-facing triangle, whose value is 0 or more at the pixels on its inner side.
+// This is the plain form, which the laws and the tests use. stencil_row.stet makes eight at once.
 pub data Edge { per_column: Step, per_row: Step, at_origin: Int where -1 << 49 <= it <= 1 << 49 }
 
 // A centre that's exactly on the edge is inside only if this is a left edge or a level top one.

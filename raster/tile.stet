@@ -44,13 +44,20 @@ pub type Canvas {
   shader: Shader = Shader(),
 }
 
-pub inline fn Canvas.new() -> Canvas { Canvas {} }
+// A canvas starts with room to see this many shapes in a tile, and to hide as many more.
+const usual_shapes = 1024
+
+// Lists that grew a step at a time would leave their smaller copies all over the heap.
+pub inline fn Canvas.new() -> Canvas {
+  var canvas = Canvas {}
+  canvas.shapes.reserve(2 * usual_shapes / lanes)
+  canvas.sources.reserve(usual_shapes / lanes)
+  canvas.surfaces.reserve(usual_shapes / lanes)
+  canvas
+}
 
 // `pixels` is the band's own rows of the image.
 pub fn Canvas.fill_band(edit self, row: Int, frame: Frame, edit pixels: [Colour]) {
-  @shapes.reserve(256)
-  @sources.reserve(128)
-  @surfaces.reserve(128)
   band = band_of(frame.grid.area_of(0, row), frame.batches)
   for column in 0..frame.grid.columns {
     area = frame.grid.area_of(column, row)
