@@ -3,6 +3,8 @@
 // A pixel has one key, which is its nearness followed by its owner's rank. Earlier shapes rank
 // higher, so keeping the greater of two keys is both the depth test and the rule for ties.
 
+must not panic
+
 import ./depth { DepthPlane, Nearness }
 import ./grid { max_tile_height, max_tile_width }
 import ./outline { Point, Rect, Sides, is_uncrossed, run_from }
@@ -141,6 +143,10 @@ pub simd fn DepthBuffer.draw_outline(
   area: Rect,
   tile: Rect,
 ) {
+  require is_tile(tile)
+  require tile.left <= area.left < area.right <= tile.right
+  require tile.top <= area.top < area.bottom <= tile.bottom
+
   (left, right) = (area.left - tile.left, area.right - tile.left)
   if is_uncrossed(corners, area) {
     if not sides.show(run_from(corners, area.left, area.top, area.right).winding) { return }
@@ -179,6 +185,10 @@ pub simd fn DepthBuffer.draw_outline(
   }
 }
 
+inline fn is_tile(area: Rect) -> Bool {
+  0 < area.right - area.left <= max_tile_width and 0 < area.bottom - area.top <= max_tile_height
+}
+
 // Whether none of an area's pixels needs `DepthPlane.limit`.
 inline fn is_within_limits(plane: DepthPlane, area: Rect) -> Bool {
   first = plane.unlimited_at(area.left, area.top)
@@ -190,6 +200,8 @@ inline fn is_within_limits(plane: DepthPlane, area: Rect) -> Bool {
 
 // Offers the shape every pixel, as a layer of cloud needs in most of its tiles.
 inline fn DepthBuffer.cover(edit self, plane: DepthPlane, rank: Rank, tile: Rect) {
+  require is_tile(tile)
+
   first = (plane.unlimited_at(tile.left, tile.top) <<% rank_bits) | rank
   (per_column, per_row) = (plane.per_column << rank_bits, plane.per_row << rank_bits)
   for column in 0..(tile.right - tile.left).ceil_div(lanes) {
@@ -205,6 +217,8 @@ inline fn DepthBuffer.cover(edit self, plane: DepthPlane, rank: Rank, tile: Rect
 
 // `part` counts from the tile's corner.
 inline fn DepthBuffer.fill(edit self, part: Rect, plane: DepthPlane, rank: Rank, tile: Rect) {
+  require is_tile(tile), part.right <= tile.right - tile.left, part.bottom <= tile.bottom - tile.top
+
   across = row(k => plane.per_column * k)
   for column in part.left / lanes..part.right.ceil_div(lanes) {
     x = column * lanes

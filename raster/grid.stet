@@ -14,7 +14,7 @@ pub type Grid {
   pub readonly tile_height: Side where it <= max_tile_height,
   pub readonly columns: Side,
   pub readonly rows: Side,
-}
+} where (columns - 1) * tile_width < width and (rows - 1) * tile_height < height
 
 pub fn Grid.new(width: Side, height: Side, tile_size: Side) -> Grid {
   (tile_width, tile_height) = (min(tile_size, max_tile_width), min(tile_size, max_tile_height))
