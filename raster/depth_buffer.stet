@@ -29,9 +29,12 @@ pub fn DepthBuffer.new() -> DepthBuffer {
   DepthBuffer { keys: [[[0; lanes]; max_tile_height + 1]; tile_columns] }
 }
 
-pub simd fn DepthBuffer.clear(edit self) {
-  for edit column in @keys {
-    for edit keys in column { keys = row(_ => 0) }
+// Clears only the part that a tile will use, with its spare row.
+pub simd fn DepthBuffer.clear(edit self, tile: Rect) {
+  require is_tile(tile)
+
+  for edit column in @keys[..(tile.right - tile.left).ceil_div(lanes)] {
+    for edit keys in column[..tile.bottom - tile.top + 1] { keys = row(_ => 0) }
   }
 }
 

@@ -61,7 +61,7 @@ pub fn Canvas.fill_band(edit self, row: Int, frame: Frame, edit pixels: [Colour]
   band = band_of(frame.grid.area_of(0, row), frame.batches)
   for column in 0..frame.grid.columns {
     area = frame.grid.area_of(column, row)
-    @buffer.clear()
+    @buffer.clear(area)
     @draw_shapes(band, area, frame)
     @colour_in(area, frame, edit pixels)
   }
