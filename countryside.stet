@@ -65,7 +65,7 @@ pub fn Renderer.new(
 ) -> Renderer {
   Renderer {
     pixels: List.filled(width * height, 0),
-    grid: Grid(width, height, tile_size),
+    grid: Grid(width, height, tile_size, workers),
     patches: Numbering(),
     batches: List.filled_by(workers, _ => Batch()),
   }

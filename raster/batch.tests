@@ -28,7 +28,7 @@ test "the triangles that can be seen are sorted into tiles, in submission order"
   patches.reset(objects)
   batch.set_up(0, patches.total, objects, patches, view)
   bins = List.filled_by(4, tile => {
-    area = Grid(16, 16, 8).area_of(tile % 2, tile / 2)
+    area = Grid(16, 16, 8, 1).area_of(tile % 2, tile / 2)
     var found = List<Int>()
     batch.heights.each_overlapping(area.top, area.bottom, at => {
       piece = batch.pieces[at]

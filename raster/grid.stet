@@ -16,8 +16,14 @@ pub type Grid {
   pub readonly rows: Side,
 } where (columns - 1) * tile_width < width and (rows - 1) * tile_height < height
 
-pub fn Grid.new(width: Side, height: Side, tile_size: Side) -> Grid {
-  (tile_width, tile_height) = (min(tile_size, max_tile_width), min(tile_size, max_tile_height))
+// A short image gets thinner bands, in steps of this many rows, so that more workers have one.
+const band_step = 8
+
+pub fn Grid.new(width: Side, height: Side, tile_size: Side, workers: Int) -> Grid {
+  require workers > 0
+
+  tile_width = min(tile_size, max_tile_width)
+  tile_height = min(min(tile_size, max_tile_height), height.ceil_div(workers).round_up(band_step))
   Grid {
     width,
     height,

@@ -14,7 +14,8 @@ import ./plain
 pub fn matches_plain(seed: Int, max_width: Side, max_height: Side, detail: Int) -> Bool {
   var rng = random.new(seed)
   (width, height) = (1 + rng.below(max_width), 1 + rng.below(max_height))
-  var renderer = Renderer(width, height, 1 + rng.below(2 << rng.below(9)), 1 + rng.below(40))
+  workers = 1 + rng.below(40 >> rng.below(6))  // Often few, or a short image has no tall tiles.
+  var renderer = Renderer(width, height, 1 + rng.below(2 << rng.below(9)), workers)
 
   cells = 1 + rng.below(detail)
   reach = cells + rng.below(16 << rng.below(27))
