@@ -88,7 +88,8 @@ inline fn paint(edit bytes: [u8], level: Level, colour_at: fn([u8], Int, Int) ->
         if y == level.height { 0 } else { y },
       )
       at = level.place_of(x, y) + 1
-      bytes[at..at + texel_size].copy_from(colour.le_bytes()[..texel_size])
+      bytes.store_le16(at, u16.wrap(colour))
+      bytes[at + 2] = u8.wrap(colour >> 16)
     }
   }
 }
