@@ -115,6 +115,28 @@ test "a tile can hold any number of triangles, and the first of them still wins 
   expect renderer.pixels == [2, 2, 2, 1]
 }
 
+test "the longest textures match the plain drawing, close up and across their seams" {
+  (long, short) = (each(8192, 16_384, 65_536), 2)
+  (width, height) = each((long, short), (short, long))
+  var rng = random.new(long)
+  texture = Texture(width, height, List.filled_by(width * height, _ => u32(rng.below(1 << 32))))
+
+  // It shows the last few texels and the first few.
+  corners = [(-2, -2), (6, -2), (-2, 6)].map(((x, z)) => Vertex {
+    ..vertex(1000 * x, 1000, 1000 * z),
+    u: i32(7 * x * texture_span / width),
+    v: i32(7 * z * texture_span / height),
+  })
+
+  shape = Mesh(corners, [[0, 1, 2]])
+  objects = [Object { mesh: shape, texture }]
+  camera = Camera { pose: Pose {}, focal_length: 10 }
+  var renderer = Renderer(16, 16)
+  renderer.draw(camera, blue, objects)
+  expect renderer.pixels == plain.draw(16, 16, camera, blue, objects)
+  expect Set.of(renderer.pixels).size > 50
+}
+
 test "extreme values match the plain drawing too" (
   triangles: List<[Vertex; 3]>,
   placed: Pose,
