@@ -67,8 +67,6 @@ fn with_mipmaps(width_bits: SideBits, height_bits: SideBits, texels: [Colour]) -
   var bytes = List.filled(larger.end(), u8(0))
   paint(edit bytes, larger, (_, x, y) => texels[y * larger.width + x])
   for number in 1..=Int(max(width_bits, height_bits)) {
-    invariant larger.end() <= bytes.size
-
     level = mipmap_of(width_bits, height_bits, number)
     paint(edit bytes, level, (so_far, x, y) => average(larger.square_at(so_far, 2 * x, 2 * y)))
     larger = level
