@@ -23,4 +23,6 @@
 - A mipmap is chosen by the area that a pixel covers. So ground at a low angle stays sharp, and may shimmer a little.
 - Haze goes by the distance ahead of the camera, and not by the length of the line of sight.
 - There's no transparency or antialiasing. A colour's top byte is ignored, and is 0 in the image.
-- Each worker keeps a number for every tile, so tiles of only a few pixels take much more memory.
+- Tiles of only a few pixels are much slower, since each sets up its own triangles.
+- A job takes whole rows of tiles, so an image that's only a few pixels high is coloured by one thread.
+- A renderer keeps its image and its lists of patches between frames. A job's buffers for one tile are made and freed in each frame.
