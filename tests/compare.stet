@@ -56,5 +56,21 @@ fn main() -> u8 {
     }
   }
 
+  var colourful = 0
+  for seed in 0..150 {
+    colours = scenes.compare_at_limits(seed) else {
+      Log.line("scene {seed} at the limits differs from the plain drawing")
+      return 1
+    }
+
+    colourful += Int(colours > 100)
+  }
+
+  // A scene that showed only sky would match whatever the renderer did.
+  if colourful < 120 {
+    Log.line("only {colourful} of the scenes at the limits show much")
+    return 1
+  }
+
   0
 }

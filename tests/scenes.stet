@@ -3,10 +3,11 @@
 // those give way to exact wide arithmetic.
 
 import countryside {
-  Camera, Mesh, Object, Pose, Position, Renderer, Side, Sides, Sky, Texture, Triangle, Vertex,
-  degree,
+  Camera, FocalLength, Mesh, Object, Pose, Position, Renderer, Side, Sides, Sky, Texture, Triangle,
+  Vertex, degree,
 }
 import random
+import ../raster/pose { axes_of, one }
 import ../raster/triple { map_three }
 import ./plain
 
@@ -20,7 +21,7 @@ pub fn matches_plain(seed: Int, max_width: Side, max_height: Side, detail: Int) 
   cells = 1 + rng.below(detail)
   reach = cells + rng.below(16 << rng.below(27))
   meshes = [hills(edit rng, cells, reach), hills(edit rng, 1, (1 << 31) - 1), tree(edit rng, reach)]
-  textures = List.filled_by(3, _ => noise(edit rng))
+  textures = List.filled_by(3, _ => noise(rng.below(7), rng.below(7), edit rng))
 
   for _ in 0..3 {
     var objects = List<Object>()
@@ -50,6 +51,66 @@ pub fn matches_plain(seed: Int, max_width: Side, max_height: Side, detail: Int) 
   }
 
   true
+}
+
+// A scene whose image, lens and textures are each often as long as they're allowed to be. The image
+// is a strip, so that the plain drawing is quick. Returns how many colours it has, or none if it
+// doesn't match.
+pub fn compare_at_limits(seed: Int) -> Size? {
+  var rng = random.new(seed)
+  (long, short) = (often_near(16_384, edit rng), 1 + rng.below(40))
+  (width, height) = if rng.below(2) == 0 { (long, short) } else { (short, long) }
+  textures = List.filled_by(2, _ => {
+    (long_bits, short_bits) = (16 - rng.below(6), rng.below(4))
+    is_wide = rng.below(2) == 0
+    if is_wide {
+      noise(long_bits, short_bits, edit rng)
+    } else {
+      noise(short_bits, long_bits, edit rng)
+    }
+  })
+
+  compare_framed(width, height, often_near(65_536, edit rng), textures, edit rng)
+}
+
+// The same for hills and trees that about fill an image, from a camera that's aimed at them.
+pub fn compare_framed(
+  width: Side,
+  height: Side,
+  focal_length: FocalLength,
+  textures: [Texture],
+  edit rng: random.Rng,
+) -> Size? {
+  // Lanes give way to the plain arithmetic at 2^30.
+  distance = 1024 + rng.below((1 << min(12 + rng.below(24), 31)) - 1024)
+  reach = (distance * max(width, height) / focal_length / 2).clamp(64, 1 << 30)
+  (land, plant) = (hills(edit rng, 1 + rng.below(60), reach), tree(edit rng, reach))
+  var objects = List<Object>()
+  for _ in 0..rng.below(20) {
+    objects.push(placed(edit rng, plant, textures, any_pose(edit rng, reach / 2, 8)))
+  }
+
+  objects.push(Object { mesh: land, texture: textures[0] })
+
+  turned = any_pose(edit rng, 0, 60)
+  ahead = axes_of(turned).forward
+  [x, y, z] = map_three([ahead.x, ahead.y, ahead.z], part => i32(-part * distance / one))
+  camera = Camera {
+    pose: Pose { ..turned, position: Position { x, y, z } },
+    focal_length,
+    near: 1 + (distance >> (1 + rng.below(31))),
+  }
+
+  sky = Sky { colour: u32(rng.below(1 << 32)), haze_distance: distance << rng.below(8) }
+  var renderer = Renderer(width, height, often_near(64, edit rng), 1 + rng.below(40))
+  renderer.draw(camera, sky, objects)
+  if renderer.pixels != plain.draw(width, height, camera, sky, objects) { return none }
+  Set.of(renderer.pixels).size
+}
+
+// The limit, or just under it, or anything from 1 up to it.
+fn often_near(limit: Int, edit rng: random.Rng) -> Int {
+  limit - rng.below([1, 9, limit][rng.below(3)])
 }
 
 fn placed(edit rng: random.Rng, mesh: Mesh, textures: [Texture], pose: Pose) -> Object {
@@ -111,8 +172,8 @@ fn tree(edit rng: random.Rng, reach: Int) -> Mesh {
   Mesh(vertices, triangles) catch _ { panic("a tree has every corner") }
 }
 
-fn noise(edit rng: random.Rng) -> Texture {
-  (width, height) = (1 << rng.below(7), 1 << rng.below(7))
+pub fn noise(width_bits: Int, height_bits: Int, edit rng: random.Rng) -> Texture {
+  (width, height) = (1 << width_bits, 1 << height_bits)
   texels = List.filled_by(width * height, _ => u32(rng.below(1 << 32)))
   Texture(width, height, texels) catch _ { panic("the sides are powers of two") }
 }
