@@ -1,0 +1,9 @@
+#!/bin/sh
+# Draws the largest image, and textures of up to 2^30 texels. This needs about 9 GB of memory, so
+# the gate doesn't run it. Run it from the project's top.
+set -e
+
+work=$(mktemp -d)
+trap 'rm -rf "$work"' EXIT
+stet build tests/largest.stet -o "$work/largest"
+"$work/largest"
