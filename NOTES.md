@@ -3,6 +3,7 @@
 ## Open questions
 - **Who wins a depth tie?** SPEC.md says that submission order settles it, but not which way. The triangle that was submitted first wins, so a runway's markings go before the runway.
 - **What is a join, where the surface folds over?** Snapping can turn over a triangle that's less than 1/256 of a pixel thick. Its neighbours then overlap by that much, as they do at any silhouette, and the depth buffer picks one of them. No gap opens.
+- **Should haze hide exactly half at its distance?** SPEC.md doesn't mention haze. It hides from 128 to 150 parts in 256 there, and 128 at a power of two. Making it exact would change the pixels of every recorded flight, so it stays as it is.
 
 ## Rules that must always hold
 1. A replayed flight looks the same everywhere, pixel for pixel. Only integers go into an image, and nothing of an earlier frame does.
@@ -12,6 +13,7 @@
 5. No camera and no mesh overflows the arithmetic, not even ground that skims the camera.
 6. Textures stay put on the ground, with true perspective, however their triangles are clipped.
 7. A hundred frames of 100,000 triangles and a million pixels take seconds, and a long flight needs no more memory than its busiest frames.
+8. Haze is never thinner than the curve in README.md, apart from rounding, and never thicker than README.md allows.
 
 ## Other rules
 - A pixel is sampled at its centre. One that's exactly on an edge belongs to the triangle on its right, or below it if the edge is level.

@@ -41,6 +41,18 @@ test "at equal depth, the earlier wall is seen" {
   expect row_of(objects) == seen
 }
 
+// A change to any of these would change every recorded flight.
+test "black at the haze's distance, under a white sky, is a little lighter than half" {
+  (distance, grey) = each((1 << 20, 128), (1_000_000, 133), (3_000_000, 149), (5_000_000, 144))
+  (shape, black) = (wall(-9000, 9000, distance), Texture.of_colour(0))
+  white = Sky { colour: 0xff_ff_ff, haze_distance: distance }
+  var renderer = Renderer(1, 1)
+  renderer.draw(Camera { pose: Pose {}, focal_length: 1000 }, white, [
+    Object { mesh: shape, texture: black },
+  ])
+  expect renderer.pixels == [u32(grey * 0x01_01_01)]
+}
+
 fn somewhere(edit rng: random.Rng, reach: Int) -> Position {
   [x, y, z] = map_three([0; 3], _ => i32(rng.below(2 * reach) - reach))
   Position { x, y, z }

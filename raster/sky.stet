@@ -12,7 +12,7 @@ pub type HazeDistance = Int where it > 0
 
 pub data Sky {
   colour: Colour,
-  haze_distance: HazeDistance? = none,  // Something this far ahead is half hidden.
+  haze_distance: HazeDistance? = none,  // Something this far ahead is 50% to 59% hidden.
 }
 
 // The haze is too thin to see at 1/32 of its distance, and hides everything at 32 times.
