@@ -5,8 +5,11 @@
 
 must not panic
 
+part proofs/reciprocal
+
 import ./rows {
-  Block, Row, block, columns_of, halves, halves_of, row, times_signed, times_unsigned, whole_of,
+  Block, Row, block, block_lanes, columns_of, halves, halves_of, lanes, row, times_signed,
+  times_unsigned, whole_of,
 }
 
 // A divisor is given by its top 31 bits, rounded down. So it's from 2^30 up to but not 2^31.
@@ -18,13 +21,28 @@ pub const reciprocal_bits = 61
 // 2^61 / (top + 1) for each of a block's two rows, in the low half of each lane. It's meaningless
 // in a lane that isn't a top.
 pub inline fn reciprocals_of(tops: Block<u32>) -> (Row<Int>, Row<Int>) {
+  claim every k in 0..lanes { is_reciprocal(result.0[k], tops[2 * k]) }
+  claim every k in 0..lanes { is_reciprocal(result.1[k], tops[2 * k + 1]) }
+
   guesses = columns_of(guesses_of(tops))
   divisors = columns_of(block(k => i32.wrap(tops[k] +% 1)))
+  prove every k in 0..block_lanes {
+    if least_top <= tops[k] < 1 << top_bits { is_close(guess_of(tops[k] >> 10), Int(tops[k]) + 1) }
+  } by {
+    guess_is_close(tops[k])
+  }
+
   (row(k => refine(guesses[k], divisors[k])), row(k => refine(guesses[k] >> 32, divisors[k] >> 32)))
+}
+
+pub spec fn is_reciprocal(lane: Int, top: Int) -> Bool {
+  if least_top <= top < 1 << top_bits { u32.wrap(lane) == (1 << reciprocal_bits) / (top + 1) }
 }
 
 // Always too small, by less than 1 part in 2^15. The parabolas only need the low half of each lane.
 inline fn guesses_of(tops: Block<u32>) -> Block<i32> {
+  claim every k in 0..block_lanes { u32.wrap(result[k]) == guess_of(tops[k] >> 10) }
+
   segments = block(k => (tops[k] >> 26) & 15)
   along = halves_of(block(k => tops[k] >> 10))
   (slope, bend) =
@@ -40,7 +58,20 @@ inline fn high_product(a: i16, b: i16) -> i16 {
 // The guess's product is just under 2^61. So 32 bits from its middle, as a signed number, are how
 // far it falls short. Newton's step then gives the answer or one more.
 inline fn refine(guess: Int, divisor: Int) -> Int {
-  better = guess -% (times_signed(times_unsigned(guess, divisor) >> 15, guess) >> 46)
+  spec rough = Int(u32.wrap(guess))
+  spec exact = Int(u32.wrap(divisor))
+  claim if is_close(rough, exact) { u32.wrap(result) == (1 << reciprocal_bits) / exact }
+
+  middle = times_unsigned(guess, divisor) >> 15
+  better = guess -% (times_signed(middle, guess) >> 46)
+  proof if is_close(rough, exact) {
+    newton_step(rough, exact)
+    prove i32.wrap(middle) == ((rough * exact) >> 15) - (1 << 46)
+    prove times_signed(middle, guess) == (((rough * exact) >> 15) - (1 << 46)) * rough
+    prove u32.wrap(better) == rough - (times_signed(middle, guess) >> 46)
+    last_bit_is_settled(u32.wrap(better), exact)
+  }
+
   better -% Int(times_unsigned(better, divisor) > 1 << reciprocal_bits)
 }
 

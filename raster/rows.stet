@@ -22,12 +22,16 @@ pub const block_columns: Block<BlockColumn> = [0, 0, 1, 1, 2, 2, 3, 3, 4, 4, 5, 
 pub const block_rows: Block<BlockRow> = [0, 1, 0, 1, 0, 1, 0, 1, 0, 1, 0, 1, 0, 1, 0, 1]
 
 pub inline fn row<T: Plain>(f: fn(Lane) -> T) -> Row<T> {
+  claim every k in 0..lanes { identical(result[k], f(k)) }
+
   var items = [f(0); lanes]
   for k in 0..lanes { items[k] = f(k) }
   items
 }
 
 pub inline fn block<T: Plain>(f: fn(BlockLane) -> T) -> Block<T> {
+  claim every k in 0..block_lanes { identical(result[k], f(k)) }
+
   var items = [f(0); block_lanes]
   for k in 0..block_lanes { items[k] = f(k) }
   items
@@ -35,6 +39,9 @@ pub inline fn block<T: Plain>(f: fn(BlockLane) -> T) -> Block<T> {
 
 // A bit for each lane of a block that passes a test.
 pub inline fn bits(test: fn(BlockLane) -> Bool) -> u32 {
+  claim result < 1 << block_lanes
+  claim every k in 0..block_lanes { has_bit(result, k) == test(k) }
+
   var found = u16(0)
   for k in 0..block_lanes {
     found |= if test(k) { u16(1) << k } else { 0 }
@@ -46,6 +53,9 @@ pub inline fn bits(test: fn(BlockLane) -> Bool) -> u32 {
 pub inline fn any(test: fn(BlockLane) -> Bool) -> Bool { bits(test) != 0 }
 
 pub inline fn row_bits(test: fn(Lane) -> Bool) -> u32 {
+  claim result < 1 << lanes
+  claim every k in 0..lanes { has_bit(result, k) == test(k) }
+
   var found = u8(0)
   for k in 0..lanes {
     found |= if test(k) { u8(1) << k } else { 0 }
@@ -78,11 +88,17 @@ pub inline fn columns_of(woven: Block<i32>) -> Row<Int> {
 
 // The low 32 bits of each of two rows, as a block.
 pub inline fn weave(upper: Row<Int>, lower: Row<Int>) -> Block<u32> {
+  claim every k in 0..lanes { result[2 * k] == u32.wrap(upper[k]) }
+  claim every k in 0..lanes { result[2 * k + 1] == u32.wrap(lower[k]) }
+
   block(k => if k % 2 == 0 { u32.wrap(upper[k / 2]) } else { u32.wrap(lower[k / 2]) })
 }
 
 // And their high 32 bits.
 pub inline fn weave_high(upper: Row<Int>, lower: Row<Int>) -> Block<u32> {
+  claim every k in 0..lanes { result[2 * k] == u32.wrap(upper[k] >> 32) }
+  claim every k in 0..lanes { result[2 * k + 1] == u32.wrap(lower[k] >> 32) }
+
   above = block(k => u32.wrap(upper[k / 2] >> (32 * (k % 2))))
   below = block(k => u32.wrap(lower[k / 2] >> (32 * (k % 2))))
   block(k => if k % 2 == 0 { above[k | 1] } else { below[k] })
@@ -101,6 +117,8 @@ pub type Halves = [i16; 2 * block_lanes]
 pub type HalfLane = Int where 0 <= it < 2 * block_lanes
 
 pub inline fn halves(f: fn(HalfLane) -> i16) -> Halves {
+  claim every k in 0..2 * block_lanes { result[k] == f(k) }
+
   var items = [i16(0); 2 * block_lanes]
   for k in 0..2 * block_lanes { items[k] = f(k) }
   items
