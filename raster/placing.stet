@@ -2,16 +2,19 @@
 
 must not panic
 
+part proofs/placing
+
+import ./clip { snap }
 import ./outline { subpixel_bits, subpixels }
 import ./patch { Patch }
 import ./pose { Axes, Position }
-import ./quotient { Divisors, Zeros, divisors_of }
+import ./quotient { Divisors, Zeros, divisors_of, is_inverse }
 import ./reciprocal { reciprocal_bits }
-import ./rows { Block, Row, block, lanes, pair, row, times_unsigned }
-import ./view { ClipValue, View, clip_bits, guard_bits }
-
-// Lanes take offsets that are under this, so that the difference of two fits in 32 bits.
-pub const close_bits = 30
+import ./rows {
+  Block, BlockLane, Lane, Row, block, block_lanes, high_of, lanes, low_of, pair, row,
+  times_unsigned,
+}
+import ./view { ClipPoint, ClipValue, Offset, View, clip_bits, close_bits, guard_bits, is_close }
 
 // A patch's vertices as the camera sees them. Those in `awkward` are meaningless, because they have
 // to be clipped or aren't close.
@@ -22,12 +25,45 @@ pub data Placed {
   awkward: u32,         // A bit for each vertex.
 }
 
+// Whether a lane has this vertex just as the plain code would, or else is rightly called awkward.
+pub spec fn Placed.has(self, lane: BlockLane, offset: Offset, view: View) -> Bool {
+  is_vertex(offset, has_bit(@awkward, lane), @points[lane], @grounds[lane], @heights[lane], view)
+}
+
+pub spec fn is_vertex(
+  offset: Offset,
+  is_awkward: Bool,
+  point: Int,
+  ground: Int,
+  height: Int,
+  view: View,
+) -> Bool {
+  opaque
+
+  if is_close(offset.x, offset.y, offset.z) and snap(view.to_clip(offset), view) is some(snapped) {
+    not is_awkward
+      and low_of(point) == snapped.x
+      and high_of(point) == snapped.y
+      and low_of(ground) == offset.x
+      and high_of(ground) == offset.y
+      and height == offset.z
+  } else {
+    is_awkward
+  }
+}
+
 // Half of a patch's vertices in clip space.
 data ClipRow { x: Row<ClipValue>, y: Row<ClipValue>, w: Row<ClipValue> }
 data Half { grounds: Row<Int>, heights: Row<Int>, clip: ClipRow, far: u32 }
 
 // None if the whole patch is off the image.
 pub inline fn place(patch: Patch, origin: Position, axes: Axes, view: View) -> Placed? {
+  claim if result is some(placed) {
+    every k in 0..block_lanes {
+      placed.has(k, view.offset_of(patch.vertex(k), origin, axes), view)
+    }
+  }
+
   (first, second) =
     (half_of(patch, 0, origin, axes, view), half_of(patch, lanes, origin, axes, view))
   (a, b) = (first.clip, second.clip)
@@ -35,14 +71,31 @@ pub inline fn place(patch: Patch, origin: Position, axes: Axes, view: View) -> P
   if far == 0 and is_off_image(a, b, view) { return none }
 
   (by_a, by_b) = divisors_of(row(k => Int(a.w[k])), row(k => Int(b.w[k])))
-  Placed {
-    points: joined(a.points(by_a, view), b.points(by_b, view)),
+  (a_points, b_points) = (a.points(by_a, view), b.points(by_b, view))
+  (a_clipped, b_clipped) = (a.clipped(view), b.clipped(view))
+  awkward = far | a_clipped | (b_clipped << lanes)
+  placed = Placed {
+    points: joined(a_points, b_points),
     grounds: joined(first.grounds, second.grounds),
     heights: block(
       k => i32.wrap(if k < lanes { first.heights[k] } else { second.heights[k - lanes] })
     ),
-    awkward: far | a.clipped(view) | (b.clipped(view) << lanes),
+    awkward,
   }
+
+  prove every k in 0..block_lanes {
+    placed.has(k, view.offset_of(patch.vertex(k), origin, axes), view)
+  } by {
+    offset = view.offset_of(patch.vertex(k), origin, axes)
+    bits_are_joined(first.far, a_clipped, second.far, b_clipped, k)
+    if k < lanes {
+      lane_is_vertex(first, k, offset, has_bit(awkward, k), a_points[k], view)
+    } else {
+      lane_is_vertex(second, k - lanes, offset, has_bit(awkward, k), b_points[k - lanes], view)
+    }
+  }
+
+  placed
 }
 
 inline fn joined(first: Row<Int>, second: Row<Int>) -> Block<Int> {
@@ -51,6 +104,10 @@ inline fn joined(first: Row<Int>, second: Row<Int>) -> Block<Int> {
 
 inline fn half_of(patch: Patch, from: Int, origin: Position, axes: Axes, view: View) -> Half {
   require from == 0 or from == lanes
+  claim result.far < 1 << lanes
+  claim every k in 0..lanes {
+    result.has(k, view.offset_of(patch.vertex(from + k), origin, axes), view)
+  }
 
   x = row(k => view.offset_of(patch.vertex(from + k), origin, axes).x)
   y = row(k => view.offset_of(patch.vertex(from + k), origin, axes).y)
@@ -63,8 +120,14 @@ inline fn half_of(patch: Patch, from: Int, origin: Position, axes: Axes, view: V
       y: row(k => view.close_to_clip(x[k], y[k], z[k]).y),
       w: row(k => view.close_to_clip(x[k], y[k], z[k]).w),
     },
-    far: rows.row_bits(k => (x[k].abs() | y[k].abs() | z[k].abs()) >= 1 << close_bits),
+    far: rows.row_bits(k => is_far(x[k], y[k], z[k])),
   }
+}
+
+inline fn is_far(x: view.Reach, y: view.Reach, z: view.Reach) -> Bool {
+  claim result == not is_close(x, y, z)
+
+  (x.abs() | y.abs() | z.abs()) >= 1 << close_bits
 }
 
 // Whether all the vertices are behind the near plane, or over half a pixel beyond one side.
@@ -86,10 +149,16 @@ inline fn reach(w: Row<ClipValue>, side: view.Side) -> Row<Reach> {
 }
 
 inline fn ClipRow.clipped(self, view: View) -> u32 {
+  claim result < 1 << lanes
+  claim every k in 0..lanes { has_bit(result, k) == (snap(@at(k), view) is none) }
+
   rows.row_bits(k => @w[k] < max(max(@x[k].abs(), @y[k].abs()), view.near << clip_bits))
 }
 
 inline fn ClipRow.points(self, by_w: Divisors, view: View) -> Row<Int> {
+  proved require every k in 0..lanes { by_w.is_ready(k, @w[k]) }
+  claim every k in 0..lanes { is_snapped(result[k], @at(k), view) }
+
   row(k => {
     x = project(@x[k], @w[k], by_w.zeros[k], by_w.reciprocals[k]) + (view.width - 1) * subpixels / 2
     y = project(@y[k], @w[k], by_w.zeros[k], by_w.reciprocals[k])
@@ -103,8 +172,25 @@ const band_bits = guard_bits + subpixel_bits
 // The guess is the answer or one less. So the remainder is small, and its low 64 bits are all of
 // it.
 inline fn project(across: ClipValue, w: ClipValue, zeros: Zeros, reciprocal: Int) -> Int {
+  spec is_inside = w > 0 and -w <= across <= w and is_inverse(w, zeros, reciprocal)
+  claim if is_inside {
+    result == (((across + w) << band_bits) + w / 2) / w - (1 << band_bits)
+  }
+
   guess =
     times_unsigned(((across + w) <<% zeros) >> 32, reciprocal) >> (reciprocal_bits - band_bits)
   remainder = ((across + w) <<% band_bits) +% (w >> 1) -% guess *% w
+  proof if is_inside {
+    projection_is_near(across + w, w, zeros, reciprocal, guess)
+    whole = ((across + w) << band_bits) + w / 2
+    prove remainder == whole - guess * w
+    division_is_unique(
+      whole,
+      w,
+      guess + Int(remainder >= w),
+      if remainder >= w { remainder - w } else { remainder },
+    )
+  }
+
   guess + Int(remainder >= w) - (1 << band_bits)
 }

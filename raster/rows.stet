@@ -77,7 +77,12 @@ pub inline fn signed_as(numbers: Row<Int>, signs: Row<Int>) -> Row<Int> {
 }
 
 // The low 32 bits of two numbers, in one.
-pub inline fn pair(low: Int, high: Int) -> Int { (low & 0xffff_ffff) | (high <<% 32) }
+pub inline fn pair(low: Int, high: Int) -> Int {
+  claim low_of(result) == i32.wrap(low) and high_of(result) == i32.wrap(high)
+
+  (low & 0xffff_ffff) | (high <<% 32)
+}
+
 pub inline fn low_of(both: Int) -> i32 { i32.wrap(both) }
 pub inline fn high_of(both: Int) -> i32 { i32(both >> 32) }
 

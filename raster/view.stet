@@ -24,6 +24,15 @@ pub type Reach = Int where -5 << 31 <= it <= 5 << 31
 // A place relative to the eye, along the world's axes.
 pub data Offset { x: Reach, y: Reach, z: Reach }
 
+// Lanes take offsets that are under this, so that the difference of two fits in 32 bits.
+pub const close_bits = 30
+
+pub spec fn is_close(x: Int, y: Int, z: Int) -> Bool {
+  -1 << close_bits < x < 1 << close_bits
+    and -1 << close_bits < y < 1 << close_bits
+    and -1 << close_bits < z < 1 << close_bits
+}
+
 // Clip space has this many bits below the world's unit.
 pub const clip_bits = 24
 
@@ -101,6 +110,11 @@ pub fn View.to_clip(self, offset: Offset) -> ClipPoint {
 
 // The same for an offset that fits in 32 bits, and meaningless for any other.
 pub inline fn View.close_to_clip(self, x: Int, y: Int, z: Int) -> ClipPoint {
+  claim if max(x.abs(), max(y.abs(), z.abs())) < 1 << 31 { result == @to_clip(Offset { x, y, z }) }
+  claim if is_close(x, y, z) {
+    max(result.x.abs(), max(result.y.abs(), result.w.abs())) < 1 << 58
+  }
+
   at = Position { x: i32.wrap(x), y: i32.wrap(y), z: i32.wrap(z) }
   ClipPoint { x: @to_x.times_close(at), y: @to_y.times_close(at), w: @to_w.times_close(at) }
 }
