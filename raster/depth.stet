@@ -41,6 +41,53 @@ pub inline fn DepthPlane.limit(self, nearness: Int) -> Nearness {
   min(max(nearness, @farthest), @nearest)
 }
 
+// The same numbers with no limit on their width, for the claims here and in depth_row.stet.
+pub spec data ExactVector { x: Int, y: Int, z: Int }
+
+pub spec fn ExactVector.largest(self) -> Int { max(@x.abs(), max(@y.abs(), @z.abs())) }
+
+pub spec fn ExactVector.along(self, axis: Axis) -> Int {
+  (@x * axis.x + @y * axis.y + @z * axis.z) >> 30
+}
+
+pub spec fn exact_normal(a: Offset, b: Offset, c: Offset) -> ExactVector {
+  ExactVector {
+    x: (b.y - a.y) * (c.z - a.z) - (b.z - a.z) * (c.y - a.y),
+    y: (b.z - a.z) * (c.x - a.x) - (b.x - a.x) * (c.z - a.z),
+    z: (b.x - a.x) * (c.y - a.y) - (b.y - a.y) * (c.x - a.x),
+  }
+}
+
+pub spec fn exact_volume(a: Offset, b: Offset, c: Offset) -> Int {
+  normal = exact_normal(a, b, c)
+  normal.x * a.x + normal.y * a.y + normal.z * a.z
+}
+
+pub spec fn exact_gradient(normal: ExactVector, volume: Int) -> ExactVector {
+  require volume != 0
+
+  ExactVector {
+    x: (normal.x << nearness_bits) / volume,
+    y: (normal.y << nearness_bits) / volume,
+    z: (normal.z << nearness_bits) / volume,
+  }
+}
+
+// Whether these are the terms of a plane that has this gradient.
+pub spec fn is_plane_of(
+  gradient: ExactVector,
+  per_column: Int,
+  per_row: Int,
+  at_origin: Int,
+  view: View,
+) -> Bool {
+  per_column == gradient.along(view.axes.right) / view.focal_length
+    and per_row == -gradient.along(view.axes.up) / view.focal_length
+    and at_origin
+      == gradient.along(view.axes.forward)
+        - (per_column * (view.width - 1) + per_row * (view.height - 1)) / 2
+}
+
 // `ahead` has each corner's w in clip space.
 pub fn DepthPlane.new(corners: [Offset; 3], ahead: [ClipValue; 3], view: View) -> DepthPlane {
   least = max(min(ahead[0], min(ahead[1], ahead[2])) >> clip_bits, view.near)
@@ -66,6 +113,13 @@ data Gradient { x: GradientPart, y: GradientPart, z: GradientPart }
 
 // None if the plane passes through the eye, or within 1/256 of a unit of it.
 fn gradient_of(corners: [Offset; 3]) -> Gradient? {
+  spec facing = exact_normal(corners[0], corners[1], corners[2])
+  spec pyramid = exact_volume(corners[0], corners[1], corners[2])
+  claim if facing.largest() < pyramid.abs() {
+    result is some(found)
+      and ExactVector { x: found.x, y: found.y, z: found.z } == exact_gradient(facing, pyramid)
+  }
+
   normal = normal_of(corners)
   divisor = normal.dot(corners[0])
   if divisor == 0 { return none }
@@ -79,6 +133,9 @@ fn gradient_of(corners: [Offset; 3]) -> Gradient? {
 
 fn gradient_part(normal: Area, divisor: i128) -> GradientPart? {
   require divisor != 0
+  claim if normal.abs() < max(divisor, -divisor) {
+    result is some(found) and found == (normal << nearness_bits) / divisor
+  }
 
   part = normal * (1 << nearness_bits) / divisor
   if -max_gradient <= part <= max_gradient { Int(part) } else { none }
@@ -92,6 +149,7 @@ inline fn Gradient.along(self, axis: Axis) -> Int {
 // tip.
 pub fn volume(corners: [Offset; 3]) -> i128 {
   claim -1 << 106 < result < 1 << 106
+  claim result == exact_volume(corners[0], corners[1], corners[2])
 
   normal_of(corners).dot(corners[0])
 }
@@ -109,3 +167,22 @@ fn normal_of(corners: [Offset; 3]) -> Normal {
 }
 
 inline fn Normal.dot(self, offset: Offset) -> i128 { @x * offset.x + @y * offset.y + @z * offset.z }
+
+// A plane that's over a unit from the eye, and not too steep, has its exact terms.
+pub proof fn plane_is_exact(
+  corners: [Offset; 3],
+  ahead: [ClipValue; 3],
+  per_column: Slope,
+  per_row: Slope,
+  at_origin: Int,
+  view: View,
+) {
+  spec normal = exact_normal(corners[0], corners[1], corners[2])
+  spec pyramid = exact_volume(corners[0], corners[1], corners[2])
+  spec plane = DepthPlane(corners, ahead, view)
+
+  require normal.largest() < pyramid.abs()
+  require is_plane_of(exact_gradient(normal, pyramid), per_column, per_row, at_origin, view)
+
+  claim plane.per_column == per_column and plane.per_row == per_row and plane.at_origin == at_origin
+}

@@ -117,6 +117,13 @@ pub inline fn times_unsigned(a: Int, b: Int) -> Int {
 
 pub inline fn times_signed(a: Int, b: Int) -> Int { Int(i32.wrap(a)) * Int(i32.wrap(b)) }
 
+pub inline fn determinant(a: Int, b: Int, c: Int, d: Int) -> Int {
+  spec fits = a.abs() < 1 << 31 and b.abs() < 1 << 31 and c.abs() < 1 << 31 and d.abs() < 1 << 31
+  claim if fits { result == a * b - c * d and result.abs() < (1 << 63) - 1 }
+
+  times_signed(a, b) -% times_signed(c, d)
+}
+
 // A block's lanes, each as its low and its high 16 bits.
 pub type Halves = [i16; 2 * block_lanes]
 pub type HalfLane = Int where 0 <= it < 2 * block_lanes

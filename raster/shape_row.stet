@@ -3,7 +3,7 @@
 import ./batch { Piece }
 import ./outline { Point }
 import ./rows { BlockLane, Lane, Row, high_of, lanes, low_of }
-import ./view { Offset }
+import ./view { Offset, is_close }
 
 // As in `Placed`.
 pub data CornerRow { points: Row<Int>, grounds: Row<Int>, heights: Row<Int> }
@@ -14,6 +14,10 @@ pub inline fn CornerRow.point(self, lane: Lane) -> Point {
 
 pub inline fn CornerRow.offset(self, lane: Lane) -> Offset {
   Offset { x: low_of(@grounds[lane]), y: high_of(@grounds[lane]), z: low_of(@heights[lane]) }
+}
+
+pub spec fn CornerRow.is_close(self, lane: Lane) -> Bool {
+  is_close(low_of(@grounds[lane]), high_of(@grounds[lane]), @heights[lane])
 }
 
 // A shape that was drawn from an outline has all its corners at the eye.

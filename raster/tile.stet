@@ -3,8 +3,8 @@
 
 import ./batch { Batch, Piece }
 import ./colour { Colour }
-import ./depth { DepthPlane }
 import ./depth_buffer { DepthBuffer, Rank, first_rank, rank_bits, rank_of }
+import ./depth_row { plain_depth }
 import ./grid { Grid }
 import ./mesh { Object }
 import ./outline { Rect, bounds }
@@ -153,9 +153,7 @@ fn draw_singly(
 ) {
   points = map_three(corners, corner => corner.point(lane))
   area = (bounds(points, view.width, view.height) else return).within(tile)
-  offsets = map_three(corners, corner => corner.offset(lane))
-  depth = DepthPlane(offsets, map_three(offsets, offset => view.to_clip(offset).w), view)
-  buffer.draw_outline(points, :both, depth, rank, area, tile)
+  buffer.draw_outline(points, :both, plain_depth(corners, lane, view), rank, area, tile)
 }
 
 // Frees the ranks of the shapes that have no pixels. A tile has far fewer pixels than ranks.
