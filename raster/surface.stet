@@ -62,12 +62,12 @@ fn log_footprint(vertices: [Vertex; 3], pyramid: i128, texture: Texture, view: V
   i32(texels + 3 * nearness_bits * octave - spread)
 }
 
-type Product = i128 where -1 << 123 < it < 1 << 123
+pub type Product = i128 where -1 << 123 < it < 1 << 123
 
 // The line through two points of clip space.
-data Line { x: Product, y: Product, w: Product }
+pub data Line { x: Product, y: Product, w: Product }
 
-fn line_through(a: ClipPoint, b: ClipPoint) -> Line {
+pub fn line_through(a: ClipPoint, b: ClipPoint) -> Line {
   Line {
     x: i128(a.y) * b.w - i128(a.w) * b.y,
     y: i128(a.w) * b.x - i128(a.x) * b.w,
@@ -77,7 +77,7 @@ fn line_through(a: ClipPoint, b: ClipPoint) -> Line {
 
 // A corner's weight is 0 along the opposite edge. Only the ratios matter, so all three are scaled
 // down together until they fit.
-fn weight_planes(corners: [Offset; 3], is_reversed: Bool, view: View) -> [WeightPlane; 3] {
+pub fn weight_planes(corners: [Offset; 3], is_reversed: Bool, view: View) -> [WeightPlane; 3] {
   (a, b, c) = (view.to_clip(corners[0]), view.to_clip(corners[1]), view.to_clip(corners[2]))
   lines = if is_reversed {
     [line_through(c, b), line_through(a, c), line_through(b, a)]
@@ -85,16 +85,20 @@ fn weight_planes(corners: [Offset; 3], is_reversed: Bool, view: View) -> [Weight
     [line_through(b, c), line_through(c, a), line_through(a, b)]
   }
 
+  planes_of(lines, view)
+}
+
+pub fn planes_of(lines: [Line; 3], view: View) -> [WeightPlane; 3] {
   largest = max(lines[0].largest(), max(lines[1].largest(), lines[2].largest()))
   shift = excess_bits(largest)
   [lines[0].plane(shift, view), lines[1].plane(shift, view), lines[2].plane(shift, view)]
 }
 
-fn Line.largest(self) -> Product { max(@x.abs(), max(@y.abs(), @w.abs())) }
+pub fn Line.largest(self) -> Product { max(@x.abs(), max(@y.abs(), @w.abs())) }
 
-type Shift = Int where 0 <= it <= 123 - plane_bits
+pub type Shift = Int where 0 <= it <= 123 - plane_bits
 
-fn excess_bits(largest: Product) -> Shift {
+pub fn excess_bits(largest: Product) -> Shift {
   require largest >= 0
   claim largest < i128(1) << (result + plane_bits)
 
