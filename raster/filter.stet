@@ -69,3 +69,11 @@ inline fn second_bytes(places: Block<u32>) -> Halves {
   words = halves_of(block(k => (places[k] >> 1) & 0x7f_80))
   halves(k => words[k & ~1])
 }
+
+// Sixteen bits are enough to mix two channels, to the nearest whole number.
+pub proof fn mixing_is_exact(from: u8, to: u8, share: colour.Share) {
+  claim i16(from) +% scale(i16(to) -% i16(from), i16(fraction_of(share)))
+    == (Int(from) * (256 - Int(share)) + Int(to) * share + 128) / 256
+
+  cases share == 256
+}

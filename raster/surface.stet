@@ -55,9 +55,15 @@ fn log_footprint(vertices: [Vertex; 3], pyramid: i128, texture: Texture, view: V
 
   [a, b, c] = vertices
   area = (i128(b.u) - a.u) * (i128(c.v) - a.v) - (i128(c.u) - a.u) * (i128(b.v) - a.v)
+  footprint_of(area, pyramid, u16(log2(texture.texel_count())), view)
+}
+
+// `area` is in texture coordinates.
+pub fn footprint_of(area: i128, pyramid: i128, log_texel_count: u16, view: View) -> i32 {
+  require -1 << 106 < area < 1 << 106, -1 << 106 < pyramid < 1 << 106
 
   // Adding 1 lets an area or a volume of 0 pick the first or the last mipmap.
-  texels = wide_log2(area.abs() + 1) + log2(texture.texel_count()) - 2 * log2(texture_span)
+  texels = wide_log2(area.abs() + 1) + log_texel_count - 2 * log2(texture_span)
   spread = 2 * log2(view.focal_length) + wide_log2(pyramid.abs() + 1)
   i32(texels + 3 * nearness_bits * octave - spread)
 }
@@ -135,15 +141,20 @@ inline fn WeightPlane.at(self, x: Pixel, y: Pixel) -> Int {
 const weight_bits = 29
 const whole = 1 << weight_bits
 
-type Weight = Int where 0 <= it <= whole
+pub type Weight = Int where 0 <= it <= whole
 
 // The shares of the second and third corners. The first has the rest.
-data Weights { second: Weight, third: Weight } where second + third <= whole
+pub data Weights { second: Weight, third: Weight } where second + third <= whole
+
+inline fn Surface.weights_at(self, x: Pixel, y: Pixel) -> Weights {
+  weights_of(@planes[0].at(x, y), @planes[1].at(x, y), @planes[2].at(x, y))
+}
+
+pub type PlaneHeight = Int where 0 <= it <= 5 << 59
 
 // This has the one division that a pixel needs.
-inline fn Surface.weights_at(self, x: Pixel, y: Pixel) -> Weights {
-  (second, third) = (@planes[1].at(x, y), @planes[2].at(x, y))
-  sum = @planes[0].at(x, y) + second + third
+pub inline fn weights_of(first: PlaneHeight, second: PlaneHeight, third: PlaneHeight) -> Weights {
+  sum = first + second + third
   shift = (sum >> 31).bit_width()
   prove (second >> shift) + (third >> shift) <= sum >> shift
   ratios(second >> shift, third >> shift, (sum >> shift) + 1)

@@ -1,15 +1,17 @@
 // Eight surfaces side by side, in the form that the shader reads.
 
-import ./depth { nearness_bits }
-import ./depth_row { Vectors, offsets_of, pyramids_of }
-import ./logarithm { log2, octave }
+part proofs/surface_row
+
+import ./depth { exact_volume, nearness_bits }
+import ./depth_row { Vectors, are_close, offsets_of, pyramids_of }
+import ./logarithm { log2, octave, wide_log2 }
 import ./mesh { Object }
-import ./rows { Lane, Row, lanes, row, row_bits, size_of, times_signed }
+import ./rows { Lane, Row, lanes, row, row_bits, size_of, determinant }
 import ./shape_row { ShapeRow }
-import ./surface { Surface }
-import ./texture { Texture, span_bits }
+import ./surface { Surface, footprint_of, weight_planes }
+import ./texture { SideBits, Texture, span_bits }
 import ./view { View }
-import ./weight_row { PlaneRow, weight_row }
+import ./weight_row { PlaneRow, has_planes, weight_row }
 
 // What a surface's weights are turned into, where T has one number for each of some lanes. Each
 // step is from the first corner to the second or the third. Numbers that need only 16 bits share a
@@ -23,7 +25,11 @@ pub data Skin<T> {
   side_bits: T,  // Of the texture's width and height.
 }
 
-inline fn both(low: Int, high: Int) -> i32 { i32.wrap((low & 0xffff) | (high <<% 16)) }
+inline fn both(low: Int, high: Int) -> i32 {
+  claim result >> 16 == i16.wrap(high) and result & 0xffff == low & 0xffff
+
+  i32.wrap((low & 0xffff) | (high <<% 16))
+}
 
 // A surface that doesn't fit in lanes has planes of 0. Its pixels are then coloured one at a time.
 pub data SurfaceRow { planes: [PlaneRow; 3], skin: Skin<Row<i32>>, objects: Row<Size> }
@@ -83,8 +89,8 @@ pub data SeenRow {
   u: [Row<i32>; 3],
   v: [Row<i32>; 3],
   light: [Row<i32>; 3],
-  width_bits: Row<i32>,
-  height_bits: Row<i32>,
+  width_bits: Row<SideBits>,
+  height_bits: Row<SideBits>,
 }
 
 pub const unseen = SeenRow {
@@ -92,8 +98,8 @@ pub const unseen = SeenRow {
   u: [zeros; 3],
   v: [zeros; 3],
   light: [zeros; 3],
-  width_bits: zeros,
-  height_bits: zeros,
+  width_bits: [0; lanes],
+  height_bits: [0; lanes],
 }
 
 pub inline fn SeenRow.set(edit self, lane: Lane, shapes: ShapeRow, from: Lane, objects: [Object]) {
@@ -105,31 +111,72 @@ pub inline fn SeenRow.set(edit self, lane: Lane, shapes: ShapeRow, from: Lane, o
     (@u[k][lane], @v[k][lane], @light[k][lane]) = (vertex.u, vertex.v, i32(vertex.light))
   }
 
-  @width_bits[lane] = i32(object.texture.width_bits)
-  @height_bits[lane] = i32(object.texture.height_bits)
+  @width_bits[lane] = object.texture.width_bits
+  @height_bits[lane] = object.texture.height_bits
 }
 
 // Sets all the lanes at once. Returns a bit for each that's exact, and the others need `set`.
 pub simd fn SurfaceRow.set_all(edit self, seen: SeenRow, view: View) -> u32 {
+  claim every k in 0..lanes {
+    if has_bit(result, k) and are_close(seen.shapes.corners, k) {
+      has_planes(@planes, k, weight_planes(seen.ordered_offsets(k), false, view))
+        and is_skin_of(@skin, k, seen, seen.volume(k), view)
+    }
+  }
+
   corners = seen.shapes.corners
   (a, b, c) = (offsets_of(corners[0]), offsets_of(corners[1]), offsets_of(corners[2]))
   pyramids = pyramids_of(a, b, c)
   volumes = pyramids.volumes
 
   // Swapping two corners negates the weight planes, and changes nothing else about a pixel.
-  weights = weight_row([a, either(b, c, volumes), either(c, b, volumes)], view)
+  (second, third) = (either(b, c, volumes), either(c, b, volumes))
+  weights = weight_row([a, second, third], view)
   @planes = weights.planes
+  fitting = set_skins(edit @skin, seen, volumes, view)
+  @objects = seen.shapes.objects
+
+  exact = pyramids.exact & weights.exact & fitting
+  prove every k in 0..lanes {
+    if has_bit(exact, k) and are_close(corners, k) {
+      has_planes(@planes, k, weight_planes(seen.ordered_offsets(k), false, view))
+        and is_skin_of(@skin, k, seen, seen.volume(k), view)
+    }
+  } by {
+    prove has_bit(pyramids.exact, k) and has_bit(weights.exact, k) and has_bit(fitting, k)
+    prove volumes[k] == seen.volume(k)
+    prove identical(seen.ordered_offsets(k), [a.offset(k), second.offset(k), third.offset(k)])
+  }
+
+  exact
+}
+
+// Returns a bit for each lane whose numbers fit.
+inline fn set_skins(
+  edit skin: Skin<Row<i32>>,
+  seen: SeenRow,
+  volumes: Row<Int>,
+  view: View,
+) -> u32 {
+  claim every k in 0..lanes {
+    if has_bit(result, k) and volumes[k].abs() < 1 << 62 {
+      is_skin_of(skin, k, seen, volumes[k], view)
+    }
+  }
+
   (u, v) = (differences(seen.u, volumes), differences(seen.v, volumes))
   light = differences(seen.light, volumes)
-
+  texel_bits = row(k => Int(seen.width_bits[k]) + seen.height_bits[k])
   footprints = row(k => {
-    area = times_signed(u.second[k], v.third[k]) -% times_signed(u.third[k], v.second[k])
-    texels =
-      log_of_size(area) + (Int(seen.width_bits[k]) + seen.height_bits[k] - 2 * span_bits) * octave
-    texels + 3 * nearness_bits * octave - 2 * log2(view.focal_length) - log_of_size(volumes[k])
+    footprint(
+      determinant(u.second[k], v.third[k], u.third[k], v.second[k]),
+      volumes[k],
+      seen.width_bits[k] + seen.height_bits[k],
+      view,
+    )
   })
 
-  @skin = Skin {
+  skin = Skin {
     u_and_v: row(k => both(seen.u[0][k], seen.v[0][k])),
     u_steps: [row(k => i32.wrap(u.second[k])), row(k => i32.wrap(u.third[k]))],
     v_steps: [row(k => i32.wrap(v.second[k])), row(k => i32.wrap(v.third[k]))],
@@ -138,18 +185,61 @@ pub simd fn SurfaceRow.set_all(edit self, seen: SeenRow, view: View) -> u32 {
     side_bits: row(k => both(seen.width_bits[k], seen.height_bits[k])),
   }
 
-  @objects = seen.shapes.objects
-
-  pyramids.exact & weights.exact & row_bits(k => {
-    steps = size_of(u.second[k]) | size_of(u.third[k]) | size_of(v.second[k]) | size_of(v.third[k])
+  fitting = row_bits(k => {
     (volumes[k] != 0)
-      & (steps < 1 << 31)
-      & (Int(seen.width_bits[k]) + seen.height_bits[k] <= max_texel_bits)
+      & do_steps_fit(u.second[k], u.third[k], v.second[k], v.third[k])
+      & (texel_bits[k] <= max_texel_bits)
   })
+
+  prove every k in 0..lanes {
+    if has_bit(fitting, k) and volumes[k].abs() < 1 << 62 {
+      is_skin_of(skin, k, seen, volumes[k], view)
+    }
+  } by {
+    prove do_steps_fit(u.second[k], u.third[k], v.second[k], v.third[k])
+    prove u.second[k].abs() < 1 << 31
+      and u.third[k].abs() < 1 << 31
+      and v.second[k].abs() < 1 << 31
+      and v.third[k].abs() < 1 << 31
+    area = determinant(u.second[k], v.third[k], u.third[k], v.second[k])
+    prove area
+      == step_to(seen.u, 0, k, volumes[k]) * step_to(seen.v, 1, k, volumes[k])
+        - step_to(seen.u, 1, k, volumes[k]) * step_to(seen.v, 0, k, volumes[k])
+    prove footprints[k] == footprint_of(
+      area,
+      volumes[k],
+      u16((seen.width_bits[k] + seen.height_bits[k]) * octave),
+      view,
+    ) and footprints[k].abs() < 1 << 15
+    prove skin.light_and_footprint[k] >> 16 == footprints[k]
+  }
+
+  fitting
+}
+
+inline fn do_steps_fit(a: Int, b: Int, c: Int, d: Int) -> Bool {
+  spec largest = max(max(a.abs(), b.abs()), max(c.abs(), d.abs()))
+  claim if result and largest < 1 << 63 { largest < 1 << 31 }
+
+  (size_of(a) | size_of(b) | size_of(c) | size_of(d)) < 1 << 31
+}
+
+inline fn footprint(area: Int, volume: Int, texel_bits: u32, view: View) -> Int {
+  require texel_bits <= 2 * span_bits
+  claim if area.abs() < Int.max_value() and volume.abs() < Int.max_value() {
+    result == footprint_of(area, volume, u16(texel_bits * octave), view) and result.abs() < 1 << 15
+  }
+
+  texels = log_of_size(area) + (Int(texel_bits) - 2 * span_bits) * octave
+  texels + 3 * nearness_bits * octave - 2 * log2(view.focal_length) - log_of_size(volume)
 }
 
 // `log2` of one more than a number's size.
 inline fn log_of_size(number: Int) -> Int {
+  claim if number.abs() < Int.max_value() { result == wide_log2(number.abs() + 1) }
+
+  proof if number.abs() < Int.max_value() { logs_agree(number.abs() + 1) }
+
   size = size_of(number) +% 1
   spare = size.leading_zeros()
   (63 - spare) * octave + (((size <<% (spare & 63)) >> 57) & (octave - 1))
@@ -160,6 +250,10 @@ inline fn pick(usual: Row<Int>, reversed: Row<Int>, volumes: Row<Int>) -> Row<In
 }
 
 inline fn either(usual: Vectors, reversed: Vectors, volumes: Row<Int>) -> Vectors {
+  claim every k in 0..lanes {
+    result.at(k) == if volumes[k] < 0 { reversed.at(k) } else { usual.at(k) }
+  }
+
   Vectors {
     x: pick(usual.x, reversed.x, volumes),
     y: pick(usual.y, reversed.y, volumes),
@@ -170,6 +264,11 @@ inline fn either(usual: Vectors, reversed: Vectors, volumes: Row<Int>) -> Vector
 data Steps { second: Row<Int>, third: Row<Int> }
 
 inline fn differences(corners: [Row<i32>; 3], volumes: Row<Int>) -> Steps {
+  claim every k in 0..lanes {
+    result.second[k] == step_to(corners, 0, k, volumes[k])
+      and result.third[k] == step_to(corners, 1, k, volumes[k])
+  }
+
   b = row(k => Int(corners[1][k]) - corners[0][k])
   c = row(k => Int(corners[2][k]) - corners[0][k])
   Steps { second: pick(b, c, volumes), third: pick(c, b, volumes) }
