@@ -8,7 +8,9 @@ must not panic
 import ./depth { DepthPlane, Nearness }
 import ./grid { max_tile_height, max_tile_width }
 import ./outline { Point, Rect, Sides, is_uncrossed, run_from }
-import ./rows { Block, Row, block, block_columns, block_lanes, block_rows, columns_of, lanes, row }
+import ./rows {
+  Block, Lane, Row, block, block_columns, block_lanes, block_rows, columns_of, lanes, row,
+}
 
 pub const rank_bits = 12
 
@@ -23,7 +25,8 @@ pub const tile_columns = max_tile_width / lanes
 
 // The tile is kept as columns that are one vector wide. A triangle is drawn two rows at a time, so
 // each column has a spare one.
-pub type DepthBuffer { pub keys: [[Row<Int>; max_tile_height + 1]; tile_columns] }
+pub type DepthBuffer { pub keys: [Column; tile_columns] }
+pub type Column = [Row<Int>; max_tile_height + 1]
 
 pub fn DepthBuffer.new() -> DepthBuffer {
   DepthBuffer { keys: [[[0; lanes]; max_tile_height + 1]; tile_columns] }
@@ -62,11 +65,48 @@ pub data Stencil {
   bottom: Int where 0 <= it <= max_tile_height,
 }
 
+// These count pixels from the ramp's first.
+pub spec fn EdgeRamp.at(self, across: Int, down: Int) -> Int {
+  Int(@first) + Int(@per_column) * across + Int(@per_row) * down
+}
+
+pub spec fn KeyRamp.at(self, across: Int, down: Int) -> Int {
+  Int.wrap(@first + @per_column * across + @per_row * down)
+}
+
+// And these count from the tile's corner. A stencil with an odd number of rows gets one more.
+pub spec fn Stencil.covers(self, x: Int, y: Int) -> Bool {
+  (across, down) = (x - @first_column * lanes, y - @top)
+  0 <= across
+    and x < @end_column * lanes
+    and 0 <= down
+    and y - down % 2 < @bottom
+    and @edges[0].at(across, down) >= 0
+    and @edges[1].at(across, down) >= 0
+    and @edges[2].at(across, down) >= 0
+}
+
+pub spec fn Stencil.key_at(self, x: Int, y: Int) -> Int {
+  @keys.at(x - @first_column * lanes, y - @top)
+}
+
+// Whether drawing the stencil takes a pixel from one key to the other.
+pub spec fn Stencil.takes(self, x: Int, y: Int, was: Int, now: Int) -> Bool {
+  opaque
+
+  now >= was
+    and if was >= 0 {
+      now == if @covers(x, y) { max(was, @key_at(x, y)) } else { was }
+    }
+}
+
 const max_first_value = max_edge_value + lanes * max_edge_step
 
 type FirstEdgeValue = i32 where -max_first_value <= it <= max_first_value
 
 inline fn EdgeRamp.across_block(self) -> Block<i32> {
+  claim @is_block_at(result, 0, 0)
+
   values = block(k => {
     upper = @first + @per_column * block_columns[k]
     FirstEdgeValue(if block_rows[k] == 1 { upper + @per_row } else { upper })
@@ -75,39 +115,154 @@ inline fn EdgeRamp.across_block(self) -> Block<i32> {
   block(k => i32(values[k]))
 }
 
-// Goes down each of the triangle's columns, a block at a time.
+// Whether these are the edge's values in the block that's this far from its first.
+spec fn EdgeRamp.is_block_at(self, values: Block<i32>, across: Int, down: Int) -> Bool {
+  every k in 0..block_lanes { values[k] == @at(across + k / 2, down + k % 2) }
+}
+
+spec fn KeyRamp.is_row_at(self, keys: Row<Int>, across: Int, down: Int) -> Bool {
+  every k in 0..lanes { keys[k] == @at(across + k, down) }
+}
+
+// Whether the stencil has been drawn in one column of the buffer.
+pub spec fn Stencil.is_drawn(self, column: Int, was: Column, now: Column) -> Bool {
+  every y in 0..=max_tile_height {
+    every k in 0..lanes { @takes(column * lanes + k, y, was[y][k], now[y][k]) }
+  }
+}
+
+// Each pixel that the stencil covers keeps the greater key, and no other changes.
 pub inline fn DepthBuffer.draw_triangle(edit self, stencil: Stencil) {
+  claim every column in 0..tile_columns {
+    stencil.is_drawn(column, (old @keys)[column], @keys[column])
+  }
+
   [a, b, c] = stencil.edges
   ramp = stencil.keys
   var top_a = a.across_block(), top_b = b.across_block(), top_c = c.across_block()
   var top_keys = row(k => ramp.first +% ramp.per_column *% k)
 
   for column in stencil.first_column..stencil.end_column {
-    invariant every k in 0..block_lanes { is_edge_after(top_a[k], column * lanes) }
-    invariant every k in 0..block_lanes { is_edge_after(top_b[k], column * lanes) }
-    invariant every k in 0..block_lanes { is_edge_after(top_c[k], column * lanes) }
+    spec across = (column - stencil.first_column) * lanes
 
-    var at_a = copy top_a, at_b = copy top_b, at_c = copy top_c, keys = copy top_keys
-    for y in stencil.top..stencil.bottom by 2 {
-      invariant every k in 0..block_lanes { is_edge_after(at_a[k], max_tile_width + y) }
-      invariant every k in 0..block_lanes { is_edge_after(at_b[k], max_tile_width + y) }
-      invariant every k in 0..block_lanes { is_edge_after(at_c[k], max_tile_width + y) }
-
-      signs = block(k => at_a[k] | at_b[k] | at_c[k])
-      offer(edit @keys[column][y], keys, row(k => Int(signs[2 * k]) << 32))
-      keys = row(k => keys[k] +% ramp.per_row)
-      offer(edit @keys[column][y + 1], keys, columns_of(signs))
-      keys = row(k => keys[k] +% ramp.per_row)
-      at_a = plus(at_a, 2 * a.per_row)
-      at_b = plus(at_b, 2 * b.per_row)
-      at_c = plus(at_c, 2 * c.per_row)
+    invariant a.is_block_at(top_a, across, 0), b.is_block_at(top_b, across, 0)
+    invariant c.is_block_at(top_c, across, 0), ramp.is_row_at(top_keys, across, 0)
+    invariant every other in 0..tile_columns {
+      if stencil.first_column <= other < column {
+        stencil.is_drawn(other, (old @keys)[other], @keys[other])
+      } else {
+        identical(@keys[other], (old @keys)[other])
+      }
     }
 
-    top_keys = row(k => top_keys[k] +% lanes *% ramp.per_column)
-    top_a = plus(top_a, lanes * a.per_column)
-    top_b = plus(top_b, lanes * b.per_column)
-    top_c = plus(top_c, lanes * c.per_column)
+    stencil.draw_column(column, [top_a, top_b, top_c], top_keys, edit @keys[column])
+    top_keys = ramp.moved(top_keys, lanes, 0, proof_only((across, 0)))
+    top_a = a.moved(top_a, lanes, 0, proof_only((across, 0)))
+    top_b = b.moved(top_b, lanes, 0, proof_only((across, 0)))
+    top_c = c.moved(top_c, lanes, 0, proof_only((across, 0)))
   }
+}
+
+// Goes down a column, a block at a time.
+inline fn Stencil.draw_column(
+  self,
+  _column: Int,
+  tops: [Block<i32>; 3],
+  top_keys: Row<Int>,
+  edit kept: Column,
+) {
+  spec across = (_column - @first_column) * lanes
+  proved require @first_column <= _column < @end_column, @keys.is_row_at(top_keys, across, 0)
+  proved require @edges[0].is_block_at(tops[0], across, 0),
+    @edges[1].is_block_at(tops[1], across, 0),
+    @edges[2].is_block_at(tops[2], across, 0)
+  claim @is_drawn(_column, old kept, kept)
+
+  [a, b, c] = @edges
+  var at_a = copy tops[0], at_b = copy tops[1], at_c = copy tops[2], keys = copy top_keys
+  for y in @top..@bottom by 2 {
+    invariant (y - @top) % 2 == 0
+    invariant a.is_block_at(at_a, across, y - @top), b.is_block_at(at_b, across, y - @top)
+    invariant c.is_block_at(at_c, across, y - @top), @keys.is_row_at(keys, across, y - @top)
+    invariant every other in 0..=max_tile_height {
+      if @top <= other < y {
+        every k in 0..lanes {
+          @takes(_column * lanes + k, other, (old kept)[other][k], kept[other][k])
+        }
+      } else {
+        identical(kept[other], (old kept)[other])
+      }
+    }
+
+    spec down = y - @top
+    signs = block(k => at_a[k] | at_b[k] | at_c[k])
+    prove every k in 0..block_lanes {
+      (signs[k] >= 0) == @covers(_column * lanes + k / 2, y + k % 2)
+    } by {
+      prove (signs[k] >= 0) == (at_a[k] >= 0 and at_b[k] >= 0 and at_c[k] >= 0)
+    }
+
+    (upper, lower) = (row(k => Int(signs[2 * k]) << 32), columns_of(signs))
+    prove every k in 0..lanes { (upper[k] >= 0) == @covers(_column * lanes + k, y) }
+    prove every k in 0..lanes { (lower[k] >= 0) == @covers(_column * lanes + k, y + 1) } by {
+      prove (lower[k] >= 0) == (signs[2 * k + 1] >= 0)
+    }
+
+    offer(edit kept[y], keys, upper)
+    prove every k in 0..lanes { @takes(_column * lanes + k, y, (old kept)[y][k], kept[y][k]) }
+    keys = @keys.moved(keys, 0, 1, proof_only((across, down)))
+    offer(edit kept[y + 1], keys, lower)
+    prove every k in 0..lanes {
+      @takes(_column * lanes + k, y + 1, (old kept)[y + 1][k], kept[y + 1][k])
+    }
+
+    keys = @keys.moved(keys, 0, 1, proof_only((across, down + 1)))
+    at_a = a.moved(at_a, 0, 2, proof_only((across, down)))
+    at_b = b.moved(at_b, 0, 2, proof_only((across, down)))
+    at_c = c.moved(at_c, 0, 2, proof_only((across, down)))
+  }
+}
+
+// How many pixels across and down a block is from its ramp's first.
+type Progress = ProofOnly<(Int, Int)>
+
+inline fn EdgeRamp.moved(
+  self,
+  values: Block<i32>,
+  across: i32,
+  down: i32,
+  so_far: Progress,
+) -> Block<i32> {
+  require 0 <= across <= lanes, 0 <= down <= 2
+  proved require 0 <= so_far.0 <= max_tile_width, 0 <= so_far.1 <= max_tile_height
+  proved require @is_block_at(values, so_far.0, so_far.1)
+  claim @is_block_at(result, so_far.0 + across, so_far.1 + down)
+
+  step = across * @per_column + down * @per_row
+  prove every k in 0..block_lanes { -1 << 31 <= Int(values[k]) + step < 1 << 31 } by {
+    edge_fits(self, so_far.0 + across + k / 2, so_far.1 + down + k % 2)
+  }
+
+  plus(values, step)
+}
+
+proof fn edge_fits(edge: EdgeRamp, across: Int, down: Int) {
+  require 0 <= across <= max_tile_width + 2 * lanes, 0 <= down <= max_tile_height + 3
+  claim edge.at(across, down).abs() < 1 << 31
+}
+
+inline fn KeyRamp.moved(
+  self,
+  keys: Row<Int>,
+  across: Int,
+  down: Int,
+  so_far: Progress,
+) -> Row<Int> {
+  proved require @is_row_at(keys, so_far.0, so_far.1)
+  claim @is_row_at(result, so_far.0 + across, so_far.1 + down)
+
+  step = across *% @per_column +% down *% @per_row
+  row(k => keys[k] +% step)
 }
 
 inline fn plus(values: Block<i32>, step: i32) -> Block<i32> {
@@ -124,13 +279,15 @@ inline fn plus(values: Block<i32>, step: i32) -> Block<i32> {
   sums
 }
 
-// How large an edge's value can be, this many pixels across and down from its first block.
-spec fn is_edge_after(edge: Int, steps: Int) -> Bool {
-  edge.abs() <= max_first_value + steps * max_edge_step
-}
-
 // A pixel is covered if its sign is clear. Any other gets a negative key, which always loses.
 inline fn offer(edit kept: Row<Int>, keys: Row<Int>, signs: Row<Int>) {
+  claim every k in 0..lanes { kept[k] >= (old kept)[k] }
+  claim every k in 0..lanes {
+    if (old kept)[k] >= 0 {
+      kept[k] == if signs[k] >= 0 { max((old kept)[k], keys[k]) } else { (old kept)[k] }
+    }
+  }
+
   for k in 0..lanes {
     kept[k] = max(kept[k], keys[k] | (signs[k] & Int.min_value()))
   }
