@@ -6,11 +6,11 @@ import ./depth {
   DepthPlane, ExactVector, exact_gradient, exact_normal, exact_volume, is_plane_of, nearness_bits,
   plane_is_exact,
 }
-import ./outline { subpixel_bits }
+import ./outline { Point, subpixel_bits }
 import ./pose { Axis }
 import ./quotient { Divisors, divisors_of }
-import ./rows { Lane, Row, high_of, lanes, low_of, row, row_bits, signed_as, size_of, determinant }
-import ./shape_row { CornerRow }
+import ./rows { Lane, Row, lanes, low_of, row, row_bits, signed_as, size_of, determinant }
+import ./shape_row { CornerRow, point_of }
 import ./view { Offset, View, clip_bits, is_close }
 
 // A lane is meaningless unless it has its bit in `exact`. Triangles that are huge or almost edge-on
@@ -250,6 +250,7 @@ inline fn terms_of(normals: Vectors, volumes: Row<Int>, view: View) -> Terms {
 inline fn origin_of(middle: Int, per_column: Int, per_row: Int, view: View) -> Int {
   claim if middle.abs() < 1 << 52 and max(per_column.abs(), per_row.abs()) < 1 << max_slope_bits {
     result == middle - (per_column * (view.width - 1) + per_row * (view.height - 1)) / 2
+      and result.abs() < 1 << 54
   }
 
   middle -% (per_column *% (view.width - 1) +% per_row *% (view.height - 1)) / 2
@@ -260,27 +261,73 @@ const max_slope_bits = 38
 
 pub spec fn DepthRow.is_gentle(self, lane: Lane) -> Bool {
   max(@per_column[lane].abs(), @per_row[lane].abs()) < 1 << max_slope_bits
+    and @at_origin[lane].abs() < 1 << 54
 }
 
 // A bit for each triangle whose plane stays within its limits, at these corners and so between
 // them. This multiplies where `DepthPlane.new` divides.
 pub inline fn DepthRow.is_within_limits(self, corners: [CornerRow; 3]) -> u32 {
+  claim every k in 0..lanes {
+    if has_bit(result, k)
+        and @is_gentle(k)
+        and 0 < @least[k] < @most[k]
+        and are_points(corners, k) {
+      @is_limited_at(k, point_of(corners[0].points[k]))
+        and @is_limited_at(k, point_of(corners[1].points[k]))
+        and @is_limited_at(k, point_of(corners[2].points[k]))
+    }
+  }
+
   (a, b, c) = (@rise_to(corners[0]), @rise_to(corners[1]), @rise_to(corners[2]))
   low = row(k => @at_origin[k] +% (min(a[k], min(b[k], c[k])) >> subpixel_bits))
   high = row(k => @at_origin[k] +% (max(a[k], max(b[k], c[k])) >> subpixel_bits) +% 1)
-  row_bits(k => {
-    products_fit = (low[k] | high[k]).leading_zeros() + @most[k].leading_zeros() > 64
-    products_fit
-      & (low[k] *% @most[k] >= 1023 << (nearness_bits - 10))
-      & (high[k] *% @least[k] <= 1025 << (nearness_bits - 10))
-  })
+  row_bits(k => are_limited(low[k], high[k], @least[k], @most[k]))
+}
+
+inline fn are_limited(low: Int, high: Int, least: Int, most: Int) -> Bool {
+  claim if result and 0 < least < most {
+    (1023 << (nearness_bits - 10)) / most <= low and high <= (1025 << (nearness_bits - 10)) / least
+  }
+
+  products_fit = (low | high).leading_zeros() + most.leading_zeros() > 64
+  proof if products_fit and 0 < least < most { limit_products_fit(low, high, least, most) }
+  products_fit
+    & (low *% most >= 1023 << (nearness_bits - 10))
+    & (high *% least <= 1025 << (nearness_bits - 10))
+}
+
+pub spec fn DepthRow.is_limited_at(self, lane: Lane, at: Point) -> Bool {
+  require 0 < @least[lane] < @most[lane]
+
+  nearness = (@at_origin[lane] << subpixel_bits) + @per_column[lane] * at.x + @per_row[lane] * at.y
+  ((1023 << (nearness_bits - 10)) / @most[lane]) << subpixel_bits <= nearness
+    and nearness <= ((1025 << (nearness_bits - 10)) / @least[lane]) << subpixel_bits
+}
+
+pub spec fn are_points(corners: [CornerRow; 3], lane: Lane) -> Bool {
+  corners[0].is_point(lane) and corners[1].is_point(lane) and corners[2].is_point(lane)
 }
 
 inline fn DepthRow.rise_to(self, corner: CornerRow) -> Row<Int> {
+  claim every k in 0..lanes {
+    if @is_gentle(k) and corner.is_point(k) {
+      at = point_of(corner.points[k])
+      result[k] == @per_column[k] * at.x + @per_row[k] * at.y and result[k].abs() <= 1 << 62
+    }
+  }
+
   row(
-    k => @per_column[k] *% ((corner.points[k] <<% 32) >> 32)
-      +% @per_row[k] *% (corner.points[k] >> 32)
+    k => rise(@per_column[k], (corner.points[k] <<% 32) >> 32)
+      +% rise(@per_row[k], corner.points[k] >> 32)
   )
+}
+
+inline fn rise(slope: Int, distance: Int) -> Int {
+  claim if slope.abs() < 1 << max_slope_bits and distance.abs() <= 1 << 23 {
+    result == slope * distance and result.abs() <= 1 << 61
+  }
+
+  slope *% distance
 }
 
 inline fn gradient_of(normals: Row<Int>, volumes: Row<Int>, by_size: Divisors) -> Row<Int> {

@@ -7,6 +7,9 @@ import ./view { Side }
 pub const max_tile_width = 64
 pub const max_tile_height = 32
 
+pub type Tile = Rect
+  where 0 < it.right - it.left <= max_tile_width and 0 < it.bottom - it.top <= max_tile_height
+
 pub type Grid {
   pub readonly width: Side,
   pub readonly height: Side,
@@ -35,7 +38,7 @@ pub fn Grid.new(width: Side, height: Side, tile_size: Side, workers: Int) -> Gri
 }
 
 // A tile at the right or the bottom is cut short by the image's edge.
-pub fn Grid.area_of(self, column: Int, row: Int) -> Rect {
+pub fn Grid.area_of(self, column: Int, row: Int) -> Tile {
   require 0 <= column < @columns, 0 <= row < @rows
 
   (left, top) = (column * @tile_width, row * @tile_height)

@@ -26,6 +26,52 @@ pub proof fn edges_agree_with_winding(a: Point, b: Point, c: Point, x: Pixel, y:
   signs_agree(ab, bc, ca, to_a, to_b, to_c)
 }
 
+// The test that lanes apply to a triangle that faces either way.
+pub spec fn is_within_edges(a: Point, b: Point, c: Point, x: Int, y: Int) -> Bool {
+  if twice_area(a, b, c) < 0 {
+    is_inner_side(b, a, x, y) and is_inner_side(c, b, x, y) and is_inner_side(a, c, x, y)
+  } else {
+    is_inner_side(a, b, x, y) and is_inner_side(b, c, x, y) and is_inner_side(c, a, x, y)
+  }
+}
+
+pub spec fn is_inner_side(from: Point, to: Point, x: Int, y: Int) -> Bool {
+  side = side_of(from, to, x, y)
+  side > 0 or (side == 0 and (to.y > from.y or (to.y == from.y and to.x < from.x)))
+}
+
+// Whether a triangle has some area, and winds around the pixel one way or the other.
+pub spec fn is_covered(a: Point, b: Point, c: Point, x: Int, y: Int) -> Bool {
+  opaque
+
+  twice_area(a, b, c) != 0 and winding_at([a, b, c], x, y) != 0
+}
+
+// That test picks the pixels that a triangle covers, and they're all in its bounds.
+pub proof fn edges_pick_covered_pixels(a: Point, b: Point, c: Point, x: Pixel, y: Pixel) {
+  claim is_within_edges(a, b, c, x, y) == is_covered(a, b, c, x, y)
+  claim if is_covered(a, b, c, x, y) {
+    min(a.x, min(b.x, c.x)) <= x * subpixels < max(a.x, max(b.x, c.x))
+      and min(a.y, min(b.y, c.y)) <= y * subpixels < max(a.y, max(b.y, c.y))
+  }
+
+  unfold is_covered(a, b, c, x, y)
+  triangle_winding(a, b, c, x, y)
+  triangle_winding(a, c, b, x, y)
+  turn_of_edge(a, b, x, y)
+  turn_of_edge(b, c, x, y)
+  turn_of_edge(c, a, x, y)
+  if twice_area(a, b, c) > 0 {
+    edges_agree_with_winding(a, b, c, x, y)
+  } else {
+    if twice_area(a, b, c) < 0 {
+      edges_agree_with_winding(a, c, b, x, y)
+    } else {
+      sides_are_weights(a, b, c, x, y)
+    }
+  }
+}
+
 // Two triangles on opposite sides of an edge never share a pixel.
 pub proof fn neighbours_never_overlap(a: Point, b: Point, c: Point, d: Point, x: Pixel, y: Pixel) {
   require twice_area(a, b, c) > 0, twice_area(b, a, d) > 0
@@ -97,7 +143,7 @@ proof fn triangle_winding(a: Point, b: Point, c: Point, x: Int, y: Int) {
 }
 
 // The three edge functions are the pixel's barycentric weights.
-proof fn sides_are_weights(a: Point, b: Point, c: Point, x: Int, y: Int) {
+pub proof fn sides_are_weights(a: Point, b: Point, c: Point, x: Int, y: Int) {
   spec (ab, bc, ca) = (side_of(a, b, x, y), side_of(b, c, x, y), side_of(c, a, x, y))
   claim ab + bc + ca == twice_area(a, b, c)
   claim ab * (c.y - y * subpixels) + bc * (a.y - y * subpixels) + ca * (b.y - y * subpixels) == 0
@@ -136,4 +182,16 @@ proof fn between_the_ends(a: Point, b: Point, c: Point, x: Int, y: Int) {
   claim side_of(b, c, x, y) > 0 and side_of(c, a, x, y) > 0
 
   sides_are_weights(a, b, c, x, y)
+}
+
+proof fn turn_of_edge(from: Point, to: Point, x: Int, y: Int) {
+  claim turn(to, from, x, y) == -turn(from, to, x, y)
+  claim if x * subpixels < min(from.x, to.x) { turn(from, to, x, y) == 0 }
+  claim if x * subpixels >= max(from.x, to.x) {
+    turn(from, to, x, y) == Int(to.y > y * subpixels) - Int(from.y > y * subpixels)
+  }
+
+  prove side_of(from, to, x, y)
+    == (x * subpixels - from.x) * (to.y - y * subpixels)
+      + (x * subpixels - to.x) * (y * subpixels - from.y)
 }

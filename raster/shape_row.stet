@@ -16,6 +16,18 @@ pub inline fn CornerRow.offset(self, lane: Lane) -> Offset {
   Offset { x: low_of(@grounds[lane]), y: high_of(@grounds[lane]), z: low_of(@heights[lane]) }
 }
 
+pub spec fn CornerRow.is_point(self, lane: Lane) -> Bool { is_on_grid(@points[lane]) }
+
+pub spec fn is_on_grid(both: Int) -> Bool {
+  -1 << 23 <= i32.wrap(both) <= 1 << 23 and -1 << 23 <= both >> 32 <= 1 << 23
+}
+
+pub spec fn point_of(both: Int) -> Point {
+  require is_on_grid(both)
+
+  Point { x: i32.wrap(both), y: i32(both >> 32) }
+}
+
 pub spec fn CornerRow.is_close(self, lane: Lane) -> Bool {
   is_close(low_of(@grounds[lane]), high_of(@grounds[lane]), @heights[lane])
 }

@@ -1,14 +1,20 @@
 // Gets eight triangles ready to be drawn in a tile.
 
+part proofs/stencil_row
+
+import ./depth { DepthPlane }
 import ./depth_buffer {
-  DepthBuffer, EdgeRamp, EdgeStep, EdgeValue, KeyRamp, Rank, Stencil, max_edge_value, rank_bits,
-  tile_columns,
+  DepthBuffer, EdgeRamp, EdgeStep, EdgeValue, KeyRamp, Rank, Stencil, key_of, max_edge_value,
+  rank_bits, tile_columns,
 }
-import ./depth_row { depth_row }
-import ./grid { max_tile_height, max_tile_width }
-import ./outline { Rect, subpixel_bits, subpixels }
+import ./depth_row { DepthRow, are_close, are_points, depth_row, plain_depth }
+import ./grid { Tile, max_tile_height, max_tile_width }
+import ./joins {
+  edges_pick_covered_pixels, is_covered, is_inner_side, is_within_edges, sides_are_weights,
+}
+import ./outline { Pixel, Point, side_of, subpixel_bits, subpixels, twice_area }
 import ./rows { Lane, Row, lanes, low_of, row, row_bits, signed_as, times_signed }
-import ./shape_row { CornerRow }
+import ./shape_row { CornerRow, is_on_grid, point_of }
 import ./view { View }
 
 type WideValue = Int where -max_edge_value <= it <= max_edge_value
@@ -21,73 +27,237 @@ data EdgeRow { first: Row<WideValue>, per_column: Row<Int>, per_row: Row<Int> }
 // The same in 32 bits, which can go straight from memory to every lane.
 data RampRow { first: Row<EdgeValue>, per_column: Row<EdgeStep>, per_row: Row<EdgeStep> }
 
-pub type StencilRow {
-  first_keys: Row<Int>,
-  per_column: Row<Int>,
-  per_row: Row<Int>,
+// Which pixels the triangles cover.
+data CoverRow {
   edges: [RampRow; 3],
   first_column: Row<Column>,
   end_column: Row<Column>,
   top: Row<TileRow>,
   bottom: Row<TileRow>,
   touching: u32,  // A bit for each triangle that may cover a pixel of the tile.
-  exact: u32,     // And for each whose depths fit, and stay within their limits.
+}
+
+pub type StencilRow {
+  first_keys: Row<Int>,
+  per_column: Row<Int>,
+  per_row: Row<Int>,
+  cover: CoverRow,
+  exact: u32,  // A bit for each triangle whose depths fit, and stay within their limits.
 }
 
 // The first lane has `first_rank`, and each of the others has one less than the last.
 pub simd fn StencilRow.new(
   corners: [CornerRow; 3],
   first_rank: Rank,
-  tile: Rect,
+  tile: Tile,
   view: View,
 ) -> StencilRow {
+  // A lane covers just those of the tile's pixels that its triangle winds around.
+  claim every k in 0..lanes {
+    if are_points(corners, k) { result.has_coverage(k, corners, tile) }
+  }
+
+  // If it's called exact, each of them gets the plain key.
+  claim every k in 0..lanes {
+    if has_bit(result.exact, k)
+        and are_points(corners, k)
+        and are_close(corners, k)
+        and k <= first_rank {
+      has_keys(result.stencil(k), k, corners, plain_depth(corners, k, view), first_rank - k, tile)
+    }
+  }
+
+  cover = cover_of(corners, tile)
+  depths = depth_row(corners, view)
+  within_limits = depths.is_within_limits(corners)
+  found = StencilRow {
+    first_keys: row(
+      k => first_key(
+        depths,
+        k,
+        tile.left + cover.first_column[k] * lanes,
+        tile.top + cover.top[k],
+        first_rank - k,
+      )
+    ),
+    per_column: row(k => depths.per_column[k] <<% rank_bits),
+    per_row: row(k => depths.per_row[k] <<% rank_bits),
+    cover,
+    exact: depths.exact & within_limits,
+  }
+
+  prove every k in 0..lanes {
+    if has_bit(found.exact, k)
+        and are_points(corners, k)
+        and are_close(corners, k)
+        and k <= first_rank {
+      has_keys(found.stencil(k), k, corners, plain_depth(corners, k, view), first_rank - k, tile)
+    }
+  } by {
+    prove has_bit(depths.exact, k) and has_bit(within_limits, k)
+    keys_are_plain(
+      found.stencil(k),
+      depths,
+      k,
+      corners,
+      plain_depth(corners, k, view),
+      first_rank - k,
+      tile,
+    )
+  }
+
+  prove every k in 0..lanes {
+    if are_points(corners, k) { found.has_coverage(k, corners, tile) }
+  } by {
+    coverage_is_plain(found, k, corners, tile)
+  }
+
+  found
+}
+
+inline fn first_key(depths: DepthRow, k: Lane, x: Int, y: Int, rank: Int) -> Int {
+  ((depths.at_origin[k] +% depths.per_row[k] *% y +% depths.per_column[k] *% x) <<% rank_bits)
+    | rank
+}
+
+inline fn cover_of(corners: [CornerRow; 3], tile: Tile) -> CoverRow {
+  claim every k in 0..lanes {
+    if are_points(corners, k) { result.is_set_up(k, triangle_at(corners, k), tile) }
+  }
+
   (a, b, c) = (corners[0].points, corners[1].points, corners[2].points)
-  (width, height) = (TileColumn(tile.right - tile.left), TileRow(tile.bottom - tile.top))
-
-  // Pairs are in the order of their high halves, so the shifts put x there.
-  (p, q, r) = (row(k => a[k] <<% 32), row(k => b[k] <<% 32), row(k => c[k] <<% 32))
-  left = row(k => TileColumn(min(pixel_from(min(p[k], min(q[k], r[k])), tile.left), width)))
-  right = row(k => TileColumn(min(pixel_from(max(p[k], max(q[k], r[k])), tile.left), width)))
-  top = row(k => TileRow(min(pixel_from(min(a[k], min(b[k], c[k])), tile.top), height)))
-  bottom = row(k => TileRow(min(pixel_from(max(a[k], max(b[k], c[k])), tile.top), height)))
+  BoundsRow { left, top, right, bottom } = bounds_of(corners, tile)
   (x, y) = (row(k => tile.left + (left[k] & -lanes)), row(k => tile.top + top[k]))
-
-  winding = row(k => {
-    times_signed(c[k] -% a[k], (b[k] >> 32) - (a[k] >> 32))
-      -% times_signed((c[k] >> 32) - (a[k] >> 32), b[k] -% a[k])
-  })
-
+  winding = row(k => winding_of(a[k], b[k], c[k]))
   (ab, bc, ca) =
     (edge_row(a, b, winding, x, y), edge_row(b, c, winding, x, y), edge_row(c, a, winding, x, y))
   across = row(k => right[k] - 1 - (left[k] & -lanes))
   down = row(k => bottom[k] - 1 - top[k])
   touching = row_bits(k => {
-    (ab.most(k, across[k], down[k])
-        | bc.most(k, across[k], down[k])
-        | ca.most(k, across[k], down[k])
-        | (right[k] - 1 - left[k])
-        | down[k])
-      >= 0
+    are_signs_clear(
+      ab.most(k, across[k], down[k]),
+      bc.most(k, across[k], down[k]),
+      ca.most(k, across[k], down[k]),
+      right[k] - 1 - left[k],
+      down[k],
+    )
   })
 
-  depths = depth_row(corners, view)
-  first = row(k => depths.at_origin[k] +% depths.per_row[k] *% y[k] +% depths.per_column[k] *% x[k])
-  StencilRow {
-    first_keys: row(k => (first[k] <<% rank_bits) | (first_rank - k)),
-    per_column: row(k => depths.per_column[k] <<% rank_bits),
-    per_row: row(k => depths.per_row[k] <<% rank_bits),
+  cover = CoverRow {
     edges: [ab.narrowed(), bc.narrowed(), ca.narrowed()],
     first_column: row(k => Column(left[k] >> 3)),
     end_column: row(k => Column((right[k] + lanes - 1) >> 3)),
     top,
     bottom,
     touching,
-    exact: depths.exact & depths.is_within_limits(corners),
+  }
+
+  prove every k in 0..lanes {
+    if are_points(corners, k) { cover.is_set_up(k, triangle_at(corners, k), tile) }
+  } by {
+    prove (left[k] & -lanes) == cover.first_column[k] * lanes
+    prove winding[k] == triangle_at(corners, k).area()
+    narrowing_keeps_edge(
+      ab,
+      cover.edges[0],
+      k,
+      a[k],
+      b[k],
+      winding[k],
+      x[k],
+      y[k],
+      across[k],
+      down[k],
+    )
+    narrowing_keeps_edge(
+      bc,
+      cover.edges[1],
+      k,
+      b[k],
+      c[k],
+      winding[k],
+      x[k],
+      y[k],
+      across[k],
+      down[k],
+    )
+    narrowing_keeps_edge(
+      ca,
+      cover.edges[2],
+      k,
+      c[k],
+      a[k],
+      winding[k],
+      x[k],
+      y[k],
+      across[k],
+      down[k],
+    )
+  }
+
+  cover
+}
+
+inline fn are_signs_clear(a: Int, b: Int, c: Int, d: Int, e: Int) -> Bool {
+  claim result == (a >= 0 and b >= 0 and c >= 0 and d >= 0 and e >= 0)
+
+  (a | b | c | d | e) >= 0
+}
+
+// The part of each triangle's bounds that's in the tile, from its corner.
+data BoundsRow {
+  left: Row<TileColumn>,
+  top: Row<TileRow>,
+  right: Row<TileColumn>,
+  bottom: Row<TileRow>,
+}
+
+inline fn bounds_of(corners: [CornerRow; 3], tile: Tile) -> BoundsRow {
+  claim every k in 0..lanes {
+    if are_points(corners, k) {
+      shape = triangle_at(corners, k)
+      result.left[k] == shape.left(tile)
+        and result.right[k] == shape.right(tile)
+        and result.top[k] == shape.top(tile)
+        and result.bottom[k] == shape.bottom(tile)
+    }
+  }
+
+  (a, b, c) = (corners[0].points, corners[1].points, corners[2].points)
+  (width, height) = (TileColumn(tile.right - tile.left), TileRow(tile.bottom - tile.top))
+
+  // Pairs are in the order of their high halves, so the shifts put x there.
+  (p, q, r) = (row(k => a[k] <<% 32), row(k => b[k] <<% 32), row(k => c[k] <<% 32))
+  prove every k in 0..lanes {
+    p[k] == Int(low_of(a[k])) << 32
+      and q[k] == Int(low_of(b[k])) << 32
+      and r[k] == Int(low_of(c[k])) << 32
+  }
+
+  BoundsRow {
+    left: row(k => TileColumn(min(pixel_from(min(p[k], min(q[k], r[k])), tile.left), width))),
+    right: row(k => TileColumn(min(pixel_from(max(p[k], max(q[k], r[k])), tile.left), width))),
+    top: row(k => TileRow(min(pixel_from(min(a[k], min(b[k], c[k])), tile.top), height))),
+    bottom: row(k => TileRow(min(pixel_from(max(a[k], max(b[k], c[k])), tile.top), height))),
   }
 }
 
+inline fn winding_of(a: Int, b: Int, c: Int) -> Int {
+  spec are_on_grid = is_on_grid(a) and is_on_grid(b) and is_on_grid(c)
+  claim if are_on_grid { result == twice_area(point_of(a), point_of(b), point_of(c)) }
+
+  proof if are_on_grid {
+    prove low_of(c -% a) == Int(low_of(c)) - low_of(a)
+      and low_of(b -% a) == Int(low_of(b)) - low_of(a)
+    prove low_of((b >> 32) - (a >> 32)) == (b >> 32) - (a >> 32)
+      and low_of((c >> 32) - (a >> 32)) == (c >> 32) - (a >> 32)
+  }
+
+  times_signed(c -% a, (b >> 32) - (a >> 32)) -% times_signed((c >> 32) - (a >> 32), b -% a)
+}
+
 // Of the columns or rows from `start` on, the first whose centre isn't before a pair's high half.
-inline fn pixel_from(both: Int, start: outline.Pixel) -> Int {
+inline fn pixel_from(both: Int, start: Pixel) -> Int {
   max(((both >> 32) + (subpixels - 1 - start * subpixels)) >> subpixel_bits, 0)
 }
 
@@ -99,17 +269,57 @@ inline fn edge_row(
   x: Row<Int>,
   y: Row<Int>,
 ) -> EdgeRow {
+  claim every k in 0..lanes {
+    if is_on_grid(from[k]) and is_on_grid(to[k]) and is_near_image(x[k], y[k]) {
+      is_ramp_of(
+        result.first[k],
+        result.per_column[k],
+        result.per_row[k],
+        point_of(from[k]),
+        point_of(to[k]),
+        winding[k],
+        x[k],
+        y[k],
+      )
+    }
+  }
+
   per_column = signed_as(row(k => (to[k] >> 32) - (from[k] >> 32)), winding)
   per_row = signed_as(row(k => ((from[k] <<% 32) >> 32) - ((to[k] <<% 32) >> 32)), winding)
-  first = row(k => {
-    across = times_signed((x[k] <<% subpixel_bits) -% from[k], per_column[k])
-    down = times_signed((y[k] <<% subpixel_bits) -% (from[k] >> 32), per_row[k])
-    loses_centres = (per_column[k] <<% 32) +% per_row[k] <= 0
-    value = (across +% down -% Int(loses_centres)) >> subpixel_bits
-    WideValue(min(max(value, -max_edge_value), max_edge_value))
-  })
+  prove every k in 0..lanes {
+    per_column[k] == signed((to[k] >> 32) - (from[k] >> 32), winding[k])
+  }
 
+  prove every k in 0..lanes {
+    per_row[k] == signed(Int(low_of(from[k])) - low_of(to[k]), winding[k])
+  }
+
+  first = row(k => first_value(from[k], per_column[k], per_row[k], x[k], y[k]))
   EdgeRow { first, per_column, per_row }
+}
+
+inline fn first_value(from: Int, per_column: Int, per_row: Int, x: Int, y: Int) -> WideValue {
+  spec fits =
+    is_on_grid(from) and is_near_image(x, y) and max(per_column.abs(), per_row.abs()) <= 1 << 24
+  claim if fits {
+    result == limited(edge_value(point_of(from), per_column, per_row, x, y))
+  }
+
+  across = times_signed((x <<% subpixel_bits) -% from, per_column)
+  down = times_signed((y <<% subpixel_bits) -% (from >> 32), per_row)
+  loses_centres = (per_column <<% 32) +% per_row <= 0
+  proof if fits {
+    prove low_of((x <<% subpixel_bits) -% from) == x * subpixels - low_of(from)
+      and low_of(per_column) == per_column
+    prove low_of((y <<% subpixel_bits) -% (from >> 32)) == y * subpixels - (from >> 32)
+      and low_of(per_row) == per_row
+    prove across == (x * subpixels - low_of(from)) * per_column and across.abs() <= 1 << 48
+    prove down == (y * subpixels - (from >> 32)) * per_row and down.abs() <= 1 << 48
+    prove loses_centres == (per_column < 0 or (per_column == 0 and per_row <= 0))
+  }
+
+  value = (across +% down -% Int(loses_centres)) >> subpixel_bits
+  min(max(value, -max_edge_value), max_edge_value)
 }
 
 // An edge's greatest value, up to so many pixels across and down.
@@ -120,6 +330,8 @@ inline fn EdgeRow.most(self, lane: Lane, across: Int, down: Int) -> Int {
 }
 
 inline fn EdgeRow.narrowed(self) -> RampRow {
+  claim every k in 0..lanes { result.is_narrowed(k, self) }
+
   RampRow {
     first: row(k => EdgeValue(i32(@first[k]))),
     per_column: steps_of(@per_column),
@@ -129,6 +341,8 @@ inline fn EdgeRow.narrowed(self) -> RampRow {
 
 // No two points in the guard band are farther apart than a step can be.
 inline fn steps_of(wide: Row<Int>) -> Row<EdgeStep> {
+  claim every k in 0..lanes { result[k] == low_of(wide[k]) }
+
   narrow = row(k => low_of(wide[k]))
   var steps: Row<EdgeStep> = [0; lanes]
   for k in 0..lanes { steps[k] = narrow[k] }
@@ -139,21 +353,40 @@ inline fn RampRow.ramp(self, lane: Lane) -> EdgeRamp {
   EdgeRamp { first: @first[lane], per_column: @per_column[lane], per_row: @per_row[lane] }
 }
 
+inline fn StencilRow.stencil(self, k: Lane) -> Stencil {
+  Stencil {
+    edges: [@cover.edges[0].ramp(k), @cover.edges[1].ramp(k), @cover.edges[2].ramp(k)],
+    keys: KeyRamp { first: @first_keys[k], per_column: @per_column[k], per_row: @per_row[k] },
+    first_column: @cover.first_column[k],
+    end_column: @cover.end_column[k],
+    top: @cover.top[k],
+    bottom: @cover.bottom[k],
+  }
+}
+
 // Draws the lanes that have their bit in `wanted`. Returns the bits of those that it couldn't.
 pub simd fn StencilRow.draw(self, wanted: u32, edit buffer: DepthBuffer) -> u32 {
-  var left = wanted & @touching & @exact
+  require wanted < 1 << lanes
+  claim result == wanted & @cover.touching & ~@exact and result < 1 << lanes
+  claim @are_drawn(wanted & @cover.touching & @exact, lanes, old buffer, buffer)
+
+  spec all = wanted & @cover.touching & @exact
+  spec var done = 0
+  var left = wanted & @cover.touching & @exact
   while left != 0 {
+    invariant 0 <= done <= lanes and left == (all >> done) << done
+    invariant @are_drawn(all, done, old buffer, buffer)
+
     k = left.trailing_zeros() % lanes
+    proof next_bit(all, done, left)
     left &= left - 1
-    buffer.draw_triangle(Stencil {
-      edges: [@edges[0].ramp(k), @edges[1].ramp(k), @edges[2].ramp(k)],
-      keys: KeyRamp { first: @first_keys[k], per_column: @per_column[k], per_row: @per_row[k] },
-      first_column: @first_column[k],
-      end_column: @end_column[k],
-      top: @top[k],
-      bottom: @bottom[k],
-    })
+    spec before = buffer
+    buffer.draw_triangle(@stencil(k))
+    proof one_more_is_drawn(self, all, done, k, old buffer, before, buffer)
+    spec done = k + 1
   }
 
-  wanted & @touching & ~@exact
+  prove every k in done..lanes { not has_bit(all, k) } by { cases done }
+  proof unwanted_add_nothing(self, all, done, lanes, old buffer, buffer)
+  wanted & @cover.touching & ~@exact
 }

@@ -2,7 +2,7 @@ import random
 import ./clip { snap }
 import ./depth { DepthPlane }
 import ./depth_buffer { first_rank }
-import ./outline { bounds }
+import ./outline { Rect, bounds }
 import ./pose { Pose }
 import ./rows { pair }
 import ./triple { map_three }

@@ -9,6 +9,7 @@ spec fn is_narrow(normal: ExactVector, volume: Int) -> Bool {
 spec fn Terms.has(self, lane: Lane, normal: ExactVector, volume: Int, view: View) -> Bool {
   normal.largest() < volume.abs()
     and max(@per_column[lane].abs(), @per_row[lane].abs()) < 1 << max_slope_bits
+    and @at_origin[lane].abs() < 1 << 54
     and is_plane_of(
       exact_gradient(normal, volume),
       @per_column[lane],
@@ -81,4 +82,16 @@ proof fn lane_is_plain(
   claim found.has(k, DepthPlane([a, b, c], ahead, view))
 
   plane_is_exact([a, b, c], ahead, found.per_column[k], found.per_row[k], found.at_origin[k], view)
+}
+
+proof fn limit_products_fit(low: Int, high: Int, least: Int, most: Int) {
+  require -1 << 63 <= low < 1 << 63, -1 << 63 <= high < 1 << 63, 0 < least < most < 1 << 63
+  require (low | high).leading_zeros() + most.leading_zeros() > 64
+  claim low *% most == low * most, high *% least == high * least
+
+  prove 0 <= low <= low | high and 0 <= high <= low | high
+  prove (low | high) * most < 1 << 63
+
+  product_grows(low, most, low | high, most)
+  product_grows(high, least, low | high, most)
 }
