@@ -2,6 +2,8 @@
 
 must not panic
 
+part proofs/clip
+
 import ./outline { Point, subpixel_bits, subpixels }
 import ./view { ClipPoint, ClipValue, NearDistance, View, clip_bits, guard_bits }
 
@@ -55,6 +57,13 @@ pub fn Clipper.new() -> Clipper { Clipper {} }
 
 // Appends the corners of the part of a triangle that's inside every boundary.
 pub fn Clipper.add_outline(edit self, triangle: [ClipPoint; 3], view: View, edit to: List<Point>) {
+  claim old to.size <= to.size <= old to.size + 96
+
+  // What's left of each edge depends on that edge alone, and is an edge of the outline.
+  claim every k in 0..3 {
+    has_part_of(to[old to.size..], corner_before(triangle, k), triangle[k], view)
+  }
+
   @kept.clear()
   @kept.extend(triangle)
 
@@ -62,12 +71,41 @@ pub fn Clipper.add_outline(edit self, triangle: [ClipPoint; 3], view: View, edit
   for done, boundary in Boundary.all {
     // No cut undoes an earlier one.
     invariant every point in @kept { is_inside(point, view.near, done) }
+    invariant @kept.size <= 3 << done
+    invariant every k in 0..3 {
+      if edge_after(corner_before(triangle, k), triangle[k], view.near, done) is some((a, b)) {
+        has_edge(@kept, a, b)
+      }
+    }
 
     cut(@kept, boundary, view.near, edit @spare)
+    prove every k in 0..3 {
+      if edge_after(corner_before(triangle, k), triangle[k], view.near, done + 1) is some((a, b)) {
+        has_edge(@spare, a, b)
+      }
+    } by {
+      if edge_after(corner_before(triangle, k), triangle[k], view.near, done) is some((p, q)) {
+        cut_keeps_edge(@kept, boundary, view.near, @spare, p, q)
+      }
+    }
+
     swap(edit @kept, edit @spare)
   }
 
-  for point in @kept { to.push(snap(point, view) else never) }
+  for done, point in @kept {
+    invariant to.size == old to.size + done
+    invariant every i in 0..done { snap(@kept[i], view) == to[old to.size + i] }
+
+    to.push(snap(point, view) else never)
+  }
+
+  prove every k in 0..3 {
+    has_part_of(to[old to.size..], corner_before(triangle, k), triangle[k], view)
+  } by {
+    if edge_after(corner_before(triangle, k), triangle[k], view.near, 5) is some((p, q)) {
+      snapping_keeps_edge(@kept, to[old to.size..], p, q, view)
+    }
+  }
 }
 
 // Whether none of the first `count` boundaries cuts the point off.
@@ -83,9 +121,13 @@ spec fn is_inside(point: ClipPoint, near: Int, count: Int) -> Bool {
 fn cut(polygon: [ClipPoint], boundary: Boundary, near: NearDistance, edit kept: List<ClipPoint>) {
   proved require every point in polygon { is_inside(point, near, Int(boundary)) }
   claim every point in kept { is_inside(point, near, Int(boundary) + 1) }
+  claim kept.size <= 2 * polygon.size and is_cut_up_to(polygon, polygon.size, boundary, near, kept)
 
   kept.clear()
   for i, to in polygon {
+    invariant kept.size <= 2 * i and is_cut_up_to(polygon, i, boundary, near, kept)
+    invariant every point in kept { is_inside(point, near, Int(boundary) + 1) }
+
     from = polygon[if i == 0 { polygon.size - 1 } else { i - 1 }]
     if crossing(from, to, boundary, near) is some(point) { kept.push(point) }
     if boundary.margin(to, near) >= 0 { kept.push(to) }
@@ -127,4 +169,32 @@ pub proof fn edge_is_cut_alike(a: ClipPoint, b: ClipPoint, near: NearDistance) {
   claim every boundary: Boundary {
     crossing(a, b, boundary, near) == crossing(b, a, boundary, near)
   }
+}
+
+// Two triangles share the edge from a to b. If any of it is left, their outlines share that too,
+// with the same two snapped ends. Nothing calls this.
+pub fn neighbours_share_their_edge(
+  a: ClipPoint,
+  b: ClipPoint,
+  one: [ClipPoint; 3],
+  other: [ClipPoint; 3],
+  view: View,
+) -> ProofOnly<Bool> {
+  claim if has_edge(one, a, b) and has_edge(other, b, a) { result }
+
+  var clipper = Clipper(), first = List<Point>(), second = List<Point>()
+  clipper.add_outline(one, view, edit first)
+  clipper.add_outline(other, view, edit second)
+  proof edge_is_clipped_alike(a, b, view.near, 5)
+  prove first[0..] == first and second[0..] == second
+  prove if has_edge(one, a, b) { has_part_of(first, a, b, view) }
+  prove if has_edge(other, b, a) { has_part_of(second, b, a, view) }
+  proof_only(
+    if edge_after(a, b, view.near, 5) is some((from, to)) {
+      snap(from, view) is some(p)
+        and snap(to, view) is some(q)
+        and has_edge(first, p, q)
+        and has_edge(second, q, p)
+    }
+  )
 }
