@@ -45,6 +45,10 @@ pub type Texture {
 // The texels go row by row, from the top left.
 pub fn Texture.new(width: Int, height: Int, take texels: List<Colour>) -> Texture
     fails TextureError {
+  claim if succeeds {
+    1 << Int(result.width_bits) == width and 1 << Int(result.height_bits) == height
+  }
+
   (across, down) = (checked_side(width), checked_side(height))
   if texels.size != across * down { fail :wrong_texel_count(texels.size) }
 
@@ -145,7 +149,7 @@ inline fn Level.place_of(self, x: Int, y: Int) -> Int {
   @start + y * @stride + x * texel_size
 }
 
-inline fn Level.end(self) -> Size { @place_of(@width, @height) + pair_size }
+internal inline fn Level.end(self) -> Size { @place_of(@width, @height) + pair_size }
 
 // The texture repeats in both directions.
 inline fn Level.square_at(self, bytes: [u8], x: Int, y: Int) -> [Colour; 4] {
@@ -175,4 +179,46 @@ pub inline fn sample(texture: Texture, u: i32, v: i32, wanted_level: Int) -> Sam
 
 pub inline fn Sample.filtered(self) -> Colour {
   mix(mix(@texels[0], @texels[1], @across), mix(@texels[2], @texels[3], @across), @down)
+}
+
+// The first mipmap has the texture's own shape. Each of the others is half as wide and high as the
+// one before, down to one texel, and lies wholly before it in the bytes.
+pub proof fn mipmaps_halve(texture: Texture, number: Int) {
+  require 0 <= number <= texture.last_level()
+
+  spec level = texture.level(number)
+  claim if number == 0 {
+    level.width == 1 << Int(texture.width_bits) and level.height == 1 << Int(texture.height_bits)
+  } else {
+    larger = texture.level(number - 1)
+    level.width == max(larger.width / 2, 1)
+      and level.height == max(larger.height / 2, 1)
+      and level.start + level.stride * (level.height + 1) <= larger.start
+  }
+
+  claim (number == texture.last_level()) == (level.width == 1 and level.height == 1)
+
+  if number > 0 {
+    next_level_is_half(
+      u32(max(Int(texture.width_bits) - number + 1, 0)),
+      u32(max(Int(texture.height_bits) - number + 1, 0)),
+    )
+  }
+}
+
+proof fn next_level_is_half(width_bits: SideBits, height_bits: SideBits) {
+  require width_bits > 0 or height_bits > 0
+
+  spec larger = level_of(width_bits, height_bits)
+  spec level = level_of(u32(max(Int(width_bits) - 1, 0)), u32(max(Int(height_bits) - 1, 0)))
+  claim level.width == max(larger.width / 2, 1) and level.height == max(larger.height / 2, 1)
+  claim level.start + level.stride * (level.height + 1) <= larger.start
+
+  cases width_bits, height_bits
+}
+
+// A texture has the bytes of any level that's no larger than its own.
+pub proof fn level_is_inside(texture: Texture, width_bits: SideBits, height_bits: SideBits) {
+  require width_bits <= texture.width_bits, height_bits <= texture.height_bits
+  claim level_of(width_bits, height_bits).end() <= texture.bytes.size
 }
