@@ -8,7 +8,7 @@ pub module
 
 import ./raster/batch { Batch }
 import ./raster/colour
-import ./raster/grid { Grid }
+import ./raster/grid { Grid, is_whole_bands, share_is_whole_bands }
 import ./raster/mesh
 import ./raster/numbering { Numbering }
 import ./raster/outline
@@ -52,7 +52,7 @@ pub type Renderer {
   grid: Grid,
   patches: Numbering,
   batches: List<Batch>,
-}
+} where pixels.size == grid.width * grid.height and batches.size > 0
 
 // Each stage of a frame is divided among `workers` jobs, which the machine's cores take in turn. So
 // it's also the most threads that are used. A tile is at most `tile_size` pixels each way, and
@@ -93,15 +93,24 @@ pub fn Renderer.draw(edit self, camera: Camera, background: Sky, objects: [Objec
 
 // Threads can't share a row of the image, so each job takes whole bands, which are rows of tiles.
 fn fill_bands(frame: Frame, edit pixels: [Colour]) {
+  require frame.batches.size > 0, pixels.size == frame.grid.width * frame.grid.height
+
   grid = frame.grid
-  band_size = grid.tile_height * grid.width
-  pixels.parallel_chunks(
-    grid.rows.ceil_div(frame.batches.size) * band_size,
-    (start, edit share) => {
-      var canvas = Canvas()
-      for k in 0..share.size.ceil_div(band_size) {
-        canvas.fill_band(start / band_size + k, frame, edit share.chunk_up_to(k, band_size))
-      }
-    },
-  )
+  (bands, band_size) = (grid.rows.ceil_div(frame.batches.size), grid.tile_height * grid.width)
+  pixels.parallel_chunks(bands * band_size, (start, edit share) => {
+    proof share_is_whole_bands(grid, bands, start, share.size)
+    fill_share(start / band_size, frame, edit share)
+  })
+}
+
+fn fill_share(first_band: Size, frame: Frame, edit share: [Colour]) {
+  proved require is_whole_bands(frame.grid, first_band, share.size)
+
+  band_size = frame.grid.tile_height * frame.grid.width
+  var canvas = Canvas()
+  for k in 0..share.size.ceil_div(band_size) {
+    invariant canvas.suits(frame.objects)
+
+    canvas.fill_band(first_band + k, frame, edit share.chunk_up_to(k, band_size))
+  }
 }

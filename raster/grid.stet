@@ -17,7 +17,9 @@ pub type Grid {
   pub readonly tile_height: Side where it <= max_tile_height,
   pub readonly columns: Side,
   pub readonly rows: Side,
-} where (columns - 1) * tile_width < width and (rows - 1) * tile_height < height
+}
+  where (columns - 1) * tile_width < width
+    and (rows - 1) * tile_height < height <= rows * tile_height
 
 // A short image gets thinner bands, in steps of this many rows, so that more workers have one.
 const band_step = 8
@@ -37,9 +39,14 @@ pub fn Grid.new(width: Side, height: Side, tile_size: Side, workers: Int) -> Gri
   }
 }
 
+pub spec fn Grid.height_of(self, row: Int) -> Int {
+  min(@tile_height, @height - row * @tile_height)
+}
+
 // A tile at the right or the bottom is cut short by the image's edge.
 pub fn Grid.area_of(self, column: Int, row: Int) -> Tile {
   require 0 <= column < @columns, 0 <= row < @rows
+  claim result.right <= @width and result.bottom - result.top == @height_of(row)
 
   (left, top) = (column * @tile_width, row * @tile_height)
   Rect {
@@ -47,5 +54,39 @@ pub fn Grid.area_of(self, column: Int, row: Int) -> Tile {
     top,
     right: min(left + @tile_width, @width),
     bottom: min(top + @tile_height, @height),
+  }
+}
+
+// Whether so many pixels divide into exactly the bands from this one on.
+pub spec fn is_whole_bands(grid: Grid, first: Int, size: Size) -> Bool {
+  band_size = grid.tile_height * grid.width
+  every k in 0..size.ceil_div(band_size) {
+    first + k < grid.rows
+      and min(band_size, size - k * band_size) == grid.height_of(first + k) * grid.width
+  }
+}
+
+pub proof fn share_is_whole_bands(grid: Grid, bands: Int, start: Size, size: Size) {
+  spec band_size = grid.tile_height * grid.width
+
+  require bands > 0, start % (bands * band_size) == 0
+  require size == min(bands * band_size, grid.width * grid.height - start)
+
+  claim is_whole_bands(grid, start / band_size, size)
+
+  first = start / (bands * band_size) * bands
+  division_is_unique(start, band_size, first, 0)
+  prove every k in 0..size.ceil_div(band_size) {
+    first + k < grid.rows
+      and min(band_size, size - k * band_size) == grid.height_of(first + k) * grid.width
+  } by {
+    prove k * band_size < size
+    prove k < bands
+    mul_monotonic(k + 1, bands, band_size)
+    left = grid.height - (first + k) * grid.tile_height
+    prove min(band_size, size - k * band_size) == min(band_size, left * grid.width)
+    prove left > 0
+    prove first + k < grid.rows
+    cases left < grid.tile_height
   }
 }

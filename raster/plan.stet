@@ -1,11 +1,12 @@
 // What's the same for a run of blocks that have one surface, one mipmap and one window of haze.
 
 import ./logarithm { octave }
+import ./mesh { Object }
 import ./rows { Row, lanes, row }
 import ./scene { Scene }
 import ./sky { WindowStart, window }
 import ./survey { BlockNumber }
-import ./texture { SideBits, level_of, span_bits, texel_size }
+import ./texture { SideBits, level_is_inside, level_of, span_bits, texel_size }
 import ./weight_row { PlaneStep }
 
 pub type TileStart = Int where -17 << 57 <= it <= 17 << 57
@@ -37,8 +38,29 @@ pub data Plan {
 // The steps and a texel's column and row have to fit in 16 signed bits.
 const max_side_bits = 13
 
+// Whether it has the layout of a mipmap that's inside its object's texture.
+pub spec fn Plan.is_valid(self, objects: [Object]) -> Bool {
+  @has_layout()
+    and @object < objects.size
+    and level_of(@width_bits, @height_bits).end() <= objects[@object].texture.bytes.size
+}
+
+pub spec fn Plan.has_layout(self) -> Bool {
+  opaque
+
+  level = level_of(@width_bits, @height_bits)
+  @start == level.start
+    and @stride == level.stride
+    and max(@width_bits, @height_bits) <= max_side_bits
+    and @last_texel == level.width - 1 + ((level.height - 1) << 16)
+    and @place_steps == texel_size + (level.stride << 16)
+}
+
 // Makes this the plan for a block's first pixel.
 pub simd fn Plan.reset(edit self, number: BlockNumber, scene: Scene) {
+  proved require scene.is_valid()
+  claim @log_count == 0 or @is_valid(scene.objects)
+
   (group, lane) = scene.surface_at(number, 0)
   surface = scene.surfaces[group]
   for corner in 0..3 {
@@ -69,6 +91,7 @@ pub simd fn Plan.reset(edit self, number: BlockNumber, scene: Scene) {
   @width_bits = u32((Int(skin.side_bits[lane] & 0xffff) - wanted).clamp(0, span_bits))
   @height_bits = u32((Int(skin.side_bits[lane] >> 16) - wanted).clamp(0, span_bits))
   level = level_of(@width_bits, @height_bits)
+  proof level_is_inside(scene.objects[@object].texture, @width_bits, @height_bits)
   (@start, @stride) = (level.start, level.stride)
   if max(@width_bits, @height_bits) <= max_side_bits {
     @last_texel = u32(level.width - 1 + ((level.height - 1) << 16))
@@ -82,6 +105,8 @@ inline fn in_halves(first: i32) -> u32 { 2 * u32(first & 0xffff) + 1 }
 
 // Whether a block that has one surface can use this plan.
 pub inline fn Plan.serves(self, number: BlockNumber, scene: Scene) -> Bool {
+  claim if result { @log_count > 0 }
+
   logs = scene.survey.logs[number]
   (scene.survey.ranks[number][0] == @rank)
     & (not rows.any(k => u32.wrap(logs[k] -% @least_log) >= @log_count))

@@ -138,6 +138,10 @@ pub inline fn halves(f: fn(HalfLane) -> i16) -> Halves {
 
 // These two are free.
 pub inline fn halves_of(values: Block<u32>) -> Halves {
+  claim every k in 0..block_lanes {
+    result[2 * k] == i16.wrap(values[k]) and result[2 * k + 1] == i16.wrap(values[k] >> 16)
+  }
+
   halves(k => i16.wrap(values[k / 2] >> (16 * (k % 2))))
 }
 

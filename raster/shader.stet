@@ -3,17 +3,22 @@
 // Each step is done for a batch of blocks before the next begins. The short loops keep several
 // blocks in flight, and let many texels be on their way from memory at once.
 
+part proofs/shader
+
 import ./colour { Colour }
 import ./filter { Fragments, fraction_of }
+import ./grid { Tile }
 import ./logarithm { octave }
-import ./outline { Rect }
 import ./plan { Plan }
 import ./rows { Block, BlockLane, Row, block, block_lanes, halves, halves_of, lanes, row, whole_of }
 import ./scene { Scene }
 import ./sky { fractions_in }
-import ./surface_row { Skin }
-import ./survey { BlockList, BlockNumber, corner_of }
-import ./texture { pair_size, room_per_side, texel_size }
+import ./surface_row { Skin, are_sides_within, max_texel_bits }
+import ./survey { BlockList, BlockNumber, corner_of, tile_blocks }
+import ./texture {
+  SideBits, Texture, level_is_inside, level_of, pair_size, room_per_side, texel_size,
+}
+import ./view { Side }
 import ./weights { PlaneValue, Planes, Weights }
 
 const batch_size = 16
@@ -61,18 +66,27 @@ pub type Shader {
 pub fn Shader.new() -> Shader { Shader {} }
 
 // Colours the blocks that aren't hazed. Returns those that lanes couldn't do exactly.
-pub fn Shader.colour(edit self, scene: Scene, edit pixels: [Colour], stride: Size) -> BlockList {
+pub fn Shader.colour(edit self, scene: Scene, edit pixels: [Colour], stride: Side) -> BlockList {
+  proved require scene.is_valid(), holds_tile(pixels.size, stride, scene.area)
+  claim never panics
+
   var doubts = BlockList(), mixed = copy scene.survey.mixed
-  for blocks in scene.survey.single.all().chunks(batch_size) {
-    @weigh_planned(blocks, scene, edit mixed)
+  single = scene.survey.single.all()
+  for batch in 0..single.size.ceil_div(batch_size) {
+    invariant doubts.size + mixed.size
+      <= scene.survey.mixed.size + min(batch * batch_size, single.size)
+
+    @weigh_planned(single.chunk_up_to(batch, batch_size), scene, edit mixed)
     @divide(edit doubts)
     @locate_planned(scene)
     @fetch_planned(scene)
     @finish(scene, edit pixels, stride)
   }
 
-  for blocks in mixed.all().chunks(batch_size) {
-    @weigh_mixed(blocks, scene)
+  for batch in 0..mixed.size.ceil_div(batch_size) {
+    invariant doubts.size + max(mixed.size - batch * batch_size, 0) <= tile_blocks
+
+    @weigh_mixed(mixed.all().chunk_up_to(batch, batch_size), scene)
     @divide(edit doubts)
     @locate_mixed(scene)
     @fetch_mixed(scene)
@@ -80,6 +94,11 @@ pub fn Shader.colour(edit self, scene: Scene, edit pixels: [Colour], stride: Siz
   }
 
   doubts
+}
+
+// Whether so many pixels, in rows of this length, have all of a tile's.
+pub spec fn holds_tile(size: Int, stride: Int, tile: Tile) -> Bool {
+  tile.right <= stride and (tile.bottom - tile.top) * stride <= size
 }
 
 // Leaves any block that no one plan serves to be coloured as a mixed one.
@@ -90,10 +109,21 @@ simd fn Shader.weigh_planned(
   edit mixed: BlockList,
 ) {
   require 0 < blocks.size <= batch_size
+  proved require scene.is_valid(), mixed.size + blocks.size <= tile_blocks
+  claim mixed.size + @count == old mixed.size + blocks.size
+  claim @has_plans(@count, scene)
 
   var count = 0, last = 0
   @plans[0].reset(blocks[0], scene)
-  for number in blocks {
+  for done, number in blocks {
+    invariant 0 <= last <= count <= done
+      and last < batch_size
+      and mixed.size + count == old mixed.size + done
+    invariant every i in 0..count { @plan_of[i] <= @plan_of[count - 1] <= last }
+    invariant count == 0 or @plan_of[count - 1] < count
+    invariant @has_plans(count, scene),
+      @plans[last].log_count == 0 or @plans[last].is_valid(scene.objects)
+
     if not @plans[last].serves(number, scene) {
       if count > 0 and @plan_of[count - 1] == last { last += 1 }
       @plans[last].reset(number, scene)
@@ -124,9 +154,13 @@ simd fn Shader.weigh_planned(
 // Each of a block's shapes puts its own numbers in the lanes that it owns.
 simd fn Shader.weigh_mixed(edit self, blocks: [BlockNumber], scene: Scene) {
   require blocks.size <= batch_size
+  proved require scene.is_valid()
+  claim @count == blocks.size and @has_skins(@count, scene)
 
   @count = blocks.size
   for i, number in blocks {
+    invariant @has_skins(i, scene)
+
     (across, down) = corner_of(number)
     (x, y) = (scene.area.left + across, scene.area.top + down)
     ranks = scene.survey.ranks[number]
@@ -135,11 +169,24 @@ simd fn Shader.weigh_mixed(edit self, blocks: [BlockNumber], scene: Scene) {
     var upper: Planes = [[0; lanes]; 3], lower: Planes = [[0; lanes]; 3]
     var u_and_v = signed, u_steps = [signed; 2], v_steps = [signed; 2]
     var light_steps = signed, light_and_footprint = signed, side_bits = signed
-    var left = u32(0xffff), any_object = 0, all_objects = -1
+    var left = u32(0xffff), first_object = Int.max_value(), last_object = 0
     while left != 0 {
+      invariant left < 1 << block_lanes
+      invariant every k in 0..block_lanes {
+        has_bit(left, k) or can_read(side_bits[k], ranks[k], scene)
+      }
+
+      invariant every k in 0..block_lanes {
+        has_bit(left, k) or first_object <= scene.object_of(ranks[k]) <= last_object
+      }
+
+      decreases left
+
       first = left.trailing_zeros() % block_lanes
       rank = scene.survey.ranks[number][first]
-      left &= rows.bits(k => ranks[k] != rank)
+      others = rows.bits(k => ranks[k] != rank)
+      proof mask_loses_first_bit(left, others)
+      left &= others
       (group, lane) = scene.surface_at(number, first)
       surface = scene.surfaces[group]
       for corner in 0..3 {
@@ -165,8 +212,8 @@ simd fn Shader.weigh_mixed(edit self, blocks: [BlockNumber], scene: Scene) {
       adopt(edit light_steps, skin.light_steps[lane], ranks, rank)
       adopt(edit light_and_footprint, skin.light_and_footprint[lane], ranks, rank)
       adopt(edit side_bits, skin.side_bits[lane], ranks, rank)
-      any_object |= surface.objects[lane]
-      all_objects &= surface.objects[lane]
+      first_object = min(first_object, surface.objects[lane])
+      last_object = max(last_object, surface.objects[lane])
     }
 
     @work[i].weights.begin(upper, lower)
@@ -177,17 +224,24 @@ simd fn Shader.weigh_mixed(edit self, blocks: [BlockNumber], scene: Scene) {
       (skin.u_steps[k], skin.v_steps[k]) = (u_steps[k], v_steps[k])
     }
 
-    (@numbers[i], @has_one_texture[i]) = (number, any_object == all_objects)
+    (@numbers[i], @has_one_texture[i]) = (number, first_object == last_object)
   }
 }
 
 inline fn adopt(edit values: Block<i32>, value: i32, ranks: Block<u32>, rank: u32) {
+  claim every k in 0..block_lanes {
+    values[k] == if ranks[k] == rank { value } else { (old values)[k] }
+  }
+
   for k in 0..block_lanes {
     values[k] = if ranks[k] == rank { value } else { values[k] }
   }
 }
 
 simd fn Shader.divide(edit self, edit doubts: BlockList) {
+  require doubts.size + @count <= tile_blocks
+  claim doubts.size <= old doubts.size + @count
+
   for i in 0..@count {
     if not @work[i].weights.divide() { doubts.add_if(true, @numbers[i]) }
   }
@@ -200,7 +254,14 @@ inline fn in_texels(coordinate: u32, side_bits: u32) -> u32 {
 
 // Finds each pixel's texels, light and haze.
 simd fn Shader.locate_planned(edit self, scene: Scene) {
+  proved require @has_plans(@count, scene)
+  claim every i in 0..@count { are_in_level(@work[i].upper_places, @plans[@plan_of[i]]) }
+
   for i in 0..@count {
+    invariant every done in 0..i {
+      are_in_level(@work[done].upper_places, @plans[@plan_of[done]])
+    }
+
     plan = @plans[@plan_of[i]]
     edit work = @work[i]
     u = work.weights.blend(block(_ => plan.u_steps[0]), block(_ => plan.u_steps[1]))
@@ -208,14 +269,7 @@ simd fn Shader.locate_planned(edit self, scene: Scene) {
     across = block(k => in_texels(u[k] +% plan.first_u, plan.width_bits))
     down = block(k => in_texels(v[k] +% plan.first_v, plan.height_bits))
     (work.fragments.across, work.fragments.down) = (across, down)
-
-    texels = halves_of(block(k => ((across[k] >> 16) | (down[k] & 0xffff_0000)) & plan.last_texel))
-    steps = halves_of(block(_ => plan.place_steps))
-    work.upper_places = block(
-      k => u32.wrap(
-        i32(texels[2 * k]) * i32(steps[2 * k]) +% i32(texels[2 * k + 1]) * i32(steps[2 * k + 1])
-      )
-    )
+    work.upper_places = planned_places(across, down, plan)
 
     if (plan.light_steps[0] | plan.light_steps[1]) == 0 {
       work.fragments.light = block(_ => fraction_of(plan.first_light >> 1))
@@ -232,8 +286,34 @@ simd fn Shader.locate_planned(edit self, scene: Scene) {
   }
 }
 
+// From the start of the plan's mipmap.
+inline fn planned_places(across: Block<u32>, down: Block<u32>, plan: Plan) -> Block<u32> {
+  proved require plan.has_layout()
+  claim are_in_level(result, plan)
+
+  both = block(k => ((across[k] >> 16) | (down[k] & 0xffff_0000)) & plan.last_texel)
+  (texels, steps) = (halves_of(both), halves_of(block(_ => plan.place_steps)))
+  places = block(
+    k => u32.wrap(
+      i32(texels[2 * k]) * i32(steps[2 * k]) +% i32(texels[2 * k + 1]) * i32(steps[2 * k + 1])
+    )
+  )
+
+  prove every k in 0..block_lanes { is_in_level(places[k], plan.width_bits, plan.height_bits) } by {
+    planned_place_is_inside((across[k] >> 16) | (down[k] & 0xffff_0000), plan)
+  }
+
+  places
+}
+
 simd fn Shader.locate_mixed(edit self, scene: Scene) {
+  proved require @has_skins(@count, scene)
+  claim @has_places(@count, scene)
+
   for i in 0..@count {
+    invariant @has_places(i, scene)
+
+    spec ranks = scene.survey.ranks[@numbers[i]]
     (skin, logs) = (@skins[i], scene.survey.logs[@numbers[i]])
     edit work = @work[i]
     levels = block(
@@ -252,17 +332,22 @@ simd fn Shader.locate_mixed(edit self, scene: Scene) {
     down = block(k => in_texels(v[k] +% ((firsts[k] >> 15) | 1), height_bits[k]))
     (work.fragments.across, work.fragments.down) = (across, down)
 
-    // This follows `level_of`.
-    widths = block(k => u32(1) << Int(width_bits[k] & 31))
-    heights = block(k => u32(1) << Int(height_bits[k] & 31))
-    strides = block(k => texel_size *% (widths[k] +% 1))
-    places = block(k => {
-      (x, y) = ((across[k] >> 16) & (widths[k] -% 1), (down[k] >> 16) & (heights[k] -% 1))
-      start = (heights[k] <<% Int(width_bits[k] & 31)) +% room_per_side *% (widths[k] +% heights[k])
-      start +% y *% strides[k] +% texel_size *% x
-    })
+    places = block(k => mixed_place(across[k], down[k], width_bits[k], height_bits[k]))
+    lower_places = block(k => places[k] +% stride_of(width_bits[k]))
+    prove every k in 0..block_lanes {
+      is_in_texture(places[k], ranks[k], scene) and is_in_texture(lower_places[k], ranks[k], scene)
+    } by {
+      prove can_read(skin.side_bits[k], ranks[k], scene)
+      mixed_place_is_inside(
+        across[k],
+        down[k],
+        width_bits[k],
+        height_bits[k],
+        scene.objects[scene.object_of(ranks[k])].texture,
+      )
+    }
 
-    (work.upper_places, work.lower_places) = (places, block(k => places[k] +% strides[k]))
+    (work.upper_places, work.lower_places) = (places, lower_places)
 
     light = work.weights.blend_sixteenths(
       block(k => (skin.light_steps[k] <<% 16) >> 12),
@@ -271,18 +356,41 @@ simd fn Shader.locate_mixed(edit self, scene: Scene) {
 
     work.fragments.light =
       block(k => fraction_of(((light[k] +% 1) >> 1) +% u32.wrap(skin.light_and_footprint[k])))
-    work.fragments.haze = scene.haze.fractions_at(logs)
+    work.fragments.haze = scene.haze.fractions_at(block(k => i32(logs[k])))
   }
 }
 
+// These two follow `level_of`. The place is from the start of the texture.
+inline fn mixed_place(across: u32, down: u32, width_bits: u32, height_bits: u32) -> u32 {
+  (width, height) = (u32(1) << Int(width_bits & 31), u32(1) << Int(height_bits & 31))
+  (x, y) = ((across >> 16) & (width -% 1), (down >> 16) & (height -% 1))
+  start = (height <<% Int(width_bits & 31)) +% room_per_side *% (width +% height)
+  start +% y *% stride_of(width_bits) +% texel_size *% x
+}
+
+inline fn stride_of(width_bits: u32) -> u32 {
+  texel_size *% ((u32(1) << Int(width_bits & 31)) +% 1)
+}
+
 simd fn Shader.fetch_planned(edit self, scene: Scene) {
+  proved require @has_plans(@count, scene)
+  proved require every i in 0..@count { are_in_level(@work[i].upper_places, @plans[@plan_of[i]]) }
+
   var i = 0
   while i < @count {
+    invariant every other in 0..@count {
+      are_in_level(@work[other].upper_places, @plans[@plan_of[other]])
+    }
+
     run = @plan_of[i]
     plan = @plans[run]
     bytes = scene.objects[plan.object].texture.bytes[plan.start..]
     (upper, lower) = (bytes[..bytes.size - plan.stride], bytes[plan.stride..])
     while i < @count and @plan_of[i] == run {
+      invariant every other in 0..@count {
+        are_in_level(@work[other].upper_places, @plans[@plan_of[other]])
+      }
+
       edit work = @work[i]
       places = work.upper_places
       check_places(places, upper.size)
@@ -302,8 +410,10 @@ simd fn Shader.fetch_planned(edit self, scene: Scene) {
   }
 }
 
-// One comparison for the block takes the place of a guard on each read.
+// A guard that takes claims to prove is still compiled. So one comparison for the block takes the
+// place of a guard on each read.
 inline fn check_places(places: Block<u32>, size: Size) {
+  proved require every k in 0..block_lanes { Int(places[k]) + pair_size <= size }
   claim every k in 0..block_lanes { Int(places[k]) + pair_size <= size }
 
   last = u32(min(size - pair_size, u32.max_value()))
@@ -314,16 +424,22 @@ inline fn check_places(places: Block<u32>, size: Size) {
     beyond += u32(Int(places[k] > last))
   }
 
-  if beyond > 0 { panic("a texel is inside its texture") }
+  if beyond > 0 { never }
 }
 
 inline fn fetch(places: Block<u32>, bytes: [u8], edit pairs: Block<u64>) {
+  proved require every k in 0..block_lanes { Int(places[k]) + pair_size <= bytes.size }
+
   check_places(places, bytes.size)
   for k in 0..block_lanes { pairs[k] = bytes.load_le64(places[k]) }
 }
 
 simd fn Shader.fetch_mixed(edit self, scene: Scene) {
+  proved require scene.is_valid(), @has_skins(@count, scene), @has_places(@count, scene)
+
   for i in 0..@count {
+    invariant @has_places(@count, scene)
+
     edit work = @work[i]
     if @has_one_texture[i] {
       bytes = texture_at(scene, @numbers[i], 0)
@@ -340,11 +456,17 @@ simd fn Shader.fetch_mixed(edit self, scene: Scene) {
 }
 
 inline fn texture_at(scene: Scene, number: BlockNumber, pixel: BlockLane) -> [u8] {
+  spec object = scene.object_of(scene.survey.ranks[number][pixel])
+  proved require scene.is_valid()
+  claim 0 <= object < scene.objects.size and result.size == scene.objects[object].texture.bytes.size
+
   (group, lane) = scene.surface_at(number, pixel)
   scene.objects[scene.surfaces[group].objects[lane]].texture.bytes
 }
 
-simd fn Shader.finish(self, scene: Scene, edit pixels: [Colour], stride: Size) {
+simd fn Shader.finish(self, scene: Scene, edit pixels: [Colour], stride: Side) {
+  proved require holds_tile(pixels.size, stride, scene.area)
+
   for i in 0..@count {
     put(@work[i].fragments.colours(scene.haze.colour), @numbers[i], scene.area, edit pixels, stride)
   }
@@ -354,10 +476,12 @@ simd fn Shader.finish(self, scene: Scene, edit pixels: [Colour], stride: Size) {
 pub inline fn put(
   colours: Block<Colour>,
   number: BlockNumber,
-  tile: Rect,
+  tile: Tile,
   edit pixels: [Colour],
-  stride: Size,
+  stride: Side,
 ) {
+  proved require holds_tile(pixels.size, stride, tile)
+
   (x, y) = corner_of(number)
   at = y * stride + tile.left + x
   if tile.left + x + lanes <= tile.right and tile.top + y + 2 <= tile.bottom {
@@ -366,18 +490,23 @@ pub inline fn put(
     edit lower = pixels[at + stride..at + stride + lanes]
     for k in 0..lanes { lower[k] = colours[2 * k + 1] }
   } else {
-    put_part(
-      colours,
-      tile.right - tile.left - x,
-      tile.bottom - tile.top - y,
-      edit pixels[at..],
-      stride,
-    )
+    put_part(colours, number, tile, edit pixels, stride)
   }
 }
 
-fn put_part(colours: Block<Colour>, width: Int, height: Int, edit pixels: [Colour], stride: Size) {
-  for y in 0..min(height, 2) {
-    for x in 0..min(width, lanes) { pixels[y * stride + x] = colours[2 * x + y] }
+fn put_part(
+  colours: Block<Colour>,
+  number: BlockNumber,
+  tile: Tile,
+  edit pixels: [Colour],
+  stride: Side,
+) {
+  proved require holds_tile(pixels.size, stride, tile)
+
+  (left, top) = corner_of(number)
+  for y in 0..min(tile.bottom - tile.top - top, 2) {
+    for x in 0..min(tile.right - tile.left - left, lanes) {
+      pixels[(top + y) * stride + tile.left + left + x] = colours[2 * x + y]
+    }
   }
 }

@@ -34,6 +34,16 @@ inline fn both(low: Int, high: Int) -> i32 {
 // A surface that doesn't fit in lanes has planes of 0. Its pixels are then coloured one at a time.
 pub data SurfaceRow { planes: [PlaneRow; 3], skin: Skin<Row<i32>>, objects: Row<Size> }
 
+// Whether a lane names one of the objects, and has a texture that's no larger than that object's.
+pub spec fn SurfaceRow.suits(self, lane: Lane, objects: [Object]) -> Bool {
+  @objects[lane] < objects.size
+    and are_sides_within(@skin.side_bits[lane], objects[@objects[lane]].texture)
+}
+
+pub spec fn are_sides_within(side_bits: i32, texture: Texture) -> Bool {
+  side_bits & 0xffff <= texture.width_bits and 0 <= side_bits >> 16 <= texture.height_bits
+}
+
 const zeros: Row<i32> = [0; lanes]
 
 const level_plane = PlaneRow {
@@ -57,9 +67,15 @@ pub const blank = SurfaceRow {
 }
 
 // A texel's place in a larger texture doesn't fit in 32 bits.
-const max_texel_bits = 29
+pub const max_texel_bits = 29
 
 pub fn SurfaceRow.set(edit self, lane: Lane, surface: Surface, texture: Texture, object: Size) {
+  claim @objects[lane] == object and are_sides_within(@skin.side_bits[lane], texture)
+  claim every k in 0..lanes {
+    k == lane
+      or (@objects[k] == (old @objects)[k] and @skin.side_bits[k] == (old @skin.side_bits)[k])
+  }
+
   (u, v, light) = (surface.u, surface.v, surface.light)
   steps = [Int(u[1]) - u[0], Int(u[2]) - u[0], Int(v[1]) - v[0], Int(v[2]) - v[0]]
   fits = steps.all(step => step.abs() < 1 << 31)
@@ -93,6 +109,13 @@ pub data SeenRow {
   height_bits: Row<SideBits>,
 }
 
+pub spec fn SeenRow.suits(self, lane: Lane, objects: [Object]) -> Bool {
+  object = @shapes.objects[lane]
+  object < objects.size
+    and @width_bits[lane] <= objects[object].texture.width_bits
+    and @height_bits[lane] <= objects[object].texture.height_bits
+}
+
 pub const unseen = SeenRow {
   shapes: shape_row.blank,
   u: [zeros; 3],
@@ -103,6 +126,10 @@ pub const unseen = SeenRow {
 }
 
 pub inline fn SeenRow.set(edit self, lane: Lane, shapes: ShapeRow, from: Lane, objects: [Object]) {
+  claim every k in 0..lanes {
+    if k == lane or (old self).suits(k, objects) { @suits(k, objects) }
+  }
+
   @shapes.copy_lane(lane, shapes, from)
   object = objects[shapes.objects[from]]
   triangle = object.mesh.triangles[shapes.triangles[from]]
@@ -117,6 +144,11 @@ pub inline fn SeenRow.set(edit self, lane: Lane, shapes: ShapeRow, from: Lane, o
 
 // Sets all the lanes at once. Returns a bit for each that's exact, and the others need `set`.
 pub simd fn SurfaceRow.set_all(edit self, seen: SeenRow, view: View) -> u32 {
+  claim every k in 0..lanes {
+    @objects[k] == seen.shapes.objects[k]
+      and @skin.side_bits[k] == both(seen.width_bits[k], seen.height_bits[k])
+  }
+
   claim every k in 0..lanes {
     if has_bit(result, k) and are_close(seen.shapes.corners, k) {
       has_planes(@planes, k, weight_planes(seen.ordered_offsets(k), false, view))
@@ -158,6 +190,10 @@ inline fn set_skins(
   volumes: Row<Int>,
   view: View,
 ) -> u32 {
+  claim every k in 0..lanes {
+    skin.side_bits[k] == both(seen.width_bits[k], seen.height_bits[k])
+  }
+
   claim every k in 0..lanes {
     if has_bit(result, k) and volumes[k].abs() < 1 << 62 {
       is_skin_of(skin, k, seen, volumes[k], view)

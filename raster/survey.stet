@@ -1,6 +1,8 @@
 // Sorts a tile's blocks by how much work they'll take to colour, and finds the shapes that are
 // seen.
 
+must not panic
+
 import ./depth_buffer { DepthBuffer, Rank, first_rank, rank_bits, tile_columns }
 import ./grid { max_tile_height }
 import ./logarithm { octave }
@@ -8,7 +10,7 @@ import ./rows { Block, Row, block, block_lanes, lanes, row, weave, weave_high }
 import ./sky { Haze }
 
 const column_blocks = max_tile_height / 2
-const tile_blocks = tile_columns * column_blocks
+pub const tile_blocks = tile_columns * column_blocks
 
 // A tile's blocks are numbered down each column in turn.
 pub type BlockNumber = u16 where it < tile_blocks
@@ -18,7 +20,10 @@ pub inline fn corner_of(number: BlockNumber) -> (Int, Int) {
   (Int(number / column_blocks) * lanes, Int(number % column_blocks) * 2)
 }
 
-pub type BlockList { numbers: [BlockNumber; tile_blocks] = [0; tile_blocks], size: Size = 0 }
+pub type BlockList {
+  numbers: [BlockNumber; tile_blocks] = [0; tile_blocks],
+  pub readonly size: Int where 0 <= it <= tile_blocks = 0,
+}
 
 pub inline fn BlockList.all(self) -> [BlockNumber] { @numbers[..@size] }
 
@@ -26,9 +31,13 @@ pub fn BlockList.new() -> BlockList { BlockList {} }
 
 // This takes no branch, since the answer is hard to predict.
 pub inline fn BlockList.add_if(edit self, is_wanted: Bool, number: BlockNumber) {
+  require @size < tile_blocks
+
   @numbers[@size] = number
   @size += Int(is_wanted)
 }
+
+pub type NearnessLog = i32 where -1 << 13 <= it <= 1 << 13
 
 pub type Survey {
   pub readonly hazed: BlockList = BlockList {},   // Nothing shows but the sky's colour.
@@ -36,7 +45,7 @@ pub type Survey {
   pub readonly mixed: BlockList = BlockList {},
   pub readonly ranks: [Block<u32>; tile_blocks] = [[0; block_lanes]; tile_blocks],
   // Of each pixel's nearness. The sky's is negative.
-  pub readonly logs: [Block<i32>; tile_blocks] = [[0; block_lanes]; tile_blocks],
+  pub readonly logs: [Block<NearnessLog>; tile_blocks] = [[0; block_lanes]; tile_blocks],
   is_seen: [Bool; first_rank + 1] = [false; first_rank + 1],
 }
 
@@ -45,11 +54,16 @@ pub fn Survey.new() -> Survey { Survey {} }
 // Looks at the blocks that have any of the tile's first `width` by `height` pixels.
 pub simd fn Survey.take_in(edit self, buffer: DepthBuffer, width: Int, height: Int, haze: Haze) {
   require 0 < width <= tile_columns * lanes, 0 < height <= max_tile_height
+  claim @single.size + @mixed.size <= tile_blocks
 
   (@hazed.size, @single.size, @mixed.size) = (0, 0, 0)
   hidden = haze.hides_up_to()
   for column in 0..width.ceil_div(lanes) {
+    invariant @hazed.size + @single.size + @mixed.size <= column * column_blocks
+
     for pair in 0..height.ceil_div(2) {
+      invariant @hazed.size + @single.size + @mixed.size <= column * column_blocks + pair
+
       (upper, lower) = (buffer.keys[column][2 * pair], buffer.keys[column][2 * pair + 1])
       low_halves = weave(upper, lower)
       ranks = block(k => low_halves[k] & first_rank)
@@ -82,7 +96,7 @@ pub inline fn Survey.take_seen(edit self, rank: Rank) -> Bool {
 }
 
 // As `log2` gives for each key's nearness, which always has more than the seven bits that it needs.
-inline fn logs_of(upper: Row<Int>, lower: Row<Int>) -> Block<i32> {
+inline fn logs_of(upper: Row<Int>, lower: Row<Int>) -> Block<NearnessLog> {
   upper_zeros = row(k => upper[k].leading_zeros())
   lower_zeros = row(k => lower[k].leading_zeros())
   zeros = weave(upper_zeros, lower_zeros)
@@ -92,5 +106,5 @@ inline fn logs_of(upper: Row<Int>, lower: Row<Int>) -> Block<i32> {
   )
 
   // The top bit adds an octave.
-  block(k => (62 - rank_bits - i32(zeros[k] & 127)) * octave + i32(tops[k] >> 25))
+  block(k => NearnessLog((62 - rank_bits - i32(zeros[k] & 127)) * octave + i32(tops[k] >> 25)))
 }

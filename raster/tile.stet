@@ -5,19 +5,18 @@ import ./batch { Batch, Piece }
 import ./colour { Colour }
 import ./depth_buffer { DepthBuffer, Rank, first_rank, rank_bits, rank_of }
 import ./depth_row { plain_depth }
-import ./grid { Grid }
+import ./grid { Grid, Tile }
 import ./mesh { Object }
-import ./outline { Rect, bounds }
-import ./pose { axes_of }
+import ./outline { bounds }
+import ./palette { Palette, surface_of }
 import ./rows { BlockLane, block, block_lanes, lanes }
 import ./scene { Scene }
-import ./shader { Shader, put }
+import ./shader { Shader, holds_tile, put }
 import ./shape_row { CornerRow, ShapeRow }
 import ./sky { Haze }
 import ./spans { Spans }
 import ./stencil_row { StencilRow }
 import ./surface { Surface }
-import ./surface_row { SeenRow, SurfaceRow }
 import ./survey { BlockNumber, Survey, corner_of }
 import ./triple { map_three }
 import ./view { View }
@@ -37,11 +36,13 @@ pub type Canvas {
   shape_count: Size = 0,
   buffer: DepthBuffer = DepthBuffer(),
   survey: Survey = Survey(),
-  seen: List<u16> = [],  // Positions in `shapes`.
-  sources: List<SeenRow> = [],
-  surfaces: List<SurfaceRow> = [surface_row.blank],  // The first row is the sky's.
-  slots: [u16; first_rank + 1] = [0; first_rank + 1],
+  palette: Palette = Palette(),
   shader: Shader = Shader(),
+}
+
+// A canvas only serves one frame, since its surfaces name that frame's objects.
+pub spec fn Canvas.suits(self, objects: [Object]) -> Bool {
+  objects.size == 0 or @palette.suits(objects)
 }
 
 // A canvas starts with room to see this many shapes in a tile, and to hide as many more.
@@ -51,15 +52,20 @@ const usual_shapes = 1024
 pub inline fn Canvas.new() -> Canvas {
   var canvas = Canvas {}
   canvas.shapes.reserve(2 * usual_shapes / lanes)
-  canvas.sources.reserve(usual_shapes / lanes)
-  canvas.surfaces.reserve(usual_shapes / lanes)
+  canvas.palette.reserve(usual_shapes)
   canvas
 }
 
 // `pixels` is the band's own rows of the image.
 pub fn Canvas.fill_band(edit self, row: Int, frame: Frame, edit pixels: [Colour]) {
+  require 0 <= row < frame.grid.rows
+  proved require @suits(frame.objects), pixels.size == frame.grid.height_of(row) * frame.grid.width
+  claim @suits(frame.objects)
+
   band = band_of(frame.grid.area_of(0, row), frame.batches)
   for column in 0..frame.grid.columns {
+    invariant @suits(frame.objects)
+
     area = frame.grid.area_of(column, row)
     @buffer.clear(area)
     @draw_shapes(band, area, frame)
@@ -67,7 +73,7 @@ pub fn Canvas.fill_band(edit self, row: Int, frame: Frame, edit pixels: [Colour]
   }
 }
 
-simd fn band_of(first_tile: Rect, batches: [Batch]) -> Band {
+simd fn band_of(first_tile: Tile, batches: [Batch]) -> Band {
   var band = Band {}
   for number, batch in batches {
     batch.heights.each_overlapping(first_tile.top, first_tile.bottom, piece => {
@@ -81,7 +87,7 @@ simd fn band_of(first_tile: Rect, batches: [Batch]) -> Band {
 }
 
 // A shape's rank settles ties, so it doesn't matter that outlines are drawn before their turn.
-simd fn Canvas.draw_shapes(edit self, band: Band, area: Rect, frame: Frame) {
+simd fn Canvas.draw_shapes(edit self, band: Band, area: Tile, frame: Frame) {
   @shape_count = 0
   var drawn = 0
   band.widths.each_overlapping(area.left, area.right, at => {
@@ -112,7 +118,7 @@ fn Canvas.draw_outline(
   batch: Batch,
   piece: Piece,
   lane: BlockLane,
-  tile: Rect,
+  tile: Tile,
   frame: Frame,
 ) {
   @shapes[@shape_count / lanes].forget_corners(@shape_count % lanes)
@@ -129,7 +135,7 @@ fn Canvas.draw_outline(
 }
 
 // Draws the shapes from this one on.
-fn Canvas.draw_triangles(edit self, from: Size, tile: Rect, view: View) {
+fn Canvas.draw_triangles(edit self, from: Size, tile: Tile, view: View) {
   for first in from / lanes * lanes..@shape_count by lanes {
     corners = @shapes[first / lanes].corners
     wanted = (u32(1) << min(@shape_count - first, lanes)) - (u32(1) << max(from - first, 0))
@@ -147,7 +153,7 @@ fn draw_singly(
   corners: [CornerRow; 3],
   lane: rows.Lane,
   rank: Rank,
-  tile: Rect,
+  tile: Tile,
   view: View,
   edit buffer: DepthBuffer,
 ) {
@@ -175,20 +181,25 @@ fn Canvas.forget_hidden(edit self) {
   @buffer.rerank(rank => ranks[rank])
 }
 
-fn Canvas.colour_in(edit self, area: Rect, frame: Frame, edit pixels: [Colour]) {
+fn Canvas.colour_in(edit self, area: Tile, frame: Frame, edit pixels: [Colour]) {
+  proved require @suits(frame.objects), holds_tile(pixels.size, frame.grid.width, area)
+  claim @suits(frame.objects)
+
   @survey.take_in(@buffer, area.right - area.left, area.bottom - area.top, frame.haze)
-  @set_up_surfaces(frame)
 
   stride = frame.grid.width
   for number in @survey.hazed.all() {
     put(block(_ => frame.haze.colour), number, area, edit pixels, stride)
   }
 
+  if frame.objects.is_empty() { return }
+
+  @palette.set_up(@shapes, @shape_count, edit @survey, frame.objects, frame.view)
   scene = Scene {
     area,
     survey: @survey,
-    surfaces: @surfaces,
-    slots: @slots,
+    surfaces: @palette.surfaces,
+    slots: @palette.slots,
     objects: frame.objects,
     haze: frame.haze,
   }
@@ -197,45 +208,11 @@ fn Canvas.colour_in(edit self, area: Rect, frame: Frame, edit pixels: [Colour]) 
   if not doubts.all().is_empty() { @colour_singly(doubts.all(), area, frame, edit pixels) }
 }
 
-// A shape only gets a surface once it's known to be seen.
-fn Canvas.set_up_surfaces(edit self, frame: Frame) {
-  @seen.grow_to(@shape_count, 0)
-  var count = 0
-  for k in 0..@shape_count {
-    @seen[count] = u16(k)
-    count += Int(@survey.take_seen(first_rank - k))
-  }
-
-  @sources.grow_to(count.ceil_div(lanes), surface_row.unseen)
-  for slot, k in @seen[..count] {
-    @slots[first_rank - k] = u16(lanes + slot)
-    @sources[slot / lanes].set(slot % lanes, @shapes[k / lanes], k % lanes, frame.objects)
-  }
-
-  @surfaces.grow_to(count.ceil_div(lanes) + 1, surface_row.blank)
-  for first in 0..count by lanes {
-    source = @sources[first / lanes]
-    edit surfaces = @surfaces[first / lanes + 1]
-    var left = ~surfaces.set_all(source, frame.view) & ((u32(1) << min(count - first, lanes)) - 1)
-    while left != 0 {
-      lane = left.trailing_zeros()
-      object = source.shapes.objects[lane]
-      surfaces.set(
-        lane,
-        surface_of(source.shapes, lane, frame),
-        frame.objects[object].texture,
-        object,
-      )
-      left &= left - 1
-    }
-  }
-}
-
 // This is exact for any surface, but far slower than the shader.
 fn Canvas.colour_singly(
   self,
   blocks: [BlockNumber],
-  tile: Rect,
+  tile: Tile,
   frame: Frame,
   edit pixels: [Colour],
 ) {
@@ -249,7 +226,10 @@ fn Canvas.colour_singly(
 
         k = first_rank - rank_of(key)
         (shapes, lane) = (@shapes[k / lanes], k % lanes)
-        if last?.0 != rank_of(key) { last = (rank_of(key), surface_of(shapes, lane, frame)) }
+        if last?.0 != rank_of(key) {
+          last = (rank_of(key), surface_of(shapes, lane, frame.objects, frame.view))
+        }
+
         (_, surface) = last else panic("it was just set")
         texture = frame.objects[shapes.objects[lane]].texture
         fragment =
@@ -258,13 +238,4 @@ fn Canvas.colour_singly(
       }
     }
   }
-}
-
-fn surface_of(shapes: ShapeRow, lane: rows.Lane, frame: Frame) -> Surface {
-  object = frame.objects[shapes.objects[lane]]
-  vertices =
-    map_three(object.mesh.triangles[shapes.triangles[lane]], at => object.mesh.vertices[at])
-  axes = axes_of(object.pose)
-  offsets = map_three(vertices, it => frame.view.offset_of(it.position, object.pose.position, axes))
-  Surface(vertices, offsets, object.texture, frame.view)
 }
