@@ -94,6 +94,7 @@ pub fn Renderer.draw(edit self, camera: Camera, background: Sky, objects: [Objec
 // Threads can't share a row of the image, so each job takes whole bands, which are rows of tiles.
 fn fill_bands(frame: Frame, edit pixels: [Colour]) {
   require frame.batches.size > 0, pixels.size == frame.grid.width * frame.grid.height
+  proved require frame.is_valid()
 
   grid = frame.grid
   (bands, band_size) = (grid.rows.ceil_div(frame.batches.size), grid.tile_height * grid.width)
@@ -104,12 +105,12 @@ fn fill_bands(frame: Frame, edit pixels: [Colour]) {
 }
 
 fn fill_share(first_band: Size, frame: Frame, edit share: [Colour]) {
-  proved require is_whole_bands(frame.grid, first_band, share.size)
+  proved require frame.is_valid(), is_whole_bands(frame.grid, first_band, share.size)
 
   band_size = frame.grid.tile_height * frame.grid.width
   var canvas = Canvas()
   for k in 0..share.size.ceil_div(band_size) {
-    invariant canvas.suits(frame.objects)
+    invariant canvas.suits(frame)
 
     canvas.fill_band(first_band + k, frame, edit share.chunk_up_to(k, band_size))
   }

@@ -12,7 +12,7 @@ import ./pose { Axes, axes_of }
 import ./rows { Block, BlockLane, Halves, block, block_lanes, halves, high_of, low_of }
 import ./spans { Spans }
 import ./triple { map_three }
-import ./view { View }
+import ./view { Offset, View }
 
 // The bounds of each of a patch's triangles. One that can't be seen has none that overlap anything.
 pub data Bounds { left: Block<i16>, top: Block<i16>, right: Block<i16>, bottom: Block<i16> }
@@ -28,6 +28,16 @@ pub data Piece {
   left: i16,
   right: i16,
   placed: Placed,
+}
+
+// Each triangle that can be seen is one of its mesh's, and either has an outline or fits in lanes.
+pub spec fn Piece.suits(self, objects: [Object], view: View) -> Bool {
+  @object < objects.size and every lane in 0..block_lanes {
+    if @bounds.right[lane] > 0 {
+      @first_triangle + lane < objects[@object].mesh.triangles.size
+        and (has_bit(@outlined, lane) or every k in 0..3 { @placed.fits(@corners[k][lane], view) })
+    }
+  }
 }
 
 // Another core probably wrote it, so this asks for all of its cache lines at once.
@@ -54,6 +64,24 @@ pub type Batch {
   clipper: Clipper = Clipper(),
 }
 
+pub spec fn Batch.suits(self, objects: [Object], view: View) -> Bool {
+  @heights.size == @pieces.size
+    and @has_corners()
+    and every piece in @pieces { piece.suits(objects, view) and @has_outlines_of(piece) }
+}
+
+pub spec fn Batch.has_outlines_of(self, piece: Piece) -> Bool {
+  piece.first_outline + piece.outlined.count_ones() <= @outlines.size
+}
+
+pub spec fn Batch.has_corners(self) -> Bool {
+  every shape in @outlines { @has_corners_of(shape) }
+}
+
+pub spec fn Batch.has_corners_of(self, shape: Outline) -> Bool {
+  shape.first_corner + shape.corner_count <= @corners.size
+}
+
 pub fn Batch.new() -> Batch { Batch {} }
 
 // Replaces the batch with the frame's patches from..to.
@@ -65,13 +93,19 @@ pub fn Batch.set_up(
   patches: Numbering,
   view: View,
 ) {
+  proved require patches.is_for(objects), from >= 0, to <= patches.total
+  claim @suits(objects, view)
+  claim never panics
+
   @pieces.clear()
   @heights.clear()
   @outlines.clear()
   @corners.clear()
   patches.each_part(from, to, (index, first, end) => {
+    invariant @suits(objects, view)
+
     object = objects[index]
-    @add(object.mesh.patches[first..end], index, object, axes_of(object.pose), view)
+    @add(object.mesh.patches[first..end], index, objects, axes_of(object.pose), view)
   })
 }
 
@@ -79,11 +113,19 @@ simd fn Batch.add(
   edit self,
   patches: [Patch],
   index: Size,
-  object: Object,
+  objects: [Object],
   axes: Axes,
   view: View,
 ) {
+  require index < objects.size
+  proved require @suits(objects, view)
+  proved require every patch in patches { patch.is_among(objects[index].mesh.triangles.size) }
+  claim @suits(objects, view)
+
+  object = objects[index]
   for patch in patches {
+    invariant @suits(objects, view)
+
     placed = place(patch, object.pose.position, axes, view) else continue
     var found = bounds_of(patch, placed, object.sides, view), outlined = u32(0)
     first_outline = @outlines.size
@@ -93,6 +135,13 @@ simd fn Batch.add(
 
     (left, top, right, bottom) = found.overall()
     if right == 0 { continue }
+
+    prove every lane in 0..block_lanes {
+      if found.right[lane] > 0 {
+        not patch.is_spare(lane)
+          and (has_bit(outlined, lane) or not is_awkward(patch, lane, placed.awkward))
+      }
+    }
 
     @heights.push(top, bottom)
     @pieces.push(Piece {
@@ -112,6 +161,10 @@ simd fn Batch.add(
 // As `outline.bounds` gives, for each triangle that shows its side. It's meaningless for one that
 // has an awkward corner.
 inline fn bounds_of(patch: Patch, placed: Placed, sides: Sides, view: View) -> Bounds {
+  claim every lane in 0..block_lanes {
+    if patch.is_spare(lane) { result.right[lane] == 0 }
+  }
+
   (x, y) = (block(k => low_of(placed.points[k])), block(k => high_of(placed.points[k])))
   [a, b, c] = patch.corners
   (a_x, b_x, c_x) = (block(k => x[a[k]]), block(k => x[b[k]]), block(k => x[c[k]]))
@@ -179,39 +232,108 @@ fn Batch.add_outlines(
   view: View,
   edit found: Bounds,
 ) -> u32 {
+  proved require @has_corners()
+  claim @has_corners() and @outlines.size == old @outlines.size + result.count_ones()
+  claim every lane in 0..block_lanes {
+    is_mended(patch, lane, awkward, result, (old found).right[lane], found.right[lane])
+  }
+
   var outlined = u32(0)
   for lane in 0..block_lanes {
-    corners = map_three(patch.corners, corner => corner[lane])
-    if corners.all(corner => (awkward >> corner) & 1 == 0) { continue }
-
-    offsets = map_three(corners, at => view.offset_of(patch.vertex(at), object.pose.position, axes))
-    triangle = map_three(offsets, offset => view.to_clip(offset))
-    first_corner = @corners.size
-    if map_three(triangle, point => snap(point, view)) is [some(a), some(b), some(c)] {
-      if object.sides.show(twice_area(a, b, c)) { @corners.extend([a, b, c]) }
-    } else {
-      [a, b, c] = map_three(triangle, point => outcode(point, view.near))
-      if (a & b & c) == 0 { @clipper.add_outline(triangle, view, edit @corners) }
+    invariant outlined < 1 << lane and @has_corners()
+    invariant @outlines.size == old @outlines.size + outlined.count_ones()
+    invariant every k in 0..lane {
+      is_mended(patch, k, awkward, outlined, (old found).right[k], found.right[k])
     }
 
-    if bounds(@corners[first_corner..], view.width, view.height) is some(area) {
-      depth = DepthPlane(offsets, map_three(triangle, point => point.w), view)
-      @outlines.push(Outline {
-        first_corner,
-        corner_count: u8(@corners.size - first_corner),
-        area,
-        depth,
-      })
+    invariant every k in lane..block_lanes { found.right[k] == (old found).right[k] }
 
+    if not is_awkward(patch, lane, awkward) { continue }
+
+    offsets = map_three(
+      patch.corners,
+      at => view.offset_of(patch.vertex(at[lane]), object.pose.position, axes),
+    )
+    if @add_outline(offsets, object.sides, view) is some(area) {
+      proof top_bit_is_added(outlined, lane)
       outlined |= u32(1) << lane
       found.set(lane, i16(area.left), i16(area.top), i16(area.right), i16(area.bottom))
     } else {
-      @corners.truncate(first_corner)
       found.set(lane, i16.max_value(), i16.max_value(), 0, 0)
     }
   }
 
   outlined
+}
+
+inline fn is_awkward(patch: Patch, lane: BlockLane, awkward: u32) -> Bool {
+  [a, b, c] = patch.corners
+  (awkward >> a[lane]) & 1 == 1 or (awkward >> b[lane]) & 1 == 1 or (awkward >> c[lane]) & 1 == 1
+}
+
+// An awkward triangle is only seen if it has an outline, and any other keeps its bounds.
+spec fn is_mended(
+  patch: Patch,
+  lane: BlockLane,
+  awkward: u32,
+  outlined: u32,
+  old_right: Int,
+  right: Int,
+) -> Bool {
+  if is_awkward(patch, lane, awkward) {
+    right == 0 or (has_bit(outlined, lane) and not patch.is_spare(lane))
+  } else {
+    right == old_right
+  }
+}
+
+proof fn top_bit_is_added(mask: u32, lane: BlockLane) {
+  require mask < 1 << lane
+
+  spec more = mask | (u32(1) << lane)
+  claim more < 2 << lane and more.count_ones() == mask.count_ones() + 1
+  claim every k in 0..block_lanes { has_bit(more, k) == (has_bit(mask, k) or k == lane) }
+
+  cases lane
+}
+
+// Returns the outline's bounds, or none if nothing of the triangle can be seen.
+fn Batch.add_outline(edit self, offsets: [Offset; 3], sides: Sides, view: View) -> Rect? {
+  proved require @has_corners()
+  claim @has_corners() and @outlines.size == old @outlines.size + Int(result is not none)
+  claim if identical(offsets[0], offsets[1]) and identical(offsets[0], offsets[2]) {
+    result is none
+  }
+
+  triangle = map_three(offsets, offset => view.to_clip(offset))
+  first_corner = @corners.size
+  if map_three(triangle, point => snap(point, view)) is [some(a), some(b), some(c)] {
+    if sides.show(twice_area(a, b, c)) { @corners.extend([a, b, c]) }
+  } else {
+    [a, b, c] = map_three(triangle, point => outcode(point, view.near))
+    if (a & b & c) == 0 { @clipper.add_outline(triangle, view, edit @corners) }
+  }
+
+  prove if identical(offsets[0], offsets[1]) and identical(offsets[0], offsets[2]) {
+    @corners.size == first_corner
+  } by {
+    prove identical(triangle[0], triangle[1]) and identical(triangle[0], triangle[2])
+  }
+
+  area = bounds(@corners[first_corner..], view.width, view.height) else {
+    @corners.truncate(first_corner)
+    return none
+  }
+
+  depth = DepthPlane(offsets, map_three(triangle, point => point.w), view)
+  @outlines.push(Outline {
+    first_corner,
+    corner_count: u8(@corners.size - first_corner),
+    area,
+    depth,
+  })
+
+  area
 }
 
 fn Bounds.set(edit self, lane: BlockLane, left: i16, top: i16, right: i16, bottom: i16) {
@@ -220,6 +342,11 @@ fn Bounds.set(edit self, lane: BlockLane, left: i16, top: i16, right: i16, botto
 
 // A bit for each triangle that could cover a pixel of the area.
 pub inline fn Bounds.overlapping(self, area: Rect) -> u32 {
+  claim result < 1 << block_lanes
+  claim every k in 0..block_lanes {
+    if has_bit(result, k) { @right[k] > 0 }
+  }
+
   rows.bits(k => {
     (@left[k] < i16(area.right))
       & (@right[k] > i16(area.left))
@@ -228,15 +355,21 @@ pub inline fn Bounds.overlapping(self, area: Rect) -> u32 {
   })
 }
 
-// The lane has to be one of the piece's that's outlined.
 pub fn Batch.outline_of(self, piece: Piece, lane: BlockLane) -> read Outline {
   from self
+  proved require @has_corners(), @has_outlines_of(piece), has_bit(piece.outlined, lane)
+  claim @has_corners_of(result)
+
+  prove (piece.outlined & ((u32(1) << lane) - 1)).count_ones() < piece.outlined.count_ones() by {
+    cases lane
+  }
 
   @outlines[piece.first_outline + (piece.outlined & ((u32(1) << lane) - 1)).count_ones()]
 }
 
 pub fn Batch.corners_of(self, shape: Outline) -> [Point] {
   from self
+  proved require @has_corners_of(shape)
 
   @corners[shape.first_corner..shape.first_corner + shape.corner_count]
 }

@@ -22,6 +22,8 @@ fn Boundary.margin(self, point: ClipPoint, near: NearDistance) -> Int {
 
 // Has a bit for each boundary that cuts the point off.
 pub fn outcode(point: ClipPoint, near: NearDistance) -> u8 {
+  claim (result == 0) == is_inside(point, near, 5)
+
   var code: u8 = 0
   for bit, boundary in Boundary.all { code |= u8(Int(boundary.margin(point, near) < 0)) << bit }
   code
@@ -30,6 +32,7 @@ pub fn outcode(point: ClipPoint, near: NearDistance) -> u8 {
 // The nearest place on the grid, or none for a point that has to be clipped.
 pub fn snap(point: ClipPoint, view: View) -> Point? {
   claim (result is not none) == is_inside(point, view.near, 5)
+  claim if result is some(snapped) { is_in_band(snapped.x, snapped.y, view) }
 
   ClipPoint { x, y, w } = point
   if w < view.near << clip_bits or x.abs() > w or y.abs() > w { return none }
@@ -41,6 +44,11 @@ pub fn snap(point: ClipPoint, view: View) -> Point? {
 }
 
 const guard = 1 << (guard_bits + subpixel_bits)
+
+pub spec fn is_in_band(x: Int, y: Int, view: View) -> Bool {
+  -guard <= x - (view.width - 1) * subpixels / 2 <= guard
+    and -guard <= y - (view.height - 1) * subpixels / 2 <= guard
+}
 
 // In subpixels from the middle of the image.
 fn project(across: ClipValue, w: ClipValue) -> Int {

@@ -265,18 +265,12 @@ inline fn KeyRamp.moved(
   row(k => keys[k] +% step)
 }
 
+// The sums never wrap. But that takes claims to prove, so a plain `+` would keep a costly guard.
 inline fn plus(values: Block<i32>, step: i32) -> Block<i32> {
   proved require every k in 0..block_lanes { -1 << 31 <= Int(values[k]) + step < 1 << 31 }
   claim every k in 0..block_lanes { result[k] == Int(values[k]) + step }
 
-  var sums = copy values
-  for k in 0..block_lanes {
-    invariant every done in 0..k { sums[done] == Int(values[done]) + step }
-
-    sums[k] = values[k] + step
-  }
-
-  sums
+  block(k => values[k] +% step)
 }
 
 // A pixel is covered if its sign is clear. Any other gets a negative key, which always loses.
@@ -304,8 +298,10 @@ pub simd fn DepthBuffer.draw_outline(
   tile: Rect,
 ) {
   require is_tile(tile)
-  require tile.left <= area.left < area.right <= tile.right
-  require tile.top <= area.top < area.bottom <= tile.bottom
+  require tile.left <= area.left, area.right <= tile.right
+  require tile.top <= area.top, area.bottom <= tile.bottom
+
+  if area.left >= area.right or area.top >= area.bottom { return }
 
   (left, right) = (area.left - tile.left, area.right - tile.left)
   if is_uncrossed(corners, area) {

@@ -24,6 +24,7 @@ pub type Mesh {
   internal readonly patches: List<Patch>,
 }
   claim every triangle in @triangles { triangle.all(corner => corner < @vertices.size) }
+  claim every patch in @patches { patch.is_among(@triangles.size) }
 
 pub data MissingVertex { triangle: Int }
 

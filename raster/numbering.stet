@@ -7,10 +7,27 @@ pub type Numbering { starts: List<Size> = [], pub readonly total: Size = 0 }
 
 pub fn Numbering.new() -> Numbering { Numbering {} }
 
+pub spec fn Numbering.is_for(self, objects: [Object]) -> Bool {
+  are_numbered(@starts, @total, objects, objects.size)
+}
+
+spec fn are_numbered(starts: [Size], total: Int, objects: [Object], count: Int) -> Bool {
+  starts.size == count
+    and count <= objects.size
+    and (if count == 0 { total == 0 } else { starts[0] == 0 })
+    and every k in 0..count {
+      starts[k] + objects[k].mesh.patches.size == if k + 1 < count { starts[k + 1] } else { total }
+    }
+}
+
 pub fn Numbering.reset(edit self, objects: [Object]) {
+  claim @is_for(objects)
+
   @starts.clear()
   @total = 0
-  for object in objects {
+  for done, object in objects {
+    invariant are_numbered(@starts, @total, objects, done)
+
     @starts.push(@total)
     @total += object.mesh.patches.size
   }

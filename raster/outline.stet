@@ -44,6 +44,8 @@ pub fn Sides.show(self, winding: Int) -> Bool {
 
 // The image's pixels whose centres the outline could cover, or none if there aren't any.
 pub fn bounds(corners: [Point], width: Side, height: Side) -> Rect? {
+  claim if corners.is_empty() { result is none }
+
   var low = try corners.first(), high = low
   for corner in corners {
     low = Point { x: min(low.x, corner.x), y: min(low.y, corner.y) }

@@ -5,7 +5,7 @@ import ./mesh { Object }
 import ./pose { axes_of }
 import ./rows { Lane, lanes }
 import ./scene { are_surfaces_valid }
-import ./shape_row { ShapeRow }
+import ./shape_row { ShapeRow, are_triangles }
 import ./surface { Surface }
 import ./surface_row { SeenRow, SurfaceRow }
 import ./survey { Survey }
@@ -46,12 +46,15 @@ pub fn Palette.set_up(
   view: View,
 ) {
   require shape_count <= first_rank
-  proved require objects.size > 0, @suits(objects)
+  proved require objects.size > 0, @suits(objects), are_triangles(shapes, shape_count, objects)
   claim @suits(objects)
+  claim never panics
 
   @seen.grow_to(shape_count, 0)
   var count = 0
   for k in 0..shape_count {
+    invariant 0 <= count <= k and every slot in 0..count { @seen[slot] < shape_count }
+
     @seen[count] = u16(k)
     count += Int(survey.take_seen(first_rank - k))
   }
@@ -60,6 +63,9 @@ pub fn Palette.set_up(
   @surfaces.grow_to(count.ceil_div(lanes) + 1, surface_row.blank)
   for slot, k in @seen[..count] {
     invariant @suits(objects)
+    invariant every done in 0..slot {
+      @sources[done / lanes].shapes.is_triangle(done % lanes, objects)
+    }
 
     @slots[first_rank - k] = u16(lanes + slot)
     @sources[slot / lanes].set(slot % lanes, shapes[k / lanes], k % lanes, objects)
@@ -67,6 +73,13 @@ pub fn Palette.set_up(
 
   for group in 0..count.ceil_div(lanes) {
     invariant @suits(objects)
+
+    prove every lane in 0..min(count - group * lanes, lanes) {
+      @sources[group].shapes.is_triangle(lane, objects)
+    } by {
+      slot = group * lanes + lane
+      prove @sources[slot / lanes].shapes.is_triangle(slot % lanes, objects)
+    }
 
     set_surfaces(
       edit @surfaces[group + 1],
@@ -87,6 +100,7 @@ fn set_surfaces(
   view: View,
 ) {
   require 0 <= count <= lanes
+  proved require every lane in 0..count { source.shapes.is_triangle(lane, objects) }
   proved require every lane in 0..lanes { source.suits(lane, objects) }
   claim every lane in 0..lanes { surfaces.suits(lane, objects) }
 
@@ -109,6 +123,8 @@ fn set_surfaces(
 
 // By the plain arithmetic.
 pub fn surface_of(shapes: ShapeRow, lane: Lane, objects: [Object], view: View) -> Surface {
+  proved require shapes.is_triangle(lane, objects)
+
   object = objects[shapes.objects[lane]]
   vertices =
     map_three(object.mesh.triangles[shapes.triangles[lane]], at => object.mesh.vertices[at])

@@ -22,11 +22,24 @@ pub inline fn Patch.vertex(self, lane: BlockLane) -> Position {
   Position { x: @x[lane], y: @y[lane], z: @z[lane] }
 }
 
+// Whether each lane is one of so many triangles, or else is spare.
+pub spec fn Patch.is_among(self, count: Int) -> Bool {
+  every lane in 0..block_lanes { @first_triangle + lane < count or @is_spare(lane) }
+}
+
+pub spec fn Patch.is_spare(self, lane: BlockLane) -> Bool {
+  @corners[0][lane] == 0 and @corners[1][lane] == 0 and @corners[2][lane] == 0
+}
+
 pub fn patches_of(vertices: [Vertex], triangles: [Triangle]) -> List<Patch> {
   proved require every triangle in triangles { triangle.all(corner => corner < vertices.size) }
+  claim every patch in result { patch.is_among(triangles.size) }
 
   var patches = List<Patch>(), draft = Draft {}
   for at, triangle in triangles {
+    invariant every patch in patches { patch.is_among(triangles.size) }
+    invariant draft.is_up_to(at)
+
     corners = [
       vertices[triangle[0]].position,
       vertices[triangle[1]].position,
@@ -60,8 +73,18 @@ data Draft {
   triangle_count: LaneCount = 0,
 }
 
+// Whether its last triangle is the one before this.
+spec fn Draft.is_up_to(self, number: Int) -> Bool {
+  (@triangle_count == 0 or @patch.first_triangle + @triangle_count == number)
+    and every lane in @triangle_count..block_lanes { @patch.is_spare(lane) }
+}
+
 // Returns false if there's no room. That may leave a vertex that no triangle uses.
 fn Draft.add(edit self, number: Size, corners: [Position; 3]) -> Bool {
+  proved require @is_up_to(number)
+  claim @is_up_to(number + Int(result))
+  claim result or old @vertex_count > 0 or old @triangle_count > 0
+
   lane = @triangle_count
   if lane == block_lanes { return false }
   if lane == 0 {

@@ -4,7 +4,7 @@ must not panic
 
 part proofs/placing
 
-import ./clip { snap }
+import ./clip { is_in_band, snap }
 import ./outline { subpixel_bits, subpixels }
 import ./patch { Patch }
 import ./pose { Axes, Position }
@@ -52,12 +52,28 @@ pub spec fn is_vertex(
   }
 }
 
+// Whether a vertex's numbers are narrow enough for the lanes that draw and colour its triangles.
+pub spec fn fits_lanes(point: Int, ground: Int, height: Int, view: View) -> Bool {
+  opaque
+
+  is_in_band(i32.wrap(point), point >> 32, view)
+    and is_close(i32.wrap(ground), ground >> 32, height)
+}
+
+pub spec fn Placed.fits(self, lane: BlockLane, view: View) -> Bool {
+  fits_lanes(@points[lane], @grounds[lane], @heights[lane], view)
+}
+
 // Half of a patch's vertices in clip space.
 data ClipRow { x: Row<ClipValue>, y: Row<ClipValue>, w: Row<ClipValue> }
 data Half { grounds: Row<Int>, heights: Row<Int>, clip: ClipRow, far: u32 }
 
 // None if the whole patch is off the image.
 pub inline fn place(patch: Patch, origin: Position, axes: Axes, view: View) -> Placed? {
+  claim if result is some(placed) {
+    every k in 0..block_lanes { has_bit(placed.awkward, k) or placed.fits(k, view) }
+  }
+
   claim if result is some(placed) {
     every k in 0..block_lanes {
       placed.has(k, view.offset_of(patch.vertex(k), origin, axes), view)
@@ -93,6 +109,10 @@ pub inline fn place(patch: Patch, origin: Position, axes: Axes, view: View) -> P
     } else {
       lane_is_vertex(second, k - lanes, offset, has_bit(awkward, k), b_points[k - lanes], view)
     }
+  }
+
+  prove every k in 0..block_lanes { has_bit(awkward, k) or placed.fits(k, view) } by {
+    vertex_fits(placed, k, view.offset_of(patch.vertex(k), origin, axes), view)
   }
 
   placed

@@ -66,6 +66,17 @@ pub inline fn row_bits(test: fn(Lane) -> Bool) -> u32 {
 
 pub inline fn all_of_row(test: fn(Lane) -> Bool) -> Bool { row_bits(test) == 0xff }
 
+// One pass of a loop over a mask's bits.
+pub proof fn first_bit_is_cleared(mask: u32) {
+  require mask != 0
+
+  spec first = mask.trailing_zeros()
+  claim first < 32 and has_bit(mask, first) and every k in 0..first { not has_bit(mask, k) }
+  claim every k in 0..32 {
+    has_bit(mask & (mask - 1), k) == (has_bit(mask, k) and k != first)
+  }
+}
+
 // Like `abs`, but it doesn't panic at the least Int, which a meaningless lane could hold.
 pub inline fn size_of(number: Int) -> Int {
   if number < 0 { 0 -% number } else { number }

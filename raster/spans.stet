@@ -4,19 +4,28 @@ import ./outline { Pixel }
 
 const width = 32
 
-// Unused lanes end at 0, and so overlap nothing.
+// The last group may have unused lanes.
 data Group { starts: [i16; width] = [0; width], ends: [i16; width] = [0; width] }
 
-pub type Spans { groups: List<Group> = [], size: Size = 0 }
+pub type Spans { groups: List<Group> = [], pub readonly size: Size = 0 }
+  where groups.size == (size + width - 1) / width
 
-pub fn Spans.new() -> Spans { Spans {} }
+pub fn Spans.new() -> Spans {
+  claim result.size == 0
+
+  Spans {}
+}
 
 pub fn Spans.clear(edit self) {
+  claim @size == 0
+
   @groups.clear()
   @size = 0
 }
 
 pub inline fn Spans.push(edit self, start: i16, end: i16) {
+  claim @size == old @size + 1
+
   if @size % width == 0 { @groups.push(Group {}) }
   edit group = @groups[@size / width]
   (group.starts[@size % width], group.ends[@size % width]) = (start, end)
@@ -33,7 +42,8 @@ pub inline fn Spans.each_overlapping(self, start: Pixel, end: Pixel, visit: fn(I
     }
 
     while found != 0 {
-      visit(number * width + found.trailing_zeros())
+      at = number * width + found.trailing_zeros()
+      if at < @size { visit(at) }
       found &= found - 1
     }
   }

@@ -4,8 +4,8 @@ part proofs/stencil_row
 
 import ./depth { DepthPlane }
 import ./depth_buffer {
-  DepthBuffer, EdgeRamp, EdgeStep, EdgeValue, KeyRamp, Rank, Stencil, key_of, max_edge_value,
-  rank_bits, tile_columns,
+  DepthBuffer, EdgeRamp, EdgeStep, EdgeValue, KeyRamp, Rank, Stencil, key_of, max_edge_step,
+  max_edge_value, rank_bits, tile_columns,
 }
 import ./depth_row { DepthRow, are_close, are_points, depth_row, plain_depth }
 import ./grid { Tile, max_tile_height, max_tile_width }
@@ -14,7 +14,7 @@ import ./joins {
 }
 import ./outline { Pixel, Point, side_of, subpixel_bits, subpixels, twice_area }
 import ./rows { Lane, Row, lanes, low_of, row, row_bits, signed_as, times_signed }
-import ./shape_row { CornerRow, is_on_grid, point_of }
+import ./shape_row { CornerRow, do_fit_lanes, is_on_grid, point_of }
 import ./view { View }
 
 type WideValue = Int where -max_edge_value <= it <= max_edge_value
@@ -52,6 +52,9 @@ pub simd fn StencilRow.new(
   tile: Tile,
   view: View,
 ) -> StencilRow {
+  proved require every k in 0..lanes { do_fit_lanes(corners, k, view) }
+  claim every k in 0..lanes { are_points(corners, k) and are_close(corners, k) }
+
   // A lane covers just those of the tile's pixels that its triangle winds around.
   claim every k in 0..lanes {
     if are_points(corners, k) { result.has_coverage(k, corners, tile) }
@@ -65,6 +68,12 @@ pub simd fn StencilRow.new(
         and k <= first_rank {
       has_keys(result.stencil(k), k, corners, plain_depth(corners, k, view), first_rank - k, tile)
     }
+  }
+
+  prove every k in 0..lanes {
+    are_points(corners, k) and are_close(corners, k) and has_short_edges(corners, k)
+  } by {
+    fitting_corners_are_near(corners, k, view)
   }
 
   cover = cover_of(corners, tile)
@@ -121,6 +130,8 @@ inline fn first_key(depths: DepthRow, k: Lane, x: Int, y: Int, rank: Int) -> Int
 }
 
 inline fn cover_of(corners: [CornerRow; 3], tile: Tile) -> CoverRow {
+  proved require every k in 0..lanes { has_short_edges(corners, k) }
+
   claim every k in 0..lanes {
     if are_points(corners, k) { result.is_set_up(k, triangle_at(corners, k), tile) }
   }
@@ -270,6 +281,10 @@ inline fn edge_row(
   y: Row<Int>,
 ) -> EdgeRow {
   claim every k in 0..lanes {
+    if is_short(from[k], to[k]) { result.is_narrow(k) }
+  }
+
+  claim every k in 0..lanes {
     if is_on_grid(from[k]) and is_on_grid(to[k]) and is_near_image(x[k], y[k]) {
       is_ramp_of(
         result.first[k],
@@ -330,6 +345,8 @@ inline fn EdgeRow.most(self, lane: Lane, across: Int, down: Int) -> Int {
 }
 
 inline fn EdgeRow.narrowed(self) -> RampRow {
+  proved require every k in 0..lanes { @is_narrow(k) }
+
   claim every k in 0..lanes { result.is_narrowed(k, self) }
 
   RampRow {
@@ -341,6 +358,8 @@ inline fn EdgeRow.narrowed(self) -> RampRow {
 
 // No two points in the guard band are farther apart than a step can be.
 inline fn steps_of(wide: Row<Int>) -> Row<EdgeStep> {
+  proved require every k in 0..lanes { wide[k].abs() <= max_edge_step }
+
   claim every k in 0..lanes { result[k] == low_of(wide[k]) }
 
   narrow = row(k => low_of(wide[k]))

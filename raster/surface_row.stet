@@ -126,6 +126,11 @@ pub const unseen = SeenRow {
 }
 
 pub inline fn SeenRow.set(edit self, lane: Lane, shapes: ShapeRow, from: Lane, objects: [Object]) {
+  proved require shapes.is_triangle(from, objects)
+  claim every k in 0..lanes {
+    if k == lane or (old @shapes).is_triangle(k, objects) { @shapes.is_triangle(k, objects) }
+  }
+
   claim every k in 0..lanes {
     if k == lane or (old self).suits(k, objects) { @suits(k, objects) }
   }

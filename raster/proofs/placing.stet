@@ -76,3 +76,8 @@ proof fn scale_cancels(product: Int, number: Int, w: Int, up: Int) {
   require up > 0, ((number << 61) - (w << 35)) * up <= product * w * up <= (number << 61) * up
   claim (number << 61) - (w << 35) <= product * w <= number << 61
 }
+
+proof fn vertex_fits(placed: Placed, lane: BlockLane, offset: Offset, view: View) {
+  require placed.has(lane, offset, view)
+  claim has_bit(placed.awkward, lane) or placed.fits(lane, view)
+}

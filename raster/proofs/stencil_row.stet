@@ -508,3 +508,22 @@ proof fn mean_is_between(
     and low * r <= c * r <= high * r
   prove (p + q + r) * low <= (p + q + r) * mean <= (p + q + r) * high
 }
+
+spec fn is_short(from: Int, to: Int) -> Bool {
+  (Int(i32.wrap(to)) - i32.wrap(from)).abs() <= max_edge_step
+    and ((to >> 32) - (from >> 32)).abs() <= max_edge_step
+}
+
+spec fn has_short_edges(corners: [CornerRow; 3], k: Lane) -> Bool {
+  (a, b, c) = (corners[0].points[k], corners[1].points[k], corners[2].points[k])
+  is_short(a, b) and is_short(b, c) and is_short(c, a)
+}
+
+spec fn EdgeRow.is_narrow(self, k: Lane) -> Bool {
+  @per_column[k].abs() <= max_edge_step and @per_row[k].abs() <= max_edge_step
+}
+
+proof fn fitting_corners_are_near(corners: [CornerRow; 3], k: Lane, view: View) {
+  require do_fit_lanes(corners, k, view)
+  claim are_points(corners, k) and are_close(corners, k) and has_short_edges(corners, k)
+}
