@@ -6,8 +6,8 @@
 must not panic
 
 import ./depth { DepthPlane, Nearness }
-import ./grid { max_tile_height, max_tile_width }
-import ./outline { Point, Rect, Sides, is_uncrossed, run_from }
+import ./grid { Tile, max_tile_height, max_tile_width }
+import ./outline { Point, Rect, Sides, is_uncrossed, run_from, winding_at }
 import ./rows {
   Block, Lane, Row, block, block_columns, block_lanes, block_rows, columns_of, lanes, row,
 }
@@ -18,7 +18,12 @@ pub const rank_bits = 12
 pub type Rank = Int where 0 <= it < 1 << rank_bits
 pub const first_rank = (1 << rank_bits) - 1
 
-pub inline fn key_of(nearness: Nearness, rank: Rank) -> Int { (nearness << rank_bits) | rank }
+pub inline fn key_of(nearness: Nearness, rank: Rank) -> Int {
+  claim result == (nearness << rank_bits) + rank
+
+  (nearness << rank_bits) | rank
+}
+
 pub inline fn rank_of(key: Int) -> Rank { key & first_rank }
 
 pub const tile_columns = max_tile_width / lanes
@@ -32,12 +37,52 @@ pub fn DepthBuffer.new() -> DepthBuffer {
   DepthBuffer { keys: [[[0; lanes]; max_tile_height + 1]; tile_columns] }
 }
 
-// Clears only the part that a tile will use, with its spare row.
-pub simd fn DepthBuffer.clear(edit self, tile: Rect) {
-  require is_tile(tile)
+// These count from the tile's corner.
+pub spec fn DepthBuffer.key_at(self, x: Int, y: Int) -> Int {
+  require 0 <= x < max_tile_width, 0 <= y <= max_tile_height
 
-  for edit column in @keys[..(tile.right - tile.left).ceil_div(lanes)] {
-    for edit keys in column[..tile.bottom - tile.top + 1] { keys = row(_ => 0) }
+  @keys[x / lanes][y][x % lanes]
+}
+
+// Whether each of the tile's pixels is the sky's, or belongs to one of the first `count` shapes.
+pub spec fn DepthBuffer.is_owned(self, tile: Tile, count: Int) -> Bool {
+  every x in 0..tile.right - tile.left {
+    every y in 0..tile.bottom - tile.top { is_owned(@key_at(x, y), count) }
+  }
+}
+
+pub spec fn is_owned(key: Int, count: Int) -> Bool {
+  key == 0 or (key > first_rank and key % (first_rank + 1) > first_rank - count)
+}
+
+// Clears only the part that a tile will use, with its spare row.
+pub simd fn DepthBuffer.clear(edit self, tile: Tile) {
+  claim every x in 0..tile.right - tile.left {
+    every y in 0..tile.bottom - tile.top { @key_at(x, y) == 0 }
+  }
+
+  height = tile.bottom - tile.top + 1
+  for column in 0..(tile.right - tile.left).ceil_div(lanes) {
+    invariant every done in 0..column { is_clear(@keys[done], height) }
+
+    clear_column(edit @keys[column], height)
+  }
+}
+
+spec fn is_clear(column: Column, height: Int) -> Bool {
+  every y in 0..min(height, max_tile_height + 1) {
+    every k in 0..lanes { column[y][k] == 0 }
+  }
+}
+
+inline fn clear_column(edit column: Column, height: Int) {
+  require 0 <= height <= max_tile_height + 1
+  claim is_clear(column, height)
+
+  for y in 0..height {
+    invariant is_clear(column, y)
+
+    column[y] = row(_ => 0)
   }
 }
 
@@ -295,45 +340,50 @@ pub simd fn DepthBuffer.draw_outline(
   plane: DepthPlane,
   rank: Rank,
   area: Rect,
-  tile: Rect,
+  tile: Tile,
 ) {
-  require is_tile(tile)
   require tile.left <= area.left, area.right <= tile.right
   require tile.top <= area.top, area.bottom <= tile.bottom
 
+  // Each pixel of the area that the outline winds around is offered its key, and no other changes.
+  claim @has_outline_before(
+    area.left,
+    area.bottom,
+    old self,
+    corners,
+    sides,
+    Layer { plane, rank, tile },
+    area,
+  )
+
   if area.left >= area.right or area.top >= area.bottom { return }
 
+  layer = Layer { plane, rank, tile }
   (left, right) = (area.left - tile.left, area.right - tile.left)
   if is_uncrossed(corners, area) {
     if not sides.show(run_from(corners, area.left, area.top, area.right).winding) { return }
     if is_within_limits(plane, area) and area == tile {
-      @cover(plane, rank, tile)
+      @cover(layer)
     } else {
-      @fill(
-        Rect { left, right, top: area.top - tile.top, bottom: area.bottom - tile.top },
-        plane,
-        rank,
-        tile,
-      )
+      @fill(Rect { left, right, top: area.top - tile.top, bottom: area.bottom - tile.top }, layer)
     }
 
     return
   }
 
   for y in area.top..area.bottom {
+    invariant @has_outline_before(area.left, y, old self, corners, sides, layer, area)
+
     var x = area.left
     while x < area.right {
+      invariant area.left <= x <= area.right
+        and @has_outline_before(x, y, old self, corners, sides, layer, area)
       decreases area.right - x
 
       run = run_from(corners, x, y, area.right)
       if sides.show(run.winding) {
         top = y - tile.top
-        @fill(
-          Rect { left: x - tile.left, right: run.end - tile.left, top, bottom: top + 1 },
-          plane,
-          rank,
-          tile,
-        )
+        @fill(Rect { left: x - tile.left, right: run.end - tile.left, top, bottom: top + 1 }, layer)
       }
 
       x = run.end
@@ -341,8 +391,101 @@ pub simd fn DepthBuffer.draw_outline(
   }
 }
 
-inline fn is_tile(area: Rect) -> Bool {
-  0 < area.right - area.left <= max_tile_width and 0 < area.bottom - area.top <= max_tile_height
+// A shape's keys all over a tile.
+pub data Layer { plane: DepthPlane, rank: Rank, tile: Tile }
+
+// Whether a pixel has kept the greater of its old key and the layer's, if it was offered that.
+pub spec fn Layer.takes(self, x: Int, y: Int, is_offered: Bool, was: Int, now: Int) -> Bool {
+  if was >= 0 {
+    now == if is_offered { max(was, @key_at(x, y)) } else { was }
+  }
+}
+
+// These count from the tile's corner.
+pub spec fn Layer.key_at(self, x: Int, y: Int) -> Int {
+  opaque
+
+  claim result > first_rank and result % (first_rank + 1) == @rank
+
+  (min(max(@unlimited_at(x, y), @plane.farthest), @plane.nearest) << rank_bits) + @rank
+}
+
+spec fn Layer.unlimited_at(self, x: Int, y: Int) -> Int {
+  @plane.at_origin + @plane.per_row * (@tile.top + y) + @plane.per_column * (@tile.left + x)
+}
+
+// Whether an outline has been drawn, row by row, up to this pixel of the image.
+pub spec fn DepthBuffer.has_outline_before(
+  self,
+  end_x: Int,
+  end_y: Int,
+  was: DepthBuffer,
+  corners: [Point],
+  sides: Sides,
+  layer: Layer,
+  area: Rect,
+) -> Bool {
+  tile = layer.tile
+  every across in 0..tile.right - tile.left {
+    every down in 0..tile.bottom - tile.top {
+      (x, y) = (tile.left + across, tile.top + down)
+      is_reached = area.has(x, y) and (y < end_y or (y == end_y and x < end_x))
+      winding = winding_at(corners, x, y)
+      is_shown = winding > 0 or (winding < 0 and sides is :both)
+      layer.takes(
+        across,
+        down,
+        is_reached and is_shown,
+        was.key_at(across, down),
+        @key_at(across, down),
+      )
+    }
+  }
+}
+
+spec fn DepthBuffer.has_part(self, was: DepthBuffer, part: Rect, layer: Layer) -> Bool {
+  every x in 0..max_tile_width {
+    every y in 0..max_tile_height {
+      layer.takes(x, y, part.has(x, y), was.key_at(x, y), @key_at(x, y))
+    }
+  }
+}
+
+// The same for the first rows of one column, where the others are as they were.
+spec fn has_part_in(
+  column: Int,
+  end: Int,
+  was: Column,
+  now: Column,
+  part: Rect,
+  layer: Layer,
+) -> Bool {
+  every y in 0..max_tile_height {
+    every k in 0..lanes {
+      x = column * lanes + k
+      if y < end {
+        layer.takes(x, y, part.has(x, y), was[y][k], now[y][k])
+      } else {
+        now[y][k] == was[y][k]
+      }
+    }
+  }
+}
+
+spec fn DepthBuffer.has_part_before(
+  self,
+  end: Int,
+  was: DepthBuffer,
+  part: Rect,
+  layer: Layer,
+) -> Bool {
+  every column in 0..tile_columns {
+    if column < end {
+      has_part_in(column, max_tile_height, was.keys[column], @keys[column], part, layer)
+    } else {
+      identical(@keys[column], was.keys[column])
+    }
+  }
 }
 
 // Whether none of an area's pixels needs `DepthPlane.limit`.
@@ -355,38 +498,106 @@ inline fn is_within_limits(plane: DepthPlane, area: Rect) -> Bool {
 }
 
 // Offers the shape every pixel, as a layer of cloud needs in most of its tiles.
-inline fn DepthBuffer.cover(edit self, plane: DepthPlane, rank: Rank, tile: Rect) {
-  require is_tile(tile)
+inline fn DepthBuffer.cover(edit self, layer: Layer) {
+  proved require is_within_limits(layer.plane, layer.tile)
+  claim @has_part(old self, layer.whole(), layer)
 
-  first = (plane.unlimited_at(tile.left, tile.top) <<% rank_bits) | rank
-  (per_column, per_row) = (plane.per_column << rank_bits, plane.per_row << rank_bits)
-  for column in 0..(tile.right - tile.left).ceil_div(lanes) {
-    (x, width) = (column * lanes, tile.right - tile.left)
-    var keys = row(k => if x + k < width { first +% per_column *% (x + k) } else { 0 })
-    steps = row(k => if x + k < width { per_row } else { 0 })
-    for edit kept in @keys[column][..tile.bottom - tile.top] {
-      for k in 0..lanes { kept[k] = max(kept[k], keys[k]) }
-      keys = row(k => keys[k] +% steps[k])
-    }
+  for column in 0..(layer.tile.right - layer.tile.left).ceil_div(lanes) {
+    invariant @has_part_before(column, old self, layer.whole(), layer)
+
+    cover_column(edit @keys[column], column, layer)
   }
 }
 
-// `part` counts from the tile's corner.
-inline fn DepthBuffer.fill(edit self, part: Rect, plane: DepthPlane, rank: Rank, tile: Rect) {
-  require is_tile(tile), part.right <= tile.right - tile.left, part.bottom <= tile.bottom - tile.top
+spec fn Layer.whole(self) -> Rect {
+  Rect { left: 0, top: 0, right: @tile.right - @tile.left, bottom: @tile.bottom - @tile.top }
+}
 
-  across = row(k => plane.per_column * k)
-  for column in part.left / lanes..part.right.ceil_div(lanes) {
-    x = column * lanes
-    ranks =
-      row(k => if (part.left <= x + k) & (x + k < part.right) { rank } else { Int.min_value() })
-    for y in part.top..part.bottom {
-      first = plane.unlimited_at(tile.left + x, tile.top + y)
-      edit kept = @keys[column][y]
-      for k in 0..lanes {
-        kept[k] = max(kept[k], key_of(plane.limit(first + across[k]), 0) | ranks[k])
-      }
+inline fn cover_column(edit kept: Column, column: Int, layer: Layer) {
+  require 0 <= column < tile_columns
+  proved require is_within_limits(layer.plane, layer.tile)
+  claim has_part_in(column, max_tile_height, old kept, kept, layer.whole(), layer)
+
+  Layer { plane, rank, tile } = layer
+  (x, width) = (column * lanes, tile.right - tile.left)
+  first = (plane.unlimited_at(tile.left, tile.top) <<% rank_bits) +% rank
+  (per_column, per_row) = (plane.per_column << rank_bits, plane.per_row << rank_bits)
+  var keys = row(k => if x + k < width { first +% per_column *% (x + k) } else { 0 })
+  steps = row(k => if x + k < width { per_row } else { 0 })
+  for y in 0..tile.bottom - tile.top {
+    invariant has_part_in(column, y, old kept, kept, layer.whole(), layer)
+    invariant every k in 0..lanes {
+      keys[k]
+        == if x + k < width {
+          Int.wrap((layer.unlimited_at(x + k, y) << rank_bits) + rank)
+        } else {
+          0
+        }
     }
+
+    prove every k in 0..lanes {
+      if x + k < width { keys[k] == layer.key_at(x + k, y) }
+    } by {
+      limits_hold_inside(layer, x + k, y)
+    }
+
+    keep_greater(edit kept[y], keys)
+    keys = row(k => keys[k] +% steps[k])
+  }
+}
+
+proof fn limits_hold_inside(layer: Layer, x: Int, y: Int) {
+  require is_within_limits(layer.plane, layer.tile), layer.whole().has(x, y)
+  claim layer.plane.farthest <= layer.unlimited_at(x, y) <= layer.plane.nearest
+
+  (plane, whole) = (layer.plane, layer.whole())
+  (across, down) = (plane.per_column * (whole.right - 1), plane.per_row * (whole.bottom - 1))
+  prove min(across, 0) <= plane.per_column * x <= max(across, 0) by { cases plane.per_column < 0 }
+  prove min(down, 0) <= plane.per_row * y <= max(down, 0) by { cases plane.per_row < 0 }
+}
+
+inline fn keep_greater(edit kept: Row<Int>, keys: Row<Int>) {
+  claim every k in 0..lanes { kept[k] == max((old kept)[k], keys[k]) }
+
+  for k in 0..lanes { kept[k] = max(kept[k], keys[k]) }
+}
+
+// `part` counts from the tile's corner.
+inline fn DepthBuffer.fill(edit self, part: Rect, layer: Layer) {
+  require part.left < part.right <= layer.tile.right - layer.tile.left
+  require part.top < part.bottom <= layer.tile.bottom - layer.tile.top
+  claim @has_part(old self, part, layer)
+
+  across = row(k => layer.plane.per_column * k)
+  for column in part.left / lanes..part.right.ceil_div(lanes) {
+    invariant @has_part_before(column, old self, part, layer)
+
+    fill_column(edit @keys[column], column, across, part, layer)
+  }
+}
+
+inline fn fill_column(edit kept: Column, column: Int, across: Row<Int>, part: Rect, layer: Layer) {
+  require 0 <= column * lanes < layer.tile.right - layer.tile.left
+  require part.top < part.bottom <= layer.tile.bottom - layer.tile.top
+  proved require every k in 0..lanes { across[k] == layer.plane.per_column * k }
+  claim has_part_in(column, max_tile_height, old kept, kept, part, layer)
+
+  Layer { plane, rank, tile } = layer
+  x = column * lanes
+  ranks = row(k => if (part.left <= x + k) & (x + k < part.right) { rank } else { Int.min_value() })
+  for y in part.top..part.bottom {
+    invariant has_part_in(column, y, old kept, kept, part, layer)
+
+    first = plane.unlimited_at(tile.left + x, tile.top + y)
+    keys = row(k => key_of(plane.limit(first +% across[k]), 0) +% ranks[k])
+    prove every k in 0..lanes {
+      if part.has(x + k, y) { keys[k] == layer.key_at(x + k, y) } else { keys[k] < 0 }
+    } by {
+      prove first +% across[k] == layer.unlimited_at(x + k, y)
+      unfold layer.key_at(x + k, y)
+    }
+
+    keep_greater(edit kept[y], keys)
   }
 }
 

@@ -1,7 +1,7 @@
 // Laws about the pixels where two snapped outlines meet. None of this is compiled.
 
 import ./outline {
-  Edge, Pixel, Point, side_of, subpixels, turn, turns_before, twice_area, winding_at,
+  Edge, Pixel, Point, side_of, subpixels, turn, turn_of_edge, turns_before, twice_area, winding_at,
 }
 
 // The quick test for a narrow triangle picks the pixels that it winds around.
@@ -182,16 +182,4 @@ proof fn between_the_ends(a: Point, b: Point, c: Point, x: Int, y: Int) {
   claim side_of(b, c, x, y) > 0 and side_of(c, a, x, y) > 0
 
   sides_are_weights(a, b, c, x, y)
-}
-
-proof fn turn_of_edge(from: Point, to: Point, x: Int, y: Int) {
-  claim turn(to, from, x, y) == -turn(from, to, x, y)
-  claim if x * subpixels < min(from.x, to.x) { turn(from, to, x, y) == 0 }
-  claim if x * subpixels >= max(from.x, to.x) {
-    turn(from, to, x, y) == Int(to.y > y * subpixels) - Int(from.y > y * subpixels)
-  }
-
-  prove side_of(from, to, x, y)
-    == (x * subpixels - from.x) * (to.y - y * subpixels)
-      + (x * subpixels - to.x) * (y * subpixels - from.y)
 }

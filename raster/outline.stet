@@ -7,6 +7,8 @@
 
 must not panic
 
+part proofs/outline
+
 import ./view { Side }
 
 pub const subpixel_bits = 8
@@ -22,6 +24,8 @@ pub type Pixel = Int where 0 <= it <= 16_384
 
 // The pixels in columns left..right and rows top..bottom.
 pub data Rect { left: Pixel, top: Pixel, right: Pixel, bottom: Pixel }
+
+pub spec fn Rect.has(self, x: Int, y: Int) -> Bool { @left <= x < @right and @top <= y < @bottom }
 
 pub fn Rect.within(self, other: Rect) -> Rect {
   Rect {
@@ -126,9 +130,27 @@ pub fn run_from(corners: [Point], x: Pixel, y: Pixel, limit: Pixel) -> Run {
 
 // Whether no edge comes near the area's pixels, so that the outline winds around them all alike.
 pub fn is_uncrossed(corners: [Point], area: Rect) -> Bool {
+  claim if result {
+    every x in area.left..area.right {
+      every y in area.top..area.bottom {
+        winding_at(corners, x, y) == winding_at(corners, area.left, area.top)
+      }
+    }
+  }
+
   for i, to in corners {
+    invariant none_cross(corners, i, area)
+
     from = corners[if i == 0 { corners.size - 1 } else { i - 1 }]
     if may_cross(from, to, area) { return false }
+  }
+
+  prove every x in area.left..area.right {
+    every y in area.top..area.bottom {
+      winding_at(corners, x, y) == winding_at(corners, area.left, area.top)
+    }
+  } by {
+    if corners.size > 0 { changes_cancel(corners, corners.size, area, x, y) }
   }
 
   true
