@@ -63,6 +63,8 @@ pub fn Renderer.new(
   tile_size: Side = 64,
   workers: WorkerCount = 32,
 ) -> Renderer {
+  claim never panics
+
   Renderer {
     pixels: List.filled(width * height, 0),
     grid: Grid(width, height, tile_size, workers),
@@ -77,18 +79,27 @@ pub fn Renderer.height(self) -> Side { @grid.height }
 // Replaces `pixels` with what the camera sees. Of triangles at the same depth, the earliest
 // object's is seen, and within an object the earliest in its mesh.
 pub fn Renderer.draw(edit self, camera: Camera, background: Sky, objects: [Object]) {
+  claim never panics except [numbering.too_many_patches]
+  claim terminates
+
   grid = @grid
   seen = View(camera, grid.width, grid.height)
   @patches.reset(objects)
-
-  patches = @patches
-  share = patches.total.ceil_div(@batches.size)
-  @batches.parallel_each((k, edit batch) => {
-    batch.set_up(k * share, min((k + 1) * share, patches.total), objects, patches, seen)
-  })
+  set_up_batches(edit @batches, objects, @patches, seen)
 
   frame = Frame { view: seen, haze: sky.Haze(background), grid, objects, batches: @batches }
   fill_bands(frame, edit @pixels)
+}
+
+fn set_up_batches(edit batches: [Batch], objects: [Object], patches: Numbering, seen: View) {
+  require batches.size > 0
+  proved require patches.is_for(objects)
+  claim every batch in batches { batch.suits(objects, seen) }
+
+  share = patches.total.ceil_div(batches.size)
+  batches.parallel_each((k, edit batch) => {
+    batch.set_up(k * share, min((k + 1) * share, patches.total), objects, patches, seen)
+  })
 }
 
 // Threads can't share a row of the image, so each job takes whole bands, which are rows of tiles.

@@ -95,7 +95,6 @@ pub fn Batch.set_up(
 ) {
   proved require patches.is_for(objects), from >= 0, to <= patches.total
   claim @suits(objects, view)
-  claim never panics
 
   @pieces.clear()
   @heights.clear()

@@ -601,11 +601,62 @@ inline fn fill_column(edit kept: Column, column: Int, across: Row<Int>, part: Re
   }
 }
 
-// Gives each pixel's owner the rank that `new_rank` returns for its old one.
-pub fn DepthBuffer.rerank(edit self, new_rank: fn(Rank) -> Rank) {
-  for edit column in @keys {
-    for edit keys in column {
-      for edit key in keys { key = (key & ~first_rank) | new_rank(rank_of(key)) }
+pub type ByRank<T> = [T; first_rank + 1]
+
+// Says which ranks have any of the tile's pixels.
+pub fn DepthBuffer.owners(self, tile: Tile) -> ByRank<Bool> {
+  claim result[..].count(is_seen => is_seen) <= max_tile_width * max_tile_height
+  claim every x in 0..tile.right - tile.left {
+    every y in 0..tile.bottom - tile.top { result[rank_of(@key_at(x, y))] }
+  }
+
+  var owners = [false; first_rank + 1]
+  height = tile.bottom - tile.top
+  for x in 0..tile.right - tile.left {
+    invariant owners[..].count(is_seen => is_seen) <= x * max_tile_height
+    invariant every done in 0..x {
+      every y in 0..height { owners[rank_of(@key_at(done, y))] }
     }
+
+    for y in 0..height {
+      invariant owners[..].count(is_seen => is_seen) <= x * max_tile_height + y
+      invariant every done in 0..x {
+        every other in 0..height { owners[rank_of(@key_at(done, other))] }
+      }
+
+      invariant every done in 0..y { owners[rank_of(@key_at(x, done))] }
+
+      owners[rank_of(@keys[x / lanes][y][x % lanes])] = true
+    }
+  }
+
+  owners
+}
+
+// Gives each pixel's owner the rank that's listed for its old one.
+pub fn DepthBuffer.rerank(edit self, ranks: ByRank<Rank>) {
+  claim every column in 0..tile_columns { is_reranked((old @keys)[column], @keys[column], ranks) }
+
+  for column in 0..tile_columns {
+    invariant every done in 0..column { is_reranked((old @keys)[done], @keys[done], ranks) }
+    invariant every other in column..tile_columns { identical(@keys[other], (old @keys)[other]) }
+
+    rerank_column(edit @keys[column], ranks)
+  }
+}
+
+fn rerank_column(edit column: Column, ranks: ByRank<Rank>) {
+  claim is_reranked(old column, column, ranks)
+
+  for edit keys in column { keys = row(k => reranked(keys[k], ranks)) }
+}
+
+pub inline fn reranked(key: Int, ranks: ByRank<Rank>) -> Int {
+  key - rank_of(key) + ranks[rank_of(key)]
+}
+
+pub spec fn is_reranked(was: Column, now: Column, ranks: ByRank<Rank>) -> Bool {
+  every y in 0..=max_tile_height {
+    every k in 0..lanes { now[y][k] == reranked(was[y][k], ranks) }
   }
 }

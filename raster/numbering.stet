@@ -29,9 +29,11 @@ pub fn Numbering.reset(edit self, objects: [Object]) {
     invariant are_numbered(@starts, @total, objects, done)
 
     @starts.push(@total)
-    @total += object.mesh.patches.size
+    @total = Size.of(@total + object.mesh.patches.size) else too_many_patches()
   }
 }
+
+pub fn too_many_patches() -> never { panic("a frame has no more than 2^56 patches") }
 
 // Calls visit(object, first, end) with the part of each object that's among the patches from..to.
 pub inline fn Numbering.each_part(self, from: Int, to: Int, visit: fn(Int, Int, Int)) {

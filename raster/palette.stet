@@ -48,7 +48,6 @@ pub fn Palette.set_up(
   require shape_count <= first_rank
   proved require objects.size > 0, @suits(objects), are_triangles(shapes, shape_count, objects)
   claim @suits(objects)
-  claim never panics
 
   @seen.grow_to(shape_count, 0)
   var count = 0

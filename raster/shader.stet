@@ -68,7 +68,6 @@ pub fn Shader.new() -> Shader { Shader {} }
 // Colours the blocks that aren't hazed. Returns those that lanes couldn't do exactly.
 pub fn Shader.colour(edit self, scene: Scene, edit pixels: [Colour], stride: Side) -> BlockList {
   proved require scene.is_valid(), holds_tile(pixels.size, stride, scene.area)
-  claim never panics
 
   var doubts = BlockList(), mixed = copy scene.survey.mixed
   single = scene.survey.single.all()

@@ -74,6 +74,7 @@ pub spec fn ShapeRow.is_like(self, lane: Lane, other: ShapeRow, from: Lane) -> B
 
 // `from` is the triangle's lane in its piece.
 pub inline fn ShapeRow.set(edit self, lane: Lane, piece: Piece, from: BlockLane) {
+  proved require piece.first_triangle + from < 1 << 56
   claim every other in 0..lanes { other == lane or @is_like(other, old self, other) }
   claim @objects[lane] == piece.object and @triangles[lane] == piece.first_triangle + from
   claim every k in 0..3 {

@@ -45,7 +45,91 @@ pub type StencilRow {
   exact: u32,  // A bit for each triangle whose depths fit, and stay within their limits.
 }
 
-// The first lane has `first_rank`, and each of the others has one less than the last.
+// Draws the triangles that have their bit in `wanted`, and returns the bits of those that it
+// couldn't. The first lane has `first_rank`, and each of the others has one less than the last.
+pub inline fn draw_row(
+  corners: [CornerRow; 3],
+  first_rank: Rank,
+  wanted: u32,
+  tile: Tile,
+  view: View,
+  edit buffer: DepthBuffer,
+) -> u32 {
+  require wanted < 1 << min(first_rank + 1, lanes)
+  proved require every k in 0..lanes { do_fit_lanes(corners, k, view) }
+  claim every x in 0..tile.right - tile.left {
+    every y in 0..tile.bottom - tile.top {
+      plain = greatest_plain_key(
+        corners,
+        first_rank,
+        wanted & ~result,
+        lanes,
+        tile.left + x,
+        tile.top + y,
+        view,
+      )
+      if (old buffer).key_at(x, y) >= 0 {
+        buffer.key_at(x, y) == max((old buffer).key_at(x, y), plain)
+      }
+    }
+  }
+
+  stencils = StencilRow(corners, first_rank, tile, view)
+  left = stencils.draw(wanted, edit buffer)
+  spec drawn = wanted & stencils.cover.touching & stencils.exact
+  prove every x in 0..tile.right - tile.left {
+    every y in 0..tile.bottom - tile.top {
+      stencils.greatest_key(drawn, lanes, x, y) == greatest_plain_key(
+        corners,
+        first_rank,
+        wanted & ~left,
+        lanes,
+        tile.left + x,
+        tile.top + y,
+        view,
+      )
+    }
+  } by {
+    greatest_keys_agree(
+      stencils,
+      corners,
+      first_rank,
+      wanted,
+      lanes,
+      tile.left + x,
+      tile.top + y,
+      tile,
+      view,
+    )
+  }
+
+  left
+}
+
+// By the plain arithmetic, the greatest key of the first `count` triangles that are wanted and wind
+// around a pixel.
+pub spec fn greatest_plain_key(
+  corners: [CornerRow; 3],
+  first_rank: Rank,
+  wanted: u32,
+  count: Int,
+  x: Pixel,
+  y: Pixel,
+  view: View,
+) -> Int {
+  k = count - 1
+  if k < 0 or k >= lanes { return 0 }
+  earlier = greatest_plain_key(corners, first_rank, wanted, k, x, y, view)
+  if k <= first_rank
+      and has_bit(wanted, k)
+      and are_points(corners, k)
+      and triangle_at(corners, k).covers(x, y) {
+    max(earlier, key_of(plain_depth(corners, k, view).at(x, y), first_rank - k))
+  } else {
+    earlier
+  }
+}
+
 pub simd fn StencilRow.new(
   corners: [CornerRow; 3],
   first_rank: Rank,
@@ -53,22 +137,7 @@ pub simd fn StencilRow.new(
   view: View,
 ) -> StencilRow {
   proved require every k in 0..lanes { do_fit_lanes(corners, k, view) }
-  claim every k in 0..lanes { are_points(corners, k) and are_close(corners, k) }
-
-  // A lane covers just those of the tile's pixels that its triangle winds around.
-  claim every k in 0..lanes {
-    if are_points(corners, k) { result.has_coverage(k, corners, tile) }
-  }
-
-  // If it's called exact, each of them gets the plain key.
-  claim every k in 0..lanes {
-    if has_bit(result.exact, k)
-        and are_points(corners, k)
-        and are_close(corners, k)
-        and k <= first_rank {
-      has_keys(result.stencil(k), k, corners, plain_depth(corners, k, view), first_rank - k, tile)
-    }
-  }
+  claim every k in 0..lanes { result.is_plain(k, corners, first_rank, tile, view) }
 
   prove every k in 0..lanes {
     are_points(corners, k) and are_close(corners, k) and has_short_edges(corners, k)

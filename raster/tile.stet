@@ -3,7 +3,7 @@
 
 import ./batch { Batch, Outline, Piece }
 import ./colour { Colour }
-import ./depth_buffer { DepthBuffer, Rank, first_rank, rank_bits, rank_of }
+import ./depth_buffer { ByRank, DepthBuffer, Rank, first_rank, is_owned, rank_bits, rank_of }
 import ./depth_row { are_points, plain_depth }
 import ./grid { Grid, Tile }
 import ./mesh { Object }
@@ -16,7 +16,7 @@ import ./shader { Shader, holds_tile, put }
 import ./shape_row { CornerRow, ShapeRow, are_triangles, do_all_fit }
 import ./sky { Haze }
 import ./spans { Spans }
-import ./stencil_row { StencilRow }
+import ./stencil_row { draw_row, fitting_corners_are_near, greatest_plain_key }
 import ./surface { Surface }
 import ./survey { BlockNumber, Survey, corner_of }
 import ./triple { map_three }
@@ -56,6 +56,11 @@ pub spec fn Canvas.suits(self, frame: Frame) -> Bool {
   @has_shapes(frame) and (frame.objects.size == 0 or @palette.suits(frame.objects))
 }
 
+// Each of the tile's pixels is the sky's, or belongs to one of the shapes.
+spec fn Canvas.is_drawing(self, tile: Tile, frame: Frame) -> Bool {
+  @has_shapes(frame) and @buffer.is_owned(tile, @shape_count)
+}
+
 spec fn Canvas.has_shapes(self, frame: Frame) -> Bool {
   do_all_fit(@shapes, frame.view) and are_triangles(@shapes, @shape_count, frame.objects)
 }
@@ -84,7 +89,6 @@ pub fn Canvas.fill_band(edit self, row: Int, frame: Frame, edit pixels: [Colour]
     invariant @suits(frame)
 
     area = frame.grid.area_of(column, row)
-    @buffer.clear(area)
     @draw_shapes(band, area, frame)
     @colour_in(area, frame, edit pixels)
   }
@@ -93,7 +97,6 @@ pub fn Canvas.fill_band(edit self, row: Int, frame: Frame, edit pixels: [Colour]
 simd fn band_of(first_tile: Tile, batches: [Batch]) -> Band {
   proved require every batch in batches { batch.heights.size == batch.pieces.size }
   claim result.is_among(batches)
-  claim never panics
 
   var band = Band {}
   for number, batch in batches {
@@ -114,16 +117,17 @@ simd fn band_of(first_tile: Tile, batches: [Batch]) -> Band {
 // A shape's rank settles ties, so it doesn't matter that outlines are drawn before their turn.
 simd fn Canvas.draw_shapes(edit self, band: Band, area: Tile, frame: Frame) {
   proved require frame.is_valid(), band.is_among(frame.batches), @has_shapes(frame)
-  claim @has_shapes(frame)
+  claim @is_drawing(area, frame)
 
+  @buffer.clear(area)
   @shape_count = 0
   var drawn = 0
   band.widths.each_overlapping(area.left, area.right, at => {
-    invariant @has_shapes(frame) and 0 <= drawn <= @shape_count
+    invariant @is_drawing(area, frame) and 0 <= drawn <= @shape_count
 
     if @shape_count > first_rank - block_lanes {
       @draw_triangles(drawn, area, frame)
-      @forget_hidden(frame)
+      @forget_hidden(area, frame)
       drawn = @shape_count
     }
 
@@ -137,9 +141,9 @@ simd fn Canvas.draw_shapes(edit self, band: Band, area: Tile, frame: Frame) {
 // Adds the piece's triangles that may reach the tile, and draws those that have outlines.
 inline fn Canvas.add_piece(edit self, batch: Batch, piece: Piece, tile: Tile, frame: Frame) {
   require @shape_count <= first_rank - block_lanes
-  proved require piece.suits(frame.objects, frame.view), @has_shapes(frame)
+  proved require piece.suits(frame.objects, frame.view), @is_drawing(tile, frame)
   proved require batch.has_corners(), batch.has_outlines_of(piece)
-  claim @has_shapes(frame) and @shape_count >= old @shape_count
+  claim @is_drawing(tile, frame) and @shape_count >= old @shape_count
 
   prove fits_lanes(0, 0, 0, frame.view)
   @shapes.grow_to((@shape_count + block_lanes).ceil_div(lanes), shape_row.blank)
@@ -147,7 +151,7 @@ inline fn Canvas.add_piece(edit self, batch: Batch, piece: Piece, tile: Tile, fr
   while found != 0 {
     spec added = @shape_count - old @shape_count
 
-    invariant @has_shapes(frame) and @shapes.size * lanes >= old @shape_count + block_lanes
+    invariant @is_drawing(tile, frame) and @shapes.size * lanes >= old @shape_count + block_lanes
     invariant added >= 0 and found < 1 << block_lanes
     invariant every k in 0..block_lanes {
       if has_bit(found, k) { k >= added and piece.bounds.right[k] > 0 }
@@ -181,7 +185,8 @@ fn draw_outline(
   tile: Tile,
   edit buffer: DepthBuffer,
 ) {
-  proved require batch.has_corners_of(shape)
+  proved require batch.has_corners_of(shape), buffer.is_owned(tile, first_rank - rank)
+  claim buffer.is_owned(tile, first_rank - rank + 1)
 
   buffer.draw_outline(
     batch.corners_of(shape),
@@ -196,64 +201,105 @@ fn draw_outline(
 // Draws the shapes from this one on.
 fn Canvas.draw_triangles(edit self, from: Size, tile: Tile, frame: Frame) {
   require from <= @shape_count
-  proved require @has_shapes(frame)
-  claim never panics
+  proved require @is_drawing(tile, frame)
+  claim @buffer.is_owned(tile, @shape_count)
 
-  for first in from / lanes * lanes..@shape_count by lanes {
-    corners = @shapes[first / lanes].corners
-    wanted = (u32(1) << min(@shape_count - first, lanes)) - (u32(1) << max(from - first, 0))
-    left = StencilRow(corners, first_rank - first, tile, frame.view).draw(wanted, edit @buffer)
+  for group in from / lanes..@shape_count.ceil_div(lanes) {
+    invariant @buffer.is_owned(tile, @shape_count)
+
+    (first, corners) = (group * lanes, @shapes[group].corners)
+    count = min(@shape_count - first, lanes)
+    wanted = (u32(1) << count) - (u32(1) << max(from - first, 0))
+    left = draw_row(corners, first_rank - first, wanted, tile, frame.view, edit @buffer)
+    prove every x in tile.left..tile.right {
+      every y in tile.top..tile.bottom {
+        is_owned(
+          greatest_plain_key(corners, first_rank - first, wanted & ~left, lanes, x, y, frame.view),
+          first + count,
+        )
+      }
+    } by {
+      plain_key_is_owned(corners, first, count, wanted & ~left, lanes, x, y, frame.view)
+    }
+
     if left == 0 { continue }
 
-    for lane in 0..min(@shape_count - first, lanes) {
-      if (left >> lane) & 1 == 1 {
-        draw_singly(corners, lane, first_rank - first - lane, tile, frame.view, edit @buffer)
-      }
+    for lane in 0..count {
+      invariant @buffer.is_owned(tile, @shape_count)
+
+      if (left >> lane) & 1 == 1 { @draw_singly(first + lane, tile, frame) }
     }
   }
 }
 
-// This is exact for any triangle, but far slower.
-fn draw_singly(
+proof fn plain_key_is_owned(
   corners: [CornerRow; 3],
-  lane: rows.Lane,
-  rank: Rank,
-  tile: Tile,
+  first: Rank,
+  count: Int,
+  wanted: u32,
+  done: Int,
+  x: outline.Pixel,
+  y: outline.Pixel,
   view: View,
-  edit buffer: DepthBuffer,
 ) {
-  proved require are_points(corners, lane)
+  require 0 <= count <= lanes, wanted < 1 << count, 0 <= done <= lanes
+  claim is_owned(
+    greatest_plain_key(corners, first_rank - first, wanted, done, x, y, view),
+    first + count,
+  )
 
+  if done > 0 {
+    plain_key_is_owned(corners, first, count, wanted, done - 1, x, y, view)
+    prove if has_bit(wanted, done - 1) { done <= count } by { cases done }
+  }
+}
+
+// This is exact for any triangle, but far slower.
+fn Canvas.draw_singly(edit self, shape: Size, tile: Tile, frame: Frame) {
+  require shape < @shape_count
+  proved require @is_drawing(tile, frame)
+  claim @buffer.is_owned(tile, @shape_count)
+
+  (corners, lane, seen) = (@shapes[shape / lanes].corners, shape % lanes, frame.view)
+  proof fitting_corners_are_near(corners, lane, seen)
   points = map_three(corners, corner => corner.point(lane))
-  area = (bounds(points, view.width, view.height) else return).within(tile)
-  buffer.draw_outline(points, :both, plain_depth(corners, lane, view), rank, area, tile)
+  area = (bounds(points, seen.width, seen.height) else return).within(tile)
+  @buffer.draw_outline(
+    points,
+    :both,
+    plain_depth(corners, lane, seen),
+    first_rank - shape,
+    area,
+    tile,
+  )
 }
 
 // Frees the ranks of the shapes that have no pixels. A tile has far fewer pixels than ranks.
-fn Canvas.forget_hidden(edit self, frame: Frame) {
-  proved require @has_shapes(frame)
-  claim @has_shapes(frame)
+fn Canvas.forget_hidden(edit self, tile: Tile, frame: Frame) {
+  proved require @is_drawing(tile, frame)
+  claim @is_drawing(tile, frame) and @shape_count <= first_rank - block_lanes
 
-  var is_seen = [false; first_rank + 1], ranks = [0; first_rank + 1], kept = 0
-  @buffer.rerank(rank => {
-    is_seen[rank] = true
-    rank
-  })
-
+  owners = @buffer.owners(tile)
+  var ranks: ByRank<Rank> = [0; first_rank + 1], kept = 0
   for k in 0..@shape_count {
-    invariant @has_shapes(frame) and 0 <= kept <= k
+    invariant @has_shapes(frame) and 0 <= kept <= k and ranks[0] == 0
+    invariant kept == owners[first_rank + 1 - k..].count(is_seen => is_seen)
+    invariant every rank in first_rank + 1 - k..=first_rank {
+      if owners[rank] { ranks[rank] > first_rank - kept }
+    }
 
-    if not is_seen[first_rank - k] { continue }
+    if not owners[first_rank - k] { continue }
     ranks[first_rank - k] = first_rank - kept
     shape_row.move(edit @shapes, k, kept, proof_only(@shape_count), frame.objects, frame.view)
     kept += 1
   }
 
   @shape_count = kept
-  @buffer.rerank(rank => ranks[rank])
+  @buffer.rerank(ranks)
 }
 
 fn Canvas.colour_in(edit self, area: Tile, frame: Frame, edit pixels: [Colour]) {
+  proved require @buffer.is_owned(area, @shape_count)
   proved require @suits(frame), holds_tile(pixels.size, frame.grid.width, area)
   claim @suits(frame)
 
@@ -288,7 +334,7 @@ fn Canvas.colour_singly(
   frame: Frame,
   edit pixels: [Colour],
 ) {
-  proved require @has_shapes(frame), holds_tile(pixels.size, frame.grid.width, tile)
+  proved require @is_drawing(tile, frame), holds_tile(pixels.size, frame.grid.width, tile)
 
   var last: (Rank, Surface)? = none
   for number in blocks {
@@ -299,13 +345,12 @@ fn Canvas.colour_singly(
         if key == 0 { continue }
 
         k = first_rank - rank_of(key)
-        if k >= @shape_count { panic("a pixel's owner is one of the tile's shapes") }
         (shapes, lane) = (@shapes[k / lanes], k % lanes)
         if last?.0 != rank_of(key) {
           last = (rank_of(key), surface_of(shapes, lane, frame.objects, frame.view))
         }
 
-        (_, surface) = last else panic("it was just set")
+        (_, surface) = last else never
         texture = frame.objects[shapes.objects[lane]].texture
         fragment =
           surface.fragment_at(tile.left + x, tile.top + y, key >> rank_bits, texture, frame.haze)

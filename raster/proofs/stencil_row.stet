@@ -2,6 +2,54 @@
 
 part of stencil_row
 
+// The lane covers just those of the tile's pixels that its triangle winds around. If it's called
+// exact, each of them gets the plain key.
+spec fn StencilRow.is_plain(
+  self,
+  k: Lane,
+  corners: [CornerRow; 3],
+  first_rank: Rank,
+  tile: Tile,
+  view: View,
+) -> Bool {
+  are_points(corners, k)
+    and @has_coverage(k, corners, tile)
+    and if has_bit(@exact, k) and k <= first_rank {
+      has_keys(@stencil(k), k, corners, plain_depth(corners, k, view), first_rank - k, tile)
+    }
+}
+
+proof fn greatest_keys_agree(
+  found: StencilRow,
+  corners: [CornerRow; 3],
+  first_rank: Rank,
+  wanted: u32,
+  count: Int,
+  x: Pixel,
+  y: Pixel,
+  tile: Tile,
+  view: View,
+) {
+  require 0 <= count <= lanes, tile.has(x, y), wanted < 1 << min(first_rank + 1, lanes)
+  require every k in 0..lanes { found.is_plain(k, corners, first_rank, tile, view) }
+
+  spec drawn = wanted & found.cover.touching & found.exact
+  spec done = wanted & ~(wanted & found.cover.touching & ~found.exact)
+  claim found.greatest_key(drawn, count, x - tile.left, y - tile.top)
+    == greatest_plain_key(corners, first_rank, done, count, x, y, view)
+
+  if count > 0 {
+    k = count - 1
+    greatest_keys_agree(found, corners, first_rank, wanted, k, x, y, tile, view)
+    prove found.is_plain(k, corners, first_rank, tile, view)
+    prove has_bit(drawn, k) == (has_bit(done, k) and has_bit(found.cover.touching, k)) by {
+      cases k
+    }
+
+    prove if has_bit(drawn, k) { has_bit(found.exact, k) and k <= first_rank } by { cases k }
+  }
+}
+
 spec fn StencilRow.has_coverage(self, k: Lane, corners: [CornerRow; 3], tile: Tile) -> Bool {
   require are_points(corners, k)
 
@@ -523,7 +571,7 @@ spec fn EdgeRow.is_narrow(self, k: Lane) -> Bool {
   @per_column[k].abs() <= max_edge_step and @per_row[k].abs() <= max_edge_step
 }
 
-proof fn fitting_corners_are_near(corners: [CornerRow; 3], k: Lane, view: View) {
+pub proof fn fitting_corners_are_near(corners: [CornerRow; 3], k: Lane, view: View) {
   require do_fit_lanes(corners, k, view)
   claim are_points(corners, k) and are_close(corners, k) and has_short_edges(corners, k)
 }
