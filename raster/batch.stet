@@ -10,6 +10,7 @@ import ./patch { Corner, Patch }
 import ./placing { Placed, place }
 import ./pose { Axes, axes_of }
 import ./rows { Block, BlockLane, Halves, block, block_lanes, halves, high_of, low_of }
+import ./shape_row { is_on_grid, point_of }
 import ./spans { Spans }
 import ./triple { map_three }
 import ./view { Offset, View }
@@ -160,20 +161,27 @@ simd fn Batch.add(
 // As `outline.bounds` gives, for each triangle that shows its side. It's meaningless for one that
 // has an awkward corner.
 inline fn bounds_of(patch: Patch, placed: Placed, sides: Sides, view: View) -> Bounds {
-  claim every lane in 0..block_lanes {
-    if patch.is_spare(lane) { result.right[lane] == 0 }
+  claim every k in 0..block_lanes {
+    if patch.is_spare(k) { result.right[k] == 0 }
+  }
+
+  claim every k in 0..block_lanes {
+    result.is_plain(
+      k,
+      placed.points[patch.corners[0][k]],
+      placed.points[patch.corners[1][k]],
+      placed.points[patch.corners[2][k]],
+      sides,
+      view,
+    )
   }
 
   (x, y) = (block(k => low_of(placed.points[k])), block(k => high_of(placed.points[k])))
   [a, b, c] = patch.corners
   (a_x, b_x, c_x) = (block(k => x[a[k]]), block(k => x[b[k]]), block(k => x[c[k]]))
   (a_y, b_y, c_y) = (block(k => y[a[k]]), block(k => y[b[k]]), block(k => y[c[k]]))
-
-  // Only its sign is wanted, so the low half just has to stay 0 or not.
-  winding = block(k => {
-    area = Int(c_x[k] -% a_x[k]) * (b_y[k] -% a_y[k]) -% Int(c_y[k] -% a_y[k]) * (b_x[k] -% a_x[k])
-    i32(area.clamp(-1, 1))
-  })
+  winding =
+    block(k => sign_of_area(b_x[k] -% a_x[k], b_y[k] -% a_y[k], c_x[k] -% a_x[k], c_y[k] -% a_y[k]))
 
   left = block(k => max(pixel_from(min(a_x[k], min(b_x[k], c_x[k]))), 0))
   top = block(k => max(pixel_from(min(a_y[k], min(b_y[k], c_y[k]))), 0))
@@ -186,11 +194,88 @@ inline fn bounds_of(patch: Patch, placed: Placed, sides: Sides, view: View) -> B
     if is_shown & (left[k] < right[k]) & (top[k] < bottom[k]) { i32(-1) } else { 0 }
   })
 
-  Bounds {
+  found = Bounds {
     left: block(k => i16.wrap(left[k] | (~shown[k] & 0x7fff))),
     top: block(k => i16.wrap(top[k] | (~shown[k] & 0x7fff))),
     right: block(k => i16.wrap(right[k] & shown[k])),
     bottom: block(k => i16.wrap(bottom[k] & shown[k])),
+  }
+
+  prove every k in 0..block_lanes {
+    found.is_plain(k, placed.points[a[k]], placed.points[b[k]], placed.points[c[k]], sides, view)
+  } by {
+    (p, q, r) =
+      (point_of(placed.points[a[k]]), point_of(placed.points[b[k]]), point_of(placed.points[c[k]]))
+    prove a_x[k] == p.x
+      and b_x[k] == q.x
+      and c_x[k] == r.x
+      and a_y[k] == p.y
+      and b_y[k] == q.y
+      and c_y[k] == r.y
+    prove winding[k] == twice_area(p, q, r).clamp(-1, 1)
+    bounds_of_triangle(p, q, r, left[k], top[k], right[k], bottom[k], view)
+    prove shown[k]
+        == -Int(sides.show(twice_area(p, q, r)) and left[k] < right[k] and top[k] < bottom[k]) by {
+      cases sides, winding[k]
+    }
+
+    cases shown[k] == 0
+  }
+
+  found
+}
+
+// Takes the steps from a triangle's first corner to the other two.
+inline fn sign_of_area(b_x: i32, b_y: i32, c_x: i32, c_y: i32) -> i32 {
+  claim result == (Int(c_x) * b_y - Int(c_y) * b_x).clamp(-1, 1)
+
+  i32((Int(c_x) * b_y -% Int(c_y) * b_x).clamp(-1, 1))
+}
+
+// The corners are pairs, as in `Placed`.
+spec fn Bounds.is_plain(
+  self,
+  k: BlockLane,
+  a: Int,
+  b: Int,
+  c: Int,
+  sides: Sides,
+  view: View,
+) -> Bool {
+  if not (is_on_grid(a) and is_on_grid(b) and is_on_grid(c)) { return true }
+  (p, q, r) = (point_of(a), point_of(b), point_of(c))
+  if sides.show(twice_area(p, q, r)) and bounds([p, q, r], view.width, view.height) is some(area) {
+    @left[k] == area.left
+      and @top[k] == area.top
+      and @right[k] == area.right
+      and @bottom[k] == area.bottom
+  } else {
+    @right[k] == 0
+  }
+}
+
+proof fn bounds_of_triangle(
+  a: Point,
+  b: Point,
+  c: Point,
+  left: Int,
+  top: Int,
+  right: Int,
+  bottom: Int,
+  view: View,
+) {
+  require left == max(pixel_from(min(a.x, min(b.x, c.x))), 0),
+    top == max(pixel_from(min(a.y, min(b.y, c.y))), 0)
+  require right == min(Int(pixel_from(max(a.x, max(b.x, c.x)))), view.width)
+  require bottom == min(Int(pixel_from(max(a.y, max(b.y, c.y)))), view.height)
+  claim match bounds([a, b, c], view.width, view.height) {
+    some(area) => area.left == left
+      and area.top == top
+      and area.right == right
+      and area.bottom == bottom
+      and left < right
+      and top < bottom
+    none => left >= right or top >= bottom
   }
 }
 

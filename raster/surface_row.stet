@@ -71,6 +71,7 @@ pub const max_texel_bits = 29
 
 pub fn SurfaceRow.set(edit self, lane: Lane, surface: Surface, texture: Texture, object: Size) {
   claim @objects[lane] == object and are_sides_within(@skin.side_bits[lane], texture)
+  claim (@skin.side_bits[lane] & 0xffff) + (@skin.side_bits[lane] >> 16) <= max_texel_bits
   claim every k in 0..lanes {
     k == lane
       or (@objects[k] == (old @objects)[k] and @skin.side_bits[k] == (old @skin.side_bits)[k])

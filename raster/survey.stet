@@ -5,7 +5,7 @@ must not panic
 
 import ./depth_buffer { DepthBuffer, Rank, first_rank, rank_bits, tile_columns }
 import ./grid { max_tile_height }
-import ./logarithm { octave }
+import ./logarithm { log2, octave }
 import ./rows { Block, Row, block, block_lanes, lanes, row, weave, weave_high }
 import ./sky { Haze }
 
@@ -97,6 +97,10 @@ pub inline fn Survey.take_seen(edit self, rank: Rank) -> Bool {
 
 // As `log2` gives for each key's nearness, which always has more than the seven bits that it needs.
 inline fn logs_of(upper: Row<Int>, lower: Row<Int>) -> Block<NearnessLog> {
+  claim every k in 0..lanes {
+    is_log_of(result[2 * k], upper[k]) and is_log_of(result[2 * k + 1], lower[k])
+  }
+
   upper_zeros = row(k => upper[k].leading_zeros())
   lower_zeros = row(k => lower[k].leading_zeros())
   zeros = weave(upper_zeros, lower_zeros)
@@ -105,6 +109,36 @@ inline fn logs_of(upper: Row<Int>, lower: Row<Int>) -> Block<NearnessLog> {
     row(k => lower[k] <<% (lower_zeros[k] & 63)),
   )
 
+  prove every k in 0..lanes { is_log_of(log_by_zeros(upper[k]), upper[k]) } by {
+    log_is_plain(upper[k])
+  }
+
+  prove every k in 0..lanes { is_log_of(log_by_zeros(lower[k]), lower[k]) } by {
+    log_is_plain(lower[k])
+  }
+
   // The top bit adds an octave.
   block(k => NearnessLog((62 - rank_bits - i32(zeros[k] & 127)) * octave + i32(tops[k] >> 25)))
+}
+
+spec fn is_log_of(log: Int, key: Int) -> Bool {
+  opaque
+
+  (key != 0 or log < 0)
+    and if 1 << (rank_bits + 6) <= key < 1 << 63 { log == log2(key >> rank_bits) }
+}
+
+spec fn log_by_zeros(key: Int) -> Int {
+  require -1 << 63 <= key < 1 << 63
+
+  zeros = key.leading_zeros()
+  (62 - rank_bits - zeros) * octave + (u32.wrap((key <<% (zeros & 63)) >> 32) >> 25)
+}
+
+proof fn log_is_plain(key: Int) {
+  require -1 << 63 <= key < 1 << 63
+  claim is_log_of(log_by_zeros(key), key)
+
+  unfold is_log_of(log_by_zeros(key), key)
+  cases key.leading_zeros()
 }

@@ -27,7 +27,7 @@ spec fn step_to(corners: [Row<i32>; 3], other: Int, k: Lane, volume: Int) -> Int
     - corners[0][k]
 }
 
-// No texture step has lost any bits, and the footprint is the plain one.
+// The texture fits, no step across it has lost any bits, and the footprint is the plain one.
 spec fn is_skin_of(skin: Skin<Row<i32>>, k: Lane, seen: SeenRow, volume: Int, view: View) -> Bool {
   (u, v) = (
     [step_to(seen.u, 0, k, volume), step_to(seen.u, 1, k, volume)],
@@ -35,7 +35,8 @@ spec fn is_skin_of(skin: Skin<Row<i32>>, k: Lane, seen: SeenRow, volume: Int, vi
   )
   area = u[0] * v[1] - u[1] * v[0]
   texel_bits = seen.width_bits[k] + seen.height_bits[k]
-  skin.u_steps[0][k] == u[0]
+  texel_bits <= max_texel_bits
+    and skin.u_steps[0][k] == u[0]
     and skin.u_steps[1][k] == u[1]
     and skin.v_steps[0][k] == v[0]
     and skin.v_steps[1][k] == v[1]
