@@ -1,7 +1,7 @@
 // Exact reciprocals in vector lanes, which have no instruction for dividing integers.
 //
 // A parabola from a table gives 15 bits, one step of Newton's method doubles that, and a
-// product settles the last bit. tests/compare.stet tries every possible divisor.
+// product settles the last bit. tests/compare.stet also tries every divisor on real vectors.
 
 must not panic
 
