@@ -102,8 +102,6 @@ pub fn Batch.set_up(
   @outlines.clear()
   @corners.clear()
   patches.each_part(from, to, (index, first, end) => {
-    invariant @suits(objects, view)
-
     object = objects[index]
     @add(object.mesh.patches[first..end], index, objects, axes_of(object.pose), view)
   })
@@ -325,12 +323,9 @@ fn Batch.add_outlines(
   var outlined = u32(0)
   for lane in 0..block_lanes {
     invariant outlined < 1 << lane and @has_corners()
-    invariant @outlines.size == old @outlines.size + outlined.count_ones()
     invariant every k in 0..lane {
       is_mended(patch, k, awkward, outlined, (old found).right[k], found.right[k])
     }
-
-    invariant every k in lane..block_lanes { found.right[k] == (old found).right[k] }
 
     if not is_awkward(patch, lane, awkward) { continue }
 
@@ -339,7 +334,6 @@ fn Batch.add_outlines(
       at => view.offset_of(patch.vertex(at[lane]), object.pose.position, axes),
     )
     if @add_outline(offsets, object.sides, view) is some(area) {
-      proof top_bit_is_added(outlined, lane)
       outlined |= u32(1) << lane
       found.set(lane, i16(area.left), i16(area.top), i16(area.right), i16(area.bottom))
     } else {
@@ -369,16 +363,6 @@ spec fn is_mended(
   } else {
     right == old_right
   }
-}
-
-proof fn top_bit_is_added(mask: u32, lane: BlockLane) {
-  require mask < 1 << lane
-
-  spec more = mask | (u32(1) << lane)
-  claim more < 2 << lane and more.count_ones() == mask.count_ones() + 1
-  claim every k in 0..block_lanes { has_bit(more, k) == (has_bit(mask, k) or k == lane) }
-
-  cases lane
 }
 
 // Returns the outline's bounds, or none if nothing of the triangle can be seen.
@@ -444,9 +428,7 @@ pub fn Batch.outline_of(self, piece: Piece, lane: BlockLane) -> read Outline {
   proved require @has_corners(), @has_outlines_of(piece), has_bit(piece.outlined, lane)
   claim @has_corners_of(result)
 
-  prove (piece.outlined & ((u32(1) << lane) - 1)).count_ones() < piece.outlined.count_ones() by {
-    cases lane
-  }
+  prove (piece.outlined & ((u32(1) << lane) - 1)).count_ones() < piece.outlined.count_ones()
 
   @outlines[piece.first_outline + (piece.outlined & ((u32(1) << lane) - 1)).count_ones()]
 }

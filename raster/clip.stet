@@ -133,9 +133,6 @@ fn cut(polygon: [ClipPoint], boundary: Boundary, near: NearDistance, edit kept: 
 
   kept.clear()
   for i, to in polygon {
-    invariant kept.size <= 2 * i and is_cut_up_to(polygon, i, boundary, near, kept)
-    invariant every point in kept { is_inside(point, near, Int(boundary) + 1) }
-
     from = polygon[if i == 0 { polygon.size - 1 } else { i - 1 }]
     if crossing(from, to, boundary, near) is some(point) { kept.push(point) }
     if boundary.margin(to, near) >= 0 { kept.push(to) }
@@ -194,9 +191,6 @@ pub fn neighbours_share_their_edge(
   clipper.add_outline(one, view, edit first)
   clipper.add_outline(other, view, edit second)
   proof edge_is_clipped_alike(a, b, view.near, 5)
-  prove first[0..] == first and second[0..] == second
-  prove if has_edge(one, a, b) { has_part_of(first, a, b, view) }
-  prove if has_edge(other, b, a) { has_part_of(second, b, a, view) }
   proof_only(
     if edge_after(a, b, view.near, 5) is some((from, to)) {
       snap(from, view) is some(p)

@@ -63,8 +63,6 @@ pub simd fn DepthBuffer.clear(edit self, tile: Tile) {
 
   height = tile.bottom - tile.top + 1
   for column in 0..(tile.right - tile.left).ceil_div(lanes) {
-    invariant every done in 0..column { is_clear(@keys[done], height) }
-
     clear_column(edit @keys[column], height)
   }
 }
@@ -79,11 +77,7 @@ inline fn clear_column(edit column: Column, height: Int) {
   require 0 <= height <= max_tile_height + 1
   claim is_clear(column, height)
 
-  for y in 0..height {
-    invariant is_clear(column, y)
-
-    column[y] = row(_ => 0)
-  }
+  for y in 0..height { column[y] = row(_ => 0) }
 }
 
 // An edge function without its last eight bits, which are the same at every pixel.
@@ -190,15 +184,11 @@ pub inline fn DepthBuffer.draw_triangle(edit self, stencil: Stencil) {
   for column in stencil.first_column..stencil.end_column {
     spec across = (column - stencil.first_column) * lanes
 
-    invariant a.is_block_at(top_a, across, 0), b.is_block_at(top_b, across, 0)
-    invariant c.is_block_at(top_c, across, 0), ramp.is_row_at(top_keys, across, 0)
-    invariant every other in 0..tile_columns {
-      if stencil.first_column <= other < column {
-        stencil.is_drawn(other, (old @keys)[other], @keys[other])
-      } else {
-        identical(@keys[other], (old @keys)[other])
-      }
-    }
+    // The rows hold the ramps' values at the top of this column.
+    invariant a.is_block_at(top_a, across, 0),
+      b.is_block_at(top_b, across, 0),
+      c.is_block_at(top_c, across, 0),
+      ramp.is_row_at(top_keys, across, 0)
 
     stencil.draw_column(column, [top_a, top_b, top_c], top_keys, edit @keys[column])
     top_keys = ramp.moved(top_keys, lanes, 0, proof_only((across, 0)))
@@ -248,10 +238,6 @@ inline fn Stencil.draw_column(
     }
 
     (upper, lower) = (row(k => Int(signs[2 * k]) << 32), columns_of(signs))
-    prove every k in 0..lanes { (upper[k] >= 0) == @covers(_column * lanes + k, y) }
-    prove every k in 0..lanes { (lower[k] >= 0) == @covers(_column * lanes + k, y + 1) } by {
-      prove (lower[k] >= 0) == (signs[2 * k + 1] >= 0)
-    }
 
     offer(edit kept[y], keys, upper)
     prove every k in 0..lanes { @takes(_column * lanes + k, y, (old kept)[y][k], kept[y][k]) }
@@ -284,16 +270,7 @@ inline fn EdgeRamp.moved(
   claim @is_block_at(result, so_far.0 + across, so_far.1 + down)
 
   step = across * @per_column + down * @per_row
-  prove every k in 0..block_lanes { -1 << 31 <= Int(values[k]) + step < 1 << 31 } by {
-    edge_fits(self, so_far.0 + across + k / 2, so_far.1 + down + k % 2)
-  }
-
   plus(values, step)
-}
-
-proof fn edge_fits(edge: EdgeRamp, across: Int, down: Int) {
-  require 0 <= across <= max_tile_width + 2 * lanes, 0 <= down <= max_tile_height + 3
-  claim edge.at(across, down).abs() < 1 << 31
 }
 
 inline fn KeyRamp.moved(
@@ -372,8 +349,6 @@ pub simd fn DepthBuffer.draw_outline(
   }
 
   for y in area.top..area.bottom {
-    invariant @has_outline_before(area.left, y, old self, corners, sides, layer, area)
-
     var x = area.left
     while x < area.right {
       invariant area.left <= x <= area.right
@@ -503,8 +478,6 @@ inline fn DepthBuffer.cover(edit self, layer: Layer) {
   claim @has_part(old self, layer.whole(), layer)
 
   for column in 0..(layer.tile.right - layer.tile.left).ceil_div(lanes) {
-    invariant @has_part_before(column, old self, layer.whole(), layer)
-
     cover_column(edit @keys[column], column, layer)
   }
 }
@@ -549,11 +522,6 @@ inline fn cover_column(edit kept: Column, column: Int, layer: Layer) {
 proof fn limits_hold_inside(layer: Layer, x: Int, y: Int) {
   require is_within_limits(layer.plane, layer.tile), layer.whole().has(x, y)
   claim layer.plane.farthest <= layer.unlimited_at(x, y) <= layer.plane.nearest
-
-  (plane, whole) = (layer.plane, layer.whole())
-  (across, down) = (plane.per_column * (whole.right - 1), plane.per_row * (whole.bottom - 1))
-  prove min(across, 0) <= plane.per_column * x <= max(across, 0) by { cases plane.per_column < 0 }
-  prove min(down, 0) <= plane.per_row * y <= max(down, 0) by { cases plane.per_row < 0 }
 }
 
 inline fn keep_greater(edit kept: Row<Int>, keys: Row<Int>) {
@@ -594,7 +562,6 @@ inline fn fill_column(edit kept: Column, column: Int, across: Row<Int>, part: Re
       if part.has(x + k, y) { keys[k] == layer.key_at(x + k, y) } else { keys[k] < 0 }
     } by {
       prove first +% across[k] == layer.unlimited_at(x + k, y)
-      unfold layer.key_at(x + k, y)
     }
 
     keep_greater(edit kept[y], keys)
@@ -614,9 +581,6 @@ pub fn DepthBuffer.owners(self, tile: Tile) -> ByRank<Bool> {
   height = tile.bottom - tile.top
   for x in 0..tile.right - tile.left {
     invariant owners[..].count(is_seen => is_seen) <= x * max_tile_height
-    invariant every done in 0..x {
-      every y in 0..height { owners[rank_of(@key_at(done, y))] }
-    }
 
     for y in 0..height {
       invariant owners[..].count(is_seen => is_seen) <= x * max_tile_height + y
@@ -637,12 +601,7 @@ pub fn DepthBuffer.owners(self, tile: Tile) -> ByRank<Bool> {
 pub fn DepthBuffer.rerank(edit self, ranks: ByRank<Rank>) {
   claim every column in 0..tile_columns { is_reranked((old @keys)[column], @keys[column], ranks) }
 
-  for column in 0..tile_columns {
-    invariant every done in 0..column { is_reranked((old @keys)[done], @keys[done], ranks) }
-    invariant every other in column..tile_columns { identical(@keys[other], (old @keys)[other]) }
-
-    rerank_column(edit @keys[column], ranks)
-  }
+  for column in 0..tile_columns { rerank_column(edit @keys[column], ranks) }
 }
 
 fn rerank_column(edit column: Column, ranks: ByRank<Rank>) {

@@ -235,13 +235,11 @@ inline fn terms_of(normals: Vectors, volumes: Row<Int>, view: View) -> Terms {
     }
   } by {
     prove has_bit(beyond_a_unit, k) and has_bit(gentle, k)
-    prove normals.at(k).largest() < volumes[k].abs()
     prove gradients.at(k) == exact_gradient(normals.at(k), volumes[k])
     prove gradients.at(k).largest() <= 1 << nearness_bits
     prove by_focal_length.can_divide(k, right[k].abs())
       and by_focal_length.can_divide(k, down[k].abs())
     prove per_column[k] == right[k] / view.focal_length and per_row[k] == -up[k] / view.focal_length
-    slopes_are_gentle(right[k], -up[k], view.focal_length)
   }
 
   terms
@@ -347,7 +345,6 @@ inline fn gradient_of(normals: Row<Int>, volumes: Row<Int>, by_size: Divisors) -
         and gradients[k].abs() <= 1 << nearness_bits
     }
   } by {
-    prove by_size.can_divide(k, normals[k].abs() << nearness_bits)
     sign_is_restored(normals[k], volumes[k], sizes[k])
   }
 

@@ -74,6 +74,4 @@ inline fn second_bytes(places: Block<u32>) -> Halves {
 pub proof fn mixing_is_exact(from: u8, to: u8, share: colour.Share) {
   claim i16(from) +% scale(i16(to) -% i16(from), i16(fraction_of(share)))
     == (Int(from) * (256 - Int(share)) + Int(to) * share + 128) / 256
-
-  cases share == 256
 }

@@ -81,12 +81,7 @@ pub proof fn share_is_whole_bands(grid: Grid, bands: Int, start: Size, size: Siz
       and min(band_size, size - k * band_size) == grid.height_of(first + k) * grid.width
   } by {
     prove k * band_size < size
-    prove k < bands
-    mul_monotonic(k + 1, bands, band_size)
     left = grid.height - (first + k) * grid.tile_height
     prove min(band_size, size - k * band_size) == min(band_size, left * grid.width)
-    prove left > 0
-    prove first + k < grid.rows
-    cases left < grid.tile_height
   }
 }

@@ -55,20 +55,14 @@ pub proof fn edges_pick_covered_pixels(a: Point, b: Point, c: Point, x: Pixel, y
       and min(a.y, min(b.y, c.y)) <= y * subpixels < max(a.y, max(b.y, c.y))
   }
 
-  unfold is_covered(a, b, c, x, y)
   triangle_winding(a, b, c, x, y)
-  triangle_winding(a, c, b, x, y)
   turn_of_edge(a, b, x, y)
   turn_of_edge(b, c, x, y)
   turn_of_edge(c, a, x, y)
   if twice_area(a, b, c) > 0 {
     edges_agree_with_winding(a, b, c, x, y)
   } else {
-    if twice_area(a, b, c) < 0 {
-      edges_agree_with_winding(a, c, b, x, y)
-    } else {
-      sides_are_weights(a, b, c, x, y)
-    }
+    if twice_area(a, b, c) < 0 { edges_agree_with_winding(a, c, b, x, y) }
   }
 }
 

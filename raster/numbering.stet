@@ -25,9 +25,7 @@ pub fn Numbering.reset(edit self, objects: [Object]) {
 
   @starts.clear()
   @total = 0
-  for done, object in objects {
-    invariant are_numbered(@starts, @total, objects, done)
-
+  for object in objects {
     @starts.push(@total)
     @total = Size.of(@total + object.mesh.patches.size) else too_many_patches()
   }

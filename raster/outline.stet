@@ -139,8 +139,6 @@ pub fn is_uncrossed(corners: [Point], area: Rect) -> Bool {
   }
 
   for i, to in corners {
-    invariant none_cross(corners, i, area)
-
     from = corners[if i == 0 { corners.size - 1 } else { i - 1 }]
     if may_cross(from, to, area) { return false }
   }

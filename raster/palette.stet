@@ -71,8 +71,6 @@ pub fn Palette.set_up(
   }
 
   for group in 0..count.ceil_div(lanes) {
-    invariant @suits(objects)
-
     prove every lane in 0..min(count - group * lanes, lanes) {
       @sources[group].shapes.is_triangle(lane, objects)
     } by {
@@ -107,8 +105,6 @@ fn set_surfaces(
   if ~exact & ((u32(1) << count) - 1) == 0 { return }
 
   for lane in 0..count {
-    invariant every other in 0..lanes { surfaces.suits(other, objects) }
-
     if (exact >> lane) & 1 == 1 { continue }
     object = source.shapes.objects[lane]
     surfaces.set(

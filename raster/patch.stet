@@ -37,9 +37,6 @@ pub fn patches_of(vertices: [Vertex], triangles: [Triangle]) -> List<Patch> {
 
   var patches = List<Patch>(), draft = Draft {}
   for at, triangle in triangles {
-    invariant every patch in patches { patch.is_among(triangles.size) }
-    invariant draft.is_up_to(at)
-
     corners = [
       vertices[triangle[0]].position,
       vertices[triangle[1]].position,

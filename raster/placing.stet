@@ -99,21 +99,7 @@ pub inline fn place(patch: Patch, origin: Position, axes: Axes, view: View) -> P
     awkward,
   }
 
-  prove every k in 0..block_lanes {
-    placed.has(k, view.offset_of(patch.vertex(k), origin, axes), view)
-  } by {
-    offset = view.offset_of(patch.vertex(k), origin, axes)
-    bits_are_joined(first.far, a_clipped, second.far, b_clipped, k)
-    if k < lanes {
-      lane_is_vertex(first, k, offset, has_bit(awkward, k), a_points[k], view)
-    } else {
-      lane_is_vertex(second, k - lanes, offset, has_bit(awkward, k), b_points[k - lanes], view)
-    }
-  }
-
-  prove every k in 0..block_lanes { has_bit(awkward, k) or placed.fits(k, view) } by {
-    vertex_fits(placed, k, view.offset_of(patch.vertex(k), origin, axes), view)
-  }
+  prove every k in 0..block_lanes { has_bit(awkward, k) or placed.fits(k, view) }
 
   placed
 }
@@ -204,12 +190,6 @@ inline fn project(across: ClipValue, w: ClipValue, zeros: Zeros, reciprocal: Int
     projection_is_near(across + w, w, zeros, reciprocal, guess)
     whole = ((across + w) << band_bits) + w / 2
     prove remainder == whole - guess * w
-    division_is_unique(
-      whole,
-      w,
-      guess + Int(remainder >= w),
-      if remainder >= w { remainder - w } else { remainder },
-    )
   }
 
   guess + Int(remainder >= w) - (1 << band_bits)

@@ -91,7 +91,6 @@ pub simd fn Plan.reset(edit self, number: BlockNumber, scene: Scene) {
   @width_bits = u32((Int(skin.side_bits[lane] & 0xffff) - wanted).clamp(0, span_bits))
   @height_bits = u32((Int(skin.side_bits[lane] >> 16) - wanted).clamp(0, span_bits))
   level = level_of(@width_bits, @height_bits)
-  proof level_is_inside(scene.objects[@object].texture, @width_bits, @height_bits)
   (@start, @stride) = (level.start, level.stride)
   if max(@width_bits, @height_bits) <= max_side_bits {
     @last_texel = u32(level.width - 1 + ((level.height - 1) << 16))

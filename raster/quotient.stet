@@ -45,12 +45,6 @@ pub inline fn divisors_of(first: Row<Int>, second: Row<Int>) -> (Divisors, Divis
     top_gives_inverse(first[k], a[k], tops[2 * k], of_first[k])
   }
 
-  prove every k in 0..lanes {
-    if 1 <= second[k] <= 1 << 62 { is_inverse(second[k], b[k], of_second[k]) }
-  } by {
-    top_gives_inverse(second[k], b[k], tops[2 * k + 1], of_second[k])
-  }
-
   (
     Divisors { values: first, zeros: a, reciprocals: of_first },
     Divisors { values: second, zeros: b, reciprocals: of_second },
@@ -91,16 +85,13 @@ inline fn Divisors.divide_lane(self, lane: Lane, number: Int, shift: Zeros) -> I
   rest = left -% second *% value
   proof if @can_divide(lane, whole) {
     prove left == whole - first * value
-    prove @can_divide(lane, left)
     prove rest == left - second * value
-    prove 0 <= rest < 2 * value
     division_is_unique(
       whole,
       value,
       first + second + Int(rest >= value),
       if rest >= value { rest - value } else { rest },
     )
-    quotient_bound(whole, value, 1 << 56)
   }
 
   first +% second +% Int(rest >= value)

@@ -67,7 +67,6 @@ inline fn refine(guess: Int, divisor: Int) -> Int {
   proof if is_close(rough, exact) {
     newton_step(rough, exact)
     prove i32.wrap(middle) == ((rough * exact) >> 15) - (1 << 46)
-    prove times_signed(middle, guess) == (((rough * exact) >> 15) - (1 << 46)) * rough
     prove u32.wrap(better) == rough - (times_signed(middle, guess) >> 46)
     last_bit_is_settled(u32.wrap(better), exact)
   }

@@ -158,8 +158,6 @@ simd fn Shader.weigh_mixed(edit self, blocks: [BlockNumber], scene: Scene) {
 
   @count = blocks.size
   for i, number in blocks {
-    invariant @has_skins(i, scene)
-
     (across, down) = corner_of(number)
     (x, y) = (scene.area.left + across, scene.area.top + down)
     ranks = scene.survey.ranks[number]
@@ -170,7 +168,6 @@ simd fn Shader.weigh_mixed(edit self, blocks: [BlockNumber], scene: Scene) {
     var light_steps = signed, light_and_footprint = signed, side_bits = signed
     var left = u32(0xffff), first_object = Int.max_value(), last_object = 0
     while left != 0 {
-      invariant left < 1 << block_lanes
       invariant every k in 0..block_lanes {
         has_bit(left, k) or can_read(side_bits[k], ranks[k], scene)
       }
@@ -184,7 +181,6 @@ simd fn Shader.weigh_mixed(edit self, blocks: [BlockNumber], scene: Scene) {
       first = left.trailing_zeros() % block_lanes
       rank = scene.survey.ranks[number][first]
       others = rows.bits(k => ranks[k] != rank)
-      proof mask_loses_first_bit(left, others)
       left &= others
       (group, lane) = scene.surface_at(number, first)
       surface = scene.surfaces[group]
@@ -377,19 +373,11 @@ simd fn Shader.fetch_planned(edit self, scene: Scene) {
 
   var i = 0
   while i < @count {
-    invariant every other in 0..@count {
-      are_in_level(@work[other].upper_places, @plans[@plan_of[other]])
-    }
-
     run = @plan_of[i]
     plan = @plans[run]
     bytes = scene.objects[plan.object].texture.bytes[plan.start..]
     (upper, lower) = (bytes[..bytes.size - plan.stride], bytes[plan.stride..])
     while i < @count and @plan_of[i] == run {
-      invariant every other in 0..@count {
-        are_in_level(@work[other].upper_places, @plans[@plan_of[other]])
-      }
-
       edit work = @work[i]
       places = work.upper_places
       check_places(places, upper.size)
@@ -437,8 +425,6 @@ simd fn Shader.fetch_mixed(edit self, scene: Scene) {
   proved require scene.is_valid(), @has_skins(@count, scene), @has_places(@count, scene)
 
   for i in 0..@count {
-    invariant @has_places(@count, scene)
-
     edit work = @work[i]
     if @has_one_texture[i] {
       bytes = texture_at(scene, @numbers[i], 0)

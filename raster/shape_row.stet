@@ -134,10 +134,6 @@ pub fn move(
   source = shapes[from / lanes]
   prove do_fit_lanes(source.corners, from % lanes, _view)
     and source.is_triangle(from % lanes, _objects)
-  spec target = shapes[to / lanes]
   shapes[to / lanes].copy_lane(to % lanes, source, from % lanes)
-  prove every lane in 0..lanes { do_fit_lanes(shapes[to / lanes].corners, lane, _view) } by {
-    prove do_fit_lanes(target.corners, lane, _view)
-    cases lane == to % lanes
-  }
+  prove every lane in 0..lanes { do_fit_lanes(shapes[to / lanes].corners, lane, _view) }
 }

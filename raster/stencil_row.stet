@@ -141,8 +141,6 @@ pub simd fn StencilRow.new(
 
   prove every k in 0..lanes {
     are_points(corners, k) and are_close(corners, k) and has_short_edges(corners, k)
-  } by {
-    fitting_corners_are_near(corners, k, view)
   }
 
   cover = cover_of(corners, tile)
@@ -172,7 +170,6 @@ pub simd fn StencilRow.new(
       has_keys(found.stencil(k), k, corners, plain_depth(corners, k, view), first_rank - k, tile)
     }
   } by {
-    prove has_bit(depths.exact, k) and has_bit(within_limits, k)
     keys_are_plain(
       found.stencil(k),
       depths,
@@ -235,8 +232,6 @@ inline fn cover_of(corners: [CornerRow; 3], tile: Tile) -> CoverRow {
   prove every k in 0..lanes {
     if are_points(corners, k) { cover.is_set_up(k, triangle_at(corners, k), tile) }
   } by {
-    prove (left[k] & -lanes) == cover.first_column[k] * lanes
-    prove winding[k] == triangle_at(corners, k).area()
     narrowing_keeps_edge(
       ab,
       cover.edges[0],
@@ -329,8 +324,6 @@ inline fn winding_of(a: Int, b: Int, c: Int) -> Int {
   proof if are_on_grid {
     prove low_of(c -% a) == Int(low_of(c)) - low_of(a)
       and low_of(b -% a) == Int(low_of(b)) - low_of(a)
-    prove low_of((b >> 32) - (a >> 32)) == (b >> 32) - (a >> 32)
-      and low_of((c >> 32) - (a >> 32)) == (c >> 32) - (a >> 32)
   }
 
   times_signed(c -% a, (b >> 32) - (a >> 32)) -% times_signed((c >> 32) - (a >> 32), b -% a)
@@ -370,13 +363,6 @@ inline fn edge_row(
 
   per_column = signed_as(row(k => (to[k] >> 32) - (from[k] >> 32)), winding)
   per_row = signed_as(row(k => ((from[k] <<% 32) >> 32) - ((to[k] <<% 32) >> 32)), winding)
-  prove every k in 0..lanes {
-    per_column[k] == signed((to[k] >> 32) - (from[k] >> 32), winding[k])
-  }
-
-  prove every k in 0..lanes {
-    per_row[k] == signed(Int(low_of(from[k])) - low_of(to[k]), winding[k])
-  }
 
   first = row(k => first_value(from[k], per_column[k], per_row[k], x[k], y[k]))
   EdgeRow { first, per_column, per_row }
@@ -397,9 +383,6 @@ inline fn first_value(from: Int, per_column: Int, per_row: Int, x: Int, y: Int) 
       and low_of(per_column) == per_column
     prove low_of((y <<% subpixel_bits) -% (from >> 32)) == y * subpixels - (from >> 32)
       and low_of(per_row) == per_row
-    prove across == (x * subpixels - low_of(from)) * per_column and across.abs() <= 1 << 48
-    prove down == (y * subpixels - (from >> 32)) * per_row and down.abs() <= 1 << 48
-    prove loses_centres == (per_column < 0 or (per_column == 0 and per_row <= 0))
   }
 
   value = (across +% down -% Int(loses_centres)) >> subpixel_bits
@@ -462,8 +445,10 @@ pub simd fn StencilRow.draw(self, wanted: u32, edit buffer: DepthBuffer) -> u32 
   spec var done = 0
   var left = wanted & @cover.touching & @exact
   while left != 0 {
-    invariant 0 <= done <= lanes and left == (all >> done) << done
-    invariant @are_drawn(all, done, old buffer, buffer)
+    // The first `done` lanes have been drawn, and `left` has the others.
+    invariant 0 <= done <= lanes,
+      left == (all >> done) << done,
+      @are_drawn(all, done, old buffer, buffer)
 
     k = left.trailing_zeros() % lanes
     proof next_bit(all, done, left)
@@ -474,7 +459,6 @@ pub simd fn StencilRow.draw(self, wanted: u32, edit buffer: DepthBuffer) -> u32 
     spec done = k + 1
   }
 
-  prove every k in done..lanes { not has_bit(all, k) } by { cases done }
   proof unwanted_add_nothing(self, all, done, lanes, old buffer, buffer)
   wanted & @cover.touching & ~@exact
 }

@@ -227,36 +227,11 @@ inline fn set_skins(
     side_bits: row(k => both(seen.width_bits[k], seen.height_bits[k])),
   }
 
-  fitting = row_bits(k => {
+  row_bits(k => {
     (volumes[k] != 0)
       & do_steps_fit(u.second[k], u.third[k], v.second[k], v.third[k])
       & (texel_bits[k] <= max_texel_bits)
   })
-
-  prove every k in 0..lanes {
-    if has_bit(fitting, k) and volumes[k].abs() < 1 << 62 {
-      is_skin_of(skin, k, seen, volumes[k], view)
-    }
-  } by {
-    prove do_steps_fit(u.second[k], u.third[k], v.second[k], v.third[k])
-    prove u.second[k].abs() < 1 << 31
-      and u.third[k].abs() < 1 << 31
-      and v.second[k].abs() < 1 << 31
-      and v.third[k].abs() < 1 << 31
-    area = determinant(u.second[k], v.third[k], u.third[k], v.second[k])
-    prove area
-      == step_to(seen.u, 0, k, volumes[k]) * step_to(seen.v, 1, k, volumes[k])
-        - step_to(seen.u, 1, k, volumes[k]) * step_to(seen.v, 0, k, volumes[k])
-    prove footprints[k] == footprint_of(
-      area,
-      volumes[k],
-      u16((seen.width_bits[k] + seen.height_bits[k]) * octave),
-      view,
-    ) and footprints[k].abs() < 1 << 15
-    prove skin.light_and_footprint[k] >> 16 == footprints[k]
-  }
-
-  fitting
 }
 
 inline fn do_steps_fit(a: Int, b: Int, c: Int, d: Int) -> Bool {

@@ -59,8 +59,6 @@ pub simd fn Survey.take_in(edit self, buffer: DepthBuffer, width: Int, height: I
   (@hazed.size, @single.size, @mixed.size) = (0, 0, 0)
   hidden = haze.hides_up_to()
   for column in 0..width.ceil_div(lanes) {
-    invariant @hazed.size + @single.size + @mixed.size <= column * column_blocks
-
     for pair in 0..height.ceil_div(2) {
       invariant @hazed.size + @single.size + @mixed.size <= column * column_blocks + pair
 
@@ -113,9 +111,7 @@ inline fn logs_of(upper: Row<Int>, lower: Row<Int>) -> Block<NearnessLog> {
     log_is_plain(upper[k])
   }
 
-  prove every k in 0..lanes { is_log_of(log_by_zeros(lower[k]), lower[k]) } by {
-    log_is_plain(lower[k])
-  }
+  prove every k in 0..lanes { is_log_of(log_by_zeros(lower[k]), lower[k]) }
 
   // The top bit adds an octave.
   block(k => NearnessLog((62 - rank_bits - i32(zeros[k] & 127)) * octave + i32(tops[k] >> 25)))

@@ -197,24 +197,6 @@ pub proof fn mipmaps_halve(texture: Texture, number: Int) {
   }
 
   claim (number == texture.last_level()) == (level.width == 1 and level.height == 1)
-
-  if number > 0 {
-    next_level_is_half(
-      u32(max(Int(texture.width_bits) - number + 1, 0)),
-      u32(max(Int(texture.height_bits) - number + 1, 0)),
-    )
-  }
-}
-
-proof fn next_level_is_half(width_bits: SideBits, height_bits: SideBits) {
-  require width_bits > 0 or height_bits > 0
-
-  spec larger = level_of(width_bits, height_bits)
-  spec level = level_of(u32(max(Int(width_bits) - 1, 0)), u32(max(Int(height_bits) - 1, 0)))
-  claim level.width == max(larger.width / 2, 1) and level.height == max(larger.height / 2, 1)
-  claim level.start + level.stride * (level.height + 1) <= larger.start
-
-  cases width_bits, height_bits
 }
 
 // A texture has the bytes of any level that's no larger than its own.

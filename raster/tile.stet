@@ -86,8 +86,6 @@ pub fn Canvas.fill_band(edit self, row: Int, frame: Frame, edit pixels: [Colour]
 
   band = band_of(frame.grid.area_of(0, row), frame.batches)
   for column in 0..frame.grid.columns {
-    invariant @suits(frame)
-
     area = frame.grid.area_of(column, row)
     @draw_shapes(band, area, frame)
     @colour_in(area, frame, edit pixels)
@@ -100,11 +98,7 @@ simd fn band_of(first_tile: Tile, batches: [Batch]) -> Band {
 
   var band = Band {}
   for number, batch in batches {
-    invariant band.is_among(batches)
-
     batch.heights.each_overlapping(first_tile.top, first_tile.bottom, piece => {
-      invariant band.is_among(batches)
-
       batch.pieces[piece].prefetch()
       band.pieces.push(Address { batch: number, piece })
       band.widths.push(batch.pieces[piece].left, batch.pieces[piece].right)
@@ -123,8 +117,6 @@ simd fn Canvas.draw_shapes(edit self, band: Band, area: Tile, frame: Frame) {
   @shape_count = 0
   var drawn = 0
   band.widths.each_overlapping(area.left, area.right, at => {
-    invariant @is_drawing(area, frame) and 0 <= drawn <= @shape_count
-
     if @shape_count > first_rank - block_lanes {
       @draw_triangles(drawn, area, frame)
       @forget_hidden(area, frame)
@@ -225,8 +217,6 @@ fn Canvas.draw_triangles(edit self, from: Size, tile: Tile, frame: Frame) {
     if left == 0 { continue }
 
     for lane in 0..count {
-      invariant @buffer.is_owned(tile, @shape_count)
-
       if (left >> lane) & 1 == 1 { @draw_singly(first + lane, tile, frame) }
     }
   }
@@ -250,7 +240,7 @@ proof fn plain_key_is_owned(
 
   if done > 0 {
     plain_key_is_owned(corners, first, count, wanted, done - 1, x, y, view)
-    prove if has_bit(wanted, done - 1) { done <= count } by { cases done }
+    prove if has_bit(wanted, done - 1) { done <= count }
   }
 }
 

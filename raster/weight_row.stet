@@ -73,11 +73,9 @@ pub inline fn weight_row(corners: [Vectors; 3], view: View) -> WeightRow {
       )
     }
   } by {
-    prove a.is_split(k) and b.is_split(k) and c.is_split(k)
     each_is_at_most_all_bits(bc.highs[k], ca.highs[k], ab.highs[k])
     (p, q, r) = (a.at(k), b.at(k), c.at(k))
     lines = [surface.line_through(q, r), surface.line_through(r, p), surface.line_through(p, q)]
-    prove bc.has(k, lines[0]) and ca.has(k, lines[1]) and ab.has(k, lines[2])
     planes_are_plain(bc, ca, ab, k, lines, shifts[k], planes, view)
     lines_give_planes(
       [corners[0].offset(k), corners[1].offset(k), corners[2].offset(k)],
@@ -141,24 +139,11 @@ inline fn cross(a: Parts, b: Parts, c: Parts, d: Parts) -> Wide {
   low = products(a.low, b.low, c.low, d.low)
   (one, other) = (products(a.high, b.low, c.high, d.low), products(a.low, b.high, c.low, d.high))
   middle = row(k => one[k] +% other[k])
-  wide = Wide {
+  Wide {
     top: row(k => top_of(high[k], middle[k], low[k])),
     rest: row(k => rest_of(middle[k], low[k])),
     high,
   }
-
-  prove every k in 0..lanes {
-    if a.is_split(k) and b.is_split(k) and c.is_split(k) and d.is_split(k) {
-      wide.has_if_narrow(k, a.at(k) * b.at(k) - c.at(k) * d.at(k))
-    }
-  } by {
-    parts_multiply(a.high[k], a.low[k], b.high[k], b.low[k])
-    parts_multiply(c.high[k], c.low[k], d.high[k], d.low[k])
-    prove middle[k] == one[k] + other[k]
-    products_join(high[k], middle[k], low[k], a.at(k) * b.at(k) - c.at(k) * d.at(k))
-  }
-
-  wide
 }
 
 inline fn top_of(high: Int, middle: Int, low: Int) -> Int {

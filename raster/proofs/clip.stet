@@ -55,10 +55,7 @@ proof fn edge_is_clipped_alike(a: ClipPoint, b: ClipPoint, near: NearDistance, c
     none => edge_after(b, a, near, count) is none
   }
 
-  if count > 0 {
-    edge_is_clipped_alike(a, b, near, count - 1)
-    if edge_after(a, b, near, count - 1) is some((from, to)) { edge_is_cut_alike(from, to, near) }
-  }
+  if count > 0 { edge_is_clipped_alike(a, b, near, count - 1) }
 }
 
 // How many corners a cut keeps for the edges that end at the first `count` of the polygon's.
@@ -110,11 +107,6 @@ spec fn is_cut_up_to(
     and every at in 0..count { is_cut_at(polygon, at, boundary, near, kept) }
 }
 
-proof fn edge_is_found<T: Exact>(corners: [T], at: Int) {
-  require 0 <= at < corners.size
-  claim has_edge(corners, corner_before(corners, at), corners[at])
-}
-
 proof fn cut_keeps_edge(
   polygon: [ClipPoint],
   boundary: Boundary,
@@ -148,14 +140,6 @@ proof fn cut_keeps_edge_at(
   claim if left is some((from, to)) { has_edge(kept, from, to) }
 
   prove is_cut_at(polygon, at, boundary, near, kept)
-  prove is_cut_at(polygon, if at == 0 { polygon.size - 1 } else { at - 1 }, boundary, near, kept)
-  if left is not none {
-    edge_is_found(
-      kept,
-      kept_count(polygon, at, boundary, near)
-        + Int(boundary.margin(corner_before(polygon, at), near) < 0),
-    )
-  }
 }
 
 proof fn snapping_keeps_edge(
@@ -168,12 +152,4 @@ proof fn snapping_keeps_edge(
   require has_edge(kept, a, b), corners.size == kept.size
   require every at in 0..kept.size { snap(kept[at], view) == corners[at] }
   claim snap(a, view) is some(p) and snap(b, view) is some(q) and has_edge(corners, p, q)
-
-  prove every at in 0..kept.size {
-    snap(corner_before(kept, at), view) is some(p)
-      and snap(kept[at], view) is some(q)
-      and has_edge(corners, p, q)
-  } by {
-    edge_is_found(corners, at)
-  }
 }

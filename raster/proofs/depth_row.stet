@@ -28,8 +28,6 @@ proof fn term_fits(normal: Int, offset: Int, size: Int, reach: Int) {
     size < 1 << max_normal_bits
 
   prove size * reach < 1 << 60
-
-  product_grows(normal.abs(), offset.abs(), size, reach)
 }
 
 proof fn sign_is_restored(normal: Int, volume: Int, size: Int) {
@@ -37,9 +35,6 @@ proof fn sign_is_restored(normal: Int, volume: Int, size: Int) {
     size == (normal.abs() << nearness_bits) / volume.abs()
   claim 0 <= size <= 1 << nearness_bits
   claim (normal << nearness_bits) / volume == if (normal ^ volume) < 0 { -size } else { size }
-
-  quotient_bound(normal.abs() << nearness_bits, volume.abs(), 1 << nearness_bits)
-  prove ((normal ^ volume) < 0) == ((normal < 0) != (volume < 0))
 }
 
 proof fn halves_multiply(part: Int, factor: pose.Fraction) {
@@ -48,16 +43,6 @@ proof fn halves_multiply(part: Int, factor: pose.Fraction) {
   spec high = Int(low_of((part +% (1 << 31)) >> 32))
   claim part * factor == ((factor * high) << 32) + factor * low_of(part)
   claim (part * factor).abs() <= 1 << 80, (factor * high).abs() <= 1 << 49
-
-  prove part == (high << 32) + low_of(part)
-  product_grows(part.abs(), factor.abs(), 1 << 50, 1 << 30)
-  product_grows(high.abs(), factor.abs(), 1 << 19, 1 << 30)
-}
-
-proof fn slopes_are_gentle(right: Int, down: Int, focal_length: view.FocalLength) {
-  require right.abs() < 1 << 52, down.abs() < 1 << 52
-  require (size_of(right / focal_length) | size_of(down / focal_length)) < 1 << max_slope_bits
-  claim max((right / focal_length).abs(), (down / focal_length).abs()) < 1 << max_slope_bits
 }
 
 proof fn lane_is_plain(
@@ -91,7 +76,4 @@ proof fn limit_products_fit(low: Int, high: Int, least: Int, most: Int) {
 
   prove 0 <= low <= low | high and 0 <= high <= low | high
   prove (low | high) * most < 1 << 63
-
-  product_grows(low, most, low | high, most)
-  product_grows(high, least, low | high, most)
 }

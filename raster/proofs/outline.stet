@@ -61,16 +61,8 @@ proof fn turn_changes_beside_line(from: Point, to: Point, area: Rect, x: Int, y:
 
   left = area.left * subpixels
   place_is_inside(from, to, area, x * subpixels, y * subpixels)
-  if area.top * subpixels < from.y <= y * subpixels {
-    place_is_inside(from, to, area, left, from.y)
-    prove to.y != from.y and (from.x < left) == (to.y > from.y)
-  }
 
-  if area.top * subpixels < to.y <= y * subpixels {
-    place_is_inside(from, to, area, left, to.y)
-    prove (left - to.x) * (to.y - from.y) > 0
-    prove to.y != from.y and (to.x < left) == (to.y > from.y)
-  }
+  if area.top * subpixels < to.y <= y * subpixels { place_is_inside(from, to, area, left, to.y) }
 }
 
 proof fn place_is_inside(from: Point, to: Point, area: Rect, x: Int, y: Int) {
@@ -78,15 +70,6 @@ proof fn place_is_inside(from: Point, to: Point, area: Rect, x: Int, y: Int) {
   require area.left * subpixels <= x <= area.right * subpixels,
     area.top * subpixels <= y <= area.bottom * subpixels
   claim (x - from.x) * (to.y - from.y) - (y - from.y) * (to.x - from.x) > 0
-
-  (across, down) = (Int(to.x) - from.x, Int(to.y) - from.y)
-  prove x * down >= min(area.left * subpixels * down, area.right * subpixels * down) by {
-    cases down < 0
-  }
-
-  prove y * across <= max(area.top * subpixels * across, area.bottom * subpixels * across) by {
-    cases across < 0
-  }
 }
 
 pub proof fn turn_of_edge(from: Point, to: Point, x: Int, y: Int) {
@@ -95,8 +78,4 @@ pub proof fn turn_of_edge(from: Point, to: Point, x: Int, y: Int) {
   claim if x * subpixels >= max(from.x, to.x) {
     turn(from, to, x, y) == Int(to.y > y * subpixels) - Int(from.y > y * subpixels)
   }
-
-  prove side_of(from, to, x, y)
-    == (x * subpixels - from.x) * (to.y - y * subpixels)
-      + (x * subpixels - to.x) * (y * subpixels - from.y)
 }

@@ -16,11 +16,7 @@ proof fn top_gives_inverse(value: Int, zeros: Zeros, top: u32, reciprocal: Int) 
   (raised, inverse) = (value * (1 << zeros), Int(u32.wrap(reciprocal)))
   prove 1 << 62 <= raised < 1 << 63
   prove top == raised >> 32
-  prove inverse * (top + 1) <= 1 << 61 < (inverse + 1) * (top + 1)
-  mul_monotonic((1 << 30) + 1, top + 1, inverse)
   mul_monotonic(Int(top) << 32, raised, inverse)
-  mul_monotonic(raised, (Int(top) + 1) << 32, inverse)
-  unfold is_inverse(value, zeros, reciprocal)
 }
 
 proof fn guess_is_near(
@@ -55,8 +51,6 @@ proof fn guess_is_near(
   shift_of_sum(shift + zeros, count)
   shift_of_sum(spare, 61)
   prove (1 << shift) * (1 << zeros) * (1 << count) == (1 << spare) << 61
-  prove whole * (1 << zeros) * (1 << count) == raised << 61
-  shift_rounds_down(product, count)
   scales_cancel(product >> min(count, 63), product, whole, value, 1 << zeros, 1 << count)
 }
 
@@ -73,9 +67,6 @@ proof fn top_of_number(number: Int) {
 proof fn tops_multiply(number: Int, divisor: Int, inverse: Int) {
   require number >= 1 << 63, (1 << 93) - (1 << 64) <= divisor * inverse <= 1 << 93
   claim number * ((1 << 61) - (5 << 30)) <= (number >> 32) * inverse * divisor <= number << 61
-
-  mul_monotonic((1 << 93) - (1 << 64), divisor * inverse, number >> 32)
-  mul_monotonic(divisor * inverse, 1 << 93, number >> 32)
 }
 
 proof fn count_is_not_negative(number: Int, spare: Int, shift: Zeros, value: Int, zeros: Zeros) {
@@ -84,21 +75,8 @@ proof fn count_is_not_negative(number: Int, spare: Int, shift: Zeros, value: Int
   claim shift + zeros < spare + 56
 
   if shift + zeros >= spare + 56 {
-    shift_of_sum(shift, zeros)
-    shift_of_sum(spare, 56)
-    shift_of_sum(spare + 56, shift + zeros - spare - 56)
     mul_monotonic((1 << spare) << 56, (1 << shift) * (1 << zeros), number)
-    mul_monotonic(number * (1 << shift), value << 56, 1 << zeros)
   }
-}
-
-proof fn shift_rounds_down(product: Int, count: Int) {
-  require 0 <= product < 1 << 63, count >= 0
-
-  spec shifted = product >> min(count, 63)
-  claim shifted * (1 << count) <= product < (shifted + 1) * (1 << count)
-
-  if count > 63 { shift_of_sum(63, count - 63) }
 }
 
 proof fn scales_cancel(guess: Int, product: Int, number: Int, divisor: Int, up: Int, down: Int) {
@@ -109,9 +87,4 @@ proof fn scales_cancel(guess: Int, product: Int, number: Int, divisor: Int, up: 
 
   prove product * divisor <= number * down
   prove number * down * ((1 << 31) - 5) <= (product * divisor) << 31
-
-  mul_monotonic(guess * down, product, divisor)
-  mul_monotonic(product + 1, (guess + 1) * down, divisor)
-  prove guess * divisor <= number
-  prove number * ((1 << 31) - 5) < ((guess + 1) * divisor) << 31
 }

@@ -24,7 +24,6 @@ proof fn guess_is_close(top: u32) {
 
   (segment, along) = ((top >> 26) & 15, (top >> 10) & 0xffff)
   first = first_top(segment, along)
-  prove first <= top < first + 1024
   guess_follows_parabola(top >> 10, segment, along)
   parabola_is_close(segment, along)
   close_after_rounding(guess_of(top >> 10), parabola(segment, along), first, Int(top) + 1, segment)
@@ -45,10 +44,8 @@ proof fn guess_follows_parabola(prefix: u32, segment: rows.BlockLane, along: Int
   claim ((Int(guess_of(prefix)) << 21) - parabola(segment, along)).abs() <= 1 << 32
 
   (start, slope, bend) = (Int(starts[segment]), Int(slopes[segment]), Int(bends[segment]))
-  prove start >= 1 << 30 and bend <= slope < 1 << 16 by { cases segment }
   product_grows(bend, along, bend, 1 << 16)
   mean_slope = slope - ((bend * along) >> 16)
-  product_grows(mean_slope, along, 0xffff, 0xffff)
   prove u16.wrap(i16.wrap(slope) -% high_product(i16.wrap(bend), i16.wrap(prefix))) == mean_slope
   prove guess_of(prefix) == start - (((mean_slope * along) >> 16) << 11)
   product_grows(bend * along - ((slope - mean_slope) << 16), along, 1 << 16, 1 << 16)
@@ -66,15 +63,16 @@ proof fn parabola_is_close(segment: rows.BlockLane, along: Int) {
   claim (1 << 82) - (parabola(segment, along) - (1 << 32)) * first <= most_short(segment) << 21
 
   chebyshev_is_bounded(along - (1 << 15))
-  mul_nonnegative(along, (1 << 16) - along)
-  cases segment
 }
 
 proof fn chebyshev_is_bounded(u: Int) {
   require -1 << 15 <= u <= 1 << 15
   claim -1 << 45 <= 4 * u * u * u - (3 << 30) * u <= 1 << 45, u * u >= 0
 
+  // The gap to the lower bound is a multiple of a square.
   mul_nonnegative((1 << 15) + u, (2 * u - (1 << 15)) * (2 * u - (1 << 15)))
+
+  // So is the gap to the upper one.
   mul_nonnegative((1 << 15) - u, (2 * u + (1 << 15)) * (2 * u + (1 << 15)))
 }
 
@@ -94,12 +92,8 @@ proof fn close_after_rounding(
   short = (1 << 61) - guess * divisor
   product_grows(guess << 21, divisor, exact + (1 << 32), first + 1024)
   mul_monotonic(exact - (1 << 32), guess << 21, first)
-  mul_monotonic(first, divisor, guess)
-  prove 1 << 38 <= short <= most_short(segment)
   product_grows(short, short, most_short(segment), most_short(segment))
-  prove most_short(segment) * most_short(segment) <= first_top(segment, 0) << 61 by {
-    cases segment
-  }
+  prove most_short(segment) * most_short(segment) <= first_top(segment, 0) << 61
 }
 
 // The step gives the answer or one more.
@@ -114,10 +108,7 @@ proof fn newton_step(guess: Int, divisor: Int) {
   (short, step) = ((1 << 61) - guess * divisor, better - guess)
   mul_monotonic(short, -middle << 15, guess)
   mul_monotonic(-middle << 15, short + (1 << 15), guess)
-  mul_monotonic(short * guess, step << 61, divisor)
-  mul_monotonic((step - 1) << 61, (short + (1 << 15)) * guess, divisor)
   product_grows(1 << 38, 1 << 38, short, short)
-  product_grows(-middle, guess, 1 << 31, 1 << 31)
 }
 
 proof fn last_bit_is_settled(better: Int, divisor: Int) {

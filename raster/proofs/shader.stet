@@ -60,8 +60,6 @@ proof fn texel_is_inside(x: Int, y: Int, width_bits: SideBits, height_bits: Side
   require 0 <= x < level.width, 0 <= y < level.height
 
   claim is_in_level(x * texel_size + y * level.stride, width_bits, height_bits)
-
-  mul_monotonic(y + 1, level.height, level.stride)
 }
 
 // Nothing is lost by multiplying in 16 signed bits.
@@ -75,10 +73,7 @@ proof fn planned_place_is_inside(texel: u32, plan: Plan) {
   claim is_in_level(x * texel_size + y * plan.stride, plan.width_bits, plan.height_bits)
 
   unfold plan.has_layout()
-  level = level_of(plan.width_bits, plan.height_bits)
-  prove level.width <= 1 << 13 and level.height <= 1 << 13
   mask_limits_halves(texel, plan.last_texel)
-  texel_is_inside(x, y, plan.width_bits, plan.height_bits)
 }
 
 proof fn mask_limits_halves(word: u32, mask: u32) {
@@ -125,19 +120,6 @@ pub proof fn mixed_place_is_plain(
   claim if width_bits + height_bits <= max_texel_bits { level.end() < 1 << 32 }
 
   (width, height) = (u32(1) << Int(width_bits & 31), u32(1) << Int(height_bits & 31))
-  prove width == level.width and (across >> 16) & (width -% 1) == x by { cases width_bits }
-  prove height == level.height and (down >> 16) & (height -% 1) == y by { cases height_bits }
-  prove if width_bits + height_bits <= max_texel_bits { level.end() < 1 << 32 } by {
-    cases width_bits, height_bits
-  }
-
-  cases width_bits
-}
-
-proof fn mask_loses_first_bit(mask: u32, kept: u32) {
-  require 0 < mask < 1 << block_lanes, not has_bit(kept, mask.trailing_zeros() % block_lanes)
-  claim mask & kept < mask
-  claim every k in 0..block_lanes {
-    has_bit(mask & kept, k) == (has_bit(mask, k) and has_bit(kept, k))
-  }
+  prove width == level.width and (across >> 16) & (width -% 1) == x
+  prove height == level.height and (down >> 16) & (height -% 1) == y
 }

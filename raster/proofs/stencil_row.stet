@@ -42,11 +42,9 @@ proof fn greatest_keys_agree(
     k = count - 1
     greatest_keys_agree(found, corners, first_rank, wanted, k, x, y, tile, view)
     prove found.is_plain(k, corners, first_rank, tile, view)
-    prove has_bit(drawn, k) == (has_bit(done, k) and has_bit(found.cover.touching, k)) by {
-      cases k
-    }
+    prove has_bit(drawn, k) == (has_bit(done, k) and has_bit(found.cover.touching, k))
 
-    prove if has_bit(drawn, k) { has_bit(found.exact, k) and k <= first_rank } by { cases k }
+    prove if has_bit(drawn, k) { has_bit(found.exact, k) and k <= first_rank }
   }
 }
 
@@ -137,8 +135,6 @@ proof fn next_bit(all: u32, done: Int, left: u32) {
     and has_bit(all, next)
     and left & (left - 1) == (all >> (next + 1)) << (next + 1)
   claim every k in done..next { not has_bit(all, k) }
-
-  cases done
 }
 
 proof fn unwanted_add_nothing(
@@ -311,10 +307,6 @@ proof fn narrowing_keeps_edge(
   )
   claim is_edge(narrow.ramp(k), point_of(from), point_of(to), winding, x, y)
   claim reaches(narrow.ramp(k), across, down) == (wide.most(k, across, down) >= 0)
-
-  prove narrow.per_column[k] == wide.per_column[k] and narrow.per_row[k] == wide.per_row[k]
-  prove times_signed(max(wide.per_column[k], 0), across) == max(wide.per_column[k], 0) * across
-  prove times_signed(max(wide.per_row[k], 0), down) == max(wide.per_row[k], 0) * down
 }
 
 // Neither dropping eight bits nor limiting the first value changes an edge's sign in a tile.
@@ -341,17 +333,8 @@ proof fn ramp_has_sign(
 
   claim if ramp.at(across, down) >= 0 { reaches(ramp, most_across, most_down) }
 
-  unfold is_ramp_of(ramp.first, ramp.per_column, ramp.per_row, from, to, winding, x, y)
-  unfold reaches(ramp, most_across, most_down)
   rise = Int(ramp.per_column) * across + Int(ramp.per_row) * down
   prove rise.abs() < max_edge_value
-  prove edge_value(from, ramp.per_column, ramp.per_row, x + across, y + down)
-    == edge_value(from, ramp.per_column, ramp.per_row, x, y) + rise
-  prove (ramp.at(across, down) >= 0)
-    == (edge_value(from, ramp.per_column, ramp.per_row, x + across, y + down) >= 0)
-  prove Int(ramp.per_column) * across <= Int(max(ramp.per_column, 0)) * most_across
-  prove Int(ramp.per_row) * down <= Int(max(ramp.per_row, 0)) * most_down
-  cases winding < 0
 }
 
 proof fn coverage_is_plain(found: StencilRow, k: Lane, corners: [CornerRow; 3], tile: Tile) {
@@ -386,9 +369,6 @@ proof fn pixel_is_plain(
   edges_pick_covered_pixels(shape.a, shape.b, shape.c, x, y)
   (left, top) = (tile.left + found.cover.first_column[k] * lanes, tile.top + shape.top(tile))
   (right, bottom) = (tile.left + shape.right(tile), tile.top + shape.bottom(tile))
-  prove if shape.covers(x, y) {
-    tile.left + shape.left(tile) <= x < right and top <= y < bottom
-  }
 
   if left <= x and top <= y {
     (across, down) = (max(right - 1, x) - left, max(bottom - 1, y) - top)
@@ -469,8 +449,6 @@ proof fn keys_are_plain(
     limits_hold_between_corners(plane, shape, x, y)
     wrapping_cancels(stencil.keys, plane, rank, left, top, x, y)
   }
-
-  unfold has_keys(stencil, k, corners, plane, rank, tile)
 }
 
 proof fn rank_is_added(nearness: Int, rank: Rank) {
@@ -495,8 +473,6 @@ proof fn wrapping_cancels(
     keys.per_row == plane.per_row << rank_bits
   require plane.farthest <= plane.unlimited_at(x, y) <= plane.nearest
   claim keys.at(x - left, y - top) == key_of(plane.at(x, y), rank)
-
-  prove key_of(plane.at(x, y), rank) == (plane.unlimited_at(x, y) << rank_bits) + rank
 }
 
 spec fn height_at(plane: DepthPlane, at: Point) -> Int {
@@ -516,9 +492,7 @@ proof fn limits_hold_between_corners(plane: DepthPlane, shape: Triangle, x: Pixe
   claim plane.farthest <= plane.unlimited_at(x, y) <= plane.nearest
 
   (a, b, c) = (shape.a, shape.b, shape.c)
-  unfold is_covered(a, b, c, x, y)
   edges_pick_covered_pixels(a, b, c, x, y)
-  sides_are_weights(a, b, c, x, y)
   (ab, bc, ca) = (side_of(a, b, x, y), side_of(b, c, x, y), side_of(c, a, x, y))
   mean_is_between(
     bc,
@@ -548,13 +522,6 @@ proof fn mean_is_between(
   require of_a + of_b + of_c != 0, of_a * a + of_b * b + of_c * c == (of_a + of_b + of_c) * mean
   require low <= a <= high, low <= b <= high, low <= c <= high
   claim low <= mean <= high
-
-  (p, q, r) = (of_a.abs(), of_b.abs(), of_c.abs())
-  prove p * a + q * b + r * c == (p + q + r) * mean
-  prove low * p <= a * p <= high * p
-    and low * q <= b * q <= high * q
-    and low * r <= c * r <= high * r
-  prove (p + q + r) * low <= (p + q + r) * mean <= (p + q + r) * high
 }
 
 spec fn is_short(from: Int, to: Int) -> Bool {

@@ -51,6 +51,4 @@ proof fn logs_agree(size: Int) {
 
   spec spare = size.leading_zeros()
   claim wide_log2(size) == (63 - spare) * octave + (((size <<% (spare & 63)) >> 57) & (octave - 1))
-
-  cases spare
 }

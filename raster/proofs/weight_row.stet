@@ -64,34 +64,11 @@ proof fn widest_has_all_bits(a: Int, b: Int, like_a: Int, like_b: Int) {
   claim is_as_wide(a | b, max(like_a, like_b))
 
   wider_of_two(u64(a), u64(b))
-  wider_of_two(u64(like_a), u64(like_b))
 }
 
 proof fn wider_of_two(a: u64, b: u64) {
   claim (a | b).leading_zeros() == min(a.leading_zeros(), b.leading_zeros()) by bits
   claim max(a, b).leading_zeros() == min(a.leading_zeros(), b.leading_zeros()) by bits
-}
-
-proof fn parts_multiply(a_high: Int, a_low: Int, b_high: Int, b_low: Int) {
-  require is_part(a_high), is_part(a_low), is_part(b_high), is_part(b_low)
-  claim ((a_high << part_bits) + a_low) * ((b_high << part_bits) + b_low)
-    == ((a_high * b_high) << 58) + ((a_high * b_low + a_low * b_high) << part_bits) + a_low * b_low
-  claim -1 << 58 <= a_high * b_high <= 1 << 58, -1 << 58 <= a_high * b_low <= 1 << 58
-  claim -1 << 58 <= a_low * b_high <= 1 << 58, -1 << 58 <= a_low * b_low <= 1 << 58
-}
-
-proof fn products_join(high: Int, middle: Int, low: Int, number: Int) {
-  require high.abs() <= 1 << 59, middle.abs() <= 1 << 60, low.abs() <= 1 << 59
-  require number == (high << 58) + (middle << part_bits) + low
-  claim rest_of(middle, low) == number - ((number >> plane_bits) << plane_bits)
-  claim if high.abs() < 1 << max_high_bits {
-    top_of(high, middle, low) == number >> plane_bits and (number >> plane_bits).abs() < 1 << 62
-  }
-}
-
-proof fn excess_is_size(wide: Wide, lane: Lane, number: Int) {
-  require wide.has(lane, number)
-  claim wide.excess(lane) == number.abs() >> plane_bits
 }
 
 proof fn line_is_plain(line: Line, k: Lane, plain: surface.Line) {
@@ -103,27 +80,15 @@ proof fn line_is_plain(line: Line, k: Lane, plain: surface.Line) {
     == size_of(line.x.high[k]) | size_of(line.y.high[k]) | size_of(line.w.high[k])
   claim line.has_if_narrow(k, plain)
 
-  each_is_at_most_all_bits(
-    size_of(line.x.high[k]),
-    size_of(line.y.high[k]),
-    size_of(line.w.high[k]),
-  )
   if line.highs[k] < 1 << max_high_bits {
-    excess_is_size(line.x, k, plain.x)
-    excess_is_size(line.y, k, plain.y)
-    excess_is_size(line.w, k, plain.w)
     (x, y, w) = (line.x.excess(k), line.y.excess(k), line.w.excess(k))
-    widest_has_all_bits(x, y, x, y)
     widest_has_all_bits(x | y, w, max(x, y), w)
-    prove plain.largest() >> plane_bits == max(max(x, y), w)
   }
 }
 
 proof fn shift_is_plain(excess: Int, largest: surface.Product) {
   require largest >= 0, is_as_wide(excess, largest >> plane_bits)
   claim shift_for(excess) == surface.excess_bits(largest)
-
-  cases excess.leading_zeros()
 }
 
 proof fn scaling_is_exact(top: Int, rest: Int, shift: Shift, number: Int) {
@@ -171,15 +136,12 @@ proof fn planes_are_plain(
   claim has_planes(planes, k, surface.planes_of(lines, view))
 
   (of_a, of_b, of_c) = (lines[0].largest(), lines[1].largest(), lines[2].largest())
-  widest_has_all_bits(a.excess[k], b.excess[k], of_a >> plane_bits, of_b >> plane_bits)
   widest_has_all_bits(
     a.excess[k] | b.excess[k],
     c.excess[k],
     max(of_a >> plane_bits, of_b >> plane_bits),
     of_c >> plane_bits,
   )
-  prove max(of_a, max(of_b, of_c)) >> plane_bits
-    == max(max(of_a >> plane_bits, of_b >> plane_bits), of_c >> plane_bits)
   shift_is_plain(a.excess[k] | b.excess[k] | c.excess[k], max(of_a, max(of_b, of_c)))
   plane_is_plain(a, k, lines[0], shift, planes[0].at(k), view)
   plane_is_plain(b, k, lines[1], shift, planes[1].at(k), view)

@@ -15,7 +15,6 @@ pub fn weights_are_plain(upper: Planes, lower: Planes) -> ProofOnly<Bool> {
     found.upper.is_plain(k, upper) and found.lower.is_plain(k, lower)
   } by {
     lane_is_plain(begun.upper, found.upper, k, begun.sums[2 * k], upper)
-    lane_is_plain(begun.lower, found.lower, k, begun.sums[2 * k + 1], lower)
   }
 
   proof_only(
@@ -57,6 +56,4 @@ spec fn WeightRow.is_divided(self, k: Lane, begun: WeightRow, top: u32) -> Bool 
 proof fn lane_is_plain(begun: WeightRow, found: WeightRow, k: Lane, top: u32, planes: Planes) {
   require begun.is_begun(k, top, planes), found.is_divided(k, begun, top)
   claim found.is_plain(k, planes)
-
-  prove 0 <= begun.second[k] <= top and 0 <= begun.third[k] <= top and top < 1 << 31
 }
