@@ -231,3 +231,30 @@ test "the corners of the world can be drawn from its far side, and from one unit
   renderer.draw(camera, blue, [Object { mesh: world, texture: green, sides: :front }])
   expect renderer.pixels == List.filled(32, blue.colour) + List.filled(32, u32(0xff_00))
 }
+
+// What the camera sees of green ground that runs through the origin and has red rock under it. Both
+// rise northward, by so many parts in a thousand.
+fn over_buried_rock(rise: Int, camera: Camera) -> List<Colour> {
+  (far, high) = (1_000_000, 1000 * rise)
+  corners = [vertex(-far, -far, -high), vertex(far, -far, -high), vertex(0, far, high)]
+  land = Mesh(corners, [[0, 1, 2]])
+  (green, red) = (Texture.of_colour(0xff_00), Texture.of_colour(0xff_00_00))
+
+  var renderer = Renderer(8, 8)
+  renderer.draw(camera, blue, [
+    Object { mesh: land, texture: green },
+    Object { mesh: land, texture: red, pose: Pose { position: Position { z: -10 } } },
+  ])
+  renderer.pixels
+}
+
+test "ground one unit below a wide lens hides what's buried under it" {
+  camera = Camera { pose: Pose { position: Position { z: 1 } }, focal_length: each(4..=8), near: 1 }
+  expect over_buried_rock(0, camera) == List.filled(32, blue.colour) + List.filled(32, u32(0xff_00))
+}
+
+test "a slope that passes a fraction of a unit below the eye hides what's buried under it" {
+  // The eye is 0.003 above the slope, whose horizon is just under the image's top.
+  camera = Camera { pose: Pose { position: Position { y: -3 } }, focal_length: 3000, near: 1 }
+  expect over_buried_rock(1, camera) == List.filled(8, blue.colour) + List.filled(56, u32(0xff_00))
+}
