@@ -88,8 +88,28 @@ pub spec fn is_plane_of(
         - (per_column * (view.width - 1) + per_row * (view.height - 1)) / 2
 }
 
+// Whether a plane passes so close to the eye that the gap would be under 1/128 of a pixel wide at
+// one unit ahead, which is as near as anything is drawn.
+pub spec fn is_edge_on(normal: ExactVector, volume: Int, view: View) -> Bool {
+  volume == 0 or volume.abs() * view.focal_length * 128 < normal.largest()
+}
+
 // `ahead` has each corner's w in clip space.
 pub fn DepthPlane.new(corners: [Offset; 3], ahead: [ClipValue; 3], view: View) -> DepthPlane {
+  spec facing = exact_normal(corners[0], corners[1], corners[2])
+  spec pyramid = exact_volume(corners[0], corners[1], corners[2])
+
+  // No plane is too steep for the arithmetic, however closely it skims the eye.
+  claim if not is_edge_on(facing, pyramid, view) {
+    is_plane_of(
+      exact_gradient(facing, pyramid),
+      result.per_column,
+      result.per_row,
+      result.at_origin,
+      view,
+    )
+  }
+
   least = max(min(ahead[0], min(ahead[1], ahead[2])) >> clip_bits, view.near)
   most = max(max(ahead[0], max(ahead[1], ahead[2])) >> clip_bits, view.near) + 1
 

@@ -73,9 +73,30 @@ fn any_pose(edit rng: random.Rng, reach: Int) -> Pose {
   Pose { position: somewhere(edit rng, reach), heading, pitch, roll }
 }
 
+// Takes a white object, and returns how many pixels it has.
+fn compare_with_rays(camera: Camera, object: Object) -> Int {
+  sky = Sky { colour: 0xff_00_00 }
+  var lit = 0
+  for at, pixel in draw(width, height, camera, sky, [object]) {
+    // Snapping moves an edge a little, so the pixel has to match one of several close rays.
+    expect [(0.0, 0.0), (-0.01, -0.01), (-0.01, 0.01), (0.01, -0.01), (0.01, 0.01)].any(
+      ((dx, dy)) => {
+        match cast_ray(F64(at % width) + dx, F64(at / width) + dy, camera, object) {
+          some(light) =>
+            pixel != sky.colour and (F64(pixel & 255) - light * 255.0 / 256.0).abs() <= 1.1
+          none => pixel == sky.colour
+        }
+      }
+    )
+
+    lit += Int(pixel != sky.colour)
+  }
+
+  lit
+}
+
 test "the drawing shows what a ray tracer sees" {
   white = Texture.of_colour(0xff_ff_ff)
-  sky = Sky { colour: 0xff_00_00 }
   var rng = random.new(2), lit = 0
 
   for _ in 0..40 {
@@ -95,21 +116,34 @@ test "the drawing shows what a ray tracer sees" {
 
     near = reach >> (2 + rng.below(12))
     camera = Camera { pose: any_pose(edit rng, reach / 8), focal_length: 8 << rng.below(4), near }
+    lit += compare_with_rays(camera, object)
+  }
 
-    for at, pixel in draw(width, height, camera, sky, [object]) {
-      // Snapping moves an edge a little, so the pixel has to match one of several close rays.
-      expect [(0.0, 0.0), (-0.01, -0.01), (-0.01, 0.01), (0.01, -0.01), (0.01, 0.01)].any(
-        ((dx, dy)) => {
-          match cast_ray(F64(at % width) + dx, F64(at / width) + dy, camera, object) {
-            some(light) =>
-              pixel != sky.colour and (F64(pixel & 255) - light * 255.0 / 256.0).abs() <= 1.1
-            none => pixel == sky.colour
-          }
-        }
+  expect lit > 40 * width * height / 10
+}
+
+test "triangles that skim the eye hide each other as a ray tracer says" {
+  white = Texture.of_colour(0xff_ff_ff)
+  var rng = random.new(3), lit = 0
+
+  for _ in 0..40 {
+    var vertices = List<Vertex>()
+    for light in [u32(40), 100, 160, 220] {
+      // The triangle's middle is a third of the way from the eye to `aside`.
+      reach = 1 << (6 + rng.below(24))
+      (a, b, aside) = (
+        somewhere(edit rng, reach),
+        somewhere(edit rng, reach),
+        somewhere(edit rng, 2 << rng.below(3)),
       )
-
-      lit += Int(pixel != sky.colour)
+      c = Position { x: aside.x - a.x - b.x, y: aside.y - a.y - b.y, z: aside.z - a.z - b.z }
+      vertices.extend(map_three([a, b, c], position => Vertex { position, light }))
     }
+
+    mesh = Mesh(vertices, [[0, 1, 2], [3, 4, 5], [6, 7, 8], [9, 10, 11]])
+    pose = Pose { ..any_pose(edit rng, 1), position: Position {} }
+    camera = Camera { pose, focal_length: 1 << rng.below(8), near: 1 }
+    lit += compare_with_rays(camera, Object { mesh, texture: white })
   }
 
   expect lit > 40 * width * height / 10
