@@ -21,6 +21,7 @@
 - An object's vertices are rounded to whole units once it's placed. That's exact if it's turned only by right angles.
 - Triangles in exactly the same plane tie, whatever their shapes, unless they're seen almost edge-on.
 - A triangle that's almost edge-on can't appear more than 0.1% and one unit nearer or farther than its own corners.
+- A triangle is edge-on if the gap between its plane and the eye would be under 1/128 of a pixel wide at one unit ahead. If it covers a pixel all the same, it may count as being as far away as its farthest corner.
 - An object shows both sides of its triangles unless it asks otherwise.
 - A mipmap is chosen by the area that a pixel covers. So ground at a low angle stays sharp, and may shimmer a little.
 - Haze goes by the distance ahead of the camera, and not by the length of the line of sight.

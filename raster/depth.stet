@@ -16,23 +16,30 @@ pub const nearness_bits = 50
 // there.
 pub type Nearness = Int where 0 <= it < 1 << (nearness_bits + 1)
 
-const max_slope = 1 << 47
-const max_gradient = 1 << 58
+// These leave room for any plane that isn't edge-on.
+const max_slope = 1 << 59
+const max_gradient: i128 = 1 << 73
 
 pub type Slope = Int where -max_slope <= it <= max_slope
 
 pub data DepthPlane {
   per_column: Slope,
   per_row: Slope,
-  at_origin: Int where -3 << 60 <= it <= 3 << 60,
+  at_origin: i128 where -1 << 76 <= it <= 1 << 76,
   farthest: Nearness where it > 0,
   nearest: Nearness where it > 0,
 }
 
-pub inline fn DepthPlane.at(self, x: Pixel, y: Pixel) -> Nearness { @limit(@unlimited_at(x, y)) }
+pub inline fn DepthPlane.at(self, x: Pixel, y: Pixel) -> Nearness { @limit(@narrowed_at(x, y)) }
 
-pub inline fn DepthPlane.unlimited_at(self, x: Pixel, y: Pixel) -> Int {
-  @at_origin + @per_row * y + @per_column * x
+pub inline fn DepthPlane.unlimited_at(self, x: Pixel, y: Pixel) -> i128 {
+  @at_origin + i128(@per_row) * y + i128(@per_column) * x
+}
+
+// The same in 64 bits. A value that has to be clamped is so far beyond `limit` that the next seven
+// pixels are too, so lanes can step on from it.
+pub inline fn DepthPlane.narrowed_at(self, x: Pixel, y: Pixel) -> Int {
+  Int(min(max(@unlimited_at(x, y), -1 << 62), 1 << 62))
 }
 
 // Snapping can cover a pixel that's just outside the true triangle. If that's nearly edge-on, its
@@ -118,24 +125,34 @@ pub fn DepthPlane.new(corners: [Offset; 3], ahead: [ClipValue; 3], view: View) -
   nearest = (1025 << (nearness_bits - 10)) / least + 1
   edge_on = DepthPlane { per_column: 0, per_row: 0, at_origin: 0, farthest, nearest }
 
+  proof if not is_edge_on(facing, pyramid, view) {
+    slope_fits(facing, pyramid, view.axes.right, view)
+    slope_fits(facing, pyramid, view.axes.up, view)
+  }
+
   gradient = gradient_of(corners) else return edge_on
-  per_column = Slope.of(gradient.along(view.axes.right) / view.focal_length) else return edge_on
-  per_row = Slope.of(-gradient.along(view.axes.up) / view.focal_length) else return edge_on
-  to_middle = (per_column * (view.width - 1) + per_row * (view.height - 1)) / 2
+  per_column = slope_of(gradient.along(view.axes.right), view) else return edge_on
+  per_row = slope_of(-gradient.along(view.axes.up), view) else return edge_on
+  to_middle = (i128(per_column) * (view.width - 1) + i128(per_row) * (view.height - 1)) / 2
   at_origin = gradient.along(view.axes.forward) - to_middle
   DepthPlane { per_column, per_row, at_origin, farthest, nearest }
 }
 
-type GradientPart = Int where -max_gradient <= it <= max_gradient
+fn slope_of(rise: i128, view: View) -> Slope? {
+  slope = rise / view.focal_length
+  if -max_slope <= slope <= max_slope { Int(slope) } else { none }
+}
+
+type GradientPart = i128 where -max_gradient <= it <= max_gradient
 
 // A plane's normal, with a length of 2^50 over the plane's distance from the eye.
 data Gradient { x: GradientPart, y: GradientPart, z: GradientPart }
 
-// None if the plane passes through the eye, or within 1/256 of a unit of it.
+// None if the plane passes through the eye, or within 2^-23 of a unit of it.
 fn gradient_of(corners: [Offset; 3]) -> Gradient? {
   spec facing = exact_normal(corners[0], corners[1], corners[2])
   spec pyramid = exact_volume(corners[0], corners[1], corners[2])
-  claim if facing.largest() < pyramid.abs() {
+  claim if pyramid != 0 and facing.largest() <= pyramid.abs() << 23 {
     result is some(found)
       and ExactVector { x: found.x, y: found.y, z: found.z } == exact_gradient(facing, pyramid)
   }
@@ -153,16 +170,16 @@ fn gradient_of(corners: [Offset; 3]) -> Gradient? {
 
 fn gradient_part(normal: Area, divisor: i128) -> GradientPart? {
   require divisor != 0
-  claim if normal.abs() < max(divisor, -divisor) {
+  claim if normal.abs() <= max(divisor, -divisor) << 23 {
     result is some(found) and found == (normal << nearness_bits) / divisor
   }
 
   part = normal * (1 << nearness_bits) / divisor
-  if -max_gradient <= part <= max_gradient { Int(part) } else { none }
+  if -max_gradient <= part <= max_gradient { part } else { none }
 }
 
-inline fn Gradient.along(self, axis: Axis) -> Int {
-  Int((i128(@x) * axis.x + i128(@y) * axis.y + i128(@z) * axis.z) >> 30)
+inline fn Gradient.along(self, axis: Axis) -> i128 {
+  (@x * axis.x + @y * axis.y + @z * axis.z) >> 30
 }
 
 // Six times the signed volume of the pyramid that has the triangle as its base and the eye at its
@@ -188,21 +205,21 @@ fn normal_of(corners: [Offset; 3]) -> Normal {
 
 inline fn Normal.dot(self, offset: Offset) -> i128 { @x * offset.x + @y * offset.y + @z * offset.z }
 
-// A plane that's over a unit from the eye, and not too steep, has its exact terms.
-pub proof fn plane_is_exact(
-  corners: [Offset; 3],
-  ahead: [ClipValue; 3],
-  per_column: Slope,
-  per_row: Slope,
-  at_origin: Int,
-  view: View,
-) {
-  spec normal = exact_normal(corners[0], corners[1], corners[2])
-  spec pyramid = exact_volume(corners[0], corners[1], corners[2])
-  spec plane = DepthPlane(corners, ahead, view)
+proof fn slope_fits(normal: ExactVector, volume: Int, axis: Axis, view: View) {
+  require not is_edge_on(normal, volume, view)
+  claim normal.largest() <= volume.abs() << 23
+  claim exact_gradient(normal, volume).along(axis).abs() <= max_slope * view.focal_length
 
-  require normal.largest() < pyramid.abs()
-  require is_plane_of(exact_gradient(normal, pyramid), per_column, per_row, at_origin, view)
+  part_fits(normal.x, volume, axis.x, view.focal_length)
+  part_fits(normal.y, volume, axis.y, view.focal_length)
+  part_fits(normal.z, volume, axis.z, view.focal_length)
+}
 
-  claim plane.per_column == per_column and plane.per_row == per_row and plane.at_origin == at_origin
+proof fn part_fits(normal: Int, volume: Int, factor: pose.Fraction, focal_length: Int) {
+  require volume != 0, normal.abs() <= volume.abs() * focal_length * 128
+
+  spec part = (normal << nearness_bits) / volume
+  claim (part * factor).abs() <= focal_length << 87
+
+  prove part.abs() <= focal_length << 57
 }

@@ -466,8 +466,8 @@ spec fn DepthBuffer.has_part_before(
 // Whether none of an area's pixels needs `DepthPlane.limit`.
 inline fn is_within_limits(plane: DepthPlane, area: Rect) -> Bool {
   first = plane.unlimited_at(area.left, area.top)
-  across = plane.per_column * (area.right - 1 - area.left)
-  down = plane.per_row * (area.bottom - 1 - area.top)
+  across = i128(plane.per_column) * (area.right - 1 - area.left)
+  down = i128(plane.per_row) * (area.bottom - 1 - area.top)
   plane.farthest <= first + min(across, 0) + min(down, 0)
     and first + max(across, 0) + max(down, 0) <= plane.nearest
 }
@@ -493,8 +493,8 @@ inline fn cover_column(edit kept: Column, column: Int, layer: Layer) {
 
   Layer { plane, rank, tile } = layer
   (x, width) = (column * lanes, tile.right - tile.left)
-  first = (plane.unlimited_at(tile.left, tile.top) <<% rank_bits) +% rank
-  (per_column, per_row) = (plane.per_column << rank_bits, plane.per_row << rank_bits)
+  first = (Int.wrap(plane.unlimited_at(tile.left, tile.top)) <<% rank_bits) +% rank
+  (per_column, per_row) = (plane.per_column <<% rank_bits, plane.per_row <<% rank_bits)
   var keys = row(k => if x + k < width { first +% per_column *% (x + k) } else { 0 })
   steps = row(k => if x + k < width { per_row } else { 0 })
   for y in 0..tile.bottom - tile.top {
@@ -556,12 +556,13 @@ inline fn fill_column(edit kept: Column, column: Int, across: Row<Int>, part: Re
   for y in part.top..part.bottom {
     invariant has_part_in(column, y, old kept, kept, part, layer)
 
-    first = plane.unlimited_at(tile.left + x, tile.top + y)
+    first = plane.narrowed_at(tile.left + x, tile.top + y)
     keys = row(k => key_of(plane.limit(first +% across[k]), 0) +% ranks[k])
     prove every k in 0..lanes {
       if part.has(x + k, y) { keys[k] == layer.key_at(x + k, y) } else { keys[k] < 0 }
     } by {
-      prove first +% across[k] == layer.unlimited_at(x + k, y)
+      prove plane.unlimited_at(tile.left + x, tile.top + y) + across[k]
+        == layer.unlimited_at(x + k, y)
     }
 
     keep_greater(edit kept[y], keys)

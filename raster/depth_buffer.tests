@@ -29,7 +29,7 @@ fn stencil_of(corners: [Point; 3], plane: DepthPlane, rank: Rank, area: Rect) ->
 
   Stencil {
     edges,
-    keys: KeyRamp { first: key_of(plane.at_origin, rank), per_column: 0, per_row: 0 },
+    keys: KeyRamp { first: key_of(Int(plane.at_origin), rank), per_column: 0, per_row: 0 },
     first_column,
     end_column: (area.right - tile.left).ceil_div(lanes),
     top: area.top - tile.top,

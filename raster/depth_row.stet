@@ -4,7 +4,6 @@ part proofs/depth_row
 
 import ./depth {
   DepthPlane, ExactVector, exact_gradient, exact_normal, exact_volume, is_plane_of, nearness_bits,
-  plane_is_exact,
 }
 import ./outline { Point, subpixel_bits }
 import ./pose { Axis }

@@ -65,8 +65,6 @@ proof fn lane_is_plain(
   require found.least[k] == max(min(ahead[0], min(ahead[1], ahead[2])) >> clip_bits, view.near)
   require found.most[k] == max(max(ahead[0], max(ahead[1], ahead[2])) >> clip_bits, view.near) + 1
   claim found.has(k, DepthPlane([a, b, c], ahead, view))
-
-  plane_is_exact([a, b, c], ahead, found.per_column[k], found.per_row[k], found.at_origin[k], view)
 }
 
 proof fn limit_products_fit(low: Int, high: Int, least: Int, most: Int) {
