@@ -41,6 +41,18 @@ test "at equal depth, the earlier wall is seen" {
   expect row_of(objects) == seen
 }
 
+test "a marking on a very distant wall wins its tie, even at the side of a wide image" {
+  ahead = (1 << 31) - 1
+  (marking, backing) = (wall(800_000_000, 900_000_000, ahead), wall(-ahead, ahead, ahead))
+  (one, two) = (Texture.of_colour(1), Texture.of_colour(2))
+  var renderer = Renderer(3840, 1)
+  renderer.draw(Camera { pose: Pose { heading: 400 }, focal_length: 3840 }, blue, [
+    Object { mesh: marking, texture: one },
+    Object { mesh: backing, texture: two },
+  ])
+  expect renderer.pixels.count(pixel => pixel == 1) == 178
+}
+
 // A change to any of these would change every recorded flight.
 test "black at the haze's distance, under a white sky, is a little lighter than half" {
   (distance, grey) = each((1 << 20, 128), (1_000_000, 133), (3_000_000, 149), (5_000_000, 144))
