@@ -19,8 +19,8 @@
 - A pixel is sampled at its centre. One that's exactly on an edge belongs to the triangle on its right, or below it if the edge is level.
 - Triangles join without a crack only where they have the same two corners in the world. They needn't be in the same mesh. A corner in the middle of another triangle's edge can leave a crack.
 - An object's vertices are rounded to whole units once it's placed. That's exact if it's turned only by right angles.
-- Triangles in exactly the same plane tie, whatever their shapes, unless they're seen almost edge-on.
-- A triangle that's almost edge-on can't appear more than 0.1% and one unit nearer or farther than its own corners.
+- Triangles in exactly the same plane tie, whatever their shapes and distance, except within ten pixels of that plane's horizon. Over 45° from the middle of the view, multiply the ten by the tangent of the angle.
+- A triangle can't appear more than 0.1% and one unit nearer or farther than its own corners. Far away, that grows to the image's width plus its height, in README.md's steps of depth.
 - A triangle is edge-on if the gap between its plane and the eye would be under 1/128 of a pixel wide at one unit ahead. If it covers a pixel all the same, it may count as being as far away as its farthest corner.
 - An object shows both sides of its triangles unless it asks otherwise.
 - A mipmap is chosen by the area that a pixel covers. So ground at a low angle stays sharp, and may shimmer a little.

@@ -16,6 +16,10 @@ pub const nearness_bits = 50
 // there.
 pub type Nearness = Int where 0 <= it < 1 << (nearness_bits + 1)
 
+// How far ahead a corner is, in whole units.
+pub type Distance = Int where 0 < it <= max_distance
+pub const max_distance = 1 << 37
+
 // These leave room for any plane that isn't edge-on.
 const max_slope = 1 << 59
 const max_gradient: i128 = 1 << 73
@@ -120,9 +124,7 @@ pub fn DepthPlane.new(corners: [Offset; 3], ahead: [ClipValue; 3], view: View) -
   least = max(min(ahead[0], min(ahead[1], ahead[2])) >> clip_bits, view.near)
   most = max(max(ahead[0], max(ahead[1], ahead[2])) >> clip_bits, view.near) + 1
 
-  // The margins keep the limits from breaking a tie at a triangle's corner.
-  farthest = (1023 << (nearness_bits - 10)) / most
-  nearest = (1025 << (nearness_bits - 10)) / least + 1
+  (farthest, nearest) = (far_limit(most, view), near_limit(least, view))
   edge_on = DepthPlane { per_column: 0, per_row: 0, at_origin: 0, farthest, nearest }
 
   proof if not is_edge_on(facing, pyramid, view) {
@@ -131,12 +133,37 @@ pub fn DepthPlane.new(corners: [Offset; 3], ahead: [ClipValue; 3], view: View) -
   }
 
   gradient = gradient_of(corners) else return edge_on
+  prove if not is_edge_on(facing, pyramid, view) {
+    gradient.along(view.axes.right) == exact_gradient(facing, pyramid).along(view.axes.right)
+      and gradient.along(view.axes.up) == exact_gradient(facing, pyramid).along(view.axes.up)
+  }
+
   per_column = slope_of(gradient.along(view.axes.right), view) else return edge_on
   per_row = slope_of(-gradient.along(view.axes.up), view) else return edge_on
   to_middle = (i128(per_column) * (view.width - 1) + i128(per_row) * (view.height - 1)) / 2
   at_origin = gradient.along(view.axes.forward) - to_middle
   DepthPlane { per_column, per_row, at_origin, farthest, nearest }
 }
+
+// The limits leave a margin, or they'd break ties. It's 0.1% for snapping, or more if the plane is
+// so far away that its own rounding matters.
+pub fn far_limit(distance: Distance, view: View) -> Nearness {
+  claim 0 < result <= (1023 << (nearness_bits - 10)) / distance
+
+  exact = (1 << nearness_bits) / distance
+  min((1023 << (nearness_bits - 10)) / distance, exact - min(rounding_margin(view), exact / 2))
+}
+
+pub fn near_limit(distance: Distance, view: View) -> Nearness {
+  claim result > (1025 << (nearness_bits - 10)) / distance
+
+  exact = (1 << nearness_bits) / distance
+  max((1025 << (nearness_bits - 10)) / distance + 1, exact + rounding_margin(view))
+}
+
+// A slope is rounded to a whole number, so a plane drifts by up to 1 with each row and column from
+// the image's middle. This is twice the drift at a corner, which leaves half for snapping.
+fn rounding_margin(view: View) -> Int { view.width + view.height }
 
 fn slope_of(rise: i128, view: View) -> Slope? {
   slope = rise / view.focal_length

@@ -3,7 +3,8 @@
 part proofs/depth_row
 
 import ./depth {
-  DepthPlane, ExactVector, exact_gradient, exact_normal, exact_volume, is_plane_of, nearness_bits,
+  DepthPlane, ExactVector, exact_gradient, exact_normal, exact_volume, far_limit, is_plane_of,
+  max_distance, near_limit, nearness_bits,
 }
 import ./outline { Point, subpixel_bits }
 import ./pose { Axis }
@@ -24,13 +25,13 @@ pub data DepthRow {
 }
 
 // Whether a lane is this plane.
-pub spec fn DepthRow.has(self, lane: Lane, plane: DepthPlane) -> Bool {
+pub spec fn DepthRow.has(self, lane: Lane, plane: DepthPlane, view: View) -> Bool {
   @per_column[lane] == plane.per_column
     and @per_row[lane] == plane.per_row
     and @at_origin[lane] == plane.at_origin
-    and 0 < @least[lane] < @most[lane]
-    and plane.farthest == (1023 << (nearness_bits - 10)) / @most[lane]
-    and plane.nearest == (1025 << (nearness_bits - 10)) / @least[lane] + 1
+    and 0 < @least[lane] < @most[lane] <= max_distance
+    and plane.farthest == far_limit(@most[lane], view)
+    and plane.nearest == near_limit(@least[lane], view)
 }
 
 pub data Vectors { x: Row<Int>, y: Row<Int>, z: Row<Int> }
@@ -144,7 +145,7 @@ pub fn plain_depth(corners: [CornerRow; 3], lane: Lane, view: View) -> DepthPlan
 pub inline fn depth_row(corners: [CornerRow; 3], view: View) -> DepthRow {
   claim every k in 0..lanes {
     if has_bit(result.exact, k) and are_close(corners, k) {
-      result.has(k, plain_depth(corners, k, view))
+      result.has(k, plain_depth(corners, k, view), view)
     }
   }
 
@@ -167,7 +168,7 @@ pub inline fn depth_row(corners: [CornerRow; 3], view: View) -> DepthRow {
 
   prove every k in 0..lanes {
     if has_bit(found.exact, k) and are_close(corners, k) {
-      found.has(k, plain_depth(corners, k, view)) and found.is_gentle(k)
+      found.has(k, plain_depth(corners, k, view), view) and found.is_gentle(k)
     }
   } by {
     prove has_bit(exact, k) and has_bit(terms.exact, k)
@@ -261,8 +262,8 @@ pub spec fn DepthRow.is_gentle(self, lane: Lane) -> Bool {
     and @at_origin[lane].abs() < 1 << 54
 }
 
-// A bit for each triangle whose plane stays within its limits, at these corners and so between
-// them. This multiplies where `DepthPlane.new` divides.
+// A bit for each triangle whose plane stays within the narrowest that its limits can be, at these
+// corners and so between them. This multiplies where `far_limit` and `near_limit` divide.
 pub inline fn DepthRow.is_within_limits(self, corners: [CornerRow; 3]) -> u32 {
   claim every k in 0..lanes {
     if has_bit(result, k)

@@ -17,8 +17,8 @@ test "each plane that lanes call exact is the plain one" (seed: u32) {
     plain = DepthPlane(offsets, map_three(offsets, offset => view.to_clip(offset).w), view)
     expect (found.per_column[k], found.per_row[k], found.at_origin[k])
       == (plain.per_column, plain.per_row, plain.at_origin)
-    expect (1023 << 40) / found.most[k] == plain.farthest
-    expect (1025 << 40) / found.least[k] + 1 == plain.nearest
+    expect far_limit(found.most[k], view) == plain.farthest
+    expect near_limit(found.least[k], view) == plain.nearest
   }
 }
 

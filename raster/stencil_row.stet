@@ -178,6 +178,7 @@ pub simd fn StencilRow.new(
       plain_depth(corners, k, view),
       first_rank - k,
       tile,
+      view,
     )
   }
 

@@ -64,7 +64,7 @@ proof fn lane_is_plain(
   )
   require found.least[k] == max(min(ahead[0], min(ahead[1], ahead[2])) >> clip_bits, view.near)
   require found.most[k] == max(max(ahead[0], max(ahead[1], ahead[2])) >> clip_bits, view.near) + 1
-  claim found.has(k, DepthPlane([a, b, c], ahead, view))
+  claim found.has(k, DepthPlane([a, b, c], ahead, view), view)
 }
 
 proof fn limit_products_fit(low: Int, high: Int, least: Int, most: Int) {

@@ -420,8 +420,9 @@ proof fn keys_are_plain(
   plane: DepthPlane,
   rank: Rank,
   tile: Tile,
+  view: View,
 ) {
-  require are_points(corners, k), depths.has(k, plane), depths.is_gentle(k)
+  require are_points(corners, k), depths.has(k, plane, view), depths.is_gentle(k)
 
   spec shape = triangle_at(corners, k)
   spec left = tile.left + stencil.first_column * lanes
