@@ -24,6 +24,12 @@ fn row_of(objects: [Object]) -> List<Colour> {
 
 expect row_of([]) == [0xff, 0xff, 0xff, 0xff]
 
+test "a caller may set no limit on the workers" {
+  var renderer = Renderer(4, 1, workers: Int.max_value())
+  renderer.draw(Camera { pose: Pose {}, focal_length: 10 }, blue, [])
+  expect renderer.pixels == [0xff, 0xff, 0xff, 0xff]
+}
+
 test "the nearer wall is seen, whichever comes first" {
   (near_wall, far_wall) = (wall(-200, 0, 1000), wall(-100, 100, 1001))
   (one, two) = (Texture.of_colour(1), Texture.of_colour(2))
