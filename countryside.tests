@@ -129,6 +129,21 @@ test "frame after frame matches the plain drawing, whatever the tile size and th
   }
 }
 
+test "any tile size and worker count that's allowed gives the plain drawing" (
+  tile_size: Side,
+  workers: WorkerCount,
+  seed: u32,
+) {
+  var rng = random.new(seed)
+  (shape, texture) = (tangle(edit rng, 1000), noise(edit rng))
+  objects = [Object { mesh: shape, texture }]
+  camera = Camera { pose: any_pose(edit rng, 200), focal_length: 4 }
+
+  var renderer = Renderer(11, 9, tile_size, workers)
+  renderer.draw(camera, blue, objects)
+  expect renderer.pixels == plain.draw(11, 9, camera, blue, objects)
+}
+
 test "generated countryside matches the plain drawing, in any unit" {
   expect scenes.matches_plain(each(0..24), 150, 40, 12)
 }
