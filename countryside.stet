@@ -45,6 +45,9 @@ pub const texture_span = texture.texture_span
 
 pub type WorkerCount = Int where it > 0
 
+// Each job costs some memory and some time in every frame, and this many keep any machine busy.
+const max_jobs = 1024
+
 // Draws frames of one size, and keeps its memory from each to the next.
 pub type Renderer {
   // The last frame, row by row from the top left. It's black until one has been drawn.
@@ -54,9 +57,9 @@ pub type Renderer {
   batches: List<Batch>,
 } where pixels.size == grid.width * grid.height and batches.size > 0
 
-// Each stage of a frame is divided among `workers` jobs, which the machine's cores take in turn. So
-// it's also the most threads that are used. A tile is at most `tile_size` pixels each way, and
-// never more than 64 by 32. Neither setting changes the image.
+// Each stage of a frame is divided among `workers` jobs, up to 1,024, which the machine's cores
+// take in turn. So it's also the most threads that are used. A tile is at most `tile_size` pixels
+// each way, and never more than 64 by 32. Neither setting changes the image.
 pub fn Renderer.new(
   width: Side,
   height: Side,
@@ -65,11 +68,12 @@ pub fn Renderer.new(
 ) -> Renderer {
   claim never panics
 
+  jobs = min(workers, max_jobs)
   Renderer {
     pixels: List.filled(width * height, 0),
-    grid: Grid(width, height, tile_size, workers),
+    grid: Grid(width, height, tile_size, jobs),
     patches: Numbering(),
-    batches: List.filled_by(workers, _ => Batch()),
+    batches: List.filled_by(jobs, _ => Batch()),
   }
 }
 
