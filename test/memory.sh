@@ -1,10 +1,12 @@
 #!/bin/sh
-# A long flight needs no more memory than its first laps.
+# A long flight needs no more memory than its first laps, and new ground needs little more than old.
 set -e
 
 work=$(mktemp -d)
 trap 'rm -rf "$work"' EXIT
 stet build tests/long_flight.stet -o "$work/long_flight"
+stet build tests/new_ground.stet -o "$work/new_ground"
 
 # Each core has buffers of its own, so the limits are for a fixed number of them.
 STET_CORES=2 "$work/long_flight"
+STET_CORES=2 "$work/new_ground"

@@ -11,7 +11,7 @@ const lap = 60
 const allowance = 1 << 20
 const sample_flight_limit = 56 << 20
 
-fn peak_memory() -> Int {
+pub fn peak_memory() -> Int {
   :ok(_, _, bytes) = Process.resource_usage() else panic("a process can read its own usage")
   bytes
 }
