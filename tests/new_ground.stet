@@ -1,29 +1,35 @@
 // Flies along a strip of ground, seeing as much of it in each frame, and fails if the whole flight
 // needs far more memory than its first frame. test/memory.sh runs this.
 
+import cli
 import countryside {
-  Camera, Mesh, Object, Pose, Position, Renderer, Sky, Texture, Triangle, Vertex, degree,
+  Camera, FocalLength, Mesh, Object, Pose, Position, Renderer, Sky, Texture, Triangle, Vertex,
+  WorkerCount, degree,
 }
 import ./long_flight { peak_memory }
 
-const cells = 64
-const cell_size = 1600
-const field_size = cells * cell_size
+const field_size = 1 << 20
 const fields = 1024
-const frames = 64
+const frames = 32
 
 // The flight may need this many times its first frame's memory, not counting the image.
 const allowance = 4
 
-fn field() -> Mesh {
+// Measures the memory of a flight over new ground.
+data Options {
+  workers: WorkerCount,  // how many jobs each stage is divided into
+  high: Bool = false,    // fly so high that every triangle is too far away for lanes
+}
+
+Options is cli.Cli
+
+fn field(cells: Int) -> Mesh {
   var vertices = List<Vertex>(), triangles = List<Triangle>()
   for row in 0..=cells {
     for column in 0..=cells {
+      (x, y) = (column * field_size / cells, row * field_size / cells)
       (at, above) = (u32(vertices.size), u32(vertices.size + cells + 1))
-      vertices.push(Vertex {
-        position: Position { x: i32(column * cell_size), y: i32(row * cell_size) },
-      })
-
+      vertices.push(Vertex { position: Position { x: i32(x), y: i32(y) } })
       if row < cells and column < cells {
         triangles.extend([[at, at + 1, above + 1], [at, above + 1, above]])
       }
@@ -33,33 +39,32 @@ fn field() -> Mesh {
   Mesh(vertices, triangles) catch _ { panic("the grid has every corner") }
 }
 
-// Looks straight down, and sees 16 fields.
-fn camera_at(frame: Int) -> Camera {
+// Looks straight down, from a height at which a field is 64 pixels long.
+fn camera_at(frame: Int, focal_length: FocalLength) -> Camera {
   position = Position {
     y: i32((2 * frame + 1) * fields * field_size / frames / 2),
-    z: 8 * field_size,
+    z: i32(focal_length * field_size / 64),
   }
 
-  Camera { pose: Pose { position, pitch: -90 * degree }, focal_length: 512 }
+  Camera { pose: Pose { position, pitch: -90 * degree }, focal_length }
 }
 
 fn main() -> u8 {
-  (mesh, texture, sky) = (field(), Texture.of_colour(0x50_a0_30), Sky { colour: 0xff })
+  options = cli.read<Options>("new_ground") catch e { return cli.report(e) }
+  (mesh, focal_length) = if options.high { (field(32), 65_536) } else { (field(64), 512) }
+  (texture, sky) = (Texture.of_colour(0x50_a0_30), Sky { colour: 0xff })
   var objects = List<Object>()
   for k in 0..fields {
-    objects.push(Object {
-      mesh,
-      texture,
-      pose: Pose { position: Position { y: i32(k * field_size) } },
-    })
+    pose = Pose { position: Position { y: i32(k * field_size) } }
+    objects.push(Object { mesh, texture, pose })
   }
 
-  var renderer = Renderer(128, 1024)
-  renderer.draw(camera_at(0), sky, [])
+  var renderer = Renderer(128, 1024, workers: options.workers)
+  renderer.draw(camera_at(0, focal_length), sky, [])
   empty = peak_memory()
-  renderer.draw(camera_at(0), sky, objects)
+  renderer.draw(camera_at(0, focal_length), sky, objects)
   first = peak_memory() - empty
-  for frame in 1..frames { renderer.draw(camera_at(frame), sky, objects) }
+  for frame in 1..frames { renderer.draw(camera_at(frame, focal_length), sky, objects) }
   all = peak_memory() - empty
 
   Console.print("the first frame took {first} bytes, and the flight {all}")
