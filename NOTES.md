@@ -12,7 +12,7 @@
 4. The nearest thing is the one that's seen, and at equal depth it's the one that was submitted first.
 5. No camera and no mesh overflows the arithmetic, not even ground that skims the camera.
 6. Textures stay put on the ground, with true perspective, however their triangles are clipped.
-7. A hundred frames of 100,000 triangles and a million pixels take seconds, and a long flight needs no more memory than its busiest frames.
+7. A hundred frames of 100,000 triangles and a million pixels take seconds, and a flight's memory depends on its busiest frame, and not on its length or the ground that it covers.
 8. Haze is never thinner than the curve in README.md, apart from rounding, and never thicker than README.md allows.
 
 ## Other rules
@@ -28,4 +28,4 @@
 - There's no transparency or antialiasing. A colour's top byte is ignored, and is 0 in the image.
 - Tiles of only a few pixels are much slower, since each sets up its own triangles.
 - A job takes whole rows of tiles, so an image that's only a few pixels high is coloured by one thread.
-- A renderer keeps its image and its lists of patches between frames. A job's buffers for one tile are made and freed in each frame.
+- A renderer keeps its image and its lists of patches between frames. It frees the lists once they have over twice the room that its busiest frame has needed. A job's buffers for one tile are made and freed in each frame.

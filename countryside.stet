@@ -55,6 +55,7 @@ pub type Renderer {
   grid: Grid,
   patches: Numbering,
   batches: List<Batch>,
+  busiest: i128 where 0 <= it <= 1 << 112 = 0,  // The most pieces that any frame has had.
 } where pixels.size == grid.width * grid.height and batches.size > 0
 
 // Each stage of a frame is divided among `workers` jobs, up to 1,024, which the machine's cores
@@ -93,6 +94,20 @@ pub fn Renderer.draw(edit self, camera: Camera, background: Sky, objects: [Objec
 
   frame = Frame { view: seen, haze: sky.Haze(background), grid, objects, batches: @batches }
   fill_bands(frame, edit @pixels)
+  @limit_memory()
+}
+
+// As the camera moves, each batch in turn may have most of what's seen, and then keeps that room.
+// So they all start again once they have over twice the room that any frame has needed.
+fn Renderer.limit_memory(edit self) {
+  var used: i128 = 0, room: i128 = 0
+  for batch in @batches {
+    used += batch.pieces.size
+    room += batch.room
+  }
+
+  @busiest = max(@busiest, used)
+  if room > 2 * @busiest { @batches.fill(Batch()) }
 }
 
 fn set_up_batches(edit batches: [Batch], objects: [Object], patches: Numbering, seen: View) {

@@ -160,6 +160,21 @@ test "a tile can hold any number of triangles, and the first of them still wins 
   expect renderer.pixels == [2, 2, 2, 1]
 }
 
+test "two views in turn keep their memory, and a third frees it without changing the image" {
+  (shape, one) = (wall(-200, 0, 1000), Texture.of_colour(1))
+  var objects = List<Object>(), renderer = Renderer(4, 1, workers: 3)
+  for k in 0..3 {
+    pose = Pose { position: Position { x: i32(9000 * k) } }
+    objects.push(Object { mesh: shape, texture: one, pose })
+  }
+
+  for (k, room) in [(0, 1), (1, 2), (0, 2), (1, 2), (2, 0), (0, 1)] {
+    renderer.draw(Camera { pose: objects[k].pose, focal_length: 10 }, blue, objects)
+    expect renderer.pixels == [1, 1, 0xff, 0xff]
+    expect renderer.batches.sum(batch => batch.room) == room
+  }
+}
+
 test "the longest textures match the plain drawing, close up and across their seams" {
   (long, short) = (each(8192, 16_384, 65_536), 2)
   (width, height) = each((long, short), (short, long))

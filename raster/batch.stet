@@ -60,6 +60,7 @@ pub data Outline { first_corner: Size, corner_count: u8, area: Rect, depth: Dept
 pub type Batch {
   pub readonly pieces: List<Piece> = [],
   pub readonly heights: Spans = Spans(),  // The rows that each piece could cover.
+  pub readonly room: Size = 0,            // The most pieces that it has ever held.
   outlines: List<Outline> = [],
   corners: List<Point> = [],
   clipper: Clipper = Clipper(),
@@ -105,6 +106,8 @@ pub fn Batch.set_up(
     object = objects[index]
     @add(object.mesh.patches[first..end], index, objects, axes_of(object.pose), view)
   })
+
+  @room = max(@room, @pieces.size)
 }
 
 simd fn Batch.add(

@@ -1,5 +1,6 @@
 #!/bin/sh
-# A long flight needs no more memory than its first laps, and new ground needs little more than old.
+# A long flight needs no more memory than its first laps, and doesn't keep room for all the ground
+# that it has seen.
 set -e
 
 work=$(mktemp -d)
@@ -9,7 +10,7 @@ stet build tests/new_ground.stet -o "$work/new_ground"
 
 # Each core has buffers of its own, so the limits are for a fixed number of them.
 STET_CORES=2 "$work/long_flight"
-for workers in 8 32 1000; do
+for workers in 32 200 1000; do
   STET_CORES=2 "$work/new_ground" --workers "$workers"
   STET_CORES=2 "$work/new_ground" --workers "$workers" --high
 done

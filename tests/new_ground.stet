@@ -12,8 +12,9 @@ const field_size = 1 << 20
 const fields = 1024
 const frames = 32
 
-// The flight may need this many times its first frame's memory, not counting the image.
-const allowance = 4
+// The flight may need this many times its first frame's memory, not counting the image. Its lists
+// can reach three times, and the heap keeps some of what they free.
+const allowance = 8
 
 // Measures the memory of a flight over new ground.
 data Options {
