@@ -1,3 +1,4 @@
+import random
 import ./pose { Pose, degree }
 import ./triple { map_three }
 import ./view { Camera, Side }
@@ -45,4 +46,40 @@ test "any triangle has a depth" (corners: [Offset; 3], camera: Camera, side: Sid
   view = View(camera, side, side)
   plane = DepthPlane(corners, map_three(corners, offset => view.to_clip(offset).w), view)
   expect plane.at(x, x) > 0
+}
+
+// Of the ray that's so many pixels to the right of the image's middle, and above it.
+fn true_nearness(corners: [Offset; 3], across: F64, up: F64, view: View) -> F64 {
+  normal = normal_of(corners)
+  [of_right, of_up, of_forward] = map_three(
+    [view.axes.right, view.axes.up, view.axes.forward],
+    axis => {
+      F64(normal.x * axis.x + normal.y * axis.y + normal.z * axis.z) / F64(pose.one)
+    },
+  )
+
+  facing = of_forward + (of_right * across + of_up * up) / F64(view.focal_length)
+  facing / F64(volume(corners)) * F64(1 << nearness_bits)
+}
+
+test "a depth is out by about a step for each row and column from the image's middle, at most" {
+  var rng = random.new(1)
+  for _ in 0..2000 {
+    (width, height) = (1 + rng.below(2 << rng.below(14)), 1 + rng.below(2 << rng.below(14)))
+    [heading, pitch, roll] = map_three([0; 3], _ => rng.below(360 * degree))
+    focal_length = 1 + rng.below(2 << rng.below(16))
+    view = View(Camera { pose: Pose { heading, pitch, roll }, focal_length }, width, height)
+
+    reach = 1 << (12 + rng.below(21))
+    corners = map_three([0; 3], _ => {
+      [x, y, z] = map_three([0; 3], _ => rng.below(2 * reach) - reach)
+      Offset { x, y, z }
+    })
+
+    plane = DepthPlane(corners, map_three(corners, corner => view.to_clip(corner).w), view)
+    (x, y) = (rng.below(width), rng.below(height))
+    (across, up) = (F64(2 * x + 1 - width) / 2.0, F64(height - 1 - 2 * y) / 2.0)
+    error = F64(plane.unlimited_at(x, y)) - true_nearness(corners, across, up, view)
+    expect error.abs() <= (across.abs() + up.abs()) * (1.0 + 2.0 / F64(focal_length)) + 4.0
+  }
 }
