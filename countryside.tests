@@ -153,7 +153,9 @@ test "a tile can hold any number of triangles, and the first of them still wins 
   (one, two, three) = (Texture.of_colour(1), Texture.of_colour(2), Texture.of_colour(3))
   var objects = List.filled(4500, Object { mesh: far, texture: three })
   objects[0] = Object { mesh: far, texture: one }
-  objects[each(1, 2500, 4499)] = Object { mesh: near, texture: two }
+
+  // The tile runs out of ranks between walls 2039 and 2040.
+  objects[each(1, 2039, 2040, 2500, 4499)] = Object { mesh: near, texture: two }
 
   var renderer = Renderer(4, 1)
   renderer.draw(Camera { pose: Pose {}, focal_length: 10 }, blue, objects)

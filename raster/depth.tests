@@ -42,6 +42,11 @@ test "an edge-on triangle is as far as its farthest corner" {
   expect 4000 <= distance_at(sliver, 500, 500) <= 4005
 }
 
+test "a triangle that's almost edge-on is held to its corners' depths" {
+  sliver = plane_of([(0, 1000, -1), (500, 2000, -1), (-500, 4000, -1)], view_from(Pose {}))
+  expect (distance_at(sliver, 500, 502), distance_at(sliver, 500, 500)) == (999, 4005)
+}
+
 test "any triangle has a depth" (corners: [Offset; 3], camera: Camera, side: Side, x: Pixel) {
   view = View(camera, side, side)
   plane = DepthPlane(corners, map_three(corners, offset => view.to_clip(offset).w), view)
