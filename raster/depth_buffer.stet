@@ -498,6 +498,7 @@ inline fn cover_column(edit kept: Column, column: Int, layer: Layer) {
   var keys = row(k => if x + k < width { first +% per_column *% (x + k) } else { 0 })
   steps = row(k => if x + k < width { per_row } else { 0 })
   for y in 0..tile.bottom - tile.top {
+    // The rows above are drawn, and `keys` has this one's.
     invariant has_part_in(column, y, old kept, kept, layer.whole(), layer)
     invariant every k in 0..lanes {
       keys[k]
@@ -560,9 +561,6 @@ inline fn fill_column(edit kept: Column, column: Int, across: Row<Int>, part: Re
     keys = row(k => key_of(plane.limit(first +% across[k]), 0) +% ranks[k])
     prove every k in 0..lanes {
       if part.has(x + k, y) { keys[k] == layer.key_at(x + k, y) } else { keys[k] < 0 }
-    } by {
-      prove plane.unlimited_at(tile.left + x, tile.top + y) + across[k]
-        == layer.unlimited_at(x + k, y)
     }
 
     keep_greater(edit kept[y], keys)

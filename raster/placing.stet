@@ -99,8 +99,6 @@ pub inline fn place(patch: Patch, origin: Position, axes: Axes, view: View) -> P
     awkward,
   }
 
-  prove every k in 0..block_lanes { has_bit(awkward, k) or placed.fits(k, view) }
-
   placed
 }
 

@@ -86,6 +86,8 @@ inline fn Divisors.divide_lane(self, lane: Lane, number: Int, shift: Zeros) -> I
   proof if @can_divide(lane, whole) {
     prove left == whole - first * value
     prove rest == left - second * value
+
+    // What's left is under the divisor, so this is the quotient.
     division_is_unique(
       whole,
       value,

@@ -380,6 +380,7 @@ inline fn first_value(from: Int, per_column: Int, per_row: Int, x: Int, y: Int) 
   down = times_signed((y <<% subpixel_bits) -% (from >> 32), per_row)
   loses_centres = (per_column <<% 32) +% per_row <= 0
   proof if fits {
+    // The factors of both products fit in 32 bits.
     prove low_of((x <<% subpixel_bits) -% from) == x * subpixels - low_of(from)
       and low_of(per_column) == per_column
     prove low_of((y <<% subpixel_bits) -% (from >> 32)) == y * subpixels - (from >> 32)

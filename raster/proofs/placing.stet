@@ -30,6 +30,8 @@ proof fn projection_is_near(number: Int, w: Int, zeros: Zeros, reciprocal: Int, 
   (up, inverse) = (1 << zeros, Int(u32.wrap(reciprocal)))
   top = (number * up) >> 32
   prove guess == (top * inverse) >> 39
+
+  // The inverse is bounded on both sides, and so is its product with `top`.
   mul_monotonic((1 << 93) - (1 << 64), w * up * inverse, top)
   mul_monotonic(w * up * inverse, 1 << 93, top)
   scale_cancels(top * inverse, number, w, up)

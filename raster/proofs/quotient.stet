@@ -16,7 +16,6 @@ proof fn top_gives_inverse(value: Int, zeros: Zeros, top: u32, reciprocal: Int) 
   (raised, inverse) = (value * (1 << zeros), Int(u32.wrap(reciprocal)))
   prove 1 << 62 <= raised < 1 << 63
   prove top == raised >> 32
-  mul_monotonic(Int(top) << 32, raised, inverse)
 }
 
 proof fn guess_is_near(
@@ -36,7 +35,6 @@ proof fn guess_is_near(
     and product >= 0
     and is_near_quotient(product >> min(count, 63), number * (1 << shift), value)
 
-  unfold is_inverse(value, zeros, reciprocal)
   spare = number.leading_zeros()
   (whole, raised, inverse) =
     (number * (1 << shift), number * (1 << spare), Int(u32.wrap(reciprocal)))
@@ -85,6 +83,5 @@ proof fn scales_cancel(guess: Int, product: Int, number: Int, divisor: Int, up: 
   require number * down * up * ((1 << 31) - 5) <= (product * divisor * up) << 31
   claim is_near_quotient(guess, number, divisor)
 
-  prove product * divisor <= number * down
   prove number * down * ((1 << 31) - 5) <= (product * divisor) << 31
 }

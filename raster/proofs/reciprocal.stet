@@ -93,7 +93,6 @@ proof fn close_after_rounding(
   product_grows(guess << 21, divisor, exact + (1 << 32), first + 1024)
   mul_monotonic(exact - (1 << 32), guess << 21, first)
   product_grows(short, short, most_short(segment), most_short(segment))
-  prove most_short(segment) * most_short(segment) <= first_top(segment, 0) << 61
 }
 
 // The step gives the answer or one more.

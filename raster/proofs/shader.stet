@@ -72,7 +72,6 @@ proof fn planned_place_is_inside(texel: u32, plan: Plan) {
   claim 0 <= x * texel_size + y * plan.stride < 1 << 31
   claim is_in_level(x * texel_size + y * plan.stride, plan.width_bits, plan.height_bits)
 
-  unfold plan.has_layout()
   mask_limits_halves(texel, plan.last_texel)
 }
 
