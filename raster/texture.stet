@@ -3,6 +3,7 @@
 must not panic
 
 import ./colour { Colour, Share, average, mix }
+import ./opacity { Opacity, Tint, average_tints, mix_tints, solid }
 
 pub const span_bits = 16
 
@@ -40,19 +41,43 @@ pub type Texture {
   internal readonly width_bits: SideBits,
   internal readonly height_bits: SideBits,
   internal readonly bytes: List<u8>,
-} where bytes.size == level_of(width_bits, height_bits).end()
+  opacities: List<Opacity> = [],  // One for every three bytes, if it's see-through.
+}
+  where bytes.size == level_of(width_bits, height_bits).end()
+    and (opacities.size == 0 or opacities.size == bytes.size / texel_size)
 
-// The texels go row by row, from the top left.
+// The texels go row by row, from the top left. Their top bytes are ignored.
 pub fn Texture.new(width: Int, height: Int, take texels: List<Colour>) -> Texture
     fails TextureError {
   claim if succeeds {
     1 << Int(result.width_bits) == width and 1 << Int(result.height_bits) == height
   }
 
-  (across, down) = (checked_side(width), checked_side(height))
-  if texels.size != across * down { fail :wrong_texel_count(texels.size) }
+  (width_bits, height_bits) = checked_shape(width, height, texels.size)
+  with_mipmaps(width_bits, height_bits, texels)
+}
 
-  with_mipmaps(bits_of(across), bits_of(down), texels)
+// The same, but each texel's top byte is its opacity, from 0 (clear) to 255 (solid).
+pub fn Texture.see_through(width: Int, height: Int, take texels: List<Colour>) -> Texture
+    fails TextureError {
+  claim if succeeds {
+    1 << Int(result.width_bits) == width and 1 << Int(result.height_bits) == height
+  }
+
+  (width_bits, height_bits) = checked_shape(width, height, texels.size)
+  with_see_through_mipmaps(width_bits, height_bits, texels)
+}
+
+fn checked_shape(width: Int, height: Int, texel_count: Size) -> (SideBits, SideBits)
+    fails TextureError {
+  claim if succeeds {
+    1 << Int(result.0) == width and 1 << Int(result.1) == height and texel_count == width * height
+  }
+
+  (across, down) = (checked_side(width), checked_side(height))
+  if texel_count != across * down { fail :wrong_texel_count(texel_count) }
+
+  (bits_of(across), bits_of(down))
 }
 
 pub fn Texture.of_colour(colour: Colour) -> Texture { with_mipmaps(0, 0, [colour]) }
@@ -79,26 +104,58 @@ fn with_mipmaps(width_bits: SideBits, height_bits: SideBits, texels: [Colour]) -
   Texture { width_bits, height_bits, bytes }
 }
 
+fn with_see_through_mipmaps(width_bits: SideBits, height_bits: SideBits, texels: [u32]) -> Texture {
+  require texels.size == (1 << Int(width_bits)) * (1 << Int(height_bits))
+
+  var larger = level_of(width_bits, height_bits)
+  var bytes = List.filled(larger.end(), u8(0))
+  var opacities: List<Opacity> = List.filled(bytes.size / texel_size, 0)
+  for number in 0..=Int(max(width_bits, height_bits)) {
+    level = mipmap_of(width_bits, height_bits, number)
+    level.each_texel((place, x, y) => {
+      tint = if number == 0 {
+        Tint.of_texel(texels[y * level.width + x])
+      } else {
+        average_tints(larger.tints_at(bytes, opacities, 2 * x, 2 * y))
+      }
+
+      store(edit bytes, place, tint.colour)
+      opacities[place / texel_size] = tint.opacity
+    })
+
+    larger = level
+  }
+
+  Texture { width_bits, height_bits, bytes, opacities }
+}
+
 inline fn paint(edit bytes: [u8], level: Level, colour_at: fn([u8], Int, Int) -> Colour) {
   proved require level.end() <= bytes.size
 
-  for y in 0..=level.height {
-    for x in 0..=level.width {
-      colour = colour_at(
-        bytes,
-        if x == level.width { 0 } else { x },
-        if y == level.height { 0 } else { y },
-      )
-      at = level.place_of(x, y) + 1
-      bytes.store_le16(at, u16.wrap(colour))
-      bytes[at + 2] = u8.wrap(colour >> 16)
+  level.each_texel((place, x, y) => store(edit bytes, place, colour_at(bytes, x, y)))
+}
+
+// Calls visit(place, x, y), and does so again where the first column and row are repeated.
+inline fn Level.each_texel(self, visit: fn(Int, Int, Int)) {
+  for y in 0..=@height {
+    for x in 0..=@width {
+      visit(@place_of(x, y), if x == @width { 0 } else { x }, if y == @height { 0 } else { y })
     }
   }
+}
+
+inline fn store(edit bytes: [u8], place: Int, colour: Colour) {
+  proved require 0 <= place, place + pair_size <= bytes.size
+
+  bytes.store_le16(place + 1, u16.wrap(colour))
+  bytes[place + 3] = u8.wrap(colour >> 16)
 }
 
 fn checked_side(side: Int) -> TextureSide fails TextureError {
   if 1 <= side <= max_side and side.is_power_of_two() { side } else { fail :bad_side(side) }
 }
+
+pub inline fn Texture.is_see_through(self) -> Bool { not @opacities.is_empty() }
 
 internal inline fn Texture.last_level(self) -> Int { max(@width_bits, @height_bits) }
 
@@ -160,25 +217,60 @@ inline fn Level.square_at(self, bytes: [u8], x: Int, y: Int) -> [Colour; 4] {
   [u32.wrap(upper >> 8), u32(upper >> 32), u32.wrap(lower >> 8), u32(lower >> 32)]
 }
 
-// The four texels around a place, row by row, and how far it is from the first to the others.
-pub data Sample { texels: [Colour; 4], across: Share, down: Share }
+// The same with their opacities. If there are none, the texels are solid.
+inline fn Level.tints_at(self, bytes: [u8], opacities: [Opacity], x: Int, y: Int) -> [Tint; 4] {
+  proved require @end() <= bytes.size
+  proved require opacities.size == 0 or opacities.size == bytes.size / texel_size
+
+  colours = @square_at(bytes, x, y)
+  upper = @place_of(x & (@width - 1), y & (@height - 1)) / texel_size
+  lower = upper + @width + 1
+  four: [Opacity; 4] = if opacities.is_empty() {
+    [solid; 4]
+  } else {
+    [opacities[upper], opacities[upper + 1], opacities[lower], opacities[lower + 1]]
+  }
+
+  [
+    Tint { colour: colours[0], opacity: four[0] },
+    Tint { colour: colours[1], opacity: four[1] },
+    Tint { colour: colours[2], opacity: four[2] },
+    Tint { colour: colours[3], opacity: four[3] },
+  ]
+}
+
+// The first of the four texels around a place, and how far it is from that to the others.
+data Spot { level: Level, x: Int, y: Int, across: Share, down: Share }
 
 // Level 0 is the texture as it was given, and any level outside the mipmaps gets the closest one.
-pub inline fn sample(texture: Texture, u: i32, v: i32, wanted_level: Int) -> Sample {
+inline fn spot_at(texture: Texture, u: i32, v: i32, wanted_level: Int) -> Spot {
+  claim result.level.end() <= texture.bytes.size
+
   level = texture.level(wanted_level.clamp(0, texture.last_level()))
 
   // These are in 256ths of a texel, from the centre of the first.
   across = ((Int(u) * level.width) >> 8) - 128
   down = ((Int(v) * level.height) >> 8) - 128
-  Sample {
-    texels: level.square_at(texture.bytes, across >> 8, down >> 8),
-    across: u32(across & 255),
-    down: u32(down & 255),
-  }
+  Spot { level, x: across >> 8, y: down >> 8, across: u32(across & 255), down: u32(down & 255) }
+}
+
+// The four texels around a place, row by row, and how far it is from the first to the others.
+pub data Sample { texels: [Colour; 4], across: Share, down: Share }
+
+pub inline fn sample(texture: Texture, u: i32, v: i32, wanted_level: Int) -> Sample {
+  Spot { level, x, y, across, down } = spot_at(texture, u, v, wanted_level)
+  Sample { texels: level.square_at(texture.bytes, x, y), across, down }
 }
 
 pub inline fn Sample.filtered(self) -> Colour {
   mix(mix(@texels[0], @texels[1], @across), mix(@texels[2], @texels[3], @across), @down)
+}
+
+// Samples and filters a texture of either kind, with its opacity.
+pub inline fn filtered_tint(texture: Texture, u: i32, v: i32, wanted_level: Int) -> Tint {
+  Spot { level, x, y, across, down } = spot_at(texture, u, v, wanted_level)
+  [a, b, c, d] = level.tints_at(texture.bytes, texture.opacities, x, y)
+  mix_tints(mix_tints(a, b, across), mix_tints(c, d, across), down)
 }
 
 // The first mipmap has the texture's own shape. Each of the others is half as wide and high as the

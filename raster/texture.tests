@@ -85,3 +85,81 @@ test "levels never overlap, even in the largest textures" {
     expect smaller.start + smaller.stride * (smaller.height + 1) <= level.start
   }
 }
+
+expect Texture.see_through(3, 1, [0, 0, 0]) fails :bad_side(3)
+expect Texture.see_through(1, 0, []) fails :bad_side(0)
+expect Texture.see_through(1 << 17, 1, []) fails :bad_side(131_072)
+expect Texture.see_through(2, 2, [0, 0, 0]) fails :wrong_texel_count(3)
+
+test "an ordinary texture is solid, whatever its top bytes" (texel: u32, u: i32, v: i32) {
+  expect filtered_tint(Texture(1, 1, [texel]), u, v, 0).opacity == solid
+}
+
+test "solid texels are filtered as an ordinary texture's are" (seed: u32, u: i32, v: i32) {
+  var rng = random.new(seed)
+  (width, height) = (1 << rng.below(5), 1 << rng.below(5))
+  texels = List.filled_by(width * height, _ => u32(rng.below(1 << 24)) | 0xff_00_00_00)
+  (ordinary, glass) = (Texture(width, height, texels), Texture.see_through(width, height, texels))
+  for level in 0..5 {
+    expected = Tint { colour: sample(ordinary, u, v, level).filtered(), opacity: solid }
+    expect filtered_tint(glass, u, v, level) == expected
+    expect filtered_tint(ordinary, u, v, level) == expected
+  }
+}
+
+test "the colours of clear texels make no difference" (texels: [u32; 8], hidden: u32, clear: u8) {
+  [one, other] = [0, hidden & 0xff_ffff].map(colour => {
+    cut_out = List.filled_by(8, k => if (clear >> k) & 1 == 1 { colour } else { texels[k] })
+    Texture.see_through(4, 2, cut_out)
+  }) else panic("there are two")
+
+  expect one == other
+}
+
+test "one faint leaf keeps its colour and its cover in every mipmap" {
+  (width, height) = each((64, 64), (128, 2), (1, 32))
+  var texels = List.filled(width * height, u32(0x00_ff_00_ff))
+  texels[each(0, 21)] = 0x01_30_c0_10
+  texture = Texture.see_through(width, height, texels)
+
+  for number in 0..=texture.last_level() {
+    level = texture.level(number)
+    var cover = 0
+    for at in 0..level.width * level.height {
+      // This is halfway between two columns and two rows.
+      (u, v) = (at % level.width * texture_span, at / level.width * texture_span)
+      tint = filtered_tint(texture, i32(u / level.width), i32(v / level.height), number)
+      expect tint.opacity == 0 or tint.colour == 0x30_c0_10
+      cover += tint.opacity
+    }
+
+    expect (cover - (solid / 255 * level.width * level.height) / texels.size).abs() <= 4
+  }
+}
+
+test "every texel of every level has the mean opacity and weighted colour of those it covers" {
+  (width, height) = (1 << each(0..5), 1 << each(0..5))
+  var rng = random.new(width + height)
+  texels = List.filled_by(width * height, _ => u32(rng.below(1 << 32) >> (8 * rng.below(2))))
+  texture = Texture.see_through(width, height, texels)
+
+  for number in 0..=texture.last_level() {
+    level = texture.level(number)
+    (across, down) = (width / level.width, height / level.height)
+    for at in 0..4 * level.width * level.height {
+      (x, y, corner) = (at / 4 % level.width, at / 4 / level.width, at % 4)
+      (left, top) = ((x + corner % 2) * across % width, (y + corner / 2) * down % height)
+      covered =
+        List.filled_by(across * down, k => texels[(top + k / across) * width + left + k % across])
+      total = covered.sum(texel => Int(texel >> 24))
+      tint = level.tints_at(texture.bytes, texture.opacities, x, y)[corner]
+      expect (tint.opacity - total * solid / 255 / covered.size).abs() <= number + 1
+
+      // Each level rounds a channel by up to a half.
+      for shift in [0, 8, 16] {
+        weighed = covered.sum(texel => Int(texel >> 24) * ((texel >> shift) & 255))
+        expect 2 * (total * ((tint.colour >> shift) & 255) - weighed).abs() <= number * total
+      }
+    }
+  }
+}

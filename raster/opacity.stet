@@ -1,0 +1,57 @@
+// See-through colours. Each counts for as much as its opacity when they're filtered, so a clear one
+// leaves no fringe.
+
+must not panic
+
+import ./colour { Colour, Share, mix }
+
+// Far finer than a texel's byte, or a thousand faint layers would add up its rounding.
+pub const opacity_bits = 24
+pub const solid = 1 << opacity_bits
+
+pub type Opacity = u32 where it <= solid
+
+pub data Tint { colour: Colour, opacity: Opacity }
+
+// The texel's top byte is its opacity. A clear texel's colour is forgotten here.
+pub fn Tint.of_texel(texel: u32) -> Tint {
+  byte = Int(texel >> 24)
+  Tint {
+    colour: if byte == 0 { 0 } else { texel & 0xff_ffff },
+    opacity: u32((byte * solid + 127) / 255),
+  }
+}
+
+// For two that are equally opaque, the colour is exactly what `mix` gives.
+pub inline fn mix_tints(a: Tint, b: Tint, of_b: Share) -> Tint {
+  if a.opacity == b.opacity {
+    return Tint { colour: mix(a.colour, b.colour, of_b), opacity: a.opacity }
+  }
+
+  (from_a, from_b) = (Int(a.opacity) * (256 - of_b), Int(b.opacity) * of_b)
+  sum = from_a + from_b
+  share = if sum == 0 { 0 } else { (256 * from_b + sum / 2) / sum }
+  Tint { colour: mix(a.colour, b.colour, u32(share)), opacity: u32((sum + 128) >> 8) }
+}
+
+// And for four, it's exactly what `average` gives.
+pub fn average_tints(four: [Tint; 4]) -> Tint {
+  [a, b, c, d] = four
+  sum = Int(a.opacity) + b.opacity + c.opacity + d.opacity
+  if sum == 0 { return Tint { colour: 0, opacity: 0 } }
+
+  var colour: Colour = 0
+  for shift in 0..24 by 8 {
+    weighed = a.weighed(shift) + b.weighed(shift) + c.weighed(shift) + d.weighed(shift)
+    colour |= u32((weighed + sum / 2) / sum) << shift
+  }
+
+  Tint { colour, opacity: u32((sum + 2) / 4) }
+}
+
+// One channel, times the opacity.
+inline fn Tint.weighed(self, shift: Int) -> Int {
+  require 0 <= shift < 24
+
+  Int((@colour >> shift) & 255) * @opacity
+}
