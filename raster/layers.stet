@@ -1,0 +1,53 @@
+// Mixes the see-through layers at one pixel.
+
+must not panic
+
+import ./colour { Colour }
+import ./depth { Nearness }
+import ./opacity { Opacity, Tint, opacity_bits, solid }
+
+pub data Layer { nearness: Nearness, tint: Tint }
+
+// Takes the layers in submission order, and leaves them from the top one down.
+pub inline fn mix_layers(edit layers: [Layer], behind: Colour) -> Colour {
+  // The sort is stable, so the first stays on top of others at its depth.
+  layers.sort_by(layer => -layer.nearness)
+
+  var mixture = Mixture(behind)
+  for layer in reverse layers { mixture = mixture.under(layer.tint) }
+  mixture.rounded()
+}
+
+// A channel keeps this many bits of fraction until the last layer, so rounding doesn't build up.
+const fraction_bits = 24
+
+type Channel = Int where 0 <= it <= 255 << fraction_bits
+
+data Mixture { red: Channel, green: Channel, blue: Channel }
+
+inline fn Mixture.new(colour: Colour) -> Mixture {
+  Mixture { red: widened(colour >> 16), green: widened(colour >> 8), blue: widened(colour) }
+}
+
+inline fn widened(byte: u32) -> Channel { Int(byte & 255) << fraction_bits }
+
+inline fn Mixture.under(self, tint: Tint) -> Mixture {
+  over = Mixture(tint.colour)
+  Mixture {
+    red: mix_channel(@red, over.red, tint.opacity),
+    green: mix_channel(@green, over.green, tint.opacity),
+    blue: mix_channel(@blue, over.blue, tint.opacity),
+  }
+}
+
+inline fn mix_channel(behind: Channel, over: Channel, opacity: Opacity) -> Channel {
+  behind + (((over - behind) * opacity + solid / 2) >> opacity_bits)
+}
+
+inline fn Mixture.rounded(self) -> Colour {
+  (narrowed(@red) << 16) | (narrowed(@green) << 8) | narrowed(@blue)
+}
+
+inline fn narrowed(channel: Channel) -> u32 {
+  u32((channel + (1 << (fraction_bits - 1))) >> fraction_bits)
+}

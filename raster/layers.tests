@@ -1,0 +1,49 @@
+import random
+
+fn half(colour: Colour, nearness: Nearness) -> Layer {
+  Layer { nearness, tint: Tint { colour, opacity: solid / 2 } }
+}
+
+fn mixed(take layers: List<Layer>, behind: Colour) -> Colour { mix_layers(edit layers, behind) }
+
+expect mixed([], 0xff_12_34_56) == 0x12_34_56
+
+test "the nearer layer is on top, whichever comes first" {
+  (near, far) = (half(0xc8_00_00, 9), half(0x00_c8_00, 8))
+  expect mixed(each([near, far], [far, near]), 0xc8) == 0x64_32_32
+}
+
+test "at equal depth the first is on top, however many there are" {
+  others = List.filled(each(1, 30, 3000), half(0, 7))
+  expect mixed([half(0, 1), half(0xc8_00_00, 7)] + others, 0) == 0x64_00_00
+}
+
+test "a clear layer changes nothing" (layers: List<Layer>, clear: Layer, behind: Colour) {
+  extra = Layer { ..clear, tint: Tint { ..clear.tint, opacity: 0 } }
+  expect mixed([extra] + layers, behind) == mixed(layers, behind)
+}
+
+test "nothing shows behind a solid layer" (layers: List<Layer>, wall: Layer, behind: Colour) {
+  first = Layer { ..wall, tint: Tint { ..wall.tint, opacity: solid } }
+  in_front = layers.filter(layer => layer.nearness > wall.nearness)
+  expect mixed([first] + layers, behind) == mixed(in_front, wall.tint.colour)
+}
+
+test "a thousand layers, however faint, mix as real numbers do" {
+  most = 1 << each(4, 9, 12, 16, 20, 24)
+  var rng = random.new(most), layers = List<Layer>(), exact = [255.0, 0.0, 77.0]
+  for nearness in 1..=1000 {
+    tint = Tint { colour: u32(rng.below(1 << 24)), opacity: u32(rng.below(most)) }
+    layers.push(Layer { nearness, tint })
+    share = F64(tint.opacity) / F64(solid)
+    for k in 0..3 {
+      exact[k] = F64((tint.colour >> (8 * k)) & 255) * share + exact[k] * (1.0 - share)
+    }
+  }
+
+  rng.shuffle(edit layers)
+  found = mixed(layers, 0x4d_00_ff)
+  for k in 0..3 {
+    expect (F64((found >> (8 * k)) & 255) - exact[k]).abs() <= 0.501
+  }
+}
