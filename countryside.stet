@@ -81,8 +81,9 @@ pub fn Renderer.new(
 pub fn Renderer.width(self) -> Side { @grid.width }
 pub fn Renderer.height(self) -> Side { @grid.height }
 
-// Replaces `pixels` with what the camera sees. Of triangles at the same depth, the earliest
-// object's is seen, and within an object the earliest in its mesh.
+// Replaces `pixels` with what the camera sees. See-through objects may come in any order. Of
+// triangles at the same depth, the earliest object's is on top, and within an object the earliest
+// in its mesh.
 pub fn Renderer.draw(edit self, camera: Camera, background: Sky, objects: [Object]) {
   claim never panics except [numbering.too_many_patches]
   claim terminates

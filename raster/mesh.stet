@@ -57,4 +57,7 @@ pub data Object {
   texture: read Texture,
   pose: Pose = Pose {},
   sides: Sides = :both,
+  opacity: Share = 256,  // 0 is clear, and 256 leaves the texture as opaque as it is.
 }
+
+pub inline fn Object.is_see_through(self) -> Bool { @opacity < 256 or @texture.is_see_through() }

@@ -22,6 +22,10 @@ pub fn Tint.of_texel(texel: u32) -> Tint {
   }
 }
 
+pub inline fn Tint.faded(self, share: Share) -> Tint {
+  Tint { colour: @colour, opacity: u32((Int(@opacity) * share + 128) >> 8) }
+}
+
 // For two that are equally opaque, the colour is exactly what `mix` gives.
 pub inline fn mix_tints(a: Tint, b: Tint, of_b: Share) -> Tint {
   if a.opacity == b.opacity {

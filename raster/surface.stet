@@ -9,9 +9,10 @@ import ./colour { Colour, Share, mix }
 import ./depth { Nearness, nearness_bits, volume }
 import ./logarithm { log2, octave, wide_log2 }
 import ./mesh { Vertex }
+import ./opacity { Tint }
 import ./outline { Pixel }
 import ./sky { Haze }
-import ./texture { Sample, Texture, sample, texture_span }
+import ./texture { Sample, Texture, filtered_tint, sample, texture_span }
 import ./view { ClipPoint, Offset, View, guard_bits }
 
 pub const plane_bits = 44
@@ -171,6 +172,23 @@ inline fn Weights.blend(self, a: i32, b: i32, c: i32) -> i32 {
   i32(a + ((@second * (Int(b) - a) + @third * (Int(c) - a) + whole / 2) >> weight_bits))
 }
 
+// Where a pixel reads its texture, and how it's lit and hazed.
+data Reading { u: i32, v: i32, level: Int, light: Share, haze: Share }
+
+inline fn Surface.reading_at(self, x: Pixel, y: Pixel, nearness: Nearness, haze: Haze) -> Reading {
+  require nearness > 0
+
+  weights = @weights_at(x, y)
+  u = weights.blend(@u[0], @u[1], @u[2])
+  v = weights.blend(@v[0], @v[1], @v[2])
+  light = weights.blend(i32(@light[0]), i32(@light[1]), i32(@light[2]))
+
+  // Each level has a quarter of the texels of the one before, and this picks the closest.
+  log_nearness = log2(nearness)
+  level = (@log_footprint - 3 * log_nearness + octave).floor_div(2 * octave)
+  Reading { u, v, level, light: u32(light), haze: haze.thickness_at(u16(log_nearness)) }
+}
+
 // All that goes into a pixel's colour.
 pub data Fragment { sample: Sample, light: Share, haze: Share }
 
@@ -184,21 +202,30 @@ pub inline fn Surface.fragment_at(
 ) -> Fragment {
   require nearness > 0
 
-  weights = @weights_at(x, y)
-  u = weights.blend(@u[0], @u[1], @u[2])
-  v = weights.blend(@v[0], @v[1], @v[2])
-  light = weights.blend(i32(@light[0]), i32(@light[1]), i32(@light[2]))
-
-  // Each level has a quarter of the texels of the one before, and this picks the closest.
-  log_nearness = log2(nearness)
-  level = (@log_footprint - 3 * log_nearness + octave).floor_div(2 * octave)
-  Fragment {
-    sample: sample(texture, u, v, level),
-    light: u32(light),
-    haze: haze.thickness_at(u16(log_nearness)),
-  }
+  at = @reading_at(x, y, nearness, haze)
+  Fragment { sample: sample(texture, at.u, at.v, at.level), light: at.light, haze: at.haze }
 }
 
 pub inline fn Fragment.colour(self, haze: Haze) -> Colour {
-  mix(mix(0, @sample.filtered(), @light), haze.colour, @haze)
+  shaded(@sample.filtered(), @light, haze, @haze)
+}
+
+// The same for a see-through surface. Light and haze leave its opacity alone.
+pub inline fn Surface.tint_at(
+  self,
+  x: Pixel,
+  y: Pixel,
+  nearness: Nearness,
+  texture: Texture,
+  haze: Haze,
+) -> Tint {
+  require nearness > 0
+
+  at = @reading_at(x, y, nearness, haze)
+  texel = filtered_tint(texture, at.u, at.v, at.level)
+  Tint { ..texel, colour: shaded(texel.colour, at.light, haze, at.haze) }
+}
+
+inline fn shaded(texel: Colour, light: Share, haze: Haze, thickness: Share) -> Colour {
+  mix(mix(0, texel, light), haze.colour, thickness)
 }

@@ -1,14 +1,16 @@
 // The second stage of a frame, which fills a tile. It first finds the nearest shape at each pixel,
-// and only then colours the pixels in, so nothing that's hidden is ever textured.
+// and only then colours the pixels in, so nothing that's hidden is ever textured. Anything
+// see-through is then laid over them.
 
 import ./batch { Batch, Outline, Piece }
 import ./colour { Colour }
 import ./depth_buffer { ByRank, DepthBuffer, Rank, first_rank, is_owned, rank_bits, rank_of }
 import ./depth_row { are_points, plain_depth }
-import ./grid { Grid, Tile }
+import ./grid { Grid, Tile, max_tile_width }
 import ./mesh { Object }
-import ./outline { Sides, bounds }
+import ./outline { Rect, Sides, bounds }
 import ./palette { Palette, surface_of }
+import ./pane { Backdrop, Panes, Stacks }
 import ./placing { fits_lanes }
 import ./rows { BlockLane, block, block_lanes, first_bit_is_cleared, lanes }
 import ./scene { Scene }
@@ -32,11 +34,19 @@ pub spec fn Frame.is_valid(self) -> Bool {
 // Where a piece is kept.
 data Address { batch: Size, piece: Size }
 
-// The pieces that reach a row of tiles, in submission order, and the columns that each could cover.
-data Band { pieces: List<Address> = [], widths: Spans = Spans() }
+// The pieces that reach a row of tiles, in submission order.
+data Band {
+  pieces: List<Address> = [],  // The solid ones.
+  widths: Spans = Spans(),     // The columns that each of those could cover.
+  see_through: List<Address> = [],
+}
 
 spec fn Band.is_among(self, batches: [Batch]) -> Bool {
-  @widths.size == @pieces.size and every address in @pieces {
+  @widths.size == @pieces.size and are_among(@pieces, batches) and are_among(@see_through, batches)
+}
+
+spec fn are_among(addresses: [Address], batches: [Batch]) -> Bool {
+  every address in addresses {
     address.batch < batches.size and address.piece < batches[address.batch].pieces.size
   }
 }
@@ -49,6 +59,7 @@ pub type Canvas {
   survey: Survey = Survey(),
   palette: Palette = Palette(),
   shader: Shader = Shader(),
+  stacks: Stacks = [[]; max_tile_width],
 }
 
 // A canvas only serves one frame, since its surfaces name that frame's objects.
@@ -84,28 +95,49 @@ pub fn Canvas.fill_band(edit self, row: Int, frame: Frame, edit pixels: [Colour]
     pixels.size == frame.grid.height_of(row) * frame.grid.width
   claim @suits(frame)
 
-  band = band_of(frame.grid.area_of(0, row), frame.batches)
+  whole = Rect { ..frame.grid.area_of(0, row), right: frame.grid.width }
+  band = band_of(whole, frame)
+  panes = panes_of(band, whole, frame)
   for column in 0..frame.grid.columns {
     area = frame.grid.area_of(column, row)
     @draw_shapes(band, area, frame)
     @colour_in(area, frame, edit pixels)
+    backdrop = Backdrop { tile: area, buffer: @buffer, shapes: @shapes }
+    panes.lay_over(backdrop, frame.haze, edit @stacks, edit pixels, frame.grid.width)
   }
 }
 
-simd fn band_of(first_tile: Tile, batches: [Batch]) -> Band {
-  proved require every batch in batches { batch.heights.size == batch.pieces.size }
-  claim result.is_among(batches)
+simd fn band_of(area: Rect, frame: Frame) -> Band {
+  proved require frame.is_valid()
+  claim result.is_among(frame.batches)
 
   var band = Band {}
-  for number, batch in batches {
-    batch.heights.each_overlapping(first_tile.top, first_tile.bottom, piece => {
-      batch.pieces[piece].prefetch()
-      band.pieces.push(Address { batch: number, piece })
-      band.widths.push(batch.pieces[piece].left, batch.pieces[piece].right)
+  for number, batch in frame.batches {
+    batch.heights.each_overlapping(area.top, area.bottom, at => {
+      piece = batch.pieces[at]
+      piece.prefetch()
+      if frame.objects[piece.object].is_see_through() {
+        band.see_through.push(Address { batch: number, piece: at })
+      } else {
+        band.pieces.push(Address { batch: number, piece: at })
+        band.widths.push(piece.left, piece.right)
+      }
     })
   }
 
   band
+}
+
+fn panes_of(band: Band, area: Rect, frame: Frame) -> Panes {
+  proved require frame.is_valid(), band.is_among(frame.batches)
+
+  var panes = Panes()
+  for address in band.see_through {
+    batch = frame.batches[address.batch]
+    panes.add(batch, batch.pieces[address.piece], area, frame.objects, frame.view)
+  }
+
+  panes
 }
 
 // A shape's rank settles ties, so it doesn't matter that outlines are drawn before their turn.
