@@ -148,6 +148,78 @@ test "generated countryside matches the plain drawing, in any unit" {
   expect scenes.matches_plain(each(0..24), 150, 40, 12)
 }
 
+test "so does countryside with see-through things in it" {
+  expect scenes.matches_plain(each(0..24), 150, 40, 12, :mixed)
+}
+
+// Some tangles that often cross or coincide.
+fn tangled(shapes: [Mesh], textures: [Texture], edit rng: random.Rng) -> List<Object> {
+  from shapes, textures
+
+  var objects = List<Object>()
+  for _ in 0..8 {
+    objects.push(Object {
+      mesh: shapes[rng.below(shapes.size)],
+      texture: textures[rng.below(textures.size)],
+      opacity: u32(min(rng.below(600), 256)),
+    })
+  }
+
+  objects
+}
+
+test "see-through things give the plain drawing too, with any tile size and worker count" (
+  tile_size: Side,
+  workers: WorkerCount,
+  seed: u32,
+) {
+  var rng = random.new(seed)
+  shapes = List.filled_by(2, _ => tangle(edit rng, 1000))
+  textures = [noise(edit rng), scenes.cut_out(2, 1, edit rng)]
+  objects = tangled(shapes, textures, edit rng)
+  camera = Camera { pose: any_pose(edit rng, 200), focal_length: 4 }
+
+  var renderer = Renderer(11, 9, tile_size, workers)
+  renderer.draw(camera, blue, objects)
+  expect renderer.pixels == plain.draw(11, 9, camera, blue, objects)
+}
+
+test "solid texels draw as an ordinary texture's do, and clear ones as nothing" {
+  var rng = random.new(each(0..20)), renderer = Renderer(40, 30)
+  shapes = List.filled_by(3, _ => tangle(edit rng, 1000))
+  texels = List.filled_by(32, _ => u32(rng.below(1 << 24)))
+  (paint, clear) = (Texture(8, 4, texels), Texture.see_through(8, 4, texels))
+  thick = Texture.see_through(8, 4, texels.map(texel => texel | 0xff_00_00_00))
+  camera = Camera { pose: any_pose(edit rng, 200), focal_length: 12 }
+  hazy = Sky { ..blue, haze_distance: 1000 }
+
+  textures = [paint]
+  ordinary = tangled(shapes, textures, edit rng)
+  var changed = List<Object>()
+  for object in ordinary {
+    changed.push(Object { mesh: shapes[rng.below(3)], texture: clear })
+    changed.push(if rng.below(2) == 0 { object } else { Object { ..object, texture: thick } })
+  }
+
+  renderer.draw(camera, hazy, ordinary)
+  expected = renderer.pixels
+  renderer.draw(camera, hazy, changed)
+  expect renderer.pixels == expected
+}
+
+test "a shadow keeps its place in a tie, even once the tile has run out of ranks" {
+  (far, near) = (wall(-200, 200, 1001), wall(-200, 200, 1000))
+  (black, grey) = (Texture.of_colour(0), Texture.of_colour(0x80))
+  var objects = List.filled(4500, Object { mesh: far, texture: black })
+  (ground, shadow, seen) = each((1, 0, 0x40), (1, 4499, 0x80), (4499, 1, 0x40), (3000, 3001, 0x80))
+  objects[ground] = Object { mesh: near, texture: grey }
+  objects[shadow] = Object { mesh: near, texture: black, opacity: 128 }
+
+  var renderer = Renderer(4, 1)
+  renderer.draw(Camera { pose: Pose {}, focal_length: 10 }, blue, objects)
+  expect renderer.pixels == List.filled(4, u32(seen))
+}
+
 test "a tile can hold any number of triangles, and the first of them still wins a tie" {
   (far, near) = (wall(-200, 200, 1001), wall(-200, 100, 1000))
   (one, two, three) = (Texture.of_colour(1), Texture.of_colour(2), Texture.of_colour(3))
@@ -216,6 +288,27 @@ test "extreme values match the plain drawing too" (
   expect renderer.pixels == plain.draw(9, 7, camera, background, objects)
 }
 
+test "and so do extreme values that are see-through" (
+  triangles: List<[Vertex; 3]>,
+  texels: [u32; 4],
+  opacity: Share,
+  placed: Pose,
+  camera: Camera,
+  background: Sky,
+) {
+  indexes = List.filled_by(triangles.size, k => [u32(3 * k), u32(3 * k + 1), u32(3 * k + 2)])
+  shape = Mesh(triangles.flat_map(corners => copy corners[..]), indexes)
+  (glass, paint) = (Texture.see_through(2, 2, copy texels[..]), Texture.of_colour(0xff_00))
+  objects = [
+    Object { mesh: shape, texture: glass, pose: placed, opacity },
+    Object { mesh: shape, texture: paint, pose: placed, sides: :front },
+  ]
+
+  var renderer = Renderer(9, 7, tile_size: 4, workers: 3)
+  renderer.draw(camera, background, objects)
+  expect renderer.pixels == plain.draw(9, 7, camera, background, objects)
+}
+
 // Level ground in uneven cells about `cell` wide, with the origin near its middle.
 fn ground(edit rng: random.Rng, cell: Int) -> Mesh {
   var vertices = List<Vertex>(), triangles = List<Triangle>()
@@ -262,6 +355,9 @@ test "ground that skims the camera has no cracks, and no pixel in two triangles"
     }
 
     expect owners.all(count => count == 1)
+
+    renderer.draw(camera, blue, [Object { mesh: land, texture: white, opacity: 128 }])
+    expect renderer.pixels.all(pixel => pixel == 0x80_80_ff)
   }
 }
 

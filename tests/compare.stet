@@ -2,6 +2,7 @@
 // drawing. Tests run on one thread and a lane at a time, so test/flight.sh runs this to try real
 // threads and vectors.
 
+import cli
 import countryside { Renderer }
 import ../demo/landscape { Landscape, camera_at, sky }
 import ../raster/reciprocal { least_top, reciprocals_of }
@@ -11,6 +12,13 @@ import ./scenes
 
 const width = 1280
 const height = 800
+
+// Compares the renderer with the plain drawing.
+data Options {
+  see_through: Bool = false,  // put see-through things in the scenes
+}
+
+Options is cli.Cli
 
 simd fn are_all_reciprocals_exact() -> Bool {
   for first in Int(least_top)..2 * Int(least_top) by block_lanes {
@@ -24,7 +32,38 @@ simd fn are_all_reciprocals_exact() -> Bool {
   true
 }
 
+fn do_scenes_match(kind: scenes.Kind) -> Bool {
+  for seed in 0..500 {
+    if not scenes.matches_plain(seed, 300, 100, 60, kind) {
+      Log.line("{kind} scene {seed} differs from the plain drawing")
+      return false
+    }
+  }
+
+  var colourful = 0
+  for seed in 0..150 {
+    colours = scenes.compare_at_limits(seed, kind) else {
+      Log.line("{kind} scene {seed} at the limits differs from the plain drawing")
+      return false
+    }
+
+    colourful += Int(colours > 100)
+  }
+
+  // A scene that showed only sky would match whatever the renderer did.
+  if colourful < 120 {
+    Log.line("only {colourful} of the {kind} scenes at the limits show much")
+  }
+
+  colourful >= 120
+}
+
 fn main() -> u8 {
+  options = cli.read<Options>("compare") catch e { return cli.report(e) }
+  if options.see_through {
+    return if do_scenes_match(:mixed) { 0 } else { 1 }
+  }
+
   if not are_all_reciprocals_exact() {
     Log.line("a reciprocal is wrong")
     return 1
@@ -49,28 +88,5 @@ fn main() -> u8 {
     }
   }
 
-  for seed in 0..500 {
-    if not scenes.matches_plain(seed, 300, 100, 60) {
-      Log.line("scene {seed} differs from the plain drawing")
-      return 1
-    }
-  }
-
-  var colourful = 0
-  for seed in 0..150 {
-    colours = scenes.compare_at_limits(seed) else {
-      Log.line("scene {seed} at the limits differs from the plain drawing")
-      return 1
-    }
-
-    colourful += Int(colours > 100)
-  }
-
-  // A scene that showed only sky would match whatever the renderer did.
-  if colourful < 120 {
-    Log.line("only {colourful} of the scenes at the limits show much")
-    return 1
-  }
-
-  0
+  if do_scenes_match(:solid) { 0 } else { 1 }
 }

@@ -1,18 +1,22 @@
 // The plain, untiled, single-threaded drawing that the package has to match.
 //
 // It shares the arithmetic of a single triangle with the package, and nothing else. It sends every
-// triangle through the clipper, tests each pixel by itself, and colours it in at once.
+// triangle through the clipper, tests each pixel by itself, and colours it in at once. What's
+// see-through goes in one list for the whole image, which is sorted and mixed at the end.
 
 import ../raster/clip { Clipper }
 import ../raster/colour { Colour }
 import ../raster/depth { DepthPlane }
 import ../raster/mesh { Object }
+import ../raster/opacity { Tint, solid }
 import ../raster/outline { Point, subpixels }
 import ../raster/pose { axes_of }
 import ../raster/sky { Haze, Sky }
 import ../raster/surface { Surface }
 import ../raster/triple { map_three }
 import ../raster/view { Camera, Side, View }
+
+data Layer { pixel: Int, depth: Int, order: Int, tint: Tint }
 
 pub fn draw(
   width: Side,
@@ -25,6 +29,7 @@ pub fn draw(
   haze = Haze(sky)
   var pixels = List.filled(width * height, sky.colour & 0xff_ffff)
   var depths = List.filled(width * height, 0)
+  var layers = List<Layer>()
 
   for object in objects {
     axes = axes_of(object.pose)
@@ -43,17 +48,47 @@ pub fn draw(
         for x in left..right {
           turns = winding(corners, x * subpixels, y * subpixels)
           is_covered = turns > 0 or (turns < 0 and object.sides == :both)
-          if is_covered and plane.at(x, y) > depths[y * width + x] {
-            depths[y * width + x] = plane.at(x, y)
-            fragment = surface.fragment_at(x, y, plane.at(x, y), object.texture, haze)
-            pixels[y * width + x] = fragment.colour(haze)
+          if not is_covered { continue }
+
+          (pixel, depth) = (y * width + x, plane.at(x, y))
+          if depth <= depths[pixel] { continue }
+
+          if object.opacity == 256 and not object.texture.is_see_through() {
+            depths[pixel] = depth
+            pixels[pixel] = surface.fragment_at(x, y, depth, object.texture, haze).colour(haze)
+          } else {
+            tint = surface.tint_at(x, y, depth, object.texture, haze).faded(object.opacity)
+            layers.push(Layer { pixel, depth, order: layers.size, tint })
           }
         }
       }
     }
   }
 
+  // A layer that ties with a solid surface is only in the list if it came first.
+  layers.retain(layer => layer.depth >= depths[layer.pixel])
+  layers.sort_by(layer => (layer.pixel, layer.depth, -layer.order))
+  for stack in layers.chunks_by(layer => layer.pixel) {
+    pixels[stack[0].pixel] = mixed(stack, pixels[stack[0].pixel])
+  }
+
   pixels
+}
+
+// Takes the layers from far to near. A channel is kept to the same precision as an opacity.
+fn mixed(stack: [Layer], behind: Colour) -> Colour {
+  var colour: Colour = 0
+  for shift in [0, 8, 16] {
+    var channel = Int((behind >> shift) & 255) * solid
+    for layer in stack {
+      (own, opacity) = (Int((layer.tint.colour >> shift) & 255) * solid, Int(layer.tint.opacity))
+      channel = (own * opacity + channel * (solid - opacity) + solid / 2) / solid
+    }
+
+    colour |= u32((channel + solid / 2) / solid) << shift
+  }
+
+  colour
 }
 
 // The columns or rows that are worth trying, with some to spare.

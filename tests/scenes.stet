@@ -11,8 +11,17 @@ import ../raster/pose { axes_of, one }
 import ../raster/triple { map_three }
 import ./plain
 
+// Whether a scene is all solid, or has see-through objects among its solid ones.
+pub type Kind = solid | mixed
+
 // Whether a few frames of the scene with this seed match. It has up to `detail` cells each way.
-pub fn matches_plain(seed: Int, max_width: Side, max_height: Side, detail: Int) -> Bool {
+pub fn matches_plain(
+  seed: Int,
+  max_width: Side,
+  max_height: Side,
+  detail: Int,
+  kind: Kind = :solid,
+) -> Bool {
   var rng = random.new(seed)
   (width, height) = (1 + rng.below(max_width), 1 + rng.below(max_height))
   workers = 1 + rng.below(40 >> rng.below(6))  // Often few, or a short image has no tall tiles.
@@ -22,6 +31,7 @@ pub fn matches_plain(seed: Int, max_width: Side, max_height: Side, detail: Int) 
   reach = cells + rng.below(16 << rng.below(27))
   meshes = [hills(edit rng, cells, reach), hills(edit rng, 1, (1 << 31) - 1), tree(edit rng, reach)]
   textures = List.filled_by(3, _ => noise(rng.below(7), rng.below(7), edit rng))
+  cut_outs = cut_outs_for(kind, edit rng)
 
   for _ in 0..3 {
     var objects = List<Object>()
@@ -46,8 +56,9 @@ pub fn matches_plain(seed: Int, max_width: Side, max_height: Side, detail: Int) 
       haze_distance: if rng.below(4) == 0 { none } else { haze },
     }
 
-    renderer.draw(camera, sky, objects)
-    if renderer.pixels != plain.draw(width, height, camera, sky, objects) { return false }
+    shown = some_see_through(objects, cut_outs, edit rng)
+    renderer.draw(camera, sky, shown)
+    if renderer.pixels != plain.draw(width, height, camera, sky, shown) { return false }
   }
 
   true
@@ -56,17 +67,23 @@ pub fn matches_plain(seed: Int, max_width: Side, max_height: Side, detail: Int) 
 // A scene whose image, lens and textures are each often as long as they're allowed to be. The image
 // is a strip, so that the plain drawing is quick. Returns how many colours it has, or none if it
 // doesn't match.
-pub fn compare_at_limits(seed: Int) -> Size? {
+pub fn compare_at_limits(seed: Int, kind: Kind = :solid) -> Size? {
   var rng = random.new(seed)
   (long, short) = (often_near(16_384, edit rng), 1 + rng.below(40))
   (width, height) = if rng.below(2) == 0 { (long, short) } else { (short, long) }
   textures = List.filled_by(2, _ => {
     (long_bits, short_bits) = (16 - rng.below(6), rng.below(4))
     is_wide = rng.below(2) == 0
-    if is_wide {
-      noise(long_bits, short_bits, edit rng)
+    (width_bits, height_bits) = if is_wide {
+      (long_bits, short_bits)
     } else {
-      noise(short_bits, long_bits, edit rng)
+      (short_bits, long_bits)
+    }
+
+    if kind is :mixed and rng.below(2) == 0 {
+      cut_out(width_bits, height_bits, edit rng)
+    } else {
+      noise(width_bits, height_bits, edit rng)
     }
   })
 
@@ -111,6 +128,30 @@ pub fn compare_framed(
 // The limit, or just under it, or anything from 1 up to it.
 fn often_near(limit: Int, edit rng: random.Rng) -> Int {
   limit - rng.below([1, 9, limit][rng.below(3)])
+}
+
+fn cut_outs_for(kind: Kind, edit rng: random.Rng) -> List<Texture> {
+  if kind is :solid { return [] }
+  List.filled_by(3, _ => cut_out(rng.below(7), rng.below(7), edit rng))
+}
+
+// Gives about half of the objects a cut-out, if there are any, and fades some of each half.
+fn some_see_through(objects: [Object], cut_outs: [Texture], edit rng: random.Rng) -> List<Object> {
+  from objects, cut_outs
+
+  if cut_outs.is_empty() { return copy objects }
+
+  var shown = List<Object>()
+  for object in objects {
+    opacity = u32([256, 256, 256, 0, 255, rng.below(257)][rng.below(6)])
+    if rng.below(2) == 0 {
+      shown.push(Object { ..object, opacity })
+    } else {
+      shown.push(Object { ..object, texture: cut_outs[rng.below(cut_outs.size)], opacity })
+    }
+  }
+
+  shown
 }
 
 fn placed(edit rng: random.Rng, mesh: Mesh, textures: [Texture], pose: Pose) -> Object {
@@ -176,4 +217,14 @@ pub fn noise(width_bits: Int, height_bits: Int, edit rng: random.Rng) -> Texture
   (width, height) = (1 << width_bits, 1 << height_bits)
   texels = List.filled_by(width * height, _ => u32(rng.below(1 << 32)))
   Texture(width, height, texels) catch _ { panic("the sides are powers of two") }
+}
+
+// The same, but a third of its texels are clear, and a third are solid.
+pub fn cut_out(width_bits: Int, height_bits: Int, edit rng: random.Rng) -> Texture {
+  (width, height) = (1 << width_bits, 1 << height_bits)
+  texels = List.filled_by(width * height, _ => {
+    u32(([0, 255, rng.below(256)][rng.below(3)] << 24) | rng.below(1 << 24))
+  })
+
+  Texture.see_through(width, height, texels) catch _ { panic("the sides are powers of two") }
 }
