@@ -30,7 +30,7 @@ None.
 - Haze goes by the distance ahead of the camera, and not by the length of the line of sight.
 - There's no antialiasing. A colour's top byte is ignored, except in a see-through texture, and is 0 in the image.
 - An opacity is filtered like a colour, so a cut-out's edge fades over the width of a texel. Textures repeat, so a cut-out needs a clear border.
-- Opacities are kept to one part in 2^24, even in mipmaps. A layer's own colour is rounded to whole numbers, as a solid surface's is, and the pixel is only rounded once all its layers are mixed.
+- Opacities are kept to one part in 2^22, even in mipmaps. A layer's own colour is rounded to whole numbers, as a solid surface's is, and the pixel is only rounded once all its layers are mixed.
 - Tiles of only a few pixels are much slower, since each sets up its own triangles.
 - A job takes whole rows of tiles, so an image that's only a few pixels high is coloured by one thread.
 - A renderer keeps its image and its lists of patches between frames. It frees the lists once they have over twice the room that its busiest frame has needed. A job's buffers for one tile are made and freed in each frame.

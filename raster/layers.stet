@@ -19,7 +19,7 @@ pub inline fn mix_layers(edit layers: [Layer], behind: Colour) -> Colour {
 }
 
 // A channel keeps this many bits of fraction until the last layer, so rounding doesn't build up.
-const fraction_bits = 24
+const fraction_bits = opacity_bits
 
 type Channel = Int where 0 <= it <= 255 << fraction_bits
 

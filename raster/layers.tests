@@ -30,7 +30,7 @@ test "nothing shows behind a solid layer" (layers: List<Layer>, wall: Layer, beh
 }
 
 test "a thousand layers, however faint, mix as real numbers do" {
-  most = 1 << each(4, 9, 12, 16, 20, 24)
+  most = 1 << each(4, 9, 12, 16, 20, opacity_bits)
   var rng = random.new(most), layers = List<Layer>(), exact = [255.0, 0.0, 77.0]
   for nearness in 1..=1000 {
     tint = Tint { colour: u32(rng.below(1 << 24)), opacity: u32(rng.below(most)) }

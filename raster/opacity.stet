@@ -5,8 +5,9 @@ must not panic
 
 import ./colour { Colour, Share, mix }
 
-// Far finer than a texel's byte, or a thousand faint layers would add up its rounding.
-pub const opacity_bits = 24
+// Far finer than a texel's byte, or a thousand faint layers would add up its rounding. It's
+// still narrow enough to be weighed by a `Share` in a 32-bit lane.
+pub const opacity_bits = 22
 pub const solid = 1 << opacity_bits
 
 pub type Opacity = u32 where it <= solid

@@ -6,7 +6,7 @@ const solid_green = Tint { colour: 0x00_ff_00, opacity: solid }
 
 expect Tint.of_texel(0xff_00_ff_00) == solid_green
 expect Tint.of_texel(0x00_ff_00_ff) == Tint { colour: 0, opacity: 0 }
-expect Tint.of_texel(0x33_12_34_56) == Tint { colour: 0x12_34_56, opacity: solid / 5 }
+expect Tint.of_texel(0x33_12_34_56) == Tint { colour: 0x12_34_56, opacity: (solid + 2) / 5 }
 
 expect mix_tints(solid_green, clear_magenta, 192) == Tint { ..solid_green, opacity: solid / 4 }
 expect mix_tints(clear_magenta, solid_green, 192) == Tint { ..solid_green, opacity: solid / 4 * 3 }
