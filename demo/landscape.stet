@@ -54,7 +54,7 @@ fn Model.solid_at(self, pose: Pose) -> Object {
   Object { mesh: @mesh, texture: @texture, pose, sides: :front }
 }
 
-fn scatter(count: Int, salt: Int, suits: fn(Int, Int) -> Bool) -> List<Pose> {
+pub fn scatter(count: Int, salt: Int, suits: fn(Int, Int) -> Bool) -> List<Pose> {
   var poses = List<Pose>(), attempt = 0
   while poses.size < count {
     attempt += 1
@@ -160,7 +160,7 @@ pub const flight_time = 10_000
 pub type Time = Int where 0 <= it <= flight_time
 
 // The flight weaves north. It dives from 600 metres to skim the ground, and climbs away again.
-fn pose_at(time: Time) -> Pose {
+pub fn pose_at(time: Time) -> Pose {
   from_low = time - 7000
   x = 150 * metre * wave(time) / 1000
   y = -3900 * metre + time * 250
@@ -184,7 +184,7 @@ pub fn camera_at(time: Time, width: Side) -> Camera {
 }
 
 // Another glider, which flies just ahead.
-fn companion(time: Time) -> Pose {
+pub fn companion(time: Time) -> Pose {
   own = pose_at(time)
   x = own.position.x + 9 * wave(time + 1250) + 5 * metre
   y = own.position.y + 28 * metre

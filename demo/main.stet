@@ -1,9 +1,10 @@
 // Flies over the sample countryside, prints a checksum of every pixel, and says how long it took.
 
 import cli
-import countryside { Colour, Renderer, Side, WorkerCount }
+import countryside { Colour, Object, Renderer, Side, WorkerCount }
 import io
-import ./landscape { Landscape, camera_at, flight_time, sky }
+import ./landscape { Landscape, Time, camera_at, flight_time, sky }
+import ./soaring { Soaring }
 
 type FrameCount = Int where it > 0
 
@@ -14,6 +15,7 @@ data Options {
   height: Side = 800,
   tile: Side = 64,            // the longest side of a tile, in pixels
   workers: WorkerCount = 32,  // how many jobs each stage is divided into
+  soaring: Bool = false,      // add cumulus, cut-out trees, shadows and a tinted canopy
   save: cli.File?,            // a folder to write the frames to, as PPM pictures
 }
 
@@ -22,12 +24,13 @@ Options is cli.Cli { save as "--save FOLDER" }
 fn main() -> u8 {
   options = cli.read<Options>("flight") catch e { return cli.report(e) }
   land = Landscape()
+  extras: Soaring? = if options.soaring { Soaring() } else { none }
   var renderer = Renderer(options.width, options.height, options.tile, options.workers)
   var checksum: u64 = 0, drawing = 0s
 
   for frame in 0..options.frames {
     time = frame * flight_time / options.frames
-    objects = land.objects(time)
+    objects = objects_at(time, land, extras)
     start = Clock.monotonic()
     renderer.draw(camera_at(time, options.width), sky, objects)
     drawing += Clock.monotonic() - start
@@ -43,10 +46,16 @@ fn main() -> u8 {
     }
   }
 
-  triangles = land.objects(0).sum(object => object.mesh.triangles.size)
+  triangles = objects_at(0, land, extras).sum(object => object.mesh.triangles.size)
   Log.line("drew {options.frames} frames of {triangles} triangles in {drawing.ms()} ms")
   Console.print(checksum.hex(16))
   0
+}
+
+fn objects_at(time: Time, land: Landscape, extras: Soaring?) -> List<Object> {
+  from land, extras
+
+  if extras is some(day) { day.objects(time) + land.objects(time) } else { land.objects(time) }
 }
 
 fn to_ppm(pixels: [Colour], width: Side, height: Side) -> List<u8> {

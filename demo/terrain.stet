@@ -6,7 +6,7 @@ import countryside { Colour, Mesh, Position, Texture, Triangle, Vertex, texture_
 pub const metre = 1000
 
 const cells = 200
-const cell = 40 * metre
+pub const cell = 40 * metre
 
 // The hills run this far from the origin in each direction.
 pub const reach = cells * cell / 2
@@ -102,6 +102,35 @@ fn sheet(height: Int, repeat: Int, light: Int) -> Mesh {
 pub fn painted(side: Int, colour_at: fn(Int, Int) -> Colour) -> Texture {
   texels = List.filled_by(side * side, at => colour_at(at % side, at / side))
   Texture(side, side, texels) catch _ { panic("the side is a power of two") }
+}
+
+// The same for a see-through one. Each texel has a colour, and an opacity out of 255.
+pub fn cut_out(side: Int, texel_at: fn(Int, Int) -> (Colour, Int)) -> Texture {
+  texels = List.filled_by(side * side, at => {
+    (colour, opacity) = texel_at(at % side, at / side)
+    (u32(opacity) << 24) | colour
+  })
+
+  Texture.see_through(side, side, texels) catch _ { panic("the side is a power of two") }
+}
+
+// Each shows the whole texture. Its corners go from the bottom left to the bottom right, and round.
+pub fn pictures(all: [[Position; 4]]) -> Mesh {
+  var vertices = List<Vertex>(), triangles = List<Triangle>()
+  for corners in all {
+    at = u32(vertices.size)
+    for k, (u, v) in [(0, 1), (1, 1), (1, 0), (0, 0)] {
+      vertices.push(Vertex {
+        position: corners[k],
+        u: i32(u * texture_span),
+        v: i32(v * texture_span),
+      })
+    }
+
+    triangles.extend([[at, at + 1, at + 2], [at, at + 2, at + 3]])
+  }
+
+  Mesh(vertices, triangles) catch _ { panic("each picture has four corners") }
 }
 
 // `of_b` is out of 256.

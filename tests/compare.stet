@@ -5,6 +5,7 @@
 import cli
 import countryside { Renderer }
 import ../demo/landscape { Landscape, camera_at, sky }
+import ../demo/soaring { Soaring }
 import ../raster/reciprocal { least_top, reciprocals_of }
 import ../raster/rows { block, block_lanes, lanes }
 import ./plain
@@ -58,35 +59,41 @@ fn do_scenes_match(kind: scenes.Kind) -> Bool {
   colourful >= 120
 }
 
-fn main() -> u8 {
-  options = cli.read<Options>("compare") catch e { return cli.report(e) }
-  if options.see_through {
-    return if do_scenes_match(:mixed) { 0 } else { 1 }
-  }
-
-  if not are_all_reciprocals_exact() {
-    Log.line("a reciprocal is wrong")
-    return 1
-  }
-
-  land = Landscape()
+fn does_flight_match(kind: scenes.Kind) -> Bool {
+  (land, day) = (Landscape(), Soaring())
   var renderers = [(7, 5), (32, 2), (64, 32), (100, 3), (2000, 4)].map(((tile_size, workers)) => {
     Renderer(width, height, tile_size, workers)
   })
 
   // The camera skims the ground at 7000.
   for time in [0, 4000, 6900, 7000] {
-    objects = land.objects(time)
+    objects = if kind is :mixed {
+      day.objects(time) + land.objects(time)
+    } else {
+      land.objects(time)
+    }
+
     camera = camera_at(time, width)
     expected = plain.draw(width, height, camera, sky, objects)
     for k, edit renderer in renderers {
       renderer.draw(camera, sky, objects)
       if renderer.pixels != expected {
         Log.line("renderer {k} differs from the plain drawing at time {time}")
-        return 1
+        return false
       }
     }
   }
 
-  if do_scenes_match(:solid) { 0 } else { 1 }
+  true
+}
+
+fn main() -> u8 {
+  options = cli.read<Options>("compare") catch e { return cli.report(e) }
+  if not are_all_reciprocals_exact() {
+    Log.line("a reciprocal is wrong")
+    return 1
+  }
+
+  kind: scenes.Kind = if options.see_through { :mixed } else { :solid }
+  if does_flight_match(kind) and do_scenes_match(kind) { 0 } else { 1 }
 }

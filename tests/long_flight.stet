@@ -1,15 +1,26 @@
 // Flies the same laps again and again, and fails if the later ones need more memory than the first.
 // test/memory.sh runs this.
 
-import countryside { Camera, Mesh, Object, Pose, Position, Renderer, Texture, Vertex, degree }
+import cli
+import countryside {
+  Camera, Mesh, Object, Pose, Position, Renderer, Share, Texture, Vertex, degree,
+}
 import unix { Process }
 import ../demo/landscape { Landscape, camera_at, flight_time, sky }
+import ../demo/soaring { Soaring }
 
 const lap = 60
 
 // In bytes. Which core takes which job changes the peak a little.
 const allowance = 1 << 20
 const sample_flight_limit = 56 << 20
+
+// Measures the memory of a long flight.
+data Options {
+  soaring: Bool = false,  // fly with see-through things
+}
+
+Options is cli.Cli
 
 pub fn peak_memory() -> Int {
   :ok(_, _, bytes) = Process.resource_usage() else panic("a process can read its own usage")
@@ -25,7 +36,7 @@ fn growth_over(laps: Int, draw: fn(Int)) -> Int {
 }
 
 // This has so many frames that it would show a leak of eight bytes in each.
-fn growth_while_circling() -> Int {
+fn growth_while_circling(opacity: Share) -> Int {
   corners = [(-9, -9), (9, -9), (0, 9), (0, 2), (1, 2), (0, 3)].map(((x, y)) => Vertex {
     position: Position { x: i32(1000 * x), y: i32(1000 * y), z: -500 },
   })
@@ -35,7 +46,7 @@ fn growth_while_circling() -> Int {
   var renderer = Renderer(16, 16, workers: 2)
   growth_over(5000, frame => {
     camera = Camera { pose: Pose { heading: frame * 360 * degree / lap }, focal_length: 8 }
-    renderer.draw(camera, sky, [Object { mesh: field, texture: grass }])
+    renderer.draw(camera, sky, [Object { mesh: field, texture: grass, opacity }])
   })
 }
 
@@ -48,9 +59,25 @@ fn growth_over_the_sample() -> Int {
   })
 }
 
+fn growth_while_soaring() -> Int {
+  (land, day) = (Landscape(), Soaring())
+  var renderer = Renderer(640, 400)
+  growth_over(10, frame => {
+    time = frame * flight_time / lap
+    renderer.draw(camera_at(time, renderer.width()), sky, day.objects(time) + land.objects(time))
+  })
+}
+
 fn main() -> u8 {
+  options = cli.read<Options>("long_flight") catch e { return cli.report(e) }
+
   // The small flight goes first, or the large one's peak would hide its growth.
-  (small, large) = (growth_while_circling(), growth_over_the_sample())
+  (small, large) = if options.soaring {
+    (growth_while_circling(128), growth_while_soaring())
+  } else {
+    (growth_while_circling(256), growth_over_the_sample())
+  }
+
   Console.print("the peak grew by {small} and {large} bytes, to {peak_memory()}")
   if max(small, large) <= allowance and peak_memory() <= sample_flight_limit { 0 } else { 1 }
 }
