@@ -23,10 +23,24 @@ data Channels { blue_red: Halves, green: Halves }
 
 pub inline fn Fragments.colours(self, sky: Colour) -> Block<Colour> {
   (across, down) = (second_bytes(@across), second_bytes(@down))
-  texel = mix(mix_pair(@upper_pairs, across), mix_pair(@lower_pairs, across), down)
+  @shaded(mix(mix_pair(@upper_pairs, across), mix_pair(@lower_pairs, across), down), sky)
+}
 
-  words = halves_of(@light)
-  light = halves(k => words[k & ~1])
+// The same with these shares of the right-hand texels and of the lower ones, each out of 256.
+pub inline fn Fragments.weighed_colours(
+  self,
+  upper: Block<u32>,
+  lower: Block<u32>,
+  down: Block<u32>,
+  sky: Colour,
+) -> Block<Colour> {
+  above = mix_pair(@upper_pairs, low_halves(block(k => fraction_of(upper[k]))))
+  below = mix_pair(@lower_pairs, low_halves(block(k => fraction_of(lower[k]))))
+  @shaded(mix(above, below, low_halves(block(k => fraction_of(down[k])))), sky)
+}
+
+inline fn Fragments.shaded(self, texel: Channels, sky: Colour) -> Block<Colour> {
+  light = low_halves(@light)
   lit = Channels {
     blue_red: halves(k => scale(texel.blue_red[k], light[k])),
     green: halves(k => scale(texel.green[k], light[k])),
@@ -66,7 +80,11 @@ inline fn channels_of(colours: Block<Colour>) -> Channels {
 
 // As fractions, in both of each pixel's lanes.
 inline fn second_bytes(places: Block<u32>) -> Halves {
-  words = halves_of(block(k => (places[k] >> 1) & 0x7f_80))
+  low_halves(block(k => (places[k] >> 1) & 0x7f_80))
+}
+
+inline fn low_halves(values: Block<u32>) -> Halves {
+  words = halves_of(values)
   halves(k => words[k & ~1])
 }
 

@@ -1,7 +1,8 @@
 // See-through triangles, which are laid over a tile once its solid ones have been coloured in.
 //
-// They're sorted at each pixel, so they may cross. Only one row's layers are kept at a time.
+// They're sorted at each pixel, so they may cross. Only two rows' layers are kept at a time.
 
+import cpu/simd
 import ./batch { Batch, Piece }
 import ./colour { Colour }
 import ./depth { DepthPlane, Nearness }
@@ -11,12 +12,13 @@ import ./layers { Layer, mix_layers }
 import ./mesh { Object }
 import ./outline { Pixel, Point, Rect, run_from }
 import ./pose { axes_of }
-import ./rows { BlockLane, block_lanes, high_of, lanes, low_of }
+import ./rows { BlockLane, Lane, Row, block_lanes, high_of, lanes, low_of, row, row_bits }
 import ./shader { holds_tile }
 import ./shape_row { ShapeRow }
 import ./sky { Haze }
 import ./spans { Spans }
 import ./surface { Surface }
+import ./tint_block { TintBlock, suits_lanes, tints_of }
 import ./triple { map_three }
 import ./view { Side, View }
 
@@ -28,6 +30,7 @@ data Pane {
   area: Rect,
   depth: DepthPlane,
   surface: Surface,
+  suits_lanes: Bool,
 }
 
 // The panes that reach a band, in submission order.
@@ -51,6 +54,7 @@ pub fn Panes.add(edit self, batch: Batch, piece: Piece, band: Rect, objects: [Ob
     corners = corners_of(batch, piece, lane)
     area = outline.bounds(corners, view.width, view.height) else continue
 
+    surface = Surface(vertices, offsets, object.texture, view)
     @widths.push(i16(area.left), i16(area.right))
     @all.push(Pane {
       object,
@@ -58,7 +62,8 @@ pub fn Panes.add(edit self, batch: Batch, piece: Piece, band: Rect, objects: [Ob
       corners,
       area,
       depth: DepthPlane(offsets, map_three(offsets, offset => view.to_clip(offset).w), view),
-      surface: Surface(vertices, offsets, object.texture, view),
+      suits_lanes: suits_lanes(surface, object.texture),
+      surface,
     })
   }
 }
@@ -78,18 +83,32 @@ fn corners_of(batch: Batch, piece: Piece, lane: BlockLane) -> List<Point> {
 // A tile's solid surfaces.
 pub data Backdrop { tile: Tile, buffer: read DepthBuffer, shapes: [ShapeRow] }
 
-// An object is wholly solid or wholly see-through, so the order of the objects settles a tie.
-inline fn Backdrop.hides(self, x: Pixel, y: Pixel, nearness: Nearness, order: Size) -> Bool {
-  across = x - @tile.left
-  key = @buffer.keys[across / lanes][y - @tile.top][across % lanes]
-  if key >> rank_bits != nearness { return key >> rank_bits > nearness }
+// A bit for each pixel of a row of lanes where a layer would be on top. An object is wholly solid
+// or wholly see-through, so the order of the objects settles a tie.
+inline fn Backdrop.shows(
+  self,
+  column: Int,
+  down: Int,
+  nearness: Row<Nearness>,
+  order: Size,
+) -> u32 {
+  keys = @buffer.keys[column][down]
+  var shown = row_bits(k => nearness[k] > keys[k] >> rank_bits)
+  ties = row_bits(k => nearness[k] == keys[k] >> rank_bits)
+  if ties == 0 { return shown }
 
-  shape = first_rank - rank_of(key)
-  @shapes[shape / lanes].objects[shape % lanes] < order
+  for k in 0..lanes {
+    shape = first_rank - rank_of(keys[k])
+    if (ties >> k) & 1 == 1 and order < @shapes[shape / lanes].objects[shape % lanes] {
+      shown |= u32(1) << k
+    }
+  }
+
+  shown
 }
 
-// The layers at each pixel of one of a tile's rows, in submission order.
-pub type Stacks = [List<Layer>; max_tile_width]
+// The layers at each pixel of two of a tile's rows, in submission order.
+pub type Stacks = [[List<Layer>; max_tile_width]; 2]
 
 // `pixels` is the rows of the tile's band. `stacks` is empty before and after.
 pub fn Panes.lay_over(
@@ -102,8 +121,6 @@ pub fn Panes.lay_over(
 ) {
   proved require holds_tile(pixels.size, stride, backdrop.tile)
 
-  if @all.is_empty() { return }
-
   tile = backdrop.tile
   var reaching = List<Size>(), heights = Spans()
   @widths.each_overlapping(tile.left, tile.right, at => {
@@ -113,40 +130,126 @@ pub fn Panes.lay_over(
 
   if reaching.is_empty() { return }
 
-  for y in tile.top..tile.bottom {
-    heights.each_overlapping(y, y + 1, at => {
-      @all[reaching[at]].add_layers(y, backdrop, haze, edit stacks)
+  for top in tile.top..tile.bottom by 2 {
+    bottom = min(top + 2, tile.bottom)
+    heights.each_overlapping(top, bottom, at => {
+      @all[reaching[at]].add_layers(top, backdrop, haze, edit stacks)
     })
 
-    for across in 0..tile.right - tile.left {
-      edit stack = stacks[across]
-      if stack.is_empty() { continue }
-
-      at = (y - tile.top) * stride + tile.left + across
-      pixels[at] = mix_layers(edit stack, pixels[at])
-      stack.clear()
+    for y in top..bottom {
+      first = (y - tile.top) * stride
+      mix_row(edit stacks[y - top], edit pixels[first + tile.left..first + tile.right])
     }
   }
 }
 
-// Adds a layer to each pixel of the row that the pane covers, unless it's hidden or clear there.
-fn Pane.add_layers(self, y: Pixel, backdrop: Backdrop, haze: Haze, edit stacks: Stacks) {
-  Rect { left, right, .. } = @area.within(backdrop.tile)
-  var start = left
-  while start < right {
-    run = run_from(@corners, start, y, right)
-    if @object.sides.show(run.winding) {
-      for x in start..run.end {
-        nearness = @depth.at(x, y)
-        if backdrop.hides(x, y, nearness, @order) { continue }
+fn mix_row(edit stacks: [List<Layer>; max_tile_width], edit pixels: [Colour]) {
+  require pixels.size <= max_tile_width
 
-        tint = @surface.tint_at(x, y, nearness, @object.texture, haze).faded(@object.opacity)
-        if tint.opacity > 0 {
-          stacks[x - backdrop.tile.left].push(Layer { nearness, tint })
-        }
-      }
+  for x, edit pixel in pixels {
+    if stacks[x].is_empty() { continue }
+    pixel = mix_layers(edit stacks[x], pixel)
+    stacks[x].clear()
+  }
+}
+
+// Adds a layer to each pixel of two rows that the pane covers, unless it's hidden or clear there.
+simd fn Pane.add_layers(self, top: Pixel, backdrop: Backdrop, haze: Haze, edit stacks: Stacks) {
+  simd.enable_gathers()
+  tile = backdrop.tile
+  covered = [@coverage(top, tile), @coverage(top + 1, tile)]
+  var rest = covered[0] | covered[1]
+  while rest != 0 {
+    decreases rest
+
+    column = rest.trailing_zeros() / lanes
+    (across, left) = (column * lanes, tile.left + column * lanes)
+    rest &= ~(u64(255) << across)
+
+    nearness = [@nearness_from(left, top), @nearness_from(left, top + 1)]
+    var shown = [u32(0); 2]
+    for down in 0..2 {
+      in_front = backdrop.shows(column, top - tile.top + down, nearness[down], @order)
+      shown[down] = u32((covered[down] >> across) & 255) & in_front
     }
 
-    start = run.end
+    if (shown[0] | shown[1]) == 0 { continue }
+
+    tints = @tints_at(left, top, nearness, shown, haze)
+    for down in 0..2 {
+      each_bit(shown[down] & row_bits(k => tints.opacities[2 * k + down] > 0), k => {
+        tint = tints.at(2 * k + down).faded(@object.opacity)
+        stacks[down][across + k].push(Layer { nearness: nearness[down][k], tint })
+      })
+    }
   }
+}
+
+inline fn each_bit(bits: u32, visit: fn(Lane)) {
+  var rest = bits
+  while rest != 0 {
+    visit(rest.trailing_zeros() % lanes)
+    rest &= rest - 1
+  }
+}
+
+// Of the block that begins at (x, y). Only the pixels that have their bit in `wanted` matter.
+inline fn Pane.tints_at(
+  self,
+  x: Pixel,
+  y: Pixel,
+  nearness: [Row<Nearness>; 2],
+  wanted: [u32; 2],
+  haze: Haze,
+) -> TintBlock {
+  if @suits_lanes and tints_of(@surface, x, y, nearness, @object.texture, haze) is some(found) {
+    return found
+  }
+
+  @tints_singly(x, y, nearness, wanted, haze)
+}
+
+// This is exact for any surface, but far slower.
+fn Pane.tints_singly(
+  self,
+  x: Pixel,
+  y: Pixel,
+  nearness: [Row<Nearness>; 2],
+  wanted: [u32; 2],
+  haze: Haze,
+) -> TintBlock {
+  var tints = TintBlock {}
+  for down in 0..2 {
+    each_bit(wanted[down], k => {
+      tint = @surface.tint_at(x + k, y + down, nearness[down][k], @object.texture, haze)
+      (tints.colours[2 * k + down], tints.opacities[2 * k + down]) = (tint.colour, tint.opacity)
+    })
+  }
+
+  tints
+}
+
+// A bit for each pixel of one of the tile's rows that the pane covers.
+fn Pane.coverage(self, y: Pixel, tile: Tile) -> u64 {
+  area = @area.within(tile)
+  if not (area.top <= y < area.bottom) { return 0 }
+
+  var covered = u64(0), x = area.left
+  while x < area.right {
+    run = run_from(@corners, x, y, area.right)
+    if @object.sides.show(run.winding) {
+      covered |= (u64.max_value() >> (64 - (run.end - x))) <<% (x - tile.left)
+    }
+
+    x = run.end
+  }
+
+  covered
+}
+
+// As `DepthPlane.at` gives for a row of lanes.
+inline fn Pane.nearness_from(self, x: Pixel, y: Pixel) -> Row<Nearness> {
+  first = @depth.narrowed_at(x, y)
+  steps = row(k => @depth.per_column * k)
+  row(k => @depth.limit(first +% steps[k]))
 }

@@ -243,7 +243,7 @@ simd fn Shader.divide(edit self, edit doubts: BlockList) {
 }
 
 // Takes a texture coordinate in halves. Returns it in 65,536ths of a texel from the first's centre.
-inline fn in_texels(coordinate: u32, side_bits: u32) -> u32 {
+pub inline fn in_texels(coordinate: u32, side_bits: u32) -> u32 {
   ((coordinate >> 1) <<% Int(side_bits & 31)) -% (1 << 15)
 }
 
@@ -356,14 +356,14 @@ simd fn Shader.locate_mixed(edit self, scene: Scene) {
 }
 
 // These two follow `level_of`. The place is from the start of the texture.
-inline fn mixed_place(across: u32, down: u32, width_bits: u32, height_bits: u32) -> u32 {
+pub inline fn mixed_place(across: u32, down: u32, width_bits: u32, height_bits: u32) -> u32 {
   (width, height) = (u32(1) << Int(width_bits & 31), u32(1) << Int(height_bits & 31))
   (x, y) = ((across >> 16) & (width -% 1), (down >> 16) & (height -% 1))
   start = (height <<% Int(width_bits & 31)) +% room_per_side *% (width +% height)
   start +% y *% stride_of(width_bits) +% texel_size *% x
 }
 
-inline fn stride_of(width_bits: u32) -> u32 {
+pub inline fn stride_of(width_bits: u32) -> u32 {
   texel_size *% ((u32(1) << Int(width_bits & 31)) +% 1)
 }
 
@@ -414,7 +414,7 @@ inline fn check_places(places: Block<u32>, size: Size) {
   if beyond > 0 { never }
 }
 
-inline fn fetch(places: Block<u32>, bytes: [u8], edit pairs: Block<u64>) {
+pub inline fn fetch(places: Block<u32>, bytes: [u8], edit pairs: Block<u64>) {
   proved require every k in 0..block_lanes { Int(places[k]) + pair_size <= bytes.size }
 
   check_places(places, bytes.size)

@@ -94,7 +94,7 @@ pub inline fn Survey.take_seen(edit self, rank: Rank) -> Bool {
 }
 
 // As `log2` gives for each key's nearness, which always has more than the seven bits that it needs.
-inline fn logs_of(upper: Row<Int>, lower: Row<Int>) -> Block<NearnessLog> {
+pub inline fn logs_of(upper: Row<Int>, lower: Row<Int>) -> Block<NearnessLog> {
   claim every k in 0..lanes {
     is_log_of(result[2 * k], upper[k]) and is_log_of(result[2 * k + 1], lower[k])
   }

@@ -41,7 +41,8 @@ pub type Texture {
   internal readonly width_bits: SideBits,
   internal readonly height_bits: SideBits,
   internal readonly bytes: List<u8>,
-  opacities: List<Opacity> = [],  // One for every three bytes, if it's see-through.
+  // One for every three bytes, if it's see-through.
+  internal readonly opacities: List<Opacity> = [],
 }
   where bytes.size == level_of(width_bits, height_bits).end()
     and (opacities.size == 0 or opacities.size == bytes.size / texel_size)

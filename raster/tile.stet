@@ -59,7 +59,7 @@ pub type Canvas {
   survey: Survey = Survey(),
   palette: Palette = Palette(),
   shader: Shader = Shader(),
-  stacks: Stacks = [[]; max_tile_width],
+  stacks: Stacks = [[[]; max_tile_width]; 2],
 }
 
 // A canvas only serves one frame, since its surfaces name that frame's objects.

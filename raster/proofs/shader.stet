@@ -79,7 +79,7 @@ proof fn mask_limits_halves(word: u32, mask: u32) {
   claim u16.wrap(word & mask) <= u16.wrap(mask) and (word & mask) >> 16 <= mask >> 16
 }
 
-proof fn mixed_place_is_inside(
+pub proof fn mixed_place_is_inside(
   across: u32,
   down: u32,
   width_bits: u32,

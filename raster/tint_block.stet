@@ -1,0 +1,144 @@
+// The tints of a block of a see-through surface, with exactly the answers of `Surface.tint_at`.
+
+import ./colour { Colour, Share }
+import ./depth { Nearness }
+import ./depth_buffer { key_of }
+import ./filter { Fragments, fraction_of }
+import ./logarithm { octave }
+import ./opacity { Opacity, Tint, solid }
+import ./outline { Pixel }
+import ./rows { Block, BlockLane, Row, block, block_lanes, lanes, row }
+import ./shader { fetch, in_texels, mixed_place, mixed_place_is_inside, stride_of }
+import ./sky { Haze }
+import ./surface { Surface }
+import ./surface_row { max_texel_bits }
+import ./survey { logs_of }
+import ./texture { Texture, texel_size }
+import ./triple { map_three }
+import ./weights { PlaneValue, Planes, Weights }
+
+// A colour is meaningless where its opacity is 0.
+pub data TintBlock {
+  colours: Block<Colour> = [0; block_lanes],
+  opacities: Block<Opacity> = [0; block_lanes],
+}
+
+pub inline fn TintBlock.at(self, lane: BlockLane) -> Tint {
+  Tint { colour: @colours[lane], opacity: @opacities[lane] }
+}
+
+// Whether a surface's numbers are narrow enough for lanes.
+pub fn suits_lanes(surface: Surface, texture: Texture) -> Bool {
+  texture.width_bits + texture.height_bits <= max_texel_bits
+    and [surface.u, surface.v].all(at => at.all(other => (Int(other) - at[0]).abs() < 1 << 31))
+}
+
+// The block begins at (x, y). It's none if lanes can't do it exactly, and meaningless unless the
+// surface `suits_lanes`.
+pub inline fn tints_of(
+  surface: Surface,
+  x: Pixel,
+  y: Pixel,
+  nearness: [Row<Nearness>; 2],
+  texture: Texture,
+  haze: Haze,
+) -> TintBlock? {
+  weights = try weights_at(surface, x, y)
+  logs = logs_of(row(k => key_of(nearness[0][k], 0)), row(k => key_of(nearness[1][k], 0)))
+  levels = block(k => max((surface.log_footprint +% octave -% 3 *% logs[k]) >> 7, 0))
+  width_bits = block(k => u32(max(i32(texture.width_bits) - levels[k], 0)))
+  height_bits = block(k => u32(max(i32(texture.height_bits) - levels[k], 0)))
+
+  (u, v) = (in_halves(surface.u, weights), in_halves(surface.v, weights))
+  across = block(k => in_texels(u[k], width_bits[k]))
+  down = block(k => in_texels(v[k], height_bits[k]))
+  upper_places = block(k => mixed_place(across[k], down[k], width_bits[k], height_bits[k]))
+  lower_places = block(k => upper_places[k] +% stride_of(width_bits[k]))
+
+  upper = weigh_pairs(upper_places, across, texture)
+  lower = weigh_pairs(lower_places, across, texture)
+  whole = weigh(upper.opacities, lower.opacities, down)
+  if not rows.any(k => whole.opacities[k] > 0) { return TintBlock {} }
+
+  light = in_halves(map_three(surface.light, share => i32(share)), weights)
+  var fragments = Fragments {
+    upper_pairs: [0; block_lanes],
+    lower_pairs: [0; block_lanes],
+    across,
+    down,
+    light: block(k => fraction_of(light[k] >> 1)),
+    haze: haze.fractions_at(block(k => i32(logs[k]))),
+  }
+
+  fetch(upper_places, texture.bytes, edit fragments.upper_pairs)
+  fetch(lower_places, texture.bytes, edit fragments.lower_pairs)
+  colours = fragments.weighed_colours(upper.shares, lower.shares, whole.shares, haze.colour)
+  TintBlock { colours, opacities: whole.opacities }
+}
+
+inline fn weights_at(surface: Surface, x: Pixel, y: Pixel) -> Weights? {
+  var upper: Planes = [[0; lanes]; 3], lower: Planes = [[0; lanes]; 3]
+  for corner in 0..3 {
+    plane = surface.planes[corner]
+    start = plane.at_origin + plane.per_row * y + plane.per_column * x
+    upper[corner] = row(k => PlaneValue(start + plane.per_column * k))
+    lower[corner] = row(k => PlaneValue(start + plane.per_column * k + plane.per_row))
+  }
+
+  var weights = Weights()
+  weights.begin(upper, lower)
+  if weights.divide() { weights } else { none }
+}
+
+// Blends the corners' values. It adds a half, so that halving this rounds to the nearest.
+inline fn in_halves(corners: [i32; 3], weights: Weights) -> Block<u32> {
+  [a, b, c] = corners
+  moved = weights.blend(block(_ => b -% a), block(_ => c -% a))
+  block(k => moved[k] +% (u32.wrap(a) <<% 1) +% 1)
+}
+
+// As `mix_tints` finds for each lane: the mixture's opacity, and the second colour's share in it.
+data Weighed { opacities: Block<Opacity>, shares: Block<u32> }
+
+inline fn weigh_pairs(places: Block<u32>, across: Block<u32>, texture: Texture) -> Weighed {
+  if not texture.is_see_through() {
+    return weigh([solid; block_lanes], [solid; block_lanes], across)
+  }
+
+  texels = block(k => places[k] / texel_size)
+  (lefts, rights) = (texture.opacities[..texture.opacities.size - 1], texture.opacities[1..])
+  weigh(block(k => lefts[texels[k]]), block(k => rights[texels[k]]), across)
+}
+
+// The second byte of each place is the share that an ordinary texture would give to `b`.
+inline fn weigh(a: Block<Opacity>, b: Block<Opacity>, places: Block<u32>) -> Weighed {
+  of_b = block(k => (places[k] >> 8) & 255)
+  if not rows.any(k => a[k] != b[k]) { return Weighed { opacities: a, shares: of_b } }
+
+  sums = block(k => weighted_sum(a[k], b[k], of_b[k]))
+  Weighed {
+    opacities: block(k => Opacity((sums[k] + 128) >> 8)),
+    shares: shares_of(block(k => b[k] * of_b[k]), sums),
+  }
+}
+
+type WeightedSum = u32 where it <= 256 * solid
+
+inline fn weighted_sum(a: Opacity, b: Opacity, of_b: Share) -> WeightedSum {
+  a * (256 - of_b) + b * of_b
+}
+
+// Each part as a share of its whole, to the nearest 256th. Lanes can't divide, so this is long
+// division, to one more bit than that.
+inline fn shares_of(parts: Block<u32>, wholes: Block<WeightedSum>) -> Block<u32> {
+  var left = parts, found: Block<u32> = [0; block_lanes]
+  for _ in 0..9 {
+    for k in 0..block_lanes {
+      twice = left[k] <<% 1
+      found[k] = (found[k] <<% 1) | if twice >= wholes[k] { u32(1) } else { 0 }
+      left[k] = if twice >= wholes[k] { twice -% wholes[k] } else { twice }
+    }
+  }
+
+  block(k => (found[k] +% 1) >> 1)
+}
