@@ -2,6 +2,8 @@
 
 must not panic
 
+part proofs/layers
+
 import ./colour { Colour }
 import ./depth { Nearness }
 import ./opacity { Opacity, Tint, opacity_bits, solid }
@@ -10,11 +12,22 @@ pub data Layer { nearness: Nearness, tint: Tint }
 
 // Takes the layers in submission order, and leaves them from the top one down.
 pub inline fn mix_layers(edit layers: [Layer], behind: Colour) -> Colour {
-  // The sort is stable, so the first stays on top of others at its depth.
+  // None is dropped or repeated, the nearer is on top, and the first is on top at equal depth.
+  claim is_permutation(layers, old layers)
+  claim every i in 1..layers.size { layers[i - 1].nearness >= layers[i].nearness }
+  claim keeps_ties(layers, old layers, (a, b) => -a.nearness < -b.nearness)
+
+  claim result == mixture_of(layers, behind).rounded() and result >> 24 == 0
+
   layers.sort_by(layer => -layer.nearness)
 
   var mixture = Mixture(behind)
-  for layer in reverse layers { mixture = mixture.under(layer.tint) }
+  for at, layer in reverse layers {
+    invariant mixture == mixture_of(layers[at..], behind)
+
+    mixture = mixture.under(layer.tint)
+  }
+
   mixture.rounded()
 }
 
@@ -41,6 +54,8 @@ inline fn Mixture.under(self, tint: Tint) -> Mixture {
 }
 
 inline fn mix_channel(behind: Channel, over: Channel, opacity: Opacity) -> Channel {
+  claim 2 * (result * solid - over * opacity - behind * (solid - opacity)).abs() <= solid
+
   behind + (((over - behind) * opacity + solid / 2) >> opacity_bits)
 }
 

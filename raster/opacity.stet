@@ -16,6 +16,14 @@ pub data Tint { colour: Colour, opacity: Opacity }
 
 // The texel's top byte is its opacity. A clear texel's colour is forgotten here.
 pub fn Tint.of_texel(texel: u32) -> Tint {
+  claim if texel >> 24 == 0 {
+    result.opacity == 0 and result.colour == 0
+  } else {
+    result.colour == texel & 0xff_ffff
+  }
+
+  claim (255 * Int(result.opacity) - Int(texel >> 24) * solid).abs() <= 127
+
   byte = Int(texel >> 24)
   Tint {
     colour: if byte == 0 { 0 } else { texel & 0xff_ffff },
@@ -24,22 +32,44 @@ pub fn Tint.of_texel(texel: u32) -> Tint {
 }
 
 pub inline fn Tint.faded(self, share: Share) -> Tint {
+  claim result.colour == @colour
+  claim (256 * Int(result.opacity) - Int(@opacity) * share).abs() <= 128
+
   Tint { colour: @colour, opacity: u32((Int(@opacity) * share + 128) >> 8) }
 }
 
-// For two that are equally opaque, the colour is exactly what `mix` gives.
 pub inline fn mix_tints(a: Tint, b: Tint, of_b: Share) -> Tint {
+  claim (256 * Int(result.opacity) - Int(a.opacity) * (256 - of_b) - Int(b.opacity) * of_b).abs()
+    <= 128
+  claim if a.opacity == b.opacity { result.colour == mix(a.colour, b.colour, of_b) }
+
+  // A clear colour leaves no trace in anything that can be seen.
+  claim if result.opacity > 0 and a.opacity == 0 { result.colour == b.colour & 0xff_ffff }
+  claim if result.opacity > 0 and b.opacity == 0 { result.colour == a.colour & 0xff_ffff }
+
   if a.opacity == b.opacity {
     return Tint { colour: mix(a.colour, b.colour, of_b), opacity: a.opacity }
   }
 
   (from_a, from_b) = (Int(a.opacity) * (256 - of_b), Int(b.opacity) * of_b)
   sum = from_a + from_b
-  share = if sum == 0 { 0 } else { (256 * from_b + sum / 2) / sum }
-  Tint { colour: mix(a.colour, b.colour, u32(share)), opacity: u32((sum + 128) >> 8) }
+  proof mixing_keeps_the_ends(a.colour, b.colour)
+  Tint { colour: mix(a.colour, b.colour, share_of(from_b, sum)), opacity: u32((sum + 128) >> 8) }
 }
 
-// And for four, it's exactly what `average` gives.
+// To the nearest 256th.
+inline fn share_of(part: Int, whole: Int) -> Share {
+  require 0 <= part <= whole <= 256 * solid
+  claim if part == 0 { result == 0 } else { part < whole or result == 256 }
+
+  if whole == 0 { 0 } else { u32((256 * part + whole / 2) / whole) }
+}
+
+proof fn mixing_keeps_the_ends(a: Colour, b: Colour) {
+  claim mix(a, b, 0) == a & 0xff_ffff and mix(a, b, 256) == b & 0xff_ffff
+}
+
+// For four that are equally opaque, the colour is exactly what `average` gives.
 pub fn average_tints(four: [Tint; 4]) -> Tint {
   [a, b, c, d] = four
   sum = Int(a.opacity) + b.opacity + c.opacity + d.opacity

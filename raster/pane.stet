@@ -5,20 +5,21 @@
 import cpu/simd
 import ./batch { Batch, Piece }
 import ./colour { Colour }
-import ./depth { DepthPlane, Nearness }
-import ./depth_buffer { DepthBuffer, first_rank, rank_bits, rank_of }
+import ./depth { DepthPlane }
+import ./depth_buffer { DepthBuffer, first_rank, is_owned, rank_bits, rank_of }
 import ./grid { Tile, max_tile_width }
 import ./layers { Layer, mix_layers }
 import ./mesh { Object }
 import ./outline { Pixel, Point, Rect, run_from }
+import ./placing { fits_lanes }
 import ./pose { axes_of }
-import ./rows { BlockLane, Lane, Row, block_lanes, high_of, lanes, low_of, row, row_bits }
+import ./rows { BlockLane, Row, block_lanes, high_of, lanes, low_of, row, row_bits }
 import ./shader { holds_tile }
-import ./shape_row { ShapeRow }
+import ./shape_row { ShapeRow, is_on_grid }
 import ./sky { Haze }
 import ./spans { Spans }
 import ./surface { Surface }
-import ./tint_block { TintBlock, suits_lanes, tints_of }
+import ./tint_block { Depth, TintBlock, suits_lanes, tints_of }
 import ./triple { map_three }
 import ./view { Side, View }
 
@@ -35,12 +36,14 @@ data Pane {
 
 // The panes that reach a band, in submission order.
 pub type Panes { all: List<Pane> = [], widths: Spans = Spans() }
+  claim @widths.size == @all.size
 
 pub fn Panes.new() -> Panes { Panes {} }
 
 // Adds the piece's triangles that may reach the band.
 pub fn Panes.add(edit self, batch: Batch, piece: Piece, band: Rect, objects: [Object], view: View) {
   from objects
+  proved require piece.suits(objects, view), batch.has_corners(), batch.has_outlines_of(piece)
 
   object = objects[piece.object]
   axes = axes_of(object.pose)
@@ -51,7 +54,7 @@ pub fn Panes.add(edit self, batch: Batch, piece: Piece, band: Rect, objects: [Ob
     triangle = object.mesh.triangles[piece.first_triangle + lane]
     vertices = map_three(triangle, at => object.mesh.vertices[at])
     offsets = map_three(vertices, it => view.offset_of(it.position, object.pose.position, axes))
-    corners = corners_of(batch, piece, lane)
+    corners = corners_of(batch, piece, lane, view)
     area = outline.bounds(corners, view.width, view.height) else continue
 
     surface = Surface(vertices, offsets, object.texture, view)
@@ -69,39 +72,51 @@ pub fn Panes.add(edit self, batch: Batch, piece: Piece, band: Rect, objects: [Ob
 }
 
 // As the first stage snapped or clipped them.
-fn corners_of(batch: Batch, piece: Piece, lane: BlockLane) -> List<Point> {
+fn corners_of(batch: Batch, piece: Piece, lane: BlockLane, _view: View) -> List<Point> {
+  proved require batch.has_corners(), batch.has_outlines_of(piece)
+  proved require has_bit(piece.outlined, lane)
+    or every k in 0..3 { piece.placed.fits(piece.corners[k][lane], _view) }
+
   if (piece.outlined >> lane) & 1 == 1 {
     return copy batch.corners_of(batch.outline_of(piece, lane))
   }
 
-  piece.corners.map(at => {
-    both = piece.placed.points[at[lane]]
-    Point { x: low_of(both), y: high_of(both) }
-  })
+  var corners = List<Point>()
+  for k in 0..3 {
+    vertex = piece.corners[k][lane]
+    both = piece.placed.points[vertex]
+    prove is_on_grid(both) by {
+      unfold fits_lanes(both, piece.placed.grounds[vertex], piece.placed.heights[vertex], _view)
+    }
+
+    corners.push(Point { x: low_of(both), y: high_of(both) })
+  }
+
+  corners
 }
 
 // A tile's solid surfaces.
 pub data Backdrop { tile: Tile, buffer: read DepthBuffer, shapes: [ShapeRow] }
 
-// A bit for each pixel of a row of lanes where a layer would be on top. An object is wholly solid
-// or wholly see-through, so the order of the objects settles a tie.
-inline fn Backdrop.shows(
-  self,
-  column: Int,
-  down: Int,
-  nearness: Row<Nearness>,
-  order: Size,
-) -> u32 {
+// Each of the tile's pixels is the sky's, or belongs to one of the shapes.
+pub spec fn Backdrop.is_valid(self) -> Bool { @buffer.is_owned(@tile, @shapes.size * lanes) }
+
+// A bit for each pixel of a row of lanes where a layer wouldn't be hidden. An object is wholly
+// solid or wholly see-through, so the order of the objects settles a tie.
+inline fn Backdrop.shows(self, column: Int, down: Int, nearness: Row<Depth>, order: Size) -> u32 {
+  require 0 <= column * lanes < @tile.right - @tile.left, 0 <= down < @tile.bottom - @tile.top
+  proved require @is_valid()
+
   keys = @buffer.keys[column][down]
   var shown = row_bits(k => nearness[k] > keys[k] >> rank_bits)
-  ties = row_bits(k => nearness[k] == keys[k] >> rank_bits)
-  if ties == 0 { return shown }
+  if row_bits(k => nearness[k] == keys[k] >> rank_bits) == 0 { return shown }
 
-  for k in 0..lanes {
+  for k in 0..min(@tile.right - @tile.left - column * lanes, lanes) {
+    if nearness[k] != keys[k] >> rank_bits { continue }
+
+    prove is_owned(@buffer.key_at(column * lanes + k, down), @shapes.size * lanes)
     shape = first_rank - rank_of(keys[k])
-    if (ties >> k) & 1 == 1 and order < @shapes[shape / lanes].objects[shape % lanes] {
-      shown |= u32(1) << k
-    }
+    if order < @shapes[shape / lanes].objects[shape % lanes] { shown |= u32(1) << k }
   }
 
   shown
@@ -119,7 +134,7 @@ pub fn Panes.lay_over(
   edit pixels: [Colour],
   stride: Side,
 ) {
-  proved require holds_tile(pixels.size, stride, backdrop.tile)
+  proved require backdrop.is_valid(), holds_tile(pixels.size, stride, backdrop.tile)
 
   tile = backdrop.tile
   var reaching = List<Size>(), heights = Spans()
@@ -155,75 +170,88 @@ fn mix_row(edit stacks: [List<Layer>; max_tile_width], edit pixels: [Colour]) {
 
 // Adds a layer to each pixel of two rows that the pane covers, unless it's hidden or clear there.
 simd fn Pane.add_layers(self, top: Pixel, backdrop: Backdrop, haze: Haze, edit stacks: Stacks) {
-  simd.enable_gathers()
-  tile = backdrop.tile
-  covered = [@coverage(top, tile), @coverage(top + 1, tile)]
-  var rest = covered[0] | covered[1]
-  while rest != 0 {
-    decreases rest
+  require backdrop.tile.top <= top < backdrop.tile.bottom
+  proved require backdrop.is_valid()
 
-    column = rest.trailing_zeros() / lanes
+  simd.enable_gathers()
+  (tile, area) = (backdrop.tile, @area.within(backdrop.tile))
+  covered = [@coverage(top, tile), @coverage(top + 1, tile)]
+  for column in (area.left - tile.left) / lanes..(area.right - tile.left).ceil_div(lanes) {
     (across, left) = (column * lanes, tile.left + column * lanes)
-    rest &= ~(u64(255) << across)
+    var shown = [u32((covered[0] >> across) & 255), u32((covered[1] >> across) & 255)]
+    if (shown[0] | shown[1]) == 0 { continue }
 
     nearness = [@nearness_from(left, top), @nearness_from(left, top + 1)]
-    var shown = [u32(0); 2]
-    for down in 0..2 {
-      in_front = backdrop.shows(column, top - tile.top + down, nearness[down], @order)
-      shown[down] = u32((covered[down] >> across) & 255) & in_front
+    shown[0] &= backdrop.shows(column, top - tile.top, nearness[0], @order)
+    if top + 1 < tile.bottom {
+      shown[1] &= backdrop.shows(column, top - tile.top + 1, nearness[1], @order)
     }
 
     if (shown[0] | shown[1]) == 0 { continue }
 
-    tints = @tints_at(left, top, nearness, shown, haze)
+    tints = @tints_at(left, top, nearness, haze)
     for down in 0..2 {
-      each_bit(shown[down] & row_bits(k => tints.opacities[2 * k + down] > 0), k => {
-        tint = tints.at(2 * k + down).faded(@object.opacity)
-        stacks[down][across + k].push(Layer { nearness: nearness[down][k], tint })
-      })
+      @push_layers(
+        shown[down],
+        tints,
+        down,
+        nearness[down],
+        edit stacks[down][across..across + lanes],
+      )
     }
   }
 }
 
-inline fn each_bit(bits: u32, visit: fn(Lane)) {
-  var rest = bits
+// For the pixels of one of a block's rows that have their bit in `shown`.
+inline fn Pane.push_layers(
+  self,
+  shown: u32,
+  tints: TintBlock,
+  down: Int,
+  nearness: Row<Depth>,
+  edit stacks: [List<Layer>],
+) {
+  require 0 <= down <= 1, stacks.size == lanes
+
+  var rest = shown & row_bits(k => tints.opacities[2 * k + down] > 0)
   while rest != 0 {
-    visit(rest.trailing_zeros() % lanes)
+    decreases rest
+
+    k = rest.trailing_zeros() % lanes
+    stacks[k].push(Layer {
+      nearness: nearness[k],
+      tint: tints.at(2 * k + down).faded(@object.opacity),
+    })
+
     rest &= rest - 1
   }
 }
 
-// Of the block that begins at (x, y). Only the pixels that have their bit in `wanted` matter.
+// Of the block that begins at (x, y).
 inline fn Pane.tints_at(
   self,
   x: Pixel,
   y: Pixel,
-  nearness: [Row<Nearness>; 2],
-  wanted: [u32; 2],
+  nearness: [Row<Depth>; 2],
   haze: Haze,
 ) -> TintBlock {
   if @suits_lanes and tints_of(@surface, x, y, nearness, @object.texture, haze) is some(found) {
     return found
   }
 
-  @tints_singly(x, y, nearness, wanted, haze)
+  @tints_singly(x, y, nearness, haze)
 }
 
 // This is exact for any surface, but far slower.
-fn Pane.tints_singly(
-  self,
-  x: Pixel,
-  y: Pixel,
-  nearness: [Row<Nearness>; 2],
-  wanted: [u32; 2],
-  haze: Haze,
-) -> TintBlock {
+fn Pane.tints_singly(self, x: Pixel, y: Pixel, nearness: [Row<Depth>; 2], haze: Haze) -> TintBlock {
+  claim never panics
+
   var tints = TintBlock {}
-  for down in 0..2 {
-    each_bit(wanted[down], k => {
+  for down in 0..min(@area.bottom - y, 2) {
+    for k in 0..min(@area.right - x, lanes) {
       tint = @surface.tint_at(x + k, y + down, nearness[down][k], @object.texture, haze)
       (tints.colours[2 * k + down], tints.opacities[2 * k + down]) = (tint.colour, tint.opacity)
-    })
+    }
   }
 
   tints
@@ -236,6 +264,9 @@ fn Pane.coverage(self, y: Pixel, tile: Tile) -> u64 {
 
   var covered = u64(0), x = area.left
   while x < area.right {
+    invariant x >= area.left
+    decreases area.right - x
+
     run = run_from(@corners, x, y, area.right)
     if @object.sides.show(run.winding) {
       covered |= (u64.max_value() >> (64 - (run.end - x))) <<% (x - tile.left)
@@ -247,9 +278,11 @@ fn Pane.coverage(self, y: Pixel, tile: Tile) -> u64 {
   covered
 }
 
+type Step = Int where -7 << 59 <= it <= 7 << 59
+
 // As `DepthPlane.at` gives for a row of lanes.
-inline fn Pane.nearness_from(self, x: Pixel, y: Pixel) -> Row<Nearness> {
+inline fn Pane.nearness_from(self, x: Pixel, y: Pixel) -> Row<Depth> {
   first = @depth.narrowed_at(x, y)
-  steps = row(k => @depth.per_column * k)
-  row(k => @depth.limit(first +% steps[k]))
+  steps = row(k => Step(@depth.per_column * k))
+  row(k => Depth(@depth.limit(first + steps[k])))
 }

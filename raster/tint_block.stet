@@ -13,9 +13,12 @@ import ./sky { Haze }
 import ./surface { Surface }
 import ./surface_row { max_texel_bits }
 import ./survey { logs_of }
-import ./texture { Texture, texel_size }
+import ./texture { Texture, pair_size, texel_size }
 import ./triple { map_three }
 import ./weights { PlaneValue, Planes, Weights }
+
+// A surface's nearness, which is never the sky's.
+pub type Depth = Nearness where it > 0
 
 // A colour is meaningless where its opacity is 0.
 pub data TintBlock {
@@ -39,10 +42,12 @@ pub inline fn tints_of(
   surface: Surface,
   x: Pixel,
   y: Pixel,
-  nearness: [Row<Nearness>; 2],
+  nearness: [Row<Depth>; 2],
   texture: Texture,
   haze: Haze,
 ) -> TintBlock? {
+  claim never panics
+
   weights = try weights_at(surface, x, y)
   logs = logs_of(row(k => key_of(nearness[0][k], 0)), row(k => key_of(nearness[1][k], 0)))
   levels = block(k => max((surface.log_footprint +% octave -% 3 *% logs[k]) >> 7, 0))
@@ -54,6 +59,12 @@ pub inline fn tints_of(
   down = block(k => in_texels(v[k], height_bits[k]))
   upper_places = block(k => mixed_place(across[k], down[k], width_bits[k], height_bits[k]))
   lower_places = block(k => upper_places[k] +% stride_of(width_bits[k]))
+
+  prove every k in 0..block_lanes {
+    Int(max(upper_places[k], lower_places[k])) + pair_size <= texture.bytes.size
+  } by {
+    mixed_place_is_inside(across[k], down[k], width_bits[k], height_bits[k], texture)
+  }
 
   upper = weigh_pairs(upper_places, across, texture)
   lower = weigh_pairs(lower_places, across, texture)
@@ -101,19 +112,26 @@ inline fn in_halves(corners: [i32; 3], weights: Weights) -> Block<u32> {
 data Weighed { opacities: Block<Opacity>, shares: Block<u32> }
 
 inline fn weigh_pairs(places: Block<u32>, across: Block<u32>, texture: Texture) -> Weighed {
+  proved require every k in 0..block_lanes { Int(places[k]) + pair_size <= texture.bytes.size }
+
   if not texture.is_see_through() {
     return weigh([solid; block_lanes], [solid; block_lanes], across)
   }
 
   texels = block(k => places[k] / texel_size)
   (lefts, rights) = (texture.opacities[..texture.opacities.size - 1], texture.opacities[1..])
-  weigh(block(k => lefts[texels[k]]), block(k => rights[texels[k]]), across)
+  var left: Block<Opacity> = [0; block_lanes], right: Block<Opacity> = [0; block_lanes]
+  for k in 0..block_lanes { left[k] = lefts[texels[k]] }
+  for k in 0..block_lanes { right[k] = rights[texels[k]] }
+  weigh(left, right, across)
 }
 
 // The second byte of each place is the share that an ordinary texture would give to `b`.
 inline fn weigh(a: Block<Opacity>, b: Block<Opacity>, places: Block<u32>) -> Weighed {
-  of_b = block(k => (places[k] >> 8) & 255)
-  if not rows.any(k => a[k] != b[k]) { return Weighed { opacities: a, shares: of_b } }
+  of_b = block(k => Share((places[k] >> 8) & 255))
+  if not rows.any(k => a[k] != b[k]) {
+    return Weighed { opacities: a, shares: block(k => u32(of_b[k])) }
+  }
 
   sums = block(k => weighted_sum(a[k], b[k], of_b[k]))
   Weighed {

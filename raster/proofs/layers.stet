@@ -1,0 +1,140 @@
+// What a pixel's layers come to. Each list of them here runs from the top one down.
+
+part of layers
+
+spec fn mixture_of(layers: [Layer], behind: Colour) -> Mixture {
+  if layers.size == 0 { return Mixture(behind) }
+  mixture_of(layers[1..], behind).under(layers[0].tint)
+}
+
+// A clear layer changes nothing, and nothing shows through a solid one.
+pub proof fn ends_are_exact(layers: [Layer], behind: Colour) {
+  require layers.size > 0
+
+  spec (top, mixture) = (layers[0].tint, mixture_of(layers, behind))
+  claim if top.opacity == 0 { mixture == mixture_of(layers[1..], behind) }
+  claim if top.opacity == solid { mixture == Mixture(top.colour) }
+  claim Mixture(behind).rounded() == behind & 0xff_ffff
+}
+
+type Primary = red | green | blue
+
+spec fn Primary.of_colour(self, colour: Colour) -> Int {
+  match self {
+    :red => Int(colour) / 65_536 % 256
+    :green => Int(colour) / 256 % 256
+    :blue => Int(colour) % 256
+  }
+}
+
+spec fn Primary.of_mixture(self, mixture: Mixture) -> Int {
+  match self {
+    :red => mixture.red
+    :green => mixture.green
+    :blue => mixture.blue
+  }
+}
+
+// With no rounding at all, a channel is this over `denominator`.
+spec fn numerator(layers: [Layer], behind: Colour, primary: Primary) -> Int {
+  if layers.size == 0 { return primary.of_colour(behind) }
+  Tint { colour, opacity } = layers[0].tint
+  primary.of_colour(colour) * opacity * denominator(layers.size - 1)
+    + numerator(layers[1..], behind, primary) * (solid - opacity)
+}
+
+spec fn denominator(count: Int) -> Int {
+  claim result > 0
+
+  if count <= 0 { 1 } else { solid * denominator(count - 1) }
+}
+
+// Through up to 2^22 layers, however faint, a channel is within 1 of the true mixture's.
+pub proof fn rounding_does_not_build_up(layers: [Layer], behind: Colour, primary: Primary) {
+  require layers.size <= 1 << 22
+
+  spec found = primary.of_colour(mixture_of(layers, behind).rounded())
+  spec whole = denominator(layers.size)
+  claim (found * whole - numerator(layers, behind, primary)).abs() <= whole
+
+  drift_is_small(layers, behind, primary)
+  last_rounding(mixture_of(layers, behind), primary)
+  errors_add(
+    found,
+    primary.of_mixture(mixture_of(layers, behind)),
+    numerator(layers, behind, primary),
+    whole,
+    layers.size,
+  )
+}
+
+proof fn last_rounding(mixture: Mixture, primary: Primary) {
+  claim 2 * (primary.of_colour(mixture.rounded()) * solid - primary.of_mixture(mixture)).abs()
+    <= solid
+}
+
+proof fn errors_add(found: Int, kept: Int, exact: Int, whole: Int, count: Int) {
+  require whole > 0, count <= solid, 2 * (found * solid - kept).abs() <= solid
+  require 2 * (kept * whole - exact * solid).abs() <= count * whole
+  claim (found * whole - exact).abs() <= whole
+}
+
+// Each layer adds at most half of a channel's last bit.
+proof fn drift_is_small(layers: [Layer], behind: Colour, primary: Primary) {
+  spec kept = primary.of_mixture(mixture_of(layers, behind))
+  spec whole = denominator(layers.size)
+  claim 2 * (kept * whole - numerator(layers, behind, primary) * solid).abs() <= layers.size * whole
+
+  if layers.size == 0 {
+    widening_is_exact(behind, primary)
+  } else {
+    (rest, tint) = (layers[1..], layers[0].tint)
+    drift_is_small(rest, behind, primary)
+    one_layer_is_close(mixture_of(rest, behind), tint, primary)
+    drift_grows_slowly(
+      kept,
+      primary.of_mixture(mixture_of(rest, behind)),
+      primary.of_colour(tint.colour),
+      tint.opacity,
+      numerator(rest, behind, primary),
+      denominator(rest.size),
+      rest.size,
+    )
+  }
+}
+
+proof fn widening_is_exact(colour: Colour, primary: Primary) {
+  claim primary.of_mixture(Mixture(colour)) == primary.of_colour(colour) * solid
+}
+
+proof fn one_layer_is_close(below: Mixture, tint: Tint, primary: Primary) {
+  spec own = primary.of_colour(tint.colour) * solid * tint.opacity
+  spec rest = primary.of_mixture(below) * (solid - tint.opacity)
+  claim 2 * (primary.of_mixture(below.under(tint)) * solid - own - rest).abs() <= solid
+
+  widening_is_exact(tint.colour, primary)
+}
+
+proof fn drift_grows_slowly(
+  now: Int,
+  was: Int,
+  own: Int,
+  opacity: Int,
+  exact: Int,
+  whole: Int,
+  count: Int,
+) {
+  require whole > 0, count >= 0, 0 <= opacity <= solid
+
+  spec step = now * solid - own * solid * opacity - was * (solid - opacity)
+  spec drift = was * whole - exact * solid
+
+  require 2 * step.abs() <= solid, 2 * drift.abs() <= count * whole
+
+  spec next = own * opacity * whole + exact * (solid - opacity)
+  claim 2 * (now * (solid * whole) - next * solid).abs() <= (count + 1) * (solid * whole)
+
+  prove now * (solid * whole) - next * solid == step * whole + drift * (solid - opacity)
+  prove 2 * (step * whole).abs() <= solid * whole
+  prove 2 * (drift * (solid - opacity)).abs() <= count * whole * solid
+}
