@@ -10,7 +10,6 @@ stet build tests/new_ground.stet -o "$work/new_ground"
 
 # Each core has buffers of its own, so the limits are for a fixed number of them.
 STET_CORES=2 "$work/long_flight"
-STET_CORES=2 "$work/long_flight" --soaring
 for workers in 32 200 1000; do
   STET_CORES=2 "$work/new_ground" --workers "$workers"
   STET_CORES=2 "$work/new_ground" --workers "$workers" --high

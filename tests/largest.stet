@@ -1,7 +1,8 @@
 // Compares the largest image with the plain drawing, and then textures on each side of the size
-// where lanes give way to the plain arithmetic. slow/largest.sh runs this.
+// where lanes give way to the plain arithmetic. It does both with see-through things too.
+// slow/largest.sh runs this.
 
-import countryside { Texture }
+import countryside { Camera, Mesh, Object, Pose, Position, Renderer, Side, Sky, Texture, Vertex }
 import random
 import ./scenes
 
@@ -9,6 +10,24 @@ fn is_drawn(side: Int, focal_length: Int, textures: [Texture], seed: Int) -> Boo
   var rng = random.new(seed)
   scenes.compare_framed(side, side, focal_length, textures, edit rng) is some(colours)
     and colours > 1
+}
+
+// Whether so many sheets of faint glass that fill an image, in no order, tint every pixel like
+// this.
+fn are_sheets_mixed(side: Side, count: Int, expected: u32) -> Bool {
+  corners = [(-3, -1), (3, -1), (0, 3)].map(((x, z)) => Vertex {
+    position: Position { x: i32(x << 20), z: i32(z << 20) },
+  })
+
+  (mesh, texture) = (Mesh(corners, [[0, 1, 2]]), Texture.see_through(1, 1, [0x01_ff_ff_ff]))
+  var objects = List<Object>(), renderer = Renderer(side, side)
+  for k in 0..count {
+    pose = Pose { position: Position { y: i32(1000 + k * 7919 % count) } }
+    objects.push(Object { mesh, texture, pose, opacity: if count == 1 { 256 } else { 1 } })
+  }
+
+  renderer.draw(Camera { pose: Pose {}, focal_length: side }, Sky { colour: 0 }, objects)
+  renderer.pixels.all(pixel => pixel == expected)
 }
 
 fn main() -> u8 {
@@ -23,6 +42,24 @@ fn main() -> u8 {
     for seed in 0..40 {
       if not is_drawn(512, 512, textures, seed) {
         Log.line("scene {seed} with 2^{width_bits} by 2^{height_bits} texels is blank, or differs")
+        return 1
+      }
+    }
+  }
+
+  // 255 * (1 - (1 - 1 / 65,280)^100,000) is 199.9.
+  if not (are_sheets_mixed(16_384, 1, 0x01_01_01) and are_sheets_mixed(64, 100_000, 0xc8_c8_c8)) {
+    Log.line("the largest image, or the one with the most layers, isn't tinted as it should be")
+    return 1
+  }
+
+  for (width_bits, height_bits) in [(13, 16), (16, 14)] {
+    textures = [scenes.cut_out(width_bits, height_bits, edit rng)]
+    for seed in 0..40 {
+      if not is_drawn(512, 512, textures, seed) {
+        Log.line(
+          "cut-out {seed} with 2^{width_bits} by 2^{height_bits} texels is blank, or differs"
+        )
         return 1
       }
     }

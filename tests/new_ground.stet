@@ -18,8 +18,9 @@ const allowance = 8
 
 // Measures the memory of a flight over new ground.
 data Options {
-  workers: WorkerCount,  // how many jobs each stage is divided into
-  high: Bool = false,    // fly so high that every triangle is too far away for lanes
+  workers: WorkerCount,       // how many jobs each stage is divided into
+  high: Bool = false,         // fly so high that every triangle is too far away for lanes
+  see_through: Bool = false,  // fade the ground
 }
 
 Options is cli.Cli
@@ -57,7 +58,12 @@ fn main() -> u8 {
   var objects = List<Object>()
   for k in 0..fields {
     pose = Pose { position: Position { y: i32(k * field_size) } }
-    objects.push(Object { mesh, texture, pose })
+    objects.push(Object {
+      mesh,
+      texture,
+      pose,
+      opacity: if options.see_through { 128 } else { 256 },
+    })
   }
 
   var renderer = Renderer(128, 1024, workers: options.workers)
