@@ -33,4 +33,4 @@ None.
 - Opacities are kept to one part in 2^22, even in mipmaps. A layer's own colour is rounded to whole numbers, as a solid surface's is, and the pixel is only rounded once all its layers are mixed.
 - Tiles of only a few pixels are much slower, since each sets up its own triangles.
 - A job takes whole rows of tiles, so an image that's only a few pixels high is coloured by one thread.
-- A renderer keeps its image and its lists of patches between frames. It frees the lists once they have over twice the room that its busiest frame has needed. A job's buffers for one tile are made and freed in each frame.
+- A renderer keeps its image and its lists of patches between frames. It frees the lists once they have over twice the room that its busiest frame has needed. A job's buffers for one tile, and its lists of see-through triangles and layers, are made and freed in each frame.
