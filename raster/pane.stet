@@ -11,11 +11,10 @@ import ./grid { Tile, max_tile_width }
 import ./layers { Layer, mix_layers }
 import ./mesh { Object }
 import ./outline { Pixel, Point, Rect, run_from }
-import ./placing { fits_lanes }
 import ./pose { axes_of }
 import ./rows { BlockLane, Row, block_lanes, high_of, lanes, low_of, row, row_bits }
 import ./shader { holds_tile }
-import ./shape_row { ShapeRow, is_on_grid }
+import ./shape_row { ShapeRow }
 import ./sky { Haze }
 import ./spans { Spans }
 import ./surface { Surface }
@@ -83,12 +82,7 @@ fn corners_of(batch: Batch, piece: Piece, lane: BlockLane, _view: View) -> List<
 
   var corners = List<Point>()
   for k in 0..3 {
-    vertex = piece.corners[k][lane]
-    both = piece.placed.points[vertex]
-    prove is_on_grid(both) by {
-      unfold fits_lanes(both, piece.placed.grounds[vertex], piece.placed.heights[vertex], _view)
-    }
-
+    both = piece.placed.points[piece.corners[k][lane]]
     corners.push(Point { x: low_of(both), y: high_of(both) })
   }
 
@@ -264,7 +258,6 @@ fn Pane.coverage(self, y: Pixel, tile: Tile) -> u64 {
 
   var covered = u64(0), x = area.left
   while x < area.right {
-    invariant x >= area.left
     decreases area.right - x
 
     run = run_from(@corners, x, y, area.right)

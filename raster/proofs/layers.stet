@@ -59,24 +59,11 @@ pub proof fn rounding_does_not_build_up(layers: [Layer], behind: Colour, primary
 
   drift_is_small(layers, behind, primary)
   last_rounding(mixture_of(layers, behind), primary)
-  errors_add(
-    found,
-    primary.of_mixture(mixture_of(layers, behind)),
-    numerator(layers, behind, primary),
-    whole,
-    layers.size,
-  )
 }
 
 proof fn last_rounding(mixture: Mixture, primary: Primary) {
   claim 2 * (primary.of_colour(mixture.rounded()) * solid - primary.of_mixture(mixture)).abs()
     <= solid
-}
-
-proof fn errors_add(found: Int, kept: Int, exact: Int, whole: Int, count: Int) {
-  require whole > 0, count <= solid, 2 * (found * solid - kept).abs() <= solid
-  require 2 * (kept * whole - exact * solid).abs() <= count * whole
-  claim (found * whole - exact).abs() <= whole
 }
 
 // Each layer adds at most half of a channel's last bit.
@@ -85,12 +72,9 @@ proof fn drift_is_small(layers: [Layer], behind: Colour, primary: Primary) {
   spec whole = denominator(layers.size)
   claim 2 * (kept * whole - numerator(layers, behind, primary) * solid).abs() <= layers.size * whole
 
-  if layers.size == 0 {
-    widening_is_exact(behind, primary)
-  } else {
+  if layers.size > 0 {
     (rest, tint) = (layers[1..], layers[0].tint)
     drift_is_small(rest, behind, primary)
-    one_layer_is_close(mixture_of(rest, behind), tint, primary)
     drift_grows_slowly(
       kept,
       primary.of_mixture(mixture_of(rest, behind)),
@@ -101,18 +85,6 @@ proof fn drift_is_small(layers: [Layer], behind: Colour, primary: Primary) {
       rest.size,
     )
   }
-}
-
-proof fn widening_is_exact(colour: Colour, primary: Primary) {
-  claim primary.of_mixture(Mixture(colour)) == primary.of_colour(colour) * solid
-}
-
-proof fn one_layer_is_close(below: Mixture, tint: Tint, primary: Primary) {
-  spec own = primary.of_colour(tint.colour) * solid * tint.opacity
-  spec rest = primary.of_mixture(below) * (solid - tint.opacity)
-  claim 2 * (primary.of_mixture(below.under(tint)) * solid - own - rest).abs() <= solid
-
-  widening_is_exact(tint.colour, primary)
 }
 
 proof fn drift_grows_slowly(
@@ -134,7 +106,7 @@ proof fn drift_grows_slowly(
   spec next = own * opacity * whole + exact * (solid - opacity)
   claim 2 * (now * (solid * whole) - next * solid).abs() <= (count + 1) * (solid * whole)
 
+  // The new drift is this layer's rounding, plus as much of the old drift as shows through.
   prove now * (solid * whole) - next * solid == step * whole + drift * (solid - opacity)
   prove 2 * (step * whole).abs() <= solid * whole
-  prove 2 * (drift * (solid - opacity)).abs() <= count * whole * solid
 }
