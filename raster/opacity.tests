@@ -1,5 +1,5 @@
-import arrays
 import ./colour { average }
+import ./triple { map_three }
 
 const clear_magenta = Tint { colour: 0xff_00_ff, opacity: 0 }
 const solid_green = Tint { colour: 0x00_ff_00, opacity: solid }
@@ -27,12 +27,13 @@ test "a mixed channel is within 1 of the weighted mean" (a: Tint, b: Tint, of_b:
   mixed = mix_tints(a, b, of_b)
   expect (256 * Int(mixed.opacity) - from_a - from_b).abs() <= 128
   for shift in [0, 8, 16] {
-    [x, y, found] = arrays.map([a, b, mixed], tint => Int((tint.colour >> shift) & 255))
+    [x, y, found] = map_three([a, b, mixed], tint => Int((tint.colour >> shift) & 255))
     expect (found * (from_a + from_b) - x * from_a - y * from_b).abs() <= from_a + from_b
   }
 }
 
 test "equally opaque colours average as ordinary ones do" (four: [Colour; 4], opacity: Opacity) {
-  averaged = average_tints(arrays.map(four, colour => Tint { colour, opacity }))
+  [a, b, c, d] = four.map(colour => Tint { colour, opacity }) else panic("there are four")
+  averaged = average_tints([a, b, c, d])
   expect averaged == Tint { colour: if opacity == 0 { 0 } else { average(four) }, opacity }
 }
