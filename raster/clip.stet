@@ -10,7 +10,7 @@ import ./view { ClipPoint, ClipValue, NearDistance, View, clip_bits, guard_bits 
 type Boundary = near | left | right | top | bottom
 
 // Negative for a point that the boundary cuts off.
-fn Boundary.margin(self, point: ClipPoint, near: NearDistance) -> Int {
+fn Boundary.margin(self, point: ClipPoint, near: NearDistance) -> i128 {
   match self {
     :near => point.w - (near << clip_bits)
     :left => point.w + point.x
@@ -55,7 +55,7 @@ fn project(across: ClipValue, w: ClipValue) -> Int {
   require w > 0, -w <= across <= w
   claim -guard <= result <= guard
 
-  Int((i128(across + w) * guard + w / 2) / w) - guard
+  Int(((across + w) * guard + w / 2) / w) - guard
 }
 
 // Scratch space, which is kept from one triangle to the next.
@@ -159,14 +159,22 @@ fn crossing(a: ClipPoint, b: ClipPoint, boundary: Boundary, near: NearDistance) 
   }
 }
 
-type Weight = Int where 0 <= it < 1 << 62
+type Weight = i128 where 0 <= it < 1 << 70
 
 // This has to round toward zero. That keeps x and y between -w and w, so rounding never moves a
 // point back outside a boundary.
 fn mean(a: ClipValue, of_a: Weight, b: ClipValue, of_b: Weight) -> ClipValue {
   require of_a + of_b > 0
+  claim result == (a * of_a + b * of_b) / (of_a + of_b)
 
-  Int((i128(a) * of_a + i128(b) * of_b) / (of_a + of_b))
+  // The sum of those products may not fit in an i128, so this steps up from the lower end.
+  (low, high, of_high) = if a <= b { (a, b, of_b) } else { (b, a, of_a) }
+  below = low + ((high - low).mul_div(of_high, of_a + of_b, :floor) else never)
+  if below >= 0 {
+    below
+  } else {
+    low + ((high - low).mul_div(of_high, of_a + of_b, :ceiling) else never)
+  }
 }
 
 // The two triangles on an edge clip it at the same point.

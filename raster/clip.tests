@@ -48,6 +48,19 @@ test "any triangle can be clipped" (triangle: [ClipPoint; 3], near: NearDistance
   _ = outline_of(triangle, test_view(near))
 }
 
+test "a mean is rounded toward zero, even when its products need over 128 bits" {
+  (far, heavy) = ((i128(1) << 69) - 1, (i128(1) << 69) + 1)
+  sign = each(1, -1)
+  expect mean(sign * far, heavy, sign * (3 - far), heavy) == sign
+  expect mean(sign * far, heavy, sign * (1 - far), heavy) == 0
+  expect mean(sign * far, 0, sign * -far, heavy) == sign * -far
+}
+
+test "a mean is the plain one wherever that fits" (a: i32, of_a: u16, b: i32, of_b: u16) {
+  whole = Int(of_a) + of_b + 1
+  expect mean(a, Int(of_a) + 1, b, of_b) == (Int(a) * (Int(of_a) + 1) + Int(b) * of_b) / whole
+}
+
 // The eye is inside each of these octahedra, so their faces have to tile the image.
 test "each pixel belongs to exactly one face of a room around the eye" {
   var rng = random.new(1)

@@ -18,7 +18,7 @@ pub type Nearness = Int where 0 <= it < 1 << (nearness_bits + 1)
 
 // How far ahead a corner is, in whole units.
 pub type Distance = Int where 0 < it <= max_distance
-pub const max_distance = 1 << 37
+pub const max_distance = 1 << 45
 
 // These leave room for any plane that isn't edge-on.
 const max_slope = 1 << 59
@@ -121,8 +121,8 @@ pub fn DepthPlane.new(corners: [Offset; 3], ahead: [ClipValue; 3], view: View) -
     )
   }
 
-  least = max(min(ahead[0], min(ahead[1], ahead[2])) >> clip_bits, view.near)
-  most = max(max(ahead[0], max(ahead[1], ahead[2])) >> clip_bits, view.near) + 1
+  least = max(Int(min(ahead[0], min(ahead[1], ahead[2])) >> clip_bits), view.near)
+  most = max(Int(max(ahead[0], max(ahead[1], ahead[2])) >> clip_bits), view.near) + 1
 
   (farthest, nearest) = (far_limit(most, view), near_limit(least, view))
   edge_on = DepthPlane { per_column: 0, per_row: 0, at_origin: 0, farthest, nearest }

@@ -351,7 +351,7 @@ inline fn gradient_of(normals: Row<Int>, volumes: Row<Int>, by_size: Divisors) -
   gradients
 }
 
-inline fn Vectors.ahead(self, view: View) -> Row<view.ClipValue> {
+inline fn Vectors.ahead(self, view: View) -> Row<view.NarrowValue> {
   claim every k in 0..lanes {
     if @is_close(k) { result[k] == view.to_clip(@offset(k)).w }
   }

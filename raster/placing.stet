@@ -14,7 +14,7 @@ import ./rows {
   Block, BlockLane, Lane, Row, block, block_lanes, high_of, lanes, low_of, pair, row,
   times_unsigned,
 }
-import ./view { ClipPoint, ClipValue, Offset, View, clip_bits, close_bits, guard_bits, is_close }
+import ./view { ClipPoint, NarrowValue, Offset, View, clip_bits, close_bits, guard_bits, is_close }
 
 // A patch's vertices as the camera sees them. Those in `awkward` are meaningless, because they have
 // to be clipped or aren't close.
@@ -65,7 +65,7 @@ pub spec fn Placed.fits(self, lane: BlockLane, view: View) -> Bool {
 }
 
 // Half of a patch's vertices in clip space.
-data ClipRow { x: Row<ClipValue>, y: Row<ClipValue>, w: Row<ClipValue> }
+data ClipRow { x: Row<NarrowValue>, y: Row<NarrowValue>, w: Row<NarrowValue> }
 data Half { grounds: Row<Int>, heights: Row<Int>, clip: ClipRow, far: u32 }
 
 // None if the whole patch is off the image.
@@ -148,7 +148,7 @@ inline fn is_off_image(a: ClipRow, b: ClipRow, view: View) -> Bool {
 type Reach = Int where -1 << 62 < it < 1 << 62
 
 // A little more than x or y at the image's side.
-inline fn reach(w: Row<ClipValue>, side: view.Side) -> Row<Reach> {
+inline fn reach(w: Row<NarrowValue>, side: view.Side) -> Row<Reach> {
   row(k => Reach(((w[k] >> guard_bits) + 1) * (side / 2 + 1)))
 }
 
@@ -175,7 +175,7 @@ const band_bits = guard_bits + subpixel_bits
 
 // The guess is the answer or one less. So the remainder is small, and its low 64 bits are all of
 // it.
-inline fn project(across: ClipValue, w: ClipValue, zeros: Zeros, reciprocal: Int) -> Int {
+inline fn project(across: NarrowValue, w: NarrowValue, zeros: Zeros, reciprocal: Int) -> Int {
   spec is_inside = w > 0 and -w <= across <= w and is_inverse(w, zeros, reciprocal)
   claim if is_inside {
     result == (((across + w) << band_bits) + w / 2) / w - (1 << band_bits)

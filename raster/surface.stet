@@ -13,7 +13,10 @@ import ./opacity { Tint }
 import ./outline { Pixel }
 import ./sky { Haze }
 import ./texture { Sample, Texture, filtered_tint, sample, texture_span }
-import ./view { ClipPoint, Offset, View, guard_bits }
+import ./triple { map_three }
+import ./view {
+  ClipPoint, ClipValue, NarrowPoint, NarrowValue, Offset, View, guard_bits, narrow_bits,
+}
 
 pub const plane_bits = 44
 
@@ -74,7 +77,7 @@ pub type Product = i128 where -1 << 123 < it < 1 << 123
 // The line through two points of clip space.
 pub data Line { x: Product, y: Product, w: Product }
 
-pub fn line_through(a: ClipPoint, b: ClipPoint) -> Line {
+pub fn line_through(a: NarrowPoint, b: NarrowPoint) -> Line {
   Line {
     x: i128(a.y) * b.w - i128(a.w) * b.y,
     y: i128(a.w) * b.x - i128(a.x) * b.w,
@@ -85,7 +88,7 @@ pub fn line_through(a: ClipPoint, b: ClipPoint) -> Line {
 // A corner's weight is 0 along the opposite edge. Only the ratios matter, so all three are scaled
 // down together until they fit.
 pub fn weight_planes(corners: [Offset; 3], is_reversed: Bool, view: View) -> [WeightPlane; 3] {
-  (a, b, c) = (view.to_clip(corners[0]), view.to_clip(corners[1]), view.to_clip(corners[2]))
+  [a, b, c] = narrowed(map_three(corners, corner => view.to_clip(corner)))
   lines = if is_reversed {
     [line_through(c, b), line_through(a, c), line_through(b, a)]
   } else {
@@ -93,6 +96,25 @@ pub fn weight_planes(corners: [Offset; 3], is_reversed: Bool, view: View) -> [We
   }
 
   planes_of(lines, view)
+}
+
+// Scales a vast triangle down until its lines fit, and leaves any other alone. That drops at most 8
+// of the 24 bits that clip space has below a unit.
+inline fn narrowed(points: [ClipPoint; 3]) -> [NarrowPoint; 3] {
+  [a, b, c] = map_three(points, it => max(it.x.abs(), max(it.y.abs(), it.w.abs())))
+  shift = Int(max(a, max(b, c)) >> narrow_bits).bit_width()
+  map_three(points, it => NarrowPoint {
+    x: scaled_down(it.x, shift),
+    y: scaled_down(it.y, shift),
+    w: scaled_down(it.w, shift),
+  })
+}
+
+inline fn scaled_down(value: ClipValue, shift: Int) -> NarrowValue {
+  proved require 0 <= shift <= 8, value.abs() < i128(1) << (narrow_bits + shift)
+
+  size = Int(value.abs() >> shift)
+  if value < 0 { -size } else { size }
 }
 
 pub fn planes_of(lines: [Line; 3], view: View) -> [WeightPlane; 3] {

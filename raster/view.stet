@@ -39,11 +39,18 @@ pub const clip_bits = 24
 // Triangles are clipped 2^14 pixels from the middle of the image, well outside the largest one.
 pub const guard_bits = 14
 
-pub type ClipValue = Int where -1 << 61 < it < 1 << 61
+pub type ClipValue = i128 where -1 << 69 < it < 1 << 69
 
 // w is the distance ahead of the eye. x / w and y / w run from -1 to 1 across the guard band, to
 // the right and downward.
 pub data ClipPoint { x: ClipValue, y: ClipValue, w: ClipValue }
+
+// Lanes can hold these, and the product of two fits in an i128.
+pub const narrow_bits = 61
+pub type NarrowValue = Int where -1 << narrow_bits < it < 1 << narrow_bits
+pub data NarrowPoint { x: NarrowValue, y: NarrowValue, w: NarrowValue }
+
+pub spec fn NarrowPoint.widened(self) -> ClipPoint { ClipPoint { x: @x, y: @y, w: @w } }
 
 type Factor = Int where -1 << 26 <= it <= 1 << 26
 data MatrixRow { x: Factor, y: Factor, z: Factor }
@@ -109,20 +116,23 @@ pub fn View.to_clip(self, offset: Offset) -> ClipPoint {
 }
 
 // The same for an offset that fits in 32 bits, and meaningless for any other.
-pub inline fn View.close_to_clip(self, x: Int, y: Int, z: Int) -> ClipPoint {
-  claim if max(x.abs(), max(y.abs(), z.abs())) < 1 << 31 { result == @to_clip(Offset { x, y, z }) }
+pub inline fn View.close_to_clip(self, x: Int, y: Int, z: Int) -> NarrowPoint {
+  claim if max(x.abs(), max(y.abs(), z.abs())) < 1 << 31 {
+    result.widened() == @to_clip(Offset { x, y, z })
+  }
+
   claim if is_close(x, y, z) {
     max(result.x.abs(), max(result.y.abs(), result.w.abs())) < 1 << 58
   }
 
   at = Position { x: i32.wrap(x), y: i32.wrap(y), z: i32.wrap(z) }
-  ClipPoint { x: @to_x.times_close(at), y: @to_y.times_close(at), w: @to_w.times_close(at) }
+  NarrowPoint { x: @to_x.times_close(at), y: @to_y.times_close(at), w: @to_w.times_close(at) }
 }
 
-inline fn MatrixRow.times_close(self, at: Position) -> ClipValue {
+inline fn MatrixRow.times_close(self, at: Position) -> NarrowValue {
   Int(i32(@x)) * at.x + Int(i32(@y)) * at.y + Int(i32(@z)) * at.z
 }
 
 fn MatrixRow.times(self, offset: Offset) -> ClipValue {
-  @x * offset.x + @y * offset.y + @z * offset.z
+  i128(@x) * offset.x + i128(@y) * offset.y + i128(@z) * offset.z
 }

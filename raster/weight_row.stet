@@ -5,7 +5,7 @@ part proofs/weight_row
 import ./depth_row { Vectors }
 import ./rows { Lane, Row, determinant, lanes, row, row_bits, size_of }
 import ./surface { WeightPlane, plane_bits, weight_planes }
-import ./view { ClipPoint, View, guard_bits }
+import ./view { NarrowPoint, View, guard_bits }
 
 pub type PlaneStep = Int where -2 << plane_bits <= it <= 2 << plane_bits
 pub type PlaneStart = Int where -1 << 60 <= it <= 1 << 60
@@ -100,7 +100,7 @@ data ClipRow { x: Parts, y: Parts, w: Parts }
 inline fn to_clip(at: Vectors, view: View) -> ClipRow {
   claim every k in 0..lanes {
     if at.is_close(k) {
-      result.is_split(k) and result.at(k) == view.to_clip(at.offset(k))
+      result.is_split(k) and result.at(k).widened() == view.to_clip(at.offset(k))
     }
   }
 
@@ -111,7 +111,7 @@ inline fn to_clip(at: Vectors, view: View) -> ClipRow {
   }
 }
 
-inline fn parts_of(values: Row<view.ClipValue>) -> Parts {
+inline fn parts_of(values: Row<view.NarrowValue>) -> Parts {
   claim every k in 0..lanes {
     result.at(k) == values[k] and (values[k].abs() >= 1 << 58 or result.is_split(k))
   }

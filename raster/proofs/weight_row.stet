@@ -11,10 +11,10 @@ spec fn ClipRow.is_split(self, lane: Lane) -> Bool {
   @x.is_split(lane) and @y.is_split(lane) and @w.is_split(lane)
 }
 
-spec fn ClipRow.at(self, lane: Lane) -> ClipPoint {
+spec fn ClipRow.at(self, lane: Lane) -> NarrowPoint {
   require @is_split(lane)
 
-  ClipPoint { x: @x.at(lane), y: @y.at(lane), w: @w.at(lane) }
+  NarrowPoint { x: @x.at(lane), y: @y.at(lane), w: @w.at(lane) }
 }
 
 spec fn Wide.has(self, lane: Lane, number: Int) -> Bool {
@@ -150,14 +150,14 @@ proof fn planes_are_plain(
 
 proof fn lines_give_planes(
   corners: [view.Offset; 3],
-  a: ClipPoint,
-  b: ClipPoint,
-  c: ClipPoint,
+  a: NarrowPoint,
+  b: NarrowPoint,
+  c: NarrowPoint,
   view: View,
 ) {
-  require a == view.to_clip(corners[0]),
-    b == view.to_clip(corners[1]),
-    c == view.to_clip(corners[2])
+  require a.widened() == view.to_clip(corners[0]),
+    b.widened() == view.to_clip(corners[1]),
+    c.widened() == view.to_clip(corners[2])
   claim weight_planes(corners, false, view) == surface.planes_of(
     [surface.line_through(b, c), surface.line_through(c, a), surface.line_through(a, b)],
     view,
