@@ -67,7 +67,7 @@ test "each pixel belongs to exactly one face of a room around the eye" {
   for _ in 0..300 {
     pose = Pose { heading: rng.below(360_000), pitch: rng.below(360_000), roll: rng.below(360_000) }
     view = View(Camera { pose, focal_length: 8 << rng.below(14), near: 1 }, side, side)
-    reach = List.filled_by(6, _ => 8 + rng.below(1 << (1 + rng.below(32))))
+    reach = List.filled_by(6, _ => 8 + rng.below(1 << (1 + rng.below(40))))
 
     var owners = [0; side * side]
     for face in 0..8 {

@@ -8,7 +8,7 @@ must not panic
 
 import ./outline { Pixel }
 import ./pose { Axis }
-import ./view { ClipValue, Offset, View, clip_bits }
+import ./view { ClipValue, Offset, View, clip_bits, max_reach }
 
 pub const nearness_bits = 50
 
@@ -19,6 +19,9 @@ pub type Nearness = Int where 0 <= it < 1 << (nearness_bits + 1)
 // How far ahead a corner is, in whole units.
 pub type Distance = Int where 0 < it <= max_distance
 pub const max_distance = 1 << 45
+
+// No vertex is really as far as 2^40 from the eye, and the haze relies on that.
+const least_nearness = 1 << (nearness_bits - 40)
 
 // These leave room for any plane that isn't edge-on.
 const max_slope = 1 << 59
@@ -151,7 +154,7 @@ pub fn far_limit(distance: Distance, view: View) -> Nearness {
   claim 0 < result <= (1023 << (nearness_bits - 10)) / distance
 
   exact = (1 << nearness_bits) / distance
-  min((1023 << (nearness_bits - 10)) / distance, exact - min(rounding_margin(view), exact / 2))
+  min((1023 << (nearness_bits - 10)) / distance, max(exact - rounding_margin(view), least_nearness))
 }
 
 pub fn near_limit(distance: Distance, view: View) -> Nearness {
@@ -195,13 +198,14 @@ fn gradient_of(corners: [Offset; 3]) -> Gradient? {
   }
 }
 
-fn gradient_part(normal: Area, divisor: i128) -> GradientPart? {
+fn gradient_part(normal: Area, divisor: Volume) -> GradientPart? {
   require divisor != 0
   claim if normal.abs() <= max(divisor, -divisor) << 23 {
     result is some(found) and found == (normal << nearness_bits) / divisor
   }
 
-  part = normal * (1 << nearness_bits) / divisor
+  signed = if divisor < 0 { -normal } else { normal }
+  part = try signed.mul_div(1 << nearness_bits, divisor.abs(), :down)
   if -max_gradient <= part <= max_gradient { part } else { none }
 }
 
@@ -211,14 +215,17 @@ inline fn Gradient.along(self, axis: Axis) -> i128 {
 
 // Six times the signed volume of the pyramid that has the triangle as its base and the eye at its
 // tip.
-pub fn volume(corners: [Offset; 3]) -> i128 {
-  claim -1 << 106 < result < 1 << 106
+pub fn volume(corners: [Offset; 3]) -> Volume {
   claim result == exact_volume(corners[0], corners[1], corners[2])
 
   normal_of(corners).dot(corners[0])
 }
 
-type Area = i128 where -1 << 70 <= it <= 1 << 70
+const max_area: i128 = 8 * i128(max_reach) * max_reach
+const max_volume: i128 = 3 * max_area * max_reach
+
+pub type Volume = i128 where -max_volume <= it <= max_volume
+type Area = i128 where -max_area <= it <= max_area
 data Normal { x: Area, y: Area, z: Area }
 
 fn normal_of(corners: [Offset; 3]) -> Normal {
@@ -230,7 +237,9 @@ fn normal_of(corners: [Offset; 3]) -> Normal {
   }
 }
 
-inline fn Normal.dot(self, offset: Offset) -> i128 { @x * offset.x + @y * offset.y + @z * offset.z }
+inline fn Normal.dot(self, offset: Offset) -> Volume {
+  @x * offset.x + @y * offset.y + @z * offset.z
+}
 
 proof fn slope_fits(normal: ExactVector, volume: Int, axis: Axis, view: View) {
   require not is_edge_on(normal, volume, view)

@@ -25,7 +25,7 @@ test "a slanting wall gets farther from left to right" {
 }
 
 test "ground one unit below the eye is right up to the horizon" {
-  far = 1 << 32
+  far = 1 << each(32, 39)
   ground = plane_of([(-far, -far, -1), (far, -far, -1), (0, far, -1)], view_from(Pose {}))
   expect [501, 510, 1000].map(y => distance_at(ground, 0, y)) == [1000, 100, 2]
 }
@@ -33,6 +33,16 @@ test "ground one unit below the eye is right up to the horizon" {
 test "triangles in one plane tie exactly" (heading: u16) {
   view = view_from(Pose { heading, pitch: -80 * degree, roll: 7 * degree })
   field = plane_of([(-9000, -9000, -8000), (9000, -9000, -2000), (0, 9000, -5000)], view)
+  road = plane_of([(-3000, -2777, -6000), (3, 4111, -4999), (2400, -1901, -4200)], view)
+  for y in 400..600 by 13 { expect field.at(y + 11, y) == road.at(y + 11, y) }
+}
+
+test "a small triangle ties with a vast one, whose normal is too wide to shift" (heading: u16) {
+  view = view_from(Pose { heading, pitch: -80 * degree, roll: 7 * degree })
+  (far, rise) = (3 << 37, 1 << 37)
+  corners = [(-far, -far, -rise - 5000), (far, -far, rise - 5000), (0, far, -5000)]
+  field =
+    plane_of(if heading % 2 == 0 { corners } else { [corners[0], corners[2], corners[1]] }, view)
   road = plane_of([(-3000, -2777, -6000), (3, 4111, -4999), (2400, -1901, -4200)], view)
   for y in 400..600 by 13 { expect field.at(y + 11, y) == road.at(y + 11, y) }
 }
@@ -75,7 +85,7 @@ test "a depth is out by about a step for each row and column from the image's mi
     focal_length = 1 + rng.below(2 << rng.below(16))
     view = View(Camera { pose: Pose { heading, pitch, roll }, focal_length }, width, height)
 
-    reach = 1 << (12 + rng.below(21))
+    reach = 1 << (12 + rng.below(29))
     corners = map_three([0; 3], _ => {
       [x, y, z] = map_three([0; 3], _ => rng.below(2 * reach) - reach)
       Offset { x, y, z }

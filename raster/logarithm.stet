@@ -15,8 +15,9 @@ pub inline fn log2(n: Int) -> Int {
 }
 
 pub fn wide_log2(n: i128) -> Int {
-  require 0 < n < 1 << 110
-  claim 0 <= result < 111 * octave
+  require n > 0
+  claim 0 <= result < 128 * octave
 
-  if n < 1 << 62 { log2(Int(n)) } else { log2(Int(n >> 48)) + 48 * octave }
+  if n < 1 << 62 { return log2(Int(n)) }
+  if n < 1 << 110 { log2(Int(n >> 48)) + 48 * octave } else { log2(Int(n >> 64)) + 64 * octave }
 }

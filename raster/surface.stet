@@ -6,7 +6,7 @@
 must not panic
 
 import ./colour { Colour, Share, mix }
-import ./depth { Nearness, nearness_bits, volume }
+import ./depth { Nearness, Volume, nearness_bits, volume }
 import ./logarithm { log2, octave, wide_log2 }
 import ./mesh { Vertex }
 import ./opacity { Tint }
@@ -54,17 +54,15 @@ pub fn Surface.new(
 }
 
 // At a distance z, a pixel covers z³ / (focal length² * pyramid) of the triangle's area.
-fn log_footprint(vertices: [Vertex; 3], pyramid: i128, texture: Texture, view: View) -> i32 {
-  require -1 << 106 < pyramid < 1 << 106
-
+fn log_footprint(vertices: [Vertex; 3], pyramid: Volume, texture: Texture, view: View) -> i32 {
   [a, b, c] = vertices
   area = (i128(b.u) - a.u) * (i128(c.v) - a.v) - (i128(c.u) - a.u) * (i128(b.v) - a.v)
   footprint_of(area, pyramid, u16(log2(texture.texel_count())), view)
 }
 
 // `area` is in texture coordinates.
-pub fn footprint_of(area: i128, pyramid: i128, log_texel_count: u16, view: View) -> i32 {
-  require -1 << 106 < area < 1 << 106, -1 << 106 < pyramid < 1 << 106
+pub fn footprint_of(area: i128, pyramid: Volume, log_texel_count: u16, view: View) -> i32 {
+  require -1 << 106 < area < 1 << 106
 
   // Adding 1 lets an area or a volume of 0 pick the first or the last mipmap.
   texels = wide_log2(area.abs() + 1) + log_texel_count - 2 * log2(texture_span)

@@ -43,6 +43,20 @@ test "the largest triangle is right to a few units, when it's one unit below the
   }
 }
 
+test "ground that's 256 times as large has its texture in the same places" {
+  (far, white) = ((1 << 31) - 1, Texture.of_colour(0xff_ff_ff))
+  flat = [(-far, -far), (far, -far), (0, far)]
+  small = ground(flat, 1000, white)
+  vertices = map_three(flat, ((u, v)) => Vertex { position: Position {}, u: i32(u), v: i32(v) })
+  corners = map_three(flat, ((x, y)) => Offset { x: 256 * x, y: 256 * y, z: -256_000 })
+  vast = Surface(vertices, corners, white, level_view())
+  for y in 501..1000 by 7 {
+    expect vast.place_at(y - 300, y) == small.place_at(y - 300, y)
+  }
+
+  expect vast.log_footprint == small.log_footprint - 24 * octave
+}
+
 test "a mipmap is used once a pixel covers several texels" {
   stripes = Texture(2, 2, [0, 0xfe, 0, 0xfe])
   wall = [(0, 0), (1 << 30, 0), (0, 1 << 30)]

@@ -18,8 +18,9 @@ pub data Camera {
   near: NearDistance = 100,  // Nothing is drawn that's less than this far ahead.
 }
 
-// A turned vertex is within 3 * 2^31 of its object on each axis, which is within 2^32 of the eye.
-pub type Reach = Int where -5 << 31 <= it <= 5 << 31
+// A turned vertex is within 3 * 2^39 of its object on each axis, which is within 2^32 of the eye.
+pub const max_reach = (3 << 39) + (1 << 32)
+pub type Reach = Int where -max_reach <= it <= max_reach
 
 // A place relative to the eye, along the world's axes.
 pub data Offset { x: Reach, y: Reach, z: Reach }
