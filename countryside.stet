@@ -13,6 +13,7 @@ import ./raster/mesh
 import ./raster/numbering { Numbering }
 import ./raster/outline
 import ./raster/pose
+import ./raster/sizing
 import ./raster/sky
 import ./raster/texture
 import ./raster/tile { Canvas, Frame }
@@ -26,6 +27,7 @@ pub type Mesh = mesh.Mesh
 pub type MissingVertex = mesh.MissingVertex
 pub type NearDistance = view.NearDistance
 pub type Object = mesh.Object
+pub type ObjectSize = sizing.ObjectSize
 pub type Pose = pose.Pose
 pub type Position = pose.Position
 pub type Share = colour.Share

@@ -11,6 +11,7 @@ import ./placing { Placed, place }
 import ./pose { Axes, axes_of }
 import ./rows { Block, BlockLane, Halves, block, block_lanes, halves, high_of, low_of }
 import ./shape_row { is_on_grid, point_of }
+import ./sizing { sized }
 import ./spans { Spans }
 import ./triple { map_three }
 import ./view { Offset, View }
@@ -127,7 +128,7 @@ simd fn Batch.add(
   for patch in patches {
     invariant @suits(objects, view)
 
-    placed = place(patch, object.pose.position, axes, view) else continue
+    placed = place(patch, object.size, object.pose.position, axes, view) else continue
     var found = bounds_of(patch, placed, object.sides, view), outlined = u32(0)
     first_outline = @outlines.size
     if placed.awkward != 0 {
@@ -334,7 +335,7 @@ fn Batch.add_outlines(
 
     offsets = map_three(
       patch.corners,
-      at => view.offset_of(patch.vertex(at[lane]), object.pose.position, axes),
+      at => view.offset_of(sized(patch.vertex(at[lane]), object.size), object.pose.position, axes),
     )
     if @add_outline(offsets, object.sides, view) is some(area) {
       outlined |= u32(1) << lane

@@ -6,6 +6,7 @@ import ./colour { Share }
 import ./outline { Sides }
 import ./patch { Patch, patches_of }
 import ./pose { Pose, Position }
+import ./sizing { ObjectSize, natural_size }
 import ./texture { Texture }
 
 pub data Vertex {
@@ -57,7 +58,8 @@ pub data Object {
   texture: read Texture,
   pose: Pose = Pose {},
   sides: Sides = :both,
-  opacity: Share = 256,  // 0 is clear, and 256 leaves the texture as opaque as it is.
+  opacity: Share = 256,             // 0 is clear, and 256 leaves the texture as opaque as it is.
+  size: ObjectSize = natural_size,  // In 256ths, about the mesh's own origin.
 }
 
 pub inline fn Object.is_see_through(self) -> Bool { @opacity < 256 or @texture.is_see_through() }

@@ -6,6 +6,7 @@ import ./pose { axes_of }
 import ./rows { Lane, lanes }
 import ./scene { are_surfaces_valid }
 import ./shape_row { ShapeRow, are_triangles }
+import ./sizing { sized }
 import ./surface { Surface }
 import ./surface_row { SeenRow, SurfaceRow }
 import ./survey { Survey }
@@ -124,6 +125,9 @@ pub fn surface_of(shapes: ShapeRow, lane: Lane, objects: [Object], view: View) -
   vertices =
     map_three(object.mesh.triangles[shapes.triangles[lane]], at => object.mesh.vertices[at])
   axes = axes_of(object.pose)
-  offsets = map_three(vertices, it => view.offset_of(it.position, object.pose.position, axes))
+  offsets = map_three(
+    vertices,
+    it => view.offset_of(sized(it.position, object.size), object.pose.position, axes),
+  )
   Surface(vertices, offsets, object.texture, view)
 }

@@ -15,6 +15,7 @@ import ./pose { axes_of }
 import ./rows { BlockLane, Row, block_lanes, high_of, lanes, low_of, row, row_bits }
 import ./shader { holds_tile }
 import ./shape_row { ShapeRow }
+import ./sizing { sized }
 import ./sky { Haze }
 import ./spans { Spans }
 import ./surface { Surface }
@@ -52,7 +53,10 @@ pub fn Panes.add(edit self, batch: Batch, piece: Piece, band: Rect, objects: [Ob
 
     triangle = object.mesh.triangles[piece.first_triangle + lane]
     vertices = map_three(triangle, at => object.mesh.vertices[at])
-    offsets = map_three(vertices, it => view.offset_of(it.position, object.pose.position, axes))
+    offsets = map_three(
+      vertices,
+      it => view.offset_of(sized(it.position, object.size), object.pose.position, axes),
+    )
     corners = corners_of(batch, piece, lane, view)
     area = outline.bounds(corners, view.width, view.height) else continue
 

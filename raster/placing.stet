@@ -14,6 +14,7 @@ import ./rows {
   Block, BlockLane, Lane, Row, block, block_lanes, high_of, lanes, low_of, pair, row,
   times_unsigned,
 }
+import ./sizing { ObjectSize, natural_size, sized }
 import ./view { ClipPoint, NarrowValue, Offset, View, clip_bits, close_bits, guard_bits, is_close }
 
 // A patch's vertices as the camera sees them. Those in `awkward` are meaningless, because they have
@@ -69,19 +70,25 @@ data ClipRow { x: Row<NarrowValue>, y: Row<NarrowValue>, w: Row<NarrowValue> }
 data Half { grounds: Row<Int>, heights: Row<Int>, clip: ClipRow, far: u32 }
 
 // None if the whole patch is off the image.
-pub inline fn place(patch: Patch, origin: Position, axes: Axes, view: View) -> Placed? {
+pub inline fn place(
+  patch: Patch,
+  size: ObjectSize,
+  origin: Position,
+  axes: Axes,
+  view: View,
+) -> Placed? {
   claim if result is some(placed) {
     every k in 0..block_lanes { has_bit(placed.awkward, k) or placed.fits(k, view) }
   }
 
   claim if result is some(placed) {
     every k in 0..block_lanes {
-      placed.has(k, view.offset_of(patch.vertex(k), origin, axes), view)
+      placed.has(k, view.offset_of(sized(patch.vertex(k), size), origin, axes), view)
     }
   }
 
   (first, second) =
-    (half_of(patch, 0, origin, axes, view), half_of(patch, lanes, origin, axes, view))
+    (half_of(patch, 0, size, origin, axes, view), half_of(patch, lanes, size, origin, axes, view))
   (a, b) = (first.clip, second.clip)
   far = first.far | (second.far << lanes)
   if far == 0 and is_off_image(a, b, view) { return none }
@@ -106,16 +113,23 @@ inline fn joined(first: Row<Int>, second: Row<Int>) -> Block<Int> {
   block(k => if k < lanes { first[k] } else { second[k - lanes] })
 }
 
-inline fn half_of(patch: Patch, from: Int, origin: Position, axes: Axes, view: View) -> Half {
+inline fn half_of(
+  patch: Patch,
+  from: Int,
+  size: ObjectSize,
+  origin: Position,
+  axes: Axes,
+  view: View,
+) -> Half {
   require from == 0 or from == lanes
   claim result.far < 1 << lanes
   claim every k in 0..lanes {
-    result.has(k, view.offset_of(patch.vertex(from + k), origin, axes), view)
+    result.has(k, view.offset_of(sized(patch.vertex(from + k), size), origin, axes), view)
   }
 
-  x = row(k => view.offset_of(patch.vertex(from + k), origin, axes).x)
-  y = row(k => view.offset_of(patch.vertex(from + k), origin, axes).y)
-  z = row(k => view.offset_of(patch.vertex(from + k), origin, axes).z)
+  x = row(k => view.offset_of(sized(patch.vertex(from + k), size), origin, axes).x)
+  y = row(k => view.offset_of(sized(patch.vertex(from + k), size), origin, axes).y)
+  z = row(k => view.offset_of(sized(patch.vertex(from + k), size), origin, axes).z)
   Half {
     grounds: row(k => pair(x[k], y[k])),
     heights: row(k => Int(z[k])),

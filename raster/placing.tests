@@ -24,9 +24,10 @@ test "lanes snap each vertex where the plain code does, and drop only what's off
 
   view = View(camera, 1 + rng.below(16_384), 1 + rng.below(16_384))
 
-  placed = place(patch, origin, axes, view)
+  scale = [natural_size, rng.below(65_537) >> rng.below(17)][rng.below(2)]
+  placed = place(patch, scale, origin, axes, view)
   for k in 0..block_lanes {
-    offset = view.offset_of(patch.vertex(k), origin, axes)
+    offset = view.offset_of(sized(patch.vertex(k), scale), origin, axes)
     point = snap(view.to_clip(offset), view)
     if placed is some(found) {
       is_far = max(offset.x.abs(), max(offset.y.abs(), offset.z.abs())) >= 1 << close_bits

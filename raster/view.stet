@@ -3,6 +3,7 @@
 must not panic
 
 import ./pose { Axes, Axis, Pose, Position, axes_of, one }
+import ./sizing { SizedPosition }
 
 // An image's width or height, in pixels.
 pub type Side = Int where 1 <= it <= 16_384
@@ -97,7 +98,7 @@ fn matrix_row(axis: Axis, scale: Int) -> MatrixRow {
 
 // Places a vertex of an object, to the nearest unit. That's exact if the object is turned only by
 // right angles, so separate meshes can share an edge.
-pub inline fn View.offset_of(self, vertex: Position, origin: Position, axes: Axes) -> Offset {
+pub inline fn View.offset_of(self, vertex: SizedPosition, origin: Position, axes: Axes) -> Offset {
   Axes { right, forward, up } = axes
   Offset {
     x: turn(vertex, Axis { x: right.x, y: forward.x, z: up.x }) + origin.x - @eye.x,
@@ -106,9 +107,24 @@ pub inline fn View.offset_of(self, vertex: Position, origin: Position, axes: Axe
   }
 }
 
-inline fn turn(vertex: Position, along: Axis) -> Int {
-  (x, y, z) = (i32(along.x), i32(along.y), i32(along.z))  // So that lanes multiply 32 bits.
-  (Int(x) * vertex.x + Int(y) * vertex.y + Int(z) * vertex.z + one / 2) >> 30
+// Lanes multiply 32 bits, so each coordinate is split into two signed halves. The high one is 0 at
+// a mesh's natural size.
+inline fn turn(vertex: SizedPosition, along: Axis) -> Int {
+  claim result == (along.x * vertex.x + along.y * vertex.y + along.z * vertex.z + one / 2) >> 30
+  claim result.abs() <= 3 << 39
+
+  low = Position { x: i32.wrap(vertex.x), y: i32.wrap(vertex.y), z: i32.wrap(vertex.z) }
+  high = Position {
+    x: i32((vertex.x - low.x) >> 32),
+    y: i32((vertex.y - low.y) >> 32),
+    z: i32((vertex.z - low.z) >> 32),
+  }
+
+  4 * dot(high, along) + ((dot(low, along) + one / 2) >> 30)
+}
+
+inline fn dot(at: Position, along: Axis) -> Int {
+  Int(i32(along.x)) * at.x + Int(i32(along.y)) * at.y + Int(i32(along.z)) * at.z
 }
 
 // Nothing is rounded here, so a straight edge stays straight however close it comes.

@@ -12,7 +12,11 @@ test "a camera that heads east has the south on its right" {
   expect clip == ClipPoint { x: 3 << clip_bits, y: 0, w: 10 << clip_bits }
 }
 
-test "a quarter turn places a vertex exactly" (vertex: Position, origin: Position, eye: Position) {
+test "a quarter turn places a vertex exactly" (
+  vertex: SizedPosition,
+  origin: Position,
+  eye: Position,
+) {
   axes = axes_of(Pose { heading: 90 * degree })
   expect view_from(Pose { position: eye }).offset_of(vertex, origin, axes) == Offset {
     x: Int(origin.x) + vertex.y - eye.x,

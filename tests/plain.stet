@@ -10,7 +10,8 @@ import ../raster/depth { DepthPlane }
 import ../raster/mesh { Object }
 import ../raster/opacity { Tint, solid }
 import ../raster/outline { Point, subpixels }
-import ../raster/pose { axes_of }
+import ../raster/pose { Position, axes_of }
+import ../raster/sizing { SizedPosition }
 import ../raster/sky { Haze, Sky }
 import ../raster/surface { Surface }
 import ../raster/triple { map_three }
@@ -35,7 +36,10 @@ pub fn draw(
     axes = axes_of(object.pose)
     for triangle in object.mesh.triangles {
       vertices = map_three(triangle, at => object.mesh.vertices[at])
-      offsets = map_three(vertices, it => view.offset_of(it.position, object.pose.position, axes))
+      offsets = map_three(
+        vertices,
+        it => view.offset_of(at_size(it.position, object.size), object.pose.position, axes),
+      )
       points = map_three(offsets, offset => view.to_clip(offset))
       var clipper = Clipper(), corners = List<Point>()
       clipper.add_outline(points, view, edit corners)
@@ -73,6 +77,16 @@ pub fn draw(
   }
 
   pixels
+}
+
+// Multiplies by the size over 256, and rounds to the nearest unit. Halves go up.
+fn at_size(position: Position, size: Int) -> SizedPosition {
+  [x, y, z] = map_three([position.x, position.y, position.z], part => {
+    exact = Int(part) * size
+    exact.floor_div(256) + Int(exact.floor_mod(256) >= 128)
+  })
+
+  SizedPosition { x, y, z }
 }
 
 // Takes the layers from far to near. A channel is kept to the same precision as an opacity.
