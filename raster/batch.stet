@@ -11,7 +11,7 @@ import ./placing { Placed, place }
 import ./pose { Axes, axes_of }
 import ./rows { Block, BlockLane, Halves, block, block_lanes, halves, high_of, low_of }
 import ./shape_row { is_on_grid, point_of }
-import ./sizing { sized }
+import ./sizing { natural_size, sized }
 import ./spans { Spans }
 import ./triple { map_three }
 import ./view { Offset, View }
@@ -128,7 +128,14 @@ simd fn Batch.add(
   for patch in patches {
     invariant @suits(objects, view)
 
-    placed = place(patch, object.size, object.pose.position, axes, view) else continue
+    // The natural size gets its own copy of the code, in which half of the turn drops out.
+    seen = if object.size == natural_size {
+      place(patch, natural_size, object.pose.position, axes, view)
+    } else {
+      place(patch, object.size, object.pose.position, axes, view)
+    }
+
+    placed = seen else continue
     var found = bounds_of(patch, placed, object.sides, view), outlined = u32(0)
     first_outline = @outlines.size
     if placed.awkward != 0 {

@@ -204,8 +204,13 @@ fn gradient_part(normal: Area, divisor: Volume) -> GradientPart? {
     result is some(found) and found == (normal << nearness_bits) / divisor
   }
 
-  signed = if divisor < 0 { -normal } else { normal }
-  part = try signed.mul_div(1 << nearness_bits, divisor.abs(), :down)
+  // Only an enlarged mesh can have a normal that's too wide to shift.
+  part = if normal.abs() < 1 << (127 - nearness_bits) {
+    normal * (1 << nearness_bits) / divisor
+  } else {
+    try (normal * divisor.sign()).mul_div(1 << nearness_bits, divisor.abs(), :down)
+  }
+
   if -max_gradient <= part <= max_gradient { part } else { none }
 }
 

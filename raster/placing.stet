@@ -14,8 +14,8 @@ import ./rows {
   Block, BlockLane, Lane, Row, block, block_lanes, high_of, lanes, low_of, pair, row,
   times_unsigned,
 }
-import ./sizing { ObjectSize, natural_size, sized }
-import ./view { ClipPoint, NarrowValue, Offset, View, clip_bits, close_bits, guard_bits, is_close }
+import ./sizing { ObjectSize, sized }
+import ./view { ClipPoint, NarrowValue, Offset, View, clip_bits, guard_bits, is_close, is_far }
 
 // A patch's vertices as the camera sees them. Those in `awkward` are meaningless, because they have
 // to be clipped or aren't close.
@@ -140,12 +140,6 @@ inline fn half_of(
     },
     far: rows.row_bits(k => is_far(x[k], y[k], z[k])),
   }
-}
-
-inline fn is_far(x: view.Reach, y: view.Reach, z: view.Reach) -> Bool {
-  claim result == not is_close(x, y, z)
-
-  (x.abs() | y.abs() | z.abs()) >= 1 << close_bits
 }
 
 // Whether all the vertices are behind the near plane, or over half a pixel beyond one side.

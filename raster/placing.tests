@@ -3,8 +3,9 @@ import ./clip { snap }
 import ./outline { Point }
 import ./pose { Pose, axes_of }
 import ./rows { block_lanes, high_of, low_of }
+import ./sizing { natural_size }
 import ./triple
-import ./view { Camera }
+import ./view { Camera, close_bits }
 
 test "lanes snap each vertex where the plain code does, and drop only what's off the image" (
   seed: u32,

@@ -15,7 +15,7 @@ import ./sky { Haze }
 import ./texture { Sample, Texture, filtered_tint, sample, texture_span }
 import ./triple { map_three }
 import ./view {
-  ClipPoint, ClipValue, NarrowPoint, NarrowValue, Offset, View, guard_bits, narrow_bits,
+  ClipPoint, ClipValue, NarrowPoint, NarrowValue, Offset, View, guard_bits, is_far, narrow_bits,
 }
 
 pub const plane_bits = 44
@@ -86,7 +86,7 @@ pub fn line_through(a: NarrowPoint, b: NarrowPoint) -> Line {
 // A corner's weight is 0 along the opposite edge. Only the ratios matter, so all three are scaled
 // down together until they fit.
 pub fn weight_planes(corners: [Offset; 3], is_reversed: Bool, view: View) -> [WeightPlane; 3] {
-  [a, b, c] = narrowed(map_three(corners, corner => view.to_clip(corner)))
+  [a, b, c] = narrow_points(corners, view)
   lines = if is_reversed {
     [line_through(c, b), line_through(a, c), line_through(b, a)]
   } else {
@@ -96,9 +96,16 @@ pub fn weight_planes(corners: [Offset; 3], is_reversed: Bool, view: View) -> [We
   planes_of(lines, view)
 }
 
+// The corners in clip space. Most triangles don't need its whole width.
+inline fn narrow_points(corners: [Offset; 3], view: View) -> [NarrowPoint; 3] {
+  [a, b, c] = map_three(corners, it => is_far(it.x, it.y, it.z))
+  if a | b | c { return narrowed(map_three(corners, it => view.to_clip(it))) }
+  map_three(corners, it => view.close_to_clip(it.x, it.y, it.z))
+}
+
 // Scales a vast triangle down until its lines fit, and leaves any other alone. That drops at most 8
 // of the 24 bits that clip space has below a unit.
-inline fn narrowed(points: [ClipPoint; 3]) -> [NarrowPoint; 3] {
+fn narrowed(points: [ClipPoint; 3]) -> [NarrowPoint; 3] {
   [a, b, c] = map_three(points, it => max(it.x.abs(), max(it.y.abs(), it.w.abs())))
   shift = Int(max(a, max(b, c)) >> narrow_bits).bit_width()
   map_three(points, it => NarrowPoint {
@@ -115,7 +122,7 @@ inline fn scaled_down(value: ClipValue, shift: Int) -> NarrowValue {
   if value < 0 { -size } else { size }
 }
 
-pub fn planes_of(lines: [Line; 3], view: View) -> [WeightPlane; 3] {
+pub inline fn planes_of(lines: [Line; 3], view: View) -> [WeightPlane; 3] {
   largest = max(lines[0].largest(), max(lines[1].largest(), lines[2].largest()))
   shift = excess_bits(largest)
   [lines[0].plane(shift, view), lines[1].plane(shift, view), lines[2].plane(shift, view)]

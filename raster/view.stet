@@ -35,6 +35,12 @@ pub spec fn is_close(x: Int, y: Int, z: Int) -> Bool {
     and -1 << close_bits < z < 1 << close_bits
 }
 
+pub inline fn is_far(x: Reach, y: Reach, z: Reach) -> Bool {
+  claim result == not is_close(x, y, z)
+
+  (x.abs() | y.abs() | z.abs()) >= 1 << close_bits
+}
+
 // Clip space has this many bits below the world's unit.
 pub const clip_bits = 24
 
