@@ -46,8 +46,10 @@ fn cast_ray(x: F64, y: F64, camera: Camera, object: Object) -> F64? {
   var nearest = F64.infinity(), light: F64? = none
   for triangle in object.mesh.triangles {
     vertices = map_three(triangle, at => object.mesh.vertices[at])
-    [a, b, c] =
-      map_three(vertices, it => origin.plus(turned(vector(it.position), object.pose), 1.0))
+    [a, b, c] = map_three(
+      vertices,
+      it => origin.plus(turned(vector(it.position), object.pose), F64(object.size) / 256.0),
+    )
     weights = [b.cross(c).dot(ray), c.cross(a).dot(ray), a.cross(b).dot(ray)]
     sum = weights[0] + weights[1] + weights[2]
     distance = b.cross(c).dot(a) / sum
@@ -120,6 +122,24 @@ test "the drawing shows what a ray tracer sees" {
   }
 
   expect lit > 40 * width * height / 10
+}
+
+test "so does a triangle that's been enlarged far beyond an i32" {
+  white = Texture.of_colour(0xff_ff_ff)
+  var rng = random.new(4), lit = 0
+
+  for _ in 0..100 {
+    vertices = List.filled_by(3, _ => {
+      Vertex { position: somewhere(edit rng, 1 << 31), light: u32(rng.below(257)) }
+    })
+
+    (mesh, size) = (Mesh(vertices, [[0, 1, 2]]), 65_536 - rng.below(65_000) * rng.below(2))
+    object = Object { mesh, texture: white, pose: any_pose(edit rng, 1 << 31), size }
+    camera = Camera { pose: any_pose(edit rng, 1 << 31), focal_length: 4 << rng.below(4) }
+    lit += compare_with_rays(camera, object)
+  }
+
+  expect lit > 100 * width * height / 50
 }
 
 test "triangles that skim the eye hide each other as a ray tracer says" {

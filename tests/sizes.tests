@@ -4,6 +4,9 @@ import countryside {
   Camera, Colour, Mesh, Object, ObjectSize, Pose, Position, Renderer, Sky, Texture, Vertex, degree,
   texture_span,
 }
+import random
+import ../raster/triple { map_three }
+import ./scenes
 
 const red: Colour = 0xff_00_00
 const blue: Colour = 0x00_00_ff
@@ -135,4 +138,139 @@ test "a turned, lit and textured object looks just like a mesh that's made at it
   image = image_of([Object { mesh: small, texture, pose, size: 1000 }])
   expect image == image_of([Object { mesh: large, texture, pose }])
   expect Set.of(image).size > 100
+}
+
+fn somewhere(edit rng: random.Rng, reach: Int) -> Position {
+  [x, y, z] = map_three([0; 3], _ => i32(rng.below(2 * reach + 1) - reach))
+  Position { x, y, z }
+}
+
+fn any_pose(edit rng: random.Rng, reach: Int) -> Pose {
+  [heading, pitch, roll] = map_three([0; 3], _ => rng.below(360 * degree))
+  Pose { position: somewhere(edit rng, reach), heading, pitch, roll }
+}
+
+// The copy that a caller would otherwise need.
+fn made_at(size: Int, mesh: Mesh) -> Mesh {
+  vertices = mesh.vertices.map(vertex => {
+    at = vertex.position
+    [x, y, z] = map_three([at.x, at.y, at.z], part => i32((Int(part) * size + 128).floor_div(256)))
+    Vertex { ..vertex, position: Position { x, y, z } }
+  })
+
+  Mesh(vertices, mesh.triangles) catch _ { panic("it has the same corners") }
+}
+
+test "any object has the pixels of a mesh that's made at its size" {
+  var rng = random.new(each(0..4)), colourful = 0
+  textures = [scenes.noise(3, 2, edit rng), scenes.cut_out(2, 3, edit rng)]
+  for _ in 0..20 {
+    sizes = List.filled_by(3, _ => rng.below(65_537) >> rng.below(14))
+    reach = min(8 << rng.below(29), ((1 << 31) - 1) * 256 / max(sizes.max() else 0, 256))
+    vertices = List.filled_by(7, _ => {
+      Position { x: u, y: v, .. } = somewhere(edit rng, texture_span)
+      Vertex { position: somewhere(edit rng, reach), u, v, light: u32(rng.below(257)) }
+    })
+
+    mesh = Mesh(vertices, List.filled_by(20, _ => map_three([0; 3], _ => u32(rng.below(7)))))
+    copies = sizes.map(size => made_at(size, mesh))
+    spread = reach * sizes[0] / 512
+    var resized = List<Object>(), remade = List<Object>()
+    for k, size in sizes {
+      object = Object {
+        mesh,
+        texture: textures[rng.below(2)],
+        pose: any_pose(edit rng, spread),
+        sides: if rng.below(2) == 0 { :both } else { :front },
+        opacity: u32(min(rng.below(999), 256)),
+      }
+
+      resized.push(Object { ..object, size })
+      remade.push(Object { ..object, mesh: copies[k] })
+    }
+
+    camera = Camera { pose: any_pose(edit rng, spread), focal_length: 20, near: 1 }
+    hazy = Sky { colour: blue, haze_distance: 4 * spread + 1 }
+    image = image_of(resized, camera, hazy)
+    expect image == image_of(remade, camera, hazy)
+    colourful += Int(Set.of(image).size > 100)
+  }
+
+  expect colourful >= 10
+}
+
+test "nothing is drawn at size 0, wherever the object is" (
+  vertices: [Vertex; 3],
+  pose: Pose,
+  camera: Camera,
+) {
+  (mesh, texture) = (Mesh(copy vertices[..], [[0, 1, 2]]), Texture.of_colour(white))
+  opacity = each(u32(256), 128)
+  expect image_of([Object { mesh, texture, pose, opacity, size: 0 }], camera) == filled(0)
+}
+
+const widest = (1 << 31) - 1
+
+// The same square, laid flat.
+const level = Pose { pitch: -90 * degree }
+
+test "the widest ground can grow, and still reaches the horizon and hides what's under it" {
+  (mesh, size) = (square(widest), each(257, 512, 65_536))
+  (grass, rock) = (Texture.of_colour(white), Texture.of_colour(red))
+  pose = Pose { position: Position { z: 1 }, heading: each(0, 45, 200) * degree }
+  camera = Camera { pose, focal_length: each(32, 1000, 65_536), near: 1 }
+  buried = Pose { ..level, position: Position { z: -1 } }
+  land = Object { mesh, texture: grass, pose: level, size }
+
+  expect image_of([Object { ..land, texture: rock, pose: buried }, land], camera)
+    == painted((0, 63), (32, 63))
+  expect image_of([Object { ..land, opacity: 128 }], camera)
+    == painted((0, 63), (32, 63), 0x80_80_80)
+}
+
+test "a marking ties with ground that has outgrown an i32" {
+  (small, wide) = (square(), square(widest))
+  (red_paint, blue_paint) = (Texture.of_colour(red), Texture.of_colour(blue))
+  pose = Pose { ..ahead, heading: each(0, 180) * degree }
+  marking = Object { mesh: small, texture: red_paint, pose }
+  land = Object { mesh: wide, texture: blue_paint, pose, size: 65_536 }
+  expect image_of([marking, land]) == painted((29, 34), (29, 34), red, filled(blue))
+  expect image_of([land, marking]) == filled(blue)
+}
+
+test "a vertex that has outgrown an i32 can be placed back beside the camera" {
+  // At twice its size it's 2^31 + 1000 north of its origin.
+  distant = upright((-50, 50), (-50, 50), (1 << 30) + 500)
+  pose = Pose { position: Position { y: i32.min_value() } }
+  expect white_at(512, distant, pose) == painted((29, 34), (29, 34))
+}
+
+test "a square that's 2^39 away keeps its shape" {
+  distant = upright((-widest / 10, widest / 10), (-widest / 10, widest / 10), widest)
+  expect white_at(65_536, distant, Pose {}) == painted((29, 34), (29, 34))
+}
+
+test "the farthest things get no haze from a clear sky, and tie, even in the widest image" {
+  // The camera looks at the far corner of a cube, where two triangles stand in one plane.
+  shapes = [1 << 29, 1 << 30].map(half => {
+    corners = [(0, 0), (half, 0), (0, half)].map(((left, down)) => Vertex {
+      position: Position { x: i32(widest - left), y: i32(widest), z: i32(widest - down) },
+    })
+
+    Mesh(corners, [[0, 1, 2]])
+  })
+
+  (black, red_paint) = (Texture.of_colour(0), Texture.of_colour(red))
+  first = Object { mesh: shapes[0], texture: black, size: 65_536 }
+  second = Object { mesh: shapes[1], texture: red_paint, size: 65_536 }
+  pose = Pose { heading: each(40, 50, 70) * degree, pitch: 34 * degree }
+  (camera, clear) = (Camera { pose, focal_length: 8192 }, Sky { colour: white })
+
+  var renderer = Renderer(16_384, 1)
+  renderer.draw(camera, clear, [first])
+  alone = renderer.pixels.count(pixel => pixel == 0)
+  expect alone > 100 and renderer.pixels.all(pixel => pixel == 0 or pixel == white)
+
+  renderer.draw(camera, clear, [first, second])
+  expect renderer.pixels.count(pixel => pixel == 0) == alone
 }
