@@ -152,6 +152,10 @@ test "so does countryside with see-through things in it" {
   expect scenes.matches_plain(each(0..24), 150, 40, 12, :mixed)
 }
 
+test "and countryside whose objects have sizes" {
+  expect scenes.matches_plain(each(0..24), 150, 40, 12, :resized)
+}
+
 // Some tangles that often cross or coincide.
 fn tangled(shapes: [Mesh], textures: [Texture], edit rng: random.Rng) -> List<Object> {
   from shapes, textures
@@ -309,6 +313,26 @@ test "and so do extreme values that are see-through" (
   expect renderer.pixels == plain.draw(9, 7, camera, background, objects)
 }
 
+test "and extreme values at any size" (
+  triangles: List<[Vertex; 3]>,
+  sizes: [ObjectSize; 2],
+  placed: Pose,
+  camera: Camera,
+  background: Sky,
+) {
+  indexes = List.filled_by(triangles.size, k => [u32(3 * k), u32(3 * k + 1), u32(3 * k + 2)])
+  shape = Mesh(triangles.flat_map(corners => copy corners[..]), indexes)
+  chequers = Texture(2, 2, [0, 0xff_ff_ff, 0xff_ff_ff, 0])
+  objects = [
+    Object { mesh: shape, texture: chequers, pose: placed, opacity: 128, size: sizes[0] },
+    Object { mesh: shape, texture: chequers, pose: placed, size: sizes[1] },
+  ]
+
+  var renderer = Renderer(9, 7, tile_size: 4, workers: 3)
+  renderer.draw(camera, background, objects)
+  expect renderer.pixels == plain.draw(9, 7, camera, background, objects)
+}
+
 // Level ground in uneven cells about `cell` wide, with the origin near its middle.
 fn ground(edit rng: random.Rng, cell: Int) -> Mesh {
   var vertices = List<Vertex>(), triangles = List<Triangle>()
@@ -357,6 +381,29 @@ test "ground that skims the camera has no cracks, and no pixel in two triangles"
     expect owners.all(count => count == 1)
 
     renderer.draw(camera, blue, [Object { mesh: land, texture: white, opacity: 128 }])
+    expect renderer.pixels.all(pixel => pixel == 0x80_80_ff)
+  }
+}
+
+test "nor does ground that has outgrown an i32" {
+  var rng = random.new(each(0..4)), renderer = Renderer(24, 16, tile_size: 8, workers: 2)
+  white = Texture.of_colour(0xff_ff_ff)
+
+  for _ in 0..25 {
+    // The eye is a few units above the corner that six triangles share, which is the origin.
+    cells = ground(edit rng, 1 << (26 + rng.below(4)))
+    corner = cells.vertices[5].position
+    moved = cells.vertices.map(it => vertex(it.position.x - corner.x, it.position.y - corner.y, 0))
+    land = Mesh(moved, cells.triangles)
+
+    position = Position { x: i32(rng.below(9)), z: i32(2 + rng.below(9)) }
+    pitch = -55 * degree - rng.below(35 * degree)
+    tilted = Pose { ..any_pose(edit rng, 1), position, pitch }
+    pose = Pose { heading: rng.below(360 * degree) }
+    size = 65_536 - rng.below(60_000)
+    renderer.draw(Camera { pose: tilted, focal_length: 12, near: 1 }, blue, [
+      Object { mesh: land, texture: white, pose, opacity: 128, size },
+    ])
     expect renderer.pixels.all(pixel => pixel == 0x80_80_ff)
   }
 }

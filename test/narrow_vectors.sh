@@ -1,6 +1,7 @@
 #!/bin/sh
 # A processor without AVX-512 runs other versions of the vector code, and has to get the checksums
-# that test/flight.sh and test/see_through.sh do, and the first one's plain drawings.
+# that test/flight.sh and test/see_through.sh do, and the plain drawings of the first one and of
+# test/sizes.sh.
 set -e
 
 work=$(mktemp -d)
@@ -11,3 +12,4 @@ stet build demo/main.stet --no-avx512 -o "$work/flight"
 
 stet build tests/compare.stet --no-avx512 -o "$work/compare"
 "$work/compare"
+"$work/compare" --sizes

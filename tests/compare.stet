@@ -17,6 +17,7 @@ const height = 800
 // Compares the renderer with the plain drawing.
 data Options {
   see_through: Bool = false,  // put see-through things in the scenes
+  sizes: Bool = false,        // put those in, and give the objects sizes
 }
 
 Options is cli.Cli
@@ -34,7 +35,9 @@ simd fn are_all_reciprocals_exact() -> Bool {
 }
 
 fn do_scenes_match(kind: scenes.Kind) -> Bool {
-  for seed in 0..500 {
+  // Enlarged things cover many more pixels, so the plain drawing has time for fewer of them.
+  (scene_count, strip_count) = if kind is :resized { (150, 40) } else { (500, 150) }
+  for seed in 0..scene_count {
     if not scenes.matches_plain(seed, 300, 100, 60, kind) {
       Log.line("{kind} scene {seed} differs from the plain drawing")
       return false
@@ -42,7 +45,7 @@ fn do_scenes_match(kind: scenes.Kind) -> Bool {
   }
 
   var colourful = 0
-  for seed in 0..150 {
+  for seed in 0..strip_count {
     colours = scenes.compare_at_limits(seed, kind) else {
       Log.line("{kind} scene {seed} at the limits differs from the plain drawing")
       return false
@@ -52,11 +55,12 @@ fn do_scenes_match(kind: scenes.Kind) -> Bool {
   }
 
   // A scene that showed only sky would match whatever the renderer did.
-  if colourful < 120 {
+  enough = strip_count * 4 / 5
+  if colourful < enough {
     Log.line("only {colourful} of the {kind} scenes at the limits show much")
   }
 
-  colourful >= 120
+  colourful >= enough
 }
 
 fn does_flight_match(kind: scenes.Kind) -> Bool {
@@ -92,6 +96,11 @@ fn main() -> u8 {
   if not are_all_reciprocals_exact() {
     Log.line("a reciprocal is wrong")
     return 1
+  }
+
+  // The sample flights have no sizes.
+  if options.sizes {
+    return if do_scenes_match(:resized) { 0 } else { 1 }
   }
 
   kind: scenes.Kind = if options.see_through { :mixed } else { :solid }

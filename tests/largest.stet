@@ -1,14 +1,20 @@
 // Compares the largest image with the plain drawing, and then textures on each side of the size
-// where lanes give way to the plain arithmetic. It does both with see-through things too.
-// slow/largest.sh runs this.
+// where lanes give way to the plain arithmetic. It does both with see-through things too, and
+// the first with sizes. slow/largest.sh runs this.
 
 import countryside { Camera, Mesh, Object, Pose, Position, Renderer, Side, Sky, Texture, Vertex }
 import random
 import ./scenes
 
-fn is_drawn(side: Int, focal_length: Int, textures: [Texture], seed: Int) -> Bool {
+fn is_drawn(
+  side: Int,
+  focal_length: Int,
+  textures: [Texture],
+  seed: Int,
+  kind: scenes.Kind = :solid,
+) -> Bool {
   var rng = random.new(seed)
-  scenes.compare_framed(side, side, focal_length, textures, edit rng) is some(colours)
+  scenes.compare_framed(side, side, focal_length, textures, edit rng, kind) is some(colours)
     and colours > 1
 }
 
@@ -32,9 +38,12 @@ fn are_sheets_mixed(side: Side, count: Int, expected: u32) -> Bool {
 
 fn main() -> u8 {
   var rng = random.new(1)
-  if not is_drawn(16_384, 65_536, [scenes.noise(11, 11, edit rng)], 1) {
-    Log.line("the largest image is blank, or differs from the plain drawing")
-    return 1
+  paints = [scenes.noise(11, 11, edit rng)]
+  for kind in [scenes.Kind.solid, :resized] {
+    if not is_drawn(16_384, 65_536, paints, 1, kind) {
+      Log.line("the largest {kind} image is blank, or differs from the plain drawing")
+      return 1
+    }
   }
 
   for (width_bits, height_bits) in [(13, 13), (16, 13), (13, 16), (16, 14)] {

@@ -11,8 +11,9 @@ import ../raster/pose { axes_of, one }
 import ../raster/triple { map_three }
 import ./plain
 
-// Whether a scene is all solid, or has see-through objects among its solid ones.
-pub type Kind = solid | mixed
+// Whether a scene is all solid, or has see-through objects among its solid ones, or has those and
+// objects of many sizes too.
+pub type Kind = solid | mixed | resized
 
 // Whether a few frames of the scene with this seed match. It has up to `detail` cells each way.
 pub fn matches_plain(
@@ -56,7 +57,8 @@ pub fn matches_plain(
       haze_distance: if rng.below(4) == 0 { none } else { haze },
     }
 
-    shown = some_see_through(objects, cut_outs, edit rng)
+    var shown = some_see_through(objects, cut_outs, edit rng)
+    if kind is :resized { resize_some(edit shown, edit rng) }
     renderer.draw(camera, sky, shown)
     if renderer.pixels != plain.draw(width, height, camera, sky, shown) { return false }
   }
@@ -80,14 +82,14 @@ pub fn compare_at_limits(seed: Int, kind: Kind = :solid) -> Size? {
       (short_bits, long_bits)
     }
 
-    if kind is :mixed and rng.below(2) == 0 {
+    if kind is not :solid and rng.below(2) == 0 {
       cut_out(width_bits, height_bits, edit rng)
     } else {
       noise(width_bits, height_bits, edit rng)
     }
   })
 
-  compare_framed(width, height, often_near(65_536, edit rng), textures, edit rng)
+  compare_framed(width, height, often_near(65_536, edit rng), textures, edit rng, kind)
 }
 
 // The same for hills and trees that about fill an image, from a camera that's aimed at them.
@@ -97,6 +99,7 @@ pub fn compare_framed(
   focal_length: FocalLength,
   textures: [Texture],
   edit rng: random.Rng,
+  kind: Kind = :solid,
 ) -> Size? {
   // Lanes give way to the plain arithmetic at 2^30.
   distance = 1024 + rng.below((1 << min(12 + rng.below(24), 31)) - 1024)
@@ -107,7 +110,10 @@ pub fn compare_framed(
     objects.push(placed(edit rng, plant, textures, any_pose(edit rng, reach / 2, 8)))
   }
 
-  objects.push(Object { mesh: land, texture: textures[0] })
+  // The ground only grows, so that it still fills the image.
+  if kind is :resized { resize_some(edit objects, edit rng) }
+  size = if kind is :resized { max(often_near(65_536, edit rng) >> rng.below(9), 256) } else { 256 }
+  objects.push(Object { mesh: land, texture: textures[0], size })
 
   turned = any_pose(edit rng, 0, 60)
   ahead = axes_of(turned).forward
@@ -152,6 +158,12 @@ fn some_see_through(objects: [Object], cut_outs: [Texture], edit rng: random.Rng
   }
 
   shown
+}
+
+fn resize_some(edit objects: [Object], edit rng: random.Rng) {
+  for edit object in objects {
+    object.size = [256, 0, 65_536, rng.below(512), rng.below(65_537) >> rng.below(9)][rng.below(5)]
+  }
 }
 
 fn placed(edit rng: random.Rng, mesh: Mesh, textures: [Texture], pose: Pose) -> Object {
