@@ -3,7 +3,7 @@
 must not panic
 
 import ./pose { Axes, Axis, Pose, Position, axes_of, one }
-import ./sizing { SizedPosition }
+import ./sizing { Extent, SizedPosition }
 
 // An image's width or height, in pixels.
 pub type Side = Int where 1 <= it <= 16_384
@@ -19,8 +19,10 @@ pub data Camera {
   near: NearDistance = 100,  // Nothing is drawn that's less than this far ahead.
 }
 
-// A turned vertex is within 3 * 2^39 of its object on each axis, which is within 2^32 of the eye.
-pub const max_reach = (3 << 39) + (1 << 32)
+// A turned vertex is within about 3 * 2^39 of its object on each axis, which is within 2^32 of the
+// eye.
+const max_turned = 3 * ((1 << 39) + (1 << 31))
+pub const max_reach = max_turned + (1 << 32)
 pub type Reach = Int where -max_reach <= it <= max_reach
 
 // A place relative to the eye, along the world's axes.
@@ -113,25 +115,22 @@ pub inline fn View.offset_of(self, vertex: SizedPosition, origin: Position, axes
   }
 }
 
-// Lanes multiply 32 bits, so each coordinate is split into two signed halves. The high one is 0 at
-// a mesh's natural size.
-inline fn turn(vertex: SizedPosition, along: Axis) -> Int {
+type Turned = Int where -max_turned <= it <= max_turned
+
+// Lanes multiply 32 bits, so each coordinate is split into two signed halves.
+inline fn turn(vertex: SizedPosition, along: Axis) -> Turned {
   claim result == (along.x * vertex.x + along.y * vertex.y + along.z * vertex.z + one / 2) >> 30
-  claim result.abs() <= 3 << 39
 
-  low = Position { x: i32.wrap(vertex.x), y: i32.wrap(vertex.y), z: i32.wrap(vertex.z) }
-  high = Position {
-    x: i32((vertex.x - low.x) >> 32),
-    y: i32((vertex.y - low.y) >> 32),
-    z: i32((vertex.z - low.z) >> 32),
-  }
-
-  4 * dot(high, along) + ((dot(low, along) + one / 2) >> 30)
+  (x, y, z) = (Int(i32(along.x)), Int(i32(along.y)), Int(i32(along.z)))
+  low = x * i32.wrap(vertex.x) + y * i32.wrap(vertex.y) + z * i32.wrap(vertex.z)
+  high = x * high_half(vertex.x) + y * high_half(vertex.y) + z * high_half(vertex.z)
+  4 * high + ((low + one / 2) >> 30)
 }
 
-inline fn dot(at: Position, along: Axis) -> Int {
-  Int(i32(along.x)) * at.x + Int(i32(along.y)) * at.y + Int(i32(along.z)) * at.z
-}
+type HighHalf = i32 where -128 <= it <= 128
+
+// This is 0 for any i32, and so at a mesh's natural size.
+inline fn high_half(coordinate: Extent) -> HighHalf { i32((coordinate + (1 << 31)) >> 32) }
 
 // Nothing is rounded here, so a straight edge stays straight however close it comes.
 pub fn View.to_clip(self, offset: Offset) -> ClipPoint {
