@@ -152,6 +152,7 @@ fn crossing(a: ClipPoint, b: ClipPoint, boundary: Boundary, near: NearDistance) 
   of_b = boundary.margin(b, near)
   if (of_a < 0) == (of_b < 0) { return none }
 
+  proof mean_is_inside(a, of_b.abs(), b, of_a.abs(), boundary, near)
   ClipPoint {
     x: mean(a.x, of_b.abs(), b.x, of_a.abs()),
     y: mean(a.y, of_b.abs(), b.y, of_a.abs()),
@@ -165,16 +166,21 @@ type Weight = i128 where 0 <= it < 1 << 70
 // point back outside a boundary.
 fn mean(a: ClipValue, of_a: Weight, b: ClipValue, of_b: Weight) -> ClipValue {
   require of_a + of_b > 0
-  claim result == (a * of_a + b * of_b) / (of_a + of_b)
+  claim result == exact_mean(a, of_a, b, of_b)
 
   // The sum of those products may not fit in an i128, so this steps up from the lower end.
   (low, high, of_high) = if a <= b { (a, b, of_b) } else { (b, a, of_a) }
-  below = low + ((high - low).mul_div(of_high, of_a + of_b, :floor) else never)
-  if below >= 0 {
-    below
-  } else {
-    low + ((high - low).mul_div(of_high, of_a + of_b, :ceiling) else never)
-  }
+  (rise, whole) = (high - low, of_a + of_b)
+  spec sum = a * of_a + b * of_b
+  prove sum == low * whole + rise * of_high
+
+  below = low + (rise.mul_div(of_high, whole, :floor) else never)
+  prove below * whole <= sum < (below + 1) * whole
+  if below >= 0 { return below }
+
+  above = low + (rise.mul_div(of_high, whole, :ceiling) else never)
+  prove sum < 0 and (above - 1) * whole < sum <= above * whole
+  above
 }
 
 // The two triangles on an edge clip it at the same point.

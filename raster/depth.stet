@@ -208,10 +208,21 @@ fn gradient_part(normal: Area, divisor: Volume) -> GradientPart? {
   part = if normal.abs() < 1 << (127 - nearness_bits) {
     normal * (1 << nearness_bits) / divisor
   } else {
-    try (normal * divisor.sign()).mul_div(1 << nearness_bits, divisor.abs(), :down)
+    try wide_quotient(normal, divisor)
   }
 
   if -max_gradient <= part <= max_gradient { part } else { none }
+}
+
+fn wide_quotient(normal: Area, divisor: Volume) -> i128? {
+  require divisor != 0
+  claim if normal.abs() <= divisor.abs() << 23 {
+    result is some(found) and found == (normal << nearness_bits) / divisor
+  }
+
+  size = try normal.abs().mul_div(1 << nearness_bits, divisor.abs(), :floor)
+  prove size == (normal.abs() << nearness_bits) / divisor.abs()
+  if (normal < 0) == (divisor < 0) { size } else { -size }
 }
 
 inline fn Gradient.along(self, axis: Axis) -> i128 {

@@ -13,7 +13,6 @@ import ./opacity { Tint }
 import ./outline { Pixel }
 import ./sky { Haze }
 import ./texture { Sample, Texture, filtered_tint, sample, texture_span }
-import ./triple { map_three }
 import ./view {
   ClipPoint, ClipValue, NarrowPoint, NarrowValue, Offset, View, guard_bits, is_far, narrow_bits,
 }
@@ -98,21 +97,42 @@ pub fn weight_planes(corners: [Offset; 3], is_reversed: Bool, view: View) -> [We
 
 // The corners in clip space. Most triangles don't need its whole width.
 inline fn narrow_points(corners: [Offset; 3], view: View) -> [NarrowPoint; 3] {
-  [a, b, c] = map_three(corners, it => is_far(it.x, it.y, it.z))
-  if a | b | c { return narrowed(map_three(corners, it => view.to_clip(it))) }
-  map_three(corners, it => view.close_to_clip(it.x, it.y, it.z))
+  [a, b, c] = corners
+  if is_far(a.x, a.y, a.z) | is_far(b.x, b.y, b.z) | is_far(c.x, c.y, c.z) {
+    return narrowed(view.to_clip(a), view.to_clip(b), view.to_clip(c))
+  }
+
+  [
+    view.close_to_clip(a.x, a.y, a.z),
+    view.close_to_clip(b.x, b.y, b.z),
+    view.close_to_clip(c.x, c.y, c.z),
+  ]
 }
 
-// Scales a vast triangle down until its lines fit, and leaves any other alone. That drops at most 8
-// of the 24 bits that clip space has below a unit.
-fn narrowed(points: [ClipPoint; 3]) -> [NarrowPoint; 3] {
-  [a, b, c] = map_three(points, it => max(it.x.abs(), max(it.y.abs(), it.w.abs())))
-  shift = Int(max(a, max(b, c)) >> narrow_bits).bit_width()
-  map_three(points, it => NarrowPoint {
-    x: scaled_down(it.x, shift),
-    y: scaled_down(it.y, shift),
-    w: scaled_down(it.w, shift),
-  })
+// Scales a vast triangle down until its lines fit. That drops at most 8 of the 24 bits that clip
+// space has below a unit.
+fn narrowed(a: ClipPoint, b: ClipPoint, c: ClipPoint) -> [NarrowPoint; 3] {
+  // Any other triangle is left alone.
+  claim if max(largest_of(a), max(largest_of(b), largest_of(c))) < 1 << narrow_bits {
+    result[0].widened() == a and result[1].widened() == b and result[2].widened() == c
+  }
+
+  shift = Int(max(largest_of(a), max(largest_of(b), largest_of(c))) >> narrow_bits).bit_width()
+  [narrowed_by(a, shift), narrowed_by(b, shift), narrowed_by(c, shift)]
+}
+
+fn largest_of(point: ClipPoint) -> ClipValue {
+  max(point.x.abs(), max(point.y.abs(), point.w.abs()))
+}
+
+fn narrowed_by(point: ClipPoint, shift: Int) -> NarrowPoint {
+  proved require 0 <= shift <= 8, largest_of(point) < i128(1) << (narrow_bits + shift)
+
+  NarrowPoint {
+    x: scaled_down(point.x, shift),
+    y: scaled_down(point.y, shift),
+    w: scaled_down(point.w, shift),
+  }
 }
 
 inline fn scaled_down(value: ClipValue, shift: Int) -> NarrowValue {

@@ -153,3 +153,44 @@ proof fn snapping_keeps_edge(
   require every at in 0..kept.size { snap(kept[at], view) == corners[at] }
   claim snap(a, view) is some(p) and snap(b, view) is some(q) and has_edge(corners, p, q)
 }
+
+spec fn exact_mean(a: Int, of_a: Int, b: Int, of_b: Int) -> Int {
+  require of_a + of_b > 0
+
+  (a * of_a + b * of_b) / (of_a + of_b)
+}
+
+// Rounding toward zero keeps two sums in order, and treats both signs alike.
+proof fn quotients_keep_order(across: Int, w: Int, whole: Int) {
+  require whole > 0
+  claim if across <= w { across / whole <= w / whole }
+  claim if -w <= across { -(w / whole) <= across / whole }
+}
+
+proof fn mean_is_inside(
+  a: ClipPoint,
+  of_a: Int,
+  b: ClipPoint,
+  of_b: Int,
+  boundary: Boundary,
+  near: NearDistance,
+) {
+  require of_a == boundary.margin(b, near).abs(), of_b == boundary.margin(a, near).abs()
+  require (boundary.margin(a, near) < 0) != (boundary.margin(b, near) < 0)
+
+  spec x = exact_mean(a.x, of_a, b.x, of_b)
+  spec y = exact_mean(a.y, of_a, b.y, of_b)
+  spec w = exact_mean(a.w, of_a, b.w, of_b)
+  spec count = Int(boundary) + 1
+  claim if is_inside(a, near, Int(boundary)) and is_inside(b, near, Int(boundary)) {
+    w >= near << clip_bits
+      and (count < 2 or x >= -w)
+      and (count < 3 or x <= w)
+      and (count < 4 or y >= -w)
+      and (count < 5 or y <= w)
+  }
+
+  quotients_keep_order(a.x * of_a + b.x * of_b, a.w * of_a + b.w * of_b, of_a + of_b)
+  quotients_keep_order(a.y * of_a + b.y * of_b, a.w * of_a + b.w * of_b, of_a + of_b)
+  cases boundary
+}
