@@ -192,5 +192,4 @@ proof fn mean_is_inside(
 
   quotients_keep_order(a.x * of_a + b.x * of_b, a.w * of_a + b.w * of_b, of_a + of_b)
   quotients_keep_order(a.y * of_a + b.y * of_b, a.w * of_a + b.w * of_b, of_a + of_b)
-  cases boundary
 }
