@@ -58,6 +58,7 @@ test "a later surface never shows through an earlier one in its plane, away from
   (first_colour, second_colour) = (Texture.of_colour(1), Texture.of_colour(2))
   sky = Sky { colour: 0 }
   var rng = random.new(each(0..4)), tied = 0
+  size = each(256, 65_536)
 
   for _ in 0..40 {
     (long, short) = (16_384 >> rng.below(5), 1 + rng.below(3))
@@ -69,8 +70,8 @@ test "a later surface never shows through an earlier one in its plane, away from
     slant = Slant { east: rng.below(15) - 7, north: rng.below(15) - 7 }
     reach = min(distance * long / focal_length, (1 << 31) - 1)
     meshes = List.filled_by(2, _ => grid(slant, 1 + rng.below(20), reach))
-    first = Object { mesh: meshes[0], texture: first_colour }
-    second = Object { mesh: meshes[1], texture: second_colour }
+    first = Object { mesh: meshes[0], texture: first_colour, size }
+    second = Object { mesh: meshes[1], texture: second_colour, size }
 
     var renderer = Renderer(width, height)
     renderer.draw(camera, sky, [first])
