@@ -30,7 +30,7 @@ None.
 - A triangle is edge-on if the gap between its plane and the eye would be under 1/128 of a pixel wide at one unit ahead. If it covers a pixel all the same, it may count as being as far away as its farthest corner.
 - An object shows both sides of its triangles unless it asks otherwise. So a closed see-through mesh tints a pixel twice.
 - A mipmap is chosen by the area that a pixel covers. So ground at a low angle stays sharp, and may shimmer a little.
-- Haze goes by the distance ahead of the camera, and not by the length of the line of sight.
+- Haze goes by the distance ahead of the camera, and not by the length of the line of sight. That's the pixel's depth, with its rounding, which is coarse for something that a size has taken far beyond an i32.
 - There's no antialiasing. A colour's top byte is ignored, except in a see-through texture, and is 0 in the image.
 - An opacity is filtered like a colour, so a cut-out's edge fades over the width of a texel. Textures repeat, so a cut-out needs a clear border.
 - Opacities are kept to one part in 2^22, even in mipmaps. A layer's own colour is rounded to whole numbers, as a solid surface's is, and the pixel is only rounded once all its layers are mixed.
