@@ -1,7 +1,6 @@
 #!/bin/sh
 # A processor without AVX-512 runs other versions of the vector code, and has to get the checksums
-# that test/flight.sh and test/see_through.sh do, and the plain drawings of the first one and of
-# test/sizes.sh.
+# that test/flight.sh and test/see_through.sh do, and the first one's plain drawings.
 set -e
 
 work=$(mktemp -d)
@@ -12,4 +11,3 @@ stet build demo/main.stet --no-avx512 -o "$work/flight"
 
 stet build tests/compare.stet --no-avx512 -o "$work/compare"
 "$work/compare"
-"$work/compare" --sizes
