@@ -1,0 +1,101 @@
+// Times flights that have to take seconds. test/speed.sh runs this.
+
+import countryside { Camera, Mesh, Object, Pose, Renderer, Sky, Texture, degree }
+import unix { Process }
+import ../demo/terrain { cut_out, metre, pictures, position }
+
+// Scripts run side by side, so a flight is held to the processor time that this many cores have.
+const cores = 4
+
+fn processor_time() -> Duration {
+  :ok(user, system, _) = Process.resource_usage() else panic("a process can read its own usage")
+  1us * (user + system)
+}
+
+// Draws so many frames, evenly spread over a flight of a hundred. Returns their checksum, or none
+// if the whole flight would take over the limit.
+fn fly(
+  name: Str,
+  objects: [Object],
+  frames: Int,
+  limit: Duration,
+  camera_at: fn(Int) -> Camera,
+) -> u64? {
+  var renderer = Renderer(1280, 800), checksum: u64 = 0, work = 0s, elapsed = 0s
+  for frame in 0..frames {
+    (start, worked) = (Clock.monotonic(), processor_time())
+    renderer.draw(camera_at((200 * frame + 100) / (2 * frames)), Sky { colour: 0 }, objects)
+    elapsed += Clock.monotonic() - start
+    work += processor_time() - worked
+    for pixel in renderer.pixels {
+      checksum = (checksum.rotate_left(5) ^ pixel) *% 0x100_0000_01b3
+    }
+  }
+
+  (each_core, whole) = (work * 100 / (frames * cores), elapsed * 100 / frames)
+  Console.print("{name}: {each_core.ms()} ms a core, {whole.ms()} ms in all, {checksum.hex(16)}")
+  if each_core <= limit { checksum } else { none }
+}
+
+// Two upright cards that cross.
+fn tree() -> Mesh {
+  pictures([(6 * metre, 0), (0, 6 * metre)].map(((x, y)) => {
+    [
+      position(-x, -y, 0),
+      position(x, y, 0),
+      position(x, y, 20 * metre),
+      position(-x, -y, 20 * metre),
+    ]
+  }))
+}
+
+fn is_in_crown(x: Int, y: Int) -> Bool { (x - 64) * (x - 64) + (y - 64) * (y - 64) <= 60 * 60 }
+
+fn round_crown() -> Texture {
+  cut_out(128, (x, y) => (0x30_60_20, if is_in_crown(x, y) { 255 } else { 0 }))
+}
+
+// It's 1.3 km square, and has 99,856 triangles.
+fn wood(mesh: Mesh, texture: Texture) -> List<Object> {
+  from mesh, texture
+
+  var trees = List<Object>()
+  for i in 0..158 {
+    for j in 0..158 {
+      place = position(8 * metre * (i - 79), 8 * metre * j, 0)
+      pose = Pose { position: place, heading: 37 * degree * (158 * i + j) }
+      trees.push(Object { mesh, texture, pose })
+    }
+  }
+
+  trees
+}
+
+fn approach(frame: Int, height: Int) -> Camera {
+  Camera { pose: Pose { position: position(0, (frame - 100) * metre, height) }, focal_length: 960 }
+}
+
+// Each has a height in metres, a limit and a checksum. If that changes, so have recorded flights.
+const landings: List<(Int, Duration, u64)> = [
+  (10, 15s, 0x8e66_28e1_91b9_3ba5),
+  (30, 20s, 0x409d_d660_259b_1566),
+]
+
+fn are_landings_quick() -> Bool {
+  (mesh, texture) = (tree(), round_crown())
+  var trees = wood(mesh, texture), are_quick = true
+  for order in ["in order", "in reverse"] {
+    for (height, limit, checksum) in landings {
+      found = fly("{height} m up, {order}", trees, 100, limit, it => approach(it, height * metre))
+      if found != checksum { are_quick = false }
+    }
+
+    trees.reverse()
+  }
+
+  are_quick
+}
+
+fn main() -> u8 {
+  if are_landings_quick() { 0 } else { 1 }
+}
