@@ -1,8 +1,9 @@
 // Times flights that have to take seconds. test/speed.sh runs this.
 
 import countryside { Camera, Mesh, Object, Pose, Renderer, Sky, Texture, degree }
+import random
 import unix { Process }
-import ../demo/terrain { cut_out, metre, pictures, position }
+import ../demo/terrain { blend, cut_out, hash, metre, pictures, position }
 
 // Scripts run side by side, so a flight is held to the processor time that this many cores have.
 const cores = 4
@@ -96,6 +97,48 @@ fn are_landings_quick() -> Bool {
   are_quick
 }
 
+// It has so many gaps in a hundred. From far away, none of a crown that has gaps is solid.
+fn leafy_crown(gaps: Int) -> Texture {
+  cut_out(128, (x, y) => {
+    is_leaf = is_in_crown(x, y) and hash(x / 2, y / 2, 1) % 100 >= gaps
+    (blend(0x78_a8_3c, 0x0c_20_0c, hash(x / 4, y / 4, 2) % 256), if is_leaf { 255 } else { 0 })
+  })
+}
+
+// From 30 m up to the ground.
+fn descent(frame: Int) -> Camera { approach(frame, (100 - frame) * 30 * metre / 100) }
+
+// So is a descent to any wood, in any order, even with a sheet of mist that runs through it.
+fn are_woods_quick() -> Bool {
+  far = 5000 * metre
+  sheet = pictures([
+    [
+      position(-far, -far, 0),
+      position(far, -far, 0),
+      position(far, far, 0),
+      position(-far, far, 0),
+    ],
+  ])
+  (mesh, white) = (tree(), Texture.of_colour(0xff_ff_ff))
+  mist = Object {
+    mesh: sheet,
+    texture: white,
+    pose: Pose { position: position(0, 0, metre) },
+    opacity: 64,
+  }
+
+  var rng = random.new(1), are_quick = true
+  for gaps in [0, 10, 25, 50] {
+    texture = leafy_crown(gaps)
+    var objects = wood(mesh, texture) + [mist]
+    rng.shuffle(edit objects)
+    if fly("crowns with {gaps}% gaps", objects, 10, 20s, descent) is none { are_quick = false }
+  }
+
+  are_quick
+}
+
 fn main() -> u8 {
-  if are_landings_quick() { 0 } else { 1 }
+  results = [are_landings_quick(), are_woods_quick()]
+  if results.has(false) { 1 } else { 0 }
 }
