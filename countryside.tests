@@ -188,6 +188,26 @@ test "see-through things give the plain drawing too, with any tile size and work
   expect renderer.pixels == plain.draw(11, 9, camera, blue, objects)
 }
 
+test "so do deep thickets, whose triangles cross, tie and hide each other" (
+  tile_size: Side,
+  seed: u32,
+) {
+  var rng = random.new(seed), objects = List<Object>()
+  shapes = List.filled_by(12, _ => tangle(edit rng, 1000))
+  textures = [noise(edit rng), scenes.cut_out(2, 1, edit rng), scenes.cut_out(1, 1, edit rng)]
+  poses = List.filled_by(3, _ => Pose { position: somewhere(edit rng, 3000) })
+  for _ in 0..8 {
+    for object in tangled(shapes, textures, edit rng) {
+      if object.is_see_through() { objects.push(Object { ..object, pose: poses[rng.below(3)] }) }
+    }
+  }
+
+  camera = Camera { pose: Pose { position: Position { y: -4000 } }, focal_length: 12 }
+  var renderer = Renderer(19, 9, tile_size)
+  renderer.draw(camera, blue, objects)
+  expect renderer.pixels == plain.draw(19, 9, camera, blue, objects)
+}
+
 test "solid texels draw as an ordinary texture's do, and clear ones as nothing" {
   var rng = random.new(each(0..20)), renderer = Renderer(40, 30)
   shapes = List.filled_by(3, _ => tangle(edit rng, 1000))

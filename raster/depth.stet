@@ -124,10 +124,9 @@ pub fn DepthPlane.new(corners: [Offset; 3], ahead: [ClipValue; 3], view: View) -
     )
   }
 
-  least = max(Int(min(ahead[0], min(ahead[1], ahead[2])) >> clip_bits), view.near)
   most = max(Int(max(ahead[0], max(ahead[1], ahead[2])) >> clip_bits), view.near) + 1
 
-  (farthest, nearest) = (far_limit(most, view), near_limit(least, view))
+  (farthest, nearest) = (far_limit(most, view), nearest_of(ahead, view))
   edge_on = DepthPlane { per_column: 0, per_row: 0, at_origin: 0, farthest, nearest }
 
   proof if not is_edge_on(facing, pyramid, view) {
@@ -146,6 +145,11 @@ pub fn DepthPlane.new(corners: [Offset; 3], ahead: [ClipValue; 3], view: View) -
   to_middle = (i128(per_column) * (view.width - 1) + i128(per_row) * (view.height - 1)) / 2
   at_origin = gradient.along(view.axes.forward) - to_middle
   DepthPlane { per_column, per_row, at_origin, farthest, nearest }
+}
+
+// No pixel of a triangle is nearer than this, which takes far less work than its whole plane.
+pub inline fn nearest_of(ahead: [ClipValue; 3], view: View) -> Nearness {
+  near_limit(max(Int(min(ahead[0], min(ahead[1], ahead[2])) >> clip_bits), view.near), view)
 }
 
 // The limits leave a margin, or they'd break ties. It's 0.1% for snapping, or more if the plane is

@@ -8,18 +8,21 @@ import ./colour { Colour }
 import ./depth { Nearness }
 import ./opacity { Opacity, Tint, opacity_bits, solid }
 
-pub data Layer { nearness: Nearness, tint: Tint }
+// `order` goes up with the order of submission.
+pub data Layer { nearness: Nearness, order: Size, tint: Tint }
 
-// Takes the layers in submission order, and leaves them from the top one down.
+// Takes the layers in any order, and leaves them from the top one down.
 pub inline fn mix_layers(edit layers: [Layer], behind: Colour) -> Colour {
   // None is dropped or repeated, the nearer is on top, and the first is on top at equal depth.
   claim is_permutation(layers, old layers)
   claim every i in 1..layers.size { layers[i - 1].nearness >= layers[i].nearness }
-  claim keeps_ties(layers, old layers, (a, b) => -a.nearness < -b.nearness)
+  claim every i in 1..layers.size {
+    layers[i - 1].nearness > layers[i].nearness or layers[i - 1].order <= layers[i].order
+  }
 
   claim result == mixture_of(layers, behind).rounded() and result >> 24 == 0
 
-  layers.sort_by(layer => -layer.nearness)
+  sort_layers(edit layers)
 
   var mixture = Mixture(behind)
   for at, layer in reverse layers {
@@ -29,6 +32,17 @@ pub inline fn mix_layers(edit layers: [Layer], behind: Colour) -> Colour {
   }
 
   mixture.rounded()
+}
+
+// They've usually come in the right order.
+inline fn sort_layers(edit layers: [Layer]) {
+  for i in 1..layers.size {
+    if is_above(layers[i], layers[i - 1]) { return layers.sort_with(is_above) }
+  }
+}
+
+inline fn is_above(a: Layer, b: Layer) -> Bool {
+  a.nearness > b.nearness or (a.nearness == b.nearness and a.order < b.order)
 }
 
 // A channel keeps this many bits of fraction until the last layer, so rounding doesn't build up.

@@ -1,7 +1,7 @@
 import random
 
-fn half(colour: Colour, nearness: Nearness) -> Layer {
-  Layer { nearness, tint: Tint { colour, opacity: solid / 2 } }
+fn half(colour: Colour, nearness: Nearness, order: Size = 0) -> Layer {
+  Layer { nearness, order, tint: Tint { colour, opacity: solid / 2 } }
 }
 
 fn mixed(take layers: List<Layer>, behind: Colour) -> Colour { mix_layers(edit layers, behind) }
@@ -14,8 +14,9 @@ test "the nearer layer is on top, whichever comes first" {
 }
 
 test "at equal depth the first is on top, however many there are" {
-  others = List.filled(each(1, 30, 3000), half(0, 7))
-  expect mixed([half(0, 1), half(0xc8_00_00, 7)] + others, 0) == 0x64_00_00
+  others = List.filled_by(each(1, 30, 3000), k => half(0, 7, 2 + k))
+  first = [half(0, 1, 0), half(0xc8_00_00, 7, 1)]
+  expect mixed(each(first + others, others + first), 0) == 0x64_00_00
 }
 
 test "a clear layer changes nothing" (layers: List<Layer>, clear: Layer, behind: Colour) {
@@ -24,7 +25,7 @@ test "a clear layer changes nothing" (layers: List<Layer>, clear: Layer, behind:
 }
 
 test "nothing shows behind a solid layer" (layers: List<Layer>, wall: Layer, behind: Colour) {
-  first = Layer { ..wall, tint: Tint { ..wall.tint, opacity: solid } }
+  first = Layer { ..wall, order: 0, tint: Tint { ..wall.tint, opacity: solid } }
   in_front = layers.filter(layer => layer.nearness > wall.nearness)
   expect mixed([first] + layers, behind) == mixed(in_front, wall.tint.colour)
 }
@@ -34,7 +35,7 @@ test "a thousand layers, however faint, mix as real numbers do" {
   var rng = random.new(most), layers = List<Layer>(), exact = [255.0, 0.0, 77.0]
   for nearness in 1..=1000 {
     tint = Tint { colour: u32(rng.below(1 << 24)), opacity: u32(rng.below(most)) }
-    layers.push(Layer { nearness, tint })
+    layers.push(Layer { nearness, order: 0, tint })
     share = F64(tint.opacity) / F64(solid)
     for k in 0..3 {
       exact[k] = F64((tint.colour >> (8 * k)) & 255) * share + exact[k] * (1.0 - share)

@@ -1,32 +1,29 @@
-// See-through triangles, which are laid over a tile once its solid ones have been coloured in.
-//
-// They're sorted at each pixel, so they may cross. Only two rows' layers are kept at a time.
+// One see-through triangle, and the layers that it adds to a tile's pixels.
 
 import cpu/simd
 import ./batch { Batch, Piece }
-import ./colour { Colour }
 import ./depth { DepthPlane }
 import ./depth_buffer { DepthBuffer, first_rank, is_owned, rank_bits, rank_of }
-import ./grid { Tile, max_tile_width }
-import ./layers { Layer, mix_layers }
+import ./grid { Tile }
 import ./mesh { Object }
+import ./opacity { Opacity }
 import ./outline { Pixel, Point, Rect, run_from }
 import ./pose { axes_of }
-import ./rows { BlockLane, Row, block_lanes, high_of, lanes, low_of, row, row_bits }
-import ./shader { holds_tile }
+import ./rows { BlockLane, Row, high_of, lanes, low_of, row, row_bits }
 import ./shape_row { ShapeRow }
 import ./sizing { sized }
 import ./sky { Haze }
-import ./spans { Spans }
+import ./stacks { LayerRow, Run, Stacks }
 import ./surface { Surface }
 import ./tint_block { Depth, TintBlock, suits_lanes, tints_of }
 import ./triple { map_three }
-import ./view { Side, View }
+import ./view { View }
 
 // A see-through triangle that's ready to be drawn.
-data Pane {
+pub type Pane {
   object: read Object,
-  order: Size,  // Its object's position in the frame.
+  object_order: Size,  // Its object's position in the frame.
+  order: Size,         // Its own, among its band's see-through triangles.
   corners: List<Point>,
   area: Rect,
   depth: DepthPlane,
@@ -34,43 +31,44 @@ data Pane {
   suits_lanes: Bool,
 }
 
-// The panes that reach a band, in submission order.
-pub type Panes { all: List<Pane> = [], widths: Spans = Spans() }
-  claim @widths.size == @all.size
-
-pub fn Panes.new() -> Panes { Panes {} }
-
-// Adds the piece's triangles that may reach the band.
-pub fn Panes.add(edit self, batch: Batch, piece: Piece, band: Rect, objects: [Object], view: View) {
+// It's none if the triangle covers no pixel.
+pub fn Pane.new(
+  batch: Batch,
+  piece: Piece,
+  lane: BlockLane,
+  order: Size,
+  objects: [Object],
+  view: View,
+) -> Pane? {
   from objects
-  proved require piece.suits(objects, view), batch.has_corners(), batch.has_outlines_of(piece)
+  proved require piece.suits(objects, view), piece.bounds.right[lane] > 0
+  proved require batch.has_corners(), batch.has_outlines_of(piece)
 
   object = objects[piece.object]
-  axes = axes_of(object.pose)
-  found = piece.bounds.overlapping(band)
-  for lane in 0..block_lanes {
-    if (found >> lane) & 1 == 0 { continue }
-
-    triangle = object.mesh.triangles[piece.first_triangle + lane]
-    vertices = map_three(triangle, at => object.mesh.vertices[at])
-    offsets = map_three(
+  triangle = object.mesh.triangles[piece.first_triangle + lane]
+  vertices = map_three(triangle, at => object.mesh.vertices[at])
+  offsets = if (piece.outlined >> lane) & 1 == 1 {
+    axes = axes_of(object.pose)
+    map_three(
       vertices,
       it => view.offset_of(sized(it.position, object.size), object.pose.position, axes),
     )
-    corners = corners_of(batch, piece, lane, view)
-    area = outline.bounds(corners, view.width, view.height) else continue
+  } else {
+    map_three(piece.corners, at => piece.placed.offset(at[lane]))
+  }
 
-    surface = Surface(vertices, offsets, object.texture, view)
-    @widths.push(i16(area.left), i16(area.right))
-    @all.push(Pane {
-      object,
-      order: piece.object,
-      corners,
-      area,
-      depth: DepthPlane(offsets, map_three(offsets, offset => view.to_clip(offset).w), view),
-      suits_lanes: suits_lanes(surface, object.texture),
-      surface,
-    })
+  corners = corners_of(batch, piece, lane, view)
+  area = try outline.bounds(corners, view.width, view.height)
+  surface = Surface(vertices, offsets, object.texture, view)
+  Pane {
+    object,
+    object_order: piece.object,
+    order,
+    corners,
+    area,
+    depth: DepthPlane(offsets, map_three(offsets, offset => view.to_clip(offset).w), view),
+    suits_lanes: suits_lanes(surface, object.texture),
+    surface,
   }
 }
 
@@ -120,108 +118,57 @@ inline fn Backdrop.shows(self, column: Int, down: Int, nearness: Row<Depth>, ord
   shown
 }
 
-// The layers at each pixel of two of a tile's rows, in submission order.
-pub type Stacks = [[List<Layer>; max_tile_width]; 2]
-
-// `pixels` is the rows of the tile's band. `stacks` is empty before and after.
-pub fn Panes.lay_over(
-  self,
-  backdrop: Backdrop,
-  haze: Haze,
-  edit stacks: Stacks,
-  edit pixels: [Colour],
-  stride: Side,
-) {
-  proved require backdrop.is_valid(), holds_tile(pixels.size, stride, backdrop.tile)
-
-  tile = backdrop.tile
-  var reaching = List<Size>(), heights = Spans()
-  @widths.each_overlapping(tile.left, tile.right, at => {
-    reaching.push(at)
-    heights.push(i16(@all[at].area.top), i16(@all[at].area.bottom))
-  })
-
-  if reaching.is_empty() { return }
-
-  for top in tile.top..tile.bottom by 2 {
-    bottom = min(top + 2, tile.bottom)
-    heights.each_overlapping(top, bottom, at => {
-      @all[reaching[at]].add_layers(top, backdrop, haze, edit stacks)
-    })
-
-    for y in top..bottom {
-      first = (y - tile.top) * stride
-      mix_row(edit stacks[y - top], edit pixels[first + tile.left..first + tile.right])
-    }
-  }
-}
-
-fn mix_row(edit stacks: [List<Layer>; max_tile_width], edit pixels: [Colour]) {
-  require pixels.size <= max_tile_width
-
-  for x, edit pixel in pixels {
-    if stacks[x].is_empty() { continue }
-    pixel = mix_layers(edit stacks[x], pixel)
-    stacks[x].clear()
-  }
-}
-
 // Adds a layer to each pixel of two rows that the pane covers, unless it's hidden or clear there.
-simd fn Pane.add_layers(self, top: Pixel, backdrop: Backdrop, haze: Haze, edit stacks: Stacks) {
+pub simd fn Pane.add_layers(self, top: Pixel, backdrop: Backdrop, haze: Haze, edit stacks: Stacks) {
   require backdrop.tile.top <= top < backdrop.tile.bottom
   proved require backdrop.is_valid()
 
   simd.enable_gathers()
   (tile, area) = (backdrop.tile, @area.within(backdrop.tile))
   covered = [@coverage(top, tile), @coverage(top + 1, tile)]
+  if (covered[0] | covered[1]) == 0 { return }
+
   for column in (area.left - tile.left) / lanes..(area.right - tile.left).ceil_div(lanes) {
     (across, left) = (column * lanes, tile.left + column * lanes)
     var shown = [u32((covered[0] >> across) & 255), u32((covered[1] >> across) & 255)]
     if (shown[0] | shown[1]) == 0 { continue }
 
     nearness = [@nearness_from(left, top), @nearness_from(left, top + 1)]
-    shown[0] &= backdrop.shows(column, top - tile.top, nearness[0], @order)
+    for down in 0..2 {
+      shown[down] &= stacks.open_to(nearness[down], Run { column, down })
+    }
+
+    shown[0] &= backdrop.shows(column, top - tile.top, nearness[0], @object_order)
     if top + 1 < tile.bottom {
-      shown[1] &= backdrop.shows(column, top - tile.top + 1, nearness[1], @order)
+      shown[1] &= backdrop.shows(column, top - tile.top + 1, nearness[1], @object_order)
     }
 
     if (shown[0] | shown[1]) == 0 { continue }
 
     tints = @tints_at(left, top, nearness, haze)
     for down in 0..2 {
-      @push_layers(
-        shown[down],
-        tints,
-        down,
-        nearness[down],
-        edit stacks[down][across..across + lanes],
-      )
+      layers = @layers_of(tints, down, shown[down], nearness[down])
+      stacks.push(layers, Run { column, down }, @depth.nearest)
     }
   }
 }
 
 // For the pixels of one of a block's rows that have their bit in `shown`.
-inline fn Pane.push_layers(
+inline fn Pane.layers_of(
   self,
-  shown: u32,
   tints: TintBlock,
   down: Int,
+  shown: u32,
   nearness: Row<Depth>,
-  edit stacks: [List<Layer>],
-) {
-  require 0 <= down <= 1, stacks.size == lanes
+) -> LayerRow {
+  require 0 <= down <= 1
 
-  var rest = shown & row_bits(k => tints.opacities[2 * k + down] > 0)
-  while rest != 0 {
-    decreases rest
-
-    k = rest.trailing_zeros() % lanes
-    stacks[k].push(Layer {
-      nearness: nearness[k],
-      tint: tints.at(2 * k + down).faded(@object.opacity),
-    })
-
-    rest &= rest - 1
+  faded = row(k => tints.at(2 * k + down).faded(@object.opacity).opacity)
+  LayerRow {
+    nearness,
+    order: @order,
+    colours: row(k => tints.colours[2 * k + down]),
+    opacities: row(k => Opacity(if (shown >> k) & 1 == 1 { faded[k] } else { 0 })),
   }
 }
 
@@ -256,7 +203,7 @@ fn Pane.tints_singly(self, x: Pixel, y: Pixel, nearness: [Row<Depth>; 2], haze: 
 }
 
 // A bit for each pixel of one of the tile's rows that the pane covers.
-fn Pane.coverage(self, y: Pixel, tile: Tile) -> u64 {
+inline fn Pane.coverage(self, y: Pixel, tile: Tile) -> u64 {
   area = @area.within(tile)
   if not (area.top <= y < area.bottom) { return 0 }
 

@@ -26,6 +26,10 @@ pub data Placed {
   awkward: u32,         // A bit for each vertex.
 }
 
+pub inline fn Placed.offset(self, lane: BlockLane) -> Offset {
+  Offset { x: low_of(@grounds[lane]), y: high_of(@grounds[lane]), z: @heights[lane] }
+}
+
 // Whether a lane has this vertex just as the plain code would, or else is rightly called awkward.
 pub spec fn Placed.has(self, lane: BlockLane, offset: Offset, view: View) -> Bool {
   is_vertex(offset, has_bit(@awkward, lane), @points[lane], @grounds[lane], @heights[lane], view)

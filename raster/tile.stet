@@ -6,11 +6,12 @@ import ./batch { Batch, Outline, Piece }
 import ./colour { Colour }
 import ./depth_buffer { ByRank, DepthBuffer, Rank, first_rank, is_owned, rank_bits, rank_of }
 import ./depth_row { are_points, plain_depth }
-import ./grid { Grid, Tile, max_tile_width }
+import ./grid { Grid, Tile }
 import ./mesh { Object }
 import ./outline { Rect, Sides, bounds }
 import ./palette { Palette, surface_of }
-import ./pane { Backdrop, Panes, Stacks }
+import ./pane { Backdrop }
+import ./panes { Panes }
 import ./placing { fits_lanes }
 import ./rows { BlockLane, block, block_lanes, first_bit_is_cleared, lanes }
 import ./scene { Scene }
@@ -18,6 +19,7 @@ import ./shader { Shader, holds_tile, put }
 import ./shape_row { CornerRow, ShapeRow, are_triangles, do_all_fit }
 import ./sky { Haze }
 import ./spans { Spans }
+import ./stacks { Stacks }
 import ./stencil_row { draw_row, fitting_corners_are_near, greatest_plain_key }
 import ./surface { Surface }
 import ./survey { BlockNumber, Survey, corner_of }
@@ -59,7 +61,7 @@ pub type Canvas {
   survey: Survey = Survey(),
   palette: Palette = Palette(),
   shader: Shader = Shader(),
-  stacks: Stacks = [[[]; max_tile_width]; 2],
+  stacks: Stacks = Stacks(),
 }
 
 // A canvas only serves one frame, since its surfaces name that frame's objects.
@@ -97,7 +99,7 @@ pub fn Canvas.fill_band(edit self, row: Int, frame: Frame, edit pixels: [Colour]
 
   whole = Rect { ..frame.grid.area_of(0, row), right: frame.grid.width }
   band = band_of(whole, frame)
-  panes = panes_of(band, whole, frame)
+  var panes = panes_of(band, whole, frame)
   for column in 0..frame.grid.columns {
     area = frame.grid.area_of(column, row)
     @draw_shapes(band, area, frame)
@@ -131,10 +133,10 @@ simd fn band_of(area: Rect, frame: Frame) -> Band {
 fn panes_of(band: Band, area: Rect, frame: Frame) -> Panes {
   proved require frame.is_valid(), band.is_among(frame.batches)
 
-  var panes = Panes()
+  var panes = Panes(frame.objects, frame.view)
   for address in band.see_through {
     batch = frame.batches[address.batch]
-    panes.add(batch, batch.pieces[address.piece], area, frame.objects, frame.view)
+    panes.add(batch, batch.pieces[address.piece], area)
   }
 
   panes

@@ -1,0 +1,129 @@
+// A band's see-through triangles, which are laid over each tile once its solid ones have been
+// coloured in.
+//
+// They're taken from near to far, so most of what's hidden is never set up or textured. Their
+// layers are sorted at each pixel, so they may cross. Only two rows' layers are kept at a time.
+
+import ./batch { Batch, Piece }
+import ./colour { Colour }
+import ./depth { nearest_of }
+import ./grid { Tile, max_tile_width }
+import ./mesh { Object }
+import ./outline { Rect }
+import ./pane { Backdrop, Pane }
+import ./rows { BlockLane, block_lanes }
+import ./shader { holds_tile }
+import ./sky { Haze }
+import ./spans { Spans }
+import ./stacks { Stacks }
+import ./tint_block { Depth }
+import ./triple { map_three }
+import ./view { ClipValue, Offset, Side, View }
+
+// One of a piece's triangles.
+data Candidate {
+  batch: read Batch,
+  piece: read Piece,
+  lane: BlockLane,
+  nearest: Depth,
+  pane: Box<Pane>? = none,  // It only gets one once it might be seen.
+}
+
+// The candidates are in submission order.
+pub type Panes { objects: [Object], view: View, all: List<Candidate> = [], widths: Spans = Spans() }
+  claim @widths.size == @all.size
+
+pub fn Panes.new(objects: [Object], view: View) -> Panes { Panes { objects, view } }
+
+// Adds the piece's triangles that may reach the band.
+pub fn Panes.add(edit self, batch: Batch, piece: Piece, band: Rect) {
+  from batch, piece
+
+  found = piece.bounds.overlapping(band)
+  for lane in 0..block_lanes {
+    if (found >> lane) & 1 == 0 { continue }
+
+    @widths.push(piece.bounds.left[lane], piece.bounds.right[lane])
+    @all.push(Candidate { batch, piece, lane, nearest: nearest_in(batch, piece, lane, @view) })
+  }
+}
+
+// As its `DepthPlane` has.
+fn nearest_in(batch: Batch, piece: Piece, lane: BlockLane, view: View) -> Depth {
+  if (piece.outlined >> lane) & 1 == 1 { return batch.outline_of(piece, lane).depth.nearest }
+
+  ahead = map_three(piece.corners, at => {
+    Offset { x, y, z } = piece.placed.offset(at[lane])
+    ClipValue(view.close_to_clip(x, y, z).w)
+  })
+
+  nearest_of(ahead, view)
+}
+
+// A candidate that reaches a tile, with a bit for each of the tile's columns that it could cover.
+data Visitor { order: Size, nearest: Depth, columns: u64, top: i16, bottom: i16 }
+
+// From near to far.
+inline fn Panes.visitors_to(self, tile: Tile) -> List<Visitor> {
+  var visitors = List<Visitor>()
+  @widths.each_overlapping(tile.left, tile.right, order => {
+    Candidate { piece, lane, nearest, .. } = @all[order]
+    bounds = piece.bounds
+    columns = columns_before(bounds.right[lane], tile) & ~columns_before(bounds.left[lane], tile)
+    (top, bottom) = (bounds.top[lane], bounds.bottom[lane])
+    visitors.push(Visitor { order, nearest, columns, top, bottom })
+  })
+
+  visitors.sort_by_int(visitor => -visitor.nearest)
+  visitors
+}
+
+// A bit for each of the tile's columns that's to the left of one of the image's.
+inline fn columns_before(x: i16, tile: Tile) -> u64 {
+  count = min(Int(x), tile.right) - tile.left
+  if count > 0 { u64.max_value() >> (max_tile_width - count) } else { 0 }
+}
+
+// `pixels` is the rows of the tile's band. `stacks` is empty before and after.
+pub simd fn Panes.lay_over(
+  edit self,
+  backdrop: Backdrop,
+  haze: Haze,
+  edit stacks: Stacks,
+  edit pixels: [Colour],
+  stride: Side,
+) {
+  proved require backdrop.is_valid(), holds_tile(pixels.size, stride, backdrop.tile)
+
+  tile = backdrop.tile
+  visitors = @visitors_to(tile)
+  if visitors.is_empty() { return }
+
+  var heights = Spans()
+  for visitor in visitors { heights.push(visitor.top, visitor.bottom) }
+
+  for top in tile.top..tile.bottom by 2 {
+    bottom = min(top + 2, tile.bottom)
+    stacks.begin(backdrop.buffer, top - tile.top, tile.bottom - tile.top)
+    heights.each_overlapping(top, bottom, at => {
+      Visitor { order, nearest, columns, .. } = visitors[at]
+      if not stacks.might_show(nearest, columns) { return }
+
+      if @all[order].pane is none { @set_up(order) }
+      if @all[order].pane is some(pane) { pane.add_layers(top, backdrop, haze, edit stacks) }
+    })
+
+    for y in top..bottom {
+      first = (y - tile.top) * stride
+      stacks.mix_row(y - top, edit pixels[first + tile.left..first + tile.right])
+    }
+  }
+}
+
+fn Panes.set_up(edit self, order: Size) {
+  require order < @all.size
+
+  Candidate { batch, piece, lane, .. } = @all[order]
+  pane = Pane(batch, piece, lane, order, @objects, @view) else return
+  @all[order].pane = Box.of(pane)
+}
