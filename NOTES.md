@@ -10,7 +10,7 @@ None.
 4. The nearest solid surface is the one that's seen, to the precision in README.md. Every surface in front of it tints the pixel exactly once, in order of depth, however many there are. The order of submission only matters at equal depth, where the first is on top.
 5. No camera, no mesh and no size overflows the arithmetic, not even ground that skims the camera.
 6. Textures stay put on the ground, with true perspective, however their triangles are clipped.
-7. A hundred frames of 100,000 triangles and a million pixels take seconds, even with cumulus, cut-out trees and a canopy, and a flight's memory depends on its busiest frame, and not on its length or the ground that it covers.
+7. A hundred frames of 100,000 triangles and a million pixels take seconds, even with cumulus, cut-out trees and a canopy, and on a low approach to a cut-out wood, in any order of submission. A flight's memory depends on its busiest frame, and not on its length or the ground that it covers.
 8. Haze is never thinner than the curve in README.md, apart from rounding, and never thicker than README.md allows.
 9. Flights already recorded keep every pixel, and their speed and memory.
 10. Where a surface is clear, the pixel is what it would be without it. Where it's solid, nothing behind it shows. A see-through texture whose texels are all solid gives just the ordinary one's pixels.

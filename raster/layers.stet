@@ -23,15 +23,16 @@ pub inline fn mix_layers(edit layers: [Layer], behind: Colour) -> Colour {
   claim result == mixture_of(layers, behind).rounded() and result >> 24 == 0
 
   sort_layers(edit layers)
+  mixture_over(layers, behind).rounded()
+}
 
-  var mixture = Mixture(behind)
-  for at, layer in reverse layers {
-    invariant mixture == mixture_of(layers[at..], behind)
+// Whether the layers that are nearer than `limit` settle a pixel's colour, whatever is behind them.
+// They do if they give the same over black as over white.
+pub fn hide_the_rest(edit layers: [Layer], limit: Nearness) -> Bool {
+  sort_layers(edit layers)
 
-    mixture = mixture.under(layer.tint)
-  }
-
-  mixture.rounded()
+  front = layers[..layers.partition_point(layer => layer.nearness > limit)]
+  mixture_over(front, 0).rounded() == mixture_over(front, 0xff_ff_ff).rounded()
 }
 
 // They've usually come in the right order.
@@ -43,6 +44,20 @@ inline fn sort_layers(edit layers: [Layer]) {
 
 inline fn is_above(a: Layer, b: Layer) -> Bool {
   a.nearness > b.nearness or (a.nearness == b.nearness and a.order < b.order)
+}
+
+// The layers go from the top one down.
+inline fn mixture_over(layers: [Layer], behind: Colour) -> Mixture {
+  claim result == mixture_of(layers, behind)
+
+  var mixture = Mixture(behind)
+  for at, layer in reverse layers {
+    invariant mixture == mixture_of(layers[at..], behind)
+
+    mixture = mixture.under(layer.tint)
+  }
+
+  mixture
 }
 
 // A channel keeps this many bits of fraction until the last layer, so rounding doesn't build up.

@@ -48,3 +48,21 @@ test "a thousand layers, however faint, mix as real numbers do" {
     expect (F64((found >> (8 * k)) & 255) - exact[k]).abs() <= 0.501
   }
 }
+
+test "layers that hide the rest give the same colour whatever is put behind them" (
+  layers: List<Layer>,
+  others: List<Layer>,
+  limit: Nearness,
+  behind: [Colour; 2],
+) {
+  var sorted = copy layers
+  if hide_the_rest(edit sorted, limit) {
+    farther = others.map(layer => Layer { ..layer, nearness: min(layer.nearness, limit) })
+    expect mixed(layers + farther, behind[0]) == mixed(layers, behind[1])
+  }
+}
+
+test "nine half-clear layers hide the rest, if they're all nearer than it" {
+  var layers = List.filled_by(9, k => half(0x30_60_20, 10 + k))
+  expect hide_the_rest(edit layers, 9) and not hide_the_rest(edit layers, 10)
+}

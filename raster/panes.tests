@@ -40,3 +40,4 @@ fn set_up_among_a_hundred(texel: u32) -> Int {
 
 expect set_up_among_a_hundred(0x01_30_60_20) == 100
 expect set_up_among_a_hundred(0xff_30_60_20) == 1
+expect set_up_among_a_hundred(0x80_30_60_20) == 12

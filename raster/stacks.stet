@@ -3,8 +3,8 @@
 import ./colour { Colour }
 import ./depth_buffer { DepthBuffer, rank_bits, tile_columns }
 import ./grid { max_tile_height, max_tile_width }
-import ./layers { Layer, mix_layers }
-import ./opacity { Opacity, Tint, solid }
+import ./layers { Layer, hide_the_rest, mix_layers }
+import ./opacity { Opacity, Tint, opacity_bits, solid }
 import ./rows { Row, lanes, row, row_bits }
 import ./tint_block { Depth }
 
@@ -19,11 +19,20 @@ pub data LayerRow {
   opacities: Row<Opacity>,
 }
 
+// How much of the light from behind a pixel's layers gets through them. It's rough, and only says
+// when to ask whether they hide the rest.
+type Light = u32 where it <= all_light
+
+const light_bits = 15
+const all_light = 1 << light_bits
+const faint_light = all_light / 512
+
 pub type Stacks {
   layers: [[List<Layer>; max_tile_width]; 2] = [[[]; max_tile_width]; 2],
   // A layer that's less near than its pixel's cutoff can't change that pixel.
   cutoffs: [[Row<Int>; tile_columns]; 2] = [[[0; lanes]; tile_columns]; 2],
   cutoff_bound: Int = 0,  // No cutoff is nearer than this.
+  light: [[Row<Light>; tile_columns]; 2] = [[[0; lanes]; tile_columns]; 2],
 }
 
 pub fn Stacks.new() -> Stacks { Stacks {} }
@@ -39,6 +48,7 @@ pub inline fn Stacks.begin(edit self, buffer: DepthBuffer, top: Int, height: Int
       keys = buffer.keys[column][top + down]
       cutoffs = row(k => if top + down < height { keys[k] >> rank_bits } else { Int.max_value() })
       @cutoffs[down][column] = cutoffs
+      @light[down][column] = [all_light; lanes]
       bounds = row(k => max(bounds[k], cutoffs[k]))
     }
   }
@@ -67,20 +77,39 @@ pub inline fn Stacks.might_show(self, nearest: Depth, wanted: u64) -> Bool {
   open & wanted != 0
 }
 
-// Each layer has to be one that its pixel is open to, and no nearer than `nearest`.
+// Each layer has to be one that its pixel is open to. Neither it nor any that's pushed later may be
+// nearer than `nearest`.
 pub inline fn Stacks.push(edit self, new: LayerRow, run: Run, nearest: Depth) {
   edit stacks = @layers[run.down][run.column * lanes..run.column * lanes + lanes]
-  each_lane(row_bits(k => new.opacities[k] > 0), k => {
+  added = row_bits(k => new.opacities[k] > 0)
+  each_lane(added, k => {
     tint = Tint { colour: new.colours[k], opacity: new.opacities[k] }
     stacks[k].push(Layer { nearness: new.nearness[k], order: new.order, tint })
   })
 
-  if row_bits(k => new.opacities[k] == solid) == 0 { return }
+  edit light = @light[run.down][run.column]
+  light = row(k => dimmed(light[k], new.opacities[k]))
+  dense = added & row_bits(k => light[k] < faint_light)
+  if dense == 0 { return }
 
   edit cutoffs = @cutoffs[run.down][run.column]
   cutoffs = row(k => if new.opacities[k] == solid { Int(new.nearness[k]) } else { cutoffs[k] })
-  @cutoff_bound = max(@cutoff_bound, nearest)
+  each_lane(dense & row_bits(k => new.opacities[k] < solid), k => {
+    if is_due(stacks[k].size) and hide_the_rest(edit stacks[k], nearest) {
+      cutoffs[k] = nearest + 1
+    }
+  })
+
+  @cutoff_bound = max(@cutoff_bound, nearest + 1)
 }
+
+inline fn dimmed(light: Light, opacity: Opacity) -> Light {
+  (light * ((solid - opacity) >> (opacity_bits - light_bits))) >> light_bits
+}
+
+// Asking takes as long as mixing, so it's done ever less often: at 1, 2, 3, 4, 6, 8, 12 layers and
+// so on.
+inline fn is_due(count: Size) -> Bool { count.bit_width() - count.trailing_zeros() <= 2 }
 
 inline fn each_lane(mask: u32, visit: fn(rows.Lane)) {
   var rest = mask

@@ -96,6 +96,20 @@ test "at equal depth, the first glass is on top" {
   expect are_near(image, 128, 64, 0)
 }
 
+test "so is a marking on cut-out ground that comes nearer than it does" {
+  [marking, ground] = [3000, 200].map(from => {
+    Mesh(
+      [vertex(-9000, from, -500), vertex(9000, from, -500), vertex(0, 90_000, -500)],
+      [[0, 1, 2]],
+    )
+  }) else panic("there are two")
+
+  (paint, grass) = (Texture.see_through(1, 1, [0xff_ff_ff_ff]), glass(each(green, 0xff_00_ff_00)))
+  on_top = Object { mesh: marking, texture: paint }
+  image = image_of([on_top] + List.filled(30, Object { mesh: ground, texture: grass }))
+  expect image[35 * 64..36 * 64].all(pixel => pixel == white) and image[60 * 64] == green
+}
+
 fn leaves(clear: Colour, repeats: Int) -> List<Colour> {
   texture = Texture.see_through(2, 1, [0xff_00_00_00 | green, clear])
   mesh = slanted(3000, 3000, repeats)
