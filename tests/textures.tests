@@ -4,7 +4,9 @@ import countryside {
   Camera, Colour, Mesh, Object, Pose, Position, Renderer, Sky, Texture, Vertex, degree,
   texture_span,
 }
+import random
 import ../demo/terrain { position }
+import ../raster/triple { map_three }
 
 const night = Sky { colour: 0 }
 
@@ -23,11 +25,11 @@ fn image_of(
   mesh: Mesh,
   texture: Texture,
   place: Position,
-  focal_length: Int,
+  lens: Int,
   roll: Int = 0,
 ) -> List<Colour> {
   var renderer = Renderer(64, 64)
-  camera = Camera { pose: Pose { roll }, focal_length }
+  camera = Camera { pose: Pose { roll }, focal_length: lens }
   renderer.draw(camera, night, [Object { mesh, texture, pose: Pose { position: place } }])
   renderer.pixels
 }
@@ -37,10 +39,10 @@ fn is_grey(pixel: Colour, shade: Int, margin: Int = 0) -> Bool {
 }
 
 // Whether the square in the middle of a 64 by 64 image is half white.
-fn is_middle_grey(image: [Colour], side: Int) -> Bool {
-  from = 32 - side / 2
-  image[from * 64..(from + side) * 64].chunks(64)
-    .all(row => { row[from..from + side].all(pixel => is_grey(pixel, 128, 2)) })
+fn is_middle_grey(image: [Colour], size: Int) -> Bool {
+  from = 32 - size / 2
+  image[from * 64..(from + size) * 64].chunks(64)
+    .all(row => { row[from..from + size].all(pixel => is_grey(pixel, 128, 2)) })
 }
 
 // Of either kind.
@@ -90,4 +92,115 @@ test "stripes across a runway turn grey in the distance, and stay sharp nearby" 
   column = renderer.pixels.chunks(2).map(row => row[1])
   expect column[401..416].all(pixel => is_grey(pixel, 128, 2))
   expect is_grey(column[640], middle) and is_grey(column[799], bottom)
+}
+
+// The rest compare any triangle with what a ray finds. They share no arithmetic with the package.
+
+const side = 24
+const focal_length = 32
+
+// Of three vertices that are relative to the eye.
+fn u_at(vertices: [Vertex; 3], x: F64, y: F64) -> F64 {
+  middle = F64(side - 1) / 2.0
+  (right, ahead, up) = (x - middle, F64(focal_length), middle - y)
+  var total = 0.0, sum = 0.0
+  for k in 0..3 {
+    (b, c) = (vertices[(k + 1) % 3].position, vertices[(k + 2) % 3].position)
+    weight = right * F64(Int(b.y) * c.z - Int(b.z) * c.y)
+      + ahead * F64(Int(b.z) * c.x - Int(b.x) * c.z)
+      + up * F64(Int(b.x) * c.y - Int(b.y) * c.x)
+    total += weight * F64(vertices[k].u)
+    sum += weight
+  }
+
+  total / sum
+}
+
+// Where a pixel is along a texture that has so many texels, and the most of them that it spans.
+fn place_and_span(vertices: [Vertex; 3], length: Int, pixel: Int) -> (F64, F64) {
+  (x, y, step) = (F64(pixel % side), F64(pixel / side), 0.01)
+  across = u_at(vertices, x + step, y) - u_at(vertices, x - step, y)
+  down = u_at(vertices, x, y + step) - u_at(vertices, x, y - step)
+  scale = F64(length) / F64(texture_span)
+  (u_at(vertices, x, y) * scale, (across * across + down * down).sqrt() / (2.0 * step) * scale)
+}
+
+// Each has the means of pairs in the one before.
+fn mipmaps_of(shades: [Int]) -> List<List<F64>> {
+  var all: List<List<F64>> = [shades.map(shade => F64(shade))]
+  while all[all.size - 1].size > 1 {
+    all.push(all[all.size - 1].chunks(2).map(it => it.sum() / 2.0))
+  }
+
+  all
+}
+
+// Whether a shade is the one that's within 1/30 of a texel of this place, in the mipmap that's
+// closest to this span.
+fn is_filtered(shade: Int, mipmaps: [List<F64>], place: F64, span: F64) -> Bool {
+  [-0.07, 0.07].any(doubt => {
+    level = (span.log2() + doubt).round().to_int_clamped(0, mipmaps.size - 1)
+    (shades, at) = (mipmaps[level], place / F64(1 << level) - 0.5)
+    first = at.floor().to_int_clamped(Int.min_value() / 2, Int.max_value() / 2)
+    [before, from, to, after] =
+      [-1, 0, 1, 2].map(k => shades[(first + k).floor_mod(shades.size)]) else return false
+    steepest = max((to - from).abs(), max((from - before).abs(), (after - to).abs()))
+    rounding = 1.5 + F64(level) / 2.0
+    (F64(shade) - from - (to - from) * (at - F64(first))).abs() <= steepest / 25.0 + rounding
+  })
+}
+
+// A triangle at any slant, with steps in `u` of up to `reach`, and any `v`.
+fn any_triangle(reach: Int, edit rng: random.Rng) -> [Vertex; 3] {
+  start = rng.below(1 << 30) - (1 << 30)
+  map_three([(-1, -1), (1, -1), (0, 1)], ((x, z)) => Vertex {
+    position: position(
+      x * 9000 + rng.below(9000) - 4500,
+      rng.below(30_000) - 4000,
+      z * 9000 + rng.below(9000) - 4500,
+    ),
+    u: i32(start + rng.below(reach)),
+    v: i32(rng.below(1 << 32) - (1 << 31)) >> rng.below(32),
+  })
+}
+
+// Draws grey texels that run along `u`, or else along `v` with the two swapped. Returns each
+// pixel's shade, or none where it shows the sky.
+fn shades_seen(vertices: [Vertex; 3], shades: [Int], edit rng: random.Rng) -> List<Int?> {
+  (is_wide, is_see_through) = (rng.below(2) == 0, rng.below(2) == 0)
+  (width, height) = if is_wide { (shades.size, 1) } else { (1, shades.size) }
+  texels = shades.map(shade => u32(0xff_00_00_00 + shade * 0x01_01_01))
+  texture = if is_see_through {
+    Texture.see_through(width, height, texels)
+  } else {
+    Texture(width, height, texels)
+  }
+
+  mesh = Mesh(vertices.map(it => if is_wide { it } else { Vertex { ..it, u: it.v, v: it.u } }), [
+    [0, 1, 2],
+  ])
+
+  var renderer = Renderer(side, side)
+  renderer.draw(Camera { pose: Pose {}, focal_length }, Sky { colour: 1 }, [
+    Object { mesh, texture },
+  ])
+  renderer.pixels.map(pixel => if pixel == 1 { none } else { Int(pixel & 255) })
+}
+
+test "a texture that's one texel high or wide takes the mipmap for the most that a pixel spans" {
+  length = 1 << each(1..=12)
+  var rng = random.new(length), compared = 0
+  shades = List.filled_by(length, _ => rng.below(256))
+  mipmaps = mipmaps_of(shades)
+  for _ in 0..30 {
+    vertices = any_triangle(max((texture_span << rng.below(13)) / length, 2), edit rng)
+    for pixel, seen in shades_seen(vertices, shades, edit rng) {
+      shade = seen else continue
+      (place, span) = place_and_span(vertices, length, pixel)
+      expect is_filtered(shade, mipmaps, place, span)
+      compared += 1
+    }
+  }
+
+  expect compared > 5000
 }
