@@ -12,10 +12,10 @@ None.
 6. Textures stay put on the ground, with true perspective, however their triangles are clipped.
 7. A hundred frames of 100,000 triangles and a million pixels take seconds, even with cumulus, cut-out trees and a canopy, and on a low approach to a cut-out wood, in any order of submission. A flight's memory depends on its busiest frame, and not on its length or the ground that it covers.
 8. Haze is never thinner than the curve in README.md, apart from rounding, and never thicker than README.md allows.
-9. Flights already recorded keep every pixel, and their speed and memory.
+9. Flights already recorded keep every pixel, and their speed and memory. The exception is what shows a texture that's one texel high or wide.
 10. Where a surface is clear, the pixel is what it would be without it. Where it's solid, nothing behind it shows. A see-through texture whose texels are all solid gives just the ordinary one's pixels.
 11. Rounding doesn't build up. Through a thousand layers, however faint, mixing adds at most 2 to a channel's error.
-12. A clear texel's colour never affects an image, and a distant cut-out keeps its average cover and its colour. Light and haze never change an opacity.
+12. A clear texel's colour never affects an image, and a distant cut-out keeps its colour. It keeps its average cover too, if it's one texel high or wide, or its texels look about square. Light and haze never change an opacity.
 13. An object with a size gives exactly the pixels that a mesh made at that size would give.
 
 ## Other rules
@@ -29,7 +29,6 @@ None.
 - A triangle can't appear more than 0.1% and one unit nearer or farther than its own corners. Far away, that grows to the image's width plus its height, in README.md's steps of depth.
 - A triangle is edge-on if the gap between its plane and the eye would be under 1/128 of a pixel wide at one unit ahead. If it covers a pixel all the same, it may count as being as far away as its farthest corner.
 - An object shows both sides of its triangles unless it asks otherwise. So a closed see-through mesh tints a pixel twice.
-- A mipmap is chosen by the area that a pixel covers. So ground at a low angle stays sharp, and may shimmer a little.
 - Haze goes by the distance ahead of the camera, and not by the length of the line of sight. That's the pixel's depth, with its rounding, which is coarse for something that a size has taken far beyond an i32.
 - There's no antialiasing. A colour's top byte is ignored, except in a see-through texture, and is 0 in the image.
 - An opacity is filtered like a colour, so a cut-out's edge fades over the width of a texel. Textures repeat, so a cut-out needs a clear border.

@@ -21,3 +21,14 @@ pub fn wide_log2(n: i128) -> Int {
   if n < 1 << 62 { return log2(Int(n)) }
   if n < 1 << 110 { log2(Int(n >> 48)) + 48 * octave } else { log2(Int(n >> 64)) + 64 * octave }
 }
+
+pub type Term = i128 where -1 << 90 < it < 1 << 90
+
+// Of a² + b² + 1.
+pub inline fn log_of_squares(a: Term, b: Term) -> Int {
+  claim 0 <= result < 184 * octave
+
+  shift = Int(max(a.abs(), b.abs()) >> 30).bit_width()
+  (top_a, top_b) = (Int(a.abs() >> shift), Int(b.abs() >> shift))
+  log2(top_a * top_a + top_b * top_b + 1) + 2 * shift * octave
+}

@@ -5,3 +5,8 @@ test "a wide number's logarithm agrees with a narrow one's" {
   shift = each(0..125)
   expect wide_log2(i128(5) << shift) == log2(5) + shift * octave
 }
+
+test "the log of a sum of squares is within a tenth of an octave" (a: Term, b: Term) {
+  exact = (F64(a) * F64(a) + F64(b) * F64(b) + 1.0).log2()
+  expect -0.01 <= exact - F64(log_of_squares(a, b)) / F64(octave) <= 0.11
+}

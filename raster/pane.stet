@@ -145,7 +145,7 @@ pub simd fn Pane.add_layers(self, top: Pixel, backdrop: Backdrop, haze: Haze, ed
 
     if (shown[0] | shown[1]) == 0 { continue }
 
-    tints = @tints_at(left, top, nearness, haze)
+    tints = @tints_at(left, top, shown, nearness, haze)
     for down in 0..2 {
       layers = @layers_of(tints, down, shown[down], nearness[down])
       stacks.push(layers, Run { column, down }, @depth.nearest)
@@ -172,11 +172,12 @@ inline fn Pane.layers_of(
   }
 }
 
-// Of the block that begins at (x, y).
+// Of the block that begins at (x, y). Only the pixels that have their bit in `shown` are wanted.
 inline fn Pane.tints_at(
   self,
   x: Pixel,
   y: Pixel,
+  shown: [u32; 2],
   nearness: [Row<Depth>; 2],
   haze: Haze,
 ) -> TintBlock {
@@ -184,16 +185,25 @@ inline fn Pane.tints_at(
     return found
   }
 
-  @tints_singly(x, y, nearness, haze)
+  @tints_singly(x, y, shown, nearness, haze)
 }
 
 // This is exact for any surface, but far slower.
-fn Pane.tints_singly(self, x: Pixel, y: Pixel, nearness: [Row<Depth>; 2], haze: Haze) -> TintBlock {
+fn Pane.tints_singly(
+  self,
+  x: Pixel,
+  y: Pixel,
+  shown: [u32; 2],
+  nearness: [Row<Depth>; 2],
+  haze: Haze,
+) -> TintBlock {
   claim never panics
 
   var tints = TintBlock {}
   for down in 0..min(@area.bottom - y, 2) {
     for k in 0..min(@area.right - x, lanes) {
+      if (shown[down] >> k) & 1 == 0 { continue }
+
       tint = @surface.tint_at(x + k, y + down, nearness[down][k], @object.texture, haze)
       (tints.colours[2 * k + down], tints.opacities[2 * k + down]) = (tint.colour, tint.opacity)
     }

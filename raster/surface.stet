@@ -7,12 +7,13 @@ must not panic
 
 import ./colour { Colour, Share, mix }
 import ./depth { Nearness, Volume, nearness_bits, volume }
-import ./logarithm { log2, octave, wide_log2 }
+import ./logarithm { log2, log_of_squares, octave, wide_log2 }
 import ./mesh { Vertex }
 import ./opacity { Tint }
 import ./outline { Pixel }
 import ./sky { Haze }
-import ./texture { Sample, Texture, filtered_tint, sample, texture_span }
+import ./texture { Sample, Texture, filtered_tint, is_strip, sample, span_bits, texture_span }
+import ./triple { map_three }
 import ./view {
   ClipPoint, ClipValue, NarrowPoint, NarrowValue, Offset, View, guard_bits, is_far, narrow_bits,
 }
@@ -222,7 +223,14 @@ inline fn Weights.blend(self, a: i32, b: i32, c: i32) -> i32 {
 // Where a pixel reads its texture, and how it's lit and hazed.
 data Reading { u: i32, v: i32, level: Int, light: Share, haze: Share }
 
-inline fn Surface.reading_at(self, x: Pixel, y: Pixel, nearness: Nearness, haze: Haze) -> Reading {
+inline fn Surface.reading_at(
+  self,
+  x: Pixel,
+  y: Pixel,
+  nearness: Nearness,
+  texture: Texture,
+  haze: Haze,
+) -> Reading {
   require nearness > 0
 
   weights = @weights_at(x, y)
@@ -230,10 +238,28 @@ inline fn Surface.reading_at(self, x: Pixel, y: Pixel, nearness: Nearness, haze:
   v = weights.blend(@v[0], @v[1], @v[2])
   light = weights.blend(i32(@light[0]), i32(@light[1]), i32(@light[2]))
 
-  // Each level has a quarter of the texels of the one before, and this picks the closest.
+  // A strip has no detail across it, so a pixel counts as a square that's as long as its span.
   log_nearness = log2(nearness)
-  level = (@log_footprint - 3 * log_nearness + octave).floor_div(2 * octave)
+  log_texels = if is_strip(texture.width_bits, texture.height_bits) {
+    (corners, here) = if texture.height_bits == 0 { (@u, u) } else { (@v, v) }
+    @log_squared_slope(corners, here, x, y) + 2 * (texture.last_level() - span_bits) * octave
+  } else {
+    @log_footprint - 3 * log_nearness
+  }
+
+  // Each level has a quarter of the texels of the one before, and this picks the closest.
+  level = (log_texels + octave).floor_div(2 * octave)
   Reading { u, v, level, light: u32(light), haze: haze.thickness_at(u16(log_nearness)) }
+}
+
+// Of how far a texture coordinate goes in a pixel, in whichever direction that's most. It's a ratio
+// of planes, so its slope is theirs, weighed by each corner's distance from `here`, over their sum.
+inline fn Surface.log_squared_slope(self, corners: [i32; 3], here: i32, x: Pixel, y: Pixel) -> Int {
+  [a, b, c] = @planes
+  [to_a, to_b, to_c] = map_three(corners, corner => i128(corner) - here)
+  across = to_a * a.per_column + to_b * b.per_column + to_c * c.per_column
+  down = to_a * a.per_row + to_b * b.per_row + to_c * c.per_row
+  log_of_squares(across, down) - log_of_squares(a.at(x, y) + b.at(x, y) + c.at(x, y), 0)
 }
 
 // All that goes into a pixel's colour.
@@ -249,7 +275,7 @@ pub inline fn Surface.fragment_at(
 ) -> Fragment {
   require nearness > 0
 
-  at = @reading_at(x, y, nearness, haze)
+  at = @reading_at(x, y, nearness, texture, haze)
   Fragment { sample: sample(texture, at.u, at.v, at.level), light: at.light, haze: at.haze }
 }
 
@@ -268,7 +294,7 @@ pub inline fn Surface.tint_at(
 ) -> Tint {
   require nearness > 0
 
-  at = @reading_at(x, y, nearness, haze)
+  at = @reading_at(x, y, nearness, texture, haze)
   texel = filtered_tint(texture, at.u, at.v, at.level)
   Tint { ..texel, colour: shaded(texel.colour, at.light, haze, at.haze) }
 }

@@ -9,7 +9,7 @@ import ./mesh { Object }
 import ./rows { Lane, Row, lanes, row, row_bits, size_of, determinant }
 import ./shape_row { ShapeRow }
 import ./surface { Surface, footprint_of, weight_planes }
-import ./texture { SideBits, Texture, span_bits }
+import ./texture { SideBits, Texture, is_strip, span_bits }
 import ./view { View }
 import ./weight_row { PlaneRow, has_planes, weight_row }
 
@@ -69,6 +69,11 @@ pub const blank = SurfaceRow {
 // A texel's place in a larger texture doesn't fit in 32 bits.
 pub const max_texel_bits = 29
 
+// Whether lanes can read a texture of this shape. They only choose a mipmap by area.
+pub inline fn does_shape_fit(width_bits: SideBits, height_bits: SideBits) -> Bool {
+  (width_bits + height_bits <= max_texel_bits) & (not is_strip(width_bits, height_bits))
+}
+
 pub fn SurfaceRow.set(edit self, lane: Lane, surface: Surface, texture: Texture, object: Size) {
   claim @objects[lane] == object and are_sides_within(@skin.side_bits[lane], texture)
   claim (@skin.side_bits[lane] & 0xffff) + (@skin.side_bits[lane] >> 16) <= max_texel_bits
@@ -80,7 +85,7 @@ pub fn SurfaceRow.set(edit self, lane: Lane, surface: Surface, texture: Texture,
   (u, v, light) = (surface.u, surface.v, surface.light)
   steps = [Int(u[1]) - u[0], Int(u[2]) - u[0], Int(v[1]) - v[0], Int(v[2]) - v[0]]
   fits = steps.all(step => step.abs() < 1 << 31)
-    and texture.width_bits + texture.height_bits <= max_texel_bits
+    and does_shape_fit(texture.width_bits, texture.height_bits)
 
   for k, plane in surface.planes {
     @planes[k].per_column[lane] = if fits { plane.per_column } else { 0 }
@@ -208,7 +213,6 @@ inline fn set_skins(
 
   (u, v) = (differences(seen.u, volumes), differences(seen.v, volumes))
   light = differences(seen.light, volumes)
-  texel_bits = row(k => Int(seen.width_bits[k]) + seen.height_bits[k])
   footprints = row(k => {
     footprint(
       determinant(u.second[k], v.third[k], u.third[k], v.second[k]),
@@ -230,7 +234,7 @@ inline fn set_skins(
   row_bits(k => {
     (volumes[k] != 0)
       & do_steps_fit(u.second[k], u.third[k], v.second[k], v.third[k])
-      & (texel_bits[k] <= max_texel_bits)
+      & does_shape_fit(seen.width_bits[k], seen.height_bits[k])
   })
 }
 

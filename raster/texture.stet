@@ -158,6 +158,11 @@ fn checked_side(side: Int) -> TextureSide fails TextureError {
 
 pub inline fn Texture.is_see_through(self) -> Bool { not @opacities.is_empty() }
 
+// A strip is one texel high or wide, but not both.
+internal inline fn is_strip(width_bits: SideBits, height_bits: SideBits) -> Bool {
+  (width_bits == 0) != (height_bits == 0)
+}
+
 internal inline fn Texture.last_level(self) -> Int { max(@width_bits, @height_bits) }
 
 pub fn Texture.texel_count(self) -> Size {

@@ -11,7 +11,7 @@ import ./rows { Block, BlockLane, Row, block, block_lanes, lanes, row }
 import ./shader { fetch, in_texels, mixed_place, mixed_place_is_inside, stride_of }
 import ./sky { Haze }
 import ./surface { Surface }
-import ./surface_row { max_texel_bits }
+import ./surface_row { does_shape_fit }
 import ./survey { logs_of }
 import ./texture { Texture, pair_size, texel_size }
 import ./triple { map_three }
@@ -32,7 +32,7 @@ pub inline fn TintBlock.at(self, lane: BlockLane) -> Tint {
 
 // Whether a surface's numbers are narrow enough for lanes.
 pub fn suits_lanes(surface: Surface, texture: Texture) -> Bool {
-  texture.width_bits + texture.height_bits <= max_texel_bits
+  does_shape_fit(texture.width_bits, texture.height_bits)
     and [surface.u, surface.v].all(at => at.all(other => (Int(other) - at[0]).abs() < 1 << 31))
 }
 
