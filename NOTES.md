@@ -31,7 +31,7 @@ None.
 - An object shows both sides of its triangles unless it asks otherwise. So a closed see-through mesh tints a pixel twice.
 - Haze goes by the distance ahead of the camera, and not by the length of the line of sight. That's the pixel's depth, with its rounding, which is coarse for something that a size has taken far beyond an i32.
 - There's no antialiasing. A colour's top byte is ignored, except in a see-through texture, and is 0 in the image.
-- An opacity is filtered like a colour, so a cut-out's edge fades over the width of a texel. Textures repeat, so a cut-out needs a clear border.
+- An opacity is filtered like a colour, so a cut-out's edge fades over the width of a texel.
 - Opacities are kept to one part in 2^22, even in mipmaps. A layer's own colour is rounded to whole numbers, as a solid surface's is, and the pixel is only rounded once all its layers are mixed.
 - Tiles of only a few pixels are much slower, since each sets up its own triangles.
 - A job takes whole rows of tiles, so an image that's only a few pixels high is coloured by one thread.

@@ -6,6 +6,7 @@ import countryside {
 }
 import random
 import ../demo/terrain { position }
+import ../raster/pose { Axes, axes_of, one }
 import ../raster/triple { map_three }
 
 const night = Sky { colour: 0 }
@@ -92,6 +93,116 @@ test "stripes across a runway turn grey in the distance, and stay sharp nearby" 
   column = renderer.pixels.chunks(2).map(row => row[1])
   expect column[401..416].all(pixel => is_grey(pixel, 128, 2))
   expect is_grey(column[640], middle) and is_grey(column[799], bottom)
+}
+
+// A black picture that fills the lower half of the texture, inside a clear border.
+fn hedge(width: Int, height: Int, border: Int) -> Texture {
+  Texture.see_through(width, height, List.filled_by(width * height, at => {
+    (x, y) = (at % width, at / width)
+    u32(
+      if border <= x < width - border and height / 2 <= y < height - border {
+        0xff << 24
+      } else {
+        0
+      }
+    )
+  }))
+}
+
+// README.md's rule, for a picture that has so many texels to each `length`.
+fn clean_border(distance: Int, lens: Int, texels: Int, length: Int) -> Int {
+  (3 * distance * texels).ceil_div(lens * length)
+}
+
+const day = Sky { colour: 0xff_ff_ff }
+
+// The middle 80 columns of an image that's 1280 by 800, which have all of a hedge that's 10 m
+// square.
+fn hedge_image(texture: Texture, north: Int, height: Int) -> List<Colour> {
+  var renderer = Renderer(80, 800)
+  (mesh, pose) = (card(), Pose { position: position(0, north, height) })
+  renderer.draw(Camera { pose: Pose {}, focal_length: 640 }, day, [
+    Object { mesh, texture, pose, size: 5 * 256 },
+  ])
+  renderer.pixels
+}
+
+test "a border that's too thin for README.md's rule leaves a line above a hedge" {
+  expect clean_border(100_000, 640, 256, 10_000) == 12
+  expect is_grey(hedge_image(hedge(256, 256, 1), 100_000, 78)[367 * 80 + 40], 159)
+}
+
+test "the sky above a hedge is clean if its border is wide enough" {
+  (border, north, highest, clean_rows) = each((12, 100_000, 156, 384), (16, 400_000, 625, 395))
+  texture = hedge(256, 256, border)
+  for step in 0..=26 {
+    image = hedge_image(texture, north, highest * step / 26)
+    expect image[..clean_rows * 80].all(pixel => pixel == day.colour) and image.has(0)
+  }
+}
+
+// How many pixels the top quarter of a hedge's card changes, in any pose that README.md's rule
+// allows. Its border is so many thirds of what the rule gives.
+fn stray_pixels(seed: Int, thirds: Int) -> Int {
+  var rng = random.new(seed)
+  (width, height) = (64 << rng.below(2), 64 << rng.below(2))
+  (wide, high) = (4 * (2000 + rng.below(4000)), 4 * (2000 + rng.below(4000)))
+  (texels, length) = if width * high > height * wide { (width, wide) } else { (height, high) }
+  corners = [(0, 0), (1, 0), (1, 1), (0, 1)].map(((across, down)) => Vertex {
+    position: position(across * wide - wide / 2, 0, -down * high / 4),
+    u: i32(across * texture_span),
+    v: i32(down * texture_span / 4),
+  })
+
+  loop {
+    lens = 32 + rng.below(1000)
+    north = (20 + rng.below(140)) * lens * length / (30 * texels)
+    (heading, pitch) = [(0, 0), (59, 0), (0, 59), (44, 44)][rng.below(4)]
+    pose = Pose {
+      position: position(0, north, 0),
+      heading: heading * degree,
+      pitch: pitch * degree,
+    }
+
+    // The farthest corner is also the one that's seen at the greatest slant.
+    Axes { right, forward, up } = axes_of(pose)
+    distance = corners
+        .map(it => {
+          along = right.y * it.position.x + up.y * it.position.z
+          (
+            north * north
+              + 2 * north * (along / one)
+              + Int(it.position.x).pow(2)
+              + Int(it.position.z).pow(2)
+          ).isqrt()
+        })
+        .max()
+      else never
+
+    // With a wider border, the hedge's own blur could reach the top quarter.
+    border = clean_border(distance, lens, texels, length)
+    if 2 * north * forward.y / one < distance or border > height / 4 { continue }
+
+    (mesh, texture) =
+      (Mesh(corners, [[0, 1, 2], [0, 2, 3]]), hedge(width, height, (border * thirds).ceil_div(3)))
+    aim = Pose {
+      heading: rng.below(degree),
+      pitch: rng.below(degree),
+      roll: rng.below(360 * degree),
+    }
+
+    var renderer = Renderer(48, 48)
+    renderer.draw(Camera { pose: aim, focal_length: lens }, day, [Object { mesh, texture, pose }])
+    return renderer.pixels.count(pixel => pixel != day.colour)
+  }
+}
+
+test "README.md's rule keeps any cut-out's edge clean" (seed: u32) {
+  expect stray_pixels(seed, 3) == 0
+}
+
+test "a third of that border often wouldn't" {
+  expect List.filled_by(40, seed => stray_pixels(seed, 1)).count(it => it > 0) >= 10
 }
 
 // The rest compare any triangle with what a ray finds. They share no arithmetic with the package.
