@@ -95,6 +95,35 @@ test "stripes across a runway turn grey in the distance, and stay sharp nearby" 
   expect is_grey(column[640], middle) and is_grey(column[799], bottom)
 }
 
+// Its even texels are black, or clear if it's see-through, and its odd ones are white.
+fn stripes(width: Int, height: Int, is_see_through: Bool = false) -> Texture {
+  texels = List.filled_by(width * height, at => u32(at % 2 * 0xff_ff_ff_ff))
+  if is_see_through {
+    Texture.see_through(width, height, texels)
+  } else {
+    Texture(width, height, texels)
+  }
+}
+
+test "the largest textures shade smoothly from one texel to the next" {
+  (width, height) = each((65_536, 1), (8192, 1), (16_384, 2), (1, 65_536))
+  four_texels = 4 * texture_span / max(width, height)
+  mesh = if width > 1 { card(u: four_texels) } else { card(v: four_texels) }
+  image = image_of(mesh, stripes(width, height, each(false, true)), position(0, 1000, 0), 32)
+  for line in 0..64 {
+    along = List.filled_by(64, k => image[if width > 1 { line * 64 + k } else { k * 64 + line }])
+    expect along[..8] == [120, 104, 88, 72, 56, 40, 24, 8].map(shade => u32(shade * 0x01_01_01))
+    for k in 8..24 { expect is_grey(along[k], 8 + 16 * (k - 8), 1) }
+    for k in 1..64 { expect is_grey(along[k], along[k - 1] & 255, 18) }
+  }
+}
+
+test "one that's 4,096 wide keeps the shades that recorded flights have" {
+  for row in image_of(card(u: 64), stripes(4096, 1), position(0, 1000, 0), 32).chunks(64) {
+    expect row[..8] == [128, 112, 96, 80, 64, 48, 32, 16].map(shade => u32(shade * 0x01_01_01))
+  }
+}
+
 // A black picture that fills the lower half of the texture, inside a clear border.
 fn hedge(width: Int, height: Int, border: Int) -> Texture {
   Texture.see_through(width, height, List.filled_by(width * height, at => {
