@@ -304,12 +304,20 @@ fn any_triangle(reach: Int, edit rng: random.Rng) -> [Vertex; 3] {
   })
 }
 
-// Draws grey texels that run along `u`, or else along `v` with the two swapped. Returns each
-// pixel's shade, or none where it shows the sky.
-fn shades_seen(vertices: [Vertex; 3], shades: [Int], edit rng: random.Rng) -> List<Int?> {
+// Draws equal rows of grey texels that run along `u`, or else along `v` with the two swapped.
+// Returns each pixel's shade, or none where it shows the sky.
+fn shades_seen(
+  vertices: [Vertex; 3],
+  shades: [Int],
+  rows: Int,
+  edit rng: random.Rng,
+) -> List<Int?> {
   (is_wide, is_see_through) = (rng.below(2) == 0, rng.below(2) == 0)
-  (width, height) = if is_wide { (shades.size, 1) } else { (1, shades.size) }
-  texels = shades.map(shade => u32(0xff_00_00_00 + shade * 0x01_01_01))
+  (width, height) = if is_wide { (shades.size, rows) } else { (rows, shades.size) }
+  texels = List.filled_by(width * height, at => {
+    u32(0xff_00_00_00 + shades[if is_wide { at % width } else { at / width }] * 0x01_01_01)
+  })
+
   texture = if is_see_through {
     Texture.see_through(width, height, texels)
   } else {
@@ -328,13 +336,14 @@ fn shades_seen(vertices: [Vertex; 3], shades: [Int], edit rng: random.Rng) -> Li
 }
 
 test "a texture that's one texel high or wide takes the mipmap for the most that a pixel spans" {
-  length = 1 << each(1..=12)
+  set_time_limit(120s)
+  length = 1 << each(1..=16)
   var rng = random.new(length), compared = 0
   shades = List.filled_by(length, _ => rng.below(256))
   mipmaps = mipmaps_of(shades)
   for _ in 0..30 {
     vertices = any_triangle(max((texture_span << rng.below(13)) / length, 2), edit rng)
-    for pixel, seen in shades_seen(vertices, shades, edit rng) {
+    for pixel, seen in shades_seen(vertices, shades, 1, edit rng) {
       shade = seen else continue
       (place, span) = place_and_span(vertices, length, pixel)
       expect is_filtered(shade, mipmaps, place, span)
@@ -343,4 +352,24 @@ test "a texture that's one texel high or wide takes the mipmap for the most that
   }
 
   expect compared > 5000
+}
+
+test "any texture shades smoothly close up, however often it repeats over a triangle" {
+  set_time_limit(120s)
+  (length, rows) = (1 << each(13..=16), each(1, 2))
+  var rng = random.new(length + rows)
+  shades = List.filled_by(length, _ => rng.below(256))
+  mipmaps = mipmaps_of(shades)
+  for far in [400, 100_000, 30_000_000, 2_000_000_000] {
+    // A slanting wall, on which a texel is a few pixels wide.
+    vertices = map_three([(-1, -1), (1, -1), (0, 1)], ((x, z)) => Vertex {
+      position: position(x * far, 120 + x * far / 20, z * far),
+      u: i32(x * far * (texture_span / length) / 16),
+    })
+
+    for pixel, seen in shades_seen(vertices, shades, rows, edit rng) {
+      (place, span) = place_and_span(vertices, length, pixel)
+      expect seen is some(shade) and is_filtered(shade, mipmaps, place, span)
+    }
+  }
 }
