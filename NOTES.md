@@ -12,7 +12,7 @@ None.
 6. Textures stay put on the ground, with true perspective, however their triangles are clipped.
 7. A hundred frames of 100,000 triangles and a million pixels take seconds, even with cumulus, cut-out trees and a canopy, and on a low approach to a cut-out wood, in any order of submission. A flight's memory depends on its busiest frame, and not on its length or the ground that it covers.
 8. Haze is never thinner than the curve in README.md, apart from rounding, and never thicker than README.md allows.
-9. Flights already recorded keep every pixel, and their speed and memory. The exception is what shows a texture that's one texel high or wide.
+9. Flights already recorded keep every pixel, and their speed and memory. The two exceptions are in README.md: textures that are one texel high or wide, and those with a side over 4,096.
 10. Where a surface is clear, the pixel is what it would be without it. Where it's solid, nothing behind it shows. A see-through texture whose texels are all solid gives just the ordinary one's pixels.
 11. Rounding doesn't build up. Through a thousand layers, however faint, mixing adds at most 2 to a channel's error.
 12. A clear texel's colour never affects an image, and a distant cut-out keeps its colour. It keeps its average cover too, if it's one texel high or wide, or its texels look about square. Light and haze never change an opacity.

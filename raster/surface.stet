@@ -12,7 +12,10 @@ import ./mesh { Vertex }
 import ./opacity { Tint }
 import ./outline { Pixel }
 import ./sky { Haze }
-import ./texture { Sample, Texture, filtered_tint, is_strip, sample, span_bits, texture_span }
+import ./texture {
+  Place, Sample, Texture, filtered_tint, fine_bits, is_large, is_strip, sample, span_bits,
+  texture_span,
+}
 import ./triple { map_three }
 import ./view {
   ClipPoint, ClipValue, NarrowPoint, NarrowValue, Offset, View, guard_bits, is_far, narrow_bits,
@@ -220,8 +223,21 @@ inline fn Weights.blend(self, a: i32, b: i32, c: i32) -> i32 {
   i32(a + ((@second * (Int(b) - a) + @third * (Int(c) - a) + whole / 2) >> weight_bits))
 }
 
+// To the nearest whole texture coordinate.
+inline fn Weights.whole_place(self, corners: [i32; 3]) -> Place {
+  Int(@blend(corners[0], corners[1], corners[2])) << fine_bits
+}
+
+// To the nearest place. The weights are too coarse for this, if a texture repeats often.
+inline fn Surface.fine_place(self, corners: [i32; 3], x: Pixel, y: Pixel) -> Place {
+  [a, b, c] = map_three(@planes, plane => i128(plane.at(x, y)))
+  total = (a * corners[0] + b * corners[1] + c * corners[2]) * (1 << fine_bits)
+  sum = max(a + b + c, 1)
+  Int((total + sum / 2).floor_div(sum))
+}
+
 // Where a pixel reads its texture, and how it's lit and hazed.
-data Reading { u: i32, v: i32, level: Int, light: Share, haze: Share }
+data Reading { u: Place, v: Place, level: Int, light: Share, haze: Share }
 
 inline fn Surface.reading_at(
   self,
@@ -234,15 +250,20 @@ inline fn Surface.reading_at(
   require nearness > 0
 
   weights = @weights_at(x, y)
-  u = weights.blend(@u[0], @u[1], @u[2])
-  v = weights.blend(@v[0], @v[1], @v[2])
+  (u, v) = if is_large(texture.width_bits, texture.height_bits) {
+    (@fine_place(@u, x, y), @fine_place(@v, x, y))
+  } else {
+    (weights.whole_place(@u), weights.whole_place(@v))
+  }
+
   light = weights.blend(i32(@light[0]), i32(@light[1]), i32(@light[2]))
 
   // A strip has no detail across it, so a pixel counts as a square that's as long as its span.
   log_nearness = log2(nearness)
   log_texels = if is_strip(texture.width_bits, texture.height_bits) {
     (corners, here) = if texture.height_bits == 0 { (@u, u) } else { (@v, v) }
-    @log_squared_slope(corners, here, x, y) + 2 * (texture.last_level() - span_bits) * octave
+    @log_squared_slope(corners, here, x, y)
+      + 2 * (texture.last_level() - span_bits - fine_bits) * octave
   } else {
     @log_footprint - 3 * log_nearness
   }
@@ -252,11 +273,17 @@ inline fn Surface.reading_at(
   Reading { u, v, level, light: u32(light), haze: haze.thickness_at(u16(log_nearness)) }
 }
 
-// Of how far a texture coordinate goes in a pixel, in whichever direction that's most. It's a ratio
+// Of how many places a pixel spans, in whichever direction that's most. It's a ratio
 // of planes, so its slope is theirs, weighed by each corner's distance from `here`, over their sum.
-inline fn Surface.log_squared_slope(self, corners: [i32; 3], here: i32, x: Pixel, y: Pixel) -> Int {
+inline fn Surface.log_squared_slope(
+  self,
+  corners: [i32; 3],
+  here: Place,
+  x: Pixel,
+  y: Pixel,
+) -> Int {
   [a, b, c] = @planes
-  [to_a, to_b, to_c] = map_three(corners, corner => i128(corner) - here)
+  [to_a, to_b, to_c] = map_three(corners, corner => i128(corner) * (1 << fine_bits) - here)
   across = to_a * a.per_column + to_b * b.per_column + to_c * c.per_column
   down = to_a * a.per_row + to_b * b.per_row + to_c * c.per_row
   log_of_squares(across, down) - log_of_squares(a.at(x, y) + b.at(x, y) + c.at(x, y), 0)

@@ -9,7 +9,7 @@ import ./mesh { Object }
 import ./rows { Lane, Row, lanes, row, row_bits, size_of, determinant }
 import ./shape_row { ShapeRow }
 import ./surface { Surface, footprint_of, weight_planes }
-import ./texture { SideBits, Texture, is_strip, span_bits }
+import ./texture { SideBits, Texture, is_large, is_strip, span_bits }
 import ./view { View }
 import ./weight_row { PlaneRow, has_planes, weight_row }
 
@@ -69,9 +69,12 @@ pub const blank = SurfaceRow {
 // A texel's place in a larger texture doesn't fit in 32 bits.
 pub const max_texel_bits = 29
 
-// Whether lanes can read a texture of this shape. They only choose a mipmap by area.
+// Whether lanes can read a texture of this shape. They only have whole texture coordinates, and
+// only choose a mipmap by area.
 pub inline fn does_shape_fit(width_bits: SideBits, height_bits: SideBits) -> Bool {
-  (width_bits + height_bits <= max_texel_bits) & (not is_strip(width_bits, height_bits))
+  claim if result { width_bits + height_bits <= max_texel_bits }
+
+  not (is_large(width_bits, height_bits) | is_strip(width_bits, height_bits))
 }
 
 pub fn SurfaceRow.set(edit self, lane: Lane, surface: Surface, texture: Texture, object: Size) {

@@ -245,25 +245,35 @@ inline fn Level.tints_at(self, bytes: [u8], opacities: [Opacity], x: Int, y: Int
   ]
 }
 
+// A place along a texture has this many bits more than a texture coordinate.
+internal const fine_bits = 8
+
+internal type Place = Int where -1 << 42 <= it <= 1 << 42
+
+// Whether whole texture coordinates would take under 16 steps from one texel to the next.
+internal inline fn is_large(width_bits: SideBits, height_bits: SideBits) -> Bool {
+  max(width_bits, height_bits) > span_bits - 4
+}
+
 // The first of the four texels around a place, and how far it is from that to the others.
 data Spot { level: Level, x: Int, y: Int, across: Share, down: Share }
 
 // Level 0 is the texture as it was given, and any level outside the mipmaps gets the closest one.
-inline fn spot_at(texture: Texture, u: i32, v: i32, wanted_level: Int) -> Spot {
+inline fn spot_at(texture: Texture, u: Place, v: Place, wanted_level: Int) -> Spot {
   claim result.level.end() <= texture.bytes.size
 
   level = texture.level(wanted_level.clamp(0, texture.last_level()))
 
   // These are in 256ths of a texel, from the centre of the first.
-  across = ((Int(u) * level.width) >> 8) - 128
-  down = ((Int(v) * level.height) >> 8) - 128
+  across = ((u * level.width) >> (8 + fine_bits)) - 128
+  down = ((v * level.height) >> (8 + fine_bits)) - 128
   Spot { level, x: across >> 8, y: down >> 8, across: u32(across & 255), down: u32(down & 255) }
 }
 
 // The four texels around a place, row by row, and how far it is from the first to the others.
 pub data Sample { texels: [Colour; 4], across: Share, down: Share }
 
-pub inline fn sample(texture: Texture, u: i32, v: i32, wanted_level: Int) -> Sample {
+pub inline fn sample(texture: Texture, u: Place, v: Place, wanted_level: Int) -> Sample {
   Spot { level, x, y, across, down } = spot_at(texture, u, v, wanted_level)
   Sample { texels: level.square_at(texture.bytes, x, y), across, down }
 }
@@ -273,7 +283,7 @@ pub inline fn Sample.filtered(self) -> Colour {
 }
 
 // Samples and filters a texture of either kind, with its opacity.
-pub inline fn filtered_tint(texture: Texture, u: i32, v: i32, wanted_level: Int) -> Tint {
+pub inline fn filtered_tint(texture: Texture, u: Place, v: Place, wanted_level: Int) -> Tint {
   Spot { level, x, y, across, down } = spot_at(texture, u, v, wanted_level)
   [a, b, c, d] = level.tints_at(texture.bytes, texture.opacities, x, y)
   mix_tints(mix_tints(a, b, across), mix_tints(c, d, across), down)

@@ -7,7 +7,7 @@ fn four_colours() -> Texture {
 }
 
 fn colour_at(texture: Texture, u: Int, v: Int, level: Int = 0) -> Colour {
-  sample(texture, i32(u), i32(v), level).filtered()
+  sample(texture, u << fine_bits, v << fine_bits, level).filtered()
 }
 
 expect colour_at(four_colours(), quarter, quarter) == 0x80_00_00
@@ -91,11 +91,11 @@ expect Texture.see_through(1, 0, []) fails :bad_side(0)
 expect Texture.see_through(1 << 17, 1, []) fails :bad_side(131_072)
 expect Texture.see_through(2, 2, [0, 0, 0]) fails :wrong_texel_count(3)
 
-test "an ordinary texture is solid, whatever its top bytes" (texel: u32, u: i32, v: i32) {
+test "an ordinary texture is solid, whatever its top bytes" (texel: u32, u: Place, v: Place) {
   expect filtered_tint(Texture(1, 1, [texel]), u, v, 0).opacity == solid
 }
 
-test "solid texels are filtered as an ordinary texture's are" (seed: u32, u: i32, v: i32) {
+test "solid texels are filtered as an ordinary texture's are" (seed: u32, u: Place, v: Place) {
   var rng = random.new(seed)
   (width, height) = (1 << rng.below(5), 1 << rng.below(5))
   texels = List.filled_by(width * height, _ => u32(rng.below(1 << 24)) | 0xff_00_00_00)
@@ -128,7 +128,12 @@ test "one faint leaf keeps its colour and its cover in every mipmap" {
     for at in 0..level.width * level.height {
       // This is halfway between two columns and two rows.
       (u, v) = (at % level.width * texture_span, at / level.width * texture_span)
-      tint = filtered_tint(texture, i32(u / level.width), i32(v / level.height), number)
+      tint = filtered_tint(
+        texture,
+        (u / level.width) << fine_bits,
+        (v / level.height) << fine_bits,
+        number,
+      )
       expect tint.opacity == 0 or tint.colour == 0x30_c0_10
       cover += tint.opacity
     }

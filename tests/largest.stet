@@ -1,6 +1,6 @@
-// Compares the largest image with the plain drawing, and then textures on each side of the size
-// where lanes give way to the plain arithmetic. It does both with see-through things too, and
-// the first with sizes. slow/largest.sh runs this.
+// Compares the largest image with the plain drawing, and then textures from the largest that lanes
+// read up to 2^30 texels. It does both with see-through things too, and the first with sizes.
+// slow/largest.sh runs this.
 
 import countryside { Camera, Mesh, Object, Pose, Position, Renderer, Side, Sky, Texture, Vertex }
 import random
@@ -46,7 +46,7 @@ fn main() -> u8 {
     }
   }
 
-  for (width_bits, height_bits) in [(13, 13), (16, 13), (13, 16), (16, 14)] {
+  for (width_bits, height_bits) in [(12, 12), (13, 13), (16, 13), (13, 16), (16, 14)] {
     textures = [scenes.noise(width_bits, height_bits, edit rng)]
     for seed in 0..40 {
       if not is_drawn(512, 512, textures, seed) {
@@ -62,7 +62,7 @@ fn main() -> u8 {
     return 1
   }
 
-  for (width_bits, height_bits) in [(13, 16), (16, 14)] {
+  for (width_bits, height_bits) in [(12, 12), (13, 16), (16, 14)] {
     textures = [scenes.cut_out(width_bits, height_bits, edit rng)]
     for seed in 0..40 {
       if not is_drawn(512, 512, textures, seed) {

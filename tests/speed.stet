@@ -3,7 +3,9 @@
 import countryside { Camera, Mesh, Object, Pose, Renderer, Sky, Texture, degree }
 import random
 import unix { Process }
+import ../demo/landscape { Landscape, flight_time }
 import ../demo/terrain { blend, cut_out, hash, metre, pictures, position }
+import ./scenes
 
 // Scripts run side by side, so a flight is held to the processor time that this many cores have.
 const cores = 4
@@ -138,7 +140,25 @@ fn are_woods_quick() -> Bool {
   are_quick
 }
 
+// Lanes leave these shapes to the plain arithmetic.
+fn are_awkward_textures_quick() -> Bool {
+  var rng = random.new(1), are_quick = true
+  land = Landscape()
+  for (across, down) in [(6, 0), (13, 7)] {
+    for texture in [scenes.noise(across, down, edit rng), scenes.cut_out(across, down, edit rng)] {
+      var objects = List<Object>()
+      for object in land.objects(0) { objects.push(Object { ..object, texture }) }
+
+      name = "2^{across} by 2^{down} texels, see-through: {texture.is_see_through()}"
+      found = fly(name, objects, 5, 20s, it => landscape.camera_at(it * flight_time / 100, 1280))
+      if found is none { are_quick = false }
+    }
+  }
+
+  are_quick
+}
+
 fn main() -> u8 {
-  results = [are_landings_quick(), are_woods_quick()]
+  results = [are_landings_quick(), are_woods_quick(), are_awkward_textures_quick()]
   if results.has(false) { 1 } else { 0 }
 }
