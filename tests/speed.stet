@@ -158,7 +158,32 @@ fn are_awkward_textures_quick() -> Bool {
   are_quick
 }
 
+// A hundred sheets that fill the view, and have faded right out.
+fn are_faded_sheets_quick() -> Bool {
+  half = 100 * metre
+  corners = [
+    position(-half, 0, -half),
+    position(half, 0, -half),
+    position(half, 0, half),
+    position(-half, 0, half),
+  ]
+  (mesh, texture) = (pictures([corners]), Texture.of_colour(0xff_ff_ff))
+  var sheets = List<Object>()
+  for k in 0..100 {
+    pose = Pose { position: position(0, metre + 10 * k, 0) }
+    sheets.push(Object { mesh, texture, pose, opacity: 0 })
+  }
+
+  // Only black pixels leave the checksum at 0.
+  fly("faded sheets", sheets, 100, 2s, _ => Camera { pose: Pose {}, focal_length: 640 }) == 0
+}
+
 fn main() -> u8 {
-  results = [are_landings_quick(), are_woods_quick(), are_awkward_textures_quick()]
+  results = [
+    are_landings_quick(),
+    are_woods_quick(),
+    are_awkward_textures_quick(),
+    are_faded_sheets_quick(),
+  ]
   if results.has(false) { 1 } else { 0 }
 }
