@@ -32,9 +32,10 @@ pub data Piece {
   placed: Placed,
 }
 
-// Each triangle that can be seen is one of its mesh's, and either has an outline or fits in lanes.
+// Its object hasn't faded right out, so no later stage spends any time on one that has. Each
+// triangle that can be seen is one of its mesh's, and either has an outline or fits in lanes.
 pub spec fn Piece.suits(self, objects: [Object], view: View) -> Bool {
-  @object < objects.size and every lane in 0..block_lanes {
+  @object < objects.size and objects[@object].opacity > 0 and every lane in 0..block_lanes {
     if @bounds.right[lane] > 0 {
       @first_triangle + lane < objects[@object].mesh.triangles.size
         and (has_bit(@outlined, lane) or every k in 0..3 { @placed.fits(@corners[k][lane], view) })
