@@ -126,6 +126,8 @@ simd fn Batch.add(
   claim @suits(objects, view)
 
   object = objects[index]
+  if object.opacity == 0 { return }
+
   for patch in patches {
     invariant @suits(objects, view)
 
