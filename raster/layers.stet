@@ -15,10 +15,7 @@ pub data Layer { nearness: Nearness, order: Size, tint: Tint }
 pub inline fn mix_layers(edit layers: [Layer], behind: Colour) -> Colour {
   // None is dropped or repeated, the nearer is on top, and the first is on top at equal depth.
   claim is_permutation(layers, old layers)
-  claim every i in 1..layers.size { layers[i - 1].nearness >= layers[i].nearness }
-  claim every i in 1..layers.size {
-    layers[i - 1].nearness > layers[i].nearness or layers[i - 1].order <= layers[i].order
-  }
+  claim are_in_order(layers)
 
   claim result == mixture_of(layers, behind).rounded() and result >> 24 == 0
 
@@ -29,14 +26,27 @@ pub inline fn mix_layers(edit layers: [Layer], behind: Colour) -> Colour {
 // Whether the layers that are nearer than `limit` settle a pixel's colour, whatever is behind them.
 // They do if they give the same over black as over white.
 pub fn hide_the_rest(edit layers: [Layer], limit: Nearness) -> Bool {
+  claim is_permutation(layers, old layers) and are_in_order(layers)
+  claim if result {
+    any n in 1..=layers.size { layers[n - 1].nearness > limit and are_opaque(layers[..n]) }
+  }
+
   sort_layers(edit layers)
 
-  front = layers[..layers.partition_point(layer => layer.nearness > limit)]
-  mixture_over(front, 0).rounded() == mixture_over(front, 0xff_ff_ff).rounded()
+  count = layers.partition_point(layer => layer.nearness > limit)
+  front = layers[..count]
+  is_opaque = mixture_over(front, 0).rounded() == mixture_over(front, 0xff_ff_ff).rounded()
+  prove if is_opaque {
+    count > 0 and layers[count - 1].nearness > limit and are_opaque(layers[..count])
+  }
+
+  is_opaque
 }
 
 // They've usually come in the right order.
 inline fn sort_layers(edit layers: [Layer]) {
+  claim is_permutation(layers, old layers) and are_in_order(layers)
+
   for i in 1..layers.size {
     if is_above(layers[i], layers[i - 1]) { return layers.sort_with(is_above) }
   }

@@ -29,6 +29,14 @@ pub inline fn log_of_squares(a: Term, b: Term) -> Int {
   claim 0 <= result < 184 * octave
 
   shift = Int(max(a.abs(), b.abs()) >> 30).bit_width()
-  (top_a, top_b) = (Int(a.abs() >> shift), Int(b.abs() >> shift))
-  log2(top_a * top_a + top_b * top_b + 1) + 2 * shift * octave
+  log2(squared_top(a, shift) + squared_top(b, shift) + 1) + 2 * shift * octave
+}
+
+inline fn squared_top(term: Term, shift: Int) -> Int {
+  proved require 0 <= shift <= 60, term.abs() < i128(1) << (30 + shift)
+  claim 0 <= result < 1 << 60
+
+  prove term.abs() >> shift < 1 << 30 by { cases shift }
+  top = Int(term.abs() >> shift)
+  top * top
 }

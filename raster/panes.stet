@@ -32,12 +32,27 @@ data Candidate {
 // The candidates are in submission order.
 pub type Panes { objects: [Object], view: View, all: List<Candidate> = [], widths: Spans = Spans() }
   claim @widths.size == @all.size
+  claim every it in @all { is_triangle(it.batch, it.piece, it.lane, @objects, @view) }
+
+spec fn is_triangle(
+  batch: Batch,
+  piece: Piece,
+  lane: BlockLane,
+  objects: [Object],
+  view: View,
+) -> Bool {
+  piece.suits(objects, view)
+    and piece.bounds.right[lane] > 0
+    and batch.has_corners()
+    and batch.has_outlines_of(piece)
+}
 
 pub fn Panes.new(objects: [Object], view: View) -> Panes { Panes { objects, view } }
 
 // Adds the piece's triangles that may reach the band.
 pub fn Panes.add(edit self, batch: Batch, piece: Piece, band: Rect) {
   from batch, piece
+  proved require piece.suits(@objects, @view), batch.has_corners(), batch.has_outlines_of(piece)
 
   found = piece.bounds.overlapping(band)
   for lane in 0..block_lanes {
@@ -50,6 +65,8 @@ pub fn Panes.add(edit self, batch: Batch, piece: Piece, band: Rect) {
 
 // As its `DepthPlane` has.
 fn nearest_in(batch: Batch, piece: Piece, lane: BlockLane, view: View) -> Depth {
+  proved require batch.has_corners(), batch.has_outlines_of(piece)
+
   if (piece.outlined >> lane) & 1 == 1 { return batch.outline_of(piece, lane).depth.nearest }
 
   ahead = map_three(piece.corners, at => {
@@ -65,6 +82,8 @@ data Visitor { order: Size, nearest: Depth, columns: u64, top: i16, bottom: i16 
 
 // From near to far.
 inline fn Panes.visitors_to(self, tile: Tile) -> List<Visitor> {
+  claim every visitor in result { visitor.order < @all.size }
+
   var visitors = List<Visitor>()
   @widths.each_overlapping(tile.left, tile.right, order => {
     Candidate { piece, lane, nearest, .. } = @all[order]

@@ -44,9 +44,10 @@ pub inline fn Stacks.begin(edit self, buffer: DepthBuffer, top: Int, height: Int
 
   var bounds = [0; lanes]
   for down in 0..2 {
+    is_inside = top + down < height
     for column in 0..tile_columns {
       keys = buffer.keys[column][top + down]
-      cutoffs = row(k => if top + down < height { keys[k] >> rank_bits } else { Int.max_value() })
+      cutoffs = row(k => if is_inside { keys[k] >> rank_bits } else { Int.max_value() })
       @cutoffs[down][column] = cutoffs
       @light[down][column] = [all_light; lanes]
       bounds = row(k => max(bounds[k], cutoffs[k]))

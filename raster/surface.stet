@@ -16,7 +16,6 @@ import ./texture {
   Place, Sample, Texture, filtered_tint, fine_bits, is_large, is_strip, sample, span_bits,
   texture_span,
 }
-import ./triple { map_three }
 import ./view {
   ClipPoint, ClipValue, NarrowPoint, NarrowValue, Offset, View, guard_bits, is_far, narrow_bits,
 }
@@ -230,10 +229,18 @@ inline fn Weights.whole_place(self, corners: [i32; 3]) -> Place {
 
 // To the nearest place. The weights are too coarse for this, if a texture repeats often.
 inline fn Surface.fine_place(self, corners: [i32; 3], x: Pixel, y: Pixel) -> Place {
-  [a, b, c] = map_three(@planes, plane => i128(plane.at(x, y)))
-  total = (a * corners[0] + b * corners[1] + c * corners[2]) * (1 << fine_bits)
+  place_among(corners, @planes[0].at(x, y), @planes[1].at(x, y), @planes[2].at(x, y))
+}
+
+inline fn place_among(corners: [i32; 3], a: PlaneHeight, b: PlaneHeight, c: PlaneHeight) -> Place {
+  // It's the weighted mean, to within a half.
+  spec exact = (a * corners[0] + b * corners[1] + c * corners[2]) << fine_bits
+  claim 2 * (result * (a + b + c) - exact).abs() <= a + b + c
+
+  total = i128(a) * corners[0] + i128(b) * corners[1] + i128(c) * corners[2]
   sum = max(a + b + c, 1)
-  Int((total + sum / 2).floor_div(sum))
+  prove total.abs() <= sum << 31
+  Int((total * (1 << fine_bits) + sum / 2).floor_div(sum))
 }
 
 // Where a pixel reads its texture, and how it's lit and hazed.
@@ -273,8 +280,9 @@ inline fn Surface.reading_at(
   Reading { u, v, level, light: u32(light), haze: haze.thickness_at(u16(log_nearness)) }
 }
 
-// Of how many places a pixel spans, in whichever direction that's most. It's a ratio
-// of planes, so its slope is theirs, weighed by each corner's distance from `here`, over their sum.
+// The log of the square of how many places a pixel spans, in whichever direction that's most. A
+// place is a ratio of the planes. So its slope is their slopes, each weighed by its corner's
+// distance from `here`, over the planes' sum.
 inline fn Surface.log_squared_slope(
   self,
   corners: [i32; 3],
@@ -283,11 +291,13 @@ inline fn Surface.log_squared_slope(
   y: Pixel,
 ) -> Int {
   [a, b, c] = @planes
-  [to_a, to_b, to_c] = map_three(corners, corner => i128(corner) * (1 << fine_bits) - here)
+  (to_a, to_b, to_c) = (gap(here, corners[0]), gap(here, corners[1]), gap(here, corners[2]))
   across = to_a * a.per_column + to_b * b.per_column + to_c * c.per_column
   down = to_a * a.per_row + to_b * b.per_row + to_c * c.per_row
   log_of_squares(across, down) - log_of_squares(a.at(x, y) + b.at(x, y) + c.at(x, y), 0)
 }
+
+inline fn gap(from: Place, corner: i32) -> i128 { (Int(corner) << fine_bits) - from }
 
 // All that goes into a pixel's colour.
 pub data Fragment { sample: Sample, light: Share, haze: Share }

@@ -7,6 +7,49 @@ spec fn mixture_of(layers: [Layer], behind: Colour) -> Mixture {
   mixture_of(layers[1..], behind).under(layers[0].tint)
 }
 
+// The nearer is on top, and the first is on top at equal depth.
+spec fn are_in_order(layers: [Layer]) -> Bool {
+  every i in 1..layers.size {
+    (upper, lower) = (layers[i - 1], layers[i])
+    upper.nearness > lower.nearness
+      or (upper.nearness == lower.nearness and upper.order <= lower.order)
+  }
+}
+
+spec fn are_opaque(layers: [Layer]) -> Bool {
+  mixture_of(layers, 0).rounded() == mixture_of(layers, 0xff_ff_ff).rounded()
+}
+
+// Leaving out what's behind such layers changes no pixel, however many more there are.
+pub proof fn hidden_layers_change_nothing(front: [Layer], rest: [Layer], behind: Colour) {
+  require are_opaque(front)
+  claim mixture_of(front + rest, behind).rounded() == mixture_of(front, 0).rounded()
+
+  is_between_black_and_white(front, rest, behind)
+}
+
+spec fn Mixture.is_at_most(self, other: Mixture) -> Bool {
+  @red <= other.red and @green <= other.green and @blue <= other.blue
+}
+
+proof fn is_between_black_and_white(front: [Layer], rest: [Layer], behind: Colour) {
+  spec found = mixture_of(front + rest, behind)
+  claim mixture_of(front, 0).is_at_most(found) and found.is_at_most(mixture_of(front, 0xff_ff_ff))
+
+  if front.size > 0 {
+    is_between_black_and_white(front[1..], rest, behind)
+    prove (front + rest)[1..] == front[1..] + rest
+    under = mixture_of(front[1..] + rest, behind)
+    lighter_stays_lighter(mixture_of(front[1..], 0), under, front[0].tint)
+    lighter_stays_lighter(under, mixture_of(front[1..], 0xff_ff_ff), front[0].tint)
+  }
+}
+
+proof fn lighter_stays_lighter(dark: Mixture, light: Mixture, tint: Tint) {
+  require dark.is_at_most(light)
+  claim dark.under(tint).is_at_most(light.under(tint))
+}
+
 // A clear layer changes nothing, and nothing shows through a solid one.
 pub proof fn ends_are_exact(layers: [Layer], behind: Colour) {
   require layers.size > 0
