@@ -36,7 +36,6 @@ inline fn squared_top(term: Term, shift: Int) -> Int {
   proved require 0 <= shift <= 60, term.abs() < i128(1) << (30 + shift)
   claim 0 <= result < 1 << 60
 
-  prove term.abs() >> shift < 1 << 30 by { cases shift }
   top = Int(term.abs() >> shift)
   top * top
 }

@@ -239,7 +239,6 @@ inline fn place_among(corners: [i32; 3], a: PlaneHeight, b: PlaneHeight, c: Plan
 
   total = i128(a) * corners[0] + i128(b) * corners[1] + i128(c) * corners[2]
   sum = max(a + b + c, 1)
-  prove total.abs() <= sum << 31
   Int((total * (1 << fine_bits) + sum / 2).floor_div(sum))
 }
 

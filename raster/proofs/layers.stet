@@ -38,7 +38,8 @@ proof fn is_between_black_and_white(front: [Layer], rest: [Layer], behind: Colou
 
   if front.size > 0 {
     is_between_black_and_white(front[1..], rest, behind)
-    prove (front + rest)[1..] == front[1..] + rest
+
+    // The top layer keeps both bounds.
     under = mixture_of(front[1..] + rest, behind)
     lighter_stays_lighter(mixture_of(front[1..], 0), under, front[0].tint)
     lighter_stays_lighter(under, mixture_of(front[1..], 0xff_ff_ff), front[0].tint)
