@@ -2,18 +2,11 @@ import random
 import ./raster/triple { map_three }
 import ./tests/plain
 import ./tests/scenes
+import ./tests/shapes { card, grid, vertex }
 
 const blue = Sky { colour: 0x00_00_ff }
 
-fn vertex(x: Int, y: Int, z: Int) -> Vertex {
-  Vertex { position: Position { x: i32(x), y: i32(y), z: i32(z) } }
-}
-
-// A rectangle that faces the camera, from x = left to right.
-fn wall(left: Int, right: Int, ahead: Int) -> Mesh {
-  corners = [(left, -9000), (right, -9000), (right, 9000), (left, 9000)]
-  Mesh(corners.map(((x, z)) => vertex(x, ahead, z)), [[0, 1, 2], [0, 2, 3]])
-}
+fn wall(left: Int, right: Int, ahead: Int) -> Mesh { card((left, right), (-9000, 9000), ahead) }
 
 // One row of four pixels, each 100 units wide at 1000 ahead.
 fn row_of(objects: [Object]) -> List<Colour> {
@@ -355,20 +348,11 @@ test "and extreme values at any size" (
 
 // Level ground in uneven cells about `cell` wide, with the origin near its middle.
 fn ground(edit rng: random.Rng, cell: Int) -> Mesh {
-  var vertices = List<Vertex>(), triangles = List<Triangle>()
-  for row in 0..4 {
-    for column in 0..4 {
-      at = u32(vertices.size)
-      x = (2 * column - 3) * cell / 2 + rng.below(cell / 8)
-      y = (2 * row - 3) * cell / 2 + rng.below(cell / 8)
-      vertices.push(vertex(x, y, 0))
-      if row < 3 and column < 3 {
-        triangles.extend([[at, at + 1, at + 5], [at, at + 5, at + 4]])
-      }
-    }
-  }
-
-  Mesh(vertices, triangles)
+  grid(3, (column, row) => {
+    x = (2 * column - 3) * cell / 2 + rng.below(cell / 8)
+    y = (2 * row - 3) * cell / 2 + rng.below(cell / 8)
+    vertex(x, y, 0)
+  })
 }
 
 test "ground that skims the camera has no cracks, and no pixel in two triangles" {
@@ -430,13 +414,8 @@ test "nor does ground that has outgrown an i32" {
 
 test "the corners of the world can be drawn from its far side, and from one unit above" {
   far = (1 << 31) - 1
-  corners = [
-    vertex(-far - 1, -far - 1, 0),
-    vertex(far, -far - 1, 0),
-    vertex(far, far, 0),
-    vertex(-far - 1, far, 0),
-  ]
-  (world, green) = (Mesh(corners, [[0, 1, 2], [0, 2, 3]]), Texture.of_colour(0xff_00))
+  world = grid(1, (east, north) => vertex([-far - 1, far][east], [-far - 1, far][north], 0))
+  green = Texture.of_colour(0xff_00)
   position = Position { y: i32(each(0, 9_999_999 - far)), z: 1 }
   camera = Camera { pose: Pose { position }, focal_length: each(8, 1000, 65_536), near: 1 }
 

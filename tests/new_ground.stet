@@ -3,10 +3,10 @@
 
 import cli
 import countryside {
-  Camera, FocalLength, Mesh, Object, Pose, Position, Renderer, Sky, Texture, Triangle, Vertex,
-  WorkerCount, degree,
+  Camera, FocalLength, Mesh, Object, Pose, Position, Renderer, Sky, Texture, WorkerCount, degree,
 }
 import ./long_flight { peak_memory }
+import ./shapes { grid, vertex }
 
 const field_size = 1 << 20
 const fields = 1024
@@ -26,19 +26,7 @@ data Options {
 Options is cli.Cli
 
 fn field(cells: Int) -> Mesh {
-  var vertices = List<Vertex>(), triangles = List<Triangle>()
-  for row in 0..=cells {
-    for column in 0..=cells {
-      (x, y) = (column * field_size / cells, row * field_size / cells)
-      (at, above) = (u32(vertices.size), u32(vertices.size + cells + 1))
-      vertices.push(Vertex { position: Position { x: i32(x), y: i32(y) } })
-      if row < cells and column < cells {
-        triangles.extend([[at, at + 1, above + 1], [at, above + 1, above]])
-      }
-    }
-  }
-
-  Mesh(vertices, triangles) catch _ { panic("the grid has every corner") }
+  grid(cells, (column, row) => vertex(column * field_size / cells, row * field_size / cells, 0))
 }
 
 // Looks straight down, from a height at which a field is 64 pixels long.

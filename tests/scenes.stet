@@ -3,13 +3,14 @@
 // those give way to exact wide arithmetic.
 
 import countryside {
-  Camera, FocalLength, Mesh, Object, Pose, Position, Renderer, Side, Sides, Sky, Texture, Triangle,
-  Vertex, degree,
+  Camera, FocalLength, Mesh, Object, Pose, Position, Renderer, Side, Sides, Sky, Texture, Vertex,
+  degree,
 }
 import random
 import ../raster/pose { axes_of, one }
 import ../raster/triple { map_three }
 import ./plain
+import ./shapes { grid }
 
 // Whether a scene is all solid, or has see-through objects among its solid ones, or has those and
 // objects of many sizes too.
@@ -197,20 +198,16 @@ fn vertex(edit rng: random.Rng, x: Int, y: Int, z: Int, spread: Int, is_lit: Boo
 fn hills(edit rng: random.Rng, cells: Int, reach: Int) -> Mesh {
   (spread, is_lit) = ((1 << min(8 + rng.below(28), 31)) - 1, rng.below(3) > 0)
   rise = (reach / cells) >> rng.below(34)
-  var vertices = List<Vertex>(), triangles = List<Triangle>()
-  for row in 0..=cells {
-    for column in 0..=cells {
-      (x, y) = (reach * (2 * column - cells) / cells, reach * (2 * row - cells) / cells)
-      (at, above) = (u32(vertices.size), u32(vertices.size + cells + 1))
-      vertices.push(vertex(edit rng, x, y, within(edit rng, rise), spread, is_lit))
-      if row < cells and column < cells {
-        triangles.extend([[at, at + 1, above + 1], [at, above + 1, above]])
-      }
-    }
-  }
+  land = grid(cells, (column, row) => {
+    (x, y) = (reach * (2 * column - cells) / cells, reach * (2 * row - cells) / cells)
+    vertex(edit rng, x, y, within(edit rng, rise), spread, is_lit)
+  })
 
-  if rng.below(4) == 0 { rng.shuffle(edit triangles) }
-  Mesh(vertices, triangles) catch _ { panic("the grid has every corner") }
+  if rng.below(4) > 0 { return land }
+
+  var triangles = copy land.triangles
+  rng.shuffle(edit triangles)
+  Mesh(land.vertices, triangles) catch _ { panic("it has the same corners") }
 }
 
 // A tangle of a few triangles, some of which have no area.

@@ -1,41 +1,17 @@
 // See-through things, as a caller sees them.
 
 import countryside {
-  Camera, Colour, Mesh, Object, Pose, Position, Renderer, Sky, Texture, Triangle, Vertex, degree,
+  Camera, Colour, Mesh, Object, Pose, Position, Renderer, Sky, Texture, Triangle, degree,
   texture_span,
 }
 import random
+import ./images { blue, green, image_of, level_camera, red, white }
+import ./shapes { card, grid, vertex }
 
-const red: Colour = 0xff_00_00
-const green: Colour = 0x00_ff_00
-const blue: Colour = 0x00_00_ff
-const white: Colour = 0xff_ff_ff
-
-const level_camera = Camera { pose: Pose {}, focal_length: 32 }
-const night = Sky { colour: 0 }
-
-fn image_of(objects: [Object], sky: Sky = night, camera: Camera = level_camera) -> List<Colour> {
-  var renderer = Renderer(64, 64)
-  renderer.draw(camera, sky, objects)
-  renderer.pixels
+// A card that fills the view, and shows its texture so many times each way.
+fn sheet(north: Int, slant: Int = 0, repeats: Int = 1) -> Mesh {
+  card((-4000, 4000), (-4000, 4000), north, slant, repeats * texture_span, repeats * texture_span)
 }
-
-fn vertex(x: Int, y: Int, z: Int) -> Vertex {
-  Vertex { position: Position { x: i32(x), y: i32(y), z: i32(z) } }
-}
-
-// An upright sheet that fills the view, whose ends are this far north.
-fn slanted(west: Int, east: Int, repeats: Int = 1) -> Mesh {
-  corners = [(0, 0), (1, 0), (1, 1), (0, 1)].map(((x, z)) => Vertex {
-    ..vertex(8000 * x - 4000, if x == 0 { west } else { east }, 8000 * z - 4000),
-    u: i32(x * repeats * texture_span),
-    v: i32(z * repeats * texture_span),
-  })
-
-  Mesh(corners, [[0, 1, 2], [0, 2, 3]])
-}
-
-fn sheet(north: Int) -> Mesh { slanted(north, north) }
 
 fn glass(colour: Colour) -> Texture { Texture.see_through(1, 1, [0x80_00_00_00 | colour]) }
 
@@ -71,7 +47,7 @@ test "an ordinary texture ignores its top byte, and fades with its object" {
 }
 
 test "sheets that cross are each on top where they're nearer" {
-  (one, other) = (slanted(1000, 3000), slanted(3000, 1000))
+  (one, other) = (sheet(1000, slant: 2000), sheet(3000, slant: -2000))
   (red_glass, green_glass) = (glass(red), glass(green))
   (a, b) = (Object { mesh: one, texture: red_glass }, Object { mesh: other, texture: green_glass })
   image = image_of([a, b])
@@ -112,7 +88,7 @@ test "so is a marking on cut-out ground that comes nearer than it does" {
 
 fn leaves(clear: Colour, repeats: Int) -> List<Colour> {
   texture = Texture.see_through(2, 1, [0xff_00_00_00 | green, clear])
-  mesh = slanted(3000, 3000, repeats)
+  mesh = sheet(3000, repeats: repeats)
   image_of([Object { mesh, texture }])
 }
 
@@ -140,27 +116,17 @@ test "no faint sheet is lost, in any order" {
 test "glass is hazed at its own distance, and stays as opaque" {
   (mesh, dark, paint) = (sheet(1024), glass(0), Texture.of_colour(0))
   hazy = Sky { colour: white, haze_distance: 1024 }
-  expect image_of([Object { mesh, texture: paint }], hazy).all(pixel => pixel == 0x80_80_80)
-  expect are_near(image_of([Object { mesh, texture: dark }], hazy), 191, 191, 191)
+  expect image_of([Object { mesh, texture: paint }], sky: hazy).all(pixel => pixel == 0x80_80_80)
+  expect are_near(image_of([Object { mesh, texture: dark }], sky: hazy), 191, 191, 191)
 }
 
 test "level glass that skims the eye has no seams" {
-  var vertices = List<Vertex>(), triangles = List<Triangle>()
-  for row in 0..=8 {
-    for column in 0..=8 {
-      at = u32(vertices.size)
-      vertices.push(vertex(250_000 * (column - 4), 250_000 * (row - 4), -50))
-      if row < 8 and column < 8 {
-        triangles.extend([[at, at + 1, at + 10], [at, at + 10, at + 9]])
-      }
-    }
-  }
-
-  (mesh, pale, paint) = (Mesh(vertices, triangles), glass(white), Texture.of_colour(white))
+  mesh = grid(8, (column, row) => vertex(250_000 * (column - 4), 250_000 * (row - 4), -50))
+  (pale, paint) = (glass(white), Texture.of_colour(white))
   camera = Camera { ..level_camera, pose: Pose { pitch: -30 * degree, roll: 20 * degree }, near: 1 }
-  covered = image_of([Object { mesh, texture: paint }], night, camera)
+  covered = image_of([Object { mesh, texture: paint }], camera)
   expect covered.count(pixel => pixel == white) == 3305
-  expect image_of([Object { mesh, texture: pale }], night, camera)
+  expect image_of([Object { mesh, texture: pale }], camera)
     == covered.map(pixel => pixel & 0x80_80_80)
 }
 

@@ -1,60 +1,16 @@
 // One mesh at many sizes, as a caller sees it.
 
 import countryside {
-  Camera, Colour, Mesh, Object, ObjectSize, Pose, Position, Renderer, Sky, Texture, Vertex, degree,
-  texture_span,
+  Camera, Colour, Mesh, Object, ObjectSize, Pose, Position, Renderer, Share, Sky, Texture, Vertex,
+  degree, texture_span,
 }
 import random
 import ../raster/triple { map_three }
+import ./images { ahead, blue, filled, image_of, level_camera, night, painted, red, white }
 import ./scenes
+import ./shapes { card }
 
-const red: Colour = 0xff_00_00
-const blue: Colour = 0x00_00_ff
-const white: Colour = 0xff_ff_ff
-
-const level_camera = Camera { pose: Pose {}, focal_length: 32 }
-const night = Sky { colour: 0 }
-const ahead = Pose { position: Position { y: 1000 } }
-
-fn image_of(objects: [Object], camera: Camera = level_camera, sky: Sky = night) -> List<Colour> {
-  var renderer = Renderer(64, 64)
-  renderer.draw(camera, sky, objects)
-  renderer.pixels
-}
-
-// The first and the last of some columns or rows, or a mesh's least and greatest x or z.
-type Span = (Int, Int)
-
-fn filled(colour: Colour) -> List<Colour> { List.filled(64 * 64, colour) }
-
-fn painted(
-  columns: Span,
-  rows: Span,
-  colour: Colour = white,
-  under: [Colour] = filled(0),
-) -> List<Colour> {
-  List.filled_by(64 * 64, at => {
-    is_inside = columns.0 <= at % 64 <= columns.1 and rows.0 <= at / 64 <= rows.1
-    if is_inside { colour } else { under[at] }
-  })
-}
-
-fn upright(x: Span, z: Span, y: Int = 0, lights: [u32; 4] = [256; 4]) -> Mesh {
-  corners = [(x.0, z.0, 0, 0), (x.1, z.0, 1, 0), (x.1, z.1, 1, 1), (x.0, z.1, 0, 1)]
-  vertices = List.filled_by(4, k => {
-    (east, up, u, v) = corners[k]
-    Vertex {
-      position: Position { x: i32(east), y: i32(y), z: i32(up) },
-      u: i32(u * texture_span),
-      v: i32(v * texture_span),
-      light: lights[k],
-    }
-  })
-
-  Mesh(vertices, [[0, 1, 2], [0, 2, 3]])
-}
-
-fn square(half: Int = 100) -> Mesh { upright((-half, half), (-half, half)) }
+fn square(half: Int = 100) -> Mesh { card((-half, half), (-half, half)) }
 
 fn white_at(
   size: ObjectSize,
@@ -86,7 +42,7 @@ test "one renderer draws one mesh at each size in turn" {
 }
 
 test "an object grows about its mesh's origin, so its foot stays put" {
-  (tree, pose) = (upright((-100, 100), (0, 200)), Pose { position: Position { y: 1000, z: -200 } })
+  (tree, pose) = (card((-100, 100), (0, 200)), Pose { position: Position { y: 1000, z: -200 } })
   expect white_at(256, tree, pose) == painted((29, 34), (32, 37))
   expect white_at(512, tree, pose) == painted((26, 37), (26, 37))
 }
@@ -99,11 +55,11 @@ test "halves go up, on both sides of the origin" {
 expect white_at(65_536, square(1)) == painted((24, 39), (24, 39))
 
 test "a size changes an object's depth, and the first still wins a tie" {
-  (card, backing) =
-    (upright((-100, 100), (-100, 100), -400), upright((-4000, 4000), (-4000, 4000), 2000))
+  (small, backing) =
+    (card((-100, 100), (-100, 100), -400), card((-4000, 4000), (-4000, 4000), 2000))
   (red_paint, blue_paint) = (Texture.of_colour(red), Texture.of_colour(blue))
   sheet = Object { mesh: backing, texture: blue_paint }
-  object = Object { mesh: card, texture: red_paint, pose: Pose { position: Position { y: 2500 } } }
+  object = Object { mesh: small, texture: red_paint, pose: Pose { position: Position { y: 2500 } } }
 
   expect image_of([Object { ..object, size: 256 }, sheet]) == filled(blue)
   expect image_of([sheet, Object { ..object, size: 512 }])
@@ -114,7 +70,7 @@ test "a size changes an object's depth, and the first still wins a tie" {
 }
 
 test "shrinking can bring a mesh into view" {
-  aside = upright((1900, 2100), (-100, 100))
+  aside = card((1900, 2100), (-100, 100))
   expect white_at(256, aside) == filled(0)
   expect white_at(64, aside) == painted((47, 48), (31, 32))
 }
@@ -130,9 +86,9 @@ test "see-through objects can share a mesh at two sizes" {
 test "a turned, lit and textured object looks just like a mesh that's made at its size" {
   texture =
     Texture(8, 8, List.filled_by(64, at => if (at + at / 8) % 2 == 0 { white } else { red }))
-  lights: [u32; 4] = [256, 200, 130, 60]
-  small = upright((-100, 100), (-100, 100), 0, lights)
-  large = upright((-391, 391), (-391, 391), 0, lights)
+  lights: [Share; 4] = [256, 200, 60, 130]
+  small = card((-100, 100), (-100, 100), lights: lights)
+  large = card((-391, 391), (-391, 391), lights: lights)
   pose = Pose { ..ahead, heading: 30 * degree, roll: 20 * degree }
 
   image = image_of([Object { mesh: small, texture, pose, size: 1000 }])
@@ -240,13 +196,13 @@ test "a marking ties with ground that has outgrown an i32" {
 
 test "a vertex that has outgrown an i32 can be placed back beside the camera" {
   // At twice its size it's 2^31 + 1000 north of its origin.
-  distant = upright((-50, 50), (-50, 50), (1 << 30) + 500)
+  distant = card((-50, 50), (-50, 50), (1 << 30) + 500)
   pose = Pose { position: Position { y: i32.min_value() } }
   expect white_at(512, distant, pose) == painted((29, 34), (29, 34))
 }
 
 test "a square that's 2^39 away keeps its shape" {
-  distant = upright((-widest / 10, widest / 10), (-widest / 10, widest / 10), widest)
+  distant = card((-widest / 10, widest / 10), (-widest / 10, widest / 10), widest)
   expect white_at(65_536, distant, Pose {}) == painted((29, 34), (29, 34))
 }
 

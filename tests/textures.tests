@@ -8,31 +8,18 @@ import random
 import ../demo/terrain { position }
 import ../raster/pose { Axes, axes_of, one }
 import ../raster/triple { map_three }
+import ./images { greys, image_of, night }
+import ./shapes { card, grid }
 
-const night = Sky { colour: 0 }
-
-// It's 2,000 square. `u` and `v` go from 0 at its top left to these.
-fn card(u: Int = texture_span, v: Int = texture_span) -> Mesh {
-  corners = [(0, 0), (1, 0), (1, 1), (0, 1)].map(((across, down)) => Vertex {
-    position: position(2000 * across - 1000, 0, 1000 - 2000 * down),
-    u: i32(across * u),
-    v: i32(down * v),
-  })
-
-  Mesh(corners, [[0, 1, 2], [0, 2, 3]])
-}
-
-fn image_of(
+fn image_at(
   mesh: Mesh,
   texture: Texture,
   place: Position,
   lens: Int,
   roll: Int = 0,
 ) -> List<Colour> {
-  var renderer = Renderer(64, 64)
   camera = Camera { pose: Pose { roll }, focal_length: lens }
-  renderer.draw(camera, night, [Object { mesh, texture, pose: Pose { position: place } }])
-  renderer.pixels
+  image_of([Object { mesh, texture, pose: Pose { position: place } }], camera)
 }
 
 fn is_grey(pixel: Colour, shade: Int, margin: Int = 0) -> Bool {
@@ -55,9 +42,9 @@ fn palings() -> Texture {
 // Draws the fence, and checks that its `v` makes no difference.
 fn fence(place: Position, roll: Int = 0) -> List<Colour> {
   texture = palings()
-  image = image_of(card(), texture, place, 64, roll)
+  image = image_at(card(), texture, place, 64, roll)
   for v in [0, 30_000 * texture_span] {
-    expect image_of(card(v: v), texture, place, 64, roll) == image
+    expect image_at(card(v: v), texture, place, 64, roll) == image
   }
 
   image
@@ -77,12 +64,11 @@ test "a fence is sharp close up" {
 }
 
 test "stripes across a runway turn grey in the distance, and stay sharp nearby" {
-  corners = [(-1, -1), (1, -1), (1, 1), (-1, 1)].map(((x, y)) => Vertex {
-    position: position(x * 1_000_000, y * 1_000_000, 0),
-    v: i32(y * 500 * texture_span),
+  mesh = grid(1, (column, row) => Vertex {
+    position: position((2 * column - 1) * 1_000_000, (2 * row - 1) * 1_000_000, 0),
+    v: i32((2 * row - 1) * 500 * texture_span),
   })
 
-  mesh = Mesh(corners, [[0, 1, 2], [0, 2, 3]])
   texture = Texture(1, 64, List.filled_by(64, k => u32(k / 32 * 0xff_ff_ff)))
   (north, middle, bottom) = each((0, 0, 255), (1000, 255, 0))
 
@@ -109,18 +95,18 @@ test "the largest textures shade smoothly from one texel to the next" {
   (width, height) = each((65_536, 1), (8192, 1), (16_384, 2), (1, 65_536))
   four_texels = 4 * texture_span / max(width, height)
   mesh = if width > 1 { card(u: four_texels) } else { card(v: four_texels) }
-  image = image_of(mesh, stripes(width, height, each(false, true)), position(0, 1000, 0), 32)
+  image = image_at(mesh, stripes(width, height, each(false, true)), position(0, 1000, 0), 32)
   for line in 0..64 {
     along = List.filled_by(64, k => image[if width > 1 { line * 64 + k } else { k * 64 + line }])
-    expect along[..8] == [120, 104, 88, 72, 56, 40, 24, 8].map(shade => u32(shade * 0x01_01_01))
+    expect along[..8] == greys([120, 104, 88, 72, 56, 40, 24, 8])
     for k in 8..24 { expect is_grey(along[k], 8 + 16 * (k - 8), 1) }
     for k in 1..64 { expect is_grey(along[k], along[k - 1] & 255, 18) }
   }
 }
 
 test "one that's 4,096 wide keeps the shades that recorded flights have" {
-  for row in image_of(card(u: 64), stripes(4096, 1), position(0, 1000, 0), 32).chunks(64) {
-    expect row[..8] == [128, 112, 96, 80, 64, 48, 32, 16].map(shade => u32(shade * 0x01_01_01))
+  for row in image_at(card(u: 64), stripes(4096, 1), position(0, 1000, 0), 32).chunks(64) {
+    expect row[..8] == greys([128, 112, 96, 80, 64, 48, 32, 16])
   }
 }
 
@@ -177,11 +163,7 @@ fn stray_pixels(seed: Int, thirds: Int) -> Int {
   (width, height) = (64 << rng.below(2), 64 << rng.below(2))
   (wide, high) = (4 * (2000 + rng.below(4000)), 4 * (2000 + rng.below(4000)))
   (texels, length) = if width * high > height * wide { (width, wide) } else { (height, high) }
-  corners = [(0, 0), (1, 0), (1, 1), (0, 1)].map(((across, down)) => Vertex {
-    position: position(across * wide - wide / 2, 0, -down * high / 4),
-    u: i32(across * texture_span),
-    v: i32(down * texture_span / 4),
-  })
+  mesh = card((-wide / 2, wide / 2), (-high / 4, 0), v: texture_span / 4)
 
   loop {
     lens = 32 + rng.below(1000)
@@ -195,7 +177,7 @@ fn stray_pixels(seed: Int, thirds: Int) -> Int {
 
     // The farthest corner is also the one that's seen at the greatest slant.
     Axes { right, forward, up } = axes_of(pose)
-    distance = corners
+    distance = mesh.vertices
         .map(it => {
           along = right.y * it.position.x + up.y * it.position.z
           (
@@ -212,8 +194,7 @@ fn stray_pixels(seed: Int, thirds: Int) -> Int {
     border = clean_border(distance, lens, texels, length)
     if 2 * north * forward.y / one < distance or border > height / 4 { continue }
 
-    (mesh, texture) =
-      (Mesh(corners, [[0, 1, 2], [0, 2, 3]]), hedge(width, height, (border * thirds).ceil_div(3)))
+    texture = hedge(width, height, (border * thirds).ceil_div(3))
     aim = Pose {
       heading: rng.below(degree),
       pitch: rng.below(degree),

@@ -1,33 +1,22 @@
 // Checks that surfaces in one plane tie, in any unit and anywhere in the widest images. The plain
 // drawing can't show that, since it shares its depths with the package.
 
-import countryside {
-  Camera, Mesh, Object, Pose, Position, Renderer, Sky, Texture, Triangle, Vertex, degree,
-}
+import countryside { Camera, Mesh, Object, Pose, Position, Renderer, Sky, Texture, degree }
 import random
 import ../raster/pose { Axis, axes_of, one }
 import ../raster/triple { map_three }
+import ./shapes { grid, vertex }
 
 // A plane through the origin, which rises by so many sixteenths to the east and to the north.
 data Slant { east: Int, north: Int }
 
 // A square of the plane, with this many cells on each side of the origin.
-fn grid(slant: Slant, cells: Int, reach: Int) -> Mesh {
+fn slope(slant: Slant, cells: Int, reach: Int) -> Mesh {
   step = reach / cells / 16
-  var vertices = List<Vertex>(), triangles = List<Triangle>()
-  for row in -cells..=cells {
-    for column in -cells..=cells {
-      (x, y) = (column * step, row * step)
-      (at, above) = (u32(vertices.size), u32(vertices.size + 2 * cells + 1))
-      z = slant.east * x + slant.north * y
-      vertices.push(Vertex { position: Position { x: i32(16 * x), y: i32(16 * y), z: i32(z) } })
-      if row < cells and column < cells {
-        triangles.extend([[at, at + 1, above + 1], [at, above + 1, above]])
-      }
-    }
-  }
-
-  Mesh(vertices, triangles)
+  grid(2 * cells, (column, row) => {
+    (x, y) = ((column - cells) * step, (row - cells) * step)
+    vertex(16 * x, 16 * y, slant.east * x + slant.north * y)
+  })
 }
 
 fn Slant.facing(self, axis: Axis) -> F64 { F64(16 * axis.z - @east * axis.x - @north * axis.y) }
@@ -69,7 +58,7 @@ test "a later surface never shows through an earlier one in its plane, away from
 
     slant = Slant { east: rng.below(15) - 7, north: rng.below(15) - 7 }
     reach = min(distance * long / focal_length, (1 << 31) - 1)
-    meshes = List.filled_by(2, _ => grid(slant, 1 + rng.below(20), reach))
+    meshes = List.filled_by(2, _ => slope(slant, 1 + rng.below(20), reach))
     first = Object { mesh: meshes[0], texture: first_colour, size }
     second = Object { mesh: meshes[1], texture: second_colour, size }
 
