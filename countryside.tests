@@ -1,17 +1,17 @@
 import random
-import ./raster/triple { map_three }
+import ./tests/generators { any_cut_out, any_pose, any_texture, any_vertex, somewhere, tangle_of }
 import ./tests/plain
 import ./tests/scenes
-import ./tests/shapes { card, grid, vertex }
+import ./tests/shapes { card, grid, loose_triangles, vertex }
 
-const blue = Sky { colour: 0x00_00_ff }
+const blue_sky = Sky { colour: 0x00_00_ff }
 
 fn wall(left: Int, right: Int, ahead: Int) -> Mesh { card((left, right), (-9000, 9000), ahead) }
 
 // One row of four pixels, each 100 units wide at 1000 ahead.
 fn row_of(objects: [Object]) -> List<Colour> {
   var renderer = Renderer(4, 1, tile_size: each(1, 3, 64), workers: each(1, 2, 32))
-  renderer.draw(Camera { pose: Pose {}, focal_length: 10 }, blue, objects)
+  renderer.draw(Camera { pose: Pose {}, focal_length: 10 }, blue_sky, objects)
   renderer.pixels
 }
 
@@ -19,7 +19,7 @@ expect row_of([]) == [0xff, 0xff, 0xff, 0xff]
 
 test "a caller may set no limit on the workers" {
   var renderer = Renderer(4, 1, workers: Int.max_value())
-  renderer.draw(Camera { pose: Pose {}, focal_length: 10 }, blue, [])
+  renderer.draw(Camera { pose: Pose {}, focal_length: 10 }, blue_sky, [])
   expect renderer.pixels == [0xff, 0xff, 0xff, 0xff]
 }
 
@@ -45,7 +45,7 @@ test "a marking on a very distant wall wins its tie, even at the side of a wide 
   (marking, backing) = (wall(800_000_000, 900_000_000, ahead), wall(-ahead, ahead, ahead))
   (one, two) = (Texture.of_colour(1), Texture.of_colour(2))
   var renderer = Renderer(3840, 1)
-  renderer.draw(Camera { pose: Pose { heading: 400 }, focal_length: 3840 }, blue, [
+  renderer.draw(Camera { pose: Pose { heading: 400 }, focal_length: 3840 }, blue_sky, [
     Object { mesh: marking, texture: one },
     Object { mesh: backing, texture: two },
   ])
@@ -64,29 +64,10 @@ test "black at the haze's distance, under a white sky, is a little lighter than 
   expect renderer.pixels == [u32(grey * 0x01_01_01)]
 }
 
-fn somewhere(edit rng: random.Rng, reach: Int) -> Position {
-  [x, y, z] = map_three([0; 3], _ => i32(rng.below(2 * reach) - reach))
-  Position { x, y, z }
-}
-
-fn any_pose(edit rng: random.Rng, reach: Int) -> Pose {
-  [heading, pitch, roll] = map_three([0; 3], _ => rng.below(360 * degree))
-  Pose { position: somewhere(edit rng, reach), heading, pitch, roll }
-}
-
-// Has few enough vertices that triangles often share an edge, coincide or have no area.
 fn tangle(edit rng: random.Rng, reach: Int) -> Mesh {
-  vertices = List.filled_by(3 + rng.below(8), _ => {
-    Position { x: u, y: v, .. } = somewhere(edit rng, 4 * texture_span)
-    Vertex { position: somewhere(edit rng, reach), u, v, light: u32(rng.below(257)) }
-  })
-
-  count = vertices.size
-  Mesh(vertices, List.filled_by(rng.below(16), _ => map_three([0; 3], _ => u32(rng.below(count)))))
-}
-
-fn noise(edit rng: random.Rng) -> Texture {
-  Texture(8, 4, List.filled_by(32, _ => u32(rng.below(1 << 32))))
+  vertices = List.filled_by(3 + rng.below(8), _ => any_vertex(edit rng, reach, 4 * texture_span))
+  count = rng.below(16)
+  tangle_of(edit rng, vertices, count)
 }
 
 test "frame after frame matches the plain drawing, whatever the tile size and the workers" {
@@ -99,7 +80,7 @@ test "frame after frame matches the plain drawing, whatever the tile size and th
   for _ in 0..5 {
     reach = 1 << (3 + rng.below(29))
     meshes = List.filled_by(3, _ => tangle(edit rng, max(reach >> rng.below(5), 2)))
-    textures = List.filled_by(2, _ => noise(edit rng))
+    textures = List.filled_by(2, _ => any_texture(edit rng, 3, 2))
     poses = List.filled_by(4, _ => any_pose(edit rng, reach / 2))
     var objects = List<Object>()
     for _ in 0..rng.below(20) {
@@ -128,13 +109,13 @@ test "any tile size and worker count that's allowed gives the plain drawing" (
   seed: u32,
 ) {
   var rng = random.new(seed)
-  (shape, texture) = (tangle(edit rng, 1000), noise(edit rng))
+  (shape, texture) = (tangle(edit rng, 1000), any_texture(edit rng, 3, 2))
   objects = [Object { mesh: shape, texture }]
   camera = Camera { pose: any_pose(edit rng, 200), focal_length: 4 }
 
   var renderer = Renderer(11, 9, tile_size, workers)
-  renderer.draw(camera, blue, objects)
-  expect renderer.pixels == plain.draw(11, 9, camera, blue, objects)
+  renderer.draw(camera, blue_sky, objects)
+  expect renderer.pixels == plain.draw(11, 9, camera, blue_sky, objects)
 }
 
 test "generated countryside matches the plain drawing, in any unit" {
@@ -172,13 +153,13 @@ test "see-through things give the plain drawing too, with any tile size and work
 ) {
   var rng = random.new(seed)
   shapes = List.filled_by(2, _ => tangle(edit rng, 1000))
-  textures = [noise(edit rng), scenes.cut_out(2, 1, edit rng)]
+  textures = [any_texture(edit rng, 3, 2), any_cut_out(edit rng, 2, 1)]
   objects = tangled(shapes, textures, edit rng)
   camera = Camera { pose: any_pose(edit rng, 200), focal_length: 4 }
 
   var renderer = Renderer(11, 9, tile_size, workers)
-  renderer.draw(camera, blue, objects)
-  expect renderer.pixels == plain.draw(11, 9, camera, blue, objects)
+  renderer.draw(camera, blue_sky, objects)
+  expect renderer.pixels == plain.draw(11, 9, camera, blue_sky, objects)
 }
 
 test "so do deep thickets, whose triangles cross, tie and hide each other" (
@@ -187,7 +168,7 @@ test "so do deep thickets, whose triangles cross, tie and hide each other" (
 ) {
   var rng = random.new(seed), objects = List<Object>()
   shapes = List.filled_by(12, _ => tangle(edit rng, 1000))
-  textures = [noise(edit rng), scenes.cut_out(2, 1, edit rng), scenes.cut_out(1, 1, edit rng)]
+  textures = [any_texture(edit rng, 3, 2), any_cut_out(edit rng, 2, 1), any_cut_out(edit rng, 1, 1)]
   poses = List.filled_by(3, _ => Pose { position: somewhere(edit rng, 3000) })
   for _ in 0..8 {
     for object in tangled(shapes, textures, edit rng) {
@@ -197,8 +178,8 @@ test "so do deep thickets, whose triangles cross, tie and hide each other" (
 
   camera = Camera { pose: Pose { position: Position { y: -4000 } }, focal_length: 12 }
   var renderer = Renderer(19, 9, tile_size)
-  renderer.draw(camera, blue, objects)
-  expect renderer.pixels == plain.draw(19, 9, camera, blue, objects)
+  renderer.draw(camera, blue_sky, objects)
+  expect renderer.pixels == plain.draw(19, 9, camera, blue_sky, objects)
 }
 
 test "solid texels draw as an ordinary texture's do, and clear ones as nothing" {
@@ -208,7 +189,7 @@ test "solid texels draw as an ordinary texture's do, and clear ones as nothing" 
   (paint, clear) = (Texture(8, 4, texels), Texture.see_through(8, 4, texels))
   thick = Texture.see_through(8, 4, texels.map(texel => texel | 0xff_00_00_00))
   camera = Camera { pose: any_pose(edit rng, 200), focal_length: 12 }
-  hazy = Sky { ..blue, haze_distance: 1000 }
+  hazy = Sky { ..blue_sky, haze_distance: 1000 }
 
   textures = [paint]
   ordinary = tangled(shapes, textures, edit rng)
@@ -233,7 +214,7 @@ test "a shadow keeps its place in a tie, even once the tile has run out of ranks
   objects[shadow] = Object { mesh: near, texture: black, opacity: 128 }
 
   var renderer = Renderer(4, 1)
-  renderer.draw(Camera { pose: Pose {}, focal_length: 10 }, blue, objects)
+  renderer.draw(Camera { pose: Pose {}, focal_length: 10 }, blue_sky, objects)
   expect renderer.pixels == List.filled(4, u32(seen))
 }
 
@@ -247,7 +228,7 @@ test "a tile can hold any number of triangles, and the first of them still wins 
   objects[each(1, 2039, 2040, 2500, 4499)] = Object { mesh: near, texture: two }
 
   var renderer = Renderer(4, 1)
-  renderer.draw(Camera { pose: Pose {}, focal_length: 10 }, blue, objects)
+  renderer.draw(Camera { pose: Pose {}, focal_length: 10 }, blue_sky, objects)
   expect renderer.pixels == [2, 2, 2, 1]
 }
 
@@ -260,7 +241,7 @@ test "two views in turn keep their memory, and a third frees it without changing
   }
 
   for (k, room) in [(0, 1), (1, 2), (0, 2), (1, 2), (2, 0), (0, 1)] {
-    renderer.draw(Camera { pose: objects[k].pose, focal_length: 10 }, blue, objects)
+    renderer.draw(Camera { pose: objects[k].pose, focal_length: 10 }, blue_sky, objects)
     expect renderer.pixels == [1, 1, 0xff, 0xff]
     expect renderer.batches.sum(batch => batch.room) == room
   }
@@ -283,10 +264,18 @@ test "the longest textures match the plain drawing, close up and across their se
   objects = [Object { mesh: shape, texture }]
   camera = Camera { pose: Pose {}, focal_length: 10 }
   var renderer = Renderer(16, 16)
-  renderer.draw(camera, blue, objects)
-  expect renderer.pixels == plain.draw(16, 16, camera, blue, objects)
+  renderer.draw(camera, blue_sky, objects)
+  expect renderer.pixels == plain.draw(16, 16, camera, blue_sky, objects)
   expect Set.of(renderer.pixels).size > 50
 }
+
+fn expect_plain_in_small_tiles(camera: Camera, background: Sky, objects: [Object]) {
+  var renderer = Renderer(9, 7, tile_size: 4, workers: 3)
+  renderer.draw(camera, background, objects)
+  expect renderer.pixels == plain.draw(9, 7, camera, background, objects)
+}
+
+fn chequers() -> Texture { Texture(2, 2, [0, 0xff_ff_ff, 0xff_ff_ff, 0]) }
 
 test "extreme values match the plain drawing too" (
   triangles: List<[Vertex; 3]>,
@@ -295,14 +284,10 @@ test "extreme values match the plain drawing too" (
   camera: Camera,
   background: Sky,
 ) {
-  indexes = List.filled_by(triangles.size, k => [u32(3 * k), u32(3 * k + 1), u32(3 * k + 2)])
-  shape = Mesh(triangles.flat_map(corners => copy corners[..]), indexes)
-  chequers = Texture(2, 2, [0, 0xff_ff_ff, 0xff_ff_ff, 0])
-  objects = [Object { mesh: shape, texture: chequers, pose: placed, sides }]
-
-  var renderer = Renderer(9, 7, tile_size: 4, workers: 3)
-  renderer.draw(camera, background, objects)
-  expect renderer.pixels == plain.draw(9, 7, camera, background, objects)
+  (shape, texture) = (loose_triangles(triangles), chequers())
+  expect_plain_in_small_tiles(camera, background, [
+    Object { mesh: shape, texture, pose: placed, sides },
+  ])
 }
 
 test "and so do extreme values that are see-through" (
@@ -313,17 +298,12 @@ test "and so do extreme values that are see-through" (
   camera: Camera,
   background: Sky,
 ) {
-  indexes = List.filled_by(triangles.size, k => [u32(3 * k), u32(3 * k + 1), u32(3 * k + 2)])
-  shape = Mesh(triangles.flat_map(corners => copy corners[..]), indexes)
+  shape = loose_triangles(triangles)
   (glass, paint) = (Texture.see_through(2, 2, copy texels[..]), Texture.of_colour(0xff_00))
-  objects = [
+  expect_plain_in_small_tiles(camera, background, [
     Object { mesh: shape, texture: glass, pose: placed, opacity },
     Object { mesh: shape, texture: paint, pose: placed, sides: :front },
-  ]
-
-  var renderer = Renderer(9, 7, tile_size: 4, workers: 3)
-  renderer.draw(camera, background, objects)
-  expect renderer.pixels == plain.draw(9, 7, camera, background, objects)
+  ])
 }
 
 test "and extreme values at any size" (
@@ -333,17 +313,11 @@ test "and extreme values at any size" (
   camera: Camera,
   background: Sky,
 ) {
-  indexes = List.filled_by(triangles.size, k => [u32(3 * k), u32(3 * k + 1), u32(3 * k + 2)])
-  shape = Mesh(triangles.flat_map(corners => copy corners[..]), indexes)
-  chequers = Texture(2, 2, [0, 0xff_ff_ff, 0xff_ff_ff, 0])
-  objects = [
-    Object { mesh: shape, texture: chequers, pose: placed, opacity: 128, size: sizes[0] },
-    Object { mesh: shape, texture: chequers, pose: placed, size: sizes[1] },
-  ]
-
-  var renderer = Renderer(9, 7, tile_size: 4, workers: 3)
-  renderer.draw(camera, background, objects)
-  expect renderer.pixels == plain.draw(9, 7, camera, background, objects)
+  (shape, texture) = (loose_triangles(triangles), chequers())
+  expect_plain_in_small_tiles(camera, background, [
+    Object { mesh: shape, texture, pose: placed, opacity: 128, size: sizes[0] },
+    Object { mesh: shape, texture, pose: placed, size: sizes[1] },
+  ])
 }
 
 // Level ground in uneven cells about `cell` wide, with the origin near its middle.
@@ -378,13 +352,13 @@ test "ground that skims the camera has no cracks, and no pixel in two triangles"
     var owners = [0; 24 * 16]
     for triangle in land.triangles {
       alone = Mesh(land.vertices, [triangle])
-      renderer.draw(camera, blue, [Object { mesh: alone, texture: white }])
-      for at, pixel in renderer.pixels { owners[at] += Int(pixel != blue.colour) }
+      renderer.draw(camera, blue_sky, [Object { mesh: alone, texture: white }])
+      for at, pixel in renderer.pixels { owners[at] += Int(pixel != blue_sky.colour) }
     }
 
     expect owners.all(count => count == 1)
 
-    renderer.draw(camera, blue, [Object { mesh: land, texture: white, opacity: 128 }])
+    renderer.draw(camera, blue_sky, [Object { mesh: land, texture: white, opacity: 128 }])
     expect renderer.pixels.all(pixel => pixel == 0x80_80_ff)
   }
 }
@@ -405,7 +379,7 @@ test "nor does ground that has outgrown an i32" {
     tilted = Pose { ..any_pose(edit rng, 1), position, pitch }
     pose = Pose { heading: rng.below(360 * degree) }
     size = 65_536 - rng.below(60_000)
-    renderer.draw(Camera { pose: tilted, focal_length: 12, near: 1 }, blue, [
+    renderer.draw(Camera { pose: tilted, focal_length: 12, near: 1 }, blue_sky, [
       Object { mesh: land, texture: white, pose, opacity: 128, size },
     ])
     expect renderer.pixels.all(pixel => pixel == 0x80_80_ff)
@@ -420,8 +394,8 @@ test "the corners of the world can be drawn from its far side, and from one unit
   camera = Camera { pose: Pose { position }, focal_length: each(8, 1000, 65_536), near: 1 }
 
   var renderer = Renderer(8, 8)
-  renderer.draw(camera, blue, [Object { mesh: world, texture: green, sides: :front }])
-  expect renderer.pixels == List.filled(32, blue.colour) + List.filled(32, u32(0xff_00))
+  renderer.draw(camera, blue_sky, [Object { mesh: world, texture: green, sides: :front }])
+  expect renderer.pixels == List.filled(32, blue_sky.colour) + List.filled(32, u32(0xff_00))
 }
 
 // What the camera sees of green ground that runs through the origin and has red rock under it. Both
@@ -433,7 +407,7 @@ fn over_buried_rock(rise: Int, camera: Camera) -> List<Colour> {
   (green, red) = (Texture.of_colour(0xff_00), Texture.of_colour(0xff_00_00))
 
   var renderer = Renderer(8, 8)
-  renderer.draw(camera, blue, [
+  renderer.draw(camera, blue_sky, [
     Object { mesh: land, texture: green },
     Object { mesh: land, texture: red, pose: Pose { position: Position { z: -10 } } },
   ])
@@ -442,11 +416,13 @@ fn over_buried_rock(rise: Int, camera: Camera) -> List<Colour> {
 
 test "ground one unit below a wide lens hides what's buried under it" {
   camera = Camera { pose: Pose { position: Position { z: 1 } }, focal_length: each(4..=8), near: 1 }
-  expect over_buried_rock(0, camera) == List.filled(32, blue.colour) + List.filled(32, u32(0xff_00))
+  expect over_buried_rock(0, camera)
+    == List.filled(32, blue_sky.colour) + List.filled(32, u32(0xff_00))
 }
 
 test "a slope that passes a fraction of a unit below the eye hides what's buried under it" {
   // The eye is 0.003 above the slope, whose horizon is just under the image's top.
   camera = Camera { pose: Pose { position: Position { y: -3 } }, focal_length: 3000, near: 1 }
-  expect over_buried_rock(1, camera) == List.filled(8, blue.colour) + List.filled(56, u32(0xff_00))
+  expect over_buried_rock(1, camera)
+    == List.filled(8, blue_sky.colour) + List.filled(56, u32(0xff_00))
 }

@@ -4,6 +4,7 @@
 
 import countryside { Camera, Mesh, Object, Pose, Position, Renderer, Side, Sky, Texture, Vertex }
 import random
+import ./generators { any_cut_out, any_texture }
 import ./scenes
 
 fn is_drawn(
@@ -38,7 +39,7 @@ fn are_sheets_mixed(side: Side, count: Int, expected: u32) -> Bool {
 
 fn main() -> u8 {
   var rng = random.new(1)
-  paints = [scenes.noise(11, 11, edit rng)]
+  paints = [any_texture(edit rng, 11, 11)]
   for kind in [scenes.Kind.solid, :resized] {
     if not is_drawn(16_384, 65_536, paints, 1, kind) {
       Log.line("the largest {kind} image is blank, or differs from the plain drawing")
@@ -47,7 +48,7 @@ fn main() -> u8 {
   }
 
   for (width_bits, height_bits) in [(12, 12), (13, 13), (16, 13), (13, 16), (16, 14)] {
-    textures = [scenes.noise(width_bits, height_bits, edit rng)]
+    textures = [any_texture(edit rng, width_bits, height_bits)]
     for seed in 0..40 {
       if not is_drawn(512, 512, textures, seed) {
         Log.line("scene {seed} with 2^{width_bits} by 2^{height_bits} texels is blank, or differs")
@@ -63,7 +64,7 @@ fn main() -> u8 {
   }
 
   for (width_bits, height_bits) in [(12, 12), (13, 16), (16, 14)] {
-    textures = [scenes.cut_out(width_bits, height_bits, edit rng)]
+    textures = [any_cut_out(edit rng, width_bits, height_bits)]
     for seed in 0..40 {
       if not is_drawn(512, 512, textures, seed) {
         Log.line(

@@ -5,6 +5,7 @@ import random
 import ../raster/mesh { Mesh, Vertex }
 import ../raster/pose { Pose, Position }
 import ../raster/texture { Texture }
+import ./generators { any_pose, somewhere }
 
 const width = 32
 const height = 24
@@ -63,16 +64,6 @@ fn cast_ray(x: F64, y: F64, camera: Camera, object: Object) -> F64? {
   }
 
   light
-}
-
-fn somewhere(edit rng: random.Rng, reach: Int) -> Position {
-  [x, y, z] = map_three([0; 3], _ => i32(rng.below(2 * reach) - reach))
-  Position { x, y, z }
-}
-
-fn any_pose(edit rng: random.Rng, reach: Int) -> Pose {
-  [heading, pitch, roll] = map_three([0; 3], _ => rng.below(360_000))
-  Pose { position: somewhere(edit rng, reach), heading, pitch, roll }
 }
 
 // Takes a white object, and returns how many pixels it has.

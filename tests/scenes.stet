@@ -9,6 +9,7 @@ import countryside {
 import random
 import ../raster/pose { axes_of, one }
 import ../raster/triple { map_three }
+import ./generators { any_coordinate, any_cut_out, any_texture, tangle_of }
 import ./plain
 import ./shapes { grid }
 
@@ -32,22 +33,22 @@ pub fn matches_plain(
   cells = 1 + rng.below(detail)
   reach = cells + rng.below(16 << rng.below(27))
   meshes = [hills(edit rng, cells, reach), hills(edit rng, 1, (1 << 31) - 1), tree(edit rng, reach)]
-  textures = List.filled_by(3, _ => noise(rng.below(7), rng.below(7), edit rng))
+  textures = List.filled_by(3, _ => any_texture(edit rng, rng.below(7), rng.below(7)))
   cut_outs = cut_outs_for(kind, edit rng)
 
   for _ in 0..3 {
     var objects = List<Object>()
     for _ in 0..rng.below(3 * detail) {
-      objects.push(placed(edit rng, meshes[2], textures, any_pose(edit rng, reach, 8)))
+      objects.push(placed(edit rng, meshes[2], textures, pose_above_ground(edit rng, reach, 8)))
     }
 
     // The same hills twice tie at every pixel.
-    ground = if rng.below(2) == 0 { Pose {} } else { any_pose(edit rng, reach / 4, 30) }
+    ground = if rng.below(2) == 0 { Pose {} } else { pose_above_ground(edit rng, reach / 4, 30) }
     for _ in 0..=rng.below(2) { objects.push(placed(edit rng, meshes[0], textures, ground)) }
     if rng.below(2) == 0 { objects.push(placed(edit rng, meshes[1], textures, Pose {})) }
 
     camera = Camera {
-      pose: any_pose(edit rng, reach, 60),
+      pose: pose_above_ground(edit rng, reach, 60),
       focal_length: min(1 + rng.below(width << rng.below(4)), 65_536),
       near: 1 + (reach >> (3 + rng.below(20))),
     }
@@ -84,9 +85,9 @@ pub fn compare_at_limits(seed: Int, kind: Kind = :solid) -> Size? {
     }
 
     if kind is not :solid and rng.below(2) == 0 {
-      cut_out(width_bits, height_bits, edit rng)
+      any_cut_out(edit rng, width_bits, height_bits)
     } else {
-      noise(width_bits, height_bits, edit rng)
+      any_texture(edit rng, width_bits, height_bits)
     }
   })
 
@@ -108,7 +109,7 @@ pub fn compare_framed(
   (land, plant) = (hills(edit rng, 1 + rng.below(60), reach), tree(edit rng, reach))
   var objects = List<Object>()
   for _ in 0..rng.below(20) {
-    objects.push(placed(edit rng, plant, textures, any_pose(edit rng, reach / 2, 8)))
+    objects.push(placed(edit rng, plant, textures, pose_above_ground(edit rng, reach / 2, 8)))
   }
 
   // The ground only grows, so that it still fills the image.
@@ -116,7 +117,7 @@ pub fn compare_framed(
   size = if kind is :resized { max(often_near(65_536, edit rng) >> rng.below(9), 256) } else { 256 }
   objects.push(Object { mesh: land, texture: textures[0], size })
 
-  turned = any_pose(edit rng, 0, 60)
+  turned = pose_above_ground(edit rng, 0, 60)
   ahead = axes_of(turned).forward
   [x, y, z] = map_three([ahead.x, ahead.y, ahead.z], part => i32(-part * distance / one))
   camera = Camera {
@@ -139,7 +140,7 @@ fn often_near(limit: Int, edit rng: random.Rng) -> Int {
 
 fn cut_outs_for(kind: Kind, edit rng: random.Rng) -> List<Texture> {
   if kind is :solid { return [] }
-  List.filled_by(3, _ => cut_out(rng.below(7), rng.below(7), edit rng))
+  List.filled_by(3, _ => any_cut_out(edit rng, rng.below(7), rng.below(7)))
 }
 
 // Gives about half of the objects a cut-out, if there are any, and fades some of each half.
@@ -173,24 +174,29 @@ fn placed(edit rng: random.Rng, mesh: Mesh, textures: [Texture], pose: Pose) -> 
   Object { mesh, texture: textures[rng.below(textures.size)], pose, sides: Sides.all[rng.below(2)] }
 }
 
-fn within(edit rng: random.Rng, reach: Int) -> Int { rng.below(2 * reach + 1) - reach }
-
 // Somewhere above the ground, and tilted by up to so many degrees.
-fn any_pose(edit rng: random.Rng, reach: Int, tilt: Int) -> Pose {
-  (x, y) = (within(edit rng, reach), within(edit rng, reach))
+fn pose_above_ground(edit rng: random.Rng, reach: Int, tilt: Int) -> Pose {
+  (x, y) = (any_coordinate(edit rng, reach), any_coordinate(edit rng, reach))
   Pose {
     position: Position { x: i32(x), y: i32(y), z: i32(rng.below(2 + (reach >> rng.below(8)))) },
     heading: rng.below(360 * degree),
-    pitch: within(edit rng, tilt * degree) - tilt * degree / 3,
-    roll: within(edit rng, tilt * degree) * rng.below(2),
+    pitch: any_coordinate(edit rng, tilt * degree) - tilt * degree / 3,
+    roll: any_coordinate(edit rng, tilt * degree) * rng.below(2),
   }
 }
 
-fn vertex(edit rng: random.Rng, x: Int, y: Int, z: Int, spread: Int, is_lit: Bool) -> Vertex {
+fn textured_vertex(
+  edit rng: random.Rng,
+  x: Int,
+  y: Int,
+  z: Int,
+  spread: Int,
+  is_lit: Bool,
+) -> Vertex {
   Vertex {
     position: Position { x: i32(x), y: i32(y), z: i32(z) },
-    u: i32(within(edit rng, spread)),
-    v: i32(within(edit rng, spread)),
+    u: i32(any_coordinate(edit rng, spread)),
+    v: i32(any_coordinate(edit rng, spread)),
     light: if is_lit { u32(rng.below(257)) } else { 200 },
   }
 }
@@ -200,7 +206,7 @@ fn hills(edit rng: random.Rng, cells: Int, reach: Int) -> Mesh {
   rise = (reach / cells) >> rng.below(34)
   land = grid(cells, (column, row) => {
     (x, y) = (reach * (2 * column - cells) / cells, reach * (2 * row - cells) / cells)
-    vertex(edit rng, x, y, within(edit rng, rise), spread, is_lit)
+    textured_vertex(edit rng, x, y, any_coordinate(edit rng, rise), spread, is_lit)
   })
 
   if rng.below(4) > 0 { return land }
@@ -210,30 +216,13 @@ fn hills(edit rng: random.Rng, cells: Int, reach: Int) -> Mesh {
   Mesh(land.vertices, triangles) catch _ { panic("it has the same corners") }
 }
 
-// A tangle of a few triangles, some of which have no area.
 fn tree(edit rng: random.Rng, reach: Int) -> Mesh {
   size = 1 + (reach >> (2 + rng.below(5)))
   vertices = List.filled_by(7, _ => {
-    [x, y, z] = map_three([0; 3], _ => within(edit rng, size))
-    vertex(edit rng, x, y, z, 100_000, true)
+    [x, y, z] = map_three([0; 3], _ => any_coordinate(edit rng, size))
+    textured_vertex(edit rng, x, y, z, 100_000, true)
   })
 
-  triangles = List.filled_by(rng.below(40), _ => map_three([0; 3], _ => u32(rng.below(7))))
-  Mesh(vertices, triangles) catch _ { panic("a tree has every corner") }
-}
-
-pub fn noise(width_bits: Int, height_bits: Int, edit rng: random.Rng) -> Texture {
-  (width, height) = (1 << width_bits, 1 << height_bits)
-  texels = List.filled_by(width * height, _ => u32(rng.below(1 << 32)))
-  Texture(width, height, texels) catch _ { panic("the sides are powers of two") }
-}
-
-// The same, but a third of its texels are clear, and a third are solid.
-pub fn cut_out(width_bits: Int, height_bits: Int, edit rng: random.Rng) -> Texture {
-  (width, height) = (1 << width_bits, 1 << height_bits)
-  texels = List.filled_by(width * height, _ => {
-    u32(([0, 255, rng.below(256)][rng.below(3)] << 24) | rng.below(1 << 24))
-  })
-
-  Texture.see_through(width, height, texels) catch _ { panic("the sides are powers of two") }
+  count = rng.below(40)
+  tangle_of(edit rng, vertices, count)
 }

@@ -6,8 +6,8 @@ import countryside {
 }
 import random
 import ../raster/triple { map_three }
+import ./generators { any_cut_out, any_pose, any_texture, any_vertex, tangle_of }
 import ./images { ahead, blue, filled, image_of, level_camera, night, painted, red, white }
-import ./scenes
 import ./shapes { card }
 
 fn square(half: Int = 100) -> Mesh { card((-half, half), (-half, half)) }
@@ -96,16 +96,6 @@ test "a turned, lit and textured object looks just like a mesh that's made at it
   expect Set.of(image).size > 100
 }
 
-fn somewhere(edit rng: random.Rng, reach: Int) -> Position {
-  [x, y, z] = map_three([0; 3], _ => i32(rng.below(2 * reach + 1) - reach))
-  Position { x, y, z }
-}
-
-fn any_pose(edit rng: random.Rng, reach: Int) -> Pose {
-  [heading, pitch, roll] = map_three([0; 3], _ => rng.below(360 * degree))
-  Pose { position: somewhere(edit rng, reach), heading, pitch, roll }
-}
-
 // The copy that a caller would otherwise need.
 fn made_at(size: Int, mesh: Mesh) -> Mesh {
   vertices = mesh.vertices.map(vertex => {
@@ -119,16 +109,12 @@ fn made_at(size: Int, mesh: Mesh) -> Mesh {
 
 test "any object has the pixels of a mesh that's made at its size" {
   var rng = random.new(each(0..4)), colourful = 0
-  textures = [scenes.noise(3, 2, edit rng), scenes.cut_out(2, 3, edit rng)]
+  textures = [any_texture(edit rng, 3, 2), any_cut_out(edit rng, 2, 3)]
   for _ in 0..20 {
     sizes = List.filled_by(3, _ => rng.below(65_537) >> rng.below(14))
     reach = min(8 << rng.below(29), ((1 << 31) - 1) * 256 / max(sizes.max() else 0, 256))
-    vertices = List.filled_by(7, _ => {
-      Position { x: u, y: v, .. } = somewhere(edit rng, texture_span)
-      Vertex { position: somewhere(edit rng, reach), u, v, light: u32(rng.below(257)) }
-    })
-
-    mesh = Mesh(vertices, List.filled_by(20, _ => map_three([0; 3], _ => u32(rng.below(7)))))
+    vertices = List.filled_by(7, _ => any_vertex(edit rng, reach, texture_span))
+    mesh = tangle_of(edit rng, vertices, 20)
     copies = sizes.map(size => made_at(size, mesh))
     spread = reach * sizes[0] / 512
     var resized = List<Object>(), remade = List<Object>()

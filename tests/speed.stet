@@ -5,7 +5,7 @@ import random
 import unix { Process }
 import ../demo/landscape { Landscape, flight_time }
 import ../demo/terrain { blend, cut_out, hash, metre, pictures, position }
-import ./scenes
+import ./generators { any_cut_out, any_texture }
 
 // Scripts run side by side, so a flight is held to the processor time that this many cores have.
 const cores = 4
@@ -145,7 +145,7 @@ fn are_awkward_textures_quick() -> Bool {
   var rng = random.new(1), are_quick = true
   land = Landscape()
   for (across, down) in [(6, 0), (13, 7)] {
-    for texture in [scenes.noise(across, down, edit rng), scenes.cut_out(across, down, edit rng)] {
+    for texture in [any_texture(edit rng, across, down), any_cut_out(edit rng, across, down)] {
       var objects = List<Object>()
       for object in land.objects(0) { objects.push(Object { ..object, texture }) }
 
