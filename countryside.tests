@@ -1,12 +1,13 @@
 import random
 import ./tests/generators { any_cut_out, any_pose, any_texture, any_vertex, somewhere, tangle_of }
+import ./tests/images { ahead, filled, greys, image_of }
 import ./tests/plain
 import ./tests/scenes
 import ./tests/shapes { card, grid, loose_triangles, vertex }
 
 const blue_sky = Sky { colour: 0x00_00_ff }
 
-fn wall(left: Int, right: Int, ahead: Int) -> Mesh { card((left, right), (-9000, 9000), ahead) }
+fn wall(left: Int, right: Int, north: Int) -> Mesh { card((left, right), (-9000, 9000), north) }
 
 // One row of four pixels, each 100 units wide at 1000 ahead.
 fn row_of(objects: [Object]) -> List<Colour> {
@@ -16,6 +17,69 @@ fn row_of(objects: [Object]) -> List<Colour> {
 }
 
 expect row_of([]) == [0xff, 0xff, 0xff, 0xff]
+
+test "a renderer that has drawn nothing is black" {
+  renderer = Renderer(3, 2)
+  expect renderer.width() == 3 and renderer.height() == 2 and renderer.pixels == [0, 0, 0, 0, 0, 0]
+}
+
+test "a hazy field keeps its pixels as the camera turns" {
+  field = grid(1, (column, row) => Vertex {
+    ..vertex((2 * column - 1) * 1_000_000, (2 * row - 1) * 1_000_000, 0),
+    u: i32((2 * column - 1) * 10 * texture_span),
+    v: i32((2 * row - 1) * 10 * texture_span),
+  })
+
+  grass = Texture(2, 2, [0x50_a0_30, 0x80_c0_40, 0x80_c0_40, 0x50_a0_30])
+  hazy = Sky { colour: 0xd0_e0_f0, haze_distance: 5_000_000 }
+  var renderer = Renderer(640, 480)
+  for frame, expected in [0x68_b0_38, 0x74_b9_3c, 0x7d_be_3f] {
+    view = Pose {
+      position: Position { z: 50_000 },
+      heading: frame * 10 * degree,
+      pitch: -15 * degree,
+    }
+
+    renderer.draw(Camera { pose: view, focal_length: 500 }, hazy, [
+      Object { mesh: field, texture: grass },
+    ])
+    expect renderer.pixels[400 * 640 + 320] == expected
+  }
+}
+
+fn error_of(attempt: fn() fails TextureError | MissingVertex) -> Text? {
+  attempt() catch e { return "{e}" }
+  none
+}
+
+test "each error says what's wrong" {
+  expect error_of(() => { _ = Texture(3, 1, [0, 0, 0]) })
+    == "a texture's side is 3, and not a power of two up to 65536"
+  expect error_of(() => { _ = Texture.see_through(2, 2, [0, 0, 0]) })
+    == "a texture has 3 texels, and not its width times its height"
+  expect error_of(() => { _ = Mesh([vertex(0, 0, 0)], [[0, 0, 0], [0, 0, 1]]) })
+    == "triangle 1 names a vertex that its mesh doesn't have"
+}
+
+test "a card is drawn at exactly the near distance, and not a unit closer" {
+  (north, opacity, seen) = each(
+    (100, 256, 0xff_ff_ff),
+    (100, 128, 0x89_9a_ab),
+    (99, 256, 0x12_34_56),
+    (99, 128, 0x12_34_56),
+  )
+  (shape, white) = (card(), Texture.of_colour(0xff_ff_ff))
+  placed = Pose { position: Position { y: i32(north) } }
+  object = Object { mesh: shape, texture: white, pose: placed, opacity: u32(opacity) }
+  expect image_of([object], sky: Sky { colour: 0xff_12_34_56 }) == filled(u32(seen))
+}
+
+test "light is spread evenly across a card" {
+  (shape, white) = (card(lights: [0, 256, 0, 256]), Texture.of_colour(0xff_ff_ff))
+  for row in image_of([Object { mesh: shape, texture: white, pose: ahead }]).chunks(64) {
+    expect [0, 31, 32, 63].map(column => row[column]) == greys([2, 126, 129, 253])
+  }
+}
 
 test "a caller may set no limit on the workers" {
   var renderer = Renderer(4, 1, workers: Int.max_value())
@@ -41,8 +105,8 @@ test "at equal depth, the earlier wall is seen" {
 }
 
 test "a marking on a very distant wall wins its tie, even at the side of a wide image" {
-  ahead = (1 << 31) - 1
-  (marking, backing) = (wall(800_000_000, 900_000_000, ahead), wall(-ahead, ahead, ahead))
+  far = (1 << 31) - 1
+  (marking, backing) = (wall(800_000_000, 900_000_000, far), wall(-far, far, far))
   (one, two) = (Texture.of_colour(1), Texture.of_colour(2))
   var renderer = Renderer(3840, 1)
   renderer.draw(Camera { pose: Pose { heading: 400 }, focal_length: 3840 }, blue_sky, [

@@ -5,7 +5,7 @@ import countryside {
   texture_span,
 }
 import random
-import ./images { blue, green, image_of, level_camera, red, white }
+import ./images { blue, filled, green, image_of, level_camera, red, white }
 import ./shapes { card, grid, vertex }
 
 // A card that fills the view, and shows its texture so many times each way.
@@ -111,6 +111,23 @@ test "no faint sheet is lost, in any order" {
   expect are_near(image, r, g, b)
   rng.shuffle(edit objects)
   expect image_of(objects) == image
+}
+
+test "a wall shows through three sheets, and not through twenty" {
+  (count, alone, before_wall) = each((3, 0x2a_54_1c, 0x4a_74_3c), (20, 0x30_60_20, 0x30_60_20))
+  (mesh, texture, paint) = (card(), glass(0x30_60_20), Texture.of_colour(white))
+  var sheets = List<Object>()
+  for k in 0..count {
+    sheets.push(Object {
+      mesh,
+      texture,
+      pose: Pose { position: Position { y: i32(900 - 10 * k) } },
+    })
+  }
+
+  wall = Object { mesh, texture: paint, pose: Pose { position: Position { y: 990 } } }
+  expect image_of(sheets) == filled(u32(alone))
+  expect image_of(sheets + [wall]) == filled(u32(before_wall))
 }
 
 test "glass is hazed at its own distance, and stays as opaque" {

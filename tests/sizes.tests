@@ -83,6 +83,15 @@ test "see-through objects can share a mesh at two sizes" {
     == painted((29, 34), (29, 34), 0xc0_c0_c0, outer)
 }
 
+test "a distant fence that has a size and an opacity keeps its cover" {
+  texels = List.filled_by(64, k => u32(if k % 2 == 0 { 0xff_ff_ff_ff } else { 0 }))
+  (mesh, palings, paint) = (card(), Texture.see_through(64, 1, texels), Texture.of_colour(blue))
+  (near, far) = (Pose { position: Position { y: 8000 } }, Pose { position: Position { y: 9000 } })
+  fence = Object { mesh, texture: palings, pose: near, opacity: 128, size: 512 }
+  wall = Object { mesh, texture: paint, pose: far, size: 2560 }
+  expect image_of([fence, wall]) == painted((24, 39), (24, 39), 0x40_40_ff, filled(blue))
+}
+
 test "a turned, lit and textured object looks just like a mesh that's made at its size" {
   texture =
     Texture(8, 8, List.filled_by(64, at => if (at + at / 8) % 2 == 0 { white } else { red }))

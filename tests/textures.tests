@@ -8,7 +8,7 @@ import random
 import ../demo/terrain { position }
 import ../raster/pose { Axes, axes_of, one }
 import ../raster/triple { map_three }
-import ./images { greys, image_of, night }
+import ./images { ahead, blue, greys, image_of, night, red }
 import ./shapes { card, grid }
 
 fn image_at(
@@ -108,6 +108,34 @@ test "one that's 4,096 wide keeps the shades that recorded flights have" {
   for row in image_at(card(u: 64), stripes(4096, 1), position(0, 1000, 0), 32).chunks(64) {
     expect row[..8] == greys([128, 112, 96, 80, 64, 48, 32, 16])
   }
+}
+
+test "a texture that lanes can read and one that they can't are drawn side by side" {
+  (opacity, middle) = each(
+    (u32(256), [0x8f_8f_8f, 0x80_80_80, 0x77_77_77, 0x65_65_65]),
+    (u32(128), [0x48_48_c7, 0x40_40_c0, 0x3c_3c_bb, 0x33_33_b2]),
+  )
+  (west, east) = (card((-1000, 125), u: 32), card((125, 1000), u: 16))
+  (smaller, larger) = (stripes(4096, 2), stripes(8192, 2))
+  first = Object { mesh: west, texture: smaller, pose: ahead, opacity }
+  second = Object { mesh: east, texture: larger, pose: ahead, opacity }
+
+  sky = Sky { colour: blue }
+  (left, right) = (image_of([first], sky: sky), image_of([second], sky: sky))
+  both = image_of([first, second], sky: sky)
+  expect both == List.filled_by(64 * 64, at => if at % 64 <= 35 { left[at] } else { right[at] })
+  for row in both.chunks(64) { expect row[34..38].map(pixel => Int(pixel)) == middle }
+}
+
+test "a picture is mirrored exactly when `u` runs backwards" {
+  (texture, place) = (Texture(2, 2, [red, blue, red, blue]), position(0, 1000, 0))
+  image = image_at(card(), texture, place, 32)
+  for row in image.chunks(64) {
+    expect row[15..17] == [0xfb_00_04, 0xfb_00_04] and row[47..49] == [0x04_00_fb, 0x04_00_fb]
+  }
+
+  expect image_at(card(u: -texture_span), texture, place, 32)
+    == List.filled_by(64 * 64, at => image[at / 64 * 64 + 63 - at % 64])
 }
 
 // A black picture that fills the lower half of the texture, inside a clear border.
@@ -223,12 +251,12 @@ const focal_length = 32
 // Of three vertices that are relative to the eye.
 fn u_at(vertices: [Vertex; 3], x: F64, y: F64) -> F64 {
   middle = F64(side - 1) / 2.0
-  (right, ahead, up) = (x - middle, F64(focal_length), middle - y)
+  (right, forward, up) = (x - middle, F64(focal_length), middle - y)
   var total = 0.0, sum = 0.0
   for k in 0..3 {
     (b, c) = (vertices[(k + 1) % 3].position, vertices[(k + 2) % 3].position)
     weight = right * F64(Int(b.y) * c.z - Int(b.z) * c.y)
-      + ahead * F64(Int(b.z) * c.x - Int(b.x) * c.z)
+      + forward * F64(Int(b.z) * c.x - Int(b.x) * c.z)
       + up * F64(Int(b.x) * c.y - Int(b.y) * c.x)
     total += weight * F64(vertices[k].u)
     sum += weight
