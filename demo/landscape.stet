@@ -42,15 +42,16 @@ pub fn Landscape.objects(self, time: Time) -> List<Object> {
   var objects: List<Object> = [
     Object { mesh: @glider.mesh, texture: @glider.texture, pose: companion(time) },
   ]
-  for k, pose in @tree_poses { objects.push(@trees[k % @trees.size].solid_at(pose)) }
-  for pose in @house_poses { objects.push(@house.solid_at(pose)) }
-  objects.push(@hills.solid_at(Pose {}))
+  for k, pose in @tree_poses { objects.push(@trees[k % @trees.size].fronts_at(pose)) }
+  for pose in @house_poses { objects.push(@house.fronts_at(pose)) }
+  objects.push(@hills.fronts_at(Pose {}))
   objects.push(Object { mesh: @plain, texture: @hills.texture })
   objects.push(Object { mesh: @clouds.mesh, texture: @clouds.texture })
   objects
 }
 
-fn Model.solid_at(self, pose: Pose) -> Object {
+// It shows only the fronts of its triangles.
+fn Model.fronts_at(self, pose: Pose) -> Object {
   Object { mesh: @mesh, texture: @texture, pose, sides: :front }
 }
 

@@ -16,6 +16,9 @@ pub const nearness_bits = 50
 // there.
 pub type Nearness = Int where 0 <= it < 1 << (nearness_bits + 1)
 
+// A surface's nearness, which is never the sky's.
+pub type SurfaceNearness = Nearness where it > 0
+
 // How far ahead a corner is, in whole units.
 pub type Distance = Int where 0 < it <= max_distance
 pub const max_distance = 1 << 45
@@ -33,8 +36,8 @@ pub data DepthPlane {
   per_column: Slope,
   per_row: Slope,
   at_origin: i128 where -1 << 76 <= it <= 1 << 76,
-  farthest: Nearness where it > 0,
-  nearest: Nearness where it > 0,
+  farthest: SurfaceNearness,
+  nearest: SurfaceNearness,
 }
 
 pub inline fn DepthPlane.at(self, x: Pixel, y: Pixel) -> Nearness { @limit(@narrowed_at(x, y)) }

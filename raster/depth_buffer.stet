@@ -329,20 +329,20 @@ pub simd fn DepthBuffer.draw_outline(
     old self,
     corners,
     sides,
-    Layer { plane, rank, tile },
+    ShapeKeys { plane, rank, tile },
     area,
   )
 
   if area.left >= area.right or area.top >= area.bottom { return }
 
-  layer = Layer { plane, rank, tile }
+  shape = ShapeKeys { plane, rank, tile }
   (left, right) = (area.left - tile.left, area.right - tile.left)
   if is_uncrossed(corners, area) {
     if not sides.show(run_from(corners, area.left, area.top, area.right).winding) { return }
     if is_within_limits(plane, area) and area == tile {
-      @cover(layer)
+      @cover(shape)
     } else {
-      @fill(Rect { left, right, top: area.top - tile.top, bottom: area.bottom - tile.top }, layer)
+      @fill(Rect { left, right, top: area.top - tile.top, bottom: area.bottom - tile.top }, shape)
     }
 
     return
@@ -352,13 +352,13 @@ pub simd fn DepthBuffer.draw_outline(
     var x = area.left
     while x < area.right {
       invariant area.left <= x <= area.right
-        and @has_outline_before(x, y, old self, corners, sides, layer, area)
+        and @has_outline_before(x, y, old self, corners, sides, shape, area)
       decreases area.right - x
 
       run = run_from(corners, x, y, area.right)
       if sides.show(run.winding) {
         top = y - tile.top
-        @fill(Rect { left: x - tile.left, right: run.end - tile.left, top, bottom: top + 1 }, layer)
+        @fill(Rect { left: x - tile.left, right: run.end - tile.left, top, bottom: top + 1 }, shape)
       }
 
       x = run.end
@@ -367,17 +367,17 @@ pub simd fn DepthBuffer.draw_outline(
 }
 
 // A shape's keys all over a tile.
-pub data Layer { plane: DepthPlane, rank: Rank, tile: Tile }
+pub data ShapeKeys { plane: DepthPlane, rank: Rank, tile: Tile }
 
-// Whether a pixel has kept the greater of its old key and the layer's, if it was offered that.
-pub spec fn Layer.takes(self, x: Int, y: Int, is_offered: Bool, was: Int, now: Int) -> Bool {
+// Whether a pixel has kept the greater of its old key and the shape's, if it was offered that.
+pub spec fn ShapeKeys.takes(self, x: Int, y: Int, is_offered: Bool, was: Int, now: Int) -> Bool {
   if was >= 0 {
     now == if is_offered { max(was, @key_at(x, y)) } else { was }
   }
 }
 
 // These count from the tile's corner.
-pub spec fn Layer.key_at(self, x: Int, y: Int) -> Int {
+pub spec fn ShapeKeys.key_at(self, x: Int, y: Int) -> Int {
   opaque
 
   claim result > first_rank and result % (first_rank + 1) == @rank
@@ -385,7 +385,7 @@ pub spec fn Layer.key_at(self, x: Int, y: Int) -> Int {
   (min(max(@unlimited_at(x, y), @plane.farthest), @plane.nearest) << rank_bits) + @rank
 }
 
-spec fn Layer.unlimited_at(self, x: Int, y: Int) -> Int {
+spec fn ShapeKeys.unlimited_at(self, x: Int, y: Int) -> Int {
   @plane.at_origin + @plane.per_row * (@tile.top + y) + @plane.per_column * (@tile.left + x)
 }
 
@@ -397,17 +397,17 @@ pub spec fn DepthBuffer.has_outline_before(
   was: DepthBuffer,
   corners: [Point],
   sides: Sides,
-  layer: Layer,
+  shape: ShapeKeys,
   area: Rect,
 ) -> Bool {
-  tile = layer.tile
+  tile = shape.tile
   every across in 0..tile.right - tile.left {
     every down in 0..tile.bottom - tile.top {
       (x, y) = (tile.left + across, tile.top + down)
       is_reached = area.has(x, y) and (y < end_y or (y == end_y and x < end_x))
       winding = winding_at(corners, x, y)
       is_shown = winding > 0 or (winding < 0 and sides is :both)
-      layer.takes(
+      shape.takes(
         across,
         down,
         is_reached and is_shown,
@@ -418,10 +418,10 @@ pub spec fn DepthBuffer.has_outline_before(
   }
 }
 
-spec fn DepthBuffer.has_part(self, was: DepthBuffer, part: Rect, layer: Layer) -> Bool {
+spec fn DepthBuffer.has_part(self, was: DepthBuffer, part: Rect, shape: ShapeKeys) -> Bool {
   every x in 0..max_tile_width {
     every y in 0..max_tile_height {
-      layer.takes(x, y, part.has(x, y), was.key_at(x, y), @key_at(x, y))
+      shape.takes(x, y, part.has(x, y), was.key_at(x, y), @key_at(x, y))
     }
   }
 }
@@ -433,13 +433,13 @@ spec fn has_part_in(
   was: Column,
   now: Column,
   part: Rect,
-  layer: Layer,
+  shape: ShapeKeys,
 ) -> Bool {
   every y in 0..max_tile_height {
     every k in 0..lanes {
       x = column * lanes + k
       if y < end {
-        layer.takes(x, y, part.has(x, y), was[y][k], now[y][k])
+        shape.takes(x, y, part.has(x, y), was[y][k], now[y][k])
       } else {
         now[y][k] == was[y][k]
       }
@@ -452,11 +452,11 @@ spec fn DepthBuffer.has_part_before(
   end: Int,
   was: DepthBuffer,
   part: Rect,
-  layer: Layer,
+  shape: ShapeKeys,
 ) -> Bool {
   every column in 0..tile_columns {
     if column < end {
-      has_part_in(column, max_tile_height, was.keys[column], @keys[column], part, layer)
+      has_part_in(column, max_tile_height, was.keys[column], @keys[column], part, shape)
     } else {
       identical(@keys[column], was.keys[column])
     }
@@ -472,26 +472,26 @@ inline fn is_within_limits(plane: DepthPlane, area: Rect) -> Bool {
     and first + max(across, 0) + max(down, 0) <= plane.nearest
 }
 
-// Offers the shape every pixel, as a layer of cloud needs in most of its tiles.
-inline fn DepthBuffer.cover(edit self, layer: Layer) {
-  proved require is_within_limits(layer.plane, layer.tile)
-  claim @has_part(old self, layer.whole(), layer)
+// Offers the shape every pixel, as a sheet of cloud needs in most of its tiles.
+inline fn DepthBuffer.cover(edit self, shape: ShapeKeys) {
+  proved require is_within_limits(shape.plane, shape.tile)
+  claim @has_part(old self, shape.whole(), shape)
 
-  for column in 0..(layer.tile.right - layer.tile.left).ceil_div(lanes) {
-    cover_column(edit @keys[column], column, layer)
+  for column in 0..(shape.tile.right - shape.tile.left).ceil_div(lanes) {
+    cover_column(edit @keys[column], column, shape)
   }
 }
 
-spec fn Layer.whole(self) -> Rect {
+spec fn ShapeKeys.whole(self) -> Rect {
   Rect { left: 0, top: 0, right: @tile.right - @tile.left, bottom: @tile.bottom - @tile.top }
 }
 
-inline fn cover_column(edit kept: Column, column: Int, layer: Layer) {
+inline fn cover_column(edit kept: Column, column: Int, shape: ShapeKeys) {
   require 0 <= column < tile_columns
-  proved require is_within_limits(layer.plane, layer.tile)
-  claim has_part_in(column, max_tile_height, old kept, kept, layer.whole(), layer)
+  proved require is_within_limits(shape.plane, shape.tile)
+  claim has_part_in(column, max_tile_height, old kept, kept, shape.whole(), shape)
 
-  Layer { plane, rank, tile } = layer
+  ShapeKeys { plane, rank, tile } = shape
   (x, width) = (column * lanes, tile.right - tile.left)
   first = (Int.wrap(plane.unlimited_at(tile.left, tile.top)) <<% rank_bits) +% rank
   (per_column, per_row) = (plane.per_column <<% rank_bits, plane.per_row <<% rank_bits)
@@ -499,20 +499,20 @@ inline fn cover_column(edit kept: Column, column: Int, layer: Layer) {
   steps = row(k => if x + k < width { per_row } else { 0 })
   for y in 0..tile.bottom - tile.top {
     // The rows above are drawn, and `keys` has this one's.
-    invariant has_part_in(column, y, old kept, kept, layer.whole(), layer)
+    invariant has_part_in(column, y, old kept, kept, shape.whole(), shape)
     invariant every k in 0..lanes {
       keys[k]
         == if x + k < width {
-          Int.wrap((layer.unlimited_at(x + k, y) << rank_bits) + rank)
+          Int.wrap((shape.unlimited_at(x + k, y) << rank_bits) + rank)
         } else {
           0
         }
     }
 
     prove every k in 0..lanes {
-      if x + k < width { keys[k] == layer.key_at(x + k, y) }
+      if x + k < width { keys[k] == shape.key_at(x + k, y) }
     } by {
-      limits_hold_inside(layer, x + k, y)
+      limits_hold_inside(shape, x + k, y)
     }
 
     keep_greater(edit kept[y], keys)
@@ -520,9 +520,9 @@ inline fn cover_column(edit kept: Column, column: Int, layer: Layer) {
   }
 }
 
-proof fn limits_hold_inside(layer: Layer, x: Int, y: Int) {
-  require is_within_limits(layer.plane, layer.tile), layer.whole().has(x, y)
-  claim layer.plane.farthest <= layer.unlimited_at(x, y) <= layer.plane.nearest
+proof fn limits_hold_inside(shape: ShapeKeys, x: Int, y: Int) {
+  require is_within_limits(shape.plane, shape.tile), shape.whole().has(x, y)
+  claim shape.plane.farthest <= shape.unlimited_at(x, y) <= shape.plane.nearest
 }
 
 inline fn keep_greater(edit kept: Row<Int>, keys: Row<Int>) {
@@ -532,35 +532,41 @@ inline fn keep_greater(edit kept: Row<Int>, keys: Row<Int>) {
 }
 
 // `part` counts from the tile's corner.
-inline fn DepthBuffer.fill(edit self, part: Rect, layer: Layer) {
-  require part.left < part.right <= layer.tile.right - layer.tile.left
-  require part.top < part.bottom <= layer.tile.bottom - layer.tile.top
-  claim @has_part(old self, part, layer)
+inline fn DepthBuffer.fill(edit self, part: Rect, shape: ShapeKeys) {
+  require part.left < part.right <= shape.tile.right - shape.tile.left
+  require part.top < part.bottom <= shape.tile.bottom - shape.tile.top
+  claim @has_part(old self, part, shape)
 
-  across = row(k => layer.plane.per_column * k)
+  across = row(k => shape.plane.per_column * k)
   for column in part.left / lanes..part.right.ceil_div(lanes) {
-    invariant @has_part_before(column, old self, part, layer)
+    invariant @has_part_before(column, old self, part, shape)
 
-    fill_column(edit @keys[column], column, across, part, layer)
+    fill_column(edit @keys[column], column, across, part, shape)
   }
 }
 
-inline fn fill_column(edit kept: Column, column: Int, across: Row<Int>, part: Rect, layer: Layer) {
-  require 0 <= column * lanes < layer.tile.right - layer.tile.left
-  require part.top < part.bottom <= layer.tile.bottom - layer.tile.top
-  proved require every k in 0..lanes { across[k] == layer.plane.per_column * k }
-  claim has_part_in(column, max_tile_height, old kept, kept, part, layer)
+inline fn fill_column(
+  edit kept: Column,
+  column: Int,
+  across: Row<Int>,
+  part: Rect,
+  shape: ShapeKeys,
+) {
+  require 0 <= column * lanes < shape.tile.right - shape.tile.left
+  require part.top < part.bottom <= shape.tile.bottom - shape.tile.top
+  proved require every k in 0..lanes { across[k] == shape.plane.per_column * k }
+  claim has_part_in(column, max_tile_height, old kept, kept, part, shape)
 
-  Layer { plane, rank, tile } = layer
+  ShapeKeys { plane, rank, tile } = shape
   x = column * lanes
   ranks = row(k => if (part.left <= x + k) & (x + k < part.right) { rank } else { Int.min_value() })
   for y in part.top..part.bottom {
-    invariant has_part_in(column, y, old kept, kept, part, layer)
+    invariant has_part_in(column, y, old kept, kept, part, shape)
 
     first = plane.narrowed_at(tile.left + x, tile.top + y)
     keys = row(k => key_of(plane.limit(first +% across[k]), 0) +% ranks[k])
     prove every k in 0..lanes {
-      if part.has(x + k, y) { keys[k] == layer.key_at(x + k, y) } else { keys[k] < 0 }
+      if part.has(x + k, y) { keys[k] == shape.key_at(x + k, y) } else { keys[k] < 0 }
     }
 
     keep_greater(edit kept[y], keys)

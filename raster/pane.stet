@@ -2,7 +2,7 @@
 
 import cpu/simd
 import ./batch { Batch, Piece }
-import ./depth { DepthPlane }
+import ./depth { DepthPlane, SurfaceNearness }
 import ./depth_buffer { DepthBuffer, first_rank, is_owned, rank_bits, rank_of }
 import ./grid { Tile }
 import ./mesh { Object }
@@ -13,9 +13,9 @@ import ./rows { BlockLane, Row, high_of, lanes, low_of, row, row_bits }
 import ./shape_row { ShapeRow }
 import ./sizing { sized }
 import ./sky { Haze }
-import ./stacks { LayerRow, Run, Stacks }
+import ./stacks { LayerRow, PixelRow, Stacks }
 import ./surface { Surface }
-import ./tint_block { Depth, TintBlock, suits_lanes, tints_of }
+import ./tint_block { TintBlock, suits_lanes, tints_of }
 import ./triple { map_three }
 import ./view { View }
 
@@ -99,7 +99,13 @@ pub spec fn Backdrop.is_valid(self) -> Bool { @buffer.is_owned(@tile, @shapes.si
 
 // A bit for each pixel of a row of lanes where a layer wouldn't be hidden. An object is wholly
 // solid or wholly see-through, so the order of the objects settles a tie.
-inline fn Backdrop.shows(self, column: Int, down: Int, nearness: Row<Depth>, order: Size) -> u32 {
+inline fn Backdrop.shows(
+  self,
+  column: Int,
+  down: Int,
+  nearness: Row<SurfaceNearness>,
+  order: Size,
+) -> u32 {
   require 0 <= column * lanes < @tile.right - @tile.left, 0 <= down < @tile.bottom - @tile.top
   proved require @is_valid()
 
@@ -135,7 +141,7 @@ pub simd fn Pane.add_layers(self, top: Pixel, backdrop: Backdrop, haze: Haze, ed
 
     nearness = [@nearness_from(left, top), @nearness_from(left, top + 1)]
     for down in 0..2 {
-      shown[down] &= stacks.open_to(nearness[down], Run { column, down })
+      shown[down] &= stacks.open_to(nearness[down], PixelRow { column, down })
     }
 
     shown[0] &= backdrop.shows(column, top - tile.top, nearness[0], @object_order)
@@ -148,7 +154,7 @@ pub simd fn Pane.add_layers(self, top: Pixel, backdrop: Backdrop, haze: Haze, ed
     tints = @tints_at(left, top, shown, nearness, haze)
     for down in 0..2 {
       layers = @layers_of(tints, down, shown[down], nearness[down])
-      stacks.push(layers, Run { column, down }, @depth.nearest)
+      stacks.push(layers, PixelRow { column, down }, @depth.nearest)
     }
   }
 }
@@ -159,7 +165,7 @@ inline fn Pane.layers_of(
   tints: TintBlock,
   down: Int,
   shown: u32,
-  nearness: Row<Depth>,
+  nearness: Row<SurfaceNearness>,
 ) -> LayerRow {
   require 0 <= down <= 1
 
@@ -178,7 +184,7 @@ inline fn Pane.tints_at(
   x: Pixel,
   y: Pixel,
   shown: [u32; 2],
-  nearness: [Row<Depth>; 2],
+  nearness: [Row<SurfaceNearness>; 2],
   haze: Haze,
 ) -> TintBlock {
   if @suits_lanes and tints_of(@surface, x, y, nearness, @object.texture, haze) is some(found) {
@@ -194,7 +200,7 @@ fn Pane.tints_singly(
   x: Pixel,
   y: Pixel,
   shown: [u32; 2],
-  nearness: [Row<Depth>; 2],
+  nearness: [Row<SurfaceNearness>; 2],
   haze: Haze,
 ) -> TintBlock {
   claim never panics
@@ -235,8 +241,8 @@ inline fn Pane.coverage(self, y: Pixel, tile: Tile) -> u64 {
 type Step = Int where -7 << 59 <= it <= 7 << 59
 
 // As `DepthPlane.at` gives for a row of lanes.
-inline fn Pane.nearness_from(self, x: Pixel, y: Pixel) -> Row<Depth> {
+inline fn Pane.nearness_from(self, x: Pixel, y: Pixel) -> Row<SurfaceNearness> {
   first = @depth.narrowed_at(x, y)
   steps = row(k => Step(@depth.per_column * k))
-  row(k => Depth(@depth.limit(first + steps[k])))
+  row(k => SurfaceNearness(@depth.limit(first + steps[k])))
 }

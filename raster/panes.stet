@@ -6,7 +6,7 @@
 
 import ./batch { Batch, Piece }
 import ./colour { Colour }
-import ./depth { nearest_of }
+import ./depth { SurfaceNearness, nearest_of }
 import ./grid { Tile, max_tile_width }
 import ./mesh { Object }
 import ./outline { Rect }
@@ -16,7 +16,6 @@ import ./shader { holds_tile }
 import ./sky { Haze }
 import ./spans { Spans }
 import ./stacks { Stacks }
-import ./tint_block { Depth }
 import ./triple { map_three }
 import ./view { ClipValue, Offset, Side, View }
 
@@ -25,7 +24,7 @@ data Candidate {
   batch: read Batch,
   piece: read Piece,
   lane: BlockLane,
-  nearest: Depth,
+  nearest: SurfaceNearness,
   pane: Box<Pane>? = none,  // It only gets one once it might be seen.
 }
 
@@ -64,7 +63,7 @@ pub fn Panes.add(edit self, batch: Batch, piece: Piece, band: Rect) {
 }
 
 // As its `DepthPlane` has.
-fn nearest_in(batch: Batch, piece: Piece, lane: BlockLane, view: View) -> Depth {
+fn nearest_in(batch: Batch, piece: Piece, lane: BlockLane, view: View) -> SurfaceNearness {
   proved require batch.has_corners(), batch.has_outlines_of(piece)
 
   if (piece.outlined >> lane) & 1 == 1 { return batch.outline_of(piece, lane).depth.nearest }
@@ -78,7 +77,7 @@ fn nearest_in(batch: Batch, piece: Piece, lane: BlockLane, view: View) -> Depth 
 }
 
 // A candidate that reaches a tile, with a bit for each of the tile's columns that it could cover.
-data Visitor { order: Size, nearest: Depth, columns: u64, top: i16, bottom: i16 }
+data Visitor { order: Size, nearest: SurfaceNearness, columns: u64, top: i16, bottom: i16 }
 
 // From near to far.
 inline fn Panes.visitors_to(self, tile: Tile) -> List<Visitor> {

@@ -7,7 +7,7 @@ import ./scene { Scene }
 import ./sky { WindowStart, window }
 import ./survey { BlockNumber }
 import ./texture { SideBits, level_is_inside, level_of, span_bits, texel_size }
-import ./weight_row { PlaneStep }
+import ./plane_row { PlaneStep }
 
 pub type TileStart = Int where -17 << 57 <= it <= 17 << 57
 
@@ -72,8 +72,9 @@ pub simd fn Plan.reset(edit self, number: BlockNumber, scene: Scene) {
   }
 
   skin = surface.skin
-  (@first_u, @first_v) = (in_halves(skin.u_and_v[lane]), in_halves(skin.u_and_v[lane] >> 16))
-  @first_light = in_halves(skin.light_and_footprint[lane])
+  (@first_u, @first_v) =
+    (first_in_halves(skin.u_and_v[lane]), first_in_halves(skin.u_and_v[lane] >> 16))
+  @first_light = first_in_halves(skin.light_and_footprint[lane])
   @u_steps = [skin.u_steps[0][lane], skin.u_steps[1][lane]]
   @v_steps = [skin.v_steps[0][lane], skin.v_steps[1][lane]]
   @light_steps = [16 * i32(i16.wrap(skin.light_steps[lane])), 16 * (skin.light_steps[lane] >> 16)]
@@ -100,7 +101,7 @@ pub simd fn Plan.reset(edit self, number: BlockNumber, scene: Scene) {
   }
 }
 
-inline fn in_halves(first: i32) -> u32 { 2 * u32(first & 0xffff) + 1 }
+inline fn first_in_halves(first: i32) -> u32 { 2 * u32(first & 0xffff) + 1 }
 
 // Whether a block that has one surface can use this plan.
 pub inline fn Plan.serves(self, number: BlockNumber, scene: Scene) -> Bool {

@@ -19,7 +19,7 @@ import ./texture {
   SideBits, Texture, level_is_inside, level_of, pair_size, room_per_side, texel_size,
 }
 import ./view { Side }
-import ./weights { PlaneValue, Planes, Weights }
+import ./weight_block { PlaneValue, Planes, WeightBlock }
 
 const batch_size = 16
 
@@ -27,7 +27,7 @@ type BatchPlace = u8 where it < batch_size
 
 // A block that's being coloured.
 data Work {
-  weights: Weights = Weights(),
+  weights: WeightBlock = WeightBlock(),
   upper_places: Block<u32> = words,  // Of each pair of texels, in the texture's bytes.
   lower_places: Block<u32> = words,
   fragments: Fragments = Fragments {

@@ -1,19 +1,19 @@
 // The see-through layers at each pixel of two of a tile's rows.
 
 import ./colour { Colour }
+import ./depth { SurfaceNearness }
 import ./depth_buffer { DepthBuffer, rank_bits, tile_columns }
 import ./grid { max_tile_height, max_tile_width }
 import ./layers { Layer, hide_the_rest, mix_layers }
 import ./opacity { Opacity, Tint, opacity_bits, solid }
 import ./rows { Row, lanes, row, row_bits }
-import ./tint_block { Depth }
 
 // Eight pixels side by side: which of the tile's columns they're in, and which of the two rows.
-pub data Run { column: Int where 0 <= it < tile_columns, down: Int where 0 <= it <= 1 }
+pub data PixelRow { column: Int where 0 <= it < tile_columns, down: Int where 0 <= it <= 1 }
 
-// One triangle's layers at a run's pixels. Where an opacity is 0, there's none.
+// One triangle's layers at a `PixelRow`. Where an opacity is 0, there's none.
 pub data LayerRow {
-  nearness: Row<Depth>,
+  nearness: Row<SurfaceNearness>,
   order: Size,
   colours: Row<Colour>,
   opacities: Row<Opacity>,
@@ -57,21 +57,21 @@ pub inline fn Stacks.begin(edit self, buffer: DepthBuffer, top: Int, height: Int
   @cutoff_bound = bounds.max() else never
 }
 
-// A bit for each of a run's pixels that a layer this near might change.
-pub inline fn Stacks.open_to(self, nearness: Row<Depth>, run: Run) -> u32 {
-  cutoffs = @cutoffs[run.down][run.column]
+// A bit for each of the pixels that a layer this near might change.
+pub inline fn Stacks.open_to(self, nearness: Row<SurfaceNearness>, pixels: PixelRow) -> u32 {
+  cutoffs = @cutoffs[pixels.down][pixels.column]
   row_bits(k => nearness[k] >= cutoffs[k])
 }
 
 // Whether anything that's no nearer than `nearest` might change a pixel that has its bit in
 // `wanted`, in either row.
-pub inline fn Stacks.might_show(self, nearest: Depth, wanted: u64) -> Bool {
+pub inline fn Stacks.might_show(self, nearest: SurfaceNearness, wanted: u64) -> Bool {
   if nearest >= @cutoff_bound { return true }
 
   nearness = row(_ => nearest)
   var open = u64(0)
   for column in wanted.trailing_zeros() / lanes..wanted.bit_width().ceil_div(lanes) {
-    (upper, lower) = (Run { column, down: 0 }, Run { column, down: 1 })
+    (upper, lower) = (PixelRow { column, down: 0 }, PixelRow { column, down: 1 })
     open |= u64(@open_to(nearness, upper) | @open_to(nearness, lower)) <<% (column * lanes)
   }
 
@@ -80,20 +80,20 @@ pub inline fn Stacks.might_show(self, nearest: Depth, wanted: u64) -> Bool {
 
 // Each layer has to be one that its pixel is open to. Neither it nor any that's pushed later may be
 // nearer than `nearest`.
-pub inline fn Stacks.push(edit self, new: LayerRow, run: Run, nearest: Depth) {
-  edit stacks = @layers[run.down][run.column * lanes..run.column * lanes + lanes]
+pub inline fn Stacks.push(edit self, new: LayerRow, pixels: PixelRow, nearest: SurfaceNearness) {
+  edit stacks = @layers[pixels.down][pixels.column * lanes..pixels.column * lanes + lanes]
   added = row_bits(k => new.opacities[k] > 0)
   each_lane(added, k => {
     tint = Tint { colour: new.colours[k], opacity: new.opacities[k] }
     stacks[k].push(Layer { nearness: new.nearness[k], order: new.order, tint })
   })
 
-  edit light = @light[run.down][run.column]
+  edit light = @light[pixels.down][pixels.column]
   light = row(k => dimmed(light[k], new.opacities[k]))
   dense = added & row_bits(k => light[k] < faint_light)
   if dense == 0 { return }
 
-  edit cutoffs = @cutoffs[run.down][run.column]
+  edit cutoffs = @cutoffs[pixels.down][pixels.column]
   cutoffs = row(k => if new.opacities[k] == solid { Int(new.nearness[k]) } else { cutoffs[k] })
   each_lane(dense & row_bits(k => new.opacities[k] < solid), k => {
     if is_due(stacks[k].size) and hide_the_rest(edit stacks[k], nearest) {

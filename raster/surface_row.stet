@@ -11,7 +11,7 @@ import ./shape_row { ShapeRow }
 import ./surface { Surface, footprint_of, weight_planes }
 import ./texture { SideBits, Texture, is_large, is_strip, span_bits }
 import ./view { View }
-import ./weight_row { PlaneRow, has_planes, weight_row }
+import ./plane_row { PlaneRow, has_planes, corner_planes }
 
 // What a surface's weights are turned into, where T has one number for each of some lanes. Each
 // step is from the first corner to the second or the third. Numbers that need only 16 bits share a
@@ -69,9 +69,9 @@ pub const blank = SurfaceRow {
 // A texel's place in a larger texture doesn't fit in 32 bits.
 pub const max_texel_bits = 29
 
-// Whether lanes can read a texture of this shape. They only have whole texture coordinates, and
-// only choose a mipmap by area.
-pub inline fn does_shape_fit(width_bits: SideBits, height_bits: SideBits) -> Bool {
+// Whether lanes can read a texture that has these sides. They only have whole texture coordinates,
+// and only choose a mipmap by area.
+pub inline fn can_lanes_read(width_bits: SideBits, height_bits: SideBits) -> Bool {
   claim if result { width_bits + height_bits <= max_texel_bits }
 
   not (is_large(width_bits, height_bits) | is_strip(width_bits, height_bits))
@@ -88,7 +88,7 @@ pub fn SurfaceRow.set(edit self, lane: Lane, surface: Surface, texture: Texture,
   (u, v, light) = (surface.u, surface.v, surface.light)
   steps = [Int(u[1]) - u[0], Int(u[2]) - u[0], Int(v[1]) - v[0], Int(v[2]) - v[0]]
   fits = steps.all(step => step.abs() < 1 << 31)
-    and does_shape_fit(texture.width_bits, texture.height_bits)
+    and can_lanes_read(texture.width_bits, texture.height_bits)
 
   for k, plane in surface.planes {
     @planes[k].per_column[lane] = if fits { plane.per_column } else { 0 }
@@ -177,7 +177,7 @@ pub simd fn SurfaceRow.set_all(edit self, seen: SeenRow, view: View) -> u32 {
 
   // Swapping two corners negates the weight planes, and changes nothing else about a pixel.
   (second, third) = (either(b, c, volumes), either(c, b, volumes))
-  weights = weight_row([a, second, third], view)
+  weights = corner_planes([a, second, third], view)
   @planes = weights.planes
   fitting = set_skins(edit @skin, seen, volumes, view)
   @objects = seen.shapes.objects
@@ -237,7 +237,7 @@ inline fn set_skins(
   row_bits(k => {
     (volumes[k] != 0)
       & do_steps_fit(u.second[k], u.third[k], v.second[k], v.third[k])
-      & does_shape_fit(seen.width_bits[k], seen.height_bits[k])
+      & can_lanes_read(seen.width_bits[k], seen.height_bits[k])
   })
 }
 

@@ -54,7 +54,7 @@ pub fn Texture.new(width: Int, height: Int, take texels: List<Colour>) -> Textur
     1 << Int(result.width_bits) == width and 1 << Int(result.height_bits) == height
   }
 
-  (width_bits, height_bits) = checked_shape(width, height, texels.size)
+  (width_bits, height_bits) = checked_sides(width, height, texels.size)
   with_mipmaps(width_bits, height_bits, texels)
 }
 
@@ -65,11 +65,11 @@ pub fn Texture.see_through(width: Int, height: Int, take texels: List<Colour>) -
     1 << Int(result.width_bits) == width and 1 << Int(result.height_bits) == height
   }
 
-  (width_bits, height_bits) = checked_shape(width, height, texels.size)
+  (width_bits, height_bits) = checked_sides(width, height, texels.size)
   with_see_through_mipmaps(width_bits, height_bits, texels)
 }
 
-fn checked_shape(width: Int, height: Int, texel_count: Size) -> (SideBits, SideBits)
+fn checked_sides(width: Int, height: Int, texel_count: Size) -> (SideBits, SideBits)
     fails TextureError {
   claim if succeeds {
     1 << Int(result.0) == width and 1 << Int(result.1) == height and texel_count == width * height
@@ -192,7 +192,7 @@ inline fn mipmap_of(width_bits: SideBits, height_bits: SideBits, number: Int) ->
 }
 
 // A level starts far enough in to leave room for all the smaller ones. That depends only on its own
-// shape, so vector lanes need no table for it.
+// sides, so vector lanes need no table for it.
 internal inline fn level_of(width_bits: SideBits, height_bits: SideBits) -> Level {
   (width, height) = (1 << Int(width_bits), 1 << Int(height_bits))
   start = width * height + room_per_side * (width + height)
@@ -289,7 +289,7 @@ pub inline fn filtered_tint(texture: Texture, u: Place, v: Place, wanted_level: 
   mix_tints(mix_tints(a, b, across), mix_tints(c, d, across), down)
 }
 
-// The first mipmap has the texture's own shape. Each of the others is half as wide and high as the
+// The first mipmap has the texture's own sides. Each of the others is half as wide and high as the
 // one before, down to one texel, and lies wholly before it in the bytes.
 pub proof fn mipmaps_halve(texture: Texture, number: Int) {
   require 0 <= number <= texture.last_level()

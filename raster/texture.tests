@@ -59,7 +59,7 @@ fn PlainLevel.halved(self) -> PlainLevel {
   PlainLevel { width, height, texels }
 }
 
-test "every square of every level is the plain mipmap's, whatever the texture's shape" {
+test "every square of every level is the plain mipmap's, whatever the texture's sides" {
   (width, height) = (1 << each(0..6), 1 << each(0..6))
   var rng = random.new(width + height)
   texels = List.filled_by(width * height, _ => u32(rng.below(1 << 32)))

@@ -1,7 +1,7 @@
 // The tints of a block of a see-through surface, with exactly the answers of `Surface.tint_at`.
 
 import ./colour { Colour, Share }
-import ./depth { Nearness }
+import ./depth { SurfaceNearness }
 import ./depth_buffer { key_of }
 import ./filter { Fragments, fraction_of }
 import ./logarithm { octave }
@@ -11,14 +11,11 @@ import ./rows { Block, BlockLane, Row, block, block_lanes, lanes, row }
 import ./shader { fetch, in_texels, mixed_place, mixed_place_is_inside, stride_of }
 import ./sky { Haze }
 import ./surface { Surface }
-import ./surface_row { does_shape_fit }
+import ./surface_row { can_lanes_read }
 import ./survey { logs_of }
 import ./texture { Texture, pair_size, texel_size }
 import ./triple { map_three }
-import ./weights { PlaneValue, Planes, Weights }
-
-// A surface's nearness, which is never the sky's.
-pub type Depth = Nearness where it > 0
+import ./weight_block { PlaneValue, Planes, WeightBlock }
 
 // A colour is meaningless where its opacity is 0.
 pub data TintBlock {
@@ -32,7 +29,7 @@ pub inline fn TintBlock.at(self, lane: BlockLane) -> Tint {
 
 // Whether a surface's numbers are narrow enough for lanes.
 pub fn suits_lanes(surface: Surface, texture: Texture) -> Bool {
-  does_shape_fit(texture.width_bits, texture.height_bits)
+  can_lanes_read(texture.width_bits, texture.height_bits)
     and [surface.u, surface.v].all(at => at.all(other => (Int(other) - at[0]).abs() < 1 << 31))
 }
 
@@ -42,7 +39,7 @@ pub inline fn tints_of(
   surface: Surface,
   x: Pixel,
   y: Pixel,
-  nearness: [Row<Depth>; 2],
+  nearness: [Row<SurfaceNearness>; 2],
   texture: Texture,
   haze: Haze,
 ) -> TintBlock? {
@@ -54,7 +51,7 @@ pub inline fn tints_of(
   width_bits = block(k => u32(max(i32(texture.width_bits) - levels[k], 0)))
   height_bits = block(k => u32(max(i32(texture.height_bits) - levels[k], 0)))
 
-  (u, v) = (in_halves(surface.u, weights), in_halves(surface.v, weights))
+  (u, v) = (blend_in_halves(surface.u, weights), blend_in_halves(surface.v, weights))
   across = block(k => in_texels(u[k], width_bits[k]))
   down = block(k => in_texels(v[k], height_bits[k]))
   upper_places = block(k => mixed_place(across[k], down[k], width_bits[k], height_bits[k]))
@@ -71,7 +68,7 @@ pub inline fn tints_of(
   whole = weigh(upper.opacities, lower.opacities, down)
   if not rows.any(k => whole.opacities[k] > 0) { return TintBlock {} }
 
-  light = in_halves(map_three(surface.light, share => i32(share)), weights)
+  light = blend_in_halves(map_three(surface.light, share => i32(share)), weights)
   var fragments = Fragments {
     upper_pairs: [0; block_lanes],
     lower_pairs: [0; block_lanes],
@@ -87,7 +84,7 @@ pub inline fn tints_of(
   TintBlock { colours, opacities: whole.opacities }
 }
 
-inline fn weights_at(surface: Surface, x: Pixel, y: Pixel) -> Weights? {
+inline fn weights_at(surface: Surface, x: Pixel, y: Pixel) -> WeightBlock? {
   var upper: Planes = [[0; lanes]; 3], lower: Planes = [[0; lanes]; 3]
   for corner in 0..3 {
     plane = surface.planes[corner]
@@ -96,13 +93,13 @@ inline fn weights_at(surface: Surface, x: Pixel, y: Pixel) -> Weights? {
     lower[corner] = row(k => PlaneValue(start + plane.per_column * k + plane.per_row))
   }
 
-  var weights = Weights()
+  var weights = WeightBlock()
   weights.begin(upper, lower)
   if weights.divide() { weights } else { none }
 }
 
 // Blends the corners' values. It adds a half, so that halving this rounds to the nearest.
-inline fn in_halves(corners: [i32; 3], weights: Weights) -> Block<u32> {
+inline fn blend_in_halves(corners: [i32; 3], weights: WeightBlock) -> Block<u32> {
   [a, b, c] = corners
   moved = weights.blend(block(_ => b -% a), block(_ => c -% a))
   block(k => moved[k] +% (u32.wrap(a) <<% 1) +% 1)

@@ -41,7 +41,7 @@ test "lanes take on an ordinary surface, and give its plain tints" {
   surface = Surface(vertices, corners, texture, view)
   expect suits_lanes(surface, texture)
 
-  nearness = [row(k => Depth(1 << (34 + k))), row(_ => Depth(1 << 36))]
+  nearness = [row(k => SurfaceNearness(1 << (34 + k))), row(_ => SurfaceNearness(1 << 36))]
   tints = tints_of(surface, 48, 50, nearness, texture, haze) else panic("lanes refused it")
   for k in 0..block_lanes {
     plain = surface.tint_at(48 + k / 2, 50 + k % 2, nearness[k % 2][k / 2], texture, haze)

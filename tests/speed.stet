@@ -140,7 +140,7 @@ fn are_woods_quick() -> Bool {
   are_quick
 }
 
-// Lanes leave these shapes to the plain arithmetic.
+// Lanes leave these textures to the plain arithmetic.
 fn are_awkward_textures_quick() -> Bool {
   var rng = random.new(1), are_quick = true
   land = Landscape()

@@ -1,6 +1,6 @@
 // The weight planes of eight triangles at once, with the answers of `Surface.new`.
 
-part proofs/weight_row
+part proofs/plane_row
 
 import ./depth_row { Vectors }
 import ./rows { Lane, Row, determinant, lanes, row, row_bits, size_of }
@@ -31,10 +31,10 @@ pub spec fn has_planes(found: [PlaneRow; 3], lane: Lane, planes: [WeightPlane; 3
 }
 
 // A lane is meaningless unless it has its bit in `exact`.
-pub data WeightRow { planes: [PlaneRow; 3], exact: u32 }
+pub data CornerPlanes { planes: [PlaneRow; 3], exact: u32 }
 
 // The triangles' volumes mustn't be negative.
-pub inline fn weight_row(corners: [Vectors; 3], view: View) -> WeightRow {
+pub inline fn corner_planes(corners: [Vectors; 3], view: View) -> CornerPlanes {
   claim every k in 0..lanes {
     if has_bit(result.exact, k)
         and corners[0].is_close(k)
@@ -86,7 +86,7 @@ pub inline fn weight_row(corners: [Vectors; 3], view: View) -> WeightRow {
     )
   }
 
-  WeightRow { planes, exact: row_bits(k => fits[k] < 1 << max_high_bits) }
+  CornerPlanes { planes, exact: row_bits(k => fits[k] < 1 << max_high_bits) }
 }
 
 inline fn shift_for(excess: Int) -> Shift { (64 - excess.leading_zeros()) & 63 }

@@ -1,12 +1,12 @@
 // Why a block's weights are the plain ones.
 
-part of weights
+part of weight_block
 
 // Unless `divide` says otherwise, each pixel gets the plain weights. Nothing calls this.
 pub fn weights_are_plain(upper: Planes, lower: Planes) -> ProofOnly<Bool> {
   claim result
 
-  var found = Weights()
+  var found = WeightBlock()
   found.begin(upper, lower)
   spec begun = found
   if not found.divide() { return proof_only(true) }

@@ -1,6 +1,6 @@
 // Why products that are made in parts give the plain weight planes.
 
-part of weight_row
+part of plane_row
 
 spec fn is_part(number: Int) -> Bool { -1 << part_bits <= number <= 1 << part_bits }
 

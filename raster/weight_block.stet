@@ -2,7 +2,7 @@
 
 must not panic
 
-part proofs/weights
+part proofs/weight_block
 
 import ./reciprocal { least_top, reciprocals_of }
 import ./rows {
@@ -20,14 +20,14 @@ pub type Planes = [Row<PlaneValue>; 3]
 // Of the second and third corners. Until they're divided, they're the top bits of the planes.
 data WeightRow { second: Row<Int>, third: Row<Int> }
 
-pub type Weights { upper: WeightRow, lower: WeightRow, sums: Block<u32> }
+pub type WeightBlock { upper: WeightRow, lower: WeightRow, sums: Block<u32> }
 
-pub fn Weights.new() -> Weights {
+pub fn WeightBlock.new() -> WeightBlock {
   zeros = WeightRow { second: [0; lanes], third: [0; lanes] }
-  Weights { upper: zeros, lower: zeros, sums: [0; block_lanes] }
+  WeightBlock { upper: zeros, lower: zeros, sums: [0; block_lanes] }
 }
 
-pub inline fn Weights.begin(edit self, upper: Planes, lower: Planes) {
+pub inline fn WeightBlock.begin(edit self, upper: Planes, lower: Planes) {
   claim every k in 0..lanes { @upper.is_begun(k, @sums[2 * k], upper) }
   claim every k in 0..lanes { @lower.is_begun(k, @sums[2 * k + 1], lower) }
 
@@ -54,7 +54,7 @@ inline fn shift_for(sum: Int) -> Shift {
 }
 
 // Returns false if a sum is too small to have 31 top bits, which leaves its weights meaningless.
-pub inline fn Weights.divide(edit self) -> Bool {
+pub inline fn WeightBlock.divide(edit self) -> Bool {
   claim every k in 0..lanes {
     if result { @upper.is_divided(k, old @upper, (old @sums)[2 * k]) }
   }
@@ -86,7 +86,7 @@ inline fn high_product(a: Int, b: Int) -> Int {
 
 // How far each pixel is from the first corner's value, in halves and rounded down, given the steps
 // to the other two corners. Only the low 32 bits are kept.
-pub inline fn Weights.blend(self, second: Block<i32>, third: Block<i32>) -> Block<u32> {
+pub inline fn WeightBlock.blend(self, second: Block<i32>, third: Block<i32>) -> Block<u32> {
   claim every k in 0..lanes {
     if @upper.is_whole(k) {
       result[2 * k] == u32.wrap(@upper.sum(k, second[2 * k], third[2 * k]) >> 28)
@@ -104,7 +104,11 @@ pub inline fn Weights.blend(self, second: Block<i32>, third: Block<i32>) -> Bloc
 }
 
 // The same, but quicker, for small steps that are given in sixteenths.
-pub inline fn Weights.blend_sixteenths(self, second: Block<i32>, third: Block<i32>) -> Block<u32> {
+pub inline fn WeightBlock.blend_sixteenths(
+  self,
+  second: Block<i32>,
+  third: Block<i32>,
+) -> Block<u32> {
   claim every k in 0..lanes {
     if @upper.is_whole(k) {
       result[2 * k] == u32.wrap(@upper.sum(k, second[2 * k], third[2 * k]) >> 32)
@@ -121,7 +125,11 @@ pub inline fn Weights.blend_sixteenths(self, second: Block<i32>, third: Block<i3
   weave_high(upper, lower)
 }
 
-inline fn Weights.products(self, second: Block<i32>, third: Block<i32>) -> (Row<Int>, Row<Int>) {
+inline fn WeightBlock.products(
+  self,
+  second: Block<i32>,
+  third: Block<i32>,
+) -> (Row<Int>, Row<Int>) {
   claim every k in 0..lanes {
     if @upper.is_whole(k) { result.0[k] == @upper.sum(k, second[2 * k], third[2 * k]) }
   }
