@@ -256,27 +256,61 @@ inline fn Surface.reading_at(
   require nearness > 0
 
   weights = @weights_at(x, y)
-  (u, v) = if is_large(texture.width_bits, texture.height_bits) {
+  (u, v) = @places_at(x, y, weights, texture)
+  light = weights.blend(i32(@light[0]), i32(@light[1]), i32(@light[2]))
+
+  log_nearness = log2(nearness)
+  level = if is_strip(texture.width_bits, texture.height_bits) {
+    @level_by_span(x, y, u, v, texture)
+  } else {
+    @level_by_area(log_nearness)
+  }
+
+  Reading { u, v, level, light: u32(light), haze: haze.thickness_at(u16(log_nearness)) }
+}
+
+// A pixel's `u` and `v`, as finely as its texture needs them.
+inline fn Surface.places_at(
+  self,
+  x: Pixel,
+  y: Pixel,
+  weights: Weights,
+  texture: Texture,
+) -> (Place, Place) {
+  if is_large(texture.width_bits, texture.height_bits) {
     (@fine_place(@u, x, y), @fine_place(@v, x, y))
   } else {
     (weights.whole_place(@u), weights.whole_place(@v))
   }
+}
 
-  light = weights.blend(i32(@light[0]), i32(@light[1]), i32(@light[2]))
+// The mipmap for the area that a pixel covers.
+inline fn Surface.level_by_area(self, log_nearness: Int) -> Int {
+  require 0 <= log_nearness < 63 * octave
 
-  // A strip has no detail across it, so a pixel counts as a square that's as long as its span.
-  log_nearness = log2(nearness)
-  log_texels = if is_strip(texture.width_bits, texture.height_bits) {
-    (corners, here) = if texture.height_bits == 0 { (@u, u) } else { (@v, v) }
-    @log_squared_slope(corners, here, x, y)
-      + 2 * (texture.last_level() - span_bits - fine_bits) * octave
-  } else {
-    @log_footprint - 3 * log_nearness
-  }
+  closest_level(@log_footprint - 3 * log_nearness)
+}
 
-  // Each level has a quarter of the texels of the one before, and this picks the closest.
-  level = (log_texels + octave).floor_div(2 * octave)
-  Reading { u, v, level, light: u32(light), haze: haze.thickness_at(u16(log_nearness)) }
+// A strip has no detail across it, so a pixel counts as a square that's as long as its span.
+inline fn Surface.level_by_span(
+  self,
+  x: Pixel,
+  y: Pixel,
+  u: Place,
+  v: Place,
+  strip: Texture,
+) -> Int {
+  (corners, here) = if strip.height_bits == 0 { (@u, u) } else { (@v, v) }
+  log_texels_per_place = (strip.last_level() - span_bits - fine_bits) * octave
+  closest_level(@log_squared_slope(corners, here, x, y) + 2 * log_texels_per_place)
+}
+
+// Takes the log of how many texels a pixel covers. Each level has a quarter of the texels of the
+// one before.
+inline fn closest_level(log_texels: Int) -> Int {
+  require log_texels.abs() < 1 << 32
+
+  (log_texels + octave).floor_div(2 * octave)
 }
 
 // The log of the square of how many places a pixel spans, in whichever direction that's most. A
