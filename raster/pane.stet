@@ -15,7 +15,8 @@ import ./sizing { sized }
 import ./sky { Haze }
 import ./stacks { LayerRow, PixelRow, Stacks }
 import ./surface { Surface }
-import ./tint_block { TintBlock, suits_lanes, tints_of }
+import ./surface_row { suits_lanes }
+import ./tint_block { TintBlock, tints_of }
 import ./triple { map_three }
 import ./view { View }
 

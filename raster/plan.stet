@@ -6,7 +6,7 @@ import ./rows { Row, lanes, row }
 import ./scene { Scene }
 import ./sky { WindowStart, window }
 import ./survey { BlockNumber }
-import ./texture { SideBits, level_is_inside, level_of, span_bits, texel_size }
+import ./texture { SideBits, level_is_inside, level_of, max_lane_side_bits, texel_size }
 import ./plane_row { PlaneStep }
 
 pub type TileStart = Int where -17 << 57 <= it <= 17 << 57
@@ -17,7 +17,7 @@ pub data Plan {
   per_row: [PlaneStep; 3] = [0; 3],
   rank: u32 = 0,
   least_log: i32 = 0,
-  log_count: u32 = 0,  // It serves no block if this is 0.
+  log_count: u32 = 0,  // How many logs it serves, from the least up.
   haze: WindowStart = 0,
   // A first value is in halves, and has one more so as to round to the nearest.
   first_u: u32 = 0,
@@ -35,9 +35,6 @@ pub data Plan {
   object: Size = 0,
 }
 
-// The steps and a texel's column and row have to fit in 16 signed bits.
-const max_side_bits = 13
-
 // Whether it has the layout of a mipmap that's inside its object's texture.
 pub spec fn Plan.is_valid(self, objects: [Object]) -> Bool {
   @has_layout()
@@ -45,13 +42,14 @@ pub spec fn Plan.is_valid(self, objects: [Object]) -> Bool {
     and level_of(@width_bits, @height_bits).end() <= objects[@object].texture.bytes.size
 }
 
+// The lanes' limit on its sides keeps the steps, and a texel's column and row, in 16 signed bits.
 pub spec fn Plan.has_layout(self) -> Bool {
   opaque
 
   level = level_of(@width_bits, @height_bits)
   @start == level.start
     and @stride == level.stride
-    and max(@width_bits, @height_bits) <= max_side_bits
+    and max(@width_bits, @height_bits) <= max_lane_side_bits
     and @last_texel == level.width - 1 + ((level.height - 1) << 16)
     and @place_steps == texel_size + (level.stride << 16)
 }
@@ -59,7 +57,7 @@ pub spec fn Plan.has_layout(self) -> Bool {
 // Makes this the plan for a block's first pixel.
 pub simd fn Plan.reset(edit self, number: BlockNumber, scene: Scene) {
   proved require scene.is_valid()
-  claim @log_count == 0 or @is_valid(scene.objects)
+  claim @is_valid(scene.objects)
 
   (group, lane) = scene.surface_at(number, 0)
   surface = scene.surfaces[group]
@@ -89,24 +87,18 @@ pub simd fn Plan.reset(edit self, number: BlockNumber, scene: Scene) {
   (@least_log, @log_count) = (i32(least), u32(min(most + 1 - least, window)))
   @haze = scene.haze.window_from(@least_log)
 
-  @width_bits = u32((Int(skin.side_bits[lane] & 0xffff) - wanted).clamp(0, span_bits))
-  @height_bits = u32((Int(skin.side_bits[lane] >> 16) - wanted).clamp(0, span_bits))
+  @width_bits = u32(max(Int(skin.side_bits[lane] & 0xffff) - wanted, 0))
+  @height_bits = u32(max(Int(skin.side_bits[lane] >> 16) - wanted, 0))
   level = level_of(@width_bits, @height_bits)
   (@start, @stride) = (level.start, level.stride)
-  if max(@width_bits, @height_bits) <= max_side_bits {
-    @last_texel = u32(level.width - 1 + ((level.height - 1) << 16))
-    @place_steps = u32(texel_size + (level.stride << 16))
-  } else {
-    @log_count = 0
-  }
+  @last_texel = u32(level.width - 1 + ((level.height - 1) << 16))
+  @place_steps = u32(texel_size + (level.stride << 16))
 }
 
 inline fn first_in_halves(first: i32) -> u32 { 2 * u32(first & 0xffff) + 1 }
 
 // Whether a block that has one surface can use this plan.
 pub inline fn Plan.serves(self, number: BlockNumber, scene: Scene) -> Bool {
-  claim if result { @log_count > 0 }
-
   logs = scene.survey.logs[number]
   (scene.survey.ranks[number][0] == @rank)
     & (not rows.any(k => u32.wrap(logs[k] -% @least_log) >= @log_count))

@@ -13,10 +13,10 @@ import ./plan { Plan }
 import ./rows { Block, BlockLane, Row, block, block_lanes, halves, halves_of, lanes, row, whole_of }
 import ./scene { Scene }
 import ./sky { fractions_in }
-import ./surface_row { Skin, are_sides_within, max_texel_bits }
+import ./surface_row { Skin, are_sides_within }
 import ./survey { BlockList, BlockNumber, corner_of, tile_blocks }
 import ./texture {
-  SideBits, Texture, level_is_inside, level_of, pair_size, room_per_side, texel_size,
+  SideBits, Texture, is_large, level_is_inside, level_of, pair_size, room_per_side, texel_size,
 }
 import ./view { Side }
 import ./weight_block { PlaneValue, Planes, WeightBlock }
@@ -120,8 +120,7 @@ simd fn Shader.weigh_planned(
       and mixed.size + count == old mixed.size + done
     invariant every i in 0..count { @plan_of[i] <= @plan_of[count - 1] <= last }
     invariant count == 0 or @plan_of[count - 1] < count
-    invariant @has_plans(count, scene),
-      @plans[last].log_count == 0 or @plans[last].is_valid(scene.objects)
+    invariant @has_plans(count, scene), @plans[last].is_valid(scene.objects)
 
     if not @plans[last].serves(number, scene) {
       if count > 0 and @plan_of[count - 1] == last { last += 1 }

@@ -9,7 +9,7 @@ import ./mesh { Object }
 import ./rows { Lane, Row, lanes, row, row_bits, size_of, determinant }
 import ./shape_row { ShapeRow }
 import ./surface { Surface, footprint_of, weight_planes }
-import ./texture { SideBits, Texture, is_large, is_strip, span_bits }
+import ./texture { SideBits, Texture, is_large, is_strip, max_lane_side_bits, span_bits }
 import ./view { View }
 import ./plane_row { PlaneRow, has_planes, corner_planes }
 
@@ -34,14 +34,15 @@ inline fn both(low: Int, high: Int) -> i32 {
 // A surface that doesn't fit in lanes has planes of 0. Its pixels are then coloured one at a time.
 pub data SurfaceRow { planes: [PlaneRow; 3], skin: Skin<Row<i32>>, objects: Row<Size> }
 
-// Whether a lane names one of the objects, and has a texture that's no larger than that object's.
+// Whether a lane names one of the objects, and has sides that lanes can read in its texture.
 pub spec fn SurfaceRow.suits(self, lane: Lane, objects: [Object]) -> Bool {
   @objects[lane] < objects.size
     and are_sides_within(@skin.side_bits[lane], objects[@objects[lane]].texture)
 }
 
 pub spec fn are_sides_within(side_bits: i32, texture: Texture) -> Bool {
-  side_bits & 0xffff <= texture.width_bits and 0 <= side_bits >> 16 <= texture.height_bits
+  side_bits & 0xffff <= min(texture.width_bits, max_lane_side_bits)
+    and 0 <= side_bits >> 16 <= min(texture.height_bits, max_lane_side_bits)
 }
 
 const zeros: Row<i32> = [0; lanes]
@@ -66,29 +67,40 @@ pub const blank = SurfaceRow {
   objects: [0; lanes],
 }
 
-// A texel's place in a larger texture doesn't fit in 32 bits.
-pub const max_texel_bits = 29
-
 // Whether lanes can read a texture that has these sides. They only have whole texture coordinates,
 // and only choose a mipmap by area.
 pub inline fn can_lanes_read(width_bits: SideBits, height_bits: SideBits) -> Bool {
-  claim if result { width_bits + height_bits <= max_texel_bits }
+  claim if result { max(width_bits, height_bits) <= max_lane_side_bits }
 
   not (is_large(width_bits, height_bits) | is_strip(width_bits, height_bits))
 }
 
+// Whether lanes can colour a surface, be it solid or see-through. They keep each step from its
+// first corner in 32 bits. `set_skins` asks the same of eight triangles at once.
+pub inline fn suits_lanes(surface: Surface, texture: Texture) -> Bool {
+  can_lanes_read(texture.width_bits, texture.height_bits)
+    and are_steps_narrow(surface.u)
+    and are_steps_narrow(surface.v)
+}
+
+inline fn are_steps_narrow(corners: [i32; 3]) -> Bool {
+  (Int(corners[1]) - corners[0]).abs() < 1 << 31 and (Int(corners[2]) - corners[0]).abs() < 1 << 31
+}
+
+// A texture that lanes can't read counts as one texel, so no lane ever has sides beyond the limit.
+inline fn lane_sides(width_bits: SideBits, height_bits: SideBits) -> i32 {
+  if can_lanes_read(width_bits, height_bits) { both(width_bits, height_bits) } else { 0 }
+}
+
 pub fn SurfaceRow.set(edit self, lane: Lane, surface: Surface, texture: Texture, object: Size) {
   claim @objects[lane] == object and are_sides_within(@skin.side_bits[lane], texture)
-  claim (@skin.side_bits[lane] & 0xffff) + (@skin.side_bits[lane] >> 16) <= max_texel_bits
   claim every k in 0..lanes {
     k == lane
       or (@objects[k] == (old @objects)[k] and @skin.side_bits[k] == (old @skin.side_bits)[k])
   }
 
   (u, v, light) = (surface.u, surface.v, surface.light)
-  steps = [Int(u[1]) - u[0], Int(u[2]) - u[0], Int(v[1]) - v[0], Int(v[2]) - v[0]]
-  fits = steps.all(step => step.abs() < 1 << 31)
-    and can_lanes_read(texture.width_bits, texture.height_bits)
+  fits = suits_lanes(surface, texture)
 
   for k, plane in surface.planes {
     @planes[k].per_column[lane] = if fits { plane.per_column } else { 0 }
@@ -98,8 +110,8 @@ pub fn SurfaceRow.set(edit self, lane: Lane, surface: Surface, texture: Texture,
 
   @skin.u_and_v[lane] = both(u[0], v[0])
   for k in 0..2 {
-    @skin.u_steps[k][lane] = if fits { i32(steps[k]) } else { 0 }
-    @skin.v_steps[k][lane] = if fits { i32(steps[2 + k]) } else { 0 }
+    @skin.u_steps[k][lane] = if fits { u[k + 1] - u[0] } else { 0 }
+    @skin.v_steps[k][lane] = if fits { v[k + 1] - v[0] } else { 0 }
   }
 
   @skin.light_steps[lane] = both(Int(light[1]) - light[0], Int(light[2]) - light[0])
@@ -160,7 +172,7 @@ pub inline fn SeenRow.set(edit self, lane: Lane, shapes: ShapeRow, from: Lane, o
 pub simd fn SurfaceRow.set_all(edit self, seen: SeenRow, view: View) -> u32 {
   claim every k in 0..lanes {
     @objects[k] == seen.shapes.objects[k]
-      and @skin.side_bits[k] == both(seen.width_bits[k], seen.height_bits[k])
+      and @skin.side_bits[k] == lane_sides(seen.width_bits[k], seen.height_bits[k])
   }
 
   claim every k in 0..lanes {
@@ -205,7 +217,7 @@ inline fn set_skins(
   view: View,
 ) -> u32 {
   claim every k in 0..lanes {
-    skin.side_bits[k] == both(seen.width_bits[k], seen.height_bits[k])
+    skin.side_bits[k] == lane_sides(seen.width_bits[k], seen.height_bits[k])
   }
 
   claim every k in 0..lanes {
@@ -231,7 +243,7 @@ inline fn set_skins(
     v_steps: [row(k => i32.wrap(v.second[k])), row(k => i32.wrap(v.third[k]))],
     light_steps: row(k => both(light.second[k], light.third[k])),
     light_and_footprint: row(k => both(seen.light[0][k], footprints[k])),
-    side_bits: row(k => both(seen.width_bits[k], seen.height_bits[k])),
+    side_bits: row(k => lane_sides(seen.width_bits[k], seen.height_bits[k])),
   }
 
   row_bits(k => {

@@ -250,9 +250,12 @@ internal const fine_bits = 8
 
 internal type Place = Int where -1 << 42 <= it <= 1 << 42
 
-// Whether whole texture coordinates would take under 16 steps from one texel to the next.
+// With any longer side, whole texture coordinates would take under 16 steps from one texel to the
+// next. Lanes only have whole ones, so this is their limit.
+internal const max_lane_side_bits = span_bits - 4
+
 internal inline fn is_large(width_bits: SideBits, height_bits: SideBits) -> Bool {
-  max(width_bits, height_bits) > span_bits - 4
+  max(width_bits, height_bits) > max_lane_side_bits
 }
 
 // The first of the four texels around a place, and how far it is from that to the others.

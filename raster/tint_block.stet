@@ -11,7 +11,6 @@ import ./rows { Block, BlockLane, Row, block, block_lanes, lanes, row }
 import ./shader { fetch, in_texels, mixed_place, mixed_place_is_inside, stride_of }
 import ./sky { Haze }
 import ./surface { Surface }
-import ./surface_row { can_lanes_read }
 import ./survey { logs_of }
 import ./texture { Texture, pair_size, texel_size }
 import ./triple { map_three }
@@ -25,12 +24,6 @@ pub data TintBlock {
 
 pub inline fn TintBlock.at(self, lane: BlockLane) -> Tint {
   Tint { colour: @colours[lane], opacity: @opacities[lane] }
-}
-
-// Whether a surface's numbers are narrow enough for lanes.
-pub fn suits_lanes(surface: Surface, texture: Texture) -> Bool {
-  can_lanes_read(texture.width_bits, texture.height_bits)
-    and [surface.u, surface.v].all(at => at.all(other => (Int(other) - at[0]).abs() < 1 << 31))
 }
 
 // The block begins at (x, y). It's none if lanes can't do it exactly, and meaningless unless the

@@ -3,6 +3,7 @@ import ./mesh { Vertex }
 import ./opacity { mix_tints }
 import ./pose { Pose, Position }
 import ./sky { Sky }
+import ./surface_row { suits_lanes }
 import ./view { Camera, Offset, View }
 
 test "lanes weigh two texels as `mix_tints` does" (a: Opacity, b: Opacity, seed: u32) {

@@ -103,6 +103,10 @@ pub proof fn mixed_place_is_inside(
   level_is_inside(texture, width_bits, height_bits)
 }
 
+// Every place in a mipmap of up to 2^29 texels fits in 32 bits. Only the proof below needs this
+// bound. It isn't the lanes' limit, which is `max_lane_side_bits`.
+const max_addressable_bits = 29
+
 // A place is the low 32 bits of the true one. That's all of it, in a texture that lanes accept.
 pub proof fn mixed_place_is_plain(
   across: u32,
@@ -116,7 +120,8 @@ pub proof fn mixed_place_is_plain(
   claim stride_of(width_bits) == level.stride
   claim mixed_place(across, down, width_bits, height_bits)
     == u32.wrap(level.start + x * texel_size + y * level.stride)
-  claim if width_bits + height_bits <= max_texel_bits { level.end() < 1 << 32 }
+  claim if width_bits + height_bits <= max_addressable_bits { level.end() < 1 << 32 }
+  claim if not is_large(width_bits, height_bits) { level.end() < 1 << 32 }
 
   (width, height) = (u32(1) << Int(width_bits & 31), u32(1) << Int(height_bits & 31))
   prove width == level.width and (across >> 16) & (width -% 1) == x

@@ -35,8 +35,7 @@ spec fn is_skin_of(skin: Skin<Row<i32>>, k: Lane, seen: SeenRow, volume: Int, vi
   )
   area = u[0] * v[1] - u[1] * v[0]
   texel_bits = seen.width_bits[k] + seen.height_bits[k]
-  texel_bits <= max_texel_bits
-    and can_lanes_read(seen.width_bits[k], seen.height_bits[k])
+  can_lanes_read(seen.width_bits[k], seen.height_bits[k])
     and skin.u_steps[0][k] == u[0]
     and skin.u_steps[1][k] == u[1]
     and skin.v_steps[0][k] == v[0]
