@@ -1,4 +1,5 @@
 import random
+import ./raster/texture { max_lane_side_bits }
 import ./tests/generators { any_cut_out, any_pose, any_texture, any_vertex, somewhere, tangle_of }
 import ./tests/images { ahead, filled, greys, image_of }
 import ./tests/plain
@@ -311,21 +312,28 @@ test "two views in turn keep their memory, and a third frees it without changing
   }
 }
 
+// Lanes leave any longer texture to the plain arithmetic.
+const lane_limit = 1 << max_lane_side_bits
+
 test "the longest textures match the plain drawing, close up and across their seams" {
-  (long, short) = (each(8192, 16_384, 65_536), 2)
+  (long, short) = (each(lane_limit / 4, lane_limit / 2, lane_limit, 8192, 16_384, 65_536), 2)
   (width, height) = each((long, short), (short, long))
   var rng = random.new(long)
-  texture = Texture(width, height, List.filled_by(width * height, _ => u32(rng.below(1 << 32))))
+  paint = Texture(width, height, List.filled_by(width * height, _ => u32(rng.below(1 << 32))))
 
-  // It shows the last few texels and the first few.
-  corners = [(-2, -2), (6, -2), (-2, 6)].map(((x, z)) => Vertex {
-    ..vertex(1000 * x, 1000, 1000 * z),
-    u: i32(7 * x * texture_span / width),
-    v: i32(7 * z * texture_span / height),
+  // It shows the last few texels and the first few. Lanes find them in one way for a block that has
+  // one triangle, and in another for one that has several or is see-through.
+  cells = each(1, 20)
+  shape = grid(cells, (column, row) => {
+    (x, z) = (8000 * column / cells - 2000, 8000 * row / cells - 2000)
+    Vertex {
+      ..vertex(x, 1000, z),
+      u: i32(7 * x * texture_span / (1000 * width)),
+      v: i32(7 * z * texture_span / (1000 * height)),
+    }
   })
 
-  shape = Mesh(corners, [[0, 1, 2]])
-  objects = [Object { mesh: shape, texture }]
+  objects = [Object { mesh: shape, texture: paint, opacity: each(u32(256), 128) }]
   camera = Camera { pose: Pose {}, focal_length: 10 }
   var renderer = Renderer(16, 16)
   renderer.draw(camera, blue_sky, objects)

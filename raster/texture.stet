@@ -252,7 +252,7 @@ internal type Place = Int where -1 << 42 <= it <= 1 << 42
 
 // With any longer side, whole texture coordinates would take under 16 steps from one texel to the
 // next. Lanes only have whole ones, so this is their limit.
-internal const max_lane_side_bits = span_bits - 4
+pub const max_lane_side_bits = span_bits - 4
 
 internal inline fn is_large(width_bits: SideBits, height_bits: SideBits) -> Bool {
   max(width_bits, height_bits) > max_lane_side_bits

@@ -34,20 +34,31 @@ simd fn are_all_reciprocals_exact() -> Bool {
   true
 }
 
+data Counts { scenes: Int, strips: Int }
+
+// Enlarged things cover many more pixels, so the plain drawing has time for fewer of them.
+table counts_of(kind: scenes.Kind) -> Counts {
+  :solid or :mixed => Counts { scenes: 500, strips: 150 }
+  :resized         => Counts { scenes: 150, strips: 40 }
+}
+
 fn do_scenes_match(kind: scenes.Kind) -> Bool {
-  // Enlarged things cover many more pixels, so the plain drawing has time for fewer of them.
-  (scene_count, strip_count) = if kind is :resized { (150, 40) } else { (500, 150) }
-  for seed in 0..scene_count {
+  for seed in 0..counts_of(kind).scenes {
     if not scenes.matches_plain(seed, 300, 100, 60, kind) {
       Log.line("{kind} scene {seed} differs from the plain drawing")
       return false
     }
   }
 
+  scenes.TextureLimit.all.all(limit => do_strips_match(kind, limit))
+}
+
+fn do_strips_match(kind: scenes.Kind, limit: scenes.TextureLimit) -> Bool {
+  strip_count = counts_of(kind).strips
   var colourful = 0
   for seed in 0..strip_count {
-    colours = scenes.compare_at_limits(seed, kind) else {
-      Log.line("{kind} scene {seed} at the limits differs from the plain drawing")
+    colours = scenes.compare_at_limits(seed, kind, limit) else {
+      Log.line("{kind} strip {seed} at the limit of the {limit} differs from the plain drawing")
       return false
     }
 
@@ -57,7 +68,7 @@ fn do_scenes_match(kind: scenes.Kind) -> Bool {
   // A scene that showed only sky would match whatever the renderer did.
   enough = strip_count * 4 / 5
   if colourful < enough {
-    Log.line("only {colourful} of the {kind} scenes at the limits show much")
+    Log.line("only {colourful} of the {kind} strips at the limit of the {limit} show much")
   }
 
   colourful >= enough

@@ -8,6 +8,7 @@ import countryside {
 }
 import random
 import ../raster/pose { axes_of, one }
+import ../raster/texture { max_lane_side_bits }
 import ../raster/triple { map_three }
 import ./generators { any_coordinate, any_cut_out, any_texture, tangle_of }
 import ./plain
@@ -68,15 +69,27 @@ pub fn matches_plain(
   true
 }
 
+// Whose limit a scene's textures come up to. Most of those that are near the package's are too long
+// or too thin for lanes, so they only try the plain arithmetic.
+pub type TextureLimit = lanes | package
+
+// The base-2 logarithms of a long side and a short one.
+fn sides_near(limit: TextureLimit, edit rng: random.Rng) -> (Int, Int) {
+  match limit {
+    :lanes => (max_lane_side_bits - rng.below(2), 1 + rng.below(3))
+    :package => (16 - rng.below(6), rng.below(4))
+  }
+}
+
 // A scene whose image, lens and textures are each often as long as they're allowed to be. The image
 // is a strip, so that the plain drawing is quick. Returns how many colours it has, or none if it
 // doesn't match.
-pub fn compare_at_limits(seed: Int, kind: Kind = :solid) -> Size? {
+pub fn compare_at_limits(seed: Int, kind: Kind, limit: TextureLimit) -> Size? {
   var rng = random.new(seed)
   (long, short) = (often_near(16_384, edit rng), 1 + rng.below(40))
   (width, height) = if rng.below(2) == 0 { (long, short) } else { (short, long) }
   textures = List.filled_by(2, _ => {
-    (long_bits, short_bits) = (16 - rng.below(6), rng.below(4))
+    (long_bits, short_bits) = sides_near(limit, edit rng)
     is_wide = rng.below(2) == 0
     (width_bits, height_bits) = if is_wide {
       (long_bits, short_bits)
