@@ -6,6 +6,7 @@ import ./rows { Row, lanes, row }
 import ./scene { Scene }
 import ./sky { WindowStart, window }
 import ./survey { BlockNumber }
+import ./texels { level_for, logs_per_level }
 import ./texture { SideBits, level_is_inside, level_of, max_lane_side_bits, texel_size }
 import ./plane_row { PlaneStep }
 
@@ -78,12 +79,12 @@ pub simd fn Plan.reset(edit self, number: BlockNumber, scene: Scene) {
   @light_steps = [16 * i32(i16.wrap(skin.light_steps[lane])), 16 * (skin.light_steps[lane] >> 16)]
   (@rank, @object) = (scene.survey.ranks[number][0], surface.objects[lane])
 
-  // The level goes down by one for each two octaves of three times the log.
-  log = Int(scene.survey.logs[number][0])
-  footprint = Int(skin.light_and_footprint[lane] >> 16) + octave
-  wanted = max((footprint - 3 * log) >> 7, 0)
-  least = max((footprint - 2 * octave * (wanted + 1)).floor_div(3) + 1, log - window / 2)
-  most = if wanted == 0 { least + window } else { (footprint - 2 * octave * wanted).floor_div(3) }
+  // It serves the logs near the first pixel's for which `level_for` gives the same mipmap.
+  (footprint, log) = (skin.light_and_footprint[lane] >> 16, scene.survey.logs[number][0])
+  wanted = Int(level_for(footprint, log))
+  excess = Int(footprint) + octave - wanted * logs_per_level
+  least = max((excess - logs_per_level).floor_div(3) + 1, Int(log) - window / 2)
+  most = if wanted == 0 { least + window } else { excess.floor_div(3) }
   (@least_log, @log_count) = (i32(least), u32(min(most + 1 - least, window)))
   @haze = scene.haze.window_from(@least_log)
 

@@ -8,16 +8,14 @@ part proofs/shader
 import ./colour { Colour }
 import ./filter { Fragments, fraction_of }
 import ./grid { Tile }
-import ./logarithm { octave }
 import ./plan { Plan }
 import ./rows { Block, BlockLane, Row, block, block_lanes, halves, halves_of, lanes, row, whole_of }
 import ./scene { Scene }
 import ./sky { fractions_in }
 import ./surface_row { Skin, are_sides_within }
 import ./survey { BlockList, BlockNumber, corner_of, tile_blocks }
-import ./texture {
-  SideBits, Texture, is_large, level_is_inside, level_of, pair_size, room_per_side, texel_size,
-}
+import ./texels { check_places, fetch, in_texels, is_in_level, level_for, locate }
+import ./texture { level_is_inside, pair_size, texel_size }
 import ./view { Side }
 import ./weight_block { PlaneValue, Planes, WeightBlock }
 
@@ -241,11 +239,6 @@ simd fn Shader.divide(edit self, edit doubts: BlockList) {
   }
 }
 
-// Takes a texture coordinate in halves. Returns it in 65,536ths of a texel from the first's centre.
-pub inline fn in_texels(coordinate: u32, side_bits: u32) -> u32 {
-  ((coordinate >> 1) <<% Int(side_bits & 31)) -% (1 << 15)
-}
-
 // Finds each pixel's texels, light and haze.
 simd fn Shader.locate_planned(edit self, scene: Scene) {
   proved require @has_plans(@count, scene)
@@ -310,38 +303,31 @@ simd fn Shader.locate_mixed(edit self, scene: Scene) {
     spec ranks = scene.survey.ranks[@numbers[i]]
     (skin, logs) = (@skins[i], scene.survey.logs[@numbers[i]])
     edit work = @work[i]
-    levels = block(
-      k => max(
-        ((skin.light_and_footprint[k] >> 16) +% octave -% logs[k] -% (logs[k] <<% 1)) >> 7,
-        0,
-      )
-    )
-    width_bits = block(k => u32(max((skin.side_bits[k] & 31) - levels[k], 0)))
-    height_bits = block(k => u32(max(((skin.side_bits[k] >> 16) & 31) - levels[k], 0)))
-
     u = work.weights.blend(skin.u_steps[0], skin.u_steps[1])
     v = work.weights.blend(skin.v_steps[0], skin.v_steps[1])
     firsts = block(k => u32.wrap(skin.u_and_v[k]))
-    across = block(k => in_texels(u[k] +% ((firsts[k] <<% 1) | 1), width_bits[k]))
-    down = block(k => in_texels(v[k] +% ((firsts[k] >> 15) | 1), height_bits[k]))
-    (work.fragments.across, work.fragments.down) = (across, down)
+    spots = locate(
+      block(k => u[k] +% ((firsts[k] <<% 1) | 1)),
+      block(k => v[k] +% ((firsts[k] >> 15) | 1)),
+      block(k => level_for(skin.light_and_footprint[k] >> 16, logs[k])),
+      block(k => skin.side_bits[k] & 31),
+      block(k => (skin.side_bits[k] >> 16) & 31),
+    )
 
-    places = block(k => mixed_place(across[k], down[k], width_bits[k], height_bits[k]))
-    lower_places = block(k => places[k] +% stride_of(width_bits[k]))
     prove every k in 0..block_lanes {
-      is_in_texture(places[k], ranks[k], scene) and is_in_texture(lower_places[k], ranks[k], scene)
+      is_in_texture(spots.upper_places[k], ranks[k], scene)
+        and is_in_texture(spots.lower_places[k], ranks[k], scene)
     } by {
       prove can_read(skin.side_bits[k], ranks[k], scene)
-      mixed_place_is_inside(
-        across[k],
-        down[k],
-        width_bits[k],
-        height_bits[k],
+      level_is_inside(
         scene.objects[scene.object_of(ranks[k])].texture,
+        u32(skin.side_bits[k] & 31),
+        u32((skin.side_bits[k] >> 16) & 31),
       )
     }
 
-    (work.upper_places, work.lower_places) = (places, lower_places)
+    (work.fragments.across, work.fragments.down) = (spots.across, spots.down)
+    (work.upper_places, work.lower_places) = (spots.upper_places, spots.lower_places)
 
     light = work.weights.blend_sixteenths(
       block(k => (skin.light_steps[k] <<% 16) >> 12),
@@ -352,18 +338,6 @@ simd fn Shader.locate_mixed(edit self, scene: Scene) {
       block(k => fraction_of(((light[k] +% 1) >> 1) +% u32.wrap(skin.light_and_footprint[k])))
     work.fragments.haze = scene.haze.fractions_at(block(k => i32(logs[k])))
   }
-}
-
-// These two follow `level_of`. The place is from the start of the texture.
-pub inline fn mixed_place(across: u32, down: u32, width_bits: u32, height_bits: u32) -> u32 {
-  (width, height) = (u32(1) << Int(width_bits & 31), u32(1) << Int(height_bits & 31))
-  (x, y) = ((across >> 16) & (width -% 1), (down >> 16) & (height -% 1))
-  start = (height <<% Int(width_bits & 31)) +% room_per_side *% (width +% height)
-  start +% y *% stride_of(width_bits) +% texel_size *% x
-}
-
-pub inline fn stride_of(width_bits: u32) -> u32 {
-  texel_size *% ((u32(1) << Int(width_bits & 31)) +% 1)
 }
 
 simd fn Shader.fetch_planned(edit self, scene: Scene) {
@@ -394,30 +368,6 @@ simd fn Shader.fetch_planned(edit self, scene: Scene) {
       i += 1
     }
   }
-}
-
-// A guard that takes claims to prove is still compiled. So one comparison for the block takes the
-// place of a guard on each read.
-inline fn check_places(places: Block<u32>, size: Size) {
-  proved require every k in 0..block_lanes { Int(places[k]) + pair_size <= size }
-  claim every k in 0..block_lanes { Int(places[k]) + pair_size <= size }
-
-  last = u32(min(size - pair_size, u32.max_value()))
-  var beyond = u32(0)
-  for k in 0..block_lanes {
-    invariant beyond <= k and (beyond > 0 or every done in 0..k { places[done] <= last })
-
-    beyond += u32(Int(places[k] > last))
-  }
-
-  if beyond > 0 { never }
-}
-
-pub inline fn fetch(places: Block<u32>, bytes: [u8], edit pairs: Block<u64>) {
-  proved require every k in 0..block_lanes { Int(places[k]) + pair_size <= bytes.size }
-
-  check_places(places, bytes.size)
-  for k in 0..block_lanes { pairs[k] = bytes.load_le64(places[k]) }
 }
 
 simd fn Shader.fetch_mixed(edit self, scene: Scene) {

@@ -4,14 +4,13 @@ import ./colour { Colour, Share }
 import ./depth { SurfaceNearness }
 import ./depth_buffer { key_of }
 import ./filter { Fragments, fraction_of }
-import ./logarithm { octave }
 import ./opacity { Opacity, Tint, solid }
 import ./outline { Pixel }
 import ./rows { Block, BlockLane, Row, block, block_lanes, lanes, row }
-import ./shader { fetch, in_texels, mixed_place, mixed_place_is_inside, stride_of }
 import ./sky { Haze }
 import ./surface { Surface }
 import ./survey { logs_of }
+import ./texels { Spots, fetch, level_for, locate }
 import ./texture { Texture, pair_size, texel_size }
 import ./triple { map_three }
 import ./weight_block { PlaneValue, Planes, WeightBlock }
@@ -40,21 +39,13 @@ pub inline fn tints_of(
 
   weights = try weights_at(surface, x, y)
   logs = logs_of(row(k => key_of(nearness[0][k], 0)), row(k => key_of(nearness[1][k], 0)))
-  levels = block(k => max((surface.log_footprint +% octave -% 3 *% logs[k]) >> 7, 0))
-  width_bits = block(k => u32(max(i32(texture.width_bits) - levels[k], 0)))
-  height_bits = block(k => u32(max(i32(texture.height_bits) - levels[k], 0)))
-
-  (u, v) = (blend_in_halves(surface.u, weights), blend_in_halves(surface.v, weights))
-  across = block(k => in_texels(u[k], width_bits[k]))
-  down = block(k => in_texels(v[k], height_bits[k]))
-  upper_places = block(k => mixed_place(across[k], down[k], width_bits[k], height_bits[k]))
-  lower_places = block(k => upper_places[k] +% stride_of(width_bits[k]))
-
-  prove every k in 0..block_lanes {
-    Int(max(upper_places[k], lower_places[k])) + pair_size <= texture.bytes.size
-  } by {
-    mixed_place_is_inside(across[k], down[k], width_bits[k], height_bits[k], texture)
-  }
+  Spots { across, down, upper_places, lower_places } = locate(
+    blend_in_halves(surface.u, weights),
+    blend_in_halves(surface.v, weights),
+    block(k => level_for(surface.log_footprint, logs[k])),
+    block(_ => i32(texture.width_bits)),
+    block(_ => i32(texture.height_bits)),
+  )
 
   upper = weigh_pairs(upper_places, across, texture)
   lower = weigh_pairs(lower_places, across, texture)
