@@ -55,7 +55,7 @@ pub fn Texture.new(width: Int, height: Int, take texels: List<Colour>) -> Textur
   }
 
   (width_bits, height_bits) = checked_sides(width, height, texels.size)
-  with_mipmaps(width_bits, height_bits, texels)
+  with_mipmaps(width_bits, height_bits, texels, is_see_through: false)
 }
 
 // The same, but each texel's top byte is its opacity, from 0 (clear) to 255 (solid).
@@ -66,7 +66,7 @@ pub fn Texture.see_through(width: Int, height: Int, take texels: List<Colour>) -
   }
 
   (width_bits, height_bits) = checked_sides(width, height, texels.size)
-  with_see_through_mipmaps(width_bits, height_bits, texels)
+  with_mipmaps(width_bits, height_bits, texels, is_see_through: true)
 }
 
 fn checked_sides(width: Int, height: Int, texel_count: Size) -> (SideBits, SideBits)
@@ -81,7 +81,9 @@ fn checked_sides(width: Int, height: Int, texel_count: Size) -> (SideBits, SideB
   (bits_of(across), bits_of(down))
 }
 
-pub fn Texture.of_colour(colour: Colour) -> Texture { with_mipmaps(0, 0, [colour]) }
+pub fn Texture.of_colour(colour: Colour) -> Texture {
+  with_mipmaps(0, 0, [colour], is_see_through: false)
+}
 
 fn bits_of(side: TextureSide) -> SideBits {
   require side.is_power_of_two()
@@ -90,50 +92,52 @@ fn bits_of(side: TextureSide) -> SideBits {
   u32(side.bit_width() - 1)
 }
 
-fn with_mipmaps(width_bits: SideBits, height_bits: SideBits, texels: [Colour]) -> Texture {
+// It's inline so that the kind of texture isn't tested at each texel.
+inline fn with_mipmaps(
+  width_bits: SideBits,
+  height_bits: SideBits,
+  texels: [u32],
+  is_see_through: Bool,
+) -> Texture {
   require texels.size == (1 << Int(width_bits)) * (1 << Int(height_bits))
 
   var larger = level_of(width_bits, height_bits)
   var bytes = List.filled(larger.end(), u8(0))
-  paint(edit bytes, larger, (_, x, y) => texels[y * larger.width + x])
+  opacity_count = if is_see_through { bytes.size / texel_size } else { 0 }
+  var opacities: List<Opacity> = List.filled(opacity_count, 0)
+  larger.each_texel((place, x, y) => {
+    texel = texels[y * larger.width + x]
+    if is_see_through {
+      store_tint(edit bytes, edit opacities, place, Tint.of_texel(texel))
+    } else {
+      store(edit bytes, place, texel)
+    }
+  })
+
   for number in 1..=Int(max(width_bits, height_bits)) {
     level = mipmap_of(width_bits, height_bits, number)
-    paint(edit bytes, level, (so_far, x, y) => average(larger.square_at(so_far, 2 * x, 2 * y)))
-    larger = level
-  }
-
-  Texture { width_bits, height_bits, bytes }
-}
-
-fn with_see_through_mipmaps(width_bits: SideBits, height_bits: SideBits, texels: [u32]) -> Texture {
-  require texels.size == (1 << Int(width_bits)) * (1 << Int(height_bits))
-
-  var larger = level_of(width_bits, height_bits)
-  var bytes = List.filled(larger.end(), u8(0))
-  var opacities: List<Opacity> = List.filled(bytes.size / texel_size, 0)
-  for number in 0..=Int(max(width_bits, height_bits)) {
-    level = mipmap_of(width_bits, height_bits, number)
-    level.each_texel((place, x, y) => {
-      tint = if number == 0 {
-        Tint.of_texel(texels[y * level.width + x])
-      } else {
-        average_tints(larger.tints_at(bytes, opacities, 2 * x, 2 * y))
-      }
-
-      store(edit bytes, place, tint.colour)
-      opacities[place / texel_size] = tint.opacity
-    })
-
+    halve(edit bytes, edit opacities, larger, level)
     larger = level
   }
 
   Texture { width_bits, height_bits, bytes, opacities }
 }
 
-inline fn paint(edit bytes: [u8], level: Level, colour_at: fn([u8], Int, Int) -> Colour) {
-  proved require level.end() <= bytes.size
+// Fills a level from the one before. There are no opacities if the texture isn't see-through.
+fn halve(edit bytes: [u8], edit opacities: [Opacity], larger: Level, level: Level) {
+  require larger.end() <= bytes.size, level.end() <= bytes.size
+  require opacities.size == 0 or opacities.size == bytes.size / texel_size
 
-  level.each_texel((place, x, y) => store(edit bytes, place, colour_at(bytes, x, y)))
+  if opacities.is_empty() {
+    level.each_texel((place, x, y) => {
+      store(edit bytes, place, average(larger.square_at(bytes, 2 * x, 2 * y)))
+    })
+  } else {
+    level.each_texel((place, x, y) => {
+      tint = average_tints(larger.tints_at(bytes, opacities, 2 * x, 2 * y))
+      store_tint(edit bytes, edit opacities, place, tint)
+    })
+  }
 }
 
 // Calls visit(place, x, y), and does so again where the first column and row are repeated.
@@ -150,6 +154,14 @@ inline fn store(edit bytes: [u8], place: Int, colour: Colour) {
 
   bytes.store_le16(place + 1, u16.wrap(colour))
   bytes[place + 3] = u8.wrap(colour >> 16)
+}
+
+inline fn store_tint(edit bytes: [u8], edit opacities: [Opacity], place: Int, tint: Tint) {
+  proved require 0 <= place, place + pair_size <= bytes.size
+  proved require opacities.size == bytes.size / texel_size
+
+  store(edit bytes, place, tint.colour)
+  opacities[place / texel_size] = tint.opacity
 }
 
 fn checked_side(side: Int) -> TextureSide fails TextureError {
