@@ -407,7 +407,7 @@ fn Batch.add_outline(edit self, offsets: [Offset; 3], sides: Sides, view: View) 
     return none
   }
 
-  depth = DepthPlane(offsets, map_three(triangle, point => point.w), view)
+  depth = DepthPlane(offsets, view)
   @outlines.push(Outline {
     first_corner,
     corner_count: u8(@corners.size - first_corner),

@@ -8,7 +8,8 @@ must not panic
 
 import ./outline { Pixel }
 import ./pose { Axis }
-import ./view { ClipValue, Offset, View, clip_bits, max_reach }
+import ./triple { map_three }
+import ./view { Offset, View, clip_bits, max_reach }
 
 pub const nearness_bits = 50
 
@@ -111,8 +112,7 @@ pub spec fn is_edge_on(normal: ExactVector, volume: Int, view: View) -> Bool {
   volume == 0 or volume.abs() * view.focal_length * 128 < normal.largest()
 }
 
-// `ahead` has each corner's w in clip space.
-pub fn DepthPlane.new(corners: [Offset; 3], ahead: [ClipValue; 3], view: View) -> DepthPlane {
+pub fn DepthPlane.new(corners: [Offset; 3], view: View) -> DepthPlane {
   spec facing = exact_normal(corners[0], corners[1], corners[2])
   spec pyramid = exact_volume(corners[0], corners[1], corners[2])
 
@@ -127,9 +127,9 @@ pub fn DepthPlane.new(corners: [Offset; 3], ahead: [ClipValue; 3], view: View) -
     )
   }
 
-  most = max(Int(max(ahead[0], max(ahead[1], ahead[2])) >> clip_bits), view.near) + 1
+  claim result.nearest == nearest_of(corners, view)
 
-  (farthest, nearest) = (far_limit(most, view), nearest_of(ahead, view))
+  (farthest, nearest) = (farthest_of(corners, view), nearest_of(corners, view))
   edge_on = DepthPlane { per_column: 0, per_row: 0, at_origin: 0, farthest, nearest }
 
   proof if not is_edge_on(facing, pyramid, view) {
@@ -151,8 +151,14 @@ pub fn DepthPlane.new(corners: [Offset; 3], ahead: [ClipValue; 3], view: View) -
 }
 
 // No pixel of a triangle is nearer than this, which takes far less work than its whole plane.
-pub inline fn nearest_of(ahead: [ClipValue; 3], view: View) -> Nearness {
-  near_limit(max(Int(min(ahead[0], min(ahead[1], ahead[2])) >> clip_bits), view.near), view)
+pub inline fn nearest_of(corners: [Offset; 3], view: View) -> SurfaceNearness {
+  [a, b, c] = map_three(corners, corner => view.ahead_of(corner))
+  near_limit(max(Int(min(a, min(b, c)) >> clip_bits), view.near), view)
+}
+
+inline fn farthest_of(corners: [Offset; 3], view: View) -> SurfaceNearness {
+  [a, b, c] = map_three(corners, corner => view.ahead_of(corner))
+  far_limit(max(Int(max(a, max(b, c)) >> clip_bits), view.near) + 1, view)
 }
 
 // The limits leave a margin, or they'd break ties. It's 0.1% for snapping, or more if the plane is

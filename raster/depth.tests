@@ -1,11 +1,10 @@
 import random
 import ./pose { Pose, degree }
-import ./triple { map_three }
 import ./view { Camera, Side }
 
 fn plane_of(corners: [(Int, Int, Int); 3], view: View) -> DepthPlane {
   offsets = map_three(corners, ((x, y, z)) => Offset { x, y, z })
-  DepthPlane(offsets, map_three(offsets, offset => view.to_clip(offset).w), view)
+  DepthPlane(offsets, view)
 }
 
 fn distance_at(plane: DepthPlane, x: Pixel, y: Pixel) -> Int {
@@ -59,7 +58,7 @@ test "a triangle that's almost edge-on is held to its corners' depths" {
 
 test "any triangle has a depth" (corners: [Offset; 3], camera: Camera, side: Side, x: Pixel) {
   view = View(camera, side, side)
-  plane = DepthPlane(corners, map_three(corners, offset => view.to_clip(offset).w), view)
+  plane = DepthPlane(corners, view)
   expect plane.at(x, x) > 0
 }
 
@@ -91,7 +90,7 @@ test "a depth is out by about a step for each row and column from the image's mi
       Offset { x, y, z }
     })
 
-    plane = DepthPlane(corners, map_three(corners, corner => view.to_clip(corner).w), view)
+    plane = DepthPlane(corners, view)
     (x, y) = (rng.below(width), rng.below(height))
     (across, up) = (F64(2 * x + 1 - width) / 2.0, F64(height - 1 - 2 * y) / 2.0)
     error = F64(plane.unlimited_at(x, y)) - true_nearness(corners, across, up, view)

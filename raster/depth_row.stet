@@ -139,7 +139,7 @@ pub spec fn are_close(corners: [CornerRow; 3], lane: Lane) -> Bool {
 // One lane's plane, by the plain arithmetic.
 pub fn plain_depth(corners: [CornerRow; 3], lane: Lane, view: View) -> DepthPlane {
   (a, b, c) = (corners[0].offset(lane), corners[1].offset(lane), corners[2].offset(lane))
-  DepthPlane([a, b, c], [view.to_clip(a).w, view.to_clip(b).w, view.to_clip(c).w], view)
+  DepthPlane([a, b, c], view)
 }
 
 pub inline fn depth_row(corners: [CornerRow; 3], view: View) -> DepthRow {
@@ -178,15 +178,7 @@ pub inline fn depth_row(corners: [CornerRow; 3], view: View) -> DepthRow {
     prove of_a[k] == view.to_clip(p).w
       and of_b[k] == view.to_clip(q).w
       and of_c[k] == view.to_clip(r).w
-    lane_is_plain(
-      found,
-      k,
-      p,
-      q,
-      r,
-      [view.to_clip(p).w, view.to_clip(q).w, view.to_clip(r).w],
-      view,
-    )
+    lane_is_plain(found, k, p, q, r, view)
   }
 
   found

@@ -14,7 +14,7 @@ test "each plane that lanes call exact is the plain one" (seed: u32) {
   for k in 0..lanes {
     if (found.exact >> k) & 1 == 0 { continue }
     offsets = map_three(corners, corner => corner.offset(k))
-    plain = DepthPlane(offsets, map_three(offsets, offset => view.to_clip(offset).w), view)
+    plain = DepthPlane(offsets, view)
     expect (found.per_column[k], found.per_row[k], found.at_origin[k])
       == (plain.per_column, plain.per_row, plain.at_origin)
     expect far_limit(found.most[k], view) == plain.farthest

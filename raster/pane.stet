@@ -67,7 +67,7 @@ pub fn Pane.new(
     order,
     corners,
     area,
-    depth: DepthPlane(offsets, map_three(offsets, offset => view.to_clip(offset).w), view),
+    depth: DepthPlane(offsets, view),
     suits_lanes: suits_lanes(surface, object.texture),
     surface,
   }

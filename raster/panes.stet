@@ -17,7 +17,7 @@ import ./sky { Haze }
 import ./spans { Spans }
 import ./stacks { Stacks }
 import ./triple { map_three }
-import ./view { ClipValue, Offset, Side, View }
+import ./view { Side, View }
 
 // One of a piece's triangles.
 data Candidate {
@@ -68,12 +68,7 @@ fn nearest_in(batch: Batch, piece: Piece, lane: BlockLane, view: View) -> Surfac
 
   if (piece.outlined >> lane) & 1 == 1 { return batch.outline_of(piece, lane).depth.nearest }
 
-  ahead = map_three(piece.corners, at => {
-    Offset { x, y, z } = piece.placed.offset(at[lane])
-    ClipValue(view.close_to_clip(x, y, z).w)
-  })
-
-  nearest_of(ahead, view)
+  nearest_of(map_three(piece.corners, at => piece.placed.offset(at[lane])), view)
 }
 
 // A candidate that reaches a tile, with a bit for each of the tile's columns that it could cover.

@@ -40,7 +40,7 @@ test "a triangle that lanes draw leaves the keys that its outline does" (seed: u
     (points, own) = (map_three(corners, it => it.point(k)), map_three(offsets, it => it[k]))
     area = (bounds(points, view.width, view.height) else continue).within(tile)
     if (undone >> k) & 1 == 1 or area.left >= area.right or area.top >= area.bottom { continue }
-    plane = DepthPlane(own, map_three(own, offset => view.to_clip(offset).w), view)
+    plane = DepthPlane(own, view)
     expected.draw_outline(points, :both, plane, first_rank - k, area, tile)
   }
 

@@ -44,7 +44,7 @@ pub fn draw(
       var clipper = Clipper(), corners = List<Point>()
       clipper.add_outline(points, view, edit corners)
 
-      plane = DepthPlane(offsets, map_three(points, point => point.w), view)
+      plane = DepthPlane(offsets, view)
       surface = Surface(vertices, offsets, object.texture, view)
       (left, right) = extent(corners.map(corner => Int(corner.x)), width)
       (top, bottom) = extent(corners.map(corner => Int(corner.y)), height)

@@ -45,15 +45,9 @@ proof fn halves_multiply(part: Int, factor: pose.Fraction) {
   claim (part * factor).abs() <= 1 << 80, (factor * high).abs() <= 1 << 49
 }
 
-proof fn lane_is_plain(
-  found: DepthRow,
-  k: Lane,
-  a: Offset,
-  b: Offset,
-  c: Offset,
-  ahead: [view.ClipValue; 3],
-  view: View,
-) {
+proof fn lane_is_plain(found: DepthRow, k: Lane, a: Offset, b: Offset, c: Offset, view: View) {
+  spec ahead = [view.to_clip(a).w, view.to_clip(b).w, view.to_clip(c).w]
+
   require exact_normal(a, b, c).largest() < exact_volume(a, b, c).abs(), found.is_gentle(k)
   require is_plane_of(
     exact_gradient(exact_normal(a, b, c), exact_volume(a, b, c)),
@@ -64,7 +58,8 @@ proof fn lane_is_plain(
   )
   require found.least[k] == max(min(ahead[0], min(ahead[1], ahead[2])) >> clip_bits, view.near)
   require found.most[k] == max(max(ahead[0], max(ahead[1], ahead[2])) >> clip_bits, view.near) + 1
-  claim found.has(k, DepthPlane([a, b, c], ahead, view), view)
+
+  claim found.has(k, DepthPlane([a, b, c], view), view)
 }
 
 proof fn limit_products_fit(low: Int, high: Int, least: Int, most: Int) {
