@@ -11,7 +11,7 @@ import ./placing { Placed, place }
 import ./pose { Axes, axes_of }
 import ./rows { Block, BlockLane, Halves, block, block_lanes, halves, high_of, low_of }
 import ./shape_row { is_on_grid, point_of }
-import ./sizing { natural_size, sized }
+import ./sizing { natural_size }
 import ./spans { Spans }
 import ./triple { map_three }
 import ./view { Offset, View }
@@ -42,6 +42,8 @@ pub spec fn Piece.suits(self, objects: [Object], view: View) -> Bool {
     }
   }
 }
+
+pub inline fn Piece.is_outlined(self, lane: BlockLane) -> Bool { (@outlined >> lane) & 1 == 1 }
 
 // Another core probably wrote it, so this asks for all of its cache lines at once.
 pub inline fn Piece.prefetch(self) {
@@ -343,10 +345,7 @@ fn Batch.add_outlines(
 
     if not is_awkward(patch, lane, awkward) { continue }
 
-    offsets = map_three(
-      patch.corners,
-      at => view.offset_of(sized(patch.vertex(at[lane]), object.size), object.pose.position, axes),
-    )
+    offsets = object.offsets_of(map_three(patch.corners, at => patch.vertex(at[lane])), axes, view)
     if @add_outline(offsets, object.sides, view) is some(area) {
       outlined |= u32(1) << lane
       found.set(lane, i16(area.left), i16(area.top), i16(area.right), i16(area.bottom))

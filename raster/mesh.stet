@@ -5,9 +5,11 @@ must not panic
 import ./colour { Share }
 import ./outline { Sides }
 import ./patch { Patch, patches_of }
-import ./pose { Pose, Position }
-import ./sizing { ObjectSize, natural_size }
+import ./pose { Axes, Pose, Position }
+import ./sizing { ObjectSize, natural_size, sized }
 import ./texture { Texture }
+import ./triple { map_three }
+import ./view { Offset, View }
 
 pub data Vertex {
   position: Position,
@@ -52,6 +54,12 @@ fn is_within(triangle: Triangle, vertex_count: Size) -> Bool {
   triangle[0] < vertex_count and triangle[1] < vertex_count and triangle[2] < vertex_count
 }
 
+internal inline fn Mesh.vertices_of(self, triangle: Int) -> [Vertex; 3] {
+  proved require 0 <= triangle < @triangles.size
+
+  map_three(@triangles[triangle], at => @vertices[at])
+}
+
 // A mesh in the world. Its own x is to the pose's right, y is forward and z is up.
 pub data Object {
   mesh: read Mesh,
@@ -63,3 +71,13 @@ pub data Object {
 }
 
 pub inline fn Object.is_see_through(self) -> Bool { @opacity < 256 or @texture.is_see_through() }
+
+// Sizes, turns and places three of its mesh's corners. `axes` are those of its pose.
+internal inline fn Object.offsets_of(
+  self,
+  corners: [Position; 3],
+  axes: Axes,
+  view: View,
+) -> [Offset; 3] {
+  map_three(corners, corner => view.offset_of(sized(corner, @size), @pose.position, axes))
+}

@@ -6,7 +6,6 @@ import ./pose { axes_of }
 import ./rows { Lane, lanes }
 import ./scene { are_surfaces_valid }
 import ./shape_row { ShapeRow, are_triangles }
-import ./sizing { sized }
 import ./surface { Surface }
 import ./surface_row { SeenRow, SurfaceRow }
 import ./survey { Survey }
@@ -122,12 +121,7 @@ pub fn surface_of(shapes: ShapeRow, lane: Lane, objects: [Object], view: View) -
   proved require shapes.is_triangle(lane, objects)
 
   object = objects[shapes.objects[lane]]
-  vertices =
-    map_three(object.mesh.triangles[shapes.triangles[lane]], at => object.mesh.vertices[at])
-  axes = axes_of(object.pose)
-  offsets = map_three(
-    vertices,
-    it => view.offset_of(sized(it.position, object.size), object.pose.position, axes),
-  )
+  vertices = object.mesh.vertices_of(shapes.triangles[lane])
+  offsets = object.offsets_of(map_three(vertices, it => it.position), axes_of(object.pose), view)
   Surface(vertices, offsets, object.texture, view)
 }

@@ -1,23 +1,20 @@
 // One see-through triangle, and the layers that it adds to a tile's pixels.
 
 import cpu/simd
-import ./batch { Batch, Piece }
 import ./depth { DepthPlane, SurfaceNearness }
 import ./depth_buffer { DepthBuffer, first_rank, is_owned, rank_bits, rank_of }
 import ./grid { Tile }
 import ./mesh { Object }
 import ./opacity { Opacity }
 import ./outline { Pixel, Point, Rect, run_from }
-import ./pose { axes_of }
-import ./rows { BlockLane, Row, high_of, lanes, low_of, row, row_bits }
+import ./piece_triangle { Figure, PieceTriangle }
+import ./rows { Row, lanes, row, row_bits }
 import ./shape_row { ShapeRow }
-import ./sizing { sized }
 import ./sky { Haze }
 import ./stacks { LayerRow, PixelRow, Stacks }
 import ./surface { Surface }
 import ./surface_row { suits_lanes }
 import ./tint_block { TintBlock, tints_of }
-import ./triple { map_three }
 import ./view { View }
 
 // A see-through triangle that's ready to be drawn.
@@ -33,64 +30,28 @@ pub type Pane {
 }
 
 // It's none if the triangle covers no pixel.
-pub fn Pane.new(
-  batch: Batch,
-  piece: Piece,
-  lane: BlockLane,
-  order: Size,
-  objects: [Object],
-  view: View,
-) -> Pane? {
+pub fn Pane.new(triangle: PieceTriangle, order: Size, objects: [Object], view: View) -> Pane? {
   from objects
-  proved require piece.suits(objects, view), piece.bounds.right[lane] > 0
-  proved require batch.has_corners(), batch.has_outlines_of(piece)
+  proved require triangle.suits(objects, view)
+  claim if result is some(pane) { pane.nearest() == triangle.nearest(view) }
 
-  object = objects[piece.object]
-  triangle = object.mesh.triangles[piece.first_triangle + lane]
-  vertices = map_three(triangle, at => object.mesh.vertices[at])
-  offsets = if (piece.outlined >> lane) & 1 == 1 {
-    axes = axes_of(object.pose)
-    map_three(
-      vertices,
-      it => view.offset_of(sized(it.position, object.size), object.pose.position, axes),
-    )
-  } else {
-    map_three(piece.corners, at => piece.placed.offset(at[lane]))
-  }
-
-  corners = corners_of(batch, piece, lane, view)
+  object = objects[triangle.piece.object]
+  Figure { corners, depth, surface } = triangle.figure(objects, view)
   area = try outline.bounds(corners, view.width, view.height)
-  surface = Surface(vertices, offsets, object.texture, view)
   Pane {
     object,
-    object_order: piece.object,
+    object_order: triangle.piece.object,
     order,
     corners,
     area,
-    depth: DepthPlane(offsets, view),
+    depth,
     suits_lanes: suits_lanes(surface, object.texture),
     surface,
   }
 }
 
-// As the first stage snapped or clipped them.
-fn corners_of(batch: Batch, piece: Piece, lane: BlockLane, _view: View) -> List<Point> {
-  proved require batch.has_corners(), batch.has_outlines_of(piece)
-  proved require has_bit(piece.outlined, lane)
-    or every k in 0..3 { piece.placed.fits(piece.corners[k][lane], _view) }
-
-  if (piece.outlined >> lane) & 1 == 1 {
-    return copy batch.corners_of(batch.outline_of(piece, lane))
-  }
-
-  var corners = List<Point>()
-  for k in 0..3 {
-    both = piece.placed.points[piece.corners[k][lane]]
-    corners.push(Point { x: low_of(both), y: high_of(both) })
-  }
-
-  corners
-}
+// None of its layers is nearer than this.
+pub inline fn Pane.nearest(self) -> SurfaceNearness { @depth.nearest }
 
 // A tile's solid surfaces.
 pub data Backdrop { tile: Tile, buffer: read DepthBuffer, shapes: [ShapeRow] }
@@ -155,7 +116,7 @@ pub simd fn Pane.add_layers(self, top: Pixel, backdrop: Backdrop, haze: Haze, ed
     tints = @tints_at(left, top, shown, nearness, haze)
     for down in 0..2 {
       layers = @layers_of(tints, down, shown[down], nearness[down])
-      stacks.push(layers, PixelRow { column, down }, @depth.nearest)
+      stacks.push(layers, PixelRow { column, down }, @nearest())
     }
   }
 }

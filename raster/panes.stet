@@ -6,24 +6,22 @@
 
 import ./batch { Batch, Piece }
 import ./colour { Colour }
-import ./depth { SurfaceNearness, nearest_of }
+import ./depth { SurfaceNearness }
 import ./grid { Tile, max_tile_width }
 import ./mesh { Object }
 import ./outline { Rect }
 import ./pane { Backdrop, Pane }
-import ./rows { BlockLane, block_lanes }
+import ./piece_triangle { PieceTriangle }
+import ./rows { block_lanes }
 import ./shader { holds_tile }
 import ./sky { Haze }
 import ./spans { Spans }
 import ./stacks { Stacks }
-import ./triple { map_three }
 import ./view { Side, View }
 
-// One of a piece's triangles.
+// A triangle that may reach the band.
 data Candidate {
-  batch: read Batch,
-  piece: read Piece,
-  lane: BlockLane,
+  triangle: PieceTriangle,
   nearest: SurfaceNearness,
   pane: Box<Pane>? = none,  // It only gets one once it might be seen.
 }
@@ -31,20 +29,12 @@ data Candidate {
 // The candidates are in submission order.
 pub type Panes { objects: [Object], view: View, all: List<Candidate> = [], widths: Spans = Spans() }
   claim @widths.size == @all.size
-  claim every it in @all { is_triangle(it.batch, it.piece, it.lane, @objects, @view) }
-
-spec fn is_triangle(
-  batch: Batch,
-  piece: Piece,
-  lane: BlockLane,
-  objects: [Object],
-  view: View,
-) -> Bool {
-  piece.suits(objects, view)
-    and piece.bounds.right[lane] > 0
-    and batch.has_corners()
-    and batch.has_outlines_of(piece)
-}
+  claim every it in @all { it.triangle.suits(@objects, @view) }
+  // What a candidate is sorted and skipped by is its pane's own limit.
+  claim every it in @all { it.nearest == it.triangle.nearest(@view) }
+  claim every it in @all {
+    if it.pane is some(pane) { pane.nearest() == it.nearest }
+  }
 
 pub fn Panes.new(objects: [Object], view: View) -> Panes { Panes { objects, view } }
 
@@ -58,17 +48,9 @@ pub fn Panes.add(edit self, batch: Batch, piece: Piece, band: Rect) {
     if (found >> lane) & 1 == 0 { continue }
 
     @widths.push(piece.bounds.left[lane], piece.bounds.right[lane])
-    @all.push(Candidate { batch, piece, lane, nearest: nearest_in(batch, piece, lane, @view) })
+    triangle = PieceTriangle { batch, piece, lane }
+    @all.push(Candidate { triangle, nearest: triangle.nearest(@view) })
   }
-}
-
-// As its `DepthPlane` has.
-fn nearest_in(batch: Batch, piece: Piece, lane: BlockLane, view: View) -> SurfaceNearness {
-  proved require batch.has_corners(), batch.has_outlines_of(piece)
-
-  if (piece.outlined >> lane) & 1 == 1 { return batch.outline_of(piece, lane).depth.nearest }
-
-  nearest_of(map_three(piece.corners, at => piece.placed.offset(at[lane])), view)
 }
 
 // A candidate that reaches a tile, with a bit for each of the tile's columns that it could cover.
@@ -80,8 +62,8 @@ inline fn Panes.visitors_to(self, tile: Tile) -> List<Visitor> {
 
   var visitors = List<Visitor>()
   @widths.each_overlapping(tile.left, tile.right, order => {
-    Candidate { piece, lane, nearest, .. } = @all[order]
-    bounds = piece.bounds
+    Candidate { triangle, nearest, .. } = @all[order]
+    (bounds, lane) = (triangle.piece.bounds, triangle.lane)
     columns = columns_before(bounds.right[lane], tile) & ~columns_before(bounds.left[lane], tile)
     (top, bottom) = (bounds.top[lane], bounds.bottom[lane])
     visitors.push(Visitor { order, nearest, columns, top, bottom })
@@ -136,7 +118,6 @@ pub simd fn Panes.lay_over(
 fn Panes.set_up(edit self, order: Size) {
   require order < @all.size
 
-  Candidate { batch, piece, lane, .. } = @all[order]
-  pane = Pane(batch, piece, lane, order, @objects, @view) else return
+  pane = Pane(@all[order].triangle, order, @objects, @view) else return
   @all[order].pane = Box.of(pane)
 }

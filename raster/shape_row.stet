@@ -96,7 +96,7 @@ pub inline fn ShapeRow.set(edit self, lane: Lane, piece: Piece, from: BlockLane)
   }
 
   (@objects[lane], @triangles[lane]) = (piece.object, piece.first_triangle + from)
-  if (piece.outlined >> from) & 1 == 1 { @forget_corners(lane) }
+  if piece.is_outlined(from) { @forget_corners(lane) }
 }
 
 fn ShapeRow.forget_corners(edit self, lane: Lane) {

@@ -186,7 +186,7 @@ inline fn Canvas.add_piece(edit self, batch: Batch, piece: Piece, tile: Tile, fr
     proof first_bit_is_cleared(found)
     lane = found.trailing_zeros()
     @shapes[@shape_count / lanes].set(@shape_count % lanes, piece, lane)
-    if (piece.outlined >> lane) & 1 == 1 {
+    if piece.is_outlined(lane) {
       sides = frame.objects[piece.object].sides
       draw_outline(
         batch,
