@@ -8,8 +8,7 @@ must not panic
 
 import ./outline { Pixel }
 import ./pose { Axis }
-import ./triple { map_three }
-import ./view { Offset, View, clip_bits, max_reach }
+import ./view { ClipValue, Offset, View, clip_bits, max_reach }
 
 pub const nearness_bits = 50
 
@@ -127,9 +126,12 @@ pub fn DepthPlane.new(corners: [Offset; 3], view: View) -> DepthPlane {
     )
   }
 
-  claim result.nearest == nearest_of(corners, view)
+  claim result.nearest == nearest_of(ahead_of(corners, view), view)
 
-  (farthest, nearest) = (farthest_of(corners, view), nearest_of(corners, view))
+  ahead = ahead_of(corners, view)
+  most = max(Int(max(ahead[0], max(ahead[1], ahead[2])) >> clip_bits), view.near) + 1
+
+  (farthest, nearest) = (far_limit(most, view), nearest_of(ahead, view))
   edge_on = DepthPlane { per_column: 0, per_row: 0, at_origin: 0, farthest, nearest }
 
   proof if not is_edge_on(facing, pyramid, view) {
@@ -150,15 +152,14 @@ pub fn DepthPlane.new(corners: [Offset; 3], view: View) -> DepthPlane {
   DepthPlane { per_column, per_row, at_origin, farthest, nearest }
 }
 
-// No pixel of a triangle is nearer than this, which takes far less work than its whole plane.
-pub inline fn nearest_of(corners: [Offset; 3], view: View) -> SurfaceNearness {
-  [a, b, c] = map_three(corners, corner => view.ahead_of(corner))
-  near_limit(max(Int(min(a, min(b, c)) >> clip_bits), view.near), view)
+// Each corner's w in clip space.
+pub inline fn ahead_of(corners: [Offset; 3], view: View) -> [ClipValue; 3] {
+  [view.to_clip(corners[0]).w, view.to_clip(corners[1]).w, view.to_clip(corners[2]).w]
 }
 
-inline fn farthest_of(corners: [Offset; 3], view: View) -> SurfaceNearness {
-  [a, b, c] = map_three(corners, corner => view.ahead_of(corner))
-  far_limit(max(Int(max(a, max(b, c)) >> clip_bits), view.near) + 1, view)
+// No pixel of a triangle is nearer than this, which takes far less work than its whole plane.
+pub inline fn nearest_of(ahead: [ClipValue; 3], view: View) -> SurfaceNearness {
+  near_limit(max(Int(min(ahead[0], min(ahead[1], ahead[2])) >> clip_bits), view.near), view)
 }
 
 // The limits leave a margin, or they'd break ties. It's 0.1% for snapping, or more if the plane is

@@ -1,5 +1,6 @@
 import random
 import ./pose { Pose, degree }
+import ./triple { map_three }
 import ./view { Camera, Side }
 
 fn plane_of(corners: [(Int, Int, Int); 3], view: View) -> DepthPlane {

@@ -9,7 +9,7 @@ import ./pose { axes_of }
 import ./rows { BlockLane, high_of, low_of }
 import ./surface { Surface }
 import ./triple { map_three }
-import ./view { Offset, View }
+import ./view { ClipValue, Offset, View }
 
 pub data PieceTriangle { batch: read Batch, piece: read Piece, lane: BlockLane }
 
@@ -57,7 +57,10 @@ pub inline fn PieceTriangle.nearest(self, view: View) -> SurfaceNearness {
   proved require @has_outlines()
 
   if @piece.is_outlined(@lane) { return @batch.outline_of(@piece, @lane).depth.nearest }
-  nearest_of(@placed_offsets(), view)
+
+  // Corners that fit in lanes are close, so these are the same as `depth.ahead_of` gives.
+  ahead = map_three(@placed_offsets(), it => ClipValue(view.close_to_clip(it.x, it.y, it.z).w))
+  nearest_of(ahead, view)
 }
 
 // These are meaningless if it has an outline.

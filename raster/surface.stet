@@ -308,7 +308,7 @@ inline fn Surface.level_by_span(
 // Takes the log of how many texels a pixel covers. Each level has a quarter of the texels of the
 // one before.
 inline fn closest_level(log_texels: Int) -> Int {
-  require log_texels.abs() < 1 << 32
+  require -1 << 32 < log_texels < 1 << 32
 
   (log_texels + octave).floor_div(2 * octave)
 }

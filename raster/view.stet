@@ -137,10 +137,7 @@ pub fn View.to_clip(self, offset: Offset) -> ClipPoint {
   ClipPoint { x: @to_x.times(offset), y: @to_y.times(offset), w: @to_w.times(offset) }
 }
 
-// Just the `w` of that.
-pub inline fn View.ahead_of(self, offset: Offset) -> ClipValue { @to_w.times(offset) }
-
-// As `to_clip` for an offset that fits in 32 bits, and meaningless for any other.
+// The same for an offset that fits in 32 bits, and meaningless for any other.
 pub inline fn View.close_to_clip(self, x: Int, y: Int, z: Int) -> NarrowPoint {
   claim if max(x.abs(), max(y.abs(), z.abs())) < 1 << 31 {
     result.widened() == @to_clip(Offset { x, y, z })

@@ -46,7 +46,7 @@ proof fn halves_multiply(part: Int, factor: pose.Fraction) {
 }
 
 proof fn lane_is_plain(found: DepthRow, k: Lane, a: Offset, b: Offset, c: Offset, view: View) {
-  spec ahead = [view.to_clip(a).w, view.to_clip(b).w, view.to_clip(c).w]
+  spec ahead = depth.ahead_of([a, b, c], view)
 
   require exact_normal(a, b, c).largest() < exact_volume(a, b, c).abs(), found.is_gentle(k)
   require is_plane_of(
