@@ -8,7 +8,6 @@ import ./patch { Patch, patches_of }
 import ./pose { Axes, Pose, Position }
 import ./sizing { ObjectSize, natural_size, sized }
 import ./texture { Texture }
-import ./triple { map_three }
 import ./view { Offset, View }
 
 pub data Vertex {
@@ -57,7 +56,8 @@ fn is_within(triangle: Triangle, vertex_count: Size) -> Bool {
 internal inline fn Mesh.vertices_of(self, triangle: Int) -> [Vertex; 3] {
   proved require 0 <= triangle < @triangles.size
 
-  map_three(@triangles[triangle], at => @vertices[at])
+  [a, b, c] = @triangles[triangle]
+  [@vertices[a], @vertices[b], @vertices[c]]
 }
 
 // A mesh in the world. Its own x is to the pose's right, y is forward and z is up.
@@ -79,5 +79,9 @@ internal inline fn Object.offsets_of(
   axes: Axes,
   view: View,
 ) -> [Offset; 3] {
-  map_three(corners, corner => view.offset_of(sized(corner, @size), @pose.position, axes))
+  [
+    view.offset_of(sized(corners[0], @size), @pose.position, axes),
+    view.offset_of(sized(corners[1], @size), @pose.position, axes),
+    view.offset_of(sized(corners[2], @size), @pose.position, axes),
+  ]
 }

@@ -14,7 +14,7 @@ import ./scene { Scene }
 import ./sky { fractions_in }
 import ./surface_row { Skin, are_sides_within }
 import ./survey { BlockList, BlockNumber, corner_of, tile_blocks }
-import ./texels { check_places, fetch, in_texels, is_in_level, level_for, locate }
+import ./texels { Halvings, check_places, fetch, in_texels, is_in_level, level_for, locate }
 import ./texture { level_is_inside, pair_size, texel_size }
 import ./view { Side }
 import ./weight_block { PlaneValue, Planes, WeightBlock }
@@ -310,8 +310,8 @@ simd fn Shader.locate_mixed(edit self, scene: Scene) {
       block(k => u[k] +% ((firsts[k] <<% 1) | 1)),
       block(k => v[k] +% ((firsts[k] >> 15) | 1)),
       block(k => level_for(skin.light_and_footprint[k] >> 16, logs[k])),
-      block(k => skin.side_bits[k] & 31),
-      block(k => (skin.side_bits[k] >> 16) & 31),
+      block(k => Halvings(skin.side_bits[k] & 31)),
+      block(k => Halvings((skin.side_bits[k] >> 16) & 31)),
     )
 
     prove every k in 0..block_lanes {

@@ -11,8 +11,11 @@ import ./texture { SideBits, is_large, level_of, pair_size, room_per_side, span_
 pub const logs_per_level = 2 * octave
 const level_shift = logs_per_level.trailing_zeros()
 
+// A number of halvings, such as a mipmap's number or the logarithm of a side.
+pub type Halvings = i32 where it >= 0
+
 // The closest mipmap, as `Surface.level_by_area` finds it. It may be beyond the texture's last.
-pub inline fn level_for(log_footprint: i32, log_nearness: i32) -> i32 {
+pub inline fn level_for(log_footprint: i32, log_nearness: i32) -> Halvings {
   max((log_footprint +% octave -% log_nearness -% (log_nearness <<% 1)) >> level_shift, 0)
 }
 
@@ -28,13 +31,11 @@ pub data Spots {
 pub inline fn locate(
   u: Block<u32>,
   v: Block<u32>,
-  levels: Block<i32>,
-  width_bits: Block<i32>,
-  height_bits: Block<i32>,
+  levels: Block<Halvings>,
+  width_bits: Block<Halvings>,
+  height_bits: Block<Halvings>,
 ) -> Spots {
-  proved require every k in 0..block_lanes {
-    levels[k] >= 0 and 0 <= width_bits[k] <= span_bits and 0 <= height_bits[k] <= span_bits
-  }
+  proved require every k in 0..block_lanes { max(width_bits[k], height_bits[k]) <= span_bits }
 
   claim every k in 0..block_lanes {
     is_in_mipmaps(result.upper_places[k], width_bits[k], height_bits[k])

@@ -126,6 +126,7 @@ inline fn with_mipmaps(
 // Fills a level from the one before. There are no opacities if the texture isn't see-through.
 fn halve(edit bytes: [u8], edit opacities: [Opacity], larger: Level, level: Level) {
   require larger.end() <= bytes.size, level.end() <= bytes.size
+  require larger.stride == texel_size * (larger.width + 1)
   require opacities.size == 0 or opacities.size == bytes.size / texel_size
 
   if opacities.is_empty() {

@@ -10,7 +10,7 @@ import ./rows { Block, BlockLane, Row, block, block_lanes, lanes, row }
 import ./sky { Haze }
 import ./surface { Surface }
 import ./survey { logs_of }
-import ./texels { Spots, fetch, level_for, locate }
+import ./texels { Halvings, Spots, fetch, level_for, locate }
 import ./texture { Texture, pair_size, texel_size }
 import ./triple { map_three }
 import ./weight_block { PlaneValue, Planes, WeightBlock }
@@ -43,8 +43,8 @@ pub inline fn tints_of(
     blend_in_halves(surface.u, weights),
     blend_in_halves(surface.v, weights),
     block(k => level_for(surface.log_footprint, logs[k])),
-    block(_ => i32(texture.width_bits)),
-    block(_ => i32(texture.height_bits)),
+    block(_ => Halvings(texture.width_bits)),
+    block(_ => Halvings(texture.height_bits)),
   )
 
   upper = weigh_pairs(upper_places, across, texture)
