@@ -1,8 +1,6 @@
 #!/bin/sh
 # Flights that have to take seconds do.
-set -e
+. test/common.sh
 
-work=$(mktemp -d)
-trap 'rm -rf "$work"' EXIT
-stet build tests/speed.stet -o "$work/speed"
+build speed tests/speed.stet
 "$work/speed"

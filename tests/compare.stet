@@ -1,6 +1,6 @@
 // Compares full-size frames of the sample flight, and many generated scenes, with the plain
-// drawing. Tests run on one thread and a lane at a time, so test/flight.sh runs this to try real
-// threads and vectors.
+// drawing. Tests run on one thread and a lane at a time, so the three test/compare_*.sh scripts
+// run this to try real threads and vectors.
 
 import cli
 import countryside { Renderer }
@@ -16,11 +16,10 @@ const height = 800
 
 // Compares the renderer with the plain drawing.
 data Options {
-  see_through: Bool = false,  // put see-through things in the scenes
-  sizes: Bool = false,        // put those in, and give the objects sizes
+  kind: scenes.Kind,  // which scenes to draw
 }
 
-Options is cli.Cli
+Options is cli.Cli { kind as "--kind" }
 
 simd fn are_all_reciprocals_exact() -> Bool {
   for first in Int(least_top)..2 * Int(least_top) by block_lanes {
@@ -110,10 +109,6 @@ fn main() -> u8 {
   }
 
   // The sample flights have no sizes.
-  if options.sizes {
-    return if do_scenes_match(:resized) { 0 } else { 1 }
-  }
-
-  kind: scenes.Kind = if options.see_through { :mixed } else { :solid }
-  if does_flight_match(kind) and do_scenes_match(kind) { 0 } else { 1 }
+  if options.kind is not :resized and not does_flight_match(options.kind) { return 1 }
+  if do_scenes_match(options.kind) { 0 } else { 1 }
 }

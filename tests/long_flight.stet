@@ -1,5 +1,5 @@
 // Flies the same laps again and again, and fails if the later ones need more memory than the first.
-// test/memory.sh runs this.
+// test/long_flight.sh runs this.
 
 import cli
 import countryside {

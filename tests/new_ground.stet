@@ -1,5 +1,5 @@
 // Flies along a strip of ground, seeing as much of it in each frame, and fails if the whole flight
-// needs far more memory than its first frame. test/memory.sh runs this.
+// needs far more memory than its first frame. test/new_ground.sh runs this.
 
 import cli
 import countryside {

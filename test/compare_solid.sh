@@ -1,0 +1,5 @@
+#!/bin/sh
+# Compares the sample flight and solid scenes with the plain drawing.
+. test/common.sh
+
+compare solid
