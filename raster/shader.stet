@@ -318,7 +318,6 @@ simd fn Shader.locate_mixed(edit self, scene: Scene) {
       is_in_texture(spots.upper_places[k], ranks[k], scene)
         and is_in_texture(spots.lower_places[k], ranks[k], scene)
     } by {
-      prove can_read(skin.side_bits[k], ranks[k], scene)
       level_is_inside(
         scene.objects[scene.object_of(ranks[k])].texture,
         u32(skin.side_bits[k] & 31),

@@ -40,6 +40,7 @@ proof fn texel_place_is_inside(
   claim is_in_mipmaps(place, whole_width_bits, whole_height_bits)
   claim is_in_mipmaps(place +% stride_of(width_bits), whole_width_bits, whole_height_bits)
 
+  // The place is one of its mipmap's texels, and that mipmap is inside the texture.
   level = level_of(width_bits, height_bits)
   texel_place_is_plain(across, down, width_bits, height_bits)
   texel_is_inside(
