@@ -2,13 +2,13 @@
 
 import ./logarithm { octave }
 import ./mesh { Object }
+import ./plane_row { PlaneStep }
 import ./rows { Row, lanes, row }
 import ./scene { Scene }
 import ./sky { WindowStart, window }
 import ./survey { BlockNumber }
 import ./texels { level_for, logs_per_level }
 import ./texture { SideBits, level_is_inside, level_of, max_lane_side_bits, texel_size }
-import ./plane_row { PlaneStep }
 
 pub type TileStart = Int where -17 << 57 <= it <= 17 << 57
 

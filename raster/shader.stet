@@ -9,7 +9,7 @@ import ./colour { Colour }
 import ./filter { Fragments, fraction_of }
 import ./grid { Tile }
 import ./plan { Plan }
-import ./rows { Block, BlockLane, Row, block, block_lanes, halves, halves_of, lanes, row, whole_of }
+import ./rows { Block, BlockLane, block, block_lanes, halves_of, lanes, row }
 import ./scene { Scene }
 import ./sky { fractions_in }
 import ./surface_row { Skin, are_sides_within }

@@ -6,12 +6,12 @@ import ./depth { exact_volume, nearness_bits }
 import ./depth_row { Vectors, are_close, offsets_of, pyramids_of }
 import ./logarithm { log2, octave, wide_log2 }
 import ./mesh { Object }
+import ./plane_row { PlaneRow, has_planes, corner_planes }
 import ./rows { Lane, Row, lanes, row, row_bits, size_of, determinant }
 import ./shape_row { ShapeRow }
 import ./surface { Surface, footprint_of, weight_planes }
 import ./texture { SideBits, Texture, is_large, is_strip, max_lane_side_bits, span_bits }
 import ./view { View }
-import ./plane_row { PlaneRow, has_planes, corner_planes }
 
 // What a surface's weights are turned into, where T has one number for each of some lanes. Each
 // step is from the first corner to the second or the third. Numbers that need only 16 bits share a

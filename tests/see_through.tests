@@ -1,8 +1,7 @@
 // See-through things, as a caller sees them.
 
 import countryside {
-  Camera, Colour, Mesh, Object, Pose, Position, Renderer, Sky, Texture, Triangle, degree,
-  texture_span,
+  Camera, Colour, Mesh, Object, Pose, Position, Sky, Texture, Triangle, degree, texture_span,
 }
 import random
 import ./images { blue, filled, green, image_of, level_camera, red, white }
